@@ -1,0 +1,16 @@
+# Notes
+
+## Open questions
+- **May a move change a folder's standard?** Moving a well-tested file out of a folder lowers that folder's percentage, yet the baseline must never drop by itself. So the standard stays, and the file goes on counting in its old folder until every folder can meet its standard with the file in its new one, or someone passes `--accept`.
+- **Is the longest match a guess?** With `util.go` and `pkg/util.go` both listed, `/ci/pkg/util.go` could mean either, since nothing says where the checkout begins. It's left unmatched, and `--root` settles it.
+- **Should a run with a rejected report raise the baseline?** It doesn't. The lost report may have measured untested lines, and a standard that's raised too far never comes down by itself.
+- **Is deleting well-tested code a slip?** It is, if it lowers a folder's percentage. `--accept` lets it through.
+
+## Rules that must always hold
+1. A line is covered exactly when some accepted report ran it.
+2. Supplying a report twice, or the reports in another order, changes no percentage.
+3. A path that could mean two files is reported and left unmatched.
+4. The baseline never drops unless I ask for that, even in a crash or when two runs overlap.
+5. A run fails if any folder is below its standard, by however little, and the standard rises wherever coverage improved.
+6. Moving a file doesn't fail a run, and doesn't hide a drop.
+7. Losing a report never makes the project look better.
