@@ -1,0 +1,69 @@
+// Paths as text, written by any kind of machine. Nothing here looks at a disk.
+
+// The folder that holds the whole project.
+pub const top = "."
+
+// Gives each path one spelling: forward slashes, no empty names or ".", and ".." only at the start
+// of a relative path. An absolute path starts with a slash, so `c:\ci` becomes "/C:/ci".
+pub fn clean(path: Str) -> Text {
+  var slashed = path.trim_prefix("file://").replace("\\", "/")
+  if starts_with_drive(slashed.trim_prefix("/")) {
+    (drive, rest) = slashed.trim_prefix("/").cut(':')
+    slashed = "/{drive.upper_ascii()}:{rest else ""}"
+  }
+
+  var names = List<Str>()
+  for name in slashed.split('/') {
+    if name == "" or name == "." { continue }
+    if name != ".." {
+      names.push(name)
+    } else if names.last() is some(last) and last != ".." {
+      _ = names.pop()
+    } else if not is_absolute(slashed) {
+      names.push(name)
+    }
+  }
+
+  joined = names.join("/")
+  if is_absolute(slashed) { "/{joined}" } else if names.is_empty() { top } else { joined }
+}
+
+fn starts_with_drive(path: Str) -> Bool {
+  path.bytes is [letter, ':'] | [letter, ':', '/', ..] and letter.is_letter()
+}
+
+// The rest of these take clean paths.
+
+pub fn is_absolute(path: Str) -> Bool { path.starts_with("/") }
+
+// Whether a path starts at the top of the project and stays inside it.
+pub fn is_inside(path: Str) -> Bool {
+  not is_absolute(path) and path != ".." and not path.starts_with("../")
+}
+
+pub fn join(folder: Str, path: Str) -> Text {
+  if is_absolute(path) { path } else { clean("{folder}/{path}") }
+}
+
+// Returns "a/b/c", "b/c" and "c" for any of "a/b/c", "/a/b/c" and "../a/b/c".
+pub fn endings(path: Str) -> List<Str> {
+  var found = List<Str>(), rest = path
+  loop {
+    (name, after) = rest.cut('/')
+    if name != "" and name != ".." { found.push(rest) }
+    rest = after else return found
+  }
+}
+
+expect clean("./a//b/../c.go") == "a/c.go"
+expect clean("../../a/../b") == "../../b"
+expect clean("/../a/") == "/a"
+expect clean("a/..") == top
+expect clean("") == top
+expect clean(`c:\ci\a.cs`) == "/C:/ci/a.cs"
+expect clean("file:///c:/ci/a.cs") == "/C:/ci/a.cs"
+expect clean("a:b/c") == "a:b/c"
+expect join("/ci/build", "../a.c") == "/ci/a.c"
+expect join("/ci", "/usr/a.h") == "/usr/a.h"
+expect endings("../a/b").join(" ") == "a/b b"
+expect endings("/a/b").join(" ") == "a/b b"

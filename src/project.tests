@@ -1,0 +1,81 @@
+fn listing(files: Str) -> Project { Project.parse(files.replace(" ", "\n")) }
+
+test "a list has lines or zero bytes, and any spelling of a path" {
+  list = each("a/b.go\nc d.go", "\u{feff}.\\a\\b.go\r\n\r\nc d.go\r\na/b.go", "./a/b.go\0c d.go\0")
+  expect Project.parse(list).files == Set.of(["a/b.go", "c d.go"])
+}
+
+test "a list is refused if its paths could never match" {
+  path = each("/ci/a.go", "../a.go", `C:\a.go`, ".")
+  expect Project.parse(path) fails :outside(_)
+  expect Project.parse(`"caf\303\251.go"`) fails :quoted(_)
+  expect Project.parse([0xff]) fails :not_utf8
+}
+
+test "each machine's spelling finds the same file" {
+  path = each(
+    "/home/ci/shop/src/cart/total.go",
+    `D:\a\shop\src\cart\total.go`,
+    "example.com/shop/src/cart/total.go",
+    "../src/cart/total.go",
+    "cart/total.go",
+  )
+  expect listing("src/cart/total.go src/tax/total.go").find([], path) == :file("src/cart/total.go")
+}
+
+test "only whole names match, in the same case" {
+  path = each("/ci/mycart/total.go", "art/total.go", "cart/Total.go", "/total.go", "", "/", "..")
+  expect listing("cart/total.go").find([], path) == :unknown
+}
+
+test "a path that could mean two files means neither" {
+  project = listing("a/util.go b/util.go main.go a/main.go")
+  expect project.find([], "util.go") == :ambiguous(["a/util.go", "b/util.go"])
+  expect project.find([], "/ci/a/main.go") == :ambiguous(["a/main.go", "main.go"])
+}
+
+test "a report's sources narrow a relative path" {
+  project = listing("a/util.py b/util.py")
+  expect project.find(["/ci/a", "/ci/c"], "util.py") == :file("a/util.py")
+  expect project.find(["/ci/a", "/ci/b"], "util.py") == :ambiguous(["a/util.py", "b/util.py"])
+  expect project.find(["/ci/a"], "/ci/b/util.py") == :file("b/util.py")
+  expect project.find(["/usr/lib"], "util.py") == :unknown
+}
+
+// With so few names, generated paths often share an ending.
+type Name = a | b | ab
+type Names = List<Name> where 1 <= it.size <= 3
+
+fn spelled(names: [Name], separator: Str) -> Text { names.map(name => name.name).join(separator) }
+
+fn has_ending(whole: [Name], ending: [Name]) -> Bool { whole.last_items(ending.size) == ending }
+
+test "matching agrees with trying every file" (
+  files: List<Names>,
+  path: Names,
+  start: Start,
+  is_windows: Bool,
+) {
+  var expected = List<Text>()
+  for file in files {
+    if has_ending(path, file) or (not start.is_absolute and has_ending(file, path)) {
+      expected.push_unique(spelled(file, "/"))
+    }
+  }
+
+  project = listing(files.map(file => spelled(file, "/")).join(" "))
+  written = start.prefix + spelled(path, if is_windows { "\\" } else { "/" })
+  expect project.find([], written) == match expected[..] {
+    [] => :unknown
+    [file] => :file(file)
+    else => :ambiguous(expected.sorted())
+  }
+}
+
+table Start | prefix: Str | is_absolute: Bool {
+  bare      | ""          | false
+  here      | "./"        | false
+  above     | "../"       | false
+  slash     | "/"         | true
+  drive     | `c:\`       | true
+}
