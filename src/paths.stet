@@ -55,6 +55,26 @@ pub fn endings(path: Str) -> List<Str> {
   }
 }
 
+pub fn parent(path: Str) -> Str {
+  (folder, name) = path.cut_last('/')
+  if name is none { top } else { folder }
+}
+
+// Returns the folder itself, and each one above it as far as the top of the project.
+pub fn folders_holding(folder: Str) -> List<Str> {
+  var found = List<Str>(), rest = folder
+  loop {
+    found.push(rest)
+    if rest == top { return found }
+    rest = parent(rest)
+  }
+}
+
+// Sorts the top first, and each folder directly before those inside it.
+pub fn tree_order(folder: Str) -> Text {
+  if folder == top { "" } else { folder.replace("/", "\0") }
+}
+
 expect clean("./a//b/../c.go") == "a/c.go"
 expect clean("../../a/../b") == "../../b"
 expect clean("/../a/") == "/a"
@@ -67,3 +87,5 @@ expect join("/ci/build", "../a.c") == "/ci/a.c"
 expect join("/ci", "/usr/a.h") == "/usr/a.h"
 expect endings("../a/b").join(" ") == "a/b b"
 expect endings("/a/b").join(" ") == "a/b b"
+expect folders_holding("a/b").join(" ") == "a/b a ."
+expect folders_holding(top).join(" ") == "."

@@ -1,0 +1,135 @@
+// Unites reports into the lines that were measured, and that ran, in each of the project's files.
+import ./project { Match, Project }
+import ./reports { Line, LineNumber, Report }
+import ./tally { Tally }
+
+// Only whether a line ran is kept, and not how often, so no number of reports can overflow a count.
+pub type FileLines { pub readonly measured: Set<LineNumber>, pub readonly ran: Set<LineNumber> }
+  claim every number in @ran { @measured.has(number) }
+
+pub fn FileLines.tally(self) -> Tally { Tally { covered: @ran.size, lines: @measured.size } }
+
+pub type Coverage { pub readonly files: Map<Text, FileLines> }
+
+pub fn Coverage.new() -> Coverage {
+  claim result.files.is_empty()
+
+  Coverage { files: Map() }
+}
+
+spec fn Coverage.measures(self, file: Str, number: LineNumber) -> Bool {
+  @files.get(file) is some(lines) and lines.measured.has(number)
+}
+
+spec fn Coverage.covers(self, file: Str, number: LineNumber) -> Bool {
+  @files.get(file) is some(lines) and lines.ran.has(number)
+}
+
+spec fn lists(lines: [Line], number: LineNumber) -> Bool {
+  any line in lines { line.number == number }
+}
+
+spec fn runs(lines: [Line], number: LineNumber) -> Bool {
+  any line in lines { line.number == number and line.hits > 0 }
+}
+
+spec fn means(found: Match, file: Str) -> Bool { found is :file(meant) and meant == file }
+
+// Adds a report's lines, and returns the paths that didn't mean exactly one file.
+pub fn Coverage.add(edit self, report: Report, project: Project) -> Map<Text, Match> {
+  // A line is covered exactly when it already was, or this report ran it.
+  claim every file: Text, number: LineNumber {
+    @covers(file, number)
+      == ((old self).covers(file, number) or any entry in report.entries {
+        means(project.find(report.sources, entry.path), file) and runs(entry.lines, number)
+      })
+  }
+
+  // The same goes for the lines that a percentage is out of.
+  claim every file: Text, number: LineNumber {
+    @measures(file, number)
+      == ((old self).measures(file, number) or any entry in report.entries {
+        means(project.find(report.sources, entry.path), file) and lists(entry.lines, number)
+      })
+  }
+
+  // No path is dropped in silence.
+  claim every entry in report.entries {
+    project.find(report.sources, entry.path) is :file(_) or result.has(entry.path)
+  }
+
+  var unmatched = Map<Text, Match>()
+  for at, entry in report.entries {
+    invariant every path, _ in unmatched { project.find(report.sources, path) is not :file(_) }
+    invariant every file: Text, number: LineNumber {
+      @covers(file, number)
+        == ((old self).covers(file, number) or any done in report.entries[..at] {
+          means(project.find(report.sources, done.path), file) and runs(done.lines, number)
+        })
+    }
+
+    invariant every file: Text, number: LineNumber {
+      @measures(file, number)
+        == ((old self).measures(file, number) or any done in report.entries[..at] {
+          means(project.find(report.sources, done.path), file) and lists(done.lines, number)
+        })
+    }
+
+    // A name like index.js may be repeated thousands of times, with as many candidates each time.
+    if unmatched.has(entry.path) { continue }
+    found = project.find(report.sources, entry.path)
+    if found is :file(file) {
+      @files.get_or_insert(file, FileLines { measured: Set(), ran: Set() }).add(entry.lines)
+    } else {
+      unmatched[entry.path] = found
+    }
+  }
+
+  unmatched
+}
+
+fn FileLines.add(edit self, lines: [Line]) {
+  claim every number: LineNumber {
+    @ran.has(number) == ((old @ran).has(number) or runs(lines, number))
+  }
+
+  claim every number: LineNumber {
+    @measured.has(number) == ((old @measured).has(number) or lists(lines, number))
+  }
+
+  for line in lines {
+    @measured.add(line.number)
+    if line.hits > 0 { @ran.add(line.number) }
+  }
+}
+
+// A report that's supplied again, after any others, changes no line of any file.
+pub fn repeating_changes_nothing(
+  take start: Coverage,
+  report: Report,
+  between: [Report],
+  project: Project,
+) -> ProofOnly<Bool> {
+  claim result
+
+  _ = start.add(report, project)
+  spec first = start
+  for other in between {
+    invariant every file: Text, number: LineNumber {
+      (not first.covers(file, number) or start.covers(file, number))
+        and (not first.measures(file, number) or start.measures(file, number))
+    }
+
+    _ = start.add(other, project)
+  }
+
+  spec once = start
+  _ = start.add(report, project)
+  proof_only(
+    every file: Text,
+    number: LineNumber {
+      start.covers(file, number) == once.covers(file, number)
+        and start.measures(file, number) == once.measures(file, number)
+    },
+  )
+}

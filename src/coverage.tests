@@ -1,0 +1,58 @@
+import ./reports { Entry }
+
+const listed = "a/x.go\nb/x.go\ny.go"
+
+// Each path that a generated report may have, and the file that it means.
+table Written | path: Str           | file: Str? {
+  linux       | "/ci/a/x.go"        | "a/x.go"
+  windows     | `C:\ci\a\x.go`      | "a/x.go"
+  other       | "b/x.go"            | "b/x.go"
+  top         | "y.go"              | "y.go"
+  ambiguous   | "x.go"              | none
+  unknown     | "/usr/include/io.h" | none
+}
+
+type Number = LineNumber where it <= 4
+data Row { written: Written, lines: List<(Number, u64)> }
+
+fn report_of(rows: [Row]) -> Report {
+  entries = rows.map(row => Entry {
+    path: row.written.path,
+    lines: row.lines.map(((number, hits)) => Line { number, hits }),
+  })
+
+  Report { sources: [], entries }
+}
+
+fn united(reports: [List<Row>]) -> Coverage {
+  var coverage = Coverage.new()
+  for rows in reports { _ = coverage.add(report_of(rows), Project.parse(listed)) }
+  coverage
+}
+
+test "a line is covered exactly when some report ran it" (reports: List<List<Row>>) {
+  coverage = united(reports)
+  for file in listed.lines() {
+    rows = reports.flat_map(each_report => each_report.filter(row => row.written.file == file))
+    lines = coverage.files.get(file) else {
+      expect rows.is_empty()
+      continue
+    }
+
+    said = rows.flat_map(row => row.lines)
+    expect lines.measured == Set.of(said.map(line => LineNumber(line.0)))
+    expect lines.ran == Set.of(said.filter(line => line.1 > 0).map(line => LineNumber(line.0)))
+  }
+}
+
+test "repeating and reordering reports changes nothing" (reports: List<List<Row>>) {
+  expect united(reports.reversed() + reports) == united(reports)
+}
+
+test "an ambiguous path is returned, and covers neither file" {
+  var coverage = Coverage.new()
+  report = report_of([Row { written: :ambiguous, lines: [(1, 1)] }])
+  expect coverage.add(report, Project.parse(listed))
+    == Map.of_pairs([("x.go", :ambiguous(["a/x.go", "b/x.go"]))])
+  expect coverage.files.is_empty()
+}
