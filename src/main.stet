@@ -1,24 +1,28 @@
-// The command: reads the files that it's given, and prints the result. Only this module uses files.
+// The command: reads its inputs, saves the baseline and prints. Only this module uses files.
 import cli
 import glue
 import io
 import system
+import ./baseline { Baseline }
 import ./coverage { Coverage }
-import ./paths
 import ./project { Project }
+import ./ratchet { Judgment, Verdict }
 import ./reports { Reports }
-import ./summary
-import ./tally
+import ./summary { Saving }
 
-// Unites XML coverage reports, and rolls them up by folder.
+// Unites XML coverage reports, and fails if any folder has slipped below its standard.
 data Options {
   files: cli.FileOrDash,  // the project's files, one on each line, or - for standard input
+  baseline: cli.File,     // where the standards are kept, which the first run creates
+  dry_run: Bool,          // give the verdict, but save nothing
   reports: ReportFiles,
 }
 
 type ReportFiles = List<cli.File> where it.size > 0
 
-Options is cli.Cli { files as "--files LIST", reports as "REPORT" }
+Options is cli.Cli {
+  files as "--files LIST", baseline as "--baseline FILE", reports as "REPORT"
+}
 
 // The run can't go on.
 data Stopped { message: Text }
@@ -54,17 +58,59 @@ fn unite(files: [cli.File], project: Project) -> United {
   united
 }
 
+fn read_baseline(path: Path) -> Baseline {
+  saved = io.read(path) catch io.Error { reason: :missing, .. } { return Baseline.decode(none) }
+  Baseline.decode(saved)
+}
+
+// The judgment is made under the file's lock, so that runs which overlap keep each other's raises.
+fn judge_and_save(path: Path, coverage: Coverage) -> (Judgment, Saving) {
+  var outcome: (Judgment, Saving)? = none
+  io.update(path, saved => {
+    before = Baseline.decode(saved)
+    judgment = ratchet.judge(before, coverage)
+    if saved is some(bytes) and judgment.next == before {
+      outcome = (judgment, :unchanged)
+      return copy bytes
+    }
+
+    outcome = (judgment, if saved is none { :started } else { :updated })
+    judgment.next.encode().into_bytes()
+  })
+
+  outcome else panic("io.update succeeded without calling its function")
+}
+
+table exit_code(verdict: Verdict) -> u8 {
+  :pass                             => 0
+  :slipped(_)                       => 1
+  :rejected(_) or :nothing_measured => 3
+}
+
 fn run(options: Options) -> u8 {
+  claim never uses files except [files.read, judge_and_save]
+  claim if options.dry_run { judge_and_save never called }
+  claim before judge_and_save(_, _) { last unite returned united and united.rejected_count <= 0 }
+
   project = read_project(options.files)
   united = unite(options.reports, project)
-  folders = tally.roll_up(
-    united.coverage.files.map((file, lines) => ("{paths.parent(file)}", lines.tally()))
-  )
-  io.write_stdout(united.warnings + summary.folder_table(folders)) catch e {
-    fail Stopped { message: "the output is incomplete: {e}" }
+  incomplete = ratchet.incompleteness(united.coverage, united.rejected_count)
+  path = options.baseline.path()
+  (judgment, saving) = {
+    if options.dry_run or incomplete is not none {
+      (ratchet.judge(read_baseline(path), united.coverage), Saving.skipped)
+    } else {
+      judge_and_save(path, united.coverage)
+    }
+  } catch e {
+    fail Stopped { message: "can't use the baseline: {e}" }
   }
 
-  if united.rejected_count > 0 { 3 } else { 0 }
+  verdict = incomplete else judgment.verdict()
+  output = united.warnings + summary.folder_table(judgment) + summary.verdict(verdict, saving)
+  io.write_stdout(output) catch e { fail Stopped { message: "the output is incomplete: {e}" } }
+
+  exit_code(verdict)
 }
 
 fn main() -> u8 {

@@ -1,5 +1,7 @@
 // These tests run the real main on a simulated machine, with the real Go code.
-import server/scenarios { CommandResult, run_command, write_file }
+import server/scenarios {
+  CommandResult, check_all_or_nothing, check_concurrent, read_file, run_command, write_file,
+}
 
 // Makes a Cobertura report from "path=101 other=0", where each digit is the next line's count.
 fn report(files: Str) -> Text {
@@ -26,17 +28,20 @@ fn with_project(scene: fn()) {
   })
 }
 
-fn ratchet(arguments: Str) -> CommandResult { run_command("--files list {arguments}") }
+const inputs = "--files list --baseline base.json"
+
+fn check(arguments: Str) -> CommandResult { run_command("{inputs} {arguments}") }
 
 test "reports from two machines are united, however often they're given" with scenarios {
   with_project(() => {
     reports = each("linux.xml windows.xml", "windows.xml linux.xml linux.xml windows.xml")
-    expect ratchet(reports) == CommandResult {
+    expect check(reports) == CommandResult {
       stdout: """
-        Folder  Lines  Coverage
-        .         4/6    66.66%
-        cart      3/4    75.00%
-        tax       1/2    50.00%
+        Folder      Coverage  Standard  Result
+        .       66.66% (4/6)         -  new
+        cart    75.00% (3/4)         -  new
+        tax     50.00% (1/2)         -  new
+        PASS: no folder is below its standard. Started a new baseline.
 
         """,
     }
@@ -46,8 +51,8 @@ test "reports from two machines are united, however often they're given" with sc
 test "ambiguous and unknown paths are reported, and count for nothing" with scenarios {
   with_project(() => {
     write_file("odd.xml", report("util.go=11 /go/fmt/print.go=1 util.go=1 a&#10;PASS=1"))
-    alone = ratchet("linux.xml").stdout
-    expect ratchet("linux.xml odd.xml") == CommandResult {
+    alone = check("--dry-run linux.xml").stdout
+    expect check("--dry-run linux.xml odd.xml") == CommandResult {
       stdout: """
         Ambiguous in odd.xml: util.go could mean cart/util.go or tax/util.go
         Unmatched in odd.xml: /go/fmt/print.go isn't in the file list
@@ -61,16 +66,17 @@ test "ambiguous and unknown paths are reported, and count for nothing" with scen
 test "no line of a rejected report counts" with scenarios {
   with_project(() => {
     write_file("bad.xml", report("cart/sum.go=1111 tax/util.go=1x"))
-    outcome = ratchet("bad.xml linux.xml lost.xml")
+    outcome = check("bad.xml linux.xml lost.xml")
     expect outcome == CommandResult {
       exit_code: 3,
       stdout: """
         Rejected bad.xml: tax/util.go: line 2: "x" isn't a count
         Rejected lost.xml: no such file or folder
-        Folder  Lines  Coverage
-        .         3/6    50.00%
-        cart      2/4    50.00%
-        tax       1/2    50.00%
+        Folder      Coverage  Standard  Result
+        .       50.00% (3/6)         -  new
+        cart    50.00% (2/4)         -  new
+        tax     50.00% (1/2)         -  new
+        INCOMPLETE: 2 reports were rejected. The baseline wasn't saved.
 
         """,
     }
@@ -79,12 +85,83 @@ test "no line of a rejected report counts" with scenarios {
 
 test "the file list may be piped in, and a bad one stops the run" with scenarios {
   with_project(() => {
-    expect run_command("--files - windows.xml", input: "cart/sum.go").stdout.contains("2/4")
-    expect run_command("--files - windows.xml", input: "/cart/sum.go") == CommandResult {
-      exit_code: 2,
-      stderr: "ratchet: can't read the file list: \"/cart/sum.go\" isn't a path from the top of the project\n",
+    expect run_command("--files - --baseline b windows.xml", input: "cart/sum.go").stdout
+      .contains("2/4")
+    expect run_command("--files - --baseline b windows.xml", input: "/cart/sum.go")
+      == CommandResult {
+        exit_code: 2,
+        stderr: "ratchet: can't read the file list: \"/cart/sum.go\" isn't a path from the top of the project\n",
+      }
+
+    expect check("").exit_code == 2
+  })
+}
+
+test "one folder slips while another's standard is raised" with scenarios {
+  with_project(() => {
+    _ = check("linux.xml")
+    write_file("next.xml", report("cart/sum.go=1110 tax/util.go=00"))
+    expect check("next.xml") == CommandResult {
+      exit_code: 1,
+      stdout: """
+        Folder      Coverage      Standard  Result
+        .       50.00% (3/6)  50.00% (3/6)  held
+        cart    75.00% (3/4)  50.00% (2/4)  improved
+        tax      0.00% (0/2)  50.00% (1/2)  SLIPPED
+        FAIL: 1 folder slipped. Updated the baseline.
+
+        """,
     }
 
-    expect ratchet("").exit_code == 2
+    expect check("next.xml").stdout.ends_with("1 folder slipped. The baseline is unchanged.\n")
+    expect check("linux.xml").stdout.contains("cart    50.00% (2/4)  75.00% (3/4)  SLIPPED")
+    expect check("linux.xml windows.xml").exit_code == 0
+  })
+}
+
+test "a dry run or an incomplete one saves nothing" with scenarios {
+  with_project(() => {
+    write_file("foreign.xml", report("other.go=1"))
+    if each(false, true) { _ = check("linux.xml") }
+    before = read_file("base.json")
+    expect check("--dry-run linux.xml windows.xml").exit_code == 0
+    expect check("linux.xml windows.xml lost.xml").exit_code == 3
+    expect check("foreign.xml").exit_code == 3
+    expect read_file("base.json") == before
+  })
+}
+
+test "a damaged baseline stops the run, and is left alone" with scenarios {
+  with_project(() => {
+    _ = check("linux.xml")
+    good = read_file("base.json") else panic("the first run saves a baseline")
+    damaged = each(
+      "",
+      `{}`,
+      "<<<<<<< HEAD\n{good}",
+      good.replace(`"covered": 3`, `"covered": 7`),
+      good.replace(`"tax": `, `"cart": `),
+      good.replace(`"standards"`, `"newer": 1, "standards"`),
+    )
+    write_file("base.json", damaged)
+    outcome = check(each("linux.xml", "--dry-run linux.xml"))
+    expect outcome.exit_code == 2
+      and outcome.stderr.starts_with("ratchet: can't use the baseline: ")
+    expect read_file("base.json") == damaged
+  })
+}
+
+test "two runs at once keep each other's raises" with scenarios {
+  with_project(() => {
+    if each(false, true) { _ = check("linux.xml") }
+    write_file("tax.xml", report("cart/sum.go=1100 tax/util.go=11"))
+    check_concurrent("{inputs} linux.xml windows.xml", "{inputs} tax.xml")
+  })
+}
+
+test "whatever fails, the baseline is the old one or the new one" with scenarios {
+  with_project(() => {
+    _ = check("linux.xml")
+    check_all_or_nothing("{inputs} linux.xml windows.xml")
   })
 }

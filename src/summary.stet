@@ -3,7 +3,9 @@ import printf
 import unicode
 import ./paths
 import ./project { Match }
-import ./tally { Tally }
+import ./ratchet { Judgment }
+import ./standards
+import ./tally { Share }
 
 // Reports choose their paths, so these mustn't be able to forge a line or drive the terminal.
 fn line(text: Str) -> Text { "{printf.replace_control_chars(text)}\n" }
@@ -11,21 +13,53 @@ fn line(text: Str) -> Text { "{printf.replace_control_chars(text)}\n" }
 pub fn rejected(report: Str, reason: Str) -> Text { line("Rejected {report}: {reason}") }
 
 pub fn unmatched(report: Str, reasons: Map<Text, Match>) -> Text {
-  reasons
-    .map((path, reason) => match reason {
-      :ambiguous(files) => line("Ambiguous in {report}: {path} could mean {files.join(" or ")}")
-      :unknown => line("Unmatched in {report}: {path} isn't in the file list")
-      :file(_) => panic("a path that was matched is among the unmatched")
-    })
-    .join("")
+  lines = reasons.map((path, reason) => match reason {
+    :ambiguous(files) => line("Ambiguous in {report}: {path} could mean {files.join(" or ")}")
+    :unknown => line("Unmatched in {report}: {path} isn't in the file list")
+    :file(_) => panic("a path that was matched is among the unmatched")
+  })
+
+  lines.join("")
 }
 
-pub fn folder_table(folders: Map<Text, Tally>) -> Text {
-  var rows: List<List<Text>> = [["Folder", "Lines", "Coverage"]]
-  for folder in folders.keys().sorted_by(name => paths.tree_order(name)) {
-    now = folders[folder]
-    rows.push([folder, "{now.covered}/{now.lines}", now.percent()])
+fn cell(share: Share?) -> Text {
+  known = share else return "-"
+  "{known.percent()} ({known.covered}/{known.lines})"
+}
+
+table label(change: standards.Change) -> Str {
+  :first   => "new"
+  :raised  => "improved"
+  :held    => "held"
+  :slipped => "SLIPPED"
+}
+
+pub fn folder_table(judgment: Judgment) -> Text {
+  var rows: List<List<Text>> = [["Folder", "Coverage", "Standard", "Result"]]
+  for folder in judgment.folders.keys().sorted_by(name => paths.tree_order(name)) {
+    now = judgment.folders[folder]
+    standard = judgment.standards.get(folder)
+    rows.push([folder, cell(now), cell(standard), label(standards.compare(now, standard))])
   }
 
   unicode.format_table(rows, [:left, :right, :right])
+}
+
+// What became of the baseline's file.
+pub table Saving | sentence: Str {
+  started        | "Started a new baseline."
+  updated        | "Updated the baseline."
+  unchanged      | "The baseline is unchanged."
+  skipped        | "The baseline wasn't saved."
+}
+
+pub fn verdict(outcome: ratchet.Verdict, saving: Saving) -> Text {
+  finding = match outcome {
+    :pass => "PASS: no folder is below its standard."
+    :slipped(count) => "FAIL: {count.with_noun("folder", "folders")} slipped."
+    :rejected(count) => "INCOMPLETE: {count.with_noun("report was", "reports were")} rejected."
+    :nothing_measured => "INCOMPLETE: no report measured a line of any listed file."
+  }
+
+  line("{finding} {saving.sentence}")
 }
