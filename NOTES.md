@@ -4,6 +4,7 @@
 - **May a move change a folder's standard?** Moving a well-tested file out of a folder lowers that folder's percentage, yet the baseline must never drop by itself. So the standard stays, and the file goes on counting in its old folder until every folder can meet its standard with the file in its new one, or someone passes `--accept`.
 - **Is the longest match a guess?** With `util.go` and `pkg/util.go` both listed, `/ci/pkg/util.go` could mean either, since nothing says where the checkout begins. It's left unmatched, and `--root` settles it.
 - **Should a run with a rejected report raise the baseline?** It doesn't. The lost report may have measured untested lines, and a standard that's raised too far never comes down by itself.
+- **Should the baseline know which reports to expect?** It doesn't. If a report is left off the command line, and it alone measured some untested lines of a file that other reports also cover, that looks just like deleting those lines, and raises the standard.
 - **Is deleting well-tested code a slip?** It is, if it lowers a folder's percentage. `--accept` lets it through.
 
 ## Rules that must always hold
@@ -13,4 +14,4 @@
 4. The baseline never drops unless I ask for that, even in a crash or when two runs overlap.
 5. A run fails if any folder is below its standard, by however little, and the standard rises wherever coverage improved.
 6. Moving a file doesn't fail a run, and doesn't hide a drop.
-7. Losing a report never makes the project look better.
+7. A file that drops out of the reports never makes the project look better.

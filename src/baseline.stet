@@ -3,17 +3,23 @@ import json { Json }
 import ./paths
 import ./tally { Folders }
 
-pub data Baseline { standards: Folders }
+// A file as it was when a report last measured it.
+pub data KnownFile { lines: u32 }
+
+pub data Baseline { standards: Folders, files: Map<Text, KnownFile> }
 
 pub Baseline is Json { is_saved = true }
 
+pub fn Baseline.empty() -> Baseline { Baseline { standards: Map(), files: Map() } }
+
 // Only a missing file starts a new baseline. Doing so for a damaged one would drop every standard.
 pub fn Baseline.decode(saved: [u8]?) -> Baseline {
-  json.decode_saved<Baseline>(saved else return Baseline { standards: Map() })
+  json.decode_saved<Baseline>(saved else return Baseline.empty())
 }
 
 pub fn Baseline.encode(self) -> Text {
-  "{json.pretty(json.encode(Baseline { standards: in_tree_order(@standards) }))}\n"
+  sorted = Baseline { standards: in_tree_order(@standards), files: in_tree_order(@files) }
+  "{json.pretty(json.encode(sorted))}\n"
 }
 
 // Keeps the saved file's diffs small.

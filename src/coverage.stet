@@ -1,13 +1,10 @@
 // Unites reports into the lines that were measured, and that ran, in each of the project's files.
 import ./project { Match, Project }
 import ./reports { Line, LineNumber, Report }
-import ./tally { Tally }
 
 // Only whether a line ran is kept, and not how often, so no number of reports can overflow a count.
 pub type FileLines { pub readonly measured: Set<LineNumber>, pub readonly ran: Set<LineNumber> }
   claim every number in @ran { @measured.has(number) }
-
-pub fn FileLines.tally(self) -> Tally { Tally { covered: @ran.size, lines: @measured.size } }
 
 pub type Coverage { pub readonly files: Map<Text, FileLines> }
 

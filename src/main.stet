@@ -6,7 +6,7 @@ import system
 import ./baseline { Baseline }
 import ./coverage { Coverage }
 import ./project { Project }
-import ./ratchet { Judgment, Verdict }
+import ./ratchet { Judgment, Run, Verdict }
 import ./reports { Reports }
 import ./summary { Saving }
 
@@ -15,6 +15,7 @@ data Options {
   files: cli.FileOrDash,  // the project's files, one on each line, or - for standard input
   baseline: cli.File,     // where the standards are kept, which the first run creates
   dry_run: Bool,          // give the verdict, but save nothing
+  accept: Bool,           // make this run the baseline, even where that lowers it
   reports: ReportFiles,
 }
 
@@ -64,11 +65,11 @@ fn read_baseline(path: Path) -> Baseline {
 }
 
 // The judgment is made under the file's lock, so that runs which overlap keep each other's raises.
-fn judge_and_save(path: Path, coverage: Coverage) -> (Judgment, Saving) {
+fn judge_and_save(path: Path, run: Run) -> (Judgment, Saving) {
   var outcome: (Judgment, Saving)? = none
   io.update(path, saved => {
     before = Baseline.decode(saved)
-    judgment = ratchet.judge(before, coverage)
+    judgment = run.against(before)
     if saved is some(bytes) and judgment.next == before {
       outcome = (judgment, :unchanged)
       return copy bytes
@@ -82,32 +83,37 @@ fn judge_and_save(path: Path, coverage: Coverage) -> (Judgment, Saving) {
 }
 
 table exit_code(verdict: Verdict) -> u8 {
-  :pass                             => 0
+  :pass or :accepted(_)             => 0
   :slipped(_)                       => 1
   :rejected(_) or :nothing_measured => 3
 }
 
-fn run(options: Options) -> u8 {
+fn run_ratchet(options: Options) -> u8 {
   claim never uses files except [files.read, judge_and_save]
   claim if options.dry_run { judge_and_save never called }
+  claim before judge_and_save(_, given) { given.accepts == options.accept }
   claim before judge_and_save(_, _) { last unite returned united and united.rejected_count <= 0 }
 
   project = read_project(options.files)
   united = unite(options.reports, project)
   incomplete = ratchet.incompleteness(united.coverage, united.rejected_count)
+  run = Run { project, coverage: united.coverage, accepts: options.accept }
   path = options.baseline.path()
   (judgment, saving) = {
     if options.dry_run or incomplete is not none {
-      (ratchet.judge(read_baseline(path), united.coverage), Saving.skipped)
+      (run.against(read_baseline(path)), Saving.skipped)
     } else {
-      judge_and_save(path, united.coverage)
+      judge_and_save(path, run)
     }
   } catch e {
     fail Stopped { message: "can't use the baseline: {e}" }
   }
 
-  verdict = incomplete else judgment.verdict()
-  output = united.warnings + summary.folder_table(judgment) + summary.verdict(verdict, saving)
+  verdict = incomplete else run.verdict(judgment)
+  output = united.warnings
+    + summary.file_notes(judgment)
+    + summary.folder_table(judgment)
+    + summary.verdict(verdict, saving)
   io.write_stdout(output) catch e { fail Stopped { message: "the output is incomplete: {e}" } }
 
   exit_code(verdict)
@@ -115,5 +121,5 @@ fn run(options: Options) -> u8 {
 
 fn main() -> u8 {
   options = cli.read<Options>("ratchet") catch e { return cli.report(e) }
-  run(options) catch e { io.report(2, "ratchet: {system.unquoted_line(e.message)}") }
+  run_ratchet(options) catch e { io.report(2, "ratchet: {system.unquoted_line(e.message)}") }
 }

@@ -126,6 +126,7 @@ test "a dry run or an incomplete one saves nothing" with scenarios {
     before = read_file("base.json")
     expect check("--dry-run linux.xml windows.xml").exit_code == 0
     expect check("linux.xml windows.xml lost.xml").exit_code == 3
+    expect check("--accept linux.xml windows.xml lost.xml").exit_code == 3
     expect check("foreign.xml").exit_code == 3
     expect read_file("base.json") == before
   })
@@ -163,5 +164,52 @@ test "whatever fails, the baseline is the old one or the new one" with scenarios
   with_project(() => {
     _ = check("linux.xml")
     check_all_or_nothing("{inputs} linux.xml windows.xml")
+  })
+}
+
+test "a file that's missing from the reports counts as not covered" with scenarios {
+  with_project(() => {
+    _ = check("linux.xml")
+    expect check("windows.xml") == CommandResult {
+      exit_code: 1,
+      stdout: """
+        Missing from every report: tax/util.go, so its lines count as not covered
+        Folder      Coverage      Standard  Result
+        .       33.33% (2/6)  50.00% (3/6)  SLIPPED
+        cart    50.00% (2/4)  50.00% (2/4)  held
+        tax      0.00% (0/2)  50.00% (1/2)  SLIPPED
+        FAIL: 2 folders slipped. The baseline is unchanged.
+
+        """,
+    }
+  })
+}
+
+test "losing the report of an untested file raises nothing, and deleting the file does"
+    with scenarios {
+  with_project(() => {
+    write_file("untested.xml", report("cart/util.go=0000"))
+    _ = check("linux.xml untested.xml")
+    expect check("linux.xml").stdout.ends_with("The baseline is unchanged.\n")
+    write_file("list", "cart/sum.go\ntax/util.go")
+    expect check("linux.xml").stdout.contains("cart    50.00% (2/4)   25.00% (2/8)  improved")
+  })
+}
+
+test "--accept lowers the baseline, and forgets files that are no longer measured" with scenarios {
+  with_project(() => {
+    _ = check("linux.xml windows.xml")
+    accepted = check("--accept windows.xml")
+    expect accepted.exit_code == 0
+    expect accepted.stdout.ends_with("ACCEPTED: 2 folders slipped. Updated the baseline.\n")
+    expect check("windows.xml") == CommandResult {
+      stdout: """
+        Folder      Coverage      Standard  Result
+        .       50.00% (2/4)  50.00% (2/4)  held
+        cart    50.00% (2/4)  50.00% (2/4)  held
+        PASS: no folder is below its standard. The baseline is unchanged.
+
+        """,
+    }
   })
 }

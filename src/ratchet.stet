@@ -1,32 +1,51 @@
 // Judges one run against the baseline, and works out the next baseline.
 import ./baseline { Baseline }
 import ./coverage { Coverage }
-import ./paths
+import ./project { Project }
 import ./standards { count_slipped, is_best_of, meets, never_lower, raise }
-import ./tally { Folders, roll_up }
+import ./tally { Folders }
+import ./tracking { TrackedFile }
 
 pub data Judgment {
+  files: List<TrackedFile>,
   folders: Folders,    // Each folder's coverage in this run.
   standards: Folders,  // What it was compared with.
   slipped_count: Int,
   next: Baseline,
 }
 
-pub fn judge(before: Baseline, coverage: Coverage) -> Judgment {
+fn judge(before: Baseline, project: Project, coverage: Coverage) -> Judgment {
   claim never_lower(before.standards, result.next.standards)
   claim is_best_of(result.next.standards, before.standards, result.folders)
   claim (result.slipped_count == 0) == meets(result.folders, before.standards)
 
-  folders = roll_up(coverage.files.map((file, lines) => ("{paths.parent(file)}", lines.tally())))
-  Judgment {
-    folders,
-    standards: before.standards,
-    slipped_count: count_slipped(folders, before.standards),
-    next: Baseline { standards: raise(before.standards, folders) },
+  files = tracking.track(before.files, project, coverage)
+  folders = tracking.totals(files)
+  next = Baseline {
+    standards: raise(before.standards, folders),
+    files: Map.of(files, file => (file.path, file.known)),
   }
+
+  slipped_count = count_slipped(folders, before.standards)
+  Judgment { files, folders, standards: before.standards, slipped_count, next }
 }
 
-pub type Verdict = pass | slipped(Int) | rejected(Int) | nothing_measured
+// Makes this run the baseline, as if it were the first. Nothing else lowers a standard.
+fn accept(before: Baseline, project: Project, coverage: Coverage) -> Judgment {
+  fresh = judge(Baseline.empty(), project, coverage)
+  slipped_count = count_slipped(fresh.folders, before.standards)
+  Judgment { ..fresh, standards: before.standards, slipped_count }
+}
+
+pub data Run { project: Project, coverage: Coverage, accepts: Bool }
+
+pub fn Run.against(self, before: Baseline) -> Judgment {
+  claim @accepts or never_lower(before.standards, result.next.standards)
+
+  if @accepts { accept(before, @project, @coverage) } else { judge(before, @project, @coverage) }
+}
+
+pub type Verdict = pass | slipped(Int) | accepted(Int) | rejected(Int) | nothing_measured
 
 // Returns why the reports can't be trusted to set a standard, if they can't.
 pub fn incompleteness(coverage: Coverage, rejected_count: Int) -> Verdict? {
@@ -37,6 +56,9 @@ pub fn incompleteness(coverage: Coverage, rejected_count: Int) -> Verdict? {
   none
 }
 
-pub fn Judgment.verdict(self) -> Verdict {
-  if @slipped_count == 0 { :pass } else { :slipped(@slipped_count) }
+pub fn Run.verdict(self, judgment: Judgment) -> Verdict {
+  claim (result == :pass) == (judgment.slipped_count == 0)
+
+  count = judgment.slipped_count
+  if count == 0 { :pass } else if @accepts { :accepted(count) } else { :slipped(count) }
 }

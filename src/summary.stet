@@ -22,6 +22,17 @@ pub fn unmatched(report: Str, reasons: Map<Text, Match>) -> Text {
   lines.join("")
 }
 
+pub fn file_notes(judgment: Judgment) -> Text {
+  var notes = ""
+  for file in judgment.files {
+    if not file.is_reported and file.known.lines > 0 {
+      notes += line("Missing from every report: {file.path}, so its lines count as not covered")
+    }
+  }
+
+  notes
+}
+
 fn cell(share: Share?) -> Text {
   known = share else return "-"
   "{known.percent()} ({known.covered}/{known.lines})"
@@ -57,6 +68,7 @@ pub fn verdict(outcome: ratchet.Verdict, saving: Saving) -> Text {
   finding = match outcome {
     :pass => "PASS: no folder is below its standard."
     :slipped(count) => "FAIL: {count.with_noun("folder", "folders")} slipped."
+    :accepted(count) => "ACCEPTED: {count.with_noun("folder", "folders")} slipped."
     :rejected(count) => "INCOMPLETE: {count.with_noun("report was", "reports were")} rejected."
     :nothing_measured => "INCOMPLETE: no report measured a line of any listed file."
   }
