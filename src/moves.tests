@@ -1,0 +1,58 @@
+// Reads "path=fingerprint", or just "path" for a file that no report mentions.
+fn candidates(files: Str) -> List<Candidate> {
+  files.words().map(word => {
+    (path, fingerprint) = word.cut('=')
+    Candidate { path, fingerprint }
+  })
+}
+
+fn moved(gone: Str, arrived: Str, stated: [(Text, Text)] = []) -> Text {
+  old_paths = find(candidates(gone), candidates(arrived), stated)
+  old_paths.map((to, from) => "{from}>{to}").sorted().join(" ")
+}
+
+test "a file is followed if it keeps its name or its lines" {
+  expect moved("a/x.go=1", "b/x.go=2 b/y.go=3") == "a/x.go>b/x.go"
+  expect moved("a/x.go=1", "b/y.go=1 b/z.go=2") == "a/x.go>b/y.go"
+  expect moved("a/x.go=1", "b/y.go=2") == ""
+}
+
+test "files of one name are told apart by their lines, or else by their folders" {
+  expect moved("a/mod.rs=1 b/mod.rs=2", "c/mod.rs=2 d/mod.rs=1")
+    == "a/mod.rs>d/mod.rs b/mod.rs>c/mod.rs"
+  expect moved("p/a/m.rs=1 p/b/m.rs=2", "q/b/m.rs=3 q/a/m.rs=4")
+    == "p/a/m.rs>q/a/m.rs p/b/m.rs>q/b/m.rs"
+}
+
+test "a tie is no move" {
+  expect moved("a/x.go=1", "b/x.go=1 c/x.go=1") == ""
+  expect moved("a/x.go=1 b/x.go=1", "c/x.go=1") == ""
+}
+
+test "a file that no report mentions is the last choice" {
+  expect moved("a/x.go=1", "b/x.go") == "a/x.go>b/x.go"
+  expect moved("a/x.go=1", "docs/a/x.go b/x.go=2") == "a/x.go>b/x.go"
+}
+
+test "a stated move overrules the evidence" {
+  expect moved("a/x.go=1", "b/x.go=1 c/y.go=2", [("a/x.go", "c/y.go")]) == "a/x.go>c/y.go"
+}
+
+type Name = a | b | c
+type Sketch = List<(Name, Name, Name?)>
+
+fn sketched(top: Str, files: Sketch) -> List<Candidate> {
+  by_path = Map.of(files, ((folder, name, lines)) => ("{top}/{folder}/{name}", lines))
+  by_path.map((path, lines) => Candidate { path, fingerprint: lines.map(name => "{name}") })
+}
+
+test "no file moves to two places, and the lists' order doesn't matter" (
+  before: Sketch,
+  after: Sketch,
+) {
+  gone = sketched("old", before)
+  arrived = sketched("new", after)
+  old_paths = find(gone, arrived, [])
+  expect Set.of(old_paths.values()).size == old_paths.size
+  expect find(gone.reversed(), arrived.reversed(), []) == old_paths
+}
