@@ -4,7 +4,11 @@ import ./paths
 import ./tally { Folders }
 
 // A file as it was when a report last measured it.
-pub data KnownFile { lines: u32 }
+pub data KnownFile {
+  lines: u32,
+  fingerprint: Text,  // A hash of the measured lines' numbers, by which a moved file is recognized.
+  counted_in: Text?,  // The folder that it moved from, for as long as it still counts there.
+}
 
 pub data Baseline { standards: Folders, files: Map<Text, KnownFile> }
 

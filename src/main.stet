@@ -5,6 +5,7 @@ import io
 import system
 import ./baseline { Baseline }
 import ./coverage { Coverage }
+import ./paths
 import ./project { Project }
 import ./ratchet { Judgment, Run, Verdict }
 import ./reports { Reports }
@@ -12,17 +13,21 @@ import ./summary { Saving }
 
 // Unites XML coverage reports, and fails if any folder has slipped below its standard.
 data Options {
-  files: cli.FileOrDash,  // the project's files, one on each line, or - for standard input
-  baseline: cli.File,     // where the standards are kept, which the first run creates
-  dry_run: Bool,          // give the verdict, but save nothing
-  accept: Bool,           // make this run the baseline, even where that lowers it
+  files: cli.FileOrDash,      // the project's files, one on each line, or - for standard input
+  baseline: cli.File,         // where the standards are kept, which the first run creates
+  dry_run: Bool,              // give the verdict, but save nothing
+  accept: Bool,               // make this run the baseline, even where that lowers it
+  moved: List<(Text, Text)>,  // a move that wasn't recognized
   reports: ReportFiles,
 }
 
 type ReportFiles = List<cli.File> where it.size > 0
 
 Options is cli.Cli {
-  files as "--files LIST", baseline as "--baseline FILE", reports as "REPORT"
+  files as "--files LIST",
+  baseline as "--baseline FILE",
+  moved as "--moved OLD=NEW",
+  reports as "REPORT"
 }
 
 // The run can't go on.
@@ -32,6 +37,19 @@ fn read_project(list: cli.FileOrDash) -> Project {
   Project.parse(io.reader_or_stdin(list.path()).read_all()) catch e {
     fail Stopped { message: "can't read the file list: {e}" }
   }
+}
+
+fn checked_move(from: Str, to: Str, project: Project) -> (Text, Text) {
+  move = (paths.clean(from), paths.clean(to))
+  if project.files.has(move.0) {
+    fail Stopped { message: "--moved: {from} is still in the file list" }
+  }
+
+  if not project.files.has(move.1) {
+    fail Stopped { message: "--moved: {to} isn't in the file list" }
+  }
+
+  move
 }
 
 // The accepted reports' lines, and what has to be said about the rest.
@@ -95,9 +113,10 @@ fn run_ratchet(options: Options) -> u8 {
   claim before judge_and_save(_, _) { last unite returned united and united.rejected_count <= 0 }
 
   project = read_project(options.files)
+  stated_moves = options.moved.map(((from, to)) => checked_move(from, to, project))
   united = unite(options.reports, project)
   incomplete = ratchet.incompleteness(united.coverage, united.rejected_count)
-  run = Run { project, coverage: united.coverage, accepts: options.accept }
+  run = Run { project, coverage: united.coverage, stated_moves, accepts: options.accept }
   path = options.baseline.path()
   (judgment, saving) = {
     if options.dry_run or incomplete is not none {

@@ -213,3 +213,67 @@ test "--accept lowers the baseline, and forgets files that are no longer measure
     }
   })
 }
+
+// Runs on a project that has just the report's files.
+fn check_tree(files: Str, options: Str = "") -> CommandResult {
+  write_file("list", files.words().map(word => word.cut('=').0).join("\n"))
+  write_file("tree.xml", report(files))
+  check("{options} tree.xml")
+}
+
+test "a moved file counts in its old folder until both folders can do without that" with scenarios {
+  with_project(() => {
+    _ = check_tree("a/good.go=111 a/poor.go=10 b/other.go=1110")
+    expect check_tree("b/good.go=111 a/poor.go=10 b/other.go=1110") == CommandResult {
+      stdout: """
+        Moved: a/good.go to b/good.go
+        Still counted in a: b/good.go
+        Folder      Coverage      Standard  Result
+        .       77.77% (7/9)  77.77% (7/9)  held
+        a       80.00% (4/5)  80.00% (4/5)  held
+        b       75.00% (3/4)  75.00% (3/4)  held
+        PASS: no folder is below its standard. Updated the baseline.
+
+        """,
+    }
+
+    expect check_tree("b/good.go=111 a/poor.go=11 b/other.go=1110") == CommandResult {
+      stdout: """
+        Folder       Coverage      Standard  Result
+        .        88.88% (8/9)  77.77% (7/9)  improved
+        a       100.00% (2/2)  80.00% (4/5)  improved
+        b        85.71% (6/7)  75.00% (3/4)  improved
+        PASS: no folder is below its standard. Updated the baseline.
+
+        """,
+    }
+  })
+}
+
+test "renaming a folder doesn't escape its standard" with scenarios {
+  with_project(() => {
+    _ = check_tree("a/x.go=11 b/y.go=000")
+    expect check_tree("c/x.go=10 b/y.go=111").exit_code == 1
+    expect check_tree("c/x.go=10 b/y.go=111").exit_code == 1
+    expect check_tree("c/x.go=11 b/y.go=111").stdout.contains("c       100.00% (2/2)")
+  })
+}
+
+test "a file that was renamed and edited is followed with --moved" with scenarios {
+  with_project(() => {
+    _ = check_tree("a/x.go=11 a/y.go=0")
+    unaided = check_tree("b/z.go=111 a/y.go=0", "--dry-run")
+    expect unaided.exit_code == 1 and unaided.stdout.starts_with("No longer listed: a/x.go\n")
+    for _ in 0..2 {
+      expect check_tree("b/z.go=111 a/y.go=0", "--moved a/x.go=b/z.go").exit_code == 0
+    }
+
+    expect check("--moved a/y.go=b/z.go tree.xml") == CommandResult {
+      exit_code: 2,
+      stderr: "ratchet: --moved: a/y.go is still in the file list\n",
+    }
+
+    expect check("--moved a/x.go=b/q.go tree.xml")
+      == CommandResult { exit_code: 2, stderr: "ratchet: --moved: b/q.go isn't in the file list\n" }
+  })
+}

@@ -4,45 +4,55 @@ import ./coverage { Coverage }
 import ./project { Project }
 import ./standards { count_slipped, is_best_of, meets, never_lower, raise }
 import ./tally { Folders }
-import ./tracking { TrackedFile }
+import ./tracking { TrackedFile, totals }
+
+pub data Run {
+  project: Project,
+  coverage: Coverage,
+  stated_moves: List<(Text, Text)> = [],
+  accepts: Bool = false,
+}
 
 pub data Judgment {
   files: List<TrackedFile>,
-  folders: Folders,    // Each folder's coverage in this run.
-  standards: Folders,  // What it was compared with.
+  deleted: List<Text>,  // Files that left the list, and weren't recognized anywhere else.
+  folders: Folders,     // Each folder's coverage in this run.
+  standards: Folders,   // What it was compared with.
   slipped_count: Int,
   next: Baseline,
 }
 
-fn judge(before: Baseline, project: Project, coverage: Coverage) -> Judgment {
-  claim never_lower(before.standards, result.next.standards)
-  claim is_best_of(result.next.standards, before.standards, result.folders)
-  claim (result.slipped_count == 0) == meets(result.folders, before.standards)
-
-  files = tracking.track(before.files, project, coverage)
-  folders = tracking.totals(files)
-  next = Baseline {
-    standards: raise(before.standards, folders),
-    files: Map.of(files, file => (file.path, file.known)),
-  }
-
-  slipped_count = count_slipped(folders, before.standards)
-  Judgment { files, folders, standards: before.standards, slipped_count, next }
-}
-
-// Makes this run the baseline, as if it were the first. Nothing else lowers a standard.
-fn accept(before: Baseline, project: Project, coverage: Coverage) -> Judgment {
-  fresh = judge(Baseline.empty(), project, coverage)
-  slipped_count = count_slipped(fresh.folders, before.standards)
-  Judgment { ..fresh, standards: before.standards, slipped_count }
-}
-
-pub data Run { project: Project, coverage: Coverage, accepts: Bool }
-
 pub fn Run.against(self, before: Baseline) -> Judgment {
   claim @accepts or never_lower(before.standards, result.next.standards)
+  claim @accepts or is_best_of(result.next.standards, before.standards, result.folders)
+  claim (result.slipped_count == 0) == meets(result.folders, before.standards)
 
-  if @accepts { accept(before, @project, @coverage) } else { judge(before, @project, @coverage) }
+  // To accept a run is to treat it as the first. Nothing else lowers a standard.
+  start = if @accepts { Baseline.empty() } else { before }
+  tracked = tracking.track(start.files, @project, @coverage, @stated_moves)
+  files = settle_if_harmless(tracked, start.standards)
+  folders = totals(files)
+  Judgment {
+    files,
+    deleted: tracking.deleted(start.files, files),
+    folders,
+    standards: before.standards,
+    slipped_count: count_slipped(folders, before.standards),
+    next: Baseline {
+      standards: raise(start.standards, folders),
+      files: Map.of(files, file => (file.path, file.known)),
+    },
+  }
+}
+
+// Moved files start to count in their new folders only if the run passes both ways.
+fn settle_if_harmless(files: List<TrackedFile>, standards: Folders) -> List<TrackedFile> {
+  // So a move neither fails a run nor hides a drop.
+  claim meets(totals(result), standards) == meets(totals(files), standards)
+
+  if count_slipped(totals(files), standards) > 0 { return files }
+  settled = tracking.settled(files)
+  if count_slipped(totals(settled), standards) > 0 { files } else { settled }
 }
 
 pub type Verdict = pass | slipped(Int) | accepted(Int) | rejected(Int) | nothing_measured

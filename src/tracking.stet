@@ -1,44 +1,100 @@
-// Follows each file from the baseline to this run.
+// Follows each file from the baseline to this run, and says which folder it counts in.
+import codec
+import sha256
 import ./baseline { KnownFile }
-import ./coverage { Coverage }
+import ./coverage { Coverage, FileLines }
+import ./moves { Candidate }
 import ./paths
 import ./project { Project }
-import ./tally { Folders, Tally, roll_up }
+import ./tally { Count, Folders, Tally, roll_up }
 
 pub data TrackedFile {
   path: Text,
-  covered: tally.Count,
+  moved_from: Text?,  // Its path in the baseline, if that was different.
   is_reported: Bool,
+  covered: Count,
   known: KnownFile,  // What the next baseline will say about it.
 }
 
-// Returns the listed files that a report measures now, or did before, in order.
+// Returns the listed files that a report measures now, or did before, in order. A file that has
+// moved goes on counting in the folder that it counted in before.
 pub fn track(
   before: Map<Text, KnownFile>,
   project: Project,
   coverage: Coverage,
+  stated_moves: [(Text, Text)],
 ) -> List<TrackedFile> {
+  old_paths = find_moves(before, project, coverage, stated_moves)
   var tracked = List<TrackedFile>()
   for path in project.files.keys().sorted() {
+    moved_from = old_paths.get(path)
+    old_path = moved_from else path
+    was = before.get(old_path)
+    home = was?.counted_in else "{paths.parent(old_path)}"
+    counted_in: Text? = if home == paths.parent(path) { none } else { home }
     if coverage.files.get(path) is some(lines) {
-      known = KnownFile { lines: u32(lines.measured.size) }
-      tracked.push(TrackedFile { path, covered: lines.ran.size, is_reported: true, known })
-    } else if before.get(path) is some(known) {
+      known = KnownFile {
+        lines: u32(lines.measured.size),
+        fingerprint: fingerprint(lines),
+        counted_in,
+      }
+
+      tracked.push(TrackedFile {
+        path,
+        moved_from,
+        is_reported: true,
+        covered: lines.ran.size,
+        known,
+      })
+    } else if was is some(last_seen) {
       // No report ran its lines. Leaving them out would let a lost report pass for progress.
-      tracked.push(TrackedFile { path, covered: 0, is_reported: false, known })
+      known = KnownFile { ..last_seen, counted_in }
+      tracked.push(TrackedFile { path, moved_from, is_reported: false, covered: 0, known })
     }
   }
 
   tracked
 }
 
-pub fn totals(files: [TrackedFile]) -> Folders {
-  roll_up(
-    files.map(
-      file => (
-        "{paths.parent(file.path)}",
-        Tally { covered: file.covered, lines: file.known.lines },
-      )
-    )
-  )
+fn find_moves(
+  before: Map<Text, KnownFile>,
+  project: Project,
+  coverage: Coverage,
+  stated: [(Text, Text)],
+) -> Map<Text, Text> {
+  gone = before
+    .filter((path, known) => known.lines > 0 and not project.files.has(path))
+    .map((path, known) => Candidate { path, fingerprint: known.fingerprint })
+  arrived = project.files.filter(path => not before.has(path)).map(path => Candidate {
+    path,
+    fingerprint: coverage.files.get(path).map(lines => fingerprint(lines)),
+  })
+
+  moves.find(gone, arrived, stated)
 }
+
+// Baselines store this, so changing it would stop renamed files from being recognized.
+fn fingerprint(lines: FileLines) -> Text {
+  var numbers = List<u8>()
+  for number in lines.measured.keys().sorted() { numbers.put_be32(number) }
+  codec.hex(sha256.sha256(numbers)[..8])
+}
+
+// Returns the baseline's files that no tracked file continues.
+pub fn deleted(before: Map<Text, KnownFile>, files: [TrackedFile]) -> List<Text> {
+  continued = Set.of(files.map(file => file.moved_from else file.path))
+  before.keys().filter(path => not continued.has(path))
+}
+
+// Returns the files with each one counted in the folder that it's really in.
+pub fn settled(files: [TrackedFile]) -> List<TrackedFile> {
+  files.map(file => TrackedFile { ..file, known: KnownFile { ..file.known, counted_in: none } })
+}
+
+pub fn totals(files: [TrackedFile]) -> Folders {
+  roll_up(files.map(file => (file.folder(), file.tally())))
+}
+
+fn TrackedFile.folder(self) -> Text { @known.counted_in else "{paths.parent(@path)}" }
+
+fn TrackedFile.tally(self) -> Tally { Tally { covered: @covered, lines: @known.lines } }
