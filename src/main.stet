@@ -6,17 +6,18 @@ import system
 import ./baseline { Baseline }
 import ./coverage { Coverage }
 import ./paths
-import ./project { Project }
+import ./project { Project, Root }
 import ./ratchet { Judgment, Run, Verdict }
 import ./reports { Reports }
 import ./summary { Saving }
 
 // Unites XML coverage reports, and fails if any folder has slipped below its standard.
 data Options {
-  files: cli.FileOrDash,      // the project's files, one on each line, or - for standard input
-  baseline: cli.File,         // where the standards are kept, which the first run creates
-  dry_run: Bool,              // give the verdict, but save nothing
-  accept: Bool,               // make this run the baseline, even where that lowers it
+  files: cli.FileOrDash,  // the project's files, one on each line, or - for standard input
+  baseline: cli.File,  // where the standards are kept, which the first run creates
+  dry_run: Bool,  // give the verdict, but save nothing
+  accept: Bool,  // make this run the baseline, even where that lowers it
+  root: List<Text>,  // where a machine keeps the project, or with =FOLDER, one folder of it
   moved: List<(Text, Text)>,  // a move that wasn't recognized
   reports: ReportFiles,
 }
@@ -26,6 +27,7 @@ type ReportFiles = List<cli.File> where it.size > 0
 Options is cli.Cli {
   files as "--files LIST",
   baseline as "--baseline FILE",
+  root as "--root PATH",
   moved as "--moved OLD=NEW",
   reports as "REPORT"
 }
@@ -33,8 +35,13 @@ Options is cli.Cli {
 // The run can't go on.
 data Stopped { message: Text }
 
-fn read_project(list: cli.FileOrDash) -> Project {
-  Project.parse(io.reader_or_stdin(list.path()).read_all()) catch e {
+fn read_project(options: Options) -> Project {
+  roots = options.root.map(text => {
+    Root.parse(text)
+      else fail Stopped { message: "--root: {text} names a folder outside the project" }
+  })
+
+  Project.parse(io.reader_or_stdin(options.files.path()).read_all(), roots) catch e {
     fail Stopped { message: "can't read the file list: {e}" }
   }
 }
@@ -112,7 +119,7 @@ fn run_ratchet(options: Options) -> u8 {
   claim before judge_and_save(_, given) { given.accepts == options.accept }
   claim before judge_and_save(_, _) { last unite returned united and united.rejected_count <= 0 }
 
-  project = read_project(options.files)
+  project = read_project(options)
   stated_moves = options.moved.map(((from, to)) => checked_move(from, to, project))
   united = unite(options.reports, project)
   incomplete = ratchet.incompleteness(united.coverage, united.rejected_count)

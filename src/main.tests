@@ -63,6 +63,17 @@ test "ambiguous and unknown paths are reported, and count for nothing" with scen
   })
 }
 
+test "--root settles an ambiguous path" with scenarios {
+  with_project(() => {
+    write_file("odd.xml", report("util.go=11"))
+    expect check("--root .=tax odd.xml").stdout.contains("tax     100.00% (2/2)")
+    expect check("--root /ci=.. odd.xml") == CommandResult {
+      exit_code: 2,
+      stderr: "ratchet: --root: /ci=.. names a folder outside the project\n",
+    }
+  })
+}
+
 test "no line of a rejected report counts" with scenarios {
   with_project(() => {
     write_file("bad.xml", report("cart/sum.go=1111 tax/util.go=1x"))

@@ -45,6 +45,15 @@ pub fn join(folder: Str, path: Str) -> Text {
   if is_absolute(path) { path } else { clean("{folder}/{path}") }
 }
 
+// Returns the rest of a path that starts in `folder`.
+pub fn below(folder: Str, path: Str) -> Str? {
+  if folder == top {
+    return if is_inside(path) { path } else { none }
+  }
+
+  (try path.strip_prefix(folder.trim_suffix("/"))).strip_prefix("/")
+}
+
 // Returns "a/b/c", "b/c" and "c" for any of "a/b/c", "/a/b/c" and "../a/b/c".
 pub fn endings(path: Str) -> List<Str> {
   var found = List<Str>(), rest = path
@@ -85,6 +94,9 @@ expect clean("file:///c:/ci/a.cs") == "/C:/ci/a.cs"
 expect clean("a:b/c") == "a:b/c"
 expect join("/ci/build", "../a.c") == "/ci/a.c"
 expect join("/ci", "/usr/a.h") == "/usr/a.h"
+expect below("/ci", "/ci/a") == "a" and below("/ci", "/ci2/a") is none
+expect below("/", "/a") == "a" and below("/", "a") is none
+expect below(top, "a") == "a" and below(top, "/a") is none and below(top, "../a") is none
 expect endings("../a/b").join(" ") == "a/b b"
 expect endings("/a/b").join(" ") == "a/b b"
 expect folders_holding("a/b").join(" ") == "a/b a ."

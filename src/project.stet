@@ -4,6 +4,17 @@ import ./paths
 pub type Project {
   pub readonly files: Set<Text>,
   by_ending: Map<Text, List<Text>>,  // For "b/c", this has "b/c" and "a/b/c".
+  roots: List<Root>,
+}
+
+// Says that what some machine calls `prefix` is this folder of the project.
+pub type Root { prefix: Text, folder: Text }
+
+// Reads "PREFIX" or "PREFIX=FOLDER". Returns none if the folder is outside the project.
+pub fn Root.parse(text: Str) -> Root? {
+  (prefix, folder) = text.cut_last('=')
+  root = Root { prefix: paths.clean(prefix), folder: paths.clean(folder else paths.top) }
+  if paths.is_inside(root.folder) { root } else { none }
 }
 
 pub type ListError = not_utf8 | quoted(Text) | outside(Text)
@@ -19,10 +30,10 @@ pub ListError is Shown {
 }
 
 // Reads a list that has a path on each line, or a zero byte after each path.
-pub fn Project.parse(list: [u8]) -> Project {
+pub fn Project.parse(list: [u8], roots: [Root] = []) -> Project {
   text = (list.utf8() else fail ListError.not_utf8).trim_prefix("\u{feff}")
   has_zeros = text.has(0)
-  var project = Project { files: Set(), by_ending: Map() }
+  var project = Project { files: Set(), by_ending: Map(), roots }
   for written in if has_zeros { text.split(0).list() } else { text.lines() } {
     if written.is_empty() { continue }
 
@@ -61,14 +72,23 @@ fn decide(take candidates: List<Text>) -> Match {
 pub fn Project.candidates(self, sources: [Text], path: Str) -> List<Text> {
   cleaned = paths.clean(path)
   var files = if sources.is_empty() {
-    @matching_ending(cleaned)
+    @matching(cleaned)
   } else {
-    sources.flat_map(source => @matching_ending(paths.join(paths.clean(source), cleaned)))
+    sources.flat_map(source => @matching(paths.join(paths.clean(source), cleaned)))
   }
 
   files.sort()
   files.dedup()
   files
+}
+
+fn Project.matching(self, path: Str) -> List<Text> {
+  rooted = @roots.filter_map(root => paths.join(root.folder, try paths.below(root.prefix, path)))
+  if not rooted.is_empty() { return rooted.filter(file => @files.has(file)) }
+
+  // Once the checkouts are known, a path outside them is a library's, however it ends.
+  if paths.is_absolute(path) and @roots.any(root => paths.is_absolute(root.prefix)) { return [] }
+  @matching_ending(path)
 }
 
 // A machine may put its own folders before a file's path. A relative path may also start below the

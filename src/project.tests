@@ -1,4 +1,7 @@
-fn listing(files: Str) -> Project { Project.parse(files.replace(" ", "\n")) }
+fn listing(files: Str, roots: Str = "") -> Project {
+  parsed = roots.words().map(root => Root.parse(root) else panic("a test's root is valid"))
+  Project.parse(files.replace(" ", "\n"), parsed)
+}
 
 test "a list has lines or zero bytes, and any spelling of a path" {
   list = each("a/b.go\nc d.go", "\u{feff}.\\a\\b.go\r\n\r\nc d.go\r\na/b.go", "./a/b.go\0c d.go\0")
@@ -40,6 +43,26 @@ test "a report's sources narrow a relative path" {
   expect project.find(["/ci/a", "/ci/b"], "util.py") == :ambiguous(["a/util.py", "b/util.py"])
   expect project.find(["/ci/a"], "/ci/b/util.py") == :file("b/util.py")
   expect project.find(["/usr/lib"], "util.py") == :unknown
+}
+
+test "a path under a root means just one thing" {
+  project = listing("main.go a/main.go", `/ci c:\w\ /app=a . example.com/shop`)
+  expect project.find([], each("/ci/main.go", `C:\w\main.go`, "main.go")) == :file("main.go")
+  expect project.find([], each("/ci/a/main.go", "/app/main.go", "example.com/shop/a/main.go"))
+    == :file("a/main.go")
+  expect project.find(["/app"], "main.go") == :file("a/main.go")
+  expect project.find([], "/ci/generated/main.go") == :unknown
+}
+
+test "an absolute root shuts out other absolute paths, but not relative ones" {
+  expect listing("a/x.go", "/ci").find([], "/usr/lib/a/x.go") == :unknown
+  expect listing("a/x.go", "/ci").find([], "x.go") == :file("a/x.go")
+  expect listing("a/x.go", ".").find([], "/ci/a/x.go") == :file("a/x.go")
+}
+
+test "roots that overlap can leave a path ambiguous" {
+  expect listing("x.go a/x.go", "/ci /ci/a").find([], "/ci/a/x.go")
+    == :ambiguous(["a/x.go", "x.go"])
 }
 
 // With so few names, generated paths often share an ending.
