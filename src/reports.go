@@ -4,15 +4,17 @@ package main
 
 import (
 	"bytes"
+	"cmp"
 	"encoding/xml"
 	"errors"
 	"fmt"
 	"io"
+	"path"
 	"strconv"
 	"strings"
 )
 
-// Parse reads a Cobertura report.
+// Parse reads a Cobertura, Clover or JaCoCo report.
 func Parse(document []byte) (Report, error) {
 	decoder := xml.NewDecoder(bytes.NewReader(document))
 	root, err := nextElement(decoder)
@@ -55,10 +57,20 @@ func nextElement(decoder *xml.Decoder) (xml.StartElement, error) {
 }
 
 func readRoot(decoder *xml.Decoder, root xml.StartElement) (Report, error) {
-	if root.Name.Local == "coverage" {
+	switch root.Name.Local {
+	case "report":
+		var group jacocoGroup
+		if err := decoder.DecodeElement(&group, &root); err != nil {
+			return Report{}, err
+		}
+		var report Report
+		err := group.addTo(&report)
+		return report, err
+	case "coverage":
 		var coverage struct {
 			Sources  []string           `xml:"sources>source"`
 			Packages *coberturaPackages `xml:"packages"`
+			Project  *cloverProject     `xml:"project"`
 		}
 		if err := decoder.DecodeElement(&coverage, &root); err != nil {
 			return Report{}, err
@@ -66,8 +78,11 @@ func readRoot(decoder *xml.Decoder, root xml.StartElement) (Report, error) {
 		if coverage.Packages != nil {
 			return coverage.Packages.report(coverage.Sources)
 		}
+		if coverage.Project != nil {
+			return coverage.Project.report()
+		}
 	}
-	return Report{}, errors.New("it isn't a Cobertura report")
+	return Report{}, errors.New("it isn't a Cobertura, Clover or JaCoCo report")
 }
 
 // A class's methods repeat its lines, so they aren't read.
@@ -99,6 +114,90 @@ func (packages *coberturaPackages) report(sources []string) (Report, error) {
 		report.Entries = append(report.Entries, entry)
 	}
 	return report, nil
+}
+
+type cloverProject struct {
+	Files         []cloverFile `xml:"file"`
+	PackagedFiles []cloverFile `xml:"package>file"`
+}
+
+type cloverFile struct {
+	Name  string `xml:"name,attr"`
+	Path  string `xml:"path,attr"`
+	Lines []struct {
+		Number     string `xml:"num,attr"`
+		Kind       string `xml:"type,attr"`
+		Count      string `xml:"count,attr"`
+		TrueCount  string `xml:"truecount,attr"`
+		FalseCount string `xml:"falsecount,attr"`
+	} `xml:"line"`
+}
+
+func (project *cloverProject) report() (Report, error) {
+	var report Report
+	for _, file := range append(project.Files, project.PackagedFiles...) {
+		entry := Entry{Path: cmp.Or(file.Path, file.Name)}
+		if entry.Path == "" {
+			return Report{}, errors.New("a file has no name")
+		}
+		for _, line := range file.Lines {
+			var err error
+			switch {
+			case line.Kind == "method":
+				// A method's heading isn't a line of code.
+			case line.Kind == "cond" && line.Count == "":
+				// A condition ran if it was ever true or ever false.
+				err = cmp.Or(
+					addLine(&entry, line.Number, line.TrueCount),
+					addLine(&entry, line.Number, line.FalseCount))
+			default:
+				err = addLine(&entry, line.Number, line.Count)
+			}
+			if err != nil {
+				return Report{}, err
+			}
+		}
+		report.Entries = append(report.Entries, entry)
+	}
+	return report, nil
+}
+
+// JaCoCo counts a line's instructions that ran, and not how often they did.
+type jacocoGroup struct {
+	Groups   []jacocoGroup `xml:"group"`
+	Packages []struct {
+		Name  string `xml:"name,attr"`
+		Files []struct {
+			Name  string `xml:"name,attr"`
+			Lines []struct {
+				Number              string `xml:"nr,attr"`
+				CoveredInstructions string `xml:"ci,attr"`
+			} `xml:"line"`
+		} `xml:"sourcefile"`
+	} `xml:"package"`
+}
+
+func (group *jacocoGroup) addTo(report *Report) error {
+	for _, inner := range group.Groups {
+		if err := inner.addTo(report); err != nil {
+			return err
+		}
+	}
+	for _, javaPackage := range group.Packages {
+		for _, file := range javaPackage.Files {
+			if file.Name == "" {
+				return errors.New("a source file has no name")
+			}
+			entry := Entry{Path: path.Join(javaPackage.Name, file.Name)}
+			for _, line := range file.Lines {
+				if err := addLine(&entry, line.Number, line.CoveredInstructions); err != nil {
+					return err
+				}
+			}
+			report.Entries = append(report.Entries, entry)
+		}
+	}
+	return nil
 }
 
 // addLine takes the attributes as text, because encoding/xml reads a missing number as 0.

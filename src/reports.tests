@@ -17,6 +17,27 @@ const cobertura = """
   </coverage>
   """
 
+const clover = """
+  <coverage generated="1"><project>
+    <file name="/ci/top.php"><line num="1" type="method" count="1"/><line num="2" type="stmt" count="0"/></file>
+    <package name="cart"><file name="sum.js" path="/ci/cart/sum.js">
+      <line num="3" type="cond" count="0" truecount="0" falsecount="2"/>
+      <line num="4" type="cond" truecount="0" falsecount="5"/>
+    </file></package>
+  </project></coverage>
+  """
+
+const jacoco = """
+  <!DOCTYPE report PUBLIC "-//JACOCO//DTD Report 1.1//EN" "report.dtd">
+  <report name="shop">
+    <group name="all"><group name="core"><package name="com/shop">
+      <class name="com/shop/Cart" sourcefilename="Cart.java"/>
+      <sourcefile name="Cart.java"><line nr="3" mi="1" ci="4"/><line nr="5" mi="2" ci="0"/></sourcefile>
+    </package></group></group>
+    <package name=""><sourcefile name="Main.java"><line nr="1" mi="0" ci="1"/></sourcefile></package>
+  </report>
+  """
+
 fn rejection(xml: [u8]) -> Text {
   _ = Reports.parse(xml) catch e { return e.message }
   "accepted"
@@ -32,6 +53,29 @@ test "a Cobertura report gives its sources, and each class's lines" {
       Entry { path: "cart/__init__.py", lines: [] },
     ],
   }
+}
+
+test "a Clover report gives its statements and conditions" {
+  expect Reports.parse(clover).entries == [
+    Entry { path: "/ci/top.php", lines: [line(2, 0)] },
+    Entry { path: "/ci/cart/sum.js", lines: [line(3, 0), line(4, 0), line(4, 5)] },
+  ]
+  expect rejection(clover.replace(`falsecount="5"`, ""))
+    == `/ci/cart/sum.js: line 4: "" isn't a count`
+}
+
+test "a JaCoCo report gives the source files of all its groups" {
+  expect Reports.parse(jacoco).entries == [
+    Entry { path: "com/shop/Cart.java", lines: [line(3, 4), line(5, 0)] },
+    Entry { path: "Main.java", lines: [line(1, 1)] },
+  ]
+  expect rejection(jacoco.replace(`ci="4"`, "")) == `com/shop/Cart.java: line 3: "" isn't a count`
+}
+
+test "groups that nest without end are rejected" {
+  depth = 100_000
+  expect rejection("<report>{"<group>".repeat(depth)}{"</group>".repeat(depth)}</report>")
+    == "exceeded max depth"
 }
 
 test "the largest line number and count are read exactly" {
@@ -51,12 +95,14 @@ test "what isn't exactly one report is rejected" {
   expect rejection("") == "it has no XML element"
   expect rejection("mode: set") == "it has text outside any XML element"
   expect rejection("{cobertura}{cobertura}") == "it has more than one root element"
-  expect rejection(each("<testsuite/>", "<coverage/>")) == "it isn't a Cobertura report"
+  expect rejection(each("<testsuite/>", "<coverage/>"))
+    == "it isn't a Cobertura, Clover or JaCoCo report"
   expect rejection(cobertura.replace("filename=", "file=")) == "a class has no filename"
 }
 
 test "a report that's cut short anywhere is rejected" {
-  for size in 0..cobertura.size { expect rejection(cobertura.bytes[..size]) != "accepted" }
+  xml = each(cobertura, clover, jacoco)
+  for size in 0..xml.size { expect rejection(xml.bytes[..size]) != "accepted" }
 }
 
 test "an entity can't bring in a file" {
@@ -65,7 +111,7 @@ test "an entity can't bring in a file" {
 }
 
 test "a damaged report is read or rejected, and never crashes" (position: u16, byte: u8) {
-  var xml = copy cobertura.bytes
+  var xml = copy each(cobertura, clover, jacoco).bytes
   xml[Int(position) % xml.size] = byte
   _ = rejection(xml)
 }
