@@ -5,6 +5,7 @@ package main
 import (
 	"bytes"
 	"cmp"
+	"encoding/binary"
 	"encoding/xml"
 	"errors"
 	"fmt"
@@ -12,11 +13,15 @@ import (
 	"path"
 	"strconv"
 	"strings"
+	"unicode/utf16"
 )
 
 // Parse reads a Cobertura, Clover or JaCoCo report.
 func Parse(document []byte) (Report, error) {
-	decoder := xml.NewDecoder(bytes.NewReader(document))
+	decoder, err := newDecoder(document)
+	if err != nil {
+		return Report{}, err
+	}
 	root, err := nextElement(decoder)
 	if err == io.EOF {
 		return Report{}, errors.New("it has no XML element")
@@ -36,6 +41,56 @@ func Parse(document []byte) (Report, error) {
 		return Report{}, err
 	}
 	return report, nil
+}
+
+// newDecoder adds ASCII, Latin-1 and UTF-16 to the UTF-8 that encoding/xml reads by itself.
+func newDecoder(document []byte) (*xml.Decoder, error) {
+	order := utf16Order(document)
+	if order != nil {
+		if len(document)%2 != 0 {
+			return nil, errors.New("it ends in the middle of a character")
+		}
+		units := make([]uint16, len(document)/2)
+		for i := range units {
+			units[i] = order.Uint16(document[2*i:])
+		}
+		document = []byte(string(utf16.Decode(units)))
+	}
+
+	decoder := xml.NewDecoder(bytes.NewReader(document))
+	decoder.CharsetReader = func(label string, input io.Reader) (io.Reader, error) {
+		label = strings.ToLower(label)
+		switch {
+		// A byte-order mark overrules the label. With no mark, a label that could be read as
+		// ASCII can't really be UTF-16, though .NET writes that when it builds a report in memory.
+		case order != nil, label == "utf-16", label == "utf8", label == "us-ascii", label == "ascii":
+			return input, nil
+		case label == "iso-8859-1", label == "latin1":
+			return fromLatin1(input)
+		}
+		return nil, errors.New("this encoding isn't supported")
+	}
+	return decoder, nil
+}
+
+// utf16Order returns nil unless the document starts with a UTF-16 byte-order mark.
+func utf16Order(document []byte) binary.ByteOrder {
+	switch {
+	case bytes.HasPrefix(document, []byte{0xff, 0xfe}):
+		return binary.LittleEndian
+	case bytes.HasPrefix(document, []byte{0xfe, 0xff}):
+		return binary.BigEndian
+	}
+	return nil
+}
+
+func fromLatin1(input io.Reader) (io.Reader, error) {
+	encoded, err := io.ReadAll(input)
+	var decoded bytes.Buffer
+	for _, character := range encoded {
+		decoded.WriteRune(rune(character))
+	}
+	return &decoded, err
 }
 
 // nextElement skips declarations, comments and blank space outside the root element.

@@ -115,3 +115,21 @@ test "a damaged report is read or rejected, and never crashes" (position: u16, b
   xml[Int(position) % xml.size] = byte
   _ = rejection(xml)
 }
+
+test "a report may be in another machine's encoding" {
+  body = `<report><package name="café"><sourcefile name="A.java"/></package></report>`
+  var latin1 = copy `<?xml version="1.0" encoding="ISO-8859-1"?>`.bytes
+  for char in body.chars { latin1.push(u8(Int(char))) }
+
+  labeled = `<?xml version="1.0" encoding="UTF-16"?>` + body
+  var little = List<u8>(), big = List<u8>()
+  for char in "\u{feff}{labeled}".chars {
+    little.put_le16(u16(Int(char)))
+    big.put_be16(u16(Int(char)))
+  }
+
+  xml = each(latin1, little, big, copy labeled.bytes, copy "\u{feff}{body}".bytes)
+  expect Reports.parse(xml).entries == [Entry { path: "café/A.java", lines: [] }]
+  expect rejection(little + [0]) == "it ends in the middle of a character"
+  expect rejection(labeled.replace("UTF-16", "EUC-JP")).contains("this encoding isn't supported")
+}
