@@ -288,3 +288,18 @@ test "a file that was renamed and edited is followed with --moved" with scenario
       == CommandResult { exit_code: 2, stderr: "ratchet: --moved: b/q.go isn't in the file list\n" }
   })
 }
+
+test "--moved still works after the unrecognized move has failed a run" with scenarios {
+  with_project(() => {
+    _ = check_tree("a/x.go=11 a/y.go=0 b/w.go=0")
+    expect check_tree("b/z.go=111 a/y.go=0 b/w.go=0").exit_code == 1
+    expect check("--moved a/x.go=b/z.go tree.xml").exit_code == 0
+  })
+}
+
+test "a deletion alone doesn't hold back another folder's raise" with scenarios {
+  with_project(() => {
+    _ = check_tree("a/x.go=11 a/y.go=0 b/w.go=0")
+    expect check_tree("a/y.go=0 b/w.go=1").stdout.ends_with("slipped. Updated the baseline.\n")
+  })
+}

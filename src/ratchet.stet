@@ -19,12 +19,19 @@ pub data Judgment {
   folders: Folders,     // Each folder's coverage in this run.
   standards: Folders,   // What it was compared with.
   slipped_count: Int,
+  suspects_move: Bool,  // The slip may come from a move that wasn't recognized.
   next: Baseline,
 }
 
 pub fn Run.against(self, before: Baseline) -> Judgment {
   claim @accepts or never_lower(before.standards, result.next.standards)
-  claim @accepts or is_best_of(result.next.standards, before.standards, result.folders)
+  claim @accepts
+    or result.suspects_move
+    or is_best_of(result.next.standards, before.standards, result.folders)
+  claim if result.suspects_move {
+    result.slipped_count > 0 and not result.deleted.is_empty() and identical(result.next, before)
+  }
+
   claim (result.slipped_count == 0) == meets(result.folders, before.standards)
 
   // To accept a run is to treat it as the first. Nothing else lowers a standard.
@@ -32,16 +39,31 @@ pub fn Run.against(self, before: Baseline) -> Judgment {
   tracked = tracking.track(start.files, @project, @coverage, @stated_moves)
   files = settle_if_harmless(tracked, start.standards)
   folders = totals(files)
-  Judgment {
-    files,
-    deleted: tracking.deleted(start.files, files),
-    folders,
-    standards: before.standards,
-    slipped_count: count_slipped(folders, before.standards),
-    next: Baseline {
+  slipped_count = count_slipped(folders, before.standards)
+  deleted = tracking.deleted(start.files, files)
+
+  // Saving such a run would forget the old file, and could raise the new folder's standard for
+  // good, before the user has had a chance to state the move.
+  suspects_move = slipped_count > 0
+    and not deleted.is_empty()
+    and files.any(file => not start.files.has(file.moved_from else file.path))
+  next = if suspects_move {
+    before
+  } else {
+    Baseline {
       standards: raise(start.standards, folders),
       files: Map.of(files, file => (file.path, file.known)),
-    },
+    }
+  }
+
+  Judgment {
+    files,
+    deleted,
+    folders,
+    standards: before.standards,
+    slipped_count,
+    suspects_move,
+    next,
   }
 }
 

@@ -68,7 +68,11 @@ test "moving files changes no verdict" (
   folders: Map<Name, Folder>,
   covered: Map<Name, Covered>,
 ) {
-  before = baseline_after(history + [tree])
+  // A file can only move once the baseline has it, so a run that was held back is accepted.
+  earlier = baseline_after(history)
+  before = Run { ..run_of(tree), accepts: run_of(tree).against(earlier).suspects_move }.against(
+    earlier
+  ).next
   edited = Map.of_pairs(
     tree.map((name, file) => (name, File { ..file, covered: covered.get(name) else file.covered }))
   )

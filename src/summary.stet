@@ -36,6 +36,10 @@ pub fn file_notes(judgment: Judgment) -> Text {
     }
   }
 
+  if judgment.suspects_move {
+    notes += line("If a file that's no longer listed has moved, pass --moved OLD=NEW.")
+  }
+
   notes
 }
 
