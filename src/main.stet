@@ -13,7 +13,7 @@ import ./summary { Saving }
 
 // Unites XML coverage reports, and fails if any folder has slipped below its standard.
 data Options {
-  files: cli.FileOrDash,  // the project's files, one on each line, or - for standard input
+  files: cli.FileOrDash,  // the project's files, one on each line
   baseline: cli.File,  // where the standards are kept, which the first run creates
   dry_run: Bool,  // give the verdict, but save nothing
   accept: Bool,  // make this run the baseline, even where that lowers it

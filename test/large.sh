@@ -1,0 +1,43 @@
+#!/bin/sh
+# Runs the built program, $PROGRAM, on 20,000 files and a million lines. A tenth of the files have
+# the same name, and then all of them move.
+set -eu
+
+# Writes the file list and a report, given the top folder, the machine's prefix, and which lines ran.
+generate() {
+  awk -v top="$1" -v prefix="$2" -v parity="$3" 'BEGIN {
+    print "<coverage><packages><package><classes>"
+    for (i = 0; i < 20000; i++) {
+      file = top "/p" int(i / 10) "/" (i % 10 ? "f" i : "index") ".js"
+      print file > "list"
+      print "<class filename=\"" prefix file "\"><lines>"
+      for (n = 1; n <= 50; n++) print "<line number=\"" n "\" hits=\"" (n % 2 == parity) "\"/>"
+      print "</lines></class>"
+    }
+    print "</classes></package></packages></coverage>"
+  }'
+}
+
+expect_run() {
+  expected_code=$1
+  expected_text=$2
+  shift 2
+  code=0
+  "$PROGRAM" --files list --baseline base.json "$@" > out || code=$?
+  if [ "$code" != "$expected_code" ] || ! grep -qF -- "$expected_text" out; then
+    echo "$*: expected $expected_code and '$expected_text', but got $code: $(tail -n 3 out)"
+    exit 1
+  fi
+}
+
+generate src /ci/ 0 > even.xml
+expect_run 0 '50.00% (500000/1000000)' even.xml
+
+generate lib /ci/ 0 > even.xml
+generate lib C:/build/ 1 > odd.xml
+expect_run 0 '100.00% (1000000/1000000)' even.xml odd.xml
+test "$(grep -c '^Moved: ' out)" = 20000
+
+cp base.json raised.json
+expect_run 1 'FAIL: 2,002 folders slipped.' odd.xml
+cmp base.json raised.json
