@@ -16,3 +16,19 @@
 5. A run fails if any folder is below its standard, by however little, and the standard rises wherever coverage is known to have improved.
 6. Moving a file doesn't fail a run, and doesn't hide a drop.
 7. A file that drops out of the reports never makes the project look better.
+
+## Other rules
+- A folder's percentage covers all the files below it, and is printed rounded down. A folder with no measured lines isn't shown.
+- A line is measured if any accepted report lists it, and ran if any gives it a count above 0. How often it ran, and its branches, don't matter.
+- Line 0, Cobertura's method lines and Clover's method headings are ignored.
+- A report is rejected whole if it can't be read, isn't exactly one document in a known format, or has a line number or a count that's missing, negative, fractional or too large (32 and 64 bits).
+- Reports may be in UTF-8, UTF-16 with a byte-order mark, ASCII or Latin-1.
+- Backslashes are slashes, and case matters except in a drive letter. A relative Cobertura path is tried in each of the report's sources.
+- An ambiguous or unknown path doesn't fail a run by itself.
+- A file list is refused if it has a path that's absolute, outside the project or quoted by Git.
+- A listed file that no report has ever measured counts for nothing. One that was measured before, and is missing from every report now, counts its former lines as not covered until `--accept`.
+- A new folder has no standard of its own until its first run, but counts toward the folders above it.
+- A folder that's emptied keeps its standard, in case it comes back, until `--accept`.
+- If the evidence for a move is tied between files, none of them has moved. A move onto a path that the baseline already has isn't recognized.
+- `--moved` is refused if OLD is still listed or NEW isn't. It does nothing if the baseline lacks OLD or already has NEW, so a command can be run again.
+- A baseline that's damaged, empty or from a newer version stops the run, even with `--accept`, and is left alone. One that a run doesn't change isn't rewritten.

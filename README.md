@@ -1,3 +1,51 @@
 # Coverage Ratchet
 
-Unites XML coverage reports from different machines, and decides whether any folder of a project has slipped below its previous standard.
+Unites XML coverage reports from different machines, and decides whether any folder of a project has slipped below its previous standard. It reads Cobertura, Clover and JaCoCo reports with Go's encoding/xml, in a sandbox.
+
+## Running it
+Build it with `stet build`, which needs Go and a C compiler, and writes tmp/main. Keep the folder main.foreign beside that.
+
+    tmp/main --files example/files.txt --baseline tmp/baseline.json example/linux.xml example/windows.xml
+
+```text
+Ambiguous in example/windows.xml: util.py could mean cart/util.py or tax/util.py
+Folder      Coverage  Standard  Result
+.       66.66% (4/6)         -  new
+cart    75.00% (3/4)         -  new
+tax     50.00% (1/2)         -  new
+PASS: no folder is below its standard. Started a new baseline.
+```
+
+Run it again without the Windows report, and it fails, since `cart` and the top folder have slipped. In your own project, commit the baseline, and pipe `git ls-files -z` into `--files -`.
+
+| Option | What it does |
+|-|-|
+| `--files LIST` | Gives the project's files, as paths from its top, with a line or a zero byte for each. |
+| `--baseline FILE` | Names the JSON file of standards, which the first run creates. |
+| `--root PATH[=FOLDER]` | Says where a machine keeps the project, or one folder of it. It can be repeated. |
+| `--moved OLD=NEW` | States a file's move that wasn't recognized. It can be repeated. |
+| `--dry-run` | Gives the verdict, and saves nothing. |
+| `--accept` | Makes this run the baseline. Nothing else lowers a standard. |
+
+It exits with 0 for a pass or an accepted run, 1 for a slip, and 2 if it couldn't run. It exits with 3, and saves nothing, if a report was rejected or no listed line was measured.
+
+**Paths.** A report's path could mean any listed file that it ends with and, if it's relative, any that ends with it. If that makes two, add `--root`: a path under a root is matched exactly. `--root .` says that relative paths start at the top. Once one root is absolute, absolute paths outside all the roots are left unmatched, so give one for each machine. That also keeps a library's `/usr/lib/x/util.py` from passing for a `util.py` at the top of your project.
+
+**Moves.** A file that leaves the list is recognized in a new one by its name, or by having the same measured lines. It's "still counted in" its old folder until a run meets every standard both with it there and with it in its new folder. To settle it sooner, use `--accept` on a run that passes.
+
+## What's proved
+- A line is covered exactly when an accepted report ran it under a path that was matched to its file. Supplying a report again changes no line, whether measured or covered.
+- A path is matched only if exactly one candidate file was found for it. Every other path is returned to be reported. Finding the candidates, and printing, are only tested.
+- A folder counts as slipped exactly when its total is below its standard, with no rounding. Adding up the totals is only tested.
+- Without `--accept`, the next baseline keeps every standard, and lowers none. Each becomes the better of what it was and the run's coverage, except that a failing run which may hold an unrecognized move changes nothing. Reading and writing the baseline's file are only tested.
+- Starting to count moved files in their new folders never changes whether that run passes. Recognizing moves, and counting them in their old folders until then, are only tested.
+- A dry run writes no file.
+
+## What's only tested
+- Reading XML, including damaged and truncated reports, and that a rejected report counts for nothing and saves nothing.
+- Matching, uniting and folder totals, against plain models on generated input.
+- That moving files changes no verdict, that a second run changes nothing, and that a file which drops out of the reports counts as not covered, on generated projects.
+- That the baseline survives a kill, a power loss, a failing disk, and two runs at once.
+- The exit codes, and a run on a million lines. By hand, a 146 MB report of 100,000 files took 12 seconds and about 500 MB in the larger of its two processes.
+
+Counts from the Go code and from the baseline are checked against their types at run time.

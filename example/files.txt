@@ -1,0 +1,5 @@
+README.md
+cart/sum.py
+cart/util.py
+tax/rates.py
+tax/util.py
