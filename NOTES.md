@@ -26,7 +26,7 @@
 - Backslashes are slashes, and case matters except in a drive letter. A relative Cobertura path is tried in each of the report's sources.
 - An ambiguous or unknown path doesn't fail a run by itself.
 - A file list is refused if it has a path that's absolute, outside the project or quoted by Git.
-- A listed file that no report has ever measured counts for nothing. One that was measured before, and is missing from every report now, counts its former lines as not covered until `--accept`.
+- A listed file that no report has ever measured counts for nothing. One that was measured before, and is missing from every report now, counts its former lines as not covered until `--accept`. A file that the reports name but give no lines is missing too, even if it really was emptied.
 - A new folder has no standard of its own until its first run, but counts toward the folders above it.
 - A folder that's emptied keeps its standard, in case it comes back, until `--accept`.
 - If the evidence for a move is tied between files, none of them has moved. A move onto a path that the baseline already has isn't recognized.

@@ -303,3 +303,39 @@ test "a deletion alone doesn't hold back another folder's raise" with scenarios 
     expect check_tree("a/y.go=0 b/w.go=1").stdout.ends_with("slipped. Updated the baseline.\n")
   })
 }
+
+test "a file that's named with no lines counts as missing, and raises nothing" with scenarios {
+  with_project(() => {
+    _ = check_tree("a/x.py=1100 a/y.py=0000")
+    expect check_tree("a/x.py=1100 a/y.py=") == CommandResult {
+      stdout: """
+        Missing from every report: a/y.py, so its lines count as not covered
+        Folder      Coverage      Standard  Result
+        .       25.00% (2/8)  25.00% (2/8)  held
+        a       25.00% (2/8)  25.00% (2/8)  held
+        PASS: no folder is below its standard. The baseline is unchanged.
+
+        """,
+    }
+
+    expect check_tree("a/x.py=1100 a/y.py=0000").exit_code == 0
+  })
+}
+
+test "a file that really was emptied fails until it's accepted" with scenarios {
+  with_project(() => {
+    _ = check_tree("a/x.py=10 a/y.py=10")
+    expect check_tree("a/x.py=10 a/y.py=").exit_code == 1
+    expect check_tree("a/x.py=10 a/y.py=", "--accept").exit_code == 0
+    after = check_tree("a/x.py=10 a/y.py=")
+    expect after.exit_code == 0 and after.stdout.starts_with("Folder ")
+  })
+}
+
+test "a file with no lines isn't taken for one that moved elsewhere or was deleted" with scenarios {
+  with_project(() => {
+    _ = check_tree("a/x.py=110 a/init.py=0 b/init.py=")
+    expect check_tree("a/z.py=110 c/x.py= b/init.py=").stdout
+      .starts_with("No longer listed: a/init.py\nMoved: a/x.py to a/z.py\nFolder ")
+  })
+}

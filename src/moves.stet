@@ -4,7 +4,7 @@ import ./paths
 
 pub data Candidate {
   path: Text,
-  fingerprint: Text?,  // This is none for a file that no report mentions.
+  fingerprint: Text?,  // This is none for a file that no report measures.
 }
 
 // Returns each moved file's old path by its new one. `stated` has the user's (old, new) pairs.

@@ -17,14 +17,15 @@ table Name | size: Int {
 }
 
 type Covered = Int where 0 <= it <= 5
-data File { folder: Folder, covered: Covered, is_reported: Bool }
+type Mention = measured | without_lines | absent
+data File { folder: Folder, covered: Covered, mention: Mention }
 type Tree = Map<Name, File>
 
 fn run_of(tree: Tree) -> Run {
   project = Project.parse(tree.map((name, file) => "{file.folder.prefix}{name}").join("\n"))
-  entries = tree.filter((_, file) => file.is_reported).map((name, file) => Entry {
+  entries = tree.filter((_, file) => file.mention != :absent).map((name, file) => Entry {
     path: "/ci/{file.folder.prefix}{name}",
-    lines: List.filled_by(name.size, at => Line {
+    lines: List.filled_by(if file.mention == :measured { name.size } else { 0 }, at => Line {
       number: LineNumber(at + 1),
       hits: if at < file.covered { 1 } else { 0 },
     }),
@@ -88,9 +89,9 @@ test "a file that loses its report fails the run if it had a covered line, and r
   file = tree.get(lost) else return
   before = baseline_after([tree])
   var later = moved(tree, folders)
-  later[lost].is_reported = false
+  later[lost].mention = each(Mention.absent, :without_lines)
   judgment = run_of(later).against(before)
-  expect (judgment.slipped_count > 0) == (file.is_reported and file.covered > 0)
+  expect (judgment.slipped_count > 0) == (file.mention == :measured and file.covered > 0)
   expect judgment.next.standards.get(".") == before.standards.get(".")
 }
 

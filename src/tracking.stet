@@ -32,7 +32,9 @@ pub fn track(
     was = before.get(old_path)
     home = was?.counted_in else "{paths.parent(old_path)}"
     counted_in: Text? = if home == paths.parent(path) { none } else { home }
-    if coverage.files.get(path) is some(lines) {
+
+    // A report that names a file and gives it no lines has lost it as surely as one that doesn't.
+    if coverage.files.get(path) is some(lines) and (was is none or not lines.measured.is_empty()) {
       known = KnownFile {
         lines: u32(lines.measured.size),
         fingerprint: fingerprint(lines),
@@ -67,7 +69,11 @@ fn find_moves(
     .map((path, known) => Candidate { path, fingerprint: known.fingerprint })
   arrived = project.files.filter(path => not before.has(path)).map(path => Candidate {
     path,
-    fingerprint: coverage.files.get(path).map(lines => fingerprint(lines)),
+    fingerprint: if coverage.files.get(path) is some(lines) and not lines.measured.is_empty() {
+      fingerprint(lines)
+    } else {
+      none
+    },
   })
 
   moves.find(gone, arrived, stated)
