@@ -2,6 +2,7 @@
 
 ## Open questions
 - **May a move change a folder's standard?** Moving a well-tested file out of a folder lowers that folder's percentage, yet the baseline must never drop by itself. So the standard stays, and the file goes on counting in its old folder until every folder can meet its standard with the file in its new one, or someone passes `--accept`.
+- **Is a matching name, or matching line numbers, enough to call something a move?** It is. A file that was deleted while a look-alike was added gives exactly the input of a real move, so one of the two has to be misjudged. Rule 6 says that the real move mustn't fail, so the look-alike counts in the deleted file's folder, and can hide a drop in its own. The output names it. Closing this would take more input, such as Git's renames.
 - **Is the longest match a guess?** With `util.go` and `pkg/util.go` both listed, `/ci/pkg/util.go` could mean either, since nothing says where the checkout begins. It's left unmatched, and `--root` settles it.
 - **Should a run with a rejected report raise the baseline?** It doesn't. The lost report may have measured untested lines, and a standard that's raised too far never comes down by itself.
 - **Should the baseline know which reports to expect?** It doesn't. If a report is left off the command line, and it alone measured some untested lines of a file that other reports also cover, that looks just like deleting those lines, and raises the standard.
@@ -29,6 +30,6 @@
 - A listed file that no report has ever measured counts for nothing. One that was measured before, and is missing from every report now, counts its former lines as not covered until `--accept`. A file that the reports name but give no lines is missing too, even if it really was emptied.
 - A new folder has no standard of its own until its first run, but counts toward the folders above it.
 - A folder that's emptied keeps its standard, in case it comes back, until `--accept`.
-- If the evidence for a move is tied between files, none of them has moved. A move onto a path that the baseline already has isn't recognized.
+- Evidence for a move that's tied between files pairs none of them, though other evidence still may. A move onto a path that the baseline already has isn't recognized.
 - `--moved` is refused if OLD is still listed or NEW isn't. It does nothing if the baseline lacks OLD or already has NEW, so a command can be run again.
 - A baseline that's damaged, empty or from a newer version stops the run, even with `--accept`, and is left alone. One that a run doesn't change isn't rewritten.

@@ -33,6 +33,10 @@ It exits with 0 for a pass or an accepted run, 1 for a slip, and 2 if it couldn'
 
 **Moves.** A file that leaves the list is recognized in a new one by its name, or by having the same measured lines. It's "still counted in" its old folder until a run meets every standard both with it there and with it in its new folder. To settle it sooner, use `--accept` on a run that passes.
 
+The sources aren't read, so a move is a guess, and it can be wrong either way. Read the "Moved", "Still counted in" and "No longer listed" lines.
+- **A deleted file can be mistaken for an unrelated one** that has its name or its line numbers. If `a/old.js` is deleted as an untested `b/new.js` with the same lines is added, the new file counts in `a`, and `b` goes on passing at 100%. Folders that hold both paths, such as the top, still count it. To prevent this, let a run save the deletion before you add the file. A namesake that no report has ever measured can be mistaken for it too, and then counts as missing until `--accept`.
+- **A move can be missed,** if the evidence is tied, or the file changed both its name and its lines. It then counts as a deletion and a new file, or as just a deletion if it lost its report too. That can fail a run or hide a drop, so state it with `--moved`.
+
 ## What's proved
 - A line is covered exactly when an accepted report ran it under a path that was matched to its file. Supplying a report again changes no line, whether measured or covered.
 - A path is matched only if exactly one candidate file was found for it. Every other path is returned to be reported. Finding the candidates, and printing, are only tested.

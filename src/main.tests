@@ -339,3 +339,57 @@ test "a file with no lines isn't taken for one that moved elsewhere or was delet
       .starts_with("No longer listed: a/init.py\nMoved: a/x.py to a/z.py\nFolder ")
   })
 }
+
+// This is a limit that README.md gives. Had a/old.js really been renamed, the input would be the
+// same.
+test "an unrelated file with a deleted one's lines is taken for it, and every run says so"
+    with scenarios {
+  with_project(() => {
+    _ = check_tree("a/old.js=000 a/kept.js=1 b/full.js=11")
+    judged = """
+      Still counted in a: b/new.js
+      Folder       Coverage       Standard  Result
+      .        50.00% (3/6)   50.00% (3/6)  held
+      a        25.00% (1/4)   25.00% (1/4)  held
+      b       100.00% (2/2)  100.00% (2/2)  held
+      PASS: no folder is below its standard.
+      """
+    expect check_tree("a/kept.js=1 b/full.js=11 b/new.js=000")
+      == CommandResult { stdout: "Moved: a/old.js to b/new.js\n{judged} Updated the baseline.\n" }
+    expect check("tree.xml") == CommandResult { stdout: "{judged} The baseline is unchanged.\n" }
+  })
+}
+
+test "a deletion that's saved first isn't taken for a move" with scenarios {
+  with_project(() => {
+    _ = check_tree("a/old.js=000 a/kept.js=1 b/full.js=11")
+    _ = check_tree("a/kept.js=1 b/full.js=11")
+    expect check_tree("a/kept.js=1 b/full.js=11 b/new.js=000").stdout
+      .contains("b        40.00% (2/5)  100.00% (2/2)  SLIPPED")
+  })
+}
+
+test "a tie fails the run, and saves nothing, until the move is stated" with scenarios {
+  with_project(() => {
+    _ = check_tree("a/x.js=11 a/y.js=0")
+    tied = check_tree("b/x.js=11 c/x.js=11 a/y.js=0")
+    expect tied.exit_code == 1 and tied.stdout.ends_with("The baseline is unchanged.\n")
+    expect tied.stdout.starts_with("No longer listed: a/x.js\nIf a file that's no longer listed")
+    expect check("--moved a/x.js=b/x.js tree.xml").exit_code == 0
+  })
+}
+
+test "a deleted file may be taken to have moved to a namesake that was never measured"
+    with scenarios {
+  with_project(() => {
+    write_file("list", "a/index.js\na/x.js\ndocs/index.js")
+    write_file("both.xml", report("a/index.js=0 a/x.js=1"))
+    write_file("one.xml", report("a/x.js=1"))
+    _ = check("both.xml")
+    write_file("list", "a/x.js\ndocs/index.js")
+    output = check("one.xml").stdout
+    expect output.starts_with("Moved: a/index.js to docs/index.js\n")
+    expect output.contains(".        50.00% (1/2)  50.00% (1/2)  held")
+    expect check("--accept one.xml").stdout.contains(".       100.00% (1/1)")
+  })
+}

@@ -1,5 +1,8 @@
 // These tests generate a project's history, in which files are edited, moved and deleted.
+import ./project { Root }
 import ./reports { Entry, Line, LineNumber, Report }
+import ./summary
+import ./tally { Share }
 
 table Folder | prefix: Str {
   top        | ""
@@ -21,13 +24,14 @@ type Mention = measured | without_lines | absent
 data File { folder: Folder, covered: Covered, mention: Mention }
 type Tree = Map<Name, File>
 
-fn run_of(tree: Tree) -> Run {
-  project = Project.parse(tree.map((name, file) => "{file.folder.prefix}{name}").join("\n"))
-  entries = tree.filter((_, file) => file.mention != :absent).map((name, file) => Entry {
-    path: "/ci/{file.folder.prefix}{name}",
-    lines: List.filled_by(if file.mention == :measured { name.size } else { 0 }, at => Line {
+fn run_on(files: [(Text, Int, Covered, Mention)]) -> Run {
+  root = Root.parse("/ci") else panic("this root is valid")
+  project = Project.parse(files.map(file => file.0).join("\n"), [root])
+  entries = files.filter(file => file.3 != :absent).map(((path, size, covered, mention)) => Entry {
+    path: "/ci/{path}",
+    lines: List.filled_by(if mention == :measured { size } else { 0 }, at => Line {
       number: LineNumber(at + 1),
-      hits: if at < file.covered { 1 } else { 0 },
+      hits: if at < covered { 1 } else { 0 },
     }),
   })
 
@@ -36,17 +40,25 @@ fn run_of(tree: Tree) -> Run {
   Run { project, coverage }
 }
 
+fn run_of(tree: Tree) -> Run {
+  run_on(
+    tree.map((name, file) => ("{file.folder.prefix}{name}", name.size, file.covered, file.mention))
+  )
+}
+
 // Saves and reloads the baseline between runs, as the command does.
-fn baseline_after(history: [Tree]) -> Baseline {
+fn replayed(runs: [Run]) -> Baseline {
   var current = Baseline.empty()
-  for tree in history {
-    next = run_of(tree).against(current).next
+  for run in runs {
+    next = run.against(current).next
     current = Baseline.decode(next.encode().bytes)
     expect current == next
   }
 
   current
 }
+
+fn baseline_after(history: [Tree]) -> Baseline { replayed(history.map(tree => run_of(tree))) }
 
 fn moved(tree: Tree, folders: Map<Name, Folder>) -> Tree {
   Map.of_pairs(
@@ -98,4 +110,119 @@ test "a file that loses its report fails the run if it had a covered line, and r
 test "an accepted run passes from then on" (history: List<Tree>, tree: Tree) {
   accepted = Run { ..run_of(tree), accepts: true }.against(baseline_after(history))
   expect run_of(tree).against(accepted.next).slipped_count == 0
+}
+
+// In a crowd, files share two names and two sizes, so ties and mistaken moves are common.
+type Twin = x | y
+data Place { folder: Folder, name: Twin }
+data Source { is_long: Bool, covered: Covered, mention: Mention }
+type Crowd = Map<Place, Source>
+
+fn Place.path(self) -> Text { "{@folder.prefix}{@name}" }
+
+fn Source.size(self) -> Int {
+  if @is_long { 2 } else { 1 }
+}
+
+fn run_of_crowd(crowd: Crowd) -> Run {
+  run_on(crowd.map((place, file) => (place.path(), file.size(), file.covered, file.mention)))
+}
+
+fn baseline_after_crowds(history: [Crowd]) -> Baseline {
+  replayed(history.map(crowd => run_of_crowd(crowd)))
+}
+
+test "in a crowd, running again changes neither the verdict nor the baseline" (
+  history: List<Crowd>,
+  crowd: Crowd,
+) {
+  first = run_of_crowd(crowd).against(baseline_after_crowds(history))
+  again = run_of_crowd(crowd).against(first.next)
+  expect again.slipped_count == first.slipped_count and again.next == first.next
+}
+
+test "in a crowd, a folder's total is that of its own files, unless the output says otherwise" (
+  history: List<Crowd>,
+  crowd: Crowd,
+) {
+  judgment = run_of_crowd(crowd).against(baseline_after_crowds(history))
+  notes = summary.file_notes(judgment).lines().map(note => "{note}")
+  var expected = Map<Text, Share>()
+  for folder in Folder.all {
+    var covered = 0, lines = 0
+    for place, file in crowd {
+      counted_in = Folder.all.first_where(other => {
+        notes.has("Still counted in {other.path()}: {place.path()}")
+      })
+
+      if not (counted_in else place.folder).prefix.starts_with(folder.prefix) { continue }
+      if file.mention == :measured {
+        covered += min(file.covered, file.size())
+        lines += file.size()
+      } else if notes.any(note => note.starts_with("Missing from every report: {place.path()},")) {
+        lines += judgment.files.filter(lost => lost.path == place.path())[0].known.lines
+      }
+    }
+
+    if lines > 0 { expected[folder.path()] = Share { covered, lines } }
+  }
+
+  expect judgment.folders == expected
+}
+
+fn Folder.path(self) -> Text {
+  if self == :top { "." } else { @prefix.trim_suffix("/") }
+}
+
+test "in a crowd, files that lose their lines are named, and raise nothing" (
+  crowd: Crowd,
+  lost: Map<Place, Bool>,
+) {
+  before = baseline_after_crowds([crowd])
+  var later = copy crowd
+  for place, is_named in lost {
+    if edit later.get(place) is some(file) and file.mention == :measured {
+      file.mention = if is_named { :without_lines } else { :absent }
+    }
+  }
+
+  judgment = run_of_crowd(later).against(before)
+  dropped = crowd.filter((place, file) => file.mention == :measured and lost.has(place))
+  expect judgment.next == before
+  expect (judgment.slipped_count > 0) == dropped.any((_, file) => file.covered > 0)
+  expect summary.file_notes(judgment)
+    == dropped
+      .map((place, _) => place.path())
+      .sorted()
+      .map(path => "Missing from every report: {path}, so its lines count as not covered\n")
+      .join("")
+}
+
+// Moves each file that it can to a path that's free, and returns those moves too.
+fn shuffled(crowd: Crowd, wanted: Map<Place, Place>) -> (Crowd, List<(Text, Text)>) {
+  var later = copy crowd, moves = List<(Text, Text)>()
+  for from, to in wanted {
+    if crowd.get(from) is some(file) and not crowd.has(to) and not later.has(to) {
+      _ = later.swap_remove(from)
+      later[to] = file
+      moves.push((from.path(), to.path()))
+    }
+  }
+
+  (later, moves)
+}
+
+test "in a crowd, moves that are stated change no verdict" (
+  crowd: Crowd,
+  covered: Map<Place, Covered>,
+  wanted: Map<Place, Place>,
+) {
+  before = baseline_after_crowds([crowd])
+  edited = Map.of_pairs(crowd.map((place, file) => {
+    (place, Source { ..file, covered: covered.get(place) else file.covered })
+  }))
+
+  (later, stated_moves) = shuffled(edited, wanted)
+  expect Run { ..run_of_crowd(later), stated_moves }.against(before).slipped_count
+    == run_of_crowd(edited).against(before).slipped_count
 }
