@@ -393,3 +393,26 @@ test "a deleted file may be taken to have moved to a namesake that was never mea
     expect check("--accept one.xml").stdout.contains(".       100.00% (1/1)")
   })
 }
+
+test "--moved still works after a wrong guess has failed a run" with scenarios {
+  with_project(() => {
+    _ = check_tree("a/x.go=11 a/y.go=0 b/w.go=0")
+    guessed = check_tree("b/z.go=111 c/x.go=0 a/y.go=0 b/w.go=0")
+    expect guessed.exit_code == 1 and guessed.stdout.starts_with("Moved: a/x.go to c/x.go\n")
+    expect check("--moved a/x.go=b/z.go tree.xml").exit_code == 0
+  })
+}
+
+test "a slip that no other pairing could explain doesn't hold back a raise" with scenarios {
+  with_project(() => {
+    _ = check_tree("a/x.go=11 a/y.go=1 b/w.go=0 c/v.go=1")
+    (files, options) = each(
+      ("d/x.go=10 a/y.go=1 c/v.go=1", ""),  // Only one file moved.
+      ("d/x.go=11 d/y.go=1 c/v.go=0", ""),  // The slip is somewhere else.
+      ("a/p.go=10 a/q.go=1 c/v.go=1", ""),  // They stayed in their folder.
+      ("d/x.go=10 d/y.go=1 c/v.go=1", "--moved a/x.go=d/x.go --moved a/y.go=d/y.go"),
+    )
+    expect check_tree("{files} b/w.go=1", options).exit_code == 1
+    expect check("tree.xml").stdout.contains("b       100.00% (1/1)  100.00% (1/1)  held")
+  })
+}

@@ -19,7 +19,7 @@ pub data Judgment {
   folders: Folders,     // Each folder's coverage in this run.
   standards: Folders,   // What it was compared with.
   slipped_count: Int,
-  suspects_move: Bool,  // The slip may come from a move that wasn't recognized.
+  suspects_move: Bool,  // The slip may come from a move that was missed or guessed wrongly.
   next: Baseline,
 }
 
@@ -29,7 +29,9 @@ pub fn Run.against(self, before: Baseline) -> Judgment {
     or result.suspects_move
     or is_best_of(result.next.standards, before.standards, result.folders)
   claim if result.suspects_move {
-    result.slipped_count > 0 and not result.deleted.is_empty() and identical(result.next, before)
+    result.slipped_count > 0
+      and (not result.deleted.is_empty() or result.files.any(file => file.moved_from is not none))
+      and identical(result.next, before)
   }
 
   claim (result.slipped_count == 0) == meets(result.folders, before.standards)
@@ -44,9 +46,10 @@ pub fn Run.against(self, before: Baseline) -> Judgment {
 
   // Saving such a run would forget the old file, and could raise the new folder's standard for
   // good, before the user has had a chance to state the move.
-  suspects_move = slipped_count > 0
-    and not deleted.is_empty()
+  may_have_missed_move = not deleted.is_empty()
     and files.any(file => not start.files.has(file.moved_from else file.path))
+  suspects_move =
+    slipped_count > 0 and (may_have_missed_move or @may_have_guessed_wrong(start, files, folders))
   next = if suspects_move {
     before
   } else {
@@ -65,6 +68,17 @@ pub fn Run.against(self, before: Baseline) -> Judgment {
     suspects_move,
     next,
   }
+}
+
+// Whether a folder has slipped that might not have, had its files been paired in another way.
+fn Run.may_have_guessed_wrong(
+  self,
+  before: Baseline,
+  files: [TrackedFile],
+  folders: Folders,
+) -> Bool {
+  in_doubt = tracking.folders_in_doubt(before.files, files, @stated_moves)
+  count_slipped(folders.filter((folder, _) => in_doubt.has(folder)), before.standards) > 0
 }
 
 // Moved files start to count in their new folders only if the run passes both ways.

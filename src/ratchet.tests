@@ -198,31 +198,63 @@ test "in a crowd, files that lose their lines are named, and raise nothing" (
       .join("")
 }
 
-// Moves each file that it can to a path that's free, and returns those moves too.
-fn shuffled(crowd: Crowd, wanted: Map<Place, Place>) -> (Crowd, List<(Text, Text)>) {
-  var later = copy crowd, moves = List<(Text, Text)>()
-  for from, to in wanted {
-    if crowd.get(from) is some(file) and not crowd.has(to) and not later.has(to) {
-      _ = later.swap_remove(from)
-      later[to] = file
-      moves.push((from.path(), to.path()))
-    }
-  }
+// A file before a change, and where it is and what the reports say of it afterward.
+data Journey { from: Place, was: Source, to: Place, covered: Covered, mention: Mention }
 
-  (later, moves)
+// Leaves out a file whose path is taken, and doesn't move one onto a path that the baseline has.
+fn possible(wanted: [Journey]) -> List<Journey> {
+  by_start = Map.of(wanted, journey => (journey.from, journey))
+  var taken = Set.of(by_start.keys())
+  by_start.map((from, journey) => if taken.add(journey.to) {
+    journey
+  } else {
+    Journey { ..journey, to: from }
+  })
 }
 
-test "in a crowd, moves that are stated change no verdict" (
-  crowd: Crowd,
-  covered: Map<Place, Covered>,
-  wanted: Map<Place, Place>,
-) {
-  before = baseline_after_crowds([crowd])
-  edited = Map.of_pairs(crowd.map((place, file) => {
-    (place, Source { ..file, covered: covered.get(place) else file.covered })
-  }))
+// Whatever is guessed, a failing run can be given the verdict that it would have had with no moves.
+fn expect_stated_moves_change_no_verdict(journeys: [Journey]) {
+  before = baseline_after_crowds([Map.of(journeys, file => (file.from, file.was))])
+  in_place = run_of_crowd(Map.of(journeys, file => (file.from, file.now()))).against(before)
+  unaided = run_of_crowd(Map.of(journeys, file => (file.to, file.now())))
+  stated = Run { ..unaided, stated_moves: journeys.map(file => (file.from.path(), file.to.path())) }
+  expect stated.against(before).slipped_count == in_place.slipped_count
+  guessed = unaided.against(before)
+  if guessed.slipped_count > 0 and in_place.slipped_count == 0 {
+    expect stated.against(guessed.next).slipped_count == 0
+  }
+}
 
-  (later, stated_moves) = shuffled(edited, wanted)
-  expect Run { ..run_of_crowd(later), stated_moves }.against(before).slipped_count
-    == run_of_crowd(edited).against(before).slipped_count
+fn Journey.now(self) -> Source { Source { ..@was, covered: @covered, mention: @mention } }
+
+test "in a crowd, moves that are stated change no verdict" (wanted: List<Journey>) {
+  // A file can only move once the baseline has its lines.
+  known = wanted.map(file => Journey { ..file, was: Source { ..file.was, mention: :measured } })
+  expect_stated_moves_change_no_verdict(possible(known))
+}
+
+test "however two files move, stating that gets a failed run to pass" {
+  places = [Folder.a, :inner, :c].flat_map(folder => Twin.all.map(name => Place { folder, name }))
+  (covered, mention): (Covered, Mention) = each((0, :measured), (2, :measured), (0, :absent))
+  first = Source { is_long: each(false, true), covered, mention: :measured }
+  second = Source { is_long: each(false, true), covered: each(0, 2), mention: :measured }
+  for first_from in places {
+    for second_from in places.filter(place => place != first_from) {
+      free = places.filter(place => place != first_from and place != second_from)
+      for first_to in free {
+        for second_to in free.filter(place => place != first_to) {
+          expect_stated_moves_change_no_verdict([
+            Journey { from: first_from, was: first, to: first_to, covered, mention },
+            Journey {
+              from: second_from,
+              was: second,
+              to: second_to,
+              covered: second.covered,
+              mention: :measured,
+            },
+          ])
+        }
+      }
+    }
+  }
 }

@@ -30,8 +30,8 @@ pub fn track(
     moved_from = old_paths.get(path)
     old_path = moved_from else path
     was = before.get(old_path)
-    home = was?.counted_in else "{paths.parent(old_path)}"
-    counted_in: Text? = if home == paths.parent(path) { none } else { home }
+    folder = home(old_path, was)
+    counted_in: Text? = if folder == paths.parent(path) { none } else { folder }
 
     // A report that names a file and gives it no lines has lost it as surely as one that doesn't.
     if coverage.files.get(path) is some(lines) and (was is none or not lines.measured.is_empty()) {
@@ -57,6 +57,9 @@ pub fn track(
 
   tracked
 }
+
+// The folder that the baseline counts a file in.
+fn home(path: Str, known: KnownFile?) -> Text { known?.counted_in else "{paths.parent(path)}" }
 
 fn find_moves(
   before: Map<Text, KnownFile>,
@@ -90,6 +93,32 @@ fn fingerprint(lines: FileLines) -> Text {
 pub fn deleted(before: Map<Text, KnownFile>, files: [TrackedFile]) -> List<Text> {
   continued = Set.of(files.map(file => file.moved_from else file.path))
   before.keys().filter(path => not continued.has(path))
+}
+
+// Returns the folders whose totals would differ if this run's moves had been guessed in another
+// way.
+pub fn folders_in_doubt(
+  before: Map<Text, KnownFile>,
+  files: [TrackedFile],
+  stated_moves: [(Text, Text)],
+) -> Set<Text> {
+  stated = Set.of(stated_moves.map(move => move.1))
+  joined = files.filter(file => not before.has(file.path) and not stated.has(file.path))
+  if joined.all(file => file.moved_from is none) { return Set() }
+  left = deleted(before, files).map(path => home(path, before.get(path)))
+
+  // One file that left and one that joined can only be paired in one way.
+  if joined.size == 1 and left.is_empty() { return Set() }
+  places = left + joined.flat_map(file => [file.folder(), "{paths.parent(file.path)}"])
+  var held = Map<Text, Int>()
+  for place in places {
+    for folder in paths.folders_holding(place) { held.increment(folder) }
+  }
+
+  // A folder that holds all of them has the same total however they're paired, unless one is
+  // missing from the reports, and so takes its lines from the file that it's paired with.
+  is_any_missing = joined.any(file => not file.is_reported)
+  Set.of(held.filter((_, count) => is_any_missing or count < places.size).keys())
 }
 
 // Returns the files with each one counted in the folder that it's really in.
