@@ -69,10 +69,29 @@ pub fn parent(path: Str) -> Str {
   if name is none { top } else { folder }
 }
 
+// Whether `inner` is `folder`, or is somewhere below it. So "a" holds "a/b", but not "ab".
+pub spec fn holds(folder: Str, inner: Str) -> Bool {
+  folder == top
+    or folder == inner
+    or (folder.size < inner.size
+      and inner[folder.size] == '/'
+      and inner.bytes[..folder.size] == folder.bytes)
+}
+
 // Returns the folder itself, and each one above it as far as the top of the project.
 pub fn folders_holding(folder: Str) -> List<Str> {
+  claim every other: Text {
+    result.count(each => each == other) == if holds(other, folder) { 1 } else { 0 }
+  }
+
   var found = List<Str>(), rest = folder
   loop {
+    invariant holds(rest, folder)
+    invariant every other: Text {
+      found.count(each => each == other)
+        == if holds(other, folder) and not holds(other, rest) { 1 } else { 0 }
+    }
+
     found.push(rest)
     if rest == top { return found }
     rest = parent(rest)

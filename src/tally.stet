@@ -23,13 +23,47 @@ pub fn Share.percent(self) -> Text {
   "{hundredths / 100}.{(hundredths % 100).zero_pad(2)}%"
 }
 
+pub spec fn covered_below(folder: Str, files: [(Text, Tally)]) -> Int {
+  files.sum(file => if paths.holds(folder, file.0) { file.1.covered } else { 0 })
+}
+
+pub spec fn lines_below(folder: Str, files: [(Text, Tally)]) -> Int {
+  files.sum(file => if paths.holds(folder, file.0) { file.1.lines } else { 0 })
+}
+
+// A folder that's left out has no lines.
+pub spec fn has_total(folders: Folders, folder: Str, covered: Int, lines: Int) -> Bool {
+  (folders.get(folder)?.covered else 0) == covered and (folders.get(folder)?.lines else 0) == lines
+}
+
 // Takes a folder and a tally for each file, and adds the tally to that folder and all above it.
 // Folders with no lines have no percentage, and are left out.
 pub fn roll_up(files: [(Text, Tally)]) -> Folders {
+  // Each folder's total is the sum of the files below it.
+  claim every name: Text {
+    has_total(result, name, covered_below(name, files), lines_below(name, files))
+  }
+
   var totals = Map<Text, Share>()
-  for (folder, file) in files {
+  for at, (folder, file) in files {
+    invariant every name: Text {
+      has_total(totals, name, covered_below(name, files[..at]), lines_below(name, files[..at]))
+    }
+
     if file.lines == 0 { continue }
-    for holder in paths.folders_holding(folder) {
+    holders = paths.folders_holding(folder)
+    for done, holder in holders {
+      invariant every name: Text {
+        has_total(
+          totals,
+          name,
+          covered_below(name, files[..at])
+            + if holders[..done].count(each => each == name) > 0 { file.covered } else { 0 },
+          lines_below(name, files[..at])
+            + if holders[..done].count(each => each == name) > 0 { file.lines } else { 0 },
+        )
+      }
+
       totals[holder] = if totals.get(holder) is some(total) {
         Share { covered: total.covered + file.covered, lines: total.lines + file.lines }
       } else {
