@@ -5,6 +5,7 @@ import ./reports { Line, LineNumber, Report }
 // Only whether a line ran is kept, and not how often, so no number of reports can overflow a count.
 pub type FileLines { pub readonly measured: Set<LineNumber>, pub readonly ran: Set<LineNumber> }
   claim every number in @ran { @measured.has(number) }
+  claim @ran.size <= @measured.size
 
 pub type Coverage { pub readonly files: Map<Text, FileLines> }
 
@@ -20,6 +21,14 @@ spec fn Coverage.measures(self, file: Str, number: LineNumber) -> Bool {
 
 spec fn Coverage.covers(self, file: Str, number: LineNumber) -> Bool {
   @files.get(file) is some(lines) and lines.ran.has(number)
+}
+
+pub spec fn Coverage.measured_count(self, file: Str) -> Int {
+  if @files.get(file) is some(lines) { lines.measured.size } else { 0 }
+}
+
+pub spec fn Coverage.covered_count(self, file: Str) -> Int {
+  if @files.get(file) is some(lines) { lines.ran.size } else { 0 }
 }
 
 spec fn lists(lines: [Line], number: LineNumber) -> Bool {
@@ -98,6 +107,8 @@ fn FileLines.add(edit self, lines: [Line]) {
     @measured.add(line.number)
     if line.hits > 0 { @ran.add(line.number) }
   }
+
+  proof pigeonhole(@ran.keys(), number => number, @measured.keys())
 }
 
 // A report that's supplied again, after any others, changes no line of any file.

@@ -65,6 +65,11 @@ pub fn endings(path: Str) -> List<Str> {
 }
 
 pub fn parent(path: Str) -> Str {
+  // The folders that hold a file's parent are just those that its path starts with.
+  claim every folder: Text {
+    holds(folder, result) == (folder == top or (folder != path and holds(folder, path)))
+  }
+
   (folder, name) = path.cut_last('/')
   if name is none { top } else { folder }
 }

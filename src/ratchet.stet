@@ -4,7 +4,7 @@ import ./coverage { Coverage }
 import ./project { Project }
 import ./standards { count_slipped, is_best_of, meets, never_lower, raise }
 import ./tally { Folders }
-import ./tracking { TrackedFile, totals }
+import ./tracking { TrackedFile, accounts_for, adds_up, are_deleted, has_move, remembers, totals }
 
 pub data Run {
   project: Project,
@@ -28,37 +28,61 @@ pub fn Run.against(self, before: Baseline) -> Judgment {
   claim @accepts
     or result.suspects_move
     or is_best_of(result.next.standards, before.standards, result.folders)
+  claim if @accepts {
+    every folder: Text {
+      result.next.standards.get(folder) == result.folders.get(folder)
+    }
+  }
+
   claim if result.suspects_move {
     result.slipped_count > 0
-      and (not result.deleted.is_empty() or result.files.any(file => file.moved_from is not none))
+      and (not result.deleted.is_empty() or has_move(result.files))
+      and loses_and_gains(before, @project, result.files)
       and identical(result.next, before)
   }
 
   claim (result.slipped_count == 0) == meets(result.folders, before.standards)
 
+  // The verdict is the one that the run gets with each moved file in its old folder.
+  claim @accepts
+    or (result.slipped_count == 0) == meets(
+      totals(tracking.track(before.files, @project, @coverage, @stated_moves)),
+      before.standards,
+    )
+
+  // What's compared is the sum of the reports' lines, and of the lines that have gone missing.
+  claim adds_up(result.folders, result.files)
+  claim accounts_for(
+    result.files,
+    if @accepts { Baseline.empty().files } else { before.files },
+    @project.files,
+    @coverage,
+  )
+
+  // A file that's still listed is never forgotten, so it counts as missing in later runs too.
+  claim @accepts or remembers(result.next.files, before.files, @project.files, @coverage)
+
   // To accept a run is to treat it as the first. Nothing else lowers a standard.
   start = if @accepts { Baseline.empty() } else { before }
   tracked = tracking.track(start.files, @project, @coverage, @stated_moves)
   files = settle_if_harmless(tracked, start.standards)
+  prove accounts_for(files, start.files, @project.files, @coverage)
   folders = totals(files)
   slipped_count = count_slipped(folders, before.standards)
   deleted = tracking.deleted(start.files, files)
 
   // Saving such a run would forget the old file, and could raise the new folder's standard for
   // good, before the user has had a chance to state the move.
-  may_have_missed_move = not deleted.is_empty()
-    and files.any(file => not start.files.has(file.moved_from else file.path))
-  suspects_move =
-    slipped_count > 0 and (may_have_missed_move or @may_have_guessed_wrong(start, files, folders))
+  suspects_move = slipped_count > 0
+    and (@may_have_missed_move(start, files, deleted)
+      or @may_have_guessed_wrong(start, files, folders))
   next = if suspects_move {
     before
   } else {
-    Baseline {
-      standards: raise(start.standards, folders),
-      files: Map.of(files, file => (file.path, file.known)),
-    }
+    Baseline { standards: raise(start.standards, folders), files: tracking.known_files(files) }
   }
 
+  prove remembers(next.files, start.files, @project.files, @coverage)
   Judgment {
     files,
     deleted,
@@ -70,6 +94,24 @@ pub fn Run.against(self, before: Baseline) -> Judgment {
   }
 }
 
+// One of the baseline's files has left the list, and a file that it lacks has joined.
+spec fn loses_and_gains(before: Baseline, project: Project, files: [TrackedFile]) -> Bool {
+  (any path, _ in before.files { not project.files.has(path) })
+    and any file in files { not before.files.has(file.path) }
+}
+
+fn Run.may_have_missed_move(self, before: Baseline, files: [TrackedFile], deleted: [Text]) -> Bool {
+  proved require accounts_for(files, before.files, @project.files, @coverage)
+  proved require are_deleted(deleted, before.files, files)
+  claim if result {
+    not deleted.is_empty() and loses_and_gains(before, @project, files)
+  }
+
+  prove every path in deleted { not @project.files.has(path) }
+  prove if not deleted.is_empty() { before.files.has(deleted[0]) }
+  not deleted.is_empty() and files.any(file => not before.files.has(file.moved_from else file.path))
+}
+
 // Whether a folder has slipped that might not have, had its files been paired in another way.
 fn Run.may_have_guessed_wrong(
   self,
@@ -77,6 +119,9 @@ fn Run.may_have_guessed_wrong(
   files: [TrackedFile],
   folders: Folders,
 ) -> Bool {
+  proved require accounts_for(files, before.files, @project.files, @coverage)
+  claim if result { has_move(files) and loses_and_gains(before, @project, files) }
+
   in_doubt = tracking.folders_in_doubt(before.files, files, @stated_moves)
   count_slipped(folders.filter((folder, _) => in_doubt.has(folder)), before.standards) > 0
 }

@@ -6,7 +6,7 @@ import ./coverage { Coverage, FileLines }
 import ./moves { Candidate }
 import ./paths
 import ./project { Project }
-import ./tally { Count, Folders, Tally, roll_up }
+import ./tally { Count, Folders, Tally, has_total, roll_up }
 
 pub data TrackedFile {
   path: Text,
@@ -14,6 +14,64 @@ pub data TrackedFile {
   is_reported: Bool,
   covered: Count,
   known: KnownFile,  // What the next baseline will say about it.
+}
+
+// A file counts the lines that the reports measure and cover in it. If they measure none, it counts
+// the lines that it had, with none covered.
+pub spec fn has_right_counts(
+  file: TrackedFile,
+  before: Map<Text, KnownFile>,
+  coverage: Coverage,
+) -> Bool {
+  if coverage.measured_count(file.path) > 0 {
+    file.is_reported
+      and file.covered == coverage.covered_count(file.path)
+      and file.known.lines == coverage.measured_count(file.path)
+  } else {
+    file.covered == 0
+      and file.known.lines == (before.get(file.moved_from else file.path)?.lines else 0)
+      and (file.known.lines == 0 or not file.is_reported)
+  }
+}
+
+// A file counts in its own folder, or where the baseline counted it. It can only have moved from a
+// path that left the list, to one that the baseline lacks.
+pub spec fn is_in_right_folder(
+  file: TrackedFile,
+  before: Map<Text, KnownFile>,
+  listed: Set<Text>,
+) -> Bool {
+  old_path = file.moved_from else file.path
+  (file.moved_from is none
+      or (before.has(old_path) and not listed.has(old_path) and not before.has(file.path)))
+    and (file.known.counted_in is none
+      or file.known.counted_in == (before.get(old_path)?.counted_in else paths.parent(old_path)))
+}
+
+spec fn counts_where_it_did(file: TrackedFile, before: Map<Text, KnownFile>) -> Bool {
+  old_path = file.moved_from else file.path
+  (file.known.counted_in else paths.parent(file.path))
+    == (before.get(old_path)?.counted_in else paths.parent(old_path))
+}
+
+// Each listed file that's measured now, or was before, is counted once and rightly. No other is.
+pub spec fn accounts_for(
+  files: [TrackedFile],
+  before: Map<Text, KnownFile>,
+  listed: Set<Text>,
+  coverage: Coverage,
+) -> Bool {
+  (every file in files {
+    listed.has(file.path)
+      and has_right_counts(file, before, coverage)
+      and is_in_right_folder(file, before, listed)
+  })
+    and (every path in listed {
+      if coverage.measured_count(path) > 0 or before.has(path) {
+        any file in files { file.path == path }
+      }
+    })
+    and files.all_distinct(file => file.path)
 }
 
 // Returns the listed files that a report measures now, or did before, in order. A file that has
@@ -24,9 +82,26 @@ pub fn track(
   coverage: Coverage,
   stated_moves: [(Text, Text)],
 ) -> List<TrackedFile> {
+  claim accounts_for(result, before, project.files, coverage)
+  claim every file in result { counts_where_it_did(file, before) }
+
   old_paths = find_moves(before, project, coverage, stated_moves)
   var tracked = List<TrackedFile>()
-  for path in project.files.keys().sorted() {
+  listed = project.files.keys().sorted()
+  prove listed.all_distinct(path => path)
+  for at, path in listed {
+    invariant every file in tracked { listed[..at].has(file.path) }
+    invariant every file in tracked { has_right_counts(file, before, coverage) }
+    invariant every file in tracked { is_in_right_folder(file, before, project.files) }
+    invariant every done in listed[..at] {
+      if coverage.measured_count(done) > 0 or before.has(done) {
+        any file in tracked { file.path == done }
+      }
+    }
+
+    invariant every file in tracked { counts_where_it_did(file, before) }
+    invariant tracked.all_distinct(file => file.path)
+
     moved_from = old_paths.get(path)
     old_path = moved_from else path
     was = before.get(old_path)
@@ -67,6 +142,10 @@ fn find_moves(
   coverage: Coverage,
   stated: [(Text, Text)],
 ) -> Map<Text, Text> {
+  claim every to, from in result {
+    before.has(from) and not project.files.has(from) and not before.has(to)
+  }
+
   gone = before
     .filter((path, known) => known.lines > 0 and not project.files.has(path))
     .map((path, known) => Candidate { path, fingerprint: known.fingerprint })
@@ -89,10 +168,47 @@ fn fingerprint(lines: FileLines) -> Text {
   codec.hex(sha256.sha256(numbers)[..8])
 }
 
+// Each file that's still listed keeps its number of lines, unless the reports measure it again.
+pub spec fn remembers(
+  after: Map<Text, KnownFile>,
+  before: Map<Text, KnownFile>,
+  listed: Set<Text>,
+  coverage: Coverage,
+) -> Bool {
+  every path, was in before {
+    if listed.has(path) {
+      after.get(path) is some(now)
+        and (now.lines == was.lines or now.lines == coverage.measured_count(path) > 0)
+    }
+  }
+}
+
+// Returns what the next baseline says about the files.
+pub fn known_files(files: [TrackedFile]) -> Map<Text, KnownFile> {
+  claim every file in files { result.has(file.path) }
+  claim every path, known in result {
+    any file in files { file.path == path and file.known == known }
+  }
+
+  Map.of(files, file => (file.path, file.known))
+}
+
+pub spec fn are_deleted(gone: [Text], before: Map<Text, KnownFile>, files: [TrackedFile]) -> Bool {
+  every path in gone {
+    before.has(path) and every file in files { (file.moved_from else file.path) != path }
+  }
+}
+
 // Returns the baseline's files that no tracked file continues.
 pub fn deleted(before: Map<Text, KnownFile>, files: [TrackedFile]) -> List<Text> {
+  claim are_deleted(result, before, files)
+
   continued = Set.of(files.map(file => file.moved_from else file.path))
   before.keys().filter(path => not continued.has(path))
+}
+
+pub spec fn has_move(files: [TrackedFile]) -> Bool {
+  any file in files { file.moved_from is not none }
 }
 
 // Returns the folders whose totals would differ if this run's moves had been guessed in another
@@ -102,6 +218,8 @@ pub fn folders_in_doubt(
   files: [TrackedFile],
   stated_moves: [(Text, Text)],
 ) -> Set<Text> {
+  claim result.is_empty() or has_move(files)
+
   stated = Set.of(stated_moves.map(move => move.1))
   joined = files.filter(file => not before.has(file.path) and not stated.has(file.path))
   if joined.all(file => file.moved_from is none) { return Set() }
@@ -126,7 +244,29 @@ pub fn settled(files: [TrackedFile]) -> List<TrackedFile> {
   files.map(file => TrackedFile { ..file, known: KnownFile { ..file.known, counted_in: none } })
 }
 
+// Each folder's total is the sum of the files that count in it or below it.
+pub spec fn adds_up(folders: Folders, files: [TrackedFile]) -> Bool {
+  every folder: Text {
+    has_total(
+      folders,
+      folder,
+      files.sum(file => if file.counts_toward(folder) { file.covered } else { 0 }),
+      files.sum(file => if file.counts_toward(folder) { Int(file.known.lines) } else { 0 }),
+    )
+  }
+}
+
+spec fn TrackedFile.counts_toward(self, folder: Str) -> Bool {
+  if @known.counted_in is some(old_folder) {
+    paths.holds(folder, old_folder)
+  } else {
+    folder == paths.top or (folder != @path and paths.holds(folder, @path))
+  }
+}
+
 pub fn totals(files: [TrackedFile]) -> Folders {
+  claim adds_up(result, files)
+
   roll_up(files.map(file => (file.folder(), file.tally())))
 }
 
