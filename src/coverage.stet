@@ -15,11 +15,11 @@ pub fn Coverage.new() -> Coverage {
   Coverage { files: Map() }
 }
 
-spec fn Coverage.measures(self, file: Str, number: LineNumber) -> Bool {
+pub spec fn Coverage.measures(self, file: Str, number: LineNumber) -> Bool {
   @files.get(file) is some(lines) and lines.measured.has(number)
 }
 
-spec fn Coverage.covers(self, file: Str, number: LineNumber) -> Bool {
+pub spec fn Coverage.covers(self, file: Str, number: LineNumber) -> Bool {
   @files.get(file) is some(lines) and lines.ran.has(number)
 }
 
@@ -41,22 +41,30 @@ spec fn runs(lines: [Line], number: LineNumber) -> Bool {
 
 spec fn means(found: Match, file: Str) -> Bool { found is :file(meant) and meant == file }
 
+pub spec fn report_runs(report: Report, project: Project, file: Str, number: LineNumber) -> Bool {
+  any entry in report.entries {
+    means(project.find(report.sources, entry.path), file) and runs(entry.lines, number)
+  }
+}
+
+pub spec fn report_lists(report: Report, project: Project, file: Str, number: LineNumber) -> Bool {
+  any entry in report.entries {
+    means(project.find(report.sources, entry.path), file) and lists(entry.lines, number)
+  }
+}
+
 // Adds a report's lines, and returns the paths that didn't mean exactly one file.
 pub fn Coverage.add(edit self, report: Report, project: Project) -> Map<Text, Match> {
   // A line is covered exactly when it already was, or this report ran it.
   claim every file: Text, number: LineNumber {
     @covers(file, number)
-      == ((old self).covers(file, number) or any entry in report.entries {
-        means(project.find(report.sources, entry.path), file) and runs(entry.lines, number)
-      })
+      == ((old self).covers(file, number) or report_runs(report, project, file, number))
   }
 
   // The same goes for the lines that a percentage is out of.
   claim every file: Text, number: LineNumber {
     @measures(file, number)
-      == ((old self).measures(file, number) or any entry in report.entries {
-        means(project.find(report.sources, entry.path), file) and lists(entry.lines, number)
-      })
+      == ((old self).measures(file, number) or report_lists(report, project, file, number))
   }
 
   // No path is dropped in silence.

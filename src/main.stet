@@ -4,11 +4,11 @@ import glue
 import io
 import system
 import ./baseline { Baseline }
-import ./coverage { Coverage }
+import ./coverage { Coverage, report_lists, report_runs }
 import ./paths
 import ./project { Project, Root }
 import ./ratchet { Judgment, Run, Verdict }
-import ./reports { Reports }
+import ./reports { LineNumber, Reports }
 import ./summary { Saving }
 
 // Unites XML coverage reports, and fails if any folder has slipped below its standard.
@@ -62,10 +62,40 @@ fn checked_move(from: Str, to: Str, project: Project) -> (Text, Text) {
 // The accepted reports' lines, and what has to be said about the rest.
 data United { coverage: Coverage, rejected_count: Int = 0, warnings: Text = "" }
 
+// The coverage has just the lines of the reports that have been accepted so far, in whatever order
+// and however often.
+spec fn has_accepted_lines(coverage: Coverage, project: Project) -> Bool {
+  every file: Text, number: LineNumber {
+    coverage.covers(file, number)
+        == (any Reports.parse(_) returned report { report_runs(report, project, file, number) })
+      and coverage.measures(file, number)
+        == (any Reports.parse(_) returned report { report_lists(report, project, file, number) })
+  }
+}
+
 // Holds one report in memory at a time.
 fn unite(files: [cli.File], project: Project) -> United {
+  claim has_accepted_lines(result.coverage, project)
+
+  // Each file is read in turn, and just what was read is parsed.
+  claim io.read.calls.size == files.size
+  claim before io.read(path, _) {
+    files.get(io.read.calls.size) is some(file) and path == file.path()
+  }
+
+  claim before Reports.parse(xml) { last io.read returned contents and xml == contents }
+  claim after io.read returned contents { Reports.parse(contents) called }
+
+  // A report is rejected only if that fails.
+  claim (result.rejected_count > 0) == (io.read failed _ or Reports.parse failed _)
+
   var united = United { coverage: Coverage.new() }
-  for file in files {
+  for at, file in files {
+    invariant has_accepted_lines(united.coverage, project)
+    invariant io.read.calls.size == at
+    invariant united.rejected_count >= 0
+      and (united.rejected_count > 0) == (io.read failed _ or Reports.parse failed _)
+
     report = Reports.parse(io.read(file.path())) catch e {
       reason = match e {
         io.Error(unreadable) => "{unreadable.reason}"
