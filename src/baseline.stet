@@ -18,18 +18,32 @@ pub fn Baseline.empty() -> Baseline { Baseline { standards: Map(), files: Map() 
 
 // Only a missing file starts a new baseline. Doing so for a damaged one would drop every standard.
 pub fn Baseline.decode(saved: [u8]?) -> Baseline {
+  claim if succeeds and saved is some(bytes) { json.means_as_saved(json.unmarked(bytes), result) }
+  claim if saved is none {
+    succeeds and result.standards.is_empty() and result.files.is_empty()
+  }
+
   json.decode_saved<Baseline>(saved else return Baseline.empty())
 }
 
 pub fn Baseline.encode(self) -> Text {
+  claim Baseline.decode(result.bytes) == self
+
   sorted = Baseline { standards: in_tree_order(@standards), files: in_tree_order(@files) }
   "{json.pretty(json.encode(sorted))}\n"
 }
 
 // Keeps the saved file's diffs small.
 fn in_tree_order<V: Copy>(by_path: Map<Text, V>) -> Map<Text, V> {
+  claim result == by_path
+
   var sorted = Map<Text, V>()
-  for path in by_path.keys().sorted_by(key => paths.tree_order(key)) {
+  ordered = by_path.keys().sorted_by(key => paths.tree_order(key))
+  for at, path in ordered {
+    invariant every key: Text {
+      sorted.get(key) == if ordered[..at].has(key) { by_path.get(key) } else { none }
+    }
+
     sorted[path] = by_path[path]
   }
 

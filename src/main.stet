@@ -9,6 +9,7 @@ import ./paths
 import ./project { Project, Root }
 import ./ratchet { Judgment, Run, Verdict }
 import ./reports { LineNumber, Reports }
+import ./standards { never_lower }
 import ./summary { Saving }
 
 // Unites XML coverage reports, and fails if any folder has slipped below its standard.
@@ -121,8 +122,27 @@ fn read_baseline(path: Path) -> Baseline {
 
 // The judgment is made under the file's lock, so that runs which overlap keep each other's raises.
 fn judge_and_save(path: Path, run: Run) -> (Judgment, Saving) {
+  claim never uses files except [io.update]
+  claim io.update.calls.size == 1
+  claim before io.update(updated, _, _, _) { updated == path }
+
   var outcome: (Judgment, Saving)? = none
   io.update(path, saved => {
+    // What's written reads back as the next baseline after the one that the file held.
+    claim if succeeds {
+      Baseline.decode(result) == run.against(Baseline.decode(saved)).next
+    }
+
+    // So unless the run is accepted, no standard in the file is lost or lowered.
+    claim if succeeds and not run.accepts {
+      never_lower(Baseline.decode(saved).standards, Baseline.decode(result).standards)
+    }
+
+    // The judgment that's returned is the one that was saved.
+    claim if succeeds {
+      outcome is some(done) and identical(done.0, run.against(Baseline.decode(saved)))
+    }
+
     before = Baseline.decode(saved)
     judgment = run.against(before)
     if saved is some(bytes) and judgment.next == before {
