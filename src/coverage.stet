@@ -31,6 +31,10 @@ pub spec fn Coverage.covered_count(self, file: Str) -> Int {
   if @files.get(file) is some(lines) { lines.ran.size } else { 0 }
 }
 
+pub spec fn Coverage.has_lines(self) -> Bool {
+  any _, lines in @files { lines.measured.size > 0 }
+}
+
 spec fn lists(lines: [Line], number: LineNumber) -> Bool {
   any line in lines { line.number == number }
 }

@@ -9,7 +9,7 @@ import ./paths
 import ./project { Project, Root }
 import ./ratchet { Judgment, Run, Verdict }
 import ./reports { LineNumber, Reports }
-import ./standards { never_lower }
+import ./standards { meets, never_lower }
 import ./summary { Saving }
 
 // Unites XML coverage reports, and fails if any folder has slipped below its standard.
@@ -124,6 +124,13 @@ fn read_baseline(path: Path) -> Baseline {
 fn judge_and_save(path: Path, run: Run) -> (Judgment, Saving) {
   claim never uses files except [io.update]
   claim io.update.calls.size == 1
+  claim if succeeds {
+    last Run.against(judged, before) returned judgment
+      and identical(judged, run)
+      and identical(judgment, result.0)
+      and (judgment.slipped_count == 0) == meets(judgment.folders, before.standards)
+  }
+
   claim before io.update(updated, _, _, _) { updated == path }
 
   var outcome: (Judgment, Saving)? = none
@@ -163,11 +170,37 @@ table exit_code(verdict: Verdict) -> u8 {
   :rejected(_) or :nothing_measured => 3
 }
 
+// No other code, now or later, writes a file.
+claim never uses files except [files.read, judge_and_save]
+claim never uses judge_and_save except [run_ratchet]
+
 fn run_ratchet(options: Options) -> u8 {
-  claim never uses files except [files.read, judge_and_save]
   claim if options.dry_run { judge_and_save never called }
   claim before judge_and_save(_, given) { given.accepts == options.accept }
   claim before judge_and_save(_, _) { last unite returned united and united.rejected_count <= 0 }
+
+  // What's judged is the union of the reports that were asked for.
+  claim before Run.against(judged, _) {
+    last unite(files, listed) returned united
+      and identical(files, options.reports)
+      and identical(judged.project, listed)
+      and identical(judged.coverage, united.coverage)
+  }
+
+  // A complete run is always saved, to the baseline that was named, unless it's a dry run.
+  claim before judge_and_save(path, _) { path == options.baseline.path() }
+  claim if succeeds and result != 3 and not options.dry_run { judge_and_save returned _ }
+
+  // The exit code says whether the reports were complete, and if so, whether a folder slipped.
+  claim if succeeds {
+    last unite returned united
+      and (result == 3) == (united.rejected_count > 0 or not united.coverage.has_lines())
+  }
+
+  claim if succeeds and result != 3 {
+    last Run.against(_, before) returned judgment
+      and result == if options.accept or meets(judgment.folders, before.standards) { 0 } else { 1 }
+  }
 
   project = read_project(options)
   stated_moves = options.moved.map(((from, to)) => checked_move(from, to, project))

@@ -149,6 +149,7 @@ pub fn incompleteness(coverage: Coverage, rejected_count: Int) -> Verdict? {
 
 pub fn Run.verdict(self, judgment: Judgment) -> Verdict {
   claim (result == :pass) == (judgment.slipped_count == 0)
+  claim result == :pass or if @accepts { result is :accepted(_) } else { result is :slipped(_) }
 
   count = judgment.slipped_count
   if count == 0 { :pass } else if @accepts { :accepted(count) } else { :slipped(count) }
