@@ -47,6 +47,11 @@ pub fn join(folder: Str, path: Str) -> Text {
 
 // Returns the rest of a path that starts in `folder`.
 pub fn below(folder: Str, path: Str) -> Str? {
+  claim if folder != top and not folder.ends_with("/") {
+    (result is not none) == (folder != path and holds(folder, path))
+      and if result is some(rest) { path.bytes == folder.bytes + "/".bytes + rest.bytes }
+  }
+
   if folder == top {
     return if is_inside(path) { path } else { none }
   }
@@ -54,10 +59,31 @@ pub fn below(folder: Str, path: Str) -> Str? {
   (try path.strip_prefix(folder.trim_suffix("/"))).strip_prefix("/")
 }
 
+// Whether a path ends with these whole names, the first of which is a real name and not "..".
+pub spec fn has_ending(path: Str, ending: Str) -> Bool {
+  start = path.size - ending.size
+  start >= 0
+    and path.bytes[start..] == ending.bytes
+    and (start == 0 or path[start - 1] == '/')
+    and ending.cut('/').0 != ""
+    and ending.cut('/').0 != ".."
+}
+
 // Returns "a/b/c", "b/c" and "c" for any of "a/b/c", "/a/b/c" and "../a/b/c".
 pub fn endings(path: Str) -> List<Str> {
+  claim every ending: Text { result.has(ending) == has_ending(path, ending) }
+  claim every ending in result { ending.size <= result[0].size }
+
   var found = List<Str>(), rest = path
   loop {
+    invariant rest.size <= path.size and path.bytes[path.size - rest.size..] == rest.bytes
+    invariant rest.size == path.size or path[path.size - rest.size - 1] == '/'
+    invariant every ending: Text {
+      found.has(ending) == (has_ending(path, ending) and ending.size > rest.size)
+    }
+
+    invariant every ending in found { rest.size < ending.size <= found[0].size }
+
     (name, after) = rest.cut('/')
     if name != "" and name != ".." { found.push(rest) }
     rest = after else return found

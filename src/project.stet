@@ -6,6 +6,18 @@ pub type Project {
   by_ending: Map<Text, List<Text>>,  // For "b/c", this has "b/c" and "a/b/c".
   roots: List<Root>,
 }
+  claim indexes(@by_ending, @files)
+
+spec fn is_under(by_ending: Map<Text, List<Text>>, ending: Str, file: Str) -> Bool {
+  by_ending.get(ending) is some(files) and files.has(file)
+}
+
+// The index has each file under each of its endings, and nothing else.
+spec fn indexes(by_ending: Map<Text, List<Text>>, files: Set<Text>) -> Bool {
+  every ending: Text, file: Text {
+    is_under(by_ending, ending, file) == (files.has(file) and paths.has_ending(file, ending))
+  }
+}
 
 // Says that what some machine calls `prefix` is this folder of the project.
 pub type Root { prefix: Text, folder: Text }
@@ -33,27 +45,95 @@ pub ListError is Shown {
 pub fn Project.parse(list: [u8], roots: [Root] = []) -> Project {
   text = (list.utf8() else fail ListError.not_utf8).trim_prefix("\u{feff}")
   has_zeros = text.has(0)
-  var project = Project { files: Set(), by_ending: Map(), roots }
+  var files = Set<Text>(), by_ending = Map<Text, List<Text>>()
   for written in if has_zeros { text.split(0).list() } else { text.lines() } {
+    invariant indexes(by_ending, files)
+
     if written.is_empty() { continue }
 
     // Git quotes and escapes unusual names, which would then never match a report.
     if not has_zeros and written.starts_with("\"") { fail ListError.quoted(written) }
     file = paths.clean(written)
     if file == paths.top or not paths.is_inside(file) { fail ListError.outside(written) }
-    if project.files.add(file) {
-      for ending in paths.endings(file) { project.by_ending.get_or_insert(ending, []).push(file) }
-    }
+    if files.add(file) { add_endings(edit by_ending, file) }
   }
 
-  project
+  Project { files, by_ending, roots }
+}
+
+fn add_endings(edit by_ending: Map<Text, List<Text>>, file: Str) {
+  claim every ending: Text, other: Text {
+    is_under(by_ending, ending, other)
+      == (is_under(old by_ending, ending, other)
+        or (other == file and paths.has_ending(file, ending)))
+  }
+
+  endings = paths.endings(file)
+  for at, next in endings {
+    invariant every ending: Text, other: Text {
+      is_under(by_ending, ending, other)
+        == (is_under(old by_ending, ending, other) or (other == file and endings[..at].has(ending)))
+    }
+
+    by_ending.get_or_insert(next, []).push(file)
+  }
 }
 
 // Why a path is left unmatched, or the file that it means.
 pub type Match = file(Text) | unknown | ambiguous(List<Text>)
 
+// The path ends with the file's, or it's relative and the file's ends with all of its names.
+spec fn ends_alike(path: Str, file: Str) -> Bool {
+  paths.has_ending(path, file)
+    or (not path.starts_with("/") and any whole: Text {
+      is_longest_ending(path, whole) and paths.has_ending(file, whole)
+    })
+}
+
+spec fn is_longest_ending(path: Str, whole: Str) -> Bool {
+  paths.has_ending(path, whole) and every ending: Text {
+    if paths.has_ending(path, ending) { ending.size <= whole.size }
+  }
+}
+
+// Whether one clean path could mean a listed file. Roots overrule endings.
+spec fn Project.reaches(self, path: Str, file: Str) -> Bool {
+  opaque
+
+  @files.has(file)
+    and if any root in @roots { paths.below(root.prefix, path) is not none } {
+      any root in @roots {
+        paths.below(root.prefix, path) is some(rest) and paths.join(root.folder, rest) == file
+      }
+    } else {
+      ends_alike(path, file)
+        and not (path.starts_with("/") and any root in @roots { root.prefix.starts_with("/") })
+    }
+}
+
+spec fn Project.reaches_from(self, sources: [Text], path: Str, file: Str) -> Bool {
+  any source in sources { @reaches(paths.join(paths.clean(source), path), file) }
+}
+
+spec fn Project.could_mean(self, sources: [Text], path: Str, file: Str) -> Bool {
+  if sources.is_empty() {
+    @reaches(paths.clean(path), file)
+  } else {
+    @reaches_from(sources, paths.clean(path), file)
+  }
+}
+
 // `sources` are the folders that the report says its relative paths may start in.
 pub fn Project.find(self, sources: [Text], path: Str) -> Match {
+  // A path is matched exactly when it could mean one listed file and no other.
+  claim match result {
+    :file(file) => every other: Text { @could_mean(sources, path, other) == (other == file) }
+    :unknown => every other: Text { not @could_mean(sources, path, other) }
+    :ambiguous(files) => (every other: Text {
+      @could_mean(sources, path, other) == files.has(other)
+    }) and any other in files { other != files[0] }
+  }
+
   decide(@candidates(sources, path))
 }
 
@@ -70,19 +150,31 @@ fn decide(take candidates: List<Text>) -> Match {
 
 // Returns every listed file that the path could mean, in order.
 pub fn Project.candidates(self, sources: [Text], path: Str) -> List<Text> {
-  cleaned = paths.clean(path)
-  var files = if sources.is_empty() {
-    @matching(cleaned)
-  } else {
-    sources.flat_map(source => @matching(paths.join(paths.clean(source), cleaned)))
-  }
+  claim every file: Text { result.has(file) == @could_mean(sources, path, file) }
 
+  cleaned = paths.clean(path)
+  var files = if sources.is_empty() { @matching(cleaned) } else { @matching_in(sources, cleaned) }
   files.sort()
   files.dedup()
   files
 }
 
+fn Project.matching_in(self, sources: [Text], path: Str) -> List<Text> {
+  claim every file: Text { result.has(file) == @reaches_from(sources, path, file) }
+
+  var files = List<Text>()
+  for at, source in sources {
+    invariant every file: Text { files.has(file) == @reaches_from(sources[..at], path, file) }
+
+    files.append(@matching(paths.join(paths.clean(source), path)))
+  }
+
+  files
+}
+
 fn Project.matching(self, path: Str) -> List<Text> {
+  claim every file: Text { result.has(file) == @reaches(path, file) }
+
   rooted = @roots.filter_map(root => paths.join(root.folder, try paths.below(root.prefix, path)))
   if not rooted.is_empty() { return rooted.filter(file => @files.has(file)) }
 
@@ -94,6 +186,10 @@ fn Project.matching(self, path: Str) -> List<Text> {
 // A machine may put its own folders before a file's path. A relative path may also start below the
 // top of the project, as a Java package's does.
 fn Project.matching_ending(self, path: Str) -> List<Text> {
+  claim every file: Text {
+    result.has(file) == (@files.has(file) and ends_alike(path, file))
+  }
+
   endings = paths.endings(path)
   var files = List<Text>()
   for ending in endings {
@@ -105,4 +201,15 @@ fn Project.matching_ending(self, path: Str) -> List<Text> {
   }
 
   files
+}
+
+// With no --root, a path that ends like two listed files is never given to either.
+pub proof fn is_never_guessed(project: Project, path: Str, one: Str, another: Str) {
+  require project.roots.is_empty(),
+    project.files.has(one),
+    project.files.has(another),
+    one != another
+  claim if ends_alike(paths.clean(path), one) and ends_alike(paths.clean(path), another) {
+    project.find([], path) is :ambiguous(files) and files.has(one) and files.has(another)
+  }
 }
