@@ -416,3 +416,99 @@ test "a slip that no other pairing could explain doesn't hold back a raise" with
     expect check("tree.xml").stdout.contains("b       100.00% (1/1)  100.00% (1/1)  held")
   })
 }
+
+// The rest of this file compares whole runs with a plain model of a project in which nothing moves.
+const model_files: List<Text> = ["a/x.py", "a/y.py", "a/c/z.py", "b/x.py"]
+const model_folders: List<Text> = [".", "a", "a/c", "b"]
+
+table Written | path: Str     | file: Str? {
+  linux       | "/ci/a/x.py"  | "a/x.py"
+  windows     | `C:\w\a\x.py` | "a/x.py"
+  bare        | "y.py"        | "a/y.py"
+  inner       | "c/z.py"      | "a/c/z.py"
+  other       | "b/x.py"      | "b/x.py"
+  ambiguous   | "x.py"        | none
+}
+
+type Hits = List<Bool> where it.size <= 3
+type Rows = List<(Written, Hits)> where it.size <= 5
+type Mode = plain | again | dry_run | accept | with_broken_report
+data Round { first: Rows, second: Rows, mode: Mode }
+type Rounds = List<Round> where it.size <= 5
+
+fn report_of(rows: Rows) -> Text {
+  words = rows.map(
+    ((written, hits)) => "{written.path}={hits.map(ran => if ran { "1" } else { "0" }).join("")}"
+  )
+  report(words.join(" "))
+}
+
+// A standard is a number of covered lines and a number of lines.
+data Model { standards: Map<Text, (Int, Int)> = Map(), sizes: Map<Text, Int> = Map() }
+
+// Returns the next model, each folder's total, and whether any has slipped.
+fn Model.after(self, rows: [(Written, Hits)]) -> (Model, Map<Text, (Int, Int)>, Bool) {
+  var next = copy self, totals = Map<Text, (Int, Int)>(), has_slipped = false
+  for folder in model_folders {
+    var covered = 0, lines = 0
+    for file in model_files.filter(file => folder == "." or file.starts_with("{folder}/")) {
+      said = rows.filter(row => row.0.file == file).map(row => row.1)
+      size = said.map(hits => hits.size).max() else 0
+      if size > 0 { next.sizes[file] = size }
+      lines += next.sizes.get(file) else 0
+      covered += [0, 1, 2].count(at => said.any(hits => hits.get(at) == true))
+    }
+
+    if lines == 0 { continue }
+    totals[folder] = (covered, lines)
+    best = @standards.get(folder) else (covered, lines)
+    next.standards[folder] = if covered * best.1 > best.0 * lines { (covered, lines) } else { best }
+    has_slipped = has_slipped or covered * best.1 < best.0 * lines
+  }
+
+  (next, totals, has_slipped)
+}
+
+// Reads each folder's "(covered/lines)" from the printed table.
+fn printed_totals(output: Str) -> Map<Text, Text> {
+  rows = output.lines().map(line => line.words().map(word => "{word}"))
+  Map.of(rows.filter(row => model_folders.has(row[0])), row => (row[0], row[2]))
+}
+
+fn saved_standards() -> Map<Text, (Int, Int)> {
+  saved = Baseline.decode(read_file("base.json")?.bytes)
+  Map.of_pairs(saved.standards.map((folder, share) => (folder, (share.covered, share.lines))))
+}
+
+test "each run's table, exit code and saved standards agree with a plain model" (rounds: Rounds)
+    with scenarios {
+  with_project(() => {
+    write_file("list", model_files.join("\n"))
+    write_file("broken.xml", report("a/x.py=111 a/y.py=111 b/x.py=1x"))
+    var model = Model {}
+    for round in rounds {
+      write_file("1.xml", report_of(round.first))
+      write_file("2.xml", report_of(round.second))
+      outcome = check(match round.mode {
+        :plain => "1.xml 2.xml"
+        :again => "2.xml 1.xml 2.xml"
+        :dry_run => "--dry-run 1.xml 2.xml"
+        :accept => "--accept 1.xml 2.xml"
+        :with_broken_report => "1.xml broken.xml 2.xml"
+      })
+
+      rows = round.first + round.second
+      (next, totals, has_slipped) =
+        (if round.mode == :accept { Model {} } else { model }).after(rows)
+      is_complete = round.mode != :with_broken_report
+        and rows.any(row => row.0.file is not none and row.1.size > 0)
+      if is_complete and round.mode != :dry_run { model = next }
+      expect outcome.exit_code == if not is_complete { 3 } else if has_slipped { 1 } else { 0 }
+      expect printed_totals(outcome.stdout)
+        == Map.of_pairs(totals.map((folder, total) => (folder, "({total.0}/{total.1})")))
+      expect outcome.stdout.contains("x.py could mean a/x.py or b/x.py")
+        == rows.any(row => row.0 == :ambiguous)
+      expect saved_standards() == model.standards
+    }
+  })
+}

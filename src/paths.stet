@@ -52,6 +52,7 @@ pub fn below(folder: Str, path: Str) -> Str? {
       and if result is some(rest) { path.bytes == folder.bytes + "/".bytes + rest.bytes }
   }
 
+  if path == folder { return none }
   if folder == top {
     return if is_inside(path) { path } else { none }
   }
@@ -147,6 +148,7 @@ expect join("/ci", "/usr/a.h") == "/usr/a.h"
 expect below("/ci", "/ci/a") == "a" and below("/ci", "/ci2/a") is none
 expect below("/", "/a") == "a" and below("/", "a") is none
 expect below(top, "a") == "a" and below(top, "/a") is none and below(top, "../a") is none
+expect below("/", "/") is none and below(top, top) is none and below("/ci", "/ci") is none
 expect endings("../a/b").join(" ") == "a/b b"
 expect endings("/a/b").join(" ") == "a/b b"
 expect folders_holding("a/b").join(" ") == "a/b a ."

@@ -102,3 +102,69 @@ table Start | prefix: Str | is_absolute: Bool {
   slash     | "/"         | true
   drive     | `c:\`       | true
 }
+
+// The proofs take the cleaning and joining of paths as given, so this models them as lists of
+// names.
+type Step = a | b | ab | here | up | doubled
+
+fn Step.written(self) -> Str {
+  match self {
+    :a => "a"
+    :b => "b"
+    :ab => "ab"
+    :here => "."
+    :up => ".."
+    :doubled => "./"
+  }
+}
+
+// Where the steps lead from an absolute folder. Nothing is above the machine's top.
+fn walked(start: [Name], steps: [Step]) -> List<Name> {
+  var names = copy start
+  for step in steps {
+    match step {
+      :a => names.push(:a)
+      :b => names.push(:b)
+      :ab => names.push(:ab)
+      :up => _ = names.pop()
+      :here | :doubled => {}
+    }
+  }
+
+  names
+}
+
+type Short = List<Name> where it.size <= 2
+type Steps = List<Step> where 1 <= it.size <= 4
+
+// Every path of up to two names, so that nearly any mistake leads to some other listed file.
+const every_file: List<List<Name>> =
+  Name.all.flat_map(first => [[first]] + Name.all.map(second => [first, second]))
+
+test "roots and sources agree with walking the folders" (
+  roots: List<(Short, Name?)>,
+  sources: List<Short>,
+  steps: Steps,
+  is_windows: Bool,
+) {
+  if roots.is_empty() or sources.is_empty() { return }
+  var expected = List<Text>()
+  for source in sources {
+    path = walked(source, steps)
+    for (prefix, folder) in roots {
+      if prefix.size >= path.size or path[..prefix.size] != prefix { continue }
+      var file = copy path[prefix.size..]
+      if folder is some(name) { file.insert(0, name) }
+      if every_file.has(file) { expected.push_unique(spelled(file, "/")) }
+    }
+  }
+
+  separator = if is_windows { "\\" } else { "/" }
+  project = listing(
+    every_file.map(file => spelled(file, "/")).join(" "),
+    roots.map(((prefix, folder)) => "/{spelled(prefix, "/")}={folder?.name else "."}").join(" "),
+  )
+  written_sources = sources.map(source => separator + spelled(source, separator))
+  expect project.candidates(written_sources, steps.map(step => step.written()).join(separator))
+    == expected.sorted()
+}

@@ -258,3 +258,33 @@ test "however two files move, stating that gets a failed run to pass" {
     }
   }
 }
+
+// Each row says whether one line of one file ran.
+type Rows = List<(Place, Bool, Bool)>
+
+fn run_of_reports(listed: Set<Place>, reports: [Rows]) -> Run {
+  root = Root.parse(".") else panic("this root is valid")
+  project = Project.parse(listed.map(place => place.path()).join("\n"), [root])
+  var coverage = Coverage.new()
+  for rows in reports {
+    entries = rows.map(((place, is_second, ran)) => Entry {
+      path: place.path(),
+      lines: [Line { number: if is_second { 2 } else { 1 }, hits: if ran { 1 } else { 0 } }],
+    })
+
+    _ = coverage.add(Report { sources: [], entries }, project)
+  }
+
+  Run { project, coverage }
+}
+
+test "repeating and reordering reports changes no total and no guess at a move" (
+  earlier: Crowd,
+  reports: List<Rows>,
+) {
+  before = baseline_after_crowds([earlier])
+  listed = Set.of(reports.flat_map(rows => rows.map(row => row.0)))
+  backward = reports.reversed().map(rows => rows.reversed())
+  expect run_of_reports(Set.of(listed.keys().reversed()), backward + reports).against(before)
+    == run_of_reports(listed, reports).against(before)
+}
