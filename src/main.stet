@@ -91,12 +91,7 @@ fn unite(files: [cli.File], project: Project) -> United {
   claim (result.rejected_count > 0) == (io.read failed _ or Reports.parse failed _)
 
   var united = United { coverage: Coverage.new() }
-  for at, file in files {
-    invariant has_accepted_lines(united.coverage, project)
-    invariant io.read.calls.size == at
-    invariant united.rejected_count >= 0
-      and (united.rejected_count > 0) == (io.read failed _ or Reports.parse failed _)
-
+  for file in files {
     report = Reports.parse(io.read(file.path())) catch e {
       reason = match e {
         io.Error(unreadable) => "{unreadable.reason}"

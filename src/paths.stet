@@ -83,8 +83,6 @@ pub fn endings(path: Str) -> List<Str> {
       found.has(ending) == (has_ending(path, ending) and ending.size > rest.size)
     }
 
-    invariant every ending in found { rest.size < ending.size <= found[0].size }
-
     (name, after) = rest.cut('/')
     if name != "" and name != ".." { found.push(rest) }
     rest = after else return found

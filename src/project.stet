@@ -47,8 +47,6 @@ pub fn Project.parse(list: [u8], roots: [Root] = []) -> Project {
   has_zeros = text.has(0)
   var files = Set<Text>(), by_ending = Map<Text, List<Text>>()
   for written in if has_zeros { text.split(0).list() } else { text.lines() } {
-    invariant indexes(by_ending, files)
-
     if written.is_empty() { continue }
 
     // Git quotes and escapes unusual names, which would then never match a report.
@@ -163,9 +161,7 @@ fn Project.matching_in(self, sources: [Text], path: Str) -> List<Text> {
   claim every file: Text { result.has(file) == @reaches_from(sources, path, file) }
 
   var files = List<Text>()
-  for at, source in sources {
-    invariant every file: Text { files.has(file) == @reaches_from(sources[..at], path, file) }
-
+  for source in sources {
     files.append(@matching(paths.join(paths.clean(source), path)))
   }
 

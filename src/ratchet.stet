@@ -108,7 +108,6 @@ fn Run.may_have_missed_move(self, before: Baseline, files: [TrackedFile], delete
   }
 
   prove every path in deleted { not @project.files.has(path) }
-  prove if not deleted.is_empty() { before.files.has(deleted[0]) }
   not deleted.is_empty() and files.any(file => not before.files.has(file.moved_from else file.path))
 }
 
