@@ -178,6 +178,7 @@ fn run_ratchet(options: Options) -> u8 {
   claim before Run.against(judged, _) {
     last unite(files, listed) returned united
       and identical(files, options.reports)
+      and judged.accepts == options.accept
       and identical(judged.project, listed)
       and identical(judged.coverage, united.coverage)
   }

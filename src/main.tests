@@ -156,7 +156,7 @@ test "a damaged baseline stops the run, and is left alone" with scenarios {
       good.replace(`"standards"`, `"newer": 1, "standards"`),
     )
     write_file("base.json", damaged)
-    outcome = check(each("linux.xml", "--dry-run linux.xml"))
+    outcome = check(each("linux.xml", "--dry-run linux.xml", "--accept linux.xml"))
     expect outcome.exit_code == 2
       and outcome.stderr.starts_with("ratchet: can't use the baseline: ")
     expect read_file("base.json") == damaged

@@ -59,7 +59,9 @@ pub fn Run.against(self, before: Baseline) -> Judgment {
     @coverage,
   )
 
-  // A file that's still listed is never forgotten, so it counts as missing in later runs too.
+  // Each file is recorded, and isn't forgotten while it's listed, so it can't go missing unseen.
+  claim result.suspects_move
+    or every file in result.files { result.next.files.get(file.path) == file.known }
   claim @accepts or remembers(result.next.files, before.files, @project.files, @coverage)
 
   // To accept a run is to treat it as the first. Nothing else lowers a standard.
