@@ -37,19 +37,28 @@ The sources aren't read, so a move is a guess, and it can be wrong either way. R
 - **A deleted file can be mistaken for an unrelated one** that has its name or its line numbers. If `a/old.js` is deleted as an untested `b/new.js` with the same lines is added, the new file counts in `a`, and `b` goes on passing at 100%. Folders that hold both paths, such as the top, still count it. To prevent this, let a run save the deletion before you add the file. A namesake that no report has ever measured can be mistaken for it too, and then counts as missing until `--accept`.
 - **A move can be missed,** if the evidence is tied, or the file changed both its name and its lines. It then counts as a deletion and a new file, or as just a deletion if it lost its report too. That can fail a run or hide a drop, so state it with `--moved`.
 
+If a run fails where another pairing might have passed, it saves nothing, so that you can run it again with `--moved`. One that passes is saved with its guesses, so use `--dry-run` to see them first.
+
 ## What's proved
-- A line is covered exactly when an accepted report ran it under a path that was matched to its file. Supplying a report again changes no line, whether measured or covered.
-- A path is matched only if exactly one candidate file was found for it. Every other path is returned to be reported. Finding the candidates, and printing, are only tested.
-- A folder counts as slipped exactly when its total is below its standard, with no rounding. Adding up the totals is only tested.
-- Without `--accept`, the next baseline keeps every standard, and lowers none. Each becomes the better of what it was and the run's coverage, except that a failing run which may hold an unrecognized move changes nothing. Reading and writing the baseline's file are only tested.
-- Starting to count moved files in their new folders never changes whether that run passes. Recognizing moves, and counting them in their old folders until then, are only tested.
-- A dry run writes no file.
+The proofs start from what the Go code returns for each report, and end at the exit code and the bytes that are handed over to be saved.
+
+- **Lines.** Every report on the command line is read, and one is rejected only if reading or parsing it fails. A line is covered exactly when an accepted report ran it under a path that was matched to its file, and measured exactly when one listed it. So repeating or reordering reports changes no line.
+- **Paths.** A path is matched exactly when it could mean one listed file and no other. Every other path is returned to be reported. This takes as given how a path is cleaned, joined to a source and placed under a root, which is only tested.
+- **Totals.** A folder's total is the sum of the files that count in it or below it. Each listed file that has measured lines counts once, with just those lines, and no unlisted file counts.
+- **Missing files.** Without `--accept`, a listed file that the baseline has, and that no report gives any lines, counts its former lines as not covered, and stays in the baseline. Following one that moved as well is only tested.
+- **The verdict.** A run that reaches a verdict exits with 3 exactly when a report was rejected or no listed line was measured. Otherwise it exits with 1 exactly when some folder is below its standard, with no rounding, and `--accept` wasn't given.
+- **The baseline.** Without `--accept`, the bytes that are saved read back with every standard that the file held, and none lower. Each becomes the better of what it was and the run's coverage, except that a failing run which both lost a file and gained one may change nothing. Which of those runs do is only tested.
+- **Saving.** A run that exits with 0 or 1 has saved that result, unless it's a dry run. A dry run, or one with a rejected report, writes no file, and no run writes to any path but the baseline's. Locking and replacing the file are left to Stet's `io.update`.
+- **Moves.** A move is always from a path that left the list to one that the baseline lacks. Without `--accept`, a run gets the verdict that it would with each moved file in its old folder. Which file is paired with which is only tested, and can be wrong, as "Moves" above says.
 
 ## What's only tested
-- Reading XML, including damaged and truncated reports, and that a rejected report counts for nothing and saves nothing.
-- Matching, uniting and folder totals, against plain models on generated input.
-- That moving files changes no verdict, that a second run changes nothing, and that a file which drops out of the reports counts as not covered, on generated projects.
-- That the baseline survives a kill, a power loss, a failing disk, and two runs at once.
-- The exit codes, and a run on a million lines. By hand, a 146 MB report of 100,000 files took 12 seconds and about 500 MB in the larger of its two processes.
+- Reading XML, including damaged and truncated reports, and reading the file list and the options.
+- Everything that's printed, including percentages and the warnings about paths and missing files.
+- Cleaning paths, roots and sources, against plain models on generated input.
+- Whole runs, with their tables, exit codes and saved standards, against a plain model of a project in which nothing moves.
+- On generated projects, that moving files changes no verdict if each has its own name and size.
+- On generated projects whose files share names and sizes, that stated moves change no verdict, even after a wrong guess has failed a run, and that a file which counts in another folder is always named. Also that a second run changes nothing, and that repeating or reordering reports changes no total.
+- That the baseline survives a kill, a power loss, a failing disk and two runs at once, and that a damaged one stops the run.
+- A run on a million lines. By hand, a 146 MB report of 100,000 files took 12 seconds and about 500 MB in the larger of its two processes.
 
 Counts from the Go code and from the baseline are checked against their types at run time.
