@@ -46,9 +46,9 @@ The proofs start from what the Go code returns for each report, and end at the e
 - **Paths.** A path is matched exactly when it could mean one listed file and no other. Every other path is returned to be reported. This takes as given how a path is cleaned, joined to a source and placed under a root, which is only tested.
 - **Totals.** A folder's total is the sum of the files that count in it or below it. Each listed file that has measured lines counts once, with just those lines, and no unlisted file counts.
 - **Missing files.** Without `--accept`, a listed file that the baseline has, and that no report gives any lines, counts its former lines as not covered, and stays in the baseline. Following one that moved as well is only tested.
-- **The verdict.** A run that reaches a verdict exits with 3 exactly when a report was rejected or no listed line was measured. Otherwise it exits with 1 exactly when some folder is below its standard, with no rounding, and `--accept` wasn't given.
+- **The verdict.** A run that reaches a verdict exits with 3 exactly when a report was rejected or no listed line was measured. Otherwise it exits with 1 exactly when some folder is below its standard, with no rounding, and `--accept` wasn't given. That a dry run takes those standards from the baseline's file is only tested.
 - **The baseline.** Without `--accept`, the bytes that are saved read back with every standard that the file held, and none lower. Each becomes the better of what it was and the run's coverage, except that a failing run which both lost a file and gained one may change nothing. Which of those runs do is only tested.
-- **Saving.** A run that exits with 0 or 1 has saved that result, unless it's a dry run. A dry run, or one with a rejected report, writes no file, and no run writes to any path but the baseline's. Locking and replacing the file are left to Stet's `io.update`.
+- **Saving.** A run whose verdict is 0 or 1 has saved that result, unless it's a dry run. A dry run, or one with a rejected report, writes no file, and no run saves anything but the baseline. Locking and replacing that file are left to Stet's `io.update`.
 - **Moves.** A move is always from a path that left the list to one that the baseline lacks. Without `--accept`, a run gets the verdict that it would with each moved file in its old folder. Which file is paired with which is only tested, and can be wrong, as "Moves" above says.
 
 ## What's only tested
