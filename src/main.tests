@@ -74,6 +74,22 @@ test "--root settles an ambiguous path" with scenarios {
   })
 }
 
+test "with --root ., a path that leaves the project covers none of its files" with scenarios {
+  with_project(() => {
+    write_file("odd.xml", report("cart/sum.go=0000 ../other/cart/sum.go=1111"))
+    expect check("--root . odd.xml") == CommandResult {
+      stdout: """
+        Unmatched in odd.xml: ../other/cart/sum.go isn't in the file list
+        Folder     Coverage  Standard  Result
+        .       0.00% (0/4)         -  new
+        cart    0.00% (0/4)         -  new
+        PASS: no folder is below its standard. Started a new baseline.
+
+        """,
+    }
+  })
+}
+
 test "no line of a rejected report counts" with scenarios {
   with_project(() => {
     write_file("bad.xml", report("cart/sum.go=1111 tax/util.go=1x"))
