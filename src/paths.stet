@@ -52,6 +52,9 @@ pub fn below(folder: Str, path: Str) -> Str? {
       and if result is some(rest) { path.bytes == folder.bytes + "/".bytes + rest.bytes }
   }
 
+  // Every relative path starts in ".", wherever it goes from there.
+  claim if folder == top and path != top { result == if is_absolute(path) { none } else { path } }
+
   if path == folder { return none }
   if folder == top {
     return if is_inside(path) { path } else { none }

@@ -168,3 +168,22 @@ test "roots and sources agree with walking the folders" (
   expect project.candidates(written_sources, steps.map(step => step.written()).join(separator))
     == expected.sorted()
 }
+
+test "a relative path means the file that it leads to from its root, and none if it leaves" (
+  start: Short,
+  steps: Steps,
+  has_source: Bool,
+) {
+  var has_left = false
+  for at, step in steps {
+    if step == :up and walked(start, steps[..at]).is_empty() { has_left = true }
+  }
+
+  file = walked(start, steps)
+  if file == start and not has_left { return }  // This names the root's own folder, and no file.
+  project =
+    listing(every_file.map(names => spelled(names, "/")).join(" "), ".={spelled(start, "/")}")
+  sources: List<Text> = if has_source { ["."] } else { [] }
+  expect project.find(sources, steps.map(step => step.written()).join("/"))
+    == if has_left or not every_file.has(file) { :unknown } else { :file(spelled(file, "/")) }
+}
