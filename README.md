@@ -29,7 +29,7 @@ Run it again without the Windows report, and it fails, since `cart` and the top 
 
 It exits with 0 for a pass or an accepted run, 1 for a slip, and 2 if it couldn't run. It exits with 3, and saves nothing, if a report was rejected or no listed line was measured.
 
-**Paths.** A report's path could mean any listed file that it ends with and, if it's relative, any that ends with it. If that makes two, add `--root`: a path under a root is matched exactly. `--root .` says that relative paths start at the top. Once one root is absolute, absolute paths outside all the roots are left unmatched, so give one for each machine. That also keeps a library's `/usr/lib/x/util.py` from passing for a `util.py` at the top of your project.
+**Paths.** A report's path could mean any listed file that it ends with and, if it's relative, any that ends with it. If that makes two, add `--root`: a path under a root is matched exactly. `--root .` says that relative paths start at the top, and `--root .=build` that they start in `build`, so one that leads out of the project is left unmatched. Once one root is absolute, absolute paths outside all the roots are left unmatched, so give one for each machine. That also keeps a library's `/usr/lib/x/util.py` from passing for a `util.py` at the top of your project.
 
 **Moves.** A file that leaves the list is recognized in a new one by its name, or by having the same measured lines. It's "still counted in" its old folder until a run meets every standard both with it there and with it in its new folder. To settle it sooner, use `--accept` on a run that passes.
 

@@ -53,11 +53,13 @@ pub fn below(folder: Str, path: Str) -> Str? {
   }
 
   // Every relative path starts in ".", wherever it goes from there.
-  claim if folder == top and path != top { result == if is_absolute(path) { none } else { path } }
+  claim if folder == top and path != top {
+    result == if is_absolute(path) { none } else { path }
+  }
 
   if path == folder { return none }
   if folder == top {
-    return if is_inside(path) { path } else { none }
+    return if is_absolute(path) { none } else { path }
   }
 
   (try path.strip_prefix(folder.trim_suffix("/"))).strip_prefix("/")
@@ -148,7 +150,7 @@ expect join("/ci/build", "../a.c") == "/ci/a.c"
 expect join("/ci", "/usr/a.h") == "/usr/a.h"
 expect below("/ci", "/ci/a") == "a" and below("/ci", "/ci2/a") is none
 expect below("/", "/a") == "a" and below("/", "a") is none
-expect below(top, "a") == "a" and below(top, "/a") is none and below(top, "../a") is none
+expect below(top, "a") == "a" and below(top, "/a") is none and below(top, "../a") == "../a"
 expect below("/", "/") is none and below(top, top) is none and below("/ci", "/ci") is none
 expect endings("../a/b").join(" ") == "a/b b"
 expect endings("/a/b").join(" ") == "a/b b"
