@@ -419,6 +419,15 @@ test "--moved still works after a wrong guess has failed a run" with scenarios {
   })
 }
 
+test "a --moved that does nothing doesn't let a wrong guess be saved" with scenarios {
+  with_project(() => {
+    _ = check_tree("a/x.go=11 a/y.go=0 b/w.go=0")
+    mistyped = check_tree("b/z.go=111 c/x.go=0 a/y.go=0 b/w.go=0", "--moved a/X.go=b/z.go")
+    expect mistyped.exit_code == 1
+    expect check("--moved a/x.go=b/z.go tree.xml").exit_code == 0
+  })
+}
+
 test "a slip that no other pairing could explain doesn't hold back a raise" with scenarios {
   with_project(() => {
     _ = check_tree("a/x.go=11 a/y.go=1 b/w.go=0 c/v.go=1")
