@@ -233,6 +233,21 @@ test "in a crowd, moves that are stated change no verdict" (wanted: List<Journey
   expect_stated_moves_change_no_verdict(possible(known))
 }
 
+test "a stated move that the run doesn't make changes nothing" (
+  earlier: Crowd,
+  crowd: Crowd,
+  wanted: List<(Place, Place)>,
+) {
+  before = baseline_after_crowds([earlier])
+  stated_moves = wanted.map(((from, to)) => (from.path(), to.path()))
+  judgment = Run { ..run_of_crowd(crowd), stated_moves }.against(before)
+  made = stated_moves.filter(((from, to)) => {
+    judgment.files.any(file => file.path == to and file.moved_from == from)
+  })
+
+  expect Run { ..run_of_crowd(crowd), stated_moves: made }.against(before) == judgment
+}
+
 test "however two files move, stating that gets a failed run to pass" {
   places = [Folder.a, :inner, :c].flat_map(folder => Twin.all.map(name => Place { folder, name }))
   (covered, mention): (Covered, Mention) = each((0, :measured), (2, :measured), (0, :absent))
