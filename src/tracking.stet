@@ -220,8 +220,12 @@ pub fn folders_in_doubt(
 ) -> Set<Text> {
   claim result.is_empty() or has_move(files)
 
-  stated = Set.of(stated_moves.map(move => move.1))
-  joined = files.filter(file => not before.has(file.path) and not stated.has(file.path))
+  stated = Set.of(stated_moves)
+  joined = files.filter(file => {
+    not before.has(file.path)
+      and not (file.moved_from is some(from) and stated.has((from, file.path)))
+  })
+
   if joined.all(file => file.moved_from is none) { return Set() }
   left = deleted(before, files).map(path => home(path, before.get(path)))
 
