@@ -286,6 +286,18 @@ test "renaming a folder doesn't escape its standard" with scenarios {
   })
 }
 
+test "a move that has to wait doesn't leave a renamed folder without a standard" with scenarios {
+  with_project(() => {
+    _ = check_tree("a/good.go=111 a/poor.go=10 p/x.go=11111 q/y.go=0000")
+    _ = check_tree("b/good.go=111 a/poor.go=10 p/x.go=11111 q/y.go=0000")
+    _ = check_tree("b/good.go=111 a/poor.go=10 r/x.go=11111 q/y.go=0000")
+    outcome = check_tree("b/good.go=111 a/poor.go=10 r/x.go=11111 r/new.go=0 q/y.go=1110")
+    expect outcome.exit_code == 1
+    expect outcome.stdout.starts_with("Still counted in a: b/good.go\nFolder ")
+    expect outcome.stdout.contains("83.33% (5/6)   100.00% (5/5)  SLIPPED")
+  })
+}
+
 test "a file that was renamed and edited is followed with --moved" with scenarios {
   with_project(() => {
     _ = check_tree("a/x.go=11 a/y.go=0")
