@@ -112,6 +112,50 @@ test "an accepted run passes from then on" (history: List<Tree>, tree: Tree) {
   expect run_of(tree).against(accepted.next).slipped_count == 0
 }
 
+// Runs on the trees as separate parts of one project. Their files share names, so moves are stated.
+fn run_of_parts(parts: [(Text, Tree, Map<Name, Folder>)]) -> Run {
+  var files = List<(Text, Int, Covered, Mention)>(), stated_moves = List<(Text, Text)>()
+  for (part_name, tree, folders) in parts {
+    for name, file in tree {
+      path = "{part_name}/{(folders.get(name) else file.folder).prefix}{name}"
+      files.push((path, name.size, file.covered, :measured))
+      stated_moves.push(("{part_name}/{file.folder.prefix}{name}", path))
+    }
+  }
+
+  Run { ..run_on(files), stated_moves }
+}
+
+test "what's saved for one part of a project doesn't depend on the moves in another" (
+  ours: Tree,
+  our_moves: Map<Name, Folder>,
+  theirs: Tree,
+  their_moves: Map<Name, Folder>,
+) {
+  before = replayed([run_of_parts([("p", ours, Map()), ("q", theirs, Map())])])
+  alone = run_of_parts([("p", ours, our_moves), ("q", theirs, Map())]).against(before).next
+  both = run_of_parts([("p", ours, our_moves), ("q", theirs, their_moves)]).against(before).next
+  expect both.files.filter((path, _) => path.starts_with("p"))
+    == alone.files.filter((path, _) => path.starts_with("p"))
+  expect both.standards.filter((folder, _) => folder.starts_with("p"))
+    == alone.standards.filter((folder, _) => folder.starts_with("p"))
+}
+
+test "after moves, each standard is its folder's share before all of them or after all of them" (
+  tree: Tree,
+  folders: Map<Name, Folder>,
+) {
+  before = baseline_after([tree])
+  fresh = baseline_after([moved(tree, folders)])
+  after = run_of(moved(tree, folders)).against(before).next
+  for folder, was in before.standards {
+    expect after.standards[folder] == was or after.standards[folder] == fresh.standards.get(folder)
+  }
+
+  // No file waits unless some folder would slip.
+  if count_slipped(fresh.standards, before.standards) == 0 { expect after.files == fresh.files }
+}
+
 // In a crowd, files share two names and two sizes, so ties and mistaken moves are common.
 type Twin = x | y
 data Place { folder: Folder, name: Twin }
