@@ -29,6 +29,7 @@
 - A file list is refused if it has a path that's absolute, outside the project or quoted by Git.
 - A listed file that no report has ever measured counts for nothing. One that was measured before, and is missing from every report now, counts its former lines as not covered until `--accept`. A file that the reports name but give no lines is missing too, even if it really was emptied.
 - A new folder has no standard of its own until its first run, but counts toward the folders above it.
+- Moves that leave or join the same folder settle together, if that folder has a standard. Other moves don't wait for them. A failing run settles none.
 - A folder that's emptied keeps its standard, in case it comes back, until `--accept`.
 - Evidence for a move that's tied between files pairs none of them, though other evidence still may. A move onto a path that the baseline already has isn't recognized.
 - `--moved` is refused if OLD is still listed or NEW isn't. It does nothing if the baseline lacks OLD or already has NEW, so a command can be run again.

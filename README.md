@@ -31,7 +31,7 @@ It exits with 0 for a pass or an accepted run, 1 for a slip, and 2 if it couldn'
 
 **Paths.** A report's path could mean any listed file that it ends with and, if it's relative, any that ends with it. If that makes two, add `--root`: a path under a root is matched exactly. `--root .` says that relative paths start at the top, and `--root .=build` that they start in `build`, so one that leads out of the project is left unmatched. Once one root is absolute, absolute paths outside all the roots are left unmatched, so give one for each machine. That also keeps a library's `/usr/lib/x/util.py` from passing for a `util.py` at the top of your project.
 
-**Moves.** A file that leaves the list is recognized in a new one by its name, or by having the same measured lines. It's "still counted in" its old folder until a run meets every standard both with it there and with it in its new folder. To settle it sooner, use `--accept` on a run that passes.
+**Moves.** A file that leaves the list is recognized in a new one by its name, or by having the same measured lines. It's "still counted in" its old folder until a run passes with it there, and no folder would slip with it in its new one. Moves into or out of the same folder wait for each other. To settle it sooner, use `--accept` on a run that passes.
 
 The sources aren't read, so a move is a guess, and it can be wrong either way. Read the "Moved", "Still counted in" and "No longer listed" lines.
 - **A deleted file can be mistaken for an unrelated one** that has its name or its line numbers. If `a/old.js` is deleted as an untested `b/new.js` with the same lines is added, the new file counts in `a`, and `b` goes on passing at 100%. Folders that hold both paths, such as the top, still count it. To prevent this, let a run save the deletion before you add the file. A namesake that no report has ever measured can be mistaken for it too, and then counts as missing until `--accept`.
@@ -49,7 +49,7 @@ The proofs start from what the Go code returns for each report, and end at the e
 - **The verdict.** A run that reaches a verdict exits with 3 exactly when a report was rejected or no listed line was measured. Otherwise it exits with 1 exactly when some folder is below its standard, with no rounding, and `--accept` wasn't given. That a dry run takes those standards from the baseline's file is only tested.
 - **The baseline.** Without `--accept`, the bytes that are saved read back with every standard that the file held, and none lower. Each becomes the better of what it was and the run's coverage, except that a failing run which both lost a file and gained one may change nothing. Which of those runs do is only tested.
 - **Saving.** A run whose verdict is 0 or 1 has saved that result, unless it's a dry run. A dry run, or one with a rejected report, writes no file, and no run saves anything but the baseline. Locking and replacing that file are left to Stet's `io.update`.
-- **Moves.** A move is always from a path that left the list to one that the baseline lacks. Without `--accept`, a run gets the verdict that it would with each moved file in its old folder. Which file is paired with which is only tested, and can be wrong, as "Moves" above says.
+- **Moves.** A move is always from a path that left the list to one that the baseline lacks. Without `--accept`, a run gets the verdict that it would with each moved file in its old folder. That rests on a check in every run, that the moves which it settles make no folder slip. When a move settles is only tested. Which file is paired with which is only tested, and can be wrong, as "Moves" above says.
 
 ## What's only tested
 - Reading XML, including damaged and truncated reports, and reading the file list and the options.

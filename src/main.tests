@@ -294,7 +294,7 @@ test "a move that has to wait doesn't leave a renamed folder without a standard"
     outcome = check_tree("b/good.go=111 a/poor.go=10 r/x.go=11111 r/new.go=0 q/y.go=1110")
     expect outcome.exit_code == 1
     expect outcome.stdout.starts_with("Still counted in a: b/good.go\nFolder ")
-    expect outcome.stdout.contains("83.33% (5/6)   100.00% (5/5)  SLIPPED")
+    expect outcome.stdout.contains("83.33% (5/6)  100.00% (5/5)  SLIPPED")
   })
 }
 

@@ -2,7 +2,7 @@
 import ./baseline { Baseline }
 import ./coverage { Coverage }
 import ./project { Project }
-import ./standards { count_slipped, is_best_of, meets, never_lower, raise }
+import ./standards { compare, count_slipped, is_best_of, meets, never_lower, raise }
 import ./tally { Folders }
 import ./tracking { TrackedFile, accounts_for, adds_up, are_deleted, has_move, remembers, totals }
 
@@ -127,14 +127,44 @@ fn Run.may_have_guessed_wrong(
   count_slipped(folders.filter((folder, _) => in_doubt.has(folder)), before.standards) > 0
 }
 
-// Moved files start to count in their new folders only if the run passes both ways.
+// Moved files start to count in their new folders only if the run passes both ways. A move waits
+// only for those that it shares a folder with.
 fn settle_if_harmless(files: List<TrackedFile>, standards: Folders) -> List<TrackedFile> {
   // So a move neither fails a run nor hides a drop.
   claim meets(totals(result), standards) == meets(totals(files), standards)
 
   if count_slipped(totals(files), standards) > 0 { return files }
-  settled = tracking.settled(files)
-  if count_slipped(totals(settled), standards) > 0 { files } else { settled }
+  waiting = waiting_folders(files, standards)
+  settled = files.map(file => {
+    if file.crossed_folders().any(folder => waiting.has(folder)) { file } else { file.settled() }
+  })
+
+  if count_slipped(totals(settled), standards) > 0 {
+    panic("each folder has its total from before all the moves, or from after them all")
+  }
+
+  settled
+}
+
+// Returns the folders that would slip if every move were settled, and any with a standard that a
+// chain of moves ties to those. Settling just some of a folder's moves could raise its standard to
+// a share that it never had.
+fn waiting_folders(files: [TrackedFile], standards: Folders) -> Set<Text> {
+  var tied = Map<Text, Set<Text>>()
+  for file in files {
+    crossed = file.crossed_folders().filter(folder => standards.has(folder))
+    for folder in crossed { tied.get_or_insert(folder, Set()).extend(crossed) }
+  }
+
+  var waiting = Set<Text>()
+  var pending = totals(files.map(file => file.settled()))
+    .filter((folder, now) => compare(now, standards.get(folder)) == :slipped)
+    .keys()
+  while pending.pop() is some(folder) {
+    if waiting.add(folder) { pending.append(tied[folder].keys()) }
+  }
+
+  waiting
 }
 
 pub type Verdict = pass | slipped(Int) | accepted(Int) | rejected(Int) | nothing_measured

@@ -243,9 +243,17 @@ pub fn folders_in_doubt(
   Set.of(held.filter((_, count) => is_any_missing or count < places.size).keys())
 }
 
-// Returns the files with each one counted in the folder that it's really in.
-pub fn settled(files: [TrackedFile]) -> List<TrackedFile> {
-  files.map(file => TrackedFile { ..file, known: KnownFile { ..file.known, counted_in: none } })
+// Returns the file, counted in the folder that it's really in.
+pub fn TrackedFile.settled(self) -> TrackedFile {
+  TrackedFile { ..self, known: KnownFile { ..@known, counted_in: none } }
+}
+
+// Returns the folders that the file would leave or join if it were settled.
+pub fn TrackedFile.crossed_folders(self) -> List<Text> {
+  counted_in = @known.counted_in else return []
+  from = paths.folders_holding(counted_in)
+  to = paths.folders_holding(paths.parent(@path))
+  (from + to).filter(folder => from.has(folder) != to.has(folder)).map(folder => "{folder}")
 }
 
 // Each folder's total is the sum of the files that count in it or below it.
