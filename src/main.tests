@@ -241,10 +241,10 @@ test "--accept lowers the baseline, and forgets files that are no longer measure
   })
 }
 
-// Runs on a project that has just the report's files.
+// Runs on a project that has just these files. The report leaves out any that has no "=".
 fn check_tree(files: Str, options: Str = "") -> CommandResult {
   write_file("list", files.words().map(word => word.cut('=').0).join("\n"))
-  write_file("tree.xml", report(files))
+  write_file("tree.xml", report(files.words().filter(word => word.has('=')).join(" ")))
   check("{options} tree.xml")
 }
 
@@ -407,18 +407,37 @@ test "a tie fails the run, and saves nothing, until the move is stated" with sce
   })
 }
 
-test "a deleted file may be taken to have moved to a namesake that was never measured"
+test "a deleted file isn't taken to have moved to a namesake that was always there" with scenarios {
+  with_project(() => {
+    _ = check_tree("a/index.js=10 a/x.js=10 docs/index.js")
+    expect check_tree("a/x.js=10 docs/index.js") == CommandResult {
+      stdout: """
+        No longer listed: a/index.js
+        Folder      Coverage      Standard  Result
+        .       50.00% (1/2)  50.00% (2/4)  held
+        a       50.00% (1/2)  50.00% (2/4)  held
+        PASS: no folder is below its standard. Updated the baseline.
+
+        """,
+    }
+  })
+}
+
+test "such a namesake doesn't hide that a file moved and lost its report" with scenarios {
+  with_project(() => {
+    _ = check_tree("a/index.js=00 a/x.js=10 docs/index.js")
+    output = check_tree("b/index.js a/x.js=10 docs/index.js").stdout
+    expect output.starts_with("Moved: a/index.js to b/index.js\n")
+    expect output.contains("25.00% (1/4)  25.00% (1/4)  held") and not output.contains("improved")
+  })
+}
+
+test "--moved still works after a renamed file that lost its report has failed a run"
     with scenarios {
   with_project(() => {
-    write_file("list", "a/index.js\na/x.js\ndocs/index.js")
-    write_file("both.xml", report("a/index.js=0 a/x.js=1"))
-    write_file("one.xml", report("a/x.js=1"))
-    _ = check("both.xml")
-    write_file("list", "a/x.js\ndocs/index.js")
-    output = check("one.xml").stdout
-    expect output.starts_with("Moved: a/index.js to docs/index.js\n")
-    expect output.contains(".        50.00% (1/2)  50.00% (1/2)  held")
-    expect check("--accept one.xml").stdout.contains(".       100.00% (1/1)")
+    _ = check_tree("a/x.go=11 a/y.go=0 b/w.go=0")
+    expect check_tree("b/z.go a/y.go=0 b/w.go=0").exit_code == 1
+    expect check_tree("b/z.go=11 a/y.go=0 b/w.go=0", "--moved a/x.go=b/z.go").exit_code == 0
   })
 }
 
