@@ -168,8 +168,12 @@ fn Source.size(self) -> Int {
   if @is_long { 2 } else { 1 }
 }
 
-fn run_of_crowd(crowd: Crowd) -> Run {
-  run_on(crowd.map((place, file) => (place.path(), file.size(), file.covered, file.mention)))
+// No report names the files in `others`.
+fn run_of_crowd(crowd: Crowd, others: [Text] = []) -> Run {
+  run_on(
+    crowd.map((place, file) => (place.path(), file.size(), file.covered, file.mention))
+      + others.map(path => (path, 0, Covered(0), Mention.absent))
+  )
 }
 
 fn baseline_after_crowds(history: [Crowd]) -> Baseline {
@@ -242,6 +246,20 @@ test "in a crowd, files that lose their lines are named, and raise nothing" (
       .join("")
 }
 
+test "in a crowd, files that are always listed and never measured change nothing" (
+  history: List<Crowd>,
+  crowd: Crowd,
+  places: Set<Place>,
+) {
+  others = places.map(place => "docs/{place.path()}")
+  without = run_of_crowd(crowd).against(baseline_after_crowds(history))
+  before = replayed(history.map(earlier => run_of_crowd(earlier, others)))
+  judgment = run_of_crowd(crowd, others).against(before)
+  expect Judgment { ..judgment, next: without.next } == without
+  expect judgment.next.standards == without.next.standards
+  expect judgment.next.files == without.next.files
+}
+
 // A file before a change, and where it is and what the reports say of it afterward.
 data Journey { from: Place, was: Source, to: Place, covered: Covered, mention: Mention }
 
@@ -275,6 +293,32 @@ test "in a crowd, moves that are stated change no verdict" (wanted: List<Journey
   // A file can only move once the baseline has its lines.
   known = wanted.map(file => Journey { ..file, was: Source { ..file.was, mention: :measured } })
   expect_stated_moves_change_no_verdict(possible(known))
+}
+
+test "a run that fails as moved files lose their reports passes once they're back and stated" (
+  wanted: List<Journey>,
+  added: Crowd,
+) {
+  journeys = possible(wanted)
+  before = baseline_after_crowds([
+    Map.of(journeys, file => (file.from, Source { ..file.was, mention: :measured })),
+  ])
+  var lost = added.filter((place, _) => journeys.all(file => file.from != place))
+  var restored = copy lost
+  for file in journeys {
+    restored[file.to] = Source { ..file.was, mention: :measured }
+    lost[file.to] = Source {
+      ..file.was,
+      mention: if file.to == file.from { :measured } else { file.mention },
+    }
+  }
+
+  stated_moves = journeys.map(file => (file.from.path(), file.to.path()))
+  mended = Run { ..run_of_crowd(restored), stated_moves }
+  failed = run_of_crowd(lost).against(before)
+  if failed.slipped_count > 0 and mended.against(before).slipped_count == 0 {
+    expect mended.against(failed.next).slipped_count == 0
+  }
 }
 
 test "a stated move that the run doesn't make changes nothing" (
