@@ -6,7 +6,7 @@
 - **Is the longest match a guess?** With `util.go` and `pkg/util.go` both listed, `/ci/pkg/util.go` could mean either, since nothing says where the checkout begins. It's left unmatched, and `--root` settles it.
 - **Should a run with a rejected report raise the baseline?** It doesn't. The lost report may have measured untested lines, and a standard that's raised too far never comes down by itself.
 - **Should the baseline know which reports to expect?** It doesn't. If a report is left off the command line, and it alone measured some untested lines of a file that other reports also cover, that looks just like deleting those lines, and raises the standard.
-- **Should a run that fails still raise other folders?** It does, unless it both lost a file and gained one that it couldn't pair, or guessed a move where another pairing would change a folder that slipped. The real move may have been missed, so the baseline is left alone until the run passes, perhaps with `--moved`, or is accepted.
+- **Should a run that fails still raise other folders?** It does, unless it both lost a file and gained one, measured or not, that it couldn't pair, or guessed a move where another pairing would change a folder that slipped. The real move may have been missed, so the baseline is left alone until the run passes, perhaps with `--moved`, or is accepted.
 - **Is deleting well-tested code a slip?** It is, if it lowers a folder's percentage. `--accept` lets it through.
 
 ## Rules that must always hold
@@ -28,6 +28,7 @@
 - An ambiguous or unknown path doesn't fail a run by itself.
 - A file list is refused if it has a path that's absolute, outside the project or quoted by Git.
 - A listed file that no report has ever measured counts for nothing. One that was measured before, and is missing from every report now, counts its former lines as not covered until `--accept`. A file that the reports name but give no lines is missing too, even if it really was emptied.
+- The baseline also lists the files that no report names, so adding or removing one rewrites it. While such a file stays unmeasured, only `--moved` makes it the end of a move.
 - A new folder has no standard of its own until its first run, but counts toward the folders above it.
 - Moves that leave or join the same folder settle together, if that folder has a standard. Other moves don't wait for them. A failing run settles none.
 - A folder that's emptied keeps its standard, in case it comes back, until `--accept`.

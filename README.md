@@ -34,7 +34,7 @@ It exits with 0 for a pass or an accepted run, 1 for a slip, and 2 if it couldn'
 **Moves.** A file that leaves the list is recognized in a new one by its name, or by having the same measured lines. It's "still counted in" its old folder until a run passes with it there, and no folder would slip with it in its new one. Moves into or out of the same folder wait for each other. To settle it sooner, use `--accept` on a run that passes.
 
 The sources aren't read, so a move is a guess, and it can be wrong either way. Read the "Moved", "Still counted in" and "No longer listed" lines.
-- **A deleted file can be mistaken for an unrelated one** that has its name or its line numbers. If `a/old.js` is deleted as an untested `b/new.js` with the same lines is added, the new file counts in `a`, and `b` goes on passing at 100%. Folders that hold both paths, such as the top, still count it. To prevent this, let a run save the deletion before you add the file. A namesake that no report has ever measured can be mistaken for it too, and then counts as missing until `--accept`.
+- **A deleted file can be mistaken for an unrelated one** that has its name or its line numbers. If `a/old.js` is deleted as an untested `b/new.js` with the same lines is added, the new file counts in `a`, and `b` goes on passing at 100%. Folders that hold both paths, such as the top, still count it. To prevent this, let a run save the deletion before you add the file. A namesake that's added with it can be mistaken for it even if no report measures it, and then counts as missing until `--accept`.
 - **A move can be missed,** if the evidence is tied, or the file changed both its name and its lines. It then counts as a deletion and a new file, or as just a deletion if it lost its report too. That can fail a run or hide a drop, so state it with `--moved`.
 
 If a run fails where another pairing might have passed, it saves nothing, so that you can run it again with `--moved`. One that passes is saved with its guesses, so use `--dry-run` to see them first.
@@ -57,7 +57,7 @@ The proofs start from what the Go code returns for each report, and end at the e
 - Cleaning paths, roots and sources, against plain models on generated input.
 - Whole runs, with their tables, exit codes and saved standards, against a plain model of a project in which nothing moves.
 - On generated projects, that moving files changes no verdict if each has its own name and size.
-- On generated projects whose files share names and sizes, that stated moves change no verdict, even after a wrong guess has failed a run, and that a file which counts in another folder is always named. Also that a second run changes nothing, and that repeating or reordering reports changes no total.
+- On generated projects whose files share names and sizes, that stated moves change no verdict, even after a wrong guess or a lost report has failed a run, that files which are never measured change nothing, and that a file which counts in another folder is always named. Also that a second run changes nothing, and that repeating or reordering reports changes no total.
 - That the baseline survives a kill, a power loss, a failing disk and two runs at once, and that a damaged one stops the run.
 - A run on a million lines. By hand, a 146 MB report of 100,000 files took 12 seconds and about 500 MB in the larger of its two processes.
 

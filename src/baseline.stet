@@ -10,15 +10,32 @@ pub data KnownFile {
   counted_in: Text?,  // The folder that it moved from, for as long as it still counts there.
 }
 
-pub data Baseline { standards: Folders, files: Map<Text, KnownFile> }
+pub data Baseline {
+  standards: Folders,
+  files: Map<Text, KnownFile>,
+  unmeasured: Set<Text> = Set(),  // The other listed files, so that they don't seem to be new.
+}
 
 pub Baseline is Json { is_saved = true }
 
 pub fn Baseline.empty() -> Baseline { Baseline { standards: Map(), files: Map() } }
 
+// Whether a file of these bytes holds the baseline, with its entries in any order.
+pub spec fn Baseline.is_saved_as(self, bytes: [u8]) -> Bool {
+  opaque
+
+  is_utf8(json.unmarked(bytes)) and any written: Baseline {
+    json.means_as_saved(json.unmarked(bytes), written) and written == self
+  }
+}
+
 // Only a missing file starts a new baseline. Doing so for a damaged one would drop every standard.
 pub fn Baseline.decode(saved: [u8]?) -> Baseline {
   claim if succeeds and saved is some(bytes) { json.means_as_saved(json.unmarked(bytes), result) }
+  claim every held: Baseline {
+    if saved is some(bytes) { held.is_saved_as(bytes) == (succeeds and held == result) }
+  }
+
   claim if saved is none {
     succeeds and result.standards.is_empty() and result.files.is_empty()
   }
@@ -27,9 +44,10 @@ pub fn Baseline.decode(saved: [u8]?) -> Baseline {
 }
 
 pub fn Baseline.encode(self) -> Text {
+  claim @is_saved_as(result.bytes)
   claim Baseline.decode(result.bytes) == self
 
-  sorted = Baseline { standards: in_tree_order(@standards), files: in_tree_order(@files) }
+  sorted = Baseline { ..self, standards: in_tree_order(@standards), files: in_tree_order(@files) }
   "{json.pretty(json.encode(sorted))}\n"
 }
 

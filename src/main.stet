@@ -131,13 +131,13 @@ fn judge_and_save(path: Path, run: Run) -> (Judgment, Saving) {
   var outcome: (Judgment, Saving)? = none
   io.update(path, saved => {
     // What's written reads back as the next baseline after the one that the file held.
-    claim if succeeds {
-      Baseline.decode(result) == run.against(Baseline.decode(saved)).next
-    }
+    claim if succeeds { run.against(Baseline.decode(saved)).next.is_saved_as(result) }
 
     // So unless the run is accepted, no standard in the file is lost or lowered.
     claim if succeeds and not run.accepts {
-      never_lower(Baseline.decode(saved).standards, Baseline.decode(result).standards)
+      any next: Baseline {
+        next.is_saved_as(result) and never_lower(Baseline.decode(saved).standards, next.standards)
+      }
     }
 
     // The judgment that's returned is the one that was saved.

@@ -179,6 +179,16 @@ test "a damaged baseline stops the run, and is left alone" with scenarios {
   })
 }
 
+test "a baseline that doesn't list the unmeasured files keeps its standards, and gains them"
+    with scenarios {
+  with_project(() => {
+    write_file("base.json", `{"standards": {"tax": {"covered": 2, "lines": 2}}, "files": {}}`)
+    expect check("linux.xml").stdout.ends_with("1 folder slipped. Updated the baseline.\n")
+    saved = Baseline.decode(read_file("base.json")?.bytes)
+    expect saved.unmeasured == Set.of(["README.md", "cart/util.go"])
+  })
+}
+
 test "two runs at once keep each other's raises" with scenarios {
   with_project(() => {
     if each(false, true) { _ = check("linux.xml") }
@@ -327,8 +337,10 @@ test "--moved still works after the unrecognized move has failed a run" with sce
 
 test "a deletion alone doesn't hold back another folder's raise" with scenarios {
   with_project(() => {
-    _ = check_tree("a/x.go=11 a/y.go=0 b/w.go=0")
-    expect check_tree("a/y.go=0 b/w.go=1").stdout.ends_with("slipped. Updated the baseline.\n")
+    others = each("", "README.md")
+    _ = check_tree("a/x.go=11 a/y.go=0 b/w.go=0 {others}")
+    expect check_tree("a/y.go=0 b/w.go=1 {others}").stdout
+      .ends_with("slipped. Updated the baseline.\n")
   })
 }
 
@@ -426,9 +438,18 @@ test "a deleted file isn't taken to have moved to a namesake that was always the
 test "such a namesake doesn't hide that a file moved and lost its report" with scenarios {
   with_project(() => {
     _ = check_tree("a/index.js=00 a/x.js=10 docs/index.js")
-    output = check_tree("b/index.js a/x.js=10 docs/index.js").stdout
-    expect output.starts_with("Moved: a/index.js to b/index.js\n")
-    expect output.contains("25.00% (1/4)  25.00% (1/4)  held") and not output.contains("improved")
+    expect check_tree("b/index.js a/x.js=10 docs/index.js") == CommandResult {
+      stdout: """
+        Moved: a/index.js to b/index.js
+        Missing from every report: b/index.js, so its lines count as not covered
+        Folder      Coverage      Standard  Result
+        .       25.00% (1/4)  25.00% (1/4)  held
+        a       50.00% (1/2)  25.00% (1/4)  improved
+        b        0.00% (0/2)             -  new
+        PASS: no folder is below its standard. Updated the baseline.
+
+        """,
+    }
   })
 }
 
@@ -438,6 +459,18 @@ test "--moved still works after a renamed file that lost its report has failed a
     _ = check_tree("a/x.go=11 a/y.go=0 b/w.go=0")
     expect check_tree("b/z.go a/y.go=0 b/w.go=0").exit_code == 1
     expect check_tree("b/z.go=11 a/y.go=0 b/w.go=0", "--moved a/x.go=b/z.go").exit_code == 0
+  })
+}
+
+test "--moved still works after a namesake was taken for a file that lost its report"
+    with scenarios {
+  with_project(() => {
+    _ = check_tree("a/x.go=1100 b/w.go=1 q/y.go=0000")
+    others = "c/x.go=10 b/w.go=1 q/y.go=0000"
+    renamed = each("b/z.go", "b/z.go=")
+    guessed = check_tree("{renamed} {others}")
+    expect guessed.exit_code == 1 and guessed.stdout.starts_with("Moved: a/x.go to c/x.go\n")
+    expect check_tree("b/z.go=1100 {others}", "--moved a/x.go=b/z.go").exit_code == 0
   })
 }
 

@@ -4,7 +4,8 @@ import ./paths
 
 pub data Candidate {
   path: Text,
-  fingerprint: Text?,  // This is none for a file that no report measures.
+  fingerprint: Text?,            // This is none for a file that no report measures.
+  was_unmeasured: Bool = false,  // It was listed before, though no report named it.
 }
 
 spec fn has_path(files: [Candidate], path: Str) -> Bool {
@@ -23,6 +24,9 @@ pub fn find(
   spec start = Search { gone, arrived, old_paths: Map() }
   var search = Search { gone, arrived, old_paths: Map() }
   search.pair_stated(stated)
+
+  // Nothing has happened to these, so only the user can say that a file moved there.
+  search.arrived.retain(file => not (file.was_unmeasured and file.fingerprint is none))
 
   // The strongest evidence goes first. A depth is how many names at the end of the paths agree.
   deepest =

@@ -34,6 +34,15 @@ test "a file that no report mentions is the last choice" {
   expect moved("a/x.go=1", "docs/a/x.go b/x.go=2") == "a/x.go>b/x.go"
 }
 
+test "a file that was listed before is a choice only if it's now measured, or is stated" {
+  gone = candidates("a/x.go=1")
+  idle = Candidate { path: "b/x.go", fingerprint: none, was_unmeasured: true }
+  found: Map<Text, Text> = Map.of_pairs([("b/x.go", "a/x.go")])
+  expect find(gone, [idle], []).is_empty()
+  expect find(gone, [idle], [("a/x.go", "b/x.go")]) == found
+  expect find(gone, [Candidate { ..idle, fingerprint: "2" }], []) == found
+}
+
 test "a stated move overrules the evidence" {
   expect moved("a/x.go=1", "b/x.go=1 c/y.go=2", [("a/x.go", "c/y.go")]) == "a/x.go>c/y.go"
 }

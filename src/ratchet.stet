@@ -45,10 +45,8 @@ pub fn Run.against(self, before: Baseline) -> Judgment {
 
   // The verdict is the one that the run gets with each moved file in its old folder.
   claim @accepts
-    or (result.slipped_count == 0) == meets(
-      totals(tracking.track(before.files, @project, @coverage, @stated_moves)),
-      before.standards,
-    )
+    or (result.slipped_count == 0)
+      == meets(totals(tracking.track(before, @project, @coverage, @stated_moves)), before.standards)
 
   // What's compared is the sum of the reports' lines, and of the lines that have gone missing.
   claim adds_up(result.folders, result.files)
@@ -66,22 +64,28 @@ pub fn Run.against(self, before: Baseline) -> Judgment {
 
   // To accept a run is to treat it as the first. Nothing else lowers a standard.
   start = if @accepts { Baseline.empty() } else { before }
-  tracked = tracking.track(start.files, @project, @coverage, @stated_moves)
+  tracked = tracking.track(start, @project, @coverage, @stated_moves)
   files = settle_if_harmless(tracked, start.standards)
   prove accounts_for(files, start.files, @project.files, @coverage)
   folders = totals(files)
   slipped_count = count_slipped(folders, before.standards)
   deleted = tracking.deleted(start.files, files)
+  unmeasured = tracking.unmeasured(@project, files)
 
   // Saving such a run would forget the old file, and could raise the new folder's standard for
   // good, before the user has had a chance to state the move.
+  gained_unmeasured = not start.unmeasured.has_all(unmeasured)
   suspects_move = slipped_count > 0
-    and (@may_have_missed_move(start, files, deleted)
-      or @may_have_guessed_wrong(start, files, folders))
+    and (@may_have_missed_move(start, files, deleted, gained_unmeasured)
+      or @may_have_guessed_wrong(start, files, folders, gained_unmeasured))
   next = if suspects_move {
     before
   } else {
-    Baseline { standards: raise(start.standards, folders), files: tracking.known_files(files) }
+    Baseline {
+      standards: raise(start.standards, folders),
+      files: tracking.known_files(files),
+      unmeasured,
+    }
   }
 
   prove remembers(next.files, start.files, @project.files, @coverage)
@@ -99,10 +103,23 @@ pub fn Run.against(self, before: Baseline) -> Judgment {
 // One of the baseline's files has left the list, and a file that it lacks has joined.
 spec fn loses_and_gains(before: Baseline, project: Project, files: [TrackedFile]) -> Bool {
   (any path, _ in before.files { not project.files.has(path) })
-    and any file in files { not before.files.has(file.path) }
+    and ((any file in files { not before.files.has(file.path) }) or lists_new_file(before, project))
 }
 
-fn Run.may_have_missed_move(self, before: Baseline, files: [TrackedFile], deleted: [Text]) -> Bool {
+spec fn lists_new_file(before: Baseline, project: Project) -> Bool {
+  any path in project.files {
+    not before.files.has(path) and not before.unmeasured.has(path)
+  }
+}
+
+fn Run.may_have_missed_move(
+  self,
+  before: Baseline,
+  files: [TrackedFile],
+  deleted: [Text],
+  gained_unmeasured: Bool,
+) -> Bool {
+  proved require not gained_unmeasured or lists_new_file(before, @project)
   proved require accounts_for(files, before.files, @project.files, @coverage)
   proved require are_deleted(deleted, before.files, files)
   claim if result {
@@ -110,7 +127,9 @@ fn Run.may_have_missed_move(self, before: Baseline, files: [TrackedFile], delete
   }
 
   prove every path in deleted { not @project.files.has(path) }
-  not deleted.is_empty() and files.any(file => not before.files.has(file.moved_from else file.path))
+  not deleted.is_empty()
+    and (gained_unmeasured
+      or files.any(file => not before.files.has(file.moved_from else file.path)))
 }
 
 // Whether a folder has slipped that might not have, had its files been paired in another way.
@@ -119,11 +138,12 @@ fn Run.may_have_guessed_wrong(
   before: Baseline,
   files: [TrackedFile],
   folders: Folders,
+  gained_unmeasured: Bool,
 ) -> Bool {
   proved require accounts_for(files, before.files, @project.files, @coverage)
   claim if result { has_move(files) and loses_and_gains(before, @project, files) }
 
-  in_doubt = tracking.folders_in_doubt(before.files, files, @stated_moves)
+  in_doubt = tracking.folders_in_doubt(before.files, files, @stated_moves, gained_unmeasured)
   count_slipped(folders.filter((folder, _) => in_doubt.has(folder)), before.standards) > 0
 }
 

@@ -1,7 +1,7 @@
 // Follows each file from the baseline to this run, and says which folder it counts in.
 import codec
 import sha256
-import ./baseline { KnownFile }
+import ./baseline { Baseline, KnownFile }
 import ./coverage { Coverage, FileLines }
 import ./moves { Candidate }
 import ./paths
@@ -77,13 +77,13 @@ pub spec fn accounts_for(
 // Returns the listed files that a report measures now, or did before, in order. A file that has
 // moved goes on counting in the folder that it counted in before.
 pub fn track(
-  before: Map<Text, KnownFile>,
+  before: Baseline,
   project: Project,
   coverage: Coverage,
   stated_moves: [(Text, Text)],
 ) -> List<TrackedFile> {
-  claim accounts_for(result, before, project.files, coverage)
-  claim every file in result { counts_where_it_did(file, before) }
+  claim accounts_for(result, before.files, project.files, coverage)
+  claim every file in result { counts_where_it_did(file, before.files) }
 
   old_paths = find_moves(before, project, coverage, stated_moves)
   var tracked = List<TrackedFile>()
@@ -91,20 +91,20 @@ pub fn track(
   prove listed.all_distinct(path => path)
   for at, path in listed {
     invariant every file in tracked { listed[..at].has(file.path) }
-    invariant every file in tracked { has_right_counts(file, before, coverage) }
-    invariant every file in tracked { is_in_right_folder(file, before, project.files) }
+    invariant every file in tracked { has_right_counts(file, before.files, coverage) }
+    invariant every file in tracked { is_in_right_folder(file, before.files, project.files) }
     invariant every done in listed[..at] {
-      if coverage.measured_count(done) > 0 or before.has(done) {
+      if coverage.measured_count(done) > 0 or before.files.has(done) {
         any file in tracked { file.path == done }
       }
     }
 
-    invariant every file in tracked { counts_where_it_did(file, before) }
+    invariant every file in tracked { counts_where_it_did(file, before.files) }
     invariant tracked.all_distinct(file => file.path)
 
     moved_from = old_paths.get(path)
     old_path = moved_from else path
-    was = before.get(old_path)
+    was = before.files.get(old_path)
     folder = home(old_path, was)
     counted_in: Text? = if folder == paths.parent(path) { none } else { folder }
 
@@ -137,25 +137,26 @@ pub fn track(
 fn home(path: Str, known: KnownFile?) -> Text { known?.counted_in else "{paths.parent(path)}" }
 
 fn find_moves(
-  before: Map<Text, KnownFile>,
+  before: Baseline,
   project: Project,
   coverage: Coverage,
   stated: [(Text, Text)],
 ) -> Map<Text, Text> {
   claim every to, from in result {
-    before.has(from) and not project.files.has(from) and not before.has(to)
+    before.files.has(from) and not project.files.has(from) and not before.files.has(to)
   }
 
-  gone = before
+  gone = before.files
     .filter((path, known) => known.lines > 0 and not project.files.has(path))
     .map((path, known) => Candidate { path, fingerprint: known.fingerprint })
-  arrived = project.files.filter(path => not before.has(path)).map(path => Candidate {
+  arrived = project.files.filter(path => not before.files.has(path)).map(path => Candidate {
     path,
     fingerprint: if coverage.files.get(path) is some(lines) and not lines.measured.is_empty() {
       fingerprint(lines)
     } else {
       none
     },
+    was_unmeasured: before.unmeasured.has(path),
   })
 
   moves.find(gone, arrived, stated)
@@ -193,6 +194,16 @@ pub fn known_files(files: [TrackedFile]) -> Map<Text, KnownFile> {
   Map.of(files, file => (file.path, file.known))
 }
 
+// Returns the listed files that aren't tracked, in order.
+pub fn unmeasured(project: Project, files: [TrackedFile]) -> Set<Text> {
+  claim every path: Text {
+    result.has(path) == (project.files.has(path) and every file in files { file.path != path })
+  }
+
+  tracked = Set.of(files.map(file => file.path))
+  Set.of(project.files.filter(path => not tracked.has(path)).keys().sorted())
+}
+
 pub spec fn are_deleted(gone: [Text], before: Map<Text, KnownFile>, files: [TrackedFile]) -> Bool {
   every path in gone {
     before.has(path) and every file in files { (file.moved_from else file.path) != path }
@@ -212,11 +223,12 @@ pub spec fn has_move(files: [TrackedFile]) -> Bool {
 }
 
 // Returns the folders whose totals would differ if this run's moves had been guessed in another
-// way.
+// way. `gained_unmeasured` says that a file which no report names has joined, and wasn't paired.
 pub fn folders_in_doubt(
   before: Map<Text, KnownFile>,
   files: [TrackedFile],
   stated_moves: [(Text, Text)],
+  gained_unmeasured: Bool,
 ) -> Set<Text> {
   claim result.is_empty() or has_move(files)
 
@@ -230,16 +242,17 @@ pub fn folders_in_doubt(
   left = deleted(before, files).map(path => home(path, before.get(path)))
 
   // One file that left and one that joined can only be paired in one way.
-  if joined.size == 1 and left.is_empty() { return Set() }
+  if joined.size == 1 and left.is_empty() and not gained_unmeasured { return Set() }
   places = left + joined.flat_map(file => [file.folder(), "{paths.parent(file.path)}"])
   var held = Map<Text, Int>()
   for place in places {
     for folder in paths.folders_holding(place) { held.increment(folder) }
   }
 
-  // A folder that holds all of them has the same total however they're paired, unless one is
-  // missing from the reports, and so takes its lines from the file that it's paired with.
-  is_any_missing = joined.any(file => not file.is_reported)
+  // A folder that holds all of them has the same total however they're paired, unless one has no
+  // lines in the reports, and so takes them from the file that it's paired with.
+  is_any_missing =
+    gained_unmeasured or joined.any(file => not file.is_reported or file.known.lines == 0)
   Set.of(held.filter((_, count) => is_any_missing or count < places.size).keys())
 }
 
