@@ -110,6 +110,25 @@ test "no line of a rejected report counts" with scenarios {
   })
 }
 
+test "another tool's report isn't taken for an empty one of JaCoCo's" with scenarios {
+  with_project(() => {
+    emma = """
+      <report>
+        <stats><srclines value="4"/></stats>
+        <data><all name="all classes"><package name="cart"><srcfile name="util.go">
+          <coverage type="line, %" value="0% (0/4)"/>
+        </srcfile></package></all></data>
+      </report>
+      """
+    write_file("emma.xml", emma)
+    outcome = check("linux.xml emma.xml")
+    expect outcome.exit_code == 3 and read_file("base.json") is none
+    expect outcome.stdout.starts_with(
+      "Rejected emma.xml: it isn't a Cobertura, Clover or JaCoCo report\n"
+    )
+  })
+}
+
 test "the file list may be piped in, and a bad one stops the run" with scenarios {
   with_project(() => {
     expect run_command("--files - --baseline b windows.xml", input: "cart/sum.go").stdout
