@@ -72,6 +72,28 @@ test "a JaCoCo report gives the source files of all its groups" {
   expect rejection(jacoco.replace(`ci="4"`, "")) == `com/shop/Cart.java: line 3: "" isn't a count`
 }
 
+// What may be directly inside a <report>. A module with no code has only JaCoCo's headings.
+type Origin = heading | content | other_tool
+
+table Child    | xml: Str                                         | origin: Origin {
+  session      | `<sessioninfo id="ci" start="1" dump="2"/>`      | :heading
+  counter      | `<counter type="LINE" missed="0" covered="0"/>`  | :heading
+  group        | `<group name="core"/>`                           | :content
+  java_package | `<package name="p"><sourcefile name="A.java"/></package>` | :content
+  emma         | `<data><all><package name="p"/></all></data>`    | :other_tool
+  linter       | `<file name="a.py"><line nr="1" ci="0"/></file>` | :other_tool
+  results      | `<testsuite name="all"/>`                        | :other_tool
+}
+
+test "a <report> is rejected exactly when all of its content is another tool's" (
+  children: List<Child>,
+) {
+  origins = children.map(child => child.origin)
+  is_foreign = origins.has(:other_tool) and not origins.has(:content)
+  expect rejection("<report>{children.map(child => child.xml).join("")}</report>")
+    == if is_foreign { "it isn't a Cobertura, Clover or JaCoCo report" } else { "accepted" }
+}
+
 test "groups that nest without end are rejected" {
   depth = 100_000
   expect rejection("<report>{"<group>".repeat(depth)}{"</group>".repeat(depth)}</report>")
