@@ -118,6 +118,9 @@ func readRoot(decoder *xml.Decoder, root xml.StartElement) (Report, error) {
 		if err := decoder.DecodeElement(&group, &root); err != nil {
 			return Report{}, err
 		}
+		if group.isForeign() {
+			break
+		}
 		var report Report
 		err := group.addTo(&report)
 		return report, err
@@ -230,6 +233,14 @@ type jacocoGroup struct {
 			} `xml:"line"`
 		} `xml:"sourcefile"`
 	} `xml:"package"`
+	Sessions []struct{} `xml:"sessioninfo"`
+	Counters []struct{} `xml:"counter"`
+	Unknown  []struct{} `xml:",any"`
+}
+
+// Other tools call their root "report" too, and theirs mustn't pass for a module with no code.
+func (group *jacocoGroup) isForeign() bool {
+	return len(group.Unknown) > 0 && len(group.Groups) == 0 && len(group.Packages) == 0
 }
 
 func (group *jacocoGroup) addTo(report *Report) error {
