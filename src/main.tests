@@ -129,6 +129,21 @@ test "another tool's report isn't taken for an empty one of JaCoCo's" with scena
   })
 }
 
+test "a listed file counts even if Clover puts it among the test sources" with scenarios {
+  with_project(() => {
+    clover = """
+      <coverage>
+        <project><file name="cart/sum.go"><line num="1" type="stmt" count="0"/></file></project>
+        <testproject>
+          <file name="cart/util.go"><line num="1" type="stmt" count="1"/></file>
+        </testproject>
+      </coverage>
+      """
+    write_file("clover.xml", clover)
+    expect check("clover.xml").stdout.contains("cart    50.00% (1/2)")
+  })
+}
+
 test "the file list may be piped in, and a bad one stops the run" with scenarios {
   with_project(() => {
     expect run_command("--files - --baseline b windows.xml", input: "cart/sum.go").stdout
