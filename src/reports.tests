@@ -72,6 +72,39 @@ test "a JaCoCo report gives the source files of all its groups" {
   expect rejection(jacoco.replace(`ci="4"`, "")) == `com/shop/Cart.java: line 3: "" isn't a count`
 }
 
+// The elements that a format may put a file in, from the root down.
+table Nest             | elements: Str {
+  cobertura_class      | "coverage packages package classes class lines"
+  clover_file          | "coverage project file"
+  clover_packaged      | "coverage project package file"
+  clover_test          | "coverage testproject file"
+  clover_packaged_test | "coverage testproject package file"
+  jacoco_file          | "report package sourcefile"
+  jacoco_grouped       | "report group package sourcefile"
+  jacoco_regrouped     | "report group group package sourcefile"
+}
+
+test "every line is read back, wherever its format may put it" (nest: Nest, lines: List<Line>) {
+  elements = nest.elements.words().list()
+  written = lines.map(one => match elements[elements.size - 1] {
+    "lines" => "<line number='{one.number}' hits='{one.hits}'/>"
+    "file" => "<line num='{one.number}' type='stmt' count='{one.hits}'/>"
+    else => "<line nr='{one.number}' ci='{one.hits}'/>"
+  })
+
+  var xml = written.join("")
+  for name in reverse elements {
+    xml = match name {
+      "class" => "<class filename='x'>{xml}</class>"
+      "file" | "sourcefile" => "<{name} name='x'>{xml}</{name}>"
+      "testproject" => "<project/><testproject>{xml}</testproject>"
+      else => "<{name}>{xml}</{name}>"
+    }
+  }
+
+  expect Reports.parse(xml).entries == [Entry { path: "x", lines }]
+}
+
 // What may be directly inside a <report>. A module with no code has only JaCoCo's headings.
 type Origin = heading | content | other_tool
 
