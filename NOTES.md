@@ -8,6 +8,7 @@
 - **Should the baseline know which reports to expect?** It doesn't. If a report is left off the command line, and it alone measured some untested lines of a file that other reports also cover, that looks just like deleting those lines, and raises the standard.
 - **Should a run that fails still raise other folders?** It does, unless it both lost a file and gained one, measured or not, that it couldn't pair, or guessed a move where another pairing would change a folder that slipped. The real move may have been missed, so the baseline is left alone until the run passes, perhaps with `--moved`, or is accepted.
 - **Is deleting well-tested code a slip?** It is, if it lowers a folder's percentage. `--accept` lets it through.
+- **Should test code count?** It does if it's listed and a report measures it, even in Clover's `<testproject>`, since the spec makes no exception. Leave tests off the file list to keep them out of the standards.
 
 ## Rules that must always hold
 1. A line is covered exactly when some accepted report ran it.

@@ -11,6 +11,7 @@ import (
 	"fmt"
 	"io"
 	"path"
+	"slices"
 	"strconv"
 	"strings"
 	"unicode/utf16"
@@ -129,6 +130,7 @@ func readRoot(decoder *xml.Decoder, root xml.StartElement) (Report, error) {
 			Sources  []string           `xml:"sources>source"`
 			Packages *coberturaPackages `xml:"packages"`
 			Project  *cloverProject     `xml:"project"`
+			Tests    cloverProject      `xml:"testproject"`
 		}
 		if err := decoder.DecodeElement(&coverage, &root); err != nil {
 			return Report{}, err
@@ -137,7 +139,7 @@ func readRoot(decoder *xml.Decoder, root xml.StartElement) (Report, error) {
 			return coverage.Packages.report(coverage.Sources)
 		}
 		if coverage.Project != nil {
-			return coverage.Project.report()
+			return cloverReport(slices.Concat(coverage.Project.files(), coverage.Tests.files()))
 		}
 	}
 	return Report{}, errors.New("it isn't a Cobertura, Clover or JaCoCo report")
@@ -191,9 +193,13 @@ type cloverFile struct {
 	} `xml:"line"`
 }
 
-func (project *cloverProject) report() (Report, error) {
+func (project *cloverProject) files() []cloverFile {
+	return slices.Concat(project.Files, project.PackagedFiles)
+}
+
+func cloverReport(files []cloverFile) (Report, error) {
 	var report Report
-	for _, file := range append(project.Files, project.PackagedFiles...) {
+	for _, file := range files {
 		entry := Entry{Path: cmp.Or(file.Path, file.Name)}
 		if entry.Path == "" {
 			return Report{}, errors.New("a file has no name")
