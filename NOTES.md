@@ -6,6 +6,9 @@
 - **Is the longest match a guess?** With `util.go` and `pkg/util.go` both listed, `/ci/pkg/util.go` could mean either, since nothing says where the checkout begins. It's left unmatched, and `--root` settles it.
 - **Should a run with a rejected report raise the baseline?** It doesn't. The lost report may have measured untested lines, and a standard that's raised too far never comes down by itself.
 - **Should the baseline know which reports to expect?** It doesn't. If a report is left off the command line, and it alone measured some untested lines of a file that other reports also cover, that looks just like deleting those lines, and raises the standard.
+- **Should a run with an ambiguous path raise the baseline?** It does, and that has the same risk. If one report alone measures the untested lines of `a/x.py`, and calls it `x.py`, then adding `b/x.py` drops those lines and raises `a` too far. Only `--accept` undoes that. The alternative is to raise no folder that the path could mean, until `--root` settles it.
+- **Should absolute paths need a `--root`?** They don't, so a library's `/usr/lib/x/util.py` covers a listed `util.py`, with no warning. Requiring one would stop that, but every machine would have to be named.
+- **Can a file move onto a path that the baseline has?** It can't, even with `--moved`. That counts as a deletion and an edit, and can fail a run until `--accept`. Allowing it needs a rule for which of the two folders the file counts in.
 - **Should a run that fails still raise other folders?** It does, unless it both lost a file and gained one, measured or not, that it couldn't pair, or guessed a move where another pairing would change a folder that slipped. The real move may have been missed, so the baseline is left alone until the run passes, perhaps with `--moved`, or is accepted.
 - **Is deleting well-tested code a slip?** It is, if it lowers a folder's percentage. `--accept` lets it through.
 - **Should test code count?** It does if it's listed and a report measures it, even in Clover's `<testproject>`, since the spec makes no exception. Leave tests off the file list to keep them out of the standards.
@@ -24,6 +27,7 @@
 - A line is measured if any accepted report lists it, and ran if any gives it a count above 0. How often it ran, and its branches, don't matter.
 - Line 0, Cobertura's method lines and Clover's method headings are ignored.
 - A report is rejected whole if it can't be read, isn't exactly one document in a known format, or has a line number or a count that's missing, negative, fractional or too large (32 and 64 bits). A report with no files is accepted, but not a `<report>` that has another tool's elements in place of JaCoCo's packages.
+- If an XML element repeats an attribute, the last one counts.
 - Reports may be in UTF-8, UTF-16 with a byte-order mark, ASCII or Latin-1.
 - Backslashes are slashes, and case matters except in a drive letter. A relative Cobertura path is tried in each of the report's sources.
 - An ambiguous or unknown path doesn't fail a run by itself.
@@ -33,6 +37,6 @@
 - A new folder has no standard of its own until its first run, but counts toward the folders above it.
 - Moves that leave or join the same folder settle together, if that folder has a standard. Other moves don't wait for them. A failing run settles none.
 - A folder that's emptied keeps its standard, in case it comes back, until `--accept`.
-- Evidence for a move that's tied between files pairs none of them, though other evidence still may. A move onto a path that the baseline already has isn't recognized.
+- Evidence for a move that's tied between files pairs none of them, though other evidence still may.
 - `--moved` is refused if OLD is still listed or NEW isn't. It does nothing if the baseline lacks OLD or already has NEW, so a command can be run again.
 - A baseline that's damaged, empty or from a newer version stops the run, even with `--accept`, and is left alone. One that a run doesn't change isn't rewritten.

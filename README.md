@@ -52,7 +52,7 @@ The proofs start from what the Go code returns for each report, and end at the e
 - **Moves.** A move is always from a path that left the list to one that the baseline lacks. Without `--accept`, a run gets the verdict that it would with each moved file in its old folder. That rests on a check in every run, that the moves which it settles make no folder slip. When a move settles is only tested. Which file is paired with which is only tested, and can be wrong, as "Moves" above says.
 
 ## What's only tested
-- Reading XML, including damaged and truncated reports, and reading the file list and the options.
+- Reading XML, including generated lines in each format, damaged and truncated reports and other tools' documents, and reading the file list and the options.
 - Everything that's printed, including percentages and the warnings about paths and missing files.
 - Cleaning paths, roots and sources, against plain models on generated input.
 - Whole runs, with their tables, exit codes and saved standards, against a plain model of a project in which nothing moves.
