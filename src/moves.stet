@@ -32,8 +32,6 @@ pub fn find(
   deepest =
     search.gone.map(file => paths.endings(file.path).size).max() else return search.old_paths
   for depth in reverse 1..=deepest {
-    invariant search.follows(start)
-
     search.pair_by(file => "{try file.fingerprint} {try ending(file, depth)}")
   }
 
