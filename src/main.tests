@@ -3,14 +3,17 @@ import server/scenarios {
   CommandResult, check_all_or_nothing, check_concurrent, read_file, run_command, write_file,
 }
 
-// Makes a Cobertura report from "path=101 other=0", where each digit is the next line's count.
+// Makes a Cobertura report from "path=101 other=0", where each digit is the next line's count,
+// and "-" leaves a line out.
 fn report(files: Str) -> Text {
   var classes = ""
   for word in files.words() {
     (path, some(counts)) = word.cut('=') else panic("expected path=counts")
     classes += "<class filename='{path}'><lines>"
     for index, hits in counts.bytes {
-      classes += "<line number='{index + 1}' hits='{Char(hits)}'/>"
+      if hits != '-' {
+        classes += "<line number='{index + 1}' hits='{Char(hits)}'/>"
+      }
     }
 
     classes += "</lines></class>"
@@ -537,6 +540,43 @@ test "a slip that no other pairing could explain doesn't hold back a raise" with
     )
     expect check_tree("{files} b/w.go=1", options).exit_code == 1
     expect check("tree.xml").stdout.contains("b       100.00% (1/1)  100.00% (1/1)  held")
+  })
+}
+
+test "an ambiguous path with a line that didn't run raises no folder that it could be in"
+    with scenarios {
+  with_project(() => {
+    write_file("list", "a/x.py\nz/y.py\n")
+    write_file("one.xml", report("/ci/a/x.py=11 /ci/z/y.py=10"))
+    write_file("two.xml", report("x.py=--00 y.py=1"))
+    _ = check("one.xml two.xml")
+
+    write_file("list", "a/x.py\nb/x.py\nb/y.py\nz/y.py\n")
+    write_file("one.xml", report("/ci/a/x.py=11 /ci/z/y.py=11"))
+    expect check("one.xml two.xml") == CommandResult {
+      stdout: """
+        Ambiguous in two.xml: x.py could mean a/x.py or b/x.py
+        Ambiguous in two.xml: y.py could mean b/y.py or z/y.py
+        Folder       Coverage      Standard  Result
+        .       100.00% (4/4)  50.00% (3/6)  not raised
+        a       100.00% (2/2)  50.00% (2/4)  not raised
+        z       100.00% (2/2)  50.00% (1/2)  improved
+        PASS: no folder is below its standard. Updated the baseline.
+
+        """,
+    }
+
+    write_file("two.xml", report("a/x.py=--00 z/y.py=1"))
+    expect check("one.xml two.xml") == CommandResult {
+      stdout: """
+        Folder       Coverage       Standard  Result
+        .        66.66% (4/6)   50.00% (3/6)  improved
+        a        50.00% (2/4)   50.00% (2/4)  held
+        z       100.00% (2/2)  100.00% (2/2)  held
+        PASS: no folder is below its standard. Updated the baseline.
+
+        """,
+    }
   })
 }
 
