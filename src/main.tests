@@ -612,6 +612,11 @@ data Model { standards: Map<Text, (Int, Int)> = Map(), sizes: Map<Text, Int> = M
 // Returns the next model, each folder's total, and whether any has slipped.
 fn Model.after(self, rows: [(Written, Hits)]) -> (Model, Map<Text, (Int, Int)>, Bool) {
   var next = copy self, totals = Map<Text, (Int, Int)>(), has_slipped = false
+  unmatched = rows.filter(row => row.0 == :ambiguous).map(row => row.1)
+  hides_line = [0, 1, 2].any(at => {
+    unmatched.any(hits => at < hits.size) and unmatched.all(hits => hits.get(at) != true)
+  })
+
   for folder in model_folders {
     var covered = 0, lines = 0
     for file in model_files.filter(file => folder == "." or file.starts_with("{folder}/")) {
@@ -625,7 +630,10 @@ fn Model.after(self, rows: [(Written, Hits)]) -> (Model, Map<Text, (Int, Int)>, 
     if lines == 0 { continue }
     totals[folder] = (covered, lines)
     best = @standards.get(folder) else (covered, lines)
-    next.standards[folder] = if covered * best.1 > best.0 * lines { (covered, lines) } else { best }
+
+    // Only a/c has no file that the ambiguous path could mean.
+    rises = covered * best.1 > best.0 * lines and (folder == "a/c" or not hides_line)
+    next.standards[folder] = if rises { (covered, lines) } else { best }
     has_slipped = has_slipped or covered * best.1 < best.0 * lines
   }
 

@@ -365,16 +365,19 @@ test "however two files move, stating that gets a failed run to pass" {
 // Each row says whether one line of one file ran.
 type Rows = List<(Place, Bool, Bool)>
 
+fn one_line(path: Str, is_second: Bool, ran: Bool) -> Entry {
+  Entry {
+    path,
+    lines: [Line { number: if is_second { 2 } else { 1 }, hits: if ran { 1 } else { 0 } }],
+  }
+}
+
 fn run_of_reports(listed: Set<Place>, reports: [Rows]) -> Run {
   root = Root.parse(".") else panic("this root is valid")
   project = Project.parse(listed.map(place => place.path()).join("\n"), [root])
   var coverage = Coverage.new()
   for rows in reports {
-    entries = rows.map(((place, is_second, ran)) => Entry {
-      path: place.path(),
-      lines: [Line { number: if is_second { 2 } else { 1 }, hits: if ran { 1 } else { 0 } }],
-    })
-
+    entries = rows.map(((place, is_second, ran)) => one_line(place.path(), is_second, ran))
     _ = coverage.add(Report { sources: [], entries }, project)
   }
 
@@ -390,4 +393,28 @@ test "repeating and reordering reports changes no total and no guess at a move" 
   backward = reports.reversed().map(rows => rows.reversed())
   expect run_of_reports(Set.of(listed.keys().reversed()), backward + reports).against(before)
     == run_of_reports(listed, reports).against(before)
+}
+
+// Adds a report that has an entry for each of the lines, all under one path.
+fn Run.with_report(self, path: Str, lines: [(Bool, Bool)]) -> Run {
+  var coverage = copy @coverage
+  entries = lines.map(((is_second, ran)) => one_line(path, is_second, ran))
+  _ = coverage.add(Report { sources: [], entries }, @project)
+  Run { ..self, coverage }
+}
+
+test "leaving an ambiguous path unmatched lifts no standard higher than matching it would" (
+  files: Map<Place, (Source, Source)>,
+  name: Twin,
+  lines: List<(Bool, Bool)>,
+) {
+  before = baseline_after_crowds([Map.of_pairs(files.map((place, file) => (place, file.0)))])
+  run = run_of_crowd(Map.of_pairs(files.map((place, file) => (place, file.1))))
+  unmatched = run.with_report(name.name, lines).against(before).next
+  for meant in files.keys().filter(place => place.name == name) {
+    matched = run.with_report("/ci/{meant.path()}", lines).against(before).next
+    for folder, _ in before.standards {
+      expect not matched.standards[folder].is_below(unmatched.standards[folder])
+    }
+  }
 }
