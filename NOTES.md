@@ -6,7 +6,6 @@
 - **Is the longest match a guess?** With `util.go` and `pkg/util.go` both listed, `/ci/pkg/util.go` could mean either, since nothing says where the checkout begins. It's left unmatched, and `--root` settles it.
 - **Should a run with a rejected report raise the baseline?** It doesn't. The lost report may have measured untested lines, and a standard that's raised too far never comes down by itself.
 - **Should the baseline know which reports to expect?** It doesn't. If a report is left off the command line, and it alone measured some untested lines of a file that other reports also cover, that looks just like deleting those lines, and raises the standard.
-- **Should a run with an ambiguous path raise the baseline?** It does, and that has the same risk. If one report alone measures the untested lines of `a/x.py`, and calls it `x.py`, then adding `b/x.py` drops those lines and raises `a` too far. Only `--accept` undoes that. The alternative is to raise no folder that the path could mean, until `--root` settles it.
 - **Should absolute paths need a `--root`?** They don't, so a library's `/usr/lib/x/util.py` covers a listed `util.py`, with no warning. Requiring one would stop that, but every machine would have to be named.
 - **Can a file move onto a path that the baseline has?** It can't, even with `--moved`. That counts as a deletion and an edit, and can fail a run until `--accept`. Allowing it needs a rule for which of the two folders the file counts in.
 - **Should a run that fails still raise other folders?** It does, unless it both lost a file and gained one, measured or not, that it couldn't pair, or guessed a move where another pairing would change a folder that slipped. The real move may have been missed, so the baseline is left alone until the run passes, perhaps with `--moved`, or is accepted.
@@ -31,6 +30,7 @@
 - Reports may be in UTF-8, UTF-16 with a byte-order mark, ASCII or Latin-1.
 - Backslashes are slashes, and case matters except in a drive letter. A relative Cobertura path is tried in each of the report's sources.
 - An ambiguous or unknown path doesn't fail a run by itself.
+- A report ran a line of an ambiguous path if any of its entries for that path did, in any spelling. What other reports ran doesn't matter. A file that the path could mean, and that no report has named, holds back the folders that it lies in, unless it's followed as a move.
 - A file list is refused if it has a path that's absolute, outside the project or quoted by Git.
 - A listed file that no report has ever measured counts for nothing. One that was measured before, and is missing from every report now, counts its former lines as not covered until `--accept`. A file that the reports name but give no lines is missing too, even if it really was emptied.
 - The baseline also lists the files that no report names, so adding or removing one rewrites it. While such a file stays unmeasured, only `--moved` makes it the end of a move.

@@ -1,4 +1,5 @@
 // Unites reports into the lines that were measured, and that ran, in each of the project's files.
+import ./paths
 import ./project { Match, Project }
 import ./reports { Line, LineNumber, Report }
 
@@ -7,12 +8,19 @@ pub type FileLines { pub readonly measured: Set<LineNumber>, pub readonly ran: S
   claim every number in @ran { @measured.has(number) }
   claim @ran.size <= @measured.size
 
-pub type Coverage { pub readonly files: Map<Text, FileLines> }
+fn FileLines.new() -> FileLines { FileLines { measured: Set(), ran: Set() } }
+
+pub type Coverage {
+  pub readonly files: Map<Text, FileLines>,
+
+  // The files that may have untested lines which aren't counted, because a path was ambiguous.
+  pub readonly uncertain: Set<Text>,
+}
 
 pub fn Coverage.new() -> Coverage {
   claim result.files.is_empty()
 
-  Coverage { files: Map() }
+  Coverage { files: Map(), uncertain: Set() }
 }
 
 pub spec fn Coverage.measures(self, file: Str, number: LineNumber) -> Bool {
@@ -97,13 +105,34 @@ pub fn Coverage.add(edit self, report: Report, project: Project) -> Map<Text, Ma
     if unmatched.has(entry.path) { continue }
     found = project.find(report.sources, entry.path)
     if found is :file(file) {
-      @files.get_or_insert(file, FileLines { measured: Set(), ran: Set() }).add(entry.lines)
+      @files.get_or_insert(file, FileLines.new()).add(entry.lines)
     } else {
       unmatched[entry.path] = found
     }
   }
 
+  @uncertain.add_all(uncertain_files(report, unmatched))
   unmatched
+}
+
+// Returns the files that an ambiguous path could mean, if it has a line that none of the report's
+// entries for that path ran.
+fn uncertain_files(report: Report, unmatched: Map<Text, Match>) -> Set<Text> {
+  var by_path = Map<Text, FileLines>()
+  for entry in report.entries {
+    if unmatched.get(entry.path) is some(:ambiguous(_)) {
+      by_path.get_or_insert(paths.clean(entry.path), FileLines.new()).add(entry.lines)
+    }
+  }
+
+  var uncertain = Set<Text>()
+  for path, found in unmatched {
+    :ambiguous(files) = found else continue
+    lines = by_path[paths.clean(path)]
+    if lines.ran.size < lines.measured.size { uncertain.extend(files) }
+  }
+
+  uncertain
 }
 
 fn FileLines.add(edit self, lines: [Line]) {

@@ -580,6 +580,28 @@ test "an ambiguous path with a line that didn't run raises no folder that it cou
   })
 }
 
+test "an ambiguous path holds back the folder that a moved file still counts in" with scenarios {
+  with_project(() => {
+    _ = check_tree("a/x.go=111 a/poor.go=000 b/y.go=00 c/w.go=0 c/d/x.go")
+    write_file("odd.xml", report("x.go=0"))
+    expect check_tree("b/x.go=111 a/poor.go=100 b/y.go=10 c/w.go=1 c/d/x.go", "odd.xml")
+      == CommandResult {
+        stdout: """
+          Ambiguous in odd.xml: x.go could mean b/x.go or c/d/x.go
+          Moved: a/x.go to b/x.go
+          Still counted in a: b/x.go
+          Folder       Coverage      Standard  Result
+          .        66.66% (6/9)  33.33% (3/9)  not raised
+          a        66.66% (4/6)  50.00% (3/6)  not raised
+          b        50.00% (1/2)   0.00% (0/2)  improved
+          c       100.00% (1/1)   0.00% (0/1)  not raised
+          PASS: no folder is below its standard. Updated the baseline.
+
+          """,
+      }
+  })
+}
+
 // The rest of this file compares whole runs with a plain model of a project in which nothing moves.
 const model_files: List<Text> = ["a/x.py", "a/y.py", "a/c/z.py", "b/x.py"]
 const model_folders: List<Text> = [".", "a", "a/c", "b"]

@@ -2,9 +2,11 @@
 import ./baseline { Baseline }
 import ./coverage { Coverage }
 import ./project { Project }
-import ./standards { compare, count_slipped, is_best_of, meets, never_lower, raise }
+import ./standards { better, compare, count_slipped, meets, never_lower, raise }
 import ./tally { Folders }
-import ./tracking { TrackedFile, accounts_for, adds_up, are_deleted, has_move, remembers, totals }
+import ./tracking {
+  TrackedFile, accounts_for, adds_up, are_deleted, has_move, is_uncertain, remembers, totals,
+}
 
 pub data Run {
   project: Project,
@@ -25,9 +27,15 @@ pub data Judgment {
 
 pub fn Run.against(self, before: Baseline) -> Judgment {
   claim @accepts or never_lower(before.standards, result.next.standards)
-  claim @accepts
-    or result.suspects_move
-    or is_best_of(result.next.standards, before.standards, result.folders)
+  claim @accepts or result.suspects_move or every folder: Text {
+    result.next.standards.get(folder)
+      == if before.standards.has(folder) and is_uncertain(folder, result.files, @coverage) {
+        before.standards.get(folder)
+      } else {
+        better(before.standards.get(folder), result.folders.get(folder))
+      }
+  }
+
   claim if @accepts {
     every folder: Text {
       result.next.standards.get(folder) == result.folders.get(folder)
@@ -70,7 +78,7 @@ pub fn Run.against(self, before: Baseline) -> Judgment {
   folders = totals(files)
   slipped_count = count_slipped(folders, before.standards)
   deleted = tracking.deleted(start.files, files)
-  unmeasured = tracking.unmeasured(@project, files)
+  unmeasured = tracking.untracked(@project.files, files)
 
   // Saving such a run would forget the old file, and could raise the new folder's standard for
   // good, before the user has had a chance to state the move.
@@ -78,11 +86,16 @@ pub fn Run.against(self, before: Baseline) -> Judgment {
   suspects_move = slipped_count > 0
     and (@may_have_missed_move(start, files, deleted, gained_unmeasured)
       or @may_have_guessed_wrong(start, files, folders, gained_unmeasured))
+
+  // An uncertain folder may get its first standard, but can't raise one.
+  uncertain = tracking.uncertain_folders(files, @coverage)
+  earned =
+    folders.filter((folder, _) => not (uncertain.has(folder) and start.standards.has(folder)))
   next = if suspects_move {
     before
   } else {
     Baseline {
-      standards: raise(start.standards, folders),
+      standards: raise(start.standards, earned),
       files: tracking.known_files(files),
       unmeasured,
     }

@@ -37,7 +37,7 @@ pub spec fn better(standard: Share?, coverage: Share?) -> Share? {
 }
 
 // Each folder's standard is the better of its old one and its coverage now.
-pub spec fn is_best_of(raised: Folders, standards: Folders, folders: Folders) -> Bool {
+spec fn is_best_of(raised: Folders, standards: Folders, folders: Folders) -> Bool {
   every folder: Text {
     raised.get(folder) == better(standards.get(folder), folders.get(folder))
   }

@@ -48,11 +48,12 @@ fn cell(share: Share?) -> Text {
   "{known.percent()} ({known.covered}/{known.lines})"
 }
 
-table label(change: standards.Change) -> Str {
-  :first   => "new"
-  :raised  => "improved"
-  :held    => "held"
-  :slipped => "SLIPPED"
+table label(change: standards.Change, is_next_standard: Bool) -> Str {
+  :first   | _     => "new"
+  :raised  | true  => "improved"
+  :raised  | false => "not raised"
+  :held    | _     => "held"
+  :slipped | _     => "SLIPPED"
 }
 
 pub fn folder_table(judgment: Judgment) -> Text {
@@ -60,7 +61,8 @@ pub fn folder_table(judgment: Judgment) -> Text {
   for folder in judgment.folders.keys().sorted_by(name => paths.tree_order(name)) {
     now = judgment.folders[folder]
     standard = judgment.standards.get(folder)
-    rows.push([folder, cell(now), cell(standard), label(standards.compare(now, standard))])
+    outcome = label(standards.compare(now, standard), judgment.next.standards.get(folder) == now)
+    rows.push([folder, cell(now), cell(standard), outcome])
   }
 
   unicode.format_table(rows, [:left, :right, :right])

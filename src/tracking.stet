@@ -195,13 +195,13 @@ pub fn known_files(files: [TrackedFile]) -> Map<Text, KnownFile> {
 }
 
 // Returns the listed files that aren't tracked, in order.
-pub fn unmeasured(project: Project, files: [TrackedFile]) -> Set<Text> {
+pub fn untracked(listed: Set<Text>, files: [TrackedFile]) -> Set<Text> {
   claim every path: Text {
-    result.has(path) == (project.files.has(path) and every file in files { file.path != path })
+    result.has(path) == (listed.has(path) and every file in files { file.path != path })
   }
 
   tracked = Set.of(files.map(file => file.path))
-  Set.of(project.files.filter(path => not tracked.has(path)).keys().sorted())
+  Set.of(listed.filter(path => not tracked.has(path)).keys().sorted())
 }
 
 pub spec fn are_deleted(gone: [Text], before: Map<Text, KnownFile>, files: [TrackedFile]) -> Bool {
@@ -254,6 +254,40 @@ pub fn folders_in_doubt(
   is_any_missing =
     gained_unmeasured or joined.any(file => not file.is_reported or file.known.lines == 0)
   Set.of(held.filter((_, count) => is_any_missing or count < places.size).keys())
+}
+
+// An uncertain file counts toward the folder, or isn't tracked and lies in it or below it.
+pub spec fn is_uncertain(folder: Str, files: [TrackedFile], coverage: Coverage) -> Bool {
+  (any file in files {
+    coverage.uncertain.has(file.path) and file.counts_toward(folder)
+  })
+    or any path in coverage.uncertain {
+      paths.holds(folder, paths.parent(path)) and every file in files { file.path != path }
+    }
+}
+
+// Returns the folders that may look better than they are, because a path was ambiguous.
+pub fn uncertain_folders(files: [TrackedFile], coverage: Coverage) -> Set<Text> {
+  claim every folder: Text { result.has(folder) == is_uncertain(folder, files, coverage) }
+
+  tracked = files.filter(file => coverage.uncertain.has(file.path))
+  with_folders_above(
+    tracked.map(file => file.folder())
+      + untracked(coverage.uncertain, tracked).map(path => "{paths.parent(path)}")
+  )
+}
+
+fn with_folders_above(folders: [Text]) -> Set<Text> {
+  claim every outer: Text {
+    result.has(outer) == (any folder in folders { paths.holds(outer, folder) })
+  }
+
+  var found = Set<Text>()
+  for folder in folders {
+    for holder in paths.folders_holding(folder) { found.add(holder) }
+  }
+
+  found
 }
 
 // Returns the file, counted in the folder that it's really in.
