@@ -602,6 +602,56 @@ test "an ambiguous path holds back the folder that a moved file still counts in"
   })
 }
 
+test "a doubtful move doesn't lose the gain of a folder that isn't involved" with scenarios {
+  with_project(() => {
+    _ = check_tree("a/k.py=111 a/x.py=1 a/y.py=11 z/z.py=100000")
+    moves = """
+      Moved: a/x.py to b/x.py
+      Still counted in a: b/x.py
+      Moved: a/y.py to b/y.py
+      Still counted in a: b/y.py
+      """
+    expect check_tree("a/k.py=110 b/x.py=1 b/y.py=11 z/z.py=111111") == CommandResult {
+      exit_code: 1,
+      stdout: """
+        {moves}
+        If a file that's no longer listed has moved, pass --moved OLD=NEW.
+        Folder        Coverage       Standard  Result
+        .       91.66% (11/12)  58.33% (7/12)  not raised
+        a         83.33% (5/6)  100.00% (6/6)  SLIPPED
+        z        100.00% (6/6)   16.66% (1/6)  improved
+        FAIL: 1 folder slipped. Updated the baseline.
+
+        """,
+    }
+
+    stated = "--moved a/x.py=b/x.py --moved a/y.py=b/y.py"
+    expect check_tree("a/k.py=111 b/x.py=1 b/y.py=11 z/z.py=100000", stated) == CommandResult {
+      exit_code: 1,
+      stdout: """
+        {moves}
+        Folder       Coverage       Standard  Result
+        .       58.33% (7/12)  58.33% (7/12)  held
+        a       100.00% (6/6)  100.00% (6/6)  held
+        z        16.66% (1/6)  100.00% (6/6)  SLIPPED
+        FAIL: 1 folder slipped. Updated the baseline.
+
+        """,
+    }
+  })
+}
+
+test "nor does deleting a covered file while adding a document" with scenarios {
+  with_project(() => {
+    _ = check_tree("a/x.py=11 a/y.py=0 z/z.py=10")
+    expect check_tree("a/y.py=0 docs/new.md z/z.py=111").exit_code == 1
+
+    // The baseline has z's new standard, and its file's new size.
+    expect check_tree("a/y.py=0 docs/new.md z/z.py").stdout
+      .contains("z       0.00% (0/3)  100.00% (3/3)  SLIPPED")
+  })
+}
+
 // The rest of this file compares whole runs with a plain model of a project in which nothing moves.
 const model_files: List<Text> = ["a/x.py", "a/y.py", "a/c/z.py", "b/x.py"]
 const model_folders: List<Text> = [".", "a", "a/c", "b"]
