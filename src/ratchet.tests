@@ -418,3 +418,117 @@ test "leaving an ambiguous path unmatched lifts no standard higher than matching
     }
   }
 }
+
+// Three runs, of which the last fails, since it misses that p/old has become r/new. Meanwhile the
+// tree's files move in the second run, and may still be waiting when the third edits them.
+data Story {
+  tree: Map<Name, (Folder, Covered)>,
+  moves: Map<Name, Folder>,
+  edits: Map<Name, Covered>,
+  others: Map<Place, (Source?, Source?)>,  // These come, go or change in the third run.
+  is_ambiguous: Bool,
+}
+
+fn Story.run(self, step: Int) -> Run {
+  var files: List<(Text, Int, Covered, Mention)> = [
+    ("p/stays", 4, 0, :measured),
+    if step < 3 { ("p/old", 7, 5, :measured) } else { ("r/new", 6, 5, :measured) },
+    ("docs/z", 0, 0, :absent),
+  ]
+  for name, (folder, covered) in @tree {
+    now_in = if step < 2 { folder } else { @moves.get(name) else folder }
+    now_covered = if step < 3 { covered } else { @edits.get(name) else covered }
+    files.push(("{now_in.prefix}{name}", name.size, now_covered, :measured))
+  }
+
+  for place, (was, now) in @others {
+    file = (if step < 3 { was } else { now }) else continue
+    files.push(("{place.path()}.js", file.size(), file.covered, file.mention))
+  }
+
+  run = run_on(files)
+  if step == 3 and @is_ambiguous { run.with_report("z", [(false, false)]) } else { run }
+}
+
+fn lies_in(path: Str, folder: Str) -> Bool { folder == "." or path.starts_with("{folder}/") }
+
+fn folder_of(path: Str) -> Text {
+  if path.has('/') { path.cut_last('/').0 } else { "." }
+}
+
+test "a doubtful move holds back the folders that are involved, and no others" (drawn: Story) {
+  story = Story { ..drawn, is_ambiguous: false }
+  before = replayed([story.run(1), story.run(2)])
+  run = story.run(3)
+  listed_before = Set.of(before.files.keys()).union(before.unmeasured)
+  changed = listed_before.union(run.project.files).filter(path => {
+    listed_before.has(path) != run.project.files.has(path)
+      or (run.coverage.files.has(path) and not before.files.has(path))
+  })
+
+  places = changed.keys() + changed.filter_map(path => "{try before.files.get(path)?.counted_in}/")
+  judgment = run.against(before)
+  var expected = copy before
+  for folder, now in judgment.folders {
+    if places.any(place => lies_in(place, folder)) { continue }
+    was = before.standards.get(folder) else now
+    expected.standards[folder] = if was.is_below(now) { now } else { was }
+  }
+
+  for file in judgment.files {
+    folder = file.known.counted_in else folder_of(file.path)
+    if not places.any(place => lies_in(place, folder)) { expected.files[file.path] = file.known }
+  }
+
+  expect judgment.suspects_move and judgment.next == expected
+}
+
+fn expect_same_as_first_time(story: Story, stated: [(Place, Place)]) {
+  before = replayed([story.run(1), story.run(2)])
+  var stated_moves = stated.map(((from, to)) => ("{from.path()}.js", "{to.path()}.js"))
+  stated_moves.push(("p/old", "r/new"))
+  mended = Run { ..story.run(3), stated_moves }
+  first = mended.against(before)
+  again = mended.against(story.run(3).against(before).next)
+  expect again.slipped_count == first.slipped_count and again.next.files == first.next.files
+  expect again.next.standards.size == first.next.standards.size
+  for folder, standard in again.next.standards {
+    expect compare(standard, first.next.standards.get(folder)) == :held
+  }
+}
+
+test "after a doubtful move has failed a run, --moved does what it would have the first time" (
+  story: Story,
+  stated: List<(Place, Place)>,
+) {
+  expect_same_as_first_time(story, stated)
+}
+
+test "that holds however the folders of a move that's still waiting have changed" {
+  // z leaves a for c, and y stays, goes with it or goes to the top.
+  expect_same_as_first_time(
+    Story {
+      tree: Map.of_pairs([(:z, (:a, 2)), (:y, (:a, 0)), (:w, (:c, each(0, 4)))]),
+      moves: Map.of_pairs([(:z, :c), (:y, each(:a, :c, :top))]),
+      edits: Map.of_pairs([(:z, each(2, 3)), (:y, each(0, 1, 2)), (:w, each(0, 1, 4, 5))]),
+      others: Map(),
+      is_ambiguous: each(false, true),
+    },
+    [],
+  )
+}
+
+test "that holds for a move onto a file that no report names, in a folder that improved" {
+  (from, to) = (Place { folder: :a, name: :x }, Place { folder: :c, name: :y })
+  untested = Source { is_long: false, covered: 0, mention: :measured }
+  idle = Source { ..untested, mention: :absent }
+  story = Story {
+    tree: Map.of_pairs([(:w, (:c, 0))]),
+    moves: Map(),
+    edits: Map.of_pairs([(:w, 5)]),
+    others: Map.of_pairs([(from, (untested, none)), (to, (idle, idle))]),
+    is_ambiguous: false,
+  }
+
+  expect_same_as_first_time(story, [(from, to)])
+}
