@@ -8,7 +8,6 @@
 - **Should the baseline know which reports to expect?** It doesn't. If a report is left off the command line, and it alone measured some untested lines of a file that other reports also cover, that looks just like deleting those lines, and raises the standard.
 - **Should absolute paths need a `--root`?** They don't, so a library's `/usr/lib/x/util.py` covers a listed `util.py`, with no warning. Requiring one would stop that, but every machine would have to be named.
 - **Can a file move onto a path that the baseline has?** It can't, even with `--moved`. That counts as a deletion and an edit, and can fail a run until `--accept`. Allowing it needs a rule for which of the two folders the file counts in.
-- **Should a run that fails still raise other folders?** It does, unless it both lost a file and gained one, measured or not, that it couldn't pair, or guessed a move where another pairing would change a folder that slipped. The real move may have been missed, so the baseline is left alone until the run passes, perhaps with `--moved`, or is accepted.
 - **Is deleting well-tested code a slip?** It is, if it lowers a folder's percentage. `--accept` lets it through.
 - **Should test code count?** It does if it's listed and a report measures it, even in Clover's `<testproject>`, since the spec makes no exception. Leave tests off the file list to keep them out of the standards.
 
@@ -36,6 +35,8 @@
 - The baseline also lists the files that no report names, so adding or removing one rewrites it. While such a file stays unmeasured, only `--moved` makes it the end of a move.
 - A new folder has no standard of its own until its first run, but counts toward the folders above it.
 - Moves that leave or join the same folder settle together, if that folder has a standard. Other moves don't wait for them. A failing run settles none.
+- A run that makes a stated move settles no move that would lower or empty a folder that isn't involved (README.md), or that would take a file into or out of one while an ambiguous path may hide that file's untested lines. So it ends with the same standards whether or not it failed first without `--moved`.
+- A run that fails still raises other folders. It has a doubtful move if it both lost a file and gained one, measured or not, that it couldn't pair, or guessed a move where another pairing would change a folder that slipped. It then saves a file only if the folder that it counts in isn't involved, and gives an involved folder no first standard. With a baseline that doesn't list the unmeasured files, they all count as having joined.
 - A folder that's emptied keeps its standard, in case it comes back, until `--accept`.
 - Evidence for a move that's tied between files pairs none of them, though other evidence still may.
 - `--moved` is refused if OLD is still listed or NEW isn't. It does nothing if the baseline lacks OLD or already has NEW, so a command can be run again.

@@ -33,13 +33,13 @@ It exits with 0 for a pass or an accepted run, 1 for a slip, and 2 if it couldn'
 
 While an ambiguous path has a line that its report didn't run, no standard rises in any folder toward which a file that it could mean counts, or would count if measured. That includes the top. The path's lines are still left out of the percentages and the verdict, and so out of a new folder's first standard and of what `--accept` saves. Such a standard can be too high, and then needs `--accept` once the path is settled, so settle it first.
 
-**Moves.** A file that leaves the list is recognized in a new one by its name, or by having the same measured lines. It's "still counted in" its old folder until a run passes with it there, and no folder would slip with it in its new one. Moves into or out of the same folder wait for each other. To settle it sooner, use `--accept` on a run that passes.
+**Moves.** A file that leaves the list is recognized in a new one by its name, or by having the same measured lines. It's "still counted in" its old folder until a run passes with it there, and no folder would slip with it in its new one. Moves into or out of the same folder wait for each other, and a run with `--moved` may leave other moves for a later one. To settle a move sooner, use `--accept` on a run that passes.
 
 The sources aren't read, so a move is a guess, and it can be wrong either way. Read the "Moved", "Still counted in" and "No longer listed" lines.
 - **A deleted file can be mistaken for an unrelated one** that has its name or its line numbers. If `a/old.js` is deleted as an untested `b/new.js` with the same lines is added, the new file counts in `a`, and `b` goes on passing at 100%. Folders that hold both paths, such as the top, still count it. To prevent this, let a run save the deletion before you add the file. A namesake that's added with it can be mistaken for it even if no report measures it, and then counts as missing until `--accept`.
 - **A move can be missed,** if the evidence is tied, or the file changed both its name and its lines. It then counts as a deletion and a new file, or as just a deletion if it lost its report too. That can fail a run or hide a drop, so state it with `--moved`.
 
-If a run fails where another pairing might have passed, it saves nothing, so that you can run it again with `--moved`. One that passes is saved with its guesses, so use `--dry-run` to see them first.
+If a run fails where another pairing might have passed, it holds back the folders involved, so that you can run it again with `--moved`. Those are the folders where a file lies or counts that left the list, joined it or is named by a report for the first time, and all the folders above them. Every other folder is saved as usual, with its files. A run that passes is saved with its guesses, so use `--dry-run` to see them first.
 
 ## What's proved
 The proofs start from what the Go code returns for each report, and end at the exit code and the bytes that are handed over to be saved.

@@ -5,7 +5,8 @@ import ./project { Project }
 import ./standards { better, compare, count_slipped, meets, never_lower, raise }
 import ./tally { Folders }
 import ./tracking {
-  TrackedFile, accounts_for, adds_up, are_deleted, has_move, is_uncertain, remembers, totals,
+  TrackedFile, accounts_for, adds_up, are_deleted, has_move, is_involved, is_uncertain, remembers,
+  totals,
 }
 
 pub data Run {
@@ -27,13 +28,14 @@ pub data Judgment {
 
 pub fn Run.against(self, before: Baseline) -> Judgment {
   claim @accepts or never_lower(before.standards, result.next.standards)
-  claim @accepts or result.suspects_move or every folder: Text {
+  claim @accepts or every folder: Text {
     result.next.standards.get(folder)
-      == if before.standards.has(folder) and is_uncertain(folder, result.files, @coverage) {
-        before.standards.get(folder)
-      } else {
-        better(before.standards.get(folder), result.folders.get(folder))
-      }
+      == if (result.suspects_move and is_involved(folder, before, @project.files, @coverage))
+          or (before.standards.has(folder) and is_uncertain(folder, result.files, @coverage)) {
+            before.standards.get(folder)
+          } else {
+            better(before.standards.get(folder), result.folders.get(folder))
+          }
   }
 
   claim if @accepts {
@@ -46,8 +48,10 @@ pub fn Run.against(self, before: Baseline) -> Judgment {
     result.slipped_count > 0
       and (not result.deleted.is_empty() or has_move(result.files))
       and loses_and_gains(before, @project, result.files)
-      and identical(result.next, before)
   }
+
+  // Such a run adds no path to the baseline and removes none, so the move can still be stated.
+  claim if result.suspects_move { has_same_paths(result.next, before) }
 
   claim (result.slipped_count == 0) == meets(result.folders, before.standards)
 
@@ -66,22 +70,35 @@ pub fn Run.against(self, before: Baseline) -> Judgment {
   )
 
   // Each file is recorded, and isn't forgotten while it's listed, so it can't go missing unseen.
-  claim result.suspects_move
-    or every file in result.files { result.next.files.get(file.path) == file.known }
+  claim every file in result.files {
+    if result.suspects_move and is_involved(file.folder(), before, @project.files, @coverage) {
+      result.next.files.get(file.path) == before.files.get(file.path)
+    } else {
+      result.next.files.get(file.path) == file.known
+    }
+  }
+
+  claim if result.suspects_move {
+    every path, was in before.files {
+      @project.files.has(path) or result.next.files.get(path) == was
+    }
+  }
+
   claim @accepts or remembers(result.next.files, before.files, @project.files, @coverage)
 
   // To accept a run is to treat it as the first. Nothing else lowers a standard.
   start = if @accepts { Baseline.empty() } else { before }
   tracked = tracking.track(start, @project, @coverage, @stated_moves)
-  files = settle_if_harmless(tracked, start.standards)
+  involved = tracking.involved_folders(start, @project.files, @coverage)
+  files = @settle_if_harmless(tracked, start.standards, involved)
   prove accounts_for(files, start.files, @project.files, @coverage)
   folders = totals(files)
   slipped_count = count_slipped(folders, before.standards)
   deleted = tracking.deleted(start.files, files)
   unmeasured = tracking.untracked(@project.files, files)
 
-  // Saving such a run would forget the old file, and could raise the new folder's standard for
-  // good, before the user has had a chance to state the move.
+  // Saving all of such a run would forget the old file, and could raise the new folder's standard
+  // for good, before the user has had a chance to state the move.
   gained_unmeasured = not start.unmeasured.has_all(unmeasured)
   suspects_move = slipped_count > 0
     and (@may_have_missed_move(start, files, deleted, gained_unmeasured)
@@ -92,7 +109,7 @@ pub fn Run.against(self, before: Baseline) -> Judgment {
   earned =
     folders.filter((folder, _) => not (uncertain.has(folder) and start.standards.has(folder)))
   next = if suspects_move {
-    before
+    update_except(involved, start, files, earned)
   } else {
     Baseline {
       standards: raise(start.standards, earned),
@@ -111,6 +128,27 @@ pub fn Run.against(self, before: Baseline) -> Judgment {
     suspects_move,
     next,
   }
+}
+
+// Saves the standards of the folders that aren't held back, and the files that count in them.
+fn update_except(
+  held_back: Set<Text>,
+  before: Baseline,
+  files: [TrackedFile],
+  earned: Folders,
+) -> Baseline {
+  var known = copy before.files
+  for file in files {
+    if not held_back.has(file.folder()) { known[file.path] = file.known }
+  }
+
+  others = earned.filter((folder, _) => not held_back.has(folder))
+  Baseline { ..before, standards: raise(before.standards, others), files: known }
+}
+
+spec fn has_same_paths(one: Baseline, other: Baseline) -> Bool {
+  identical(one.unmeasured, other.unmeasured)
+    and every path: Text { one.files.has(path) == other.files.has(path) }
 }
 
 // One of the baseline's files has left the list, and a file that it lacks has joined.
@@ -162,12 +200,17 @@ fn Run.may_have_guessed_wrong(
 
 // Moved files start to count in their new folders only if the run passes both ways. A move waits
 // only for those that it shares a folder with.
-fn settle_if_harmless(files: List<TrackedFile>, standards: Folders) -> List<TrackedFile> {
+fn Run.settle_if_harmless(
+  self,
+  files: List<TrackedFile>,
+  standards: Folders,
+  involved: Set<Text>,
+) -> List<TrackedFile> {
   // So a move neither fails a run nor hides a drop.
   claim meets(totals(result), standards) == meets(totals(files), standards)
 
   if count_slipped(totals(files), standards) > 0 { return files }
-  waiting = waiting_folders(files, standards)
+  waiting = @waiting_folders(files, standards, involved)
   settled = files.map(file => {
     if file.crossed_folders().any(folder => waiting.has(folder)) { file } else { file.settled() }
   })
@@ -179,10 +222,41 @@ fn settle_if_harmless(files: List<TrackedFile>, standards: Folders) -> List<Trac
   settled
 }
 
-// Returns the folders that would slip if every move were settled, and any with a standard that a
-// chain of moves ties to those. Settling just some of a folder's moves could raise its standard to
-// a share that it never had.
-fn waiting_folders(files: [TrackedFile], standards: Folders) -> Set<Text> {
+// Returns the folders that no file may leave or join in this run, which has passed.
+fn Run.waiting_folders(
+  self,
+  files: [TrackedFile],
+  standards: Folders,
+  involved: Set<Text>,
+) -> Set<Text> {
+  settled = totals(files.map(file => file.settled()))
+  stated = Set.of(@stated_moves)
+  if not files.any(file => file.made_one_of(stated)) {
+    return with_tied_folders(slipped_folders(settled, standards), files, standards)
+  }
+
+  // This run may already have failed without --moved, and raised the folders that aren't involved.
+  // To end with the same standards either way, they mustn't fall, be emptied or become uncertain.
+  others = totals(files).filter((folder, _) => not involved.has(folder))
+  raised = raise(standards, others)
+  emptied = others.keys().filter(folder => not settled.has(folder))
+  uncertain = files
+    .filter(file => @coverage.uncertain.has(file.path))
+    .flat_map(file => file.crossed_folders().filter(folder => others.has(folder)))
+  with_tied_folders(slipped_folders(settled, raised) + emptied + uncertain, files, raised)
+}
+
+fn slipped_folders(folders: Folders, standards: Folders) -> List<Text> {
+  folders.filter((folder, now) => compare(now, standards.get(folder)) == :slipped).keys()
+}
+
+// Adds any folder with a standard that a chain of moves ties to these. Settling just some of a
+// folder's moves could raise its standard to a share that it never had.
+fn with_tied_folders(
+  take pending: List<Text>,
+  files: [TrackedFile],
+  standards: Folders,
+) -> Set<Text> {
   var tied = Map<Text, Set<Text>>()
   for file in files {
     crossed = file.crossed_folders().filter(folder => standards.has(folder))
@@ -190,9 +264,6 @@ fn waiting_folders(files: [TrackedFile], standards: Folders) -> Set<Text> {
   }
 
   var waiting = Set<Text>()
-  var pending = totals(files.map(file => file.settled()))
-    .filter((folder, now) => compare(now, standards.get(folder)) == :slipped)
-    .keys()
   while pending.pop() is some(folder) {
     if waiting.add(folder) { pending.append(tied[folder].keys()) }
   }

@@ -233,11 +233,7 @@ pub fn folders_in_doubt(
   claim result.is_empty() or has_move(files)
 
   stated = Set.of(stated_moves)
-  joined = files.filter(file => {
-    not before.has(file.path)
-      and not (file.moved_from is some(from) and stated.has((from, file.path)))
-  })
-
+  joined = files.filter(file => not before.has(file.path) and not file.made_one_of(stated))
   if joined.all(file => file.moved_from is none) { return Set() }
   left = deleted(before, files).map(path => home(path, before.get(path)))
 
@@ -254,6 +250,47 @@ pub fn folders_in_doubt(
   is_any_missing =
     gained_unmeasured or joined.any(file => not file.is_reported or file.known.lines == 0)
   Set.of(held.filter((_, count) => is_any_missing or count < places.size).keys())
+}
+
+// The folder holds a file that left the list, joined it or is named by a report for the first time,
+// or it's where one that left was counted.
+pub spec fn is_involved(
+  folder: Str,
+  before: Baseline,
+  listed: Set<Text>,
+  coverage: Coverage,
+) -> Bool {
+  (any path, known in before.files {
+    not listed.has(path)
+      and (paths.holds(folder, paths.parent(path))
+        or (known.counted_in is some(old_folder) and paths.holds(folder, old_folder)))
+  })
+    or (any path in before.unmeasured {
+      not listed.has(path) and paths.holds(folder, paths.parent(path))
+    })
+    or any path in listed {
+      not before.files.has(path)
+        and (not before.unmeasured.has(path) or coverage.files.has(path))
+        and paths.holds(folder, paths.parent(path))
+    }
+}
+
+// Every other folder has the same total, however this run's files are paired.
+pub fn involved_folders(before: Baseline, listed: Set<Text>, coverage: Coverage) -> Set<Text> {
+  claim every folder: Text {
+    result.has(folder) == is_involved(folder, before, listed, coverage)
+  }
+
+  gone = before.files.filter((path, _) => not listed.has(path))
+  left = gone.keys() + before.unmeasured.difference(listed).keys()
+  arrived = listed.filter(path => {
+    not before.files.has(path) and (coverage.files.has(path) or not before.unmeasured.has(path))
+  })
+
+  with_folders_above(
+    (left + arrived.keys()).map(path => "{paths.parent(path)}")
+      + gone.map((path, known) => home(path, known))
+  )
 }
 
 // An uncertain file counts toward the folder, or isn't tracked and lies in it or below it.
@@ -288,6 +325,10 @@ fn with_folders_above(folders: [Text]) -> Set<Text> {
   }
 
   found
+}
+
+pub fn TrackedFile.made_one_of(self, stated: Set<(Text, Text)>) -> Bool {
+  @moved_from is some(from) and stated.has((from, @path))
 }
 
 // Returns the file, counted in the folder that it's really in.
@@ -329,6 +370,6 @@ pub fn totals(files: [TrackedFile]) -> Folders {
   roll_up(files.map(file => (file.folder(), file.tally())))
 }
 
-fn TrackedFile.folder(self) -> Text { @known.counted_in else "{paths.parent(@path)}" }
+pub fn TrackedFile.folder(self) -> Text { @known.counted_in else "{paths.parent(@path)}" }
 
 fn TrackedFile.tally(self) -> Tally { Tally { covered: @covered, lines: @known.lines } }
