@@ -652,6 +652,16 @@ test "nor does deleting a covered file while adding a document" with scenarios {
   })
 }
 
+test "an incomplete run shows a gain as not raised, and a dry run as improved" with scenarios {
+  with_project(() => {
+    _ = check("linux.xml")
+    options = each("", "--dry-run", "--accept")
+    row = "cart    75.00% (3/4)  50.00% (2/4)"
+    expect check("{options} linux.xml windows.xml lost.xml").stdout.contains("{row}  not raised\n")
+    expect check("{options} linux.xml windows.xml").stdout.contains("{row}  improved\n")
+  })
+}
+
 // The rest of this file compares whole runs with a plain model of a project in which nothing moves.
 const model_files: List<Text> = ["a/x.py", "a/y.py", "a/c/z.py", "b/x.py"]
 const model_folders: List<Text> = [".", "a", "a/c", "b"]
