@@ -728,6 +728,14 @@ fn printed_totals(output: Str) -> Map<Text, Text> {
   Map.of(rows.filter(row => model_folders.has(row[0])), row => (row[0], row[2]))
 }
 
+// What the table should say of a folder, given its standard before the run and after it.
+fn expected_result(total: (Int, Int), before: (Int, Int)?, after: (Int, Int)?) -> Str {
+  standard = before else return "new"
+  gain = total.0 * standard.1 - standard.0 * total.1
+  if gain < 0 { return "SLIPPED" }
+  if gain == 0 { "held" } else if after == total { "improved" } else { "not raised" }
+}
+
 fn saved_standards() -> Map<Text, (Int, Int)> {
   saved = Baseline.decode(read_file("base.json")?.bytes)
   Map.of_pairs(saved.standards.map((folder, share) => (folder, (share.covered, share.lines))))
@@ -739,7 +747,9 @@ test "each run's table, exit code and saved standards agree with a plain model" 
     write_file("list", model_files.join("\n"))
     write_file("broken.xml", report("a/x.py=111 a/y.py=111 b/x.py=1x"))
     var model = Model {}
-    for round in rounds {
+
+    // Gains are rare, so each round is first tried as an incomplete one.
+    for round in rounds.flat_map(drawn => [Round { ..drawn, mode: :with_broken_report }, drawn]) {
       write_file("1.xml", report_of(round.first))
       write_file("2.xml", report_of(round.second))
       outcome = check(match round.mode {
@@ -755,6 +765,13 @@ test "each run's table, exit code and saved standards agree with a plain model" 
         (if round.mode == :accept { Model {} } else { model }).after(rows)
       is_complete = round.mode != :with_broken_report
         and rows.any(row => row.0.file is not none and row.1.size > 0)
+      earned = if is_complete { next.standards } else { model.standards }
+      for folder, total in totals {
+        word = expected_result(total, model.standards.get(folder), earned.get(folder))
+        expect outcome.stdout.lines()
+          .any(row => row.starts_with("{folder} ") and row.ends_with("  {word}"))
+      }
+
       if is_complete and round.mode != :dry_run { model = next }
       expect outcome.exit_code == if not is_complete { 3 } else if has_slipped { 1 } else { 0 }
       expect printed_totals(outcome.stdout)
