@@ -217,7 +217,7 @@ fn run_ratchet(options: Options) -> u8 {
   verdict = incomplete else run.verdict(judgment)
   output = united.warnings
     + summary.file_notes(judgment)
-    + summary.folder_table(judgment)
+    + summary.folder_table(judgment, is_complete: incomplete is none)
     + summary.verdict(verdict, saving)
   io.write_stdout(output) catch e { fail Stopped { message: "the output is incomplete: {e}" } }
 

@@ -56,13 +56,22 @@ table label(change: standards.Change, is_next_standard: Bool) -> Str {
   :slipped | _     => "SLIPPED"
 }
 
-pub fn folder_table(judgment: Judgment) -> Text {
+fn folder_result(judgment: Judgment, folder: Str, is_complete: Bool) -> Str {
+  claim if result == "improved" {
+    is_complete and judgment.next.standards.get(folder) == judgment.folders.get(folder)
+  }
+
+  now = judgment.folders[folder]
+  change = standards.compare(now, judgment.standards.get(folder))
+  label(change, is_complete and judgment.next.standards.get(folder) == now)
+}
+
+pub fn folder_table(judgment: Judgment, is_complete: Bool) -> Text {
   var rows: List<List<Text>> = [["Folder", "Coverage", "Standard", "Result"]]
   for folder in judgment.folders.keys().sorted_by(name => paths.tree_order(name)) {
     now = judgment.folders[folder]
     standard = judgment.standards.get(folder)
-    outcome = label(standards.compare(now, standard), judgment.next.standards.get(folder) == now)
-    rows.push([folder, cell(now), cell(standard), outcome])
+    rows.push([folder, cell(now), cell(standard), folder_result(judgment, folder, is_complete)])
   }
 
   unicode.format_table(rows, [:left, :right, :right])
