@@ -93,6 +93,27 @@ test "with --root ., a path that leaves the project covers none of its files" wi
   })
 }
 
+test "a Windows long path is under its root, in a report, a source or --root" with scenarios {
+  with_project(() => {
+    write_file("list", "a/x.py\nb/x.py\nc/x.py\n")
+    write_file("one.xml", report(`\\?\C:\w\a\x.py=10 D:\v\c\x.py=1`))
+    sources = `<sources><source>\\?\UNC\server\share</source></sources>`
+    write_file("two.xml", report(`b\x.py=110`).replace("<packages>", "{sources}<packages>"))
+    expect check(`--root 'C:\w' --root '\\?\D:\v' --root '\\server\share' one.xml two.xml`)
+      == CommandResult {
+        stdout: """
+          Folder       Coverage  Standard  Result
+          .        66.66% (4/6)         -  new
+          a        50.00% (1/2)         -  new
+          b        66.66% (2/3)         -  new
+          c       100.00% (1/1)         -  new
+          PASS: no folder is below its standard. Started a new baseline.
+
+          """,
+      }
+  })
+}
+
 test "no line of a rejected report counts" with scenarios {
   with_project(() => {
     write_file("bad.xml", report("cart/sum.go=1111 tax/util.go=1x"))
