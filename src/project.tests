@@ -187,3 +187,29 @@ test "a relative path means the file that it leads to from its root, and none if
   expect project.find(sources, steps.map(step => step.written()).join("/"))
     == if has_left or not every_file.has(file) { :unknown } else { :file(spelled(file, "/")) }
 }
+
+table Volume | plain: Str       | long: Str {
+  drive      | `C:`             | `\\?\c:`
+  other      | `d:`             | `\\?\D:`
+  share      | `\\server\share` | `\\?\UNC\server\share`
+  unc_host   | `\\UNC\server`   | `\\?\UNC\UNC\server`
+}
+
+data WindowsPath { volume: Volume, is_long: Bool, has_slashes: Bool }
+
+fn WindowsPath.to(self, names: [Name]) -> Text {
+  path = "{if @is_long { @volume.long } else { @volume.plain }}\\{spelled(names, "\\")}"
+  if @has_slashes { path.replace("\\", "/") } else { path }
+}
+
+test "a Windows path is under a root just if they're on one volume, however each is spelled" (
+  root: WindowsPath,
+  written: WindowsPath,
+  checkout: Short,
+  file: Names,
+) {
+  project = listing(spelled(file, "/"), root.to(checkout))
+  expected: Match = if root.volume == written.volume { :file(spelled(file, "/")) } else { :unknown }
+  expect project.find([], written.to(checkout + file)) == expected
+  expect project.find([written.to(checkout)], spelled(file, "\\")) == expected
+}
