@@ -31,7 +31,7 @@ It exits with 0 for a pass or an accepted run, 1 for a slip, and 2 if it couldn'
 
 In the table, "improved" means that the folder's standard rose, or would have without `--dry-run`. A folder that's above its standard shows "not raised" if an ambiguous path or a doubtful move holds it back, or the run is INCOMPLETE.
 
-**Paths.** A report's path could mean any listed file that it ends with and, if it's relative, any that ends with it. If that makes two, add `--root`: a path under a root is matched exactly. `--root .` says that relative paths start at the top, and `--root .=build` that they start in `build`, so one that leads out of the project is left unmatched. Once one root is absolute, absolute paths outside all the roots are left unmatched, so give one for each machine. That also keeps a library's `/usr/lib/x/util.py` from passing for a `util.py` at the top of your project.
+**Paths.** A report's path could mean any listed file that it ends with and, if it's relative, any that ends with it. If that makes two, add `--root`: a path under a root is matched exactly. `--root .` says that relative paths start at the top, and `--root .=build` that they start in `build`, so one that leads out of the project is left unmatched. Once one root is absolute, absolute paths outside all the roots are left unmatched, so give one for each machine. That also keeps a library's `/usr/lib/x/util.py` from passing for a `util.py` at the top of your project. In report paths, sources and roots alike, `\\?\C:\w` means `C:\w`, and `\\?\UNC\server\share` means `\\server\share`.
 
 While an ambiguous path has a line that its report didn't run, no standard rises in any folder toward which a file that it could mean counts, or would count if measured. That includes the top. The path's lines are still left out of the percentages and the verdict, and so out of a new folder's first standard and of what `--accept` saves. Such a standard can be too high, and then needs `--accept` once the path is settled, so settle it first.
 

@@ -6,7 +6,7 @@ pub const top = "."
 // Gives each path one spelling: forward slashes, no empty names or ".", and ".." only at the start
 // of a relative path. An absolute path starts with a slash, so `c:\ci` becomes "/C:/ci".
 pub fn clean(path: Str) -> Text {
-  var slashed = path.trim_prefix("file://").replace("\\", "/")
+  var slashed = without_long_prefix(path.trim_prefix("file://").replace("\\", "/"))
   if starts_with_drive(slashed.trim_prefix("/")) {
     (drive, rest) = slashed.trim_prefix("/").cut(':')
     slashed = "/{drive.upper_ascii()}:{rest else ""}"
@@ -26,6 +26,13 @@ pub fn clean(path: Str) -> Text {
 
   joined = names.join("/")
   if is_absolute(slashed) { "/{joined}" } else if names.is_empty() { top } else { joined }
+}
+
+// Windows may write "C:/w" as "//?/C:/w", and "//server/share" as "//?/UNC/server/share".
+fn without_long_prefix(take path: Text) -> Text {
+  rest = path.strip_prefix("//?/") else return path
+  if rest.strip_prefix("UNC/") is some(share) { return "//{share}" }
+  if starts_with_drive(rest) { rest } else { path }
 }
 
 fn starts_with_drive(path: Str) -> Bool {
@@ -145,6 +152,7 @@ expect clean("a/..") == top
 expect clean("") == top
 expect clean(`c:\ci\a.cs`) == "/C:/ci/a.cs"
 expect clean("file:///c:/ci/a.cs") == "/C:/ci/a.cs"
+expect clean(`\\?\Volume1\a.cs`) == "/?/Volume1/a.cs"
 expect clean("a:b/c") == "a:b/c"
 expect join("/ci/build", "../a.c") == "/ci/a.c"
 expect join("/ci", "/usr/a.h") == "/usr/a.h"
