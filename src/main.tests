@@ -114,6 +114,22 @@ test "a Windows long path is under its root, in a report, a source or --root" wi
   })
 }
 
+test "a count in another namespace doesn't cover a line" with scenarios {
+  with_project(() => {
+    write_file("list", "a/x.py\n")
+    write_file("one.xml", report("a/x.py=10").replace("'0'", "'0' xmlns:o='urn:o' o:hits='5'"))
+    expect check("one.xml") == CommandResult {
+      stdout: """
+        Folder      Coverage  Standard  Result
+        .       50.00% (1/2)         -  new
+        a       50.00% (1/2)         -  new
+        PASS: no folder is below its standard. Started a new baseline.
+
+        """,
+    }
+  })
+}
+
 test "no line of a rejected report counts" with scenarios {
   with_project(() => {
     write_file("bad.xml", report("cart/sum.go=1111 tax/util.go=1x"))
