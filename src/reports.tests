@@ -105,6 +105,37 @@ test "every line is read back, wherever its format may put it" (nest: Nest, line
   expect Reports.parse(xml).entries == [Entry { path: "x", lines }]
 }
 
+const attributes = "filename number hits name path num type count truecount falsecount nr ci"
+
+test "attributes with a prefix change nothing, on any element of any format" {
+  xml = each(cobertura, clover, jacoco)
+  (prefix, declaration) = each(
+    ("o", "xmlns:o='urn:o'"),
+    ("o", "xmlns:o='urn:o' xmlns='urn:o'"),
+    ("o", "xmlns:o=''"),
+    ("o", ""),
+    ("xml", ""),
+    ("xmlns", ""),
+  )
+  value = each("7", "method")
+  added = " {declaration} {attributes.words().map(name => "{prefix}:{name}='{value}'").join(" ")}"
+  marked = xml.replace(`">`, "\"{added}>").replace(`"/>`, "\"{added}/>")
+  expect Reports.parse(marked) == Reports.parse(xml)
+}
+
+test "an attribute with a prefix doesn't stand in for a missing one" {
+  expect rejection(cobertura.replace(`hits="3"`, `o:hits="3"`))
+    == `cart/r&d.py: line 1: "" isn't a count`
+}
+
+test "an element may have a prefix, and a mistake in the nesting is reported with its line" {
+  expect rejection("<o:report xmlns:o='urn:o'><o:package/></o:report>") == "accepted"
+  expect rejection("<report>\n<group>\n</report>")
+    == "XML syntax error on line 3: element <group> closed by </report>"
+  expect rejection("<report>\n<group>") == "XML syntax error on line 2: unexpected EOF"
+  expect rejection("<report/>\n</x>") == "XML syntax error on line 2: unexpected end element </x>"
+}
+
 // What may be directly inside a <report>. A module with no code has only JaCoCo's headings.
 type Origin = heading | content | other_tool
 
