@@ -25,7 +25,7 @@
 - A line is measured if any accepted report lists it, and ran if any gives it a count above 0. How often it ran, and its branches, don't matter.
 - Line 0, Cobertura's method lines and Clover's method headings are ignored.
 - A report is rejected whole if it can't be read, isn't exactly one document in a known format, or has a line number or a count that's missing, negative, fractional or too large (32 and 64 bits). A report with no files is accepted, but not a `<report>` that has another tool's elements in place of JaCoCo's packages.
-- If an XML element repeats an attribute, the last one counts.
+- If an XML element repeats an attribute, the last one counts. One with a namespace prefix is ignored, in every format.
 - Reports may be in UTF-8, UTF-16 with a byte-order mark, ASCII or Latin-1.
 - Backslashes are slashes, and case matters except in a drive letter. A relative Cobertura path is tried in each of the report's sources.
 - An ambiguous or unknown path doesn't fail a run by itself.

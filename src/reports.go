@@ -19,10 +19,36 @@ import (
 
 // Parse reads a Cobertura, Clover or JaCoCo report.
 func Parse(document []byte) (Report, error) {
-	decoder, err := newDecoder(document)
+	source, err := newDecoder(document)
 	if err != nil {
 		return Report{}, err
 	}
+	report, err := readDocument(xml.NewTokenDecoder(plainAttributes{source}))
+
+	// A decoder of tokens checks how they nest, but doesn't know what line it's on.
+	var syntax *xml.SyntaxError
+	if errors.As(err, &syntax) {
+		syntax.Line, _ = source.InputPos()
+	}
+	return report, err
+}
+
+// plainAttributes drops attributes that have a prefix, since encoding/xml takes o:hits for hits.
+// It reads raw tokens, because a prefix that's bound to "" is gone once it has been resolved.
+type plainAttributes struct{ source *xml.Decoder }
+
+func (reader plainAttributes) Token() (xml.Token, error) {
+	token, err := reader.source.RawToken()
+	if element, ok := token.(xml.StartElement); ok && slices.ContainsFunc(element.Attr, hasPrefix) {
+		element.Attr = slices.DeleteFunc(element.Attr, hasPrefix)
+		return element, err
+	}
+	return token, err
+}
+
+func hasPrefix(attribute xml.Attr) bool { return attribute.Name.Space != "" }
+
+func readDocument(decoder *xml.Decoder) (Report, error) {
 	root, err := nextElement(decoder)
 	if err == io.EOF {
 		return Report{}, errors.New("it has no XML element")
