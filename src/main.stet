@@ -187,6 +187,13 @@ fn run_ratchet(options: Options) -> u8 {
   claim before judge_and_save(path, _) { path == options.baseline.path() }
   claim if succeeds and result != 3 and not options.dry_run { judge_and_save returned _ }
 
+  // The table can only say "improved" of a judgment that was saved, unless it's a dry run.
+  claim before summary.folder_table(shown, is_complete) {
+    if is_complete and not options.dry_run {
+      last judge_and_save returned saved and identical(saved.0, shown)
+    }
+  }
+
   // The exit code says whether the reports were complete, and if so, whether a folder slipped.
   claim if succeeds {
     last unite returned united

@@ -100,6 +100,7 @@ pub fn Run.against(self, before: Baseline) -> Judgment {
   // Saving all of such a run would forget the old file, and could raise the new folder's standard
   // for good, before the user has had a chance to state the move.
   gained_unmeasured = not start.unmeasured.has_all(unmeasured)
+  prove not gained_unmeasured or lists_new_file(start, @project)
   suspects_move = slipped_count > 0
     and (@may_have_missed_move(start, files, deleted, gained_unmeasured)
       or @may_have_guessed_wrong(start, files, folders, gained_unmeasured))
@@ -109,6 +110,8 @@ pub fn Run.against(self, before: Baseline) -> Judgment {
   earned =
     folders.filter((folder, _) => not (uncertain.has(folder) and start.standards.has(folder)))
   next = if suspects_move {
+    prove identical(files, tracked)
+    proof tracking.new_files_are_involved(tracked, start, @project.files, @coverage)
     update_except(involved, start, files, earned)
   } else {
     Baseline {
@@ -137,6 +140,26 @@ fn update_except(
   files: [TrackedFile],
   earned: Folders,
 ) -> Baseline {
+  proved require files.all_distinct(file => file.path)
+  proved require every file in files { before.files.has(file.path) or held_back.has(file.folder()) }
+  claim has_same_paths(result, before)
+  claim never_lower(before.standards, result.standards)
+  claim every folder: Text {
+    result.standards.get(folder) == better(
+      before.standards.get(folder),
+      if held_back.has(folder) { none } else { earned.get(folder) },
+    )
+  }
+
+  claim every file in files {
+    held_back.has(file.folder()) or result.files.get(file.path) == file.known
+  }
+
+  claim every path: Text {
+    result.files.get(path) == before.files.get(path)
+      or any file in files { file.path == path and not held_back.has(file.folder()) }
+  }
+
   var known = copy before.files
   for file in files {
     if not held_back.has(file.folder()) { known[file.path] = file.known }
@@ -208,6 +231,7 @@ fn Run.settle_if_harmless(
 ) -> List<TrackedFile> {
   // So a move neither fails a run nor hides a drop.
   claim meets(totals(result), standards) == meets(totals(files), standards)
+  claim meets(totals(result), standards) or identical(result, files)
 
   if count_slipped(totals(files), standards) > 0 { return files }
   waiting = @waiting_folders(files, standards, involved)

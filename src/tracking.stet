@@ -54,6 +54,14 @@ spec fn counts_where_it_did(file: TrackedFile, before: Map<Text, KnownFile>) -> 
     == (before.get(old_path)?.counted_in else paths.parent(old_path))
 }
 
+spec fn is_known_or_named(
+  file: TrackedFile,
+  before: Map<Text, KnownFile>,
+  coverage: Coverage,
+) -> Bool {
+  before.has(file.moved_from else file.path) or coverage.files.has(file.path)
+}
+
 // Each listed file that's measured now, or was before, is counted once and rightly. No other is.
 pub spec fn accounts_for(
   files: [TrackedFile],
@@ -84,6 +92,7 @@ pub fn track(
 ) -> List<TrackedFile> {
   claim accounts_for(result, before.files, project.files, coverage)
   claim every file in result { counts_where_it_did(file, before.files) }
+  claim every file in result { is_known_or_named(file, before.files, coverage) }
 
   old_paths = find_moves(before, project, coverage, stated_moves)
   var tracked = List<TrackedFile>()
@@ -100,6 +109,7 @@ pub fn track(
     }
 
     invariant every file in tracked { counts_where_it_did(file, before.files) }
+    invariant every file in tracked { is_known_or_named(file, before.files, coverage) }
     invariant tracked.all_distinct(file => file.path)
 
     moved_from = old_paths.get(path)
@@ -260,6 +270,8 @@ pub spec fn is_involved(
   listed: Set<Text>,
   coverage: Coverage,
 ) -> Bool {
+  opaque
+
   (any path, known in before.files {
     not listed.has(path)
       and (paths.holds(folder, paths.parent(path))
@@ -275,6 +287,23 @@ pub spec fn is_involved(
     }
 }
 
+// Until moves are settled, a path that the baseline lacks counts in a folder that's involved.
+pub proof fn new_files_are_involved(
+  files: [TrackedFile],
+  before: Baseline,
+  listed: Set<Text>,
+  coverage: Coverage,
+) {
+  require accounts_for(files, before.files, listed, coverage)
+  require every file in files {
+    counts_where_it_did(file, before.files) and is_known_or_named(file, before.files, coverage)
+  }
+
+  claim every file in files {
+    before.files.has(file.path) or is_involved(file.folder(), before, listed, coverage)
+  }
+}
+
 // Every other folder has the same total, however this run's files are paired.
 pub fn involved_folders(before: Baseline, listed: Set<Text>, coverage: Coverage) -> Set<Text> {
   claim every folder: Text {
@@ -282,19 +311,48 @@ pub fn involved_folders(before: Baseline, listed: Set<Text>, coverage: Coverage)
   }
 
   gone = before.files.filter((path, _) => not listed.has(path))
-  left = gone.keys() + before.unmeasured.difference(listed).keys()
   arrived = listed.filter(path => {
     not before.files.has(path) and (coverage.files.has(path) or not before.unmeasured.has(path))
   })
 
-  with_folders_above(
-    (left + arrived.keys()).map(path => "{paths.parent(path)}")
-      + gone.map((path, known) => home(path, known))
-  )
+  changed = Set.of(gone.keys()).union(before.unmeasured.difference(listed)).union(arrived)
+  prove every path in changed {
+    if listed.has(path) {
+      not before.files.has(path) and (not before.unmeasured.has(path) or coverage.files.has(path))
+    } else {
+      before.files.has(path) or before.unmeasured.has(path)
+    }
+  }
+
+  prove every folder: Text, path: Text {
+    if changed.has(path) and paths.holds(folder, paths.parent(path)) {
+      is_involved(folder, before, listed, coverage)
+    }
+  }
+
+  folders_above(changed).union(old_folders(gone))
+}
+
+// Returns the folders that moved files are still counted in, and those above them.
+fn old_folders(files: Map<Text, KnownFile>) -> Set<Text> {
+  claim every folder: Text {
+    result.has(folder) == (any _, known in files {
+      known.counted_in is some(old_folder) and paths.holds(folder, old_folder)
+    })
+  }
+
+  var found = Set<Text>()
+  for _, known in files {
+    if known.counted_in is some(old_folder) { add_with_those_above(edit found, old_folder) }
+  }
+
+  found
 }
 
 // An uncertain file counts toward the folder, or isn't tracked and lies in it or below it.
 pub spec fn is_uncertain(folder: Str, files: [TrackedFile], coverage: Coverage) -> Bool {
+  opaque
+
   (any file in files {
     coverage.uncertain.has(file.path) and file.counts_toward(folder)
   })
@@ -307,24 +365,36 @@ pub spec fn is_uncertain(folder: Str, files: [TrackedFile], coverage: Coverage) 
 pub fn uncertain_folders(files: [TrackedFile], coverage: Coverage) -> Set<Text> {
   claim every folder: Text { result.has(folder) == is_uncertain(folder, files, coverage) }
 
-  tracked = files.filter(file => coverage.uncertain.has(file.path))
-  with_folders_above(
-    tracked.map(file => file.folder())
-      + untracked(coverage.uncertain, tracked).map(path => "{paths.parent(path)}")
-  )
+  var found = Set<Text>()
+  for at, file in files {
+    invariant every folder: Text {
+      found.has(folder) == (any done in files[..at] {
+        coverage.uncertain.has(done.path) and done.counts_toward(folder)
+      })
+    }
+
+    if coverage.uncertain.has(file.path) { add_with_those_above(edit found, file.folder()) }
+  }
+
+  found.union(folders_above(untracked(coverage.uncertain, files)))
 }
 
-fn with_folders_above(folders: [Text]) -> Set<Text> {
-  claim every outer: Text {
-    result.has(outer) == (any folder in folders { paths.holds(outer, folder) })
+fn folders_above(files: Set<Text>) -> Set<Text> {
+  claim every folder: Text {
+    result.has(folder) == (any path in files { paths.holds(folder, paths.parent(path)) })
   }
 
   var found = Set<Text>()
-  for folder in folders {
-    for holder in paths.folders_holding(folder) { found.add(holder) }
+  for path in files { add_with_those_above(edit found, paths.parent(path)) }
+  found
+}
+
+fn add_with_those_above(edit folders: Set<Text>, folder: Str) {
+  claim every other: Text {
+    folders.has(other) == ((old folders).has(other) or paths.holds(other, folder))
   }
 
-  found
+  for holder in paths.folders_holding(folder) { folders.add(holder) }
 }
 
 pub fn TrackedFile.made_one_of(self, stated: Set<(Text, Text)>) -> Bool {
