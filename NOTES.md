@@ -1,16 +1,5 @@
 # Notes
 
-## Open questions
-- **May a move change a folder's standard?** Moving a well-tested file out of a folder lowers that folder's percentage, yet the baseline must never drop by itself. So the standard stays, and the file goes on counting in its old folder until every folder can meet its standard with the file in its new one, or someone passes `--accept`.
-- **Is a matching name, or matching line numbers, enough to call something a move?** It is. A file that was deleted while a look-alike was added gives exactly the input of a real move, so one of the two has to be misjudged. Rule 6 says that the real move mustn't fail, so the look-alike counts in the deleted file's folder, and can hide a drop in its own. The output names it. Closing this would take more input, such as Git's renames.
-- **Is the longest match a guess?** With `util.go` and `pkg/util.go` both listed, `/ci/pkg/util.go` could mean either, since nothing says where the checkout begins. It's left unmatched, and `--root` settles it.
-- **Should a run with a rejected report raise the baseline?** It doesn't. The lost report may have measured untested lines, and a standard that's raised too far never comes down by itself.
-- **Should the baseline know which reports to expect?** It doesn't. If a report is left off the command line, and it alone measured some untested lines of a file that other reports also cover, that looks just like deleting those lines, and raises the standard.
-- **Should absolute paths need a `--root`?** They don't, so a library's `/usr/lib/x/util.py` covers a listed `util.py`, with no warning. Requiring one would stop that, but every machine would have to be named.
-- **Can a file move onto a path that the baseline has?** It can't, even with `--moved`. That counts as a deletion and an edit, and can fail a run until `--accept`. Allowing it needs a rule for which of the two folders the file counts in.
-- **Is deleting well-tested code a slip?** It is, if it lowers a folder's percentage. `--accept` lets it through.
-- **Should test code count?** It does if it's listed and a report measures it, even in Clover's `<testproject>`, since the spec makes no exception. Leave tests off the file list to keep them out of the standards.
-
 ## Rules that must always hold
 1. A line is covered exactly when some accepted report ran it.
 2. Supplying a report twice, or the reports in another order, changes no percentage.
@@ -19,25 +8,38 @@
 5. A run fails if any folder is below its standard, by however little, and the standard rises wherever coverage is known to have improved.
 6. Moving a file doesn't fail a run, and doesn't hide a drop.
 7. A file that drops out of the reports never makes the project look better.
+8. Where no file has moved, leaving an ambiguous path unmatched never lifts an existing standard higher than matching it would have.
+9. A folder that's shown as "improved" has that coverage as its standard afterwards, unless it's a dry run.
+10. After a failing run with a doubtful move, running again with `--moved` gives the verdict and the standards that it would have given the first time.
 
 ## Other rules
 - A folder's percentage covers all the files below it, and is printed rounded down. A folder with no measured lines isn't shown.
 - A line is measured if any accepted report lists it, and ran if any gives it a count above 0. How often it ran, and its branches, don't matter.
+- Test code counts if it's listed and a report measures it, even in Clover's `<testproject>`.
+- Deleting well-tested code is a slip if it takes a folder below its standard.
 - Line 0, Cobertura's method lines and Clover's method headings are ignored.
 - A report is rejected whole if it can't be read, isn't exactly one document in a known format, or has a line number or a count that's missing, negative, fractional or too large (32 and 64 bits). A report with no files is accepted, but not a `<report>` that has another tool's elements in place of JaCoCo's packages.
+- A run with a rejected report raises nothing, since that report may have measured untested lines.
+- The baseline doesn't know which reports to expect. Leaving one off looks like deleting the lines that it alone measured, in a file that other reports also measure.
 - If an XML element repeats an attribute, the last one counts. One with a namespace prefix is ignored, in every format.
 - Reports may be in UTF-8, UTF-16 with a byte-order mark, ASCII or Latin-1.
 - Backslashes are slashes, and case matters except in a drive letter. A relative Cobertura path is tried in each of the report's sources.
+- The longest match isn't preferred: with `util.go` and `pkg/util.go` both listed, `/ci/pkg/util.go` is ambiguous until `--root` settles it.
+- Absolute paths need no `--root`.
 - An ambiguous or unknown path doesn't fail a run by itself.
 - A report ran a line of an ambiguous path if any of its entries for that path did, in any spelling. What other reports ran doesn't matter. A file that the path could mean, and that no report has named, holds back the folders that it lies in, unless it's followed as a move.
+- An ambiguous path names no file, so it's no evidence of a move. A failing run that deleted a file may therefore raise a folder that matching the path would have held back for a doubtful move.
 - A file list is refused if it has a path that's absolute, outside the project or quoted by Git.
 - A listed file that no report has ever measured counts for nothing. One that was measured before, and is missing from every report now, counts its former lines as not covered until `--accept`. A file that the reports name but give no lines is missing too, even if it really was emptied.
 - The baseline also lists the files that no report names, so adding or removing one rewrites it. While such a file stays unmeasured, only `--moved` makes it the end of a move.
 - A new folder has no standard of its own until its first run, but counts toward the folders above it.
+- A move lowers no folder's standard. The file counts in its old folder until every folder can meet its standard with the file in its new one, or until `--accept`.
+- A matching name, or matching line numbers, is enough to call something a move, so a look-alike can pass for one.
+- No file moves onto a path that the baseline has, even with `--moved`. That's a deletion and an edit.
 - Moves that leave or join the same folder settle together, if that folder has a standard. Other moves don't wait for them. A failing run settles none.
 - A run that makes a stated move settles no move that would lower or empty a folder that isn't involved (README.md), or that would take a file into or out of one while an ambiguous path may hide that file's untested lines. So it ends with the same standards whether or not it failed first without `--moved`.
 - A run that fails still raises other folders. It has a doubtful move if it both lost a file and gained one, measured or not, that it couldn't pair, or guessed a move where another pairing would change a folder that slipped. It then saves a file only if the folder that it counts in isn't involved, and gives an involved folder no first standard. With a baseline that doesn't list the unmeasured files, they all count as having joined.
 - A folder that's emptied keeps its standard, in case it comes back, until `--accept`.
 - Evidence for a move that's tied between files pairs none of them, though other evidence still may.
-- `--moved` is refused if OLD is still listed or NEW isn't. It does nothing if the baseline lacks OLD or already has NEW, so a command can be run again.
+- `--moved` is refused if OLD is still listed or NEW isn't. It does nothing if the baseline lacks OLD, so a command can be run again.
 - A baseline that's damaged, empty or from a newer version stops the run, even with `--accept`, and is left alone. One that a run doesn't change isn't rewritten.

@@ -31,17 +31,23 @@ It exits with 0 for a pass or an accepted run, 1 for a slip, and 2 if it couldn'
 
 In the table, "improved" means that the folder's standard rose, or would have without `--dry-run`. A folder that's above its standard shows "not raised" if an ambiguous path or a doubtful move holds it back, or the run is INCOMPLETE.
 
-**Paths.** A report's path could mean any listed file that it ends with and, if it's relative, any that ends with it. If that makes two, add `--root`: a path under a root is matched exactly. `--root .` says that relative paths start at the top, and `--root .=build` that they start in `build`, so one that leads out of the project is left unmatched. Once one root is absolute, absolute paths outside all the roots are left unmatched, so give one for each machine. That also keeps a library's `/usr/lib/x/util.py` from passing for a `util.py` at the top of your project. In report paths, sources and roots alike, `\\?\C:\w` means `C:\w`, and `\\?\UNC\server\share` means `\\server\share`.
+**Paths.** A report's path could mean any listed file that it ends with and, if it's relative, any that ends with it. If that makes two, add `--root`: a path under a root is matched exactly. `--root .` says that relative paths start at the top, and `--root .=build` that they start in `build`, so one that leads out of the project is left unmatched. Once one root is absolute, absolute paths outside all the roots are left unmatched, so give one for each machine. In report paths, sources and roots alike, `\\?\C:\w` means `C:\w`, and `\\?\UNC\server\share` means `\\server\share`.
 
-While an ambiguous path has a line that its report didn't run, no standard rises in any folder toward which a file that it could mean counts, or would count if measured. That includes the top. The path's lines are still left out of the percentages and the verdict, and so out of a new folder's first standard and of what `--accept` saves. Such a standard can be too high, and then needs `--accept` once the path is settled, so settle it first.
+While an ambiguous path has a line that its report didn't run, no standard rises in any folder toward which a file that it could mean counts, or would count if measured. That includes the top.
 
 **Moves.** A file that leaves the list is recognized in a new one by its name, or by having the same measured lines. It's "still counted in" its old folder until a run passes with it there, and no folder would slip with it in its new one. Moves into or out of the same folder wait for each other, and a run with `--moved` may leave other moves for a later one. To settle a move sooner, use `--accept` on a run that passes.
 
 The sources aren't read, so a move is a guess, and it can be wrong either way. Read the "Moved", "Still counted in" and "No longer listed" lines.
-- **A deleted file can be mistaken for an unrelated one** that has its name or its line numbers. If `a/old.js` is deleted as an untested `b/new.js` with the same lines is added, the new file counts in `a`, and `b` goes on passing at 100%. Folders that hold both paths, such as the top, still count it. To prevent this, let a run save the deletion before you add the file. A namesake that's added with it can be mistaken for it even if no report measures it, and then counts as missing until `--accept`.
-- **A move can be missed,** if the evidence is tied, or the file changed both its name and its lines. It then counts as a deletion and a new file, or as just a deletion if it lost its report too. That can fail a run or hide a drop, so state it with `--moved`.
 
 If a run fails where another pairing might have passed, it holds back the folders involved, so that you can run it again with `--moved`. Those are the folders where a file lies or counts that left the list, joined it or is named by a report for the first time, and all the folders above them. Every other folder is saved as usual, with its files. A run that passes is saved with its guesses, so use `--dry-run` to see them first.
+
+## Limits
+- **An ambiguous path's lines are left out** of the percentages and the verdict, and so out of a new folder's first standard, of what `--accept` saves, and of the size that's remembered for a file in case it goes missing. A standard that's set from those can be too high, and then needs `--accept` once the path is settled. So settle the path first, with `--root`.
+- **A deleted file can be mistaken for an unrelated one** that has its name or its line numbers. If `a/old.js` is deleted as an untested `b/new.js` with the same lines is added, the new file counts in `a`, and `b` goes on passing at 100%. Folders that hold both paths, such as the top, still count it. To prevent this, let a run save the deletion before you add the file. A namesake that's added with it can be mistaken for it even if no report measures it, and then counts as missing until `--accept`.
+- **A move can be missed,** if the evidence is tied, or the file changed both its name and its lines. It then counts as a deletion and a new file, or as just a deletion if it lost its report too. That can fail a run or hide a drop, so state it with `--moved`.
+- **No file moves onto a path that the baseline has,** even with `--moved`. That counts as a deletion and an edit, which can fail a run. Let a run save the deletion of the file that's in the way before you move the other, or use `--accept`.
+- **The baseline doesn't know which reports to expect.** If one is left off, and it alone measured some untested lines of a file that other reports also measure, the standard rises too far, until `--accept`. Name each report on the command line, with no wildcard, so that one that's missing is rejected and nothing is saved.
+- **Absolute paths need no `--root`,** so a library's `/usr/lib/x/util.py` covers a `util.py` at the top of your project, with no warning. To prevent this, give a `--root` for each machine.
 
 ## What's proved
 The proofs start from what the Go code returns for each report, and end at the exit code and the bytes that are handed over to be saved.
@@ -51,17 +57,22 @@ The proofs start from what the Go code returns for each report, and end at the e
 - **Totals.** A folder's total is the sum of the files that count in it or below it. Each listed file that has measured lines counts once, with just those lines, and no unlisted file counts.
 - **Missing files.** Without `--accept`, a listed file that the baseline has, and that no report gives any lines, counts its former lines as not covered, and stays in the baseline. Following one that moved as well is only tested.
 - **The verdict.** A run that reaches a verdict exits with 3 exactly when a report was rejected or no listed line was measured. Otherwise it exits with 1 exactly when some folder is below its standard, with no rounding, and `--accept` wasn't given. That a dry run takes those standards from the baseline's file is only tested.
-- **The baseline.** Without `--accept`, the bytes that are saved read back with every standard that the file held, and none lower. Each becomes the better of what it was and the run's coverage, except that a failing run which both lost a file and gained one may change nothing. Which of those runs do is only tested.
+- **The baseline.** Without `--accept`, the bytes that are saved read back with every standard that the file held, and none lower. Each becomes the better of what it was and the run's coverage, except in the two cases below, where it stays as it was.
+- **Ambiguity.** An existing standard stays if a file that may have lost untested lines to an ambiguous path counts toward its folder, or lies there and has never been counted. Finding those files is only tested.
+- **Doubtful moves.** A failing run which both lost a file and gained one may hold back the folders involved. It then keeps just their standards and the files that count in them as they were, and adds no path to the baseline and removes none. Which of those runs do is only tested.
+- **"improved".** That word is chosen only for a folder whose coverage is its standard in the result that's saved, or that a dry run would have saved. Laying out the table is only tested.
 - **Saving.** A run whose verdict is 0 or 1 has saved that result, unless it's a dry run. A dry run, or one with a rejected report, writes no file, and no run saves anything but the baseline. Locking and replacing that file are left to Stet's `io.update`.
-- **Moves.** A move is always from a path that left the list to one that the baseline lacks. Without `--accept`, a run gets the verdict that it would with each moved file in its old folder. That rests on a check in every run, that the moves which it settles make no folder slip. When a move settles is only tested. Which file is paired with which is only tested, and can be wrong, as "Moves" above says.
+- **Moves.** A move is always from a path that left the list to one that the baseline lacks. Without `--accept`, a run gets the verdict that it would with each moved file in its old folder. That rests on a check in every run, that the moves which it settles make no folder slip. When a move settles is only tested. Which file is paired with which is only tested, and can be wrong, as "Limits" above says.
 
 ## What's only tested
-- Reading XML, including generated lines in each format, damaged and truncated reports and other tools' documents, and reading the file list and the options.
+- Reading XML, including generated lines in each format, attributes with a prefix, damaged and truncated reports and other tools' documents, and reading the file list and the options.
 - Everything that's printed, including percentages and the warnings about paths and missing files.
-- Cleaning paths, roots and sources, against plain models on generated input.
+- Cleaning paths, roots and sources, including Windows long paths, against plain models on generated input.
 - Whole runs, with their tables, exit codes and saved standards, against a plain model of a project in which nothing moves.
 - On generated projects, that moving files changes no verdict if each has its own name and size.
 - On generated projects whose files share names and sizes, that stated moves change no verdict, even after a wrong guess or a lost report has failed a run, that files which are never measured change nothing, and that a file which counts in another folder is always named. Also that a second run changes nothing, and that repeating or reordering reports changes no total.
+- On generated projects whose list doesn't change, that an ambiguous path lifts no standard higher than matching it would.
+- On generated projects, that `--moved` gives the same verdict and standards after a doubtful move has failed a run, even while earlier moves are waiting.
 - That the baseline survives a kill, a power loss, a failing disk and two runs at once, and that a damaged one stops the run.
 - A run on a million lines. By hand, a 146 MB report of 100,000 files took 12 seconds and about 500 MB in the larger of its two processes.
 
