@@ -7,10 +7,14 @@
 4. The baseline never drops unless I ask for that, even in a crash or when two runs overlap.
 5. A run fails if any folder is below its standard, by however little, and the standard rises wherever coverage is known to have improved.
 6. Moving a file doesn't fail a run, and doesn't hide a drop.
-7. A file that drops out of the reports never makes the project look better.
-8. Where no file has moved, leaving an ambiguous path unmatched never lifts an existing standard higher than matching it would have.
+7. A file that drops out of the reports never makes the project look better than it did with the lines that were last matched to that file.
+8. In a run where no file has left the list, leaving an ambiguous path unmatched never lifts an existing standard higher than matching it in that run would have.
 9. A folder that's shown as "improved" has that coverage as its standard afterwards, unless it's a dry run.
-10. After a failing run with a doubtful move, running again with `--moved` gives the verdict and the standards that it would have given the first time.
+10. After a failing run with a doubtful move, running again with `--moved` added, and none withdrawn, gives the verdict and the standards that it would have given the first time.
+11. Every slipped folder with a last good run has a file to blame, listed under it or below it, and no file is blamed for counts that haven't changed since.
+12. Repeating a failing run blames the same files, with the same counts.
+13. `--explain` changes no exit code, and nothing that's saved.
+14. When all folders share their last good run, remembering it makes a large project's baseline half as big again at most, however deep its folders are.
 
 ## Other rules
 - A folder's percentage covers all the files below it, and is printed rounded down. A folder with no measured lines isn't shown.
@@ -28,7 +32,7 @@
 - Absolute paths need no `--root`.
 - An ambiguous or unknown path doesn't fail a run by itself.
 - A report ran a line of an ambiguous path if any of its entries for that path did, in any spelling. What other reports ran doesn't matter. A file that the path could mean, and that no report has named, holds back the folders that it lies in, unless it's followed as a move.
-- An ambiguous path names no file, so it's no evidence of a move. A failing run that deleted a file may therefore raise a folder that matching the path would have held back for a doubtful move.
+- An ambiguous path names no file, so it's no evidence of a move. A failing run that deleted a file may therefore raise a folder that matching the path would have held back for a doubtful move. Nor does it add to a file's remembered size, so a standard can rise too far if that file later goes missing.
 - A file list is refused if it has a path that's absolute, outside the project or quoted by Git.
 - A listed file that no report has ever measured counts for nothing. One that was measured before, and is missing from every report now, counts its former lines as not covered until `--accept`. A file that the reports name but give no lines is missing too, even if it really was emptied.
 - The baseline also lists the files that no report names, so adding or removing one rewrites it. While such a file stays unmeasured, only `--moved` makes it the end of a move.
@@ -36,10 +40,16 @@
 - A move lowers no folder's standard. The file counts in its old folder until every folder can meet its standard with the file in its new one, or until `--accept`.
 - A matching name, or matching line numbers, is enough to call something a move, so a look-alike can pass for one.
 - No file moves onto a path that the baseline has, even with `--moved`. That's a deletion and an edit.
-- Moves that leave or join the same folder settle together, if that folder has a standard. Other moves don't wait for them. A failing run settles none.
-- A run that makes a stated move settles no move that would lower or empty a folder that isn't involved (README.md), or that would take a file into or out of one while an ambiguous path may hide that file's untested lines. So it ends with the same standards whether or not it failed first without `--moved`.
+- Moves that leave or join the same folder settle together, if that folder has a standard. Other moves don't wait for them, though `--moved` may leave others waiting (next rule). A failing run settles none.
+- A run that makes a stated move settles no move that would lower or empty a folder that isn't involved (README.md), or that would take a file into or out of one while an ambiguous path may hide that file's untested lines. So it ends with the same standards whether or not it failed first without that `--moved`. Withdrawing one that the failing run was given may change the result.
 - A run that fails still raises other folders. It has a doubtful move if it both lost a file and gained one, measured or not, that it couldn't pair, or guessed a move where another pairing would change a folder that slipped. It then saves a file only if the folder that it counts in isn't involved, and gives an involved folder no first standard. With a baseline that doesn't list the unmeasured files, they all count as having joined.
 - A folder that's emptied keeps its standard, in case it comes back, until `--accept`.
 - Evidence for a move that's tied between files pairs none of them, though other evidence still may.
 - `--moved` is refused if OLD is still listed or NEW isn't. It does nothing if the baseline lacks OLD, so a command can be run again.
-- A baseline that's damaged, empty or from a newer version stops the run, even with `--accept`, and is left alone. One that a run doesn't change isn't rewritten.
+- A baseline that's damaged, empty or from a newer version stops the run, even with `--accept`, and is left alone. It's rewritten only if a standard, a file's record or what it remembers of a last good run changes.
+- A folder's last good run is the last saved run that left its coverage exactly at its standard, unless a doubtful move held it back. A run that finds the baseline unchanged counts as saved. An emptied folder keeps its last good run, as it does its standard.
+- `--explain` blames a file if the standard's share of the lines that it has gained since then is more than the covered lines that it has gained. Only a run that exits with 1 is explained.
+- A file with no measured lines doesn't count toward a folder, so it's "gone" if it has none now, and "new here" if it had none then. One that's new here and missing from every report says both.
+- A deleted file that comes back at its path is the same file. One that's followed as a move onto that path is not, so the path can be listed twice, once as gone. If several files were deleted at one path, it's the last that comes back.
+- Remembered counts that don't add up to their folder's standard, as after an edit by hand or a merge, are treated as not saved.
+- The number of lines that a folder needs is written with commas, as the verdict's number of folders is.
