@@ -1,24 +1,61 @@
 // What's kept from one run to the next. It's JSON, so that it can be committed and reviewed.
 import json { Json }
 import ./paths
-import ./tally { Folders }
+import ./tally { Folders, Tally }
+
+// A file's covered and measured lines, as in "3/4". A record would take four lines of JSON.
+pub type Counts = Text where read_counts(it) is not none, "must be counts such as 3/4"
+
+pub fn read_counts(text: Str) -> Tally? {
+  (first, second) = text.cut('/')
+  covered = try u32.of(try first.parse_digits(10))
+  lines = try u32.of(try (try second).parse_digits(10))
+  if covered <= lines { Tally { covered, lines } } else { none }
+}
+
+// A file had these counts in the last good run of each folder from `from` up to `up_to`.
+pub data Span { from: Text, up_to: Text, counts: Counts }
+  where paths.folders_holding(from).has(up_to), "up_to must be a folder that holds from"
+
+pub fn Span.folders(self) -> List<Str> {
+  holders = paths.folders_holding(@from)
+  last = holders.find(@up_to) else panic("a span ends at a folder that holds its start")
+  copy holders[..last + 1]
+}
+
+// What a file had in the folders' last good runs. Usually that's the same in just the folders that
+// it counts toward, and then none is named, so that depth doesn't add to the baseline's size.
+pub type Past = throughout(Counts) | spans(List<Span>)
+
+pub Past is Json { tag = :untagged }
 
 // A file as it was when a report last measured it.
 pub data KnownFile {
   lines: u32,
   fingerprint: Text,  // A hash of the measured lines' numbers, by which a moved file is recognized.
   counted_in: Text?,  // The folder that it moved from, for as long as it still counts there.
+  was: Past? = none,
 }
+
+pub spec fn KnownFile.without_past(self) -> KnownFile { KnownFile { ..self, was: none } }
 
 pub data Baseline {
   standards: Folders,
   files: Map<Text, KnownFile>,
   unmeasured: Set<Text> = Set(),  // The other listed files, so that they don't seem to be new.
+
+  // Deleted files that a last good run had. Several may have had one path, and the latest is last.
+  deleted: Map<Text, List<Past>> = Map(),
 }
 
 pub Baseline is Json { is_saved = true }
 
 pub fn Baseline.empty() -> Baseline { Baseline { standards: Map(), files: Map() } }
+
+// What the baseline says of a file, leaving aside the last good runs.
+pub spec fn Baseline.record_of(self, path: Str) -> KnownFile? {
+  (try @files.get(path)).without_past()
+}
 
 // Whether a file of these bytes holds the baseline, with its entries in any order.
 pub spec fn Baseline.is_saved_as(self, bytes: [u8]) -> Bool {
@@ -47,7 +84,13 @@ pub fn Baseline.encode(self) -> Text {
   claim @is_saved_as(result.bytes)
   claim Baseline.decode(result.bytes) == self
 
-  sorted = Baseline { ..self, standards: in_tree_order(@standards), files: in_tree_order(@files) }
+  sorted = Baseline {
+    ..self,
+    standards: in_tree_order(@standards),
+    files: in_tree_order(@files),
+    deleted: in_tree_order(@deleted),
+  }
+
   "{json.pretty(json.encode(sorted))}\n"
 }
 

@@ -1,6 +1,7 @@
 // Judges one run against the baseline, and works out the next baseline.
 import ./baseline { Baseline }
 import ./coverage { Coverage }
+import ./history { History }
 import ./project { Project }
 import ./standards { better, compare, count_slipped, meets, never_lower, raise }
 import ./tally { Folders }
@@ -72,15 +73,15 @@ pub fn Run.against(self, before: Baseline) -> Judgment {
   // Each file is recorded, and isn't forgotten while it's listed, so it can't go missing unseen.
   claim every file in result.files {
     if result.suspects_move and is_involved(file.folder(), before, @project.files, @coverage) {
-      result.next.files.get(file.path) == before.files.get(file.path)
+      result.next.record_of(file.path) == before.record_of(file.path)
     } else {
-      result.next.files.get(file.path) == file.known
+      result.next.record_of(file.path) == file.known.without_past()
     }
   }
 
   claim if result.suspects_move {
     every path, was in before.files {
-      @project.files.has(path) or result.next.files.get(path) == was
+      @project.files.has(path) or result.next.record_of(path) == was.without_past()
     }
   }
 
@@ -109,7 +110,7 @@ pub fn Run.against(self, before: Baseline) -> Judgment {
   uncertain = tracking.uncertain_folders(files, @coverage)
   earned =
     folders.filter((folder, _) => not (uncertain.has(folder) and start.standards.has(folder)))
-  next = if suspects_move {
+  judged = if suspects_move {
     prove identical(files, tracked)
     proof tracking.new_files_are_involved(tracked, start, @project.files, @coverage)
     update_except(involved, start, files, earned)
@@ -118,8 +119,20 @@ pub fn Run.against(self, before: Baseline) -> Judgment {
       standards: raise(start.standards, earned),
       files: tracking.known_files(files),
       unmeasured,
+      deleted: Map(),
     }
   }
+
+  // A doubtful move isn't saved, so each file's past stays at its old path too.
+  saved = History.saved_in(start)
+  var remembered = if suspects_move { saved } else { saved.following(files) }
+  good = folders.filter((folder, now) => {
+    compare(now, judged.standards.get(folder)) == :held
+      and not (suspects_move and involved.has(folder))
+  })
+
+  remembered.record(Set.of(good.keys()), files)
+  next = remembered.save_in(judged)
 
   prove remembers(next.files, start.files, @project.files, @coverage)
   Judgment {

@@ -1,4 +1,5 @@
 // These tests generate a project's history, in which files are edited, moved and deleted.
+import ./baseline { KnownFile }
 import ./project { Root }
 import ./reports { Entry, Line, LineNumber, Report }
 import ./summary
@@ -56,6 +57,12 @@ fn replayed(runs: [Run]) -> Baseline {
   }
 
   current
+}
+
+// Leaves out the last good runs, which differ between projects that took different ways to a state.
+fn without_pasts(saved: Baseline) -> Baseline {
+  files = Map.of_pairs(saved.files.map((path, known) => (path, KnownFile { ..known, was: none })))
+  Baseline { ..saved, files, deleted: Map() }
 }
 
 fn baseline_after(history: [Tree]) -> Baseline { replayed(history.map(tree => run_of(tree))) }
@@ -153,7 +160,9 @@ test "after moves, each standard is its folder's share before all of them or aft
   }
 
   // No file waits unless some folder would slip.
-  if count_slipped(fresh.standards, before.standards) == 0 { expect after.files == fresh.files }
+  if count_slipped(fresh.standards, before.standards) == 0 {
+    expect without_pasts(after).files == without_pasts(fresh).files
+  }
 }
 
 // In a crowd, files share two names and two sizes, so ties and mistaken moves are common.
@@ -480,7 +489,7 @@ test "a doubtful move holds back the folders that are involved, and no others" (
     if not places.any(place => lies_in(place, folder)) { expected.files[file.path] = file.known }
   }
 
-  expect judgment.suspects_move and judgment.next == expected
+  expect judgment.suspects_move and without_pasts(judgment.next) == without_pasts(expected)
 }
 
 fn expect_same_as_first_time(story: Story, stated: [(Place, Place)]) {
@@ -490,7 +499,8 @@ fn expect_same_as_first_time(story: Story, stated: [(Place, Place)]) {
   mended = Run { ..story.run(3), stated_moves }
   first = mended.against(before)
   again = mended.against(story.run(3).against(before).next)
-  expect again.slipped_count == first.slipped_count and again.next.files == first.next.files
+  expect again.slipped_count == first.slipped_count
+  expect without_pasts(again.next).files == without_pasts(first.next).files
   expect again.next.standards.size == first.next.standards.size
   for folder, standard in again.next.standards {
     expect compare(standard, first.next.standards.get(folder)) == :held

@@ -13,7 +13,7 @@ pub data TrackedFile {
   moved_from: Text?,  // Its path in the baseline, if that was different.
   is_reported: Bool,
   covered: Count,
-  known: KnownFile,  // What the next baseline will say about it.
+  known: KnownFile,  // What the next baseline will say about it, apart from its past.
 }
 
 // A file counts the lines that the reports measure and cover in it. If they measure none, it counts
@@ -135,7 +135,7 @@ pub fn track(
       })
     } else if was is some(last_seen) {
       // No report ran its lines. Leaving them out would let a lost report pass for progress.
-      known = KnownFile { ..last_seen, counted_in }
+      known = KnownFile { ..last_seen, counted_in, was: none }
       tracked.push(TrackedFile { path, moved_from, is_reported: false, covered: 0, known })
     }
   }
@@ -144,7 +144,7 @@ pub fn track(
 }
 
 // The folder that the baseline counts a file in.
-fn home(path: Str, known: KnownFile?) -> Text { known?.counted_in else "{paths.parent(path)}" }
+pub fn home(path: Str, known: KnownFile?) -> Text { known?.counted_in else "{paths.parent(path)}" }
 
 fn find_moves(
   before: Baseline,
