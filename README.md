@@ -25,6 +25,7 @@ Run it again without the Windows report, and it fails, since `cart` and the top 
 | `--root PATH[=FOLDER]` | Says where a machine keeps the project, or one folder of it. It can be repeated. |
 | `--moved OLD=NEW` | States a file's move that wasn't recognized. It can be repeated. |
 | `--dry-run` | Gives the verdict, and saves nothing. |
+| `--explain` | Says what each slipped folder needs, and which files and lines are to blame. |
 | `--accept` | Makes this run the baseline. Nothing else lowers a standard. |
 
 It exits with 0 for a pass or an accepted run, 1 for a slip, and 2 if it couldn't run. It exits with 3, and saves nothing, if a report was rejected or no listed line was measured.
@@ -40,6 +41,18 @@ While an ambiguous path has a line that its report didn't run, no standard rises
 The sources aren't read, so a move is a guess, and it can be wrong either way. Read the "Moved", "Still counted in" and "No longer listed" lines.
 
 If a run fails where another pairing might have passed, it holds back the folders involved, so that you can run it again with `--moved`. Those are the folders where a file lies or counts that left the list, joined it or is named by a report for the first time, and all the folders above them. Every other folder is saved as usual, with its files. A run that passes is saved with its guesses, so use `--dry-run` to see them first.
+
+**Explaining a slip.** With `--explain`, a run that fails prints this between the table and the verdict:
+
+```text
+. needs 4 more covered lines.
+a needs 4 more covered lines.
+  a/x.py: 2/6, was 6/6; not covered: 2-5, 8
+```
+
+Each slipped folder is compared with its *last good run*, the last saved run that left its coverage exactly at its standard, unless a doubtful move held it back. Every saved run keeps what that needs in the baseline. A file's *loss* is the standard's share of the lines that it has gained since then, less the covered lines that it has gained. So at 50%, a new file at 1/6 has lost 2, and so has a deleted one at 4/4. Files with a loss are listed, greatest first, unless the same line appears under a folder further down.
+
+A moved file is compared with its former self, under the folder that it counts in, and shown by its latest path. "Gone" means deleted or counting elsewhere, and "new here" that it didn't count toward this folder. A range of lines ends only at a covered one. With a baseline from before `--explain`, a folder says "No earlier counts were saved" until it has had a good run.
 
 ## Limits
 - **An ambiguous path's lines are left out** of the percentages and the verdict, and so out of a new folder's first standard, of what `--accept` saves, and of the size that's remembered for a file in case it goes missing. A standard that's set from those can be too high, and then needs `--accept` once the path is settled. So settle the path first, with `--root`.

@@ -6,7 +6,7 @@ import ./tally { Folders, Tally }
 // A file's covered and measured lines, as in "3/4". A record would take four lines of JSON.
 pub type Counts = Text where read_counts(it) is not none, "must be counts such as 3/4"
 
-pub fn read_counts(text: Str) -> Tally? {
+fn read_counts(text: Str) -> Tally? {
   (first, second) = text.cut('/')
   covered = try u32.of(try first.parse_digits(10))
   lines = try u32.of(try (try second).parse_digits(10))
@@ -16,6 +16,10 @@ pub fn read_counts(text: Str) -> Tally? {
 // A file had these counts in the last good run of each folder from `from` up to `up_to`.
 pub data Span { from: Text, up_to: Text, counts: Counts }
   where paths.folders_holding(from).has(up_to), "up_to must be a folder that holds from"
+
+pub fn Span.tally(self) -> Tally {
+  read_counts(@counts) else panic("its type says that it reads")
+}
 
 pub fn Span.folders(self) -> List<Str> {
   holders = paths.folders_holding(@from)

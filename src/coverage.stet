@@ -10,6 +10,14 @@ pub type FileLines { pub readonly measured: Set<LineNumber>, pub readonly ran: S
 
 fn FileLines.new() -> FileLines { FileLines { measured: Set(), ran: Set() } }
 
+// Returns the first and last of each stretch of measured lines that has none that ran, in order.
+pub fn FileLines.gaps(self) -> List<(LineNumber, LineNumber)> {
+  numbers = @measured.keys().sorted()
+  numbers
+    .split_where(number => @ran.has(number))
+    .filter_map(gap => (try gap.first(), try gap.last()))
+}
+
 pub type Coverage {
   pub readonly files: Map<Text, FileLines>,
 

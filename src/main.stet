@@ -17,6 +17,7 @@ data Options {
   files: cli.FileOrDash,  // the project's files, one on each line
   baseline: cli.File,  // where the standards are kept, which the first run creates
   dry_run: Bool,  // give the verdict, but save nothing
+  explain: Bool,  // say what each slipped folder needs, and which files are to blame
   accept: Bool,  // make this run the baseline, even where that lowers it
   root: List<Text>,  // where a machine keeps the project, or with =FOLDER, one folder of it
   moved: List<(Text, Text)>,  // a move that wasn't recognized
@@ -222,9 +223,11 @@ fn run_ratchet(options: Options) -> u8 {
   }
 
   verdict = incomplete else run.verdict(judgment)
+  explains = options.explain and verdict is :slipped(_)
   output = united.warnings
     + summary.file_notes(judgment)
     + summary.folder_table(judgment, is_complete: incomplete is none)
+    + (if explains { summary.explanation(judgment, run.coverage) } else { "" })
     + summary.verdict(verdict, saving)
   io.write_stdout(output) catch e { fail Stopped { message: "the output is incomplete: {e}" } }
 

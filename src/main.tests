@@ -758,6 +758,146 @@ test "a last good run that every folder shares adds at most half to the baseline
   })
 }
 
+test "--explain compares each slipped folder with its own last good run" with scenarios {
+  with_project(() => {
+    skip = "-".repeat(10)
+    expect check_tree("a/k.py=10 a/x.py=11-11-11 a/y.py=1000 z/z.py={skip}1000") == CommandResult {
+      stdout: """
+        Folder       Coverage  Standard  Result
+        .       56.25% (9/16)         -  new
+        a       66.66% (8/12)         -  new
+        z        25.00% (1/4)         -  new
+        PASS: no folder is below its standard. Started a new baseline.
+
+        """,
+    }
+
+    (edited, added) = ("a/k.py=10 a/x.py=10-00-10 a/y.py=1100", "a/n.py=001 c/c.py=----0")
+    expect check_tree("{edited} z/z.py={skip}1110 {added}", "--explain") == CommandResult {
+      exit_code: 1,
+      stdout: """
+        Folder       Coverage       Standard  Result
+        .       45.00% (9/20)  56.25% (9/16)  SLIPPED
+        a       40.00% (6/15)  66.66% (8/12)  SLIPPED
+        c         0.00% (0/1)              -  new
+        z        75.00% (3/4)   25.00% (1/4)  improved
+        . needs 3 more covered lines.
+          c/c.py: 0/1, new here; not covered: 5
+        a needs 4 more covered lines.
+          a/x.py: 2/6, was 6/6; not covered: 2-5, 8
+          a/n.py: 1/3, new here; not covered: 1-2
+        FAIL: 2 folders slipped. Updated the baseline.
+
+        """,
+    }
+
+    expect check_tree("{edited} z/z.py={skip}1010 {added}", "--explain") == CommandResult {
+      exit_code: 1,
+      stdout: """
+        Folder       Coverage       Standard  Result
+        .       40.00% (8/20)  56.25% (9/16)  SLIPPED
+        a       40.00% (6/15)  66.66% (8/12)  SLIPPED
+        c         0.00% (0/1)    0.00% (0/1)  held
+        z        50.00% (2/4)   75.00% (3/4)  SLIPPED
+        . needs 4 more covered lines.
+          c/c.py: 0/1, new here; not covered: 5
+        a needs 4 more covered lines.
+          a/x.py: 2/6, was 6/6; not covered: 2-5, 8
+          a/n.py: 1/3, new here; not covered: 1-2
+        z needs 1 more covered line.
+          z/z.py: 2/4, was 3/4; not covered: 12, 14
+        FAIL: 3 folders slipped. The baseline is unchanged.
+
+        """,
+    }
+  })
+}
+
+test "--explain names missing, deleted, shrunken and moved files, in a dry run too" with scenarios {
+  with_project(() => {
+    skip = "-".repeat(10)
+    untested = "a/k.py={skip}{skip}{"0".repeat(14)}"
+    expect check_tree(
+      "{untested} a/m.py=11 a/old.py={skip}1111 a/s.py=----1111 a/x.py=1111 b/b.py=--------11",
+      "--explain",
+    )
+      == CommandResult {
+        stdout: """
+          Folder        Coverage  Standard  Result
+          .       53.33% (16/30)         -  new
+          a       50.00% (14/28)         -  new
+          b        100.00% (2/2)         -  new
+          PASS: no folder is below its standard. Started a new baseline.
+
+          """,
+      }
+
+    (options, saving) = each(("", "is unchanged"), ("--dry-run", "wasn't saved"))
+    expect check_tree(
+      "{untested} a/m.py a/s.py=----11 b/b.py=--------11 b/x.py=1110",
+      "--explain {options}",
+    )
+      == CommandResult {
+        exit_code: 1,
+        stdout: """
+          No longer listed: a/old.py
+          Missing from every report: a/m.py, so its lines count as not covered
+          Moved: a/x.py to b/x.py
+          Still counted in a: b/x.py
+          If a file that's no longer listed has moved, pass --moved OLD=NEW.
+          Folder       Coverage        Standard  Result
+          .       29.16% (7/24)  53.33% (16/30)  SLIPPED
+          a       22.72% (5/22)  50.00% (14/28)  SLIPPED
+          b       100.00% (2/2)   100.00% (2/2)  held
+          . needs 6 more covered lines.
+          a needs 6 more covered lines.
+            a/m.py: 0/2, was 2/2; missing from every report
+            a/old.py: gone, was 4/4
+            a/s.py: 2/2, was 4/4
+            b/x.py: 3/4, was 4/4; not covered: 4
+          FAIL: 2 folders slipped. The baseline {saving}.
+
+          """,
+      }
+  })
+}
+
+test "an older baseline has no counts to compare, and an incomplete run explains nothing"
+    with scenarios {
+  with_project(() => {
+    older = """
+      \{"standards": \{".": \{"covered": 2, "lines": 2}, "a": \{"covered": 2, "lines": 2}},
+      "files": \{"a/x.py": \{"lines": 2, "fingerprint": "0f585dd518ed0644"}}, "unmeasured": []}
+      """
+    write_file("base.json", older)
+    expect check_tree("a/x.py=10", "--explain") == CommandResult {
+      exit_code: 1,
+      stdout: """
+        Folder      Coverage       Standard  Result
+        .       50.00% (1/2)  100.00% (2/2)  SLIPPED
+        a       50.00% (1/2)  100.00% (2/2)  SLIPPED
+        . needs 1 more covered line. No earlier counts were saved.
+        a needs 1 more covered line. No earlier counts were saved.
+        FAIL: 2 folders slipped. The baseline is unchanged.
+
+        """,
+    }
+
+    write_file("other.xml", "<html/>\n")
+    expect check_tree("a/x.py=10", "--explain other.xml") == CommandResult {
+      exit_code: 3,
+      stdout: """
+        Rejected other.xml: it isn't a Cobertura, Clover or JaCoCo report
+        Folder      Coverage       Standard  Result
+        .       50.00% (1/2)  100.00% (2/2)  SLIPPED
+        a       50.00% (1/2)  100.00% (2/2)  SLIPPED
+        INCOMPLETE: 1 report was rejected. The baseline wasn't saved.
+
+        """,
+    }
+  })
+}
+
 // The rest of this file compares whole runs with a plain model of a project in which nothing moves.
 const model_files: List<Text> = ["a/x.py", "a/y.py", "a/c/z.py", "b/x.py"]
 const model_folders: List<Text> = [".", "a", "a/c", "b"]

@@ -24,6 +24,7 @@ pub data Judgment {
   standards: Folders,   // What it was compared with.
   slipped_count: Int,
   suspects_move: Bool,  // The slip may come from a move that was missed or guessed wrongly.
+  history: History,     // What the baseline remembered, with each file at its path in this run.
   next: Baseline,
 }
 
@@ -124,8 +125,8 @@ pub fn Run.against(self, before: Baseline) -> Judgment {
   }
 
   // A doubtful move isn't saved, so each file's past stays at its old path too.
-  saved = History.saved_in(start)
-  var remembered = if suspects_move { saved } else { saved.following(files) }
+  followed = History.saved_in(start).following(files)
+  var remembered = if suspects_move { History.saved_in(start) } else { copy followed }
   good = folders.filter((folder, now) => {
     compare(now, judged.standards.get(folder)) == :held
       and not (suspects_move and involved.has(folder))
@@ -142,6 +143,7 @@ pub fn Run.against(self, before: Baseline) -> Judgment {
     standards: before.standards,
     slipped_count,
     suspects_move,
+    history: followed,
     next,
   }
 }
@@ -283,7 +285,7 @@ fn Run.waiting_folders(
   with_tied_folders(slipped_folders(settled, raised) + emptied + uncertain, files, raised)
 }
 
-fn slipped_folders(folders: Folders, standards: Folders) -> List<Text> {
+pub fn slipped_folders(folders: Folders, standards: Folders) -> List<Text> {
   folders.filter((folder, now) => compare(now, standards.get(folder)) == :slipped).keys()
 }
 

@@ -1,6 +1,8 @@
 // Words what the command prints.
 import printf
 import unicode
+import ./blame { Comparison }
+import ./coverage { Coverage }
 import ./paths
 import ./project { Match }
 import ./ratchet { Judgment }
@@ -75,6 +77,51 @@ pub fn folder_table(judgment: Judgment, is_complete: Bool) -> Text {
   }
 
   unicode.format_table(rows, [:left, :right, :right])
+}
+
+// Says what each slipped folder needs, and which files are to blame.
+pub fn explanation(judgment: Judgment, coverage: Coverage) -> Text {
+  slipped = ratchet.slipped_folders(judgment.folders, judgment.standards)
+    .sorted_by(name => paths.tree_order(name))
+  compared = blame.comparisons(slipped, judgment.files, judgment.history)
+  var sections = List<Text>(), shown_under = Map<Text, List<Text>>()
+
+  // Going backward reaches each folder after all those below it.
+  for folder in reverse slipped {
+    standard = judgment.standards[folder]
+    needed = judgment.folders[folder].shortfall(standard)
+    heading = "{folder} needs {needed.with_noun("more covered line", "more covered lines")}."
+    culprits = blame.culprits(compared[folder], standard) else {
+      sections.push(line("{heading} No earlier counts were saved."))
+      continue
+    }
+
+    var section = line(heading)
+    for file in culprits {
+      text = "  {file.path}: {change_in(file, coverage)}"
+      edit others = shown_under.get_or_insert(text, [])
+      if others.any(other => paths.below(folder, other) is not none) { continue }
+      others.push(folder)
+      section += line(text)
+    }
+
+    sections.push(section)
+  }
+
+  sections.reversed().join("")
+}
+
+fn change_in(file: Comparison, coverage: Coverage) -> Text {
+  was = if file.was.lines == 0 { "new here" } else { "was {file.was.covered}/{file.was.lines}" }
+  if file.now.lines == 0 { return "gone, {was}" }
+  counts = "{file.now.covered}/{file.now.lines}, {was}"
+  if coverage.files.get(file.path) is some(lines) and not lines.measured.is_empty() {
+    gaps =
+      lines.gaps().map(((first, last)) => if first == last { "{first}" } else { "{first}-{last}" })
+    if gaps.is_empty() { counts } else { "{counts}; not covered: {gaps.join(", ")}" }
+  } else {
+    "{counts}; missing from every report"
+  }
 }
 
 // What became of the baseline's file.

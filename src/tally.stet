@@ -17,6 +17,11 @@ pub fn Share.is_below(self, other: Share) -> Bool {
   i128(@covered) * other.lines < i128(other.covered) * @lines
 }
 
+// Returns the fewest further lines that have to be covered to meet the standard.
+pub fn Share.shortfall(self, standard: Share) -> Int {
+  Int((i128(standard.covered) * @lines + standard.lines - 1) / standard.lines) - @covered
+}
+
 // Rounds down, so that 100.00% means every line.
 pub fn Share.percent(self) -> Text {
   hundredths = Int(i128(@covered) * 10_000 / @lines)

@@ -442,4 +442,4 @@ pub fn totals(files: [TrackedFile]) -> Folders {
 
 pub fn TrackedFile.folder(self) -> Text { @known.counted_in else "{paths.parent(@path)}" }
 
-fn TrackedFile.tally(self) -> Tally { Tally { covered: @covered, lines: @known.lines } }
+pub fn TrackedFile.tally(self) -> Tally { Tally { covered: @covered, lines: @known.lines } }
