@@ -542,3 +542,197 @@ test "that holds for a move onto a file that no report names, in a folder that i
 
   expect_same_as_first_time(story, [(from, to)])
 }
+
+// The rest of this file checks explanations, on a crowd that changes a little between runs.
+type Edit = write(Place, Source) | cover(u8, Covered) | delete(u8) | move(u8, Place, Bool)
+type Edits = List<Edit> where it.size <= 3
+type Odds = Int where 0 <= it <= 9
+data Commit { edits: Edits, odds: Odds }
+
+// A u8 picks one of the files that are there. About one run in ten is accepted.
+fn runs_of(take crowd: Crowd, commits: [Commit]) -> List<Run> {
+  var runs: List<Run> = [run_of_crowd(crowd)]
+  for commit in commits {
+    var stated_moves = List<(Text, Text)>()
+    for change in commit.edits {
+      places = crowd.keys()
+      if places.is_empty() and change is not :write(_, _) { continue }
+      match change {
+        :write(place, file) => crowd[place] = file
+        :cover(pick, covered) => {
+          edit file = crowd[places[Int(pick) % places.size]]
+          file = Source { ..file, covered: covered % 3, mention: :measured }
+        }
+        :delete(pick) => _ = crowd.swap_remove(places[Int(pick) % places.size])
+        :move(pick, to, is_stated) => {
+          from = places[Int(pick) % places.size]
+          file = crowd.swap_remove(from) else panic("it was picked from the crowd")
+          crowd[to] = file
+          if is_stated { stated_moves.push((from.path(), to.path())) }
+        }
+      }
+    }
+
+    runs.push(Run { ..run_of_crowd(crowd), stated_moves, accepts: commit.odds == 7 })
+  }
+
+  runs
+}
+
+// Covered and measured lines, by a file's number.
+type Snapshot = Map<Int, (Int, Int)>
+
+// A plain model, which numbers every file and keeps each folder's last good run whole. It takes the
+// moves, the counts and the standards from the judgment, and never reads a saved past.
+data Memory {
+  latest_paths: List<Text> = [],
+  at_path: Map<Text, List<Int>> = Map(),  // Those last seen at each path, with the latest last.
+  good_runs: Map<Text, Snapshot> = Map(),
+}
+
+fn Memory.seeing(take self, files: [TrackedFile]) -> Memory {
+  for file in files {
+    if file.moved_from is some(from) {
+      number = @at_path[from].pop() else panic("a file moves from where it was seen")
+      @latest_paths[number] = file.path
+      @at_path.get_or_insert(file.path, []).push(number)
+    } else if @at_path.get_or_insert(file.path, []).is_empty() {
+      @at_path[file.path].push(@latest_paths.size)
+      @latest_paths.push(file.path)
+    }
+  }
+
+  self
+}
+
+fn Memory.snapshot(self, folder: Str, files: [TrackedFile]) -> Snapshot {
+  counted = files.filter(file => file.known.lines > 0 and lies_in("{file.folder()}/", folder))
+  Map.of(counted, file => {
+    number = @at_path[file.path].last() else panic("the file has been seen")
+    (number, (Int(file.covered), Int(file.known.lines)))
+  })
+}
+
+fn Memory.after(self, run: Run, before: Baseline, judgment: Judgment) -> Memory {
+  var next = if run.accepts { Memory {} } else { copy self }, held_back = Set<Text>()
+  if judgment.suspects_move {
+    held_back = tracking.involved_folders(before, run.project.files, run.coverage)
+  } else {
+    next = next.seeing(judgment.files)
+  }
+
+  for folder, now in judgment.folders {
+    if held_back.has(folder) { continue }
+    standard = judgment.next.standards[folder]
+    if now.covered * standard.lines == standard.covered * now.lines {
+      next.good_runs[folder] = next.snapshot(folder, judgment.files)
+    }
+  }
+
+  next
+}
+
+// Returns the line of every file that has a loss, whether or not a folder below has it too.
+fn Memory.blamed(self, folder: Str, judgment: Judgment) -> List<Text> {
+  standard = judgment.standards[folder]
+  present = @snapshot(folder, judgment.files)
+  var found = List<(Int, Text, Text)>()
+  for number, path in @latest_paths {
+    (covered, lines) = present.get(number) else (0, 0)
+    was = @good_runs[folder].get(number) else (0, 0)
+    loss = standard.covered * (lines - was.1) - standard.lines * (covered - was.0)
+    now = if lines == 0 { "gone" } else { "{covered}/{lines}" }
+    earlier = if was.1 == 0 { "new here" } else { "was {was.0}/{was.1}" }
+    detail = if covered == lines {
+      ""
+    } else if judgment.files.any(file => file.path == path and not file.is_reported) {
+      "; missing from every report"
+    } else if covered + 1 == lines {
+      "; not covered: {lines}"
+    } else {
+      "; not covered: {covered + 1}-{lines}"
+    }
+
+    if loss > 0 {
+      found.push((-loss, path, "  {path}: {now}, {earlier}{detail}\n"))
+    }
+  }
+
+  found.sorted().map(entry => entry.2)
+}
+
+fn Memory.explanation(self, judgment: Judgment) -> Text {
+  seen = @seeing(judgment.files)
+  slipped = judgment.folders
+    .filter((folder, now) => judgment.standards.get(folder) is some(best) and now.is_below(best))
+    .keys()
+    .sorted()
+  var text = ""
+  for folder in slipped {
+    (now, standard) = (judgment.folders[folder], judgment.standards[folder])
+    var needed = 1
+    while (now.covered + needed) * standard.lines < standard.covered * now.lines { needed += 1 }
+    text += "{folder} needs {needed} more covered line{if needed == 1 { "" } else { "s" }}.\n"
+    below = slipped
+      .filter(other => other != folder and lies_in(other, folder))
+      .flat_map(other => seen.blamed(other, judgment))
+    text += seen.blamed(folder, judgment).filter(line => not below.has(line)).join("")
+  }
+
+  text
+}
+
+fn expect_explained_as_modeled(runs: [Run]) {
+  var before = Baseline.empty(), memory = Memory {}
+  for run in runs {
+    judgment = run.against(before)
+    saved = Baseline.decode(judgment.next.encode().bytes)
+    if not run.accepts {
+      explained = summary.explanation(judgment, run.coverage)
+      expect explained == memory.explanation(judgment)
+      expect summary.explanation(run.against(saved), run.coverage) == explained
+      expect_fair(explained)
+    }
+
+    // If nothing else calls for a rewrite, only a change to a last good run does.
+    next = memory.after(run, before, judgment)
+    if not run.accepts and without_pasts(saved) == without_pasts(before) {
+      expect (saved == before) == (next.good_runs == memory.good_runs)
+    }
+
+    (before, memory) = (saved, next)
+  }
+}
+
+// Reads just the text. Each folder has a file under it or below it, and each file has changed.
+fn expect_fair(explained: Str) {
+  var folders = List<Text>(), blaming = List<Text>()
+  for line in explained.lines() {
+    words = line.replace(",", "").replace(";", "").words().map(word => "{word}")
+    if line.starts_with("  ") {
+      expect words[1] != words[3]
+      blaming.push(folders[folders.size - 1])
+    } else {
+      folders.push(words[0])
+    }
+  }
+
+  expect folders.all(folder => blaming.any(other => lies_in("{other}/", folder)))
+}
+
+test "each run's explanation agrees with a plain model, and with that of the run repeated" (
+  crowd: Crowd,
+  commits: List<Commit>,
+) {
+  expect_explained_as_modeled(runs_of(crowd, commits))
+}
+
+test "so does that of a project whose files all move at once" (history: List<Tree>) {
+  expect_explained_as_modeled(history.map(tree => run_of(tree)))
+}
+
+test "so do those during and after a doubtful move" (story: Story, edits: Map<Name, Covered>) {
+  later = Story { ..story, edits }.run(3)
+  mended = Run { ..later, stated_moves: [("p/old", "r/new")] }
+  expect_explained_as_modeled([story.run(1), story.run(2), story.run(3), later, mended])
+}
