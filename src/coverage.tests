@@ -67,3 +67,26 @@ test "an ambiguous path makes its files uncertain unless its own report ran each
   _ = coverage.add(Report { sources: [], entries: [missed] }, project)
   expect coverage.uncertain == Set.of(["a/x.go", "b/x.go"])
 }
+
+test "the gaps hold every line that didn't run, and only a line that ran parts two of them" (
+  states: List<Bool?>,
+) {
+  var lines = FileLines.new()
+  for at, state in reverse states {
+    ran = state else continue
+    lines.add([Line { number: LineNumber(at + 1), hits: if ran { 1 } else { 0 } }])
+  }
+
+  var expected = List<(LineNumber, LineNumber)>(), is_open = false
+  for at, state in states {
+    ran = state else continue
+    if not ran {
+      number = LineNumber(at + 1)
+      if is_open { expected[expected.size - 1].1 = number } else { expected.push((number, number)) }
+    }
+
+    is_open = not ran
+  }
+
+  expect lines.gaps() == expected
+}

@@ -898,6 +898,106 @@ test "an older baseline has no counts to compare, and an incomplete run explains
   })
 }
 
+// Returns what a run with --explain prints between the table and the verdict.
+fn explained(files: Str, options: Str = "") -> List<Text> {
+  output = check_tree(files, "--explain {options}").stdout
+  output.lines().filter(is_explanation).map(line => "{line}")
+}
+
+fn is_explanation(line: Str) -> Bool { line.starts_with("  ") or line.contains(" needs ") }
+
+test "losses aren't rounded, and ties go in byte order" with scenarios {
+  with_project(() => {
+    _ = check_tree("even=10 kept=0000 old=1111")
+    expect explained("a/x=0 a-b=0 Z=0 even=1100 kept=0000 new=100000 odd=10000") == [
+      ". needs 7 more covered lines.",
+      "  new: 1/6, new here; not covered: 2-6",
+      "  old: gone, was 4/4",
+      "  odd: 1/5, new here; not covered: 2-5",
+      "  Z: 0/1, new here; not covered: 1",
+      "  a-b: 0/1, new here; not covered: 1",
+      "  a/x: 0/1, new here; not covered: 1",
+    ]
+  })
+}
+
+test "a file is listed again under a folder that compares it with another run" with scenarios {
+  with_project(() => {
+    _ = check_tree("a/x=1100 z/z=1111")
+    expect check_tree("a/x=1110 z/z=0000").exit_code == 1
+    expect explained("a/x=1000 z/z=1111") == [
+      ". needs 1 more covered line.",
+      "  a/x: 1/4, was 2/4; not covered: 2-4",
+      "a needs 2 more covered lines.",
+      "  a/x: 1/4, was 3/4; not covered: 2-4",
+    ]
+  })
+}
+
+test "a file stays the same file as it moves twice, is deleted and comes back" with scenarios {
+  with_project(() => {
+    _ = check_tree("a/k=0 a/x=111")
+    _ = check_tree("a/k=0 b/x=110")
+    _ = check_tree("a/k=0 a/y=110")
+    expect explained("a/k=0")[2..] == ["  a/y: gone, was 3/3"]
+    expect explained("a/k=0 a/y=100")[2..] == ["  a/y: 1/3, was 3/3; not covered: 2-3"]
+  })
+}
+
+test "a folder that was emptied is compared with its last good run when it comes back"
+    with scenarios {
+  with_project(() => {
+    _ = check_tree("a/x=111 a/y=0000 z/z=00")
+    expect check_tree("b/x=111 b/y=0000 z/z=00").exit_code == 0
+    expect explained("a/n=0 b/x=111 b/y=0000 z/z=11") == [
+      "a needs 1 more covered line.",
+      "  b/x: gone, was 3/3",
+      "  a/n: 0/1, new here; not covered: 1",
+    ]
+  })
+}
+
+test "a run that passes or is accepted explains nothing, and the next starts from it"
+    with scenarios {
+  with_project(() => {
+    expect explained("x=111") == [] and explained("x=110", "--accept") == []
+    expect explained("x=100")
+      == [". needs 1 more covered line.", "  x: 1/3, was 2/3; not covered: 2-3"]
+  })
+}
+
+test "counts that don't add up to a standard aren't compared, until the folder's next good run"
+    with scenarios {
+  with_project(() => {
+    _ = check_tree("a/x=110 z/z=11")
+    saved = read_file("base.json") else panic("the first run saves a baseline")
+    write_file("base.json", saved.replace(`"2/3"`, each(`"1/3"`, "null")))
+    expect explained("a/x=110 z/z=10") == [
+      ". needs 1 more covered line. No earlier counts were saved.",
+      "z needs 1 more covered line.",
+      "  z/z: 1/2, was 2/2; not covered: 2",
+    ]
+    expect explained("a/x=100 z/z=11")[2..] == ["  a/x: 1/3, was 2/3; not covered: 2-3"]
+  })
+}
+
+test "--explain changes no other output, no exit code and nothing that's saved" with scenarios {
+  with_project(() => {
+    _ = check_tree("a/x=110 z/z=10")
+    before = read_file("base.json") else panic("the first run saves a baseline")
+    files = each("a/x=111 z/z=10", "a/x=000 z/z=11", "b/y=0000 z/z=11", "a/x z/z")
+    options = each("", "--dry-run", "--accept", "absent.xml")
+    plain = check_tree(files, options)
+    saved = read_file("base.json")
+    write_file("base.json", before)
+    outcome = check_tree(files, "--explain {options}")
+    rest = outcome.stdout.lines().filter(line => not is_explanation(line))
+    expect CommandResult { ..outcome, stdout: "{rest.join("\n")}\n" } == plain
+    expect read_file("base.json") == saved
+    expect (outcome != plain) == (plain.exit_code == 1)
+  })
+}
+
 // The rest of this file compares whole runs with a plain model of a project in which nothing moves.
 const model_files: List<Text> = ["a/x.py", "a/y.py", "a/c/z.py", "b/x.py"]
 const model_folders: List<Text> = [".", "a", "a/c", "b"]

@@ -33,6 +33,10 @@ expect_run() {
 generate src /ci/ 0 > even.xml
 expect_run 0 '50.00% (500000/1000000)' even.xml
 
+# Remembering the last good run adds at most half to the baseline.
+test "$(($(wc -c < base.json) * 2))" -le "$(($(grep -v '"was": "25/50"' base.json | wc -c) * 3))"
+test "$(grep -c '"was": "25/50"' base.json)" = 20000
+
 generate lib /ci/ 0 > even.xml
 generate lib C:/build/ 1 > odd.xml
 expect_run 0 '100.00% (1000000/1000000)' even.xml odd.xml
@@ -40,4 +44,8 @@ test "$(grep -c '^Moved: ' out)" = 20000
 
 cp base.json raised.json
 expect_run 1 'FAIL: 2,002 folders slipped.' odd.xml
+cmp base.json raised.json
+
+expect_run 1 'lib/p7 needs 250 more covered lines.' --explain odd.xml
+test "$(grep -c '^  lib/.*: 25/50, was 50/50; not covered: 2, 4, .*, 50$' out)" = 20000
 cmp base.json raised.json
