@@ -4,13 +4,15 @@ import ./paths
 import ./tally { Folders, Tally }
 
 // A file's covered and measured lines, as in "3/4". A record would take four lines of JSON.
-pub type Counts = Text where read_counts(it) is not none, "must be counts such as 3/4"
+pub type Counts = Text where are_counts(it), "must be counts such as 3/4"
 
-fn read_counts(text: Str) -> Tally? {
-  (first, second) = text.cut('/')
+fn are_counts(text: Str) -> Bool { read_counts(text) is not none }
+
+fn read_counts(text: Str) -> (u32, u32)? {
+  (first, second) = text.bytes.cut('/')
   covered = try u32.of(try first.parse_digits(10))
   lines = try u32.of(try (try second).parse_digits(10))
-  if covered <= lines { Tally { covered, lines } } else { none }
+  if covered <= lines { (covered, lines) } else { none }
 }
 
 // A file had these counts in the last good run of each folder from `from` up to `up_to`.
@@ -18,7 +20,8 @@ pub data Span { from: Text, up_to: Text, counts: Counts }
   where paths.folders_holding(from).has(up_to), "up_to must be a folder that holds from"
 
 pub fn Span.tally(self) -> Tally {
-  read_counts(@counts) else panic("its type says that it reads")
+  (covered, lines) = read_counts(@counts) else panic("its type says that it reads")
+  Tally { covered, lines }
 }
 
 pub fn Span.folders(self) -> List<Str> {
@@ -81,7 +84,24 @@ pub fn Baseline.decode(saved: [u8]?) -> Baseline {
     succeeds and result.standards.is_empty() and result.files.is_empty()
   }
 
-  json.decode_saved<Baseline>(saved else return Baseline.empty())
+  decoded = json.decode_saved<Baseline>(saved else return Baseline.empty())
+  prove every written: Baseline, held: Baseline {
+    if json.is_copy(decoded, written) and written == held { held == decoded }
+  } by {
+    copy_is_equal(decoded, written, held)
+  }
+
+  decoded
+}
+
+proof fn copy_is_equal(decoded: Baseline, written: Baseline, held: Baseline) {
+  require json.is_copy(decoded, written) and written == held
+  claim held == decoded
+
+  prove written == decoded
+  prove held.standards == decoded.standards
+  prove held.files == decoded.files
+  prove held.deleted == decoded.deleted
 }
 
 pub fn Baseline.encode(self) -> Text {

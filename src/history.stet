@@ -85,6 +85,10 @@ fn joined(take by_folder: Map<Text, Counts>) -> List<Span> {
 
 // Returns the baseline with this history in place of its own. They have to have the same files.
 pub fn History.save_in(self, take next: Baseline) -> Baseline {
+  claim identical(result.standards, (old next).standards)
+  claim identical(result.unmeasured, (old next).unmeasured)
+  claim every path: Text { result.record_of(path) == (old next).record_of(path) }
+
   for path, edit known in next.files {
     spans = @files[path]
     known.was = if spans.is_empty() { none } else { pack(spans, tracking.home(path, known)) }

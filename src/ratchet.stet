@@ -6,8 +6,8 @@ import ./project { Project }
 import ./standards { better, compare, count_slipped, meets, never_lower, raise }
 import ./tally { Folders }
 import ./tracking {
-  TrackedFile, accounts_for, adds_up, are_deleted, has_move, is_involved, is_uncertain, remembers,
-  totals,
+  TrackedFile, accounts_for, adds_up, are_deleted, are_same_or_settled, has_move, is_involved,
+  is_uncertain, remembers, totals,
 }
 
 pub data Run {
@@ -93,7 +93,9 @@ pub fn Run.against(self, before: Baseline) -> Judgment {
   tracked = tracking.track(start, @project, @coverage, @stated_moves)
   involved = tracking.involved_folders(start, @project.files, @coverage)
   files = @settle_if_harmless(tracked, start.standards, involved)
-  prove accounts_for(files, start.files, @project.files, @coverage)
+  proof tracking.settled_files_are_accounted_for(
+    files, tracked, start.files, @project.files, @coverage,
+  )
   folders = totals(files)
   slipped_count = count_slipped(folders, before.standards)
   deleted = tracking.deleted(start.files, files)
@@ -102,6 +104,7 @@ pub fn Run.against(self, before: Baseline) -> Judgment {
   // Saving all of such a run would forget the old file, and could raise the new folder's standard
   // for good, before the user has had a chance to state the move.
   gained_unmeasured = not start.unmeasured.has_all(unmeasured)
+  prove every path in unmeasured { @project.files.has(path) and not start.files.has(path) }
   prove not gained_unmeasured or lists_new_file(start, @project)
   suspects_move = slipped_count > 0
     and (@may_have_missed_move(start, files, deleted, gained_unmeasured)
@@ -124,6 +127,24 @@ pub fn Run.against(self, before: Baseline) -> Judgment {
     }
   }
 
+  prove every folder: Text {
+    earned.get(folder)
+      == if uncertain.has(folder) and start.standards.has(folder) {
+        none
+      } else {
+        folders.get(folder)
+      }
+  }
+
+  prove every folder: Text {
+    judged.standards.get(folder) == better(
+      start.standards.get(folder),
+      if suspects_move and involved.has(folder) { none } else { earned.get(folder) },
+    )
+  }
+
+  prove if suspects_move { not @accepts }
+
   // A doubtful move isn't saved, so each file's past stays at its old path too.
   followed = History.saved_in(start).following(files)
   var remembered = if suspects_move { History.saved_in(start) } else { copy followed }
@@ -135,7 +156,7 @@ pub fn Run.against(self, before: Baseline) -> Judgment {
   remembered.record(Set.of(good.keys()), files)
   next = remembered.save_in(judged)
 
-  prove remembers(next.files, start.files, @project.files, @coverage)
+  proof tracking.recorded_files_are_remembered(files, next, start, @project.files, @coverage)
   Judgment {
     files,
     deleted,
@@ -247,6 +268,7 @@ fn Run.settle_if_harmless(
   // So a move neither fails a run nor hides a drop.
   claim meets(totals(result), standards) == meets(totals(files), standards)
   claim meets(totals(result), standards) or identical(result, files)
+  claim are_same_or_settled(result, files)
 
   if count_slipped(totals(files), standards) > 0 { return files }
   waiting = @waiting_folders(files, standards, involved)

@@ -194,6 +194,22 @@ pub spec fn remembers(
   }
 }
 
+pub proof fn recorded_files_are_remembered(
+  files: [TrackedFile],
+  after: Baseline,
+  before: Baseline,
+  listed: Set<Text>,
+  coverage: Coverage,
+) {
+  require accounts_for(files, before.files, listed, coverage)
+  require every file in files {
+    after.record_of(file.path) == file.known.without_past()
+      or after.record_of(file.path) == before.record_of(file.path)
+  }
+
+  claim remembers(after.files, before.files, listed, coverage)
+}
+
 // Returns what the next baseline says about the files.
 pub fn known_files(files: [TrackedFile]) -> Map<Text, KnownFile> {
   claim every file in files { result.has(file.path) }
@@ -404,6 +420,24 @@ pub fn TrackedFile.made_one_of(self, stated: Set<(Text, Text)>) -> Bool {
 // Returns the file, counted in the folder that it's really in.
 pub fn TrackedFile.settled(self) -> TrackedFile {
   TrackedFile { ..self, known: KnownFile { ..@known, counted_in: none } }
+}
+
+pub spec fn are_same_or_settled(after: [TrackedFile], files: [TrackedFile]) -> Bool {
+  after.size == files.size
+    and every at in 0..files.size { after[at] == files[at] or after[at] == files[at].settled() }
+}
+
+pub proof fn settled_files_are_accounted_for(
+  after: [TrackedFile],
+  files: [TrackedFile],
+  before: Map<Text, KnownFile>,
+  listed: Set<Text>,
+  coverage: Coverage,
+) {
+  require are_same_or_settled(after, files) and accounts_for(files, before, listed, coverage)
+  claim accounts_for(after, before, listed, coverage)
+
+  prove every at in 0..files.size { after[at].path == files[at].path }
 }
 
 // Returns the folders that the file would leave or join if it were settled.
