@@ -61,9 +61,49 @@ fn Comparison.scaled_loss(self, standard: Share) -> i128 {
     - i128(@now.covered - @was.covered) * standard.lines
 }
 
+// The standard's share of the lines gained, less the covered lines gained, at that same scale.
+spec fn loss(file: Comparison, standard: Share) -> Int {
+  standard.covered * (file.now.lines - file.was.lines)
+    - standard.lines * (file.now.covered - file.was.covered)
+}
+
+spec fn were_at(files: [Comparison], standard: Share) -> Bool {
+  lines = files.sum(file => file.was.lines)
+  lines > 0 and files.sum(file => file.was.covered) * standard.lines == standard.covered * lines
+}
+
+spec fn are_below(files: [Comparison], standard: Share) -> Bool {
+  files.sum(file => file.now.covered) * standard.lines
+    < standard.covered * files.sum(file => file.now.lines)
+}
+
+proof fn losses_add_up(files: [Comparison], standard: Share) {
+  claim files.sum(file => loss(file, standard))
+    == standard.covered * (files.sum(file => file.now.lines) - files.sum(file => file.was.lines))
+      - standard.lines * (files.sum(file => file.now.covered) - files.sum(file => file.was.covered))
+}
+
 // Returns the files that have a loss, greatest first. Returns none if the earlier counts aren't
 // those of a run that was exactly at the standard, as when there aren't any.
 pub fn culprits(files: [Comparison], standard: Share) -> List<Comparison>? {
+  claim (result is not none) == were_at(files, standard)
+  claim if result is some(blamed) {
+    every file: Comparison {
+      blamed.has(file) == (files.has(file) and loss(file, standard) > 0)
+    }
+  }
+
+  claim if result is some(blamed) {
+    every at in 1..blamed.size { loss(blamed[at - 1], standard) >= loss(blamed[at], standard) }
+  }
+
+  // A slip always has a file to blame, and it's never one whose counts are what they were.
+  claim if result is some(blamed) and are_below(files, standard) { not blamed.is_empty() }
+  claim if result is some(blamed) {
+    every file in blamed { file.now != file.was }
+  }
+
+  proof losses_add_up(files, standard)
   covered = files.sum(file => file.was.covered)
   lines = files.sum(file => file.was.lines)
   if lines == 0 or i128(covered) * standard.lines != i128(standard.covered) * lines { return none }

@@ -19,6 +19,12 @@ pub fn Share.is_below(self, other: Share) -> Bool {
 
 // Returns the fewest further lines that have to be covered to meet the standard.
 pub fn Share.shortfall(self, standard: Share) -> Int {
+  claim (@covered + result) * standard.lines >= standard.covered * @lines
+  claim (@covered + result - 1) * standard.lines < standard.covered * @lines
+
+  // It never asks for more lines than are left to cover.
+  claim result <= @lines - @covered
+
   Int((i128(standard.covered) * @lines + standard.lines - 1) / standard.lines) - @covered
 }
 
