@@ -436,8 +436,6 @@ pub proof fn settled_files_are_accounted_for(
 ) {
   require are_same_or_settled(after, files) and accounts_for(files, before, listed, coverage)
   claim accounts_for(after, before, listed, coverage)
-
-  prove every at in 0..files.size { after[at].path == files[at].path }
 }
 
 // Returns the folders that the file would leave or join if it were settled.
