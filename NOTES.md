@@ -1,5 +1,8 @@
 # Notes
 
+## Open questions
+- Should an emptied folder forget its last good run? It keeps it for now, so that it can be explained if it comes back. But it then doesn't share that run with the others, so renaming a large folder can triple the baseline until `--accept`.
+
 ## Rules that must always hold
 1. A line is covered exactly when some accepted report ran it.
 2. Supplying a report twice, or the reports in another order, changes no percentage.
@@ -14,7 +17,7 @@
 11. Every slipped folder with a last good run has a file to blame, listed under it or below it, and no file is blamed for counts that haven't changed since.
 12. Repeating a failing run blames the same files, with the same counts.
 13. `--explain` changes no exit code, and nothing that's saved.
-14. When all folders share their last good run, remembering it makes a large project's baseline half as big again at most, however deep its folders are.
+14. When all folders share their last good run, remembering it makes a large project's baseline half as big again at most, however deep its folders are. That's measured against a baseline with all of that run's files, since those deleted since have to be remembered.
 
 ## Other rules
 - A folder's percentage covers all the files below it, and is printed rounded down. A folder with no measured lines isn't shown.

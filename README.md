@@ -52,7 +52,7 @@ a needs 4 more covered lines.
 
 Each slipped folder is compared with its *last good run*, the last saved run that left its coverage exactly at its standard, unless a doubtful move held it back. Every saved run keeps what that needs in the baseline. A file's *loss* is the standard's share of the lines that it has gained since then, less the covered lines that it has gained. So at 50%, a new file at 1/6 has lost 2, and so has a deleted one at 4/4. Files with a loss are listed, greatest first, unless the same line appears under a folder further down.
 
-A moved file is compared with its former self, under the folder that it counts in, and shown by its latest path. "Gone" means deleted or counting elsewhere, and "new here" that it didn't count toward this folder. A range of lines ends only at a covered one. With a baseline from before `--explain`, a folder says "No earlier counts were saved" until it has had a good run.
+A moved file is compared with its former self, under the folder that it counts in, and shown by its latest path. "Gone" means deleted or counting elsewhere, and "new here" that it didn't count toward this folder. A range of lines ends only at a covered one. With a baseline from before `--explain`, a folder says "No earlier counts were saved" until it has had a good run. Older builds refuse a baseline that this one has written, so upgrade every machine that shares it.
 
 ## Limits
 - **An ambiguous path's lines are left out** of the percentages and the verdict, and so out of a new folder's first standard, of what `--accept` saves, and of the size that's remembered for a file in case it goes missing. A standard that's set from those can be too high, and then needs `--accept` once the path is settled. So settle the path first, with `--root`.
@@ -61,6 +61,7 @@ A moved file is compared with its former self, under the folder that it counts i
 - **No file moves onto a path that the baseline has,** even with `--moved`. That counts as a deletion and an edit, which can fail a run. Let a run save the deletion of the file that's in the way before you move the other, or use `--accept`.
 - **The baseline doesn't know which reports to expect.** If one is left off, and it alone measured some untested lines of a file that other reports also measure, the standard rises too far, until `--accept`. Name each report on the command line, with no wildcard, so that one that's missing is rejected and nothing is saved.
 - **Absolute paths need no `--root`,** so a library's `/usr/lib/x/util.py` covers a `util.py` at the top of your project, with no warning. To prevent this, give a `--root` for each machine.
+- **The baseline is larger while folders have different last good runs.** When they all share one, each file takes one more line, which added 22% for 100,000 files, and less in deep folders. An emptied folder keeps its last good run, so renaming the folder that held all those files tripled the baseline. To forget emptied folders, use `--accept` on a run that passes.
 
 ## What's proved
 The proofs start from what the Go code returns for each report, and end at the exit code and the bytes that are handed over to be saved.
@@ -76,6 +77,7 @@ The proofs start from what the Go code returns for each report, and end at the e
 - **"improved".** That word is chosen only for a folder whose coverage is its standard in the result that's saved, or that a dry run would have saved. Laying out the table is only tested.
 - **Saving.** A run whose verdict is 0 or 1 has saved that result, unless it's a dry run. A dry run, or one with a rejected report, writes no file, and no run saves anything but the baseline. Locking and replacing that file are left to Stet's `io.update`.
 - **Moves.** A move is always from a path that left the list to one that the baseline lacks. Without `--accept`, a run gets the verdict that it would with each moved file in its old folder. That rests on a check in every run, that the moves which it settles make no folder slip. When a move settles is only tested. Which file is paired with which is only tested, and can be wrong, as "Limits" above says.
+- **Explanations.** The number of lines that a folder needs is the fewest that meet its standard. Given each file's counts now and in a run that was exactly at the standard, the files that are blamed are just those with a loss, greatest first. There's at least one if the counts now are below the standard, and none whose counts are unchanged. Remembering and finding those counts, breaking ties, leaving out repeated lines and printing are only tested.
 
 ## What's only tested
 - Reading XML, including generated lines in each format, attributes with a prefix, damaged and truncated reports and other tools' documents, and reading the file list and the options.
@@ -86,7 +88,9 @@ The proofs start from what the Go code returns for each report, and end at the e
 - On generated projects whose files share names and sizes, that stated moves change no verdict, even after a wrong guess or a lost report has failed a run, that files which are never measured change nothing, and that a file which counts in another folder is always named. Also that a second run changes nothing, and that repeating or reordering reports changes no total.
 - On generated projects whose list doesn't change, that an ambiguous path lifts no standard higher than matching it would.
 - On generated projects, that `--moved` gives the same verdict and standards after a doubtful move has failed a run, even while earlier moves are waiting.
+- On generated projects whose files are edited, moved, deleted and brought back, that explanations agree with a plain model that keeps each last good run whole. Also that each slipped folder has a file listed under it or below it, that a repeated run is explained in the same way, and that remembering rewrites the baseline only when a last good run changes.
+- That `--explain` changes no other output, no exit code and nothing that's saved, that older baselines open, and that a shared last good run adds at most half to the baseline.
 - That the baseline survives a kill, a power loss, a failing disk and two runs at once, and that a damaged one stops the run.
-- A run on a million lines. By hand, a 146 MB report of 100,000 files took 12 seconds and about 500 MB in the larger of its two processes.
+- A run on a million lines. By hand, a 146 MB report of 100,000 files took 12 seconds and about 500 MB in the larger of its two processes. With `--explain` and every one of 100,000 files to blame, a run took 11 seconds and 520 MB.
 
 Counts from the Go code and from the baseline are checked against their types at run time.
