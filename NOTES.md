@@ -1,23 +1,27 @@
 # Notes
 
 ## Open questions
-- Should an emptied folder forget its last good run? It keeps it for now, so that it can be explained if it comes back. But it then doesn't share that run with the others, so renaming a large folder can triple the baseline until `--accept`.
+- Should a path that could only mean excluded files still be called "Ambiguous"? `--exclude` is meant to give no warnings about them, but rule 3 outranks that, so it's reported. It holds no folder back.
+- Should a file that moves into an excluded folder stop counting at once? Excluded files are meant to count toward nothing, but that could fail a run or hide a drop, and rule 6 outranks it. So it counts in its old folder, with the usual notes, until the move settles.
+- Should the baseline keep the lines of files that have only ever been excluded? It doesn't, so that regenerating them doesn't rewrite it. But one that moves out is then a new file, as one that was never measured would be, and can fail a run.
 
 ## Rules that must always hold
 1. A line is covered exactly when some accepted report ran it.
 2. Supplying a report twice, or the reports in another order, changes no percentage.
 3. A path that could mean two files is reported and left unmatched.
 4. The baseline never drops unless I ask for that, even in a crash or when two runs overlap.
-5. A run fails if any folder is below its standard, by however little, and the standard rises wherever coverage is known to have improved.
+5. A run fails if any folder that it doesn't exclude is below its standard, by however little, and the standard rises wherever coverage is known to have improved.
 6. Moving a file doesn't fail a run, and doesn't hide a drop.
 7. A file that drops out of the reports never makes the project look better than it did with the lines that were last matched to that file.
 8. In a run where no file has left the list, leaving an ambiguous path unmatched never lifts an existing standard higher than matching it in that run would have.
 9. A folder that's shown as "improved" has that coverage as its standard afterwards, unless it's a dry run.
 10. After a failing run with a doubtful move, running again with `--moved` added, and none withdrawn, gives the verdict and the standards that it would have given the first time.
-11. Every slipped folder with a last good run has a file to blame, listed under it or below it, and no file is blamed for counts that haven't changed since.
+11. Every slipped folder with a last good run has a file to blame, listed under it or below it, and no file is blamed for counts that haven't changed since. A file that's been excluded since then is gone.
 12. Repeating a failing run blames the same files, with the same counts.
 13. `--explain` changes no exit code, and nothing that's saved.
 14. When all folders share their last good run, remembering it makes a large project's baseline half as big again at most, however deep its folders are. That's measured against a baseline with all of that run's files, since those deleted since have to be remembered.
+15. An excluded folder never slips, and no run that excludes it sets or raises its standard.
+16. A project that never uses `--exclude` gets the answers and the baseline that it would if there were no such option.
 
 ## Other rules
 - A folder's percentage covers all the files below it, and is printed rounded down. A folder with no measured lines isn't shown.
@@ -56,3 +60,9 @@
 - A deleted file that comes back at its path is the same file. One that's followed as a move onto that path is not, so the path can be listed twice, once as gone. If several files were deleted at one path, it's the last that comes back.
 - Remembered counts that don't add up to their folder's standard, as after an edit by hand or a merge, are treated as not saved.
 - The number of lines that a folder needs is written with commas, as the verdict's number of folders is.
+- `--exclude` takes a folder from the top of the project, in any spelling, with all that's below it. `*` is an ordinary character. The top, a listed file, an absolute path and a path outside the project are refused.
+- An excluded file counts toward no folder and gets no note, and a run that measures only such files is INCOMPLETE. It's still matched to report paths, so it can make one ambiguous, but it holds no folder back for that.
+- `--exclude` isn't remembered. An excluded folder keeps its standard, its last good run and its files' sizes until `--accept`, and is judged by them in a run that doesn't exclude it. The folders above it can slip, and its files are then "gone".
+- An excluded file that the baseline has no lines for is listed there as if no report named it. So adding or removing one rewrites the baseline, and once it's saved, only `--moved` makes it the end of a move.
+- A move into or out of an excluded folder settles when the folders that aren't excluded allow it. While one that moved out waits, it counts toward no folder. One that moved in and settles at once is shown as "No longer listed". A move between excluded folders waits, with no note, for a run that doesn't exclude both.
+- Where evidence for a move is tied between excluded files and others, the others are paired first. Losing an excluded file makes no move doubtful, but gaining one can, since a lost file may have gone there.
