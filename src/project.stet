@@ -1,8 +1,9 @@
-// The project's list of files, and which of them a report's path could mean.
+// The project's list of files, the folders that are excluded, and which file a report's path means.
 import ./paths
 
 pub type Project {
-  pub readonly files: Set<Text>,
+  pub readonly files: Set<Text>,  // Excluded files are here too, since reports still name them.
+  pub readonly excluded: Set<Text>,
   by_ending: Map<Text, List<Text>>,  // For "b/c", this has "b/c" and "a/b/c".
   roots: List<Root>,
 }
@@ -56,8 +57,31 @@ pub fn Project.parse(list: [u8], roots: [Root] = []) -> Project {
     if files.add(file) { add_endings(edit by_ending, file) }
   }
 
-  Project { files, by_ending, roots }
+  Project { files, excluded: Set(), by_ending, roots }
 }
+
+pub table ExcludeError | reason: Str {
+  top                  | "is the top of the project"
+  file                 | "is a listed file, not a folder"
+  outside              | "isn't a path from the top of the project"
+}
+
+pub fn Project.exclude(edit self, written: Str) {
+  folder = paths.clean(written)
+  if folder == paths.top { fail ExcludeError.top }
+  if not paths.is_inside(folder) { fail ExcludeError.outside }
+  if @files.has(folder) { fail ExcludeError.file }
+  @excluded.add(folder)
+}
+
+// Whether the folder was excluded, or is below one that was.
+pub fn Project.excludes(self, folder: Str) -> Bool {
+  claim result == (any named in @excluded { paths.holds(named, folder) })
+
+  not @excluded.is_empty() and paths.folders_holding(folder).any(holder => @excluded.has(holder))
+}
+
+pub fn Project.excludes_file(self, path: Str) -> Bool { @excludes(paths.parent(path)) }
 
 fn add_endings(edit by_ending: Map<Text, List<Text>>, file: Str) {
   claim every ending: Text, other: Text {

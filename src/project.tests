@@ -15,6 +15,23 @@ test "a list is refused if its paths could never match" {
   expect Project.parse([0xff]) fails :not_utf8
 }
 
+test "an excluded folder takes in just what's below it, in any spelling" {
+  var project = listing("gen/g.py gen/deep/h.py general/k.py a/gen/m.py gen.py")
+  project.exclude(each("gen", "gen/", "./gen", `.\gen\`, "a/../gen"))
+  project.exclude(each("gen", "gen/deep", "empty", "gen*", "*"))
+  expect project.files.filter(path => project.excludes_file(path))
+    == Set.of(["gen/g.py", "gen/deep/h.py"])
+  expect project.excludes("gen") and not project.excludes(".")
+}
+
+test "only a folder inside the project can be excluded" {
+  var project = listing("a/x.py")
+  expect project.exclude(each(".", "", "./", "a/..")) fails :top
+  expect project.exclude(each("a/x.py", "./a/x.py/")) fails :file
+  expect project.exclude(each("/a", "/", `C:\a`, "..", "a/../../a")) fails :outside
+  expect project.excluded.is_empty()
+}
+
 test "each machine's spelling finds the same file" {
   path = each(
     "/home/ci/shop/src/cart/total.go",
