@@ -2,13 +2,11 @@
 import ./baseline { Span }
 import ./history { History }
 import ./paths
-import ./tally { Share, Tally }
+import ./tally { Share, Tally, uncounted }
 import ./tracking { TrackedFile }
 
 // A file's counts toward one folder, now and in that folder's last good run.
 pub data Comparison { path: Str, now: Tally, was: Tally }
-
-const uncounted = Tally { covered: 0, lines: 0 }
 
 // Returns, for each of the folders, the files that count toward it now or did then.
 pub fn comparisons(

@@ -47,8 +47,8 @@ pub spec fn Coverage.covered_count(self, file: Str) -> Int {
   if @files.get(file) is some(lines) { lines.ran.size } else { 0 }
 }
 
-pub spec fn Coverage.has_lines(self) -> Bool {
-  any _, lines in @files { lines.measured.size > 0 }
+pub spec fn Coverage.has_included_lines(self, project: Project) -> Bool {
+  any path, lines in @files { lines.measured.size > 0 and not project.excludes_file(path) }
 }
 
 spec fn lists(lines: [Line], number: LineNumber) -> Bool {

@@ -40,7 +40,7 @@ pub fn History.following(take self, files: [TrackedFile]) -> History {
 
 // Makes this run the last good one of the folders in `good`.
 pub fn History.record(edit self, good: Set<Text>, files: [TrackedFile]) {
-  counted = Map.of(files.filter(file => file.known.lines > 0), file => (file.path, file))
+  counted = Map.of(files.filter(file => file.tally().lines > 0), file => (file.path, file))
   for path, edit spans in @files { spans = updated(spans, good, counted.get(path)) }
   for _, edit earlier in @deleted {
     for edit spans in earlier { spans = updated(spans, good, none) }

@@ -20,6 +20,7 @@ data Options {
   explain: Bool,  // say what each slipped folder needs, and which files are to blame
   accept: Bool,  // make this run the baseline, even where that lowers it
   root: List<Text>,  // where a machine keeps the project, or with =FOLDER, one folder of it
+  exclude: List<Text>,  // a folder whose files count toward nothing, such as generated code
   moved: List<(Text, Text)>,  // a move that wasn't recognized
   reports: ReportFiles,
 }
@@ -30,6 +31,7 @@ Options is cli.Cli {
   files as "--files LIST",
   baseline as "--baseline FILE",
   root as "--root PATH",
+  exclude as "--exclude FOLDER",
   moved as "--moved OLD=NEW",
   reports as "REPORT"
 }
@@ -43,9 +45,15 @@ fn read_project(options: Options) -> Project {
       else fail Stopped { message: "--root: {text} names a folder outside the project" }
   })
 
-  Project.parse(io.reader_or_stdin(options.files.path()).read_all(), roots) catch e {
+  var project = Project.parse(io.reader_or_stdin(options.files.path()).read_all(), roots) catch e {
     fail Stopped { message: "can't read the file list: {e}" }
   }
+
+  for folder in options.exclude {
+    project.exclude(folder) catch e { fail Stopped { message: "--exclude: {folder} {e.reason}" } }
+  }
+
+  project
 }
 
 fn checked_move(from: Str, to: Str, project: Project) -> (Text, Text) {
@@ -197,8 +205,9 @@ fn run_ratchet(options: Options) -> u8 {
 
   // The exit code says whether the reports were complete, and if so, whether a folder slipped.
   claim if succeeds {
-    last unite returned united
-      and (result == 3) == (united.rejected_count > 0 or not united.coverage.has_lines())
+    last unite(_, listed) returned united
+      and (result == 3)
+        == (united.rejected_count > 0 or not united.coverage.has_included_lines(listed))
   }
 
   claim if succeeds and result != 3 {
@@ -209,7 +218,7 @@ fn run_ratchet(options: Options) -> u8 {
   project = read_project(options)
   stated_moves = options.moved.map(((from, to)) => checked_move(from, to, project))
   united = unite(options.reports, project)
-  incomplete = ratchet.incompleteness(united.coverage, united.rejected_count)
+  incomplete = ratchet.incompleteness(united.coverage, project, united.rejected_count)
   run = Run { project, coverage: united.coverage, stated_moves, accepts: options.accept }
   path = options.baseline.path()
   (judgment, saving) = {

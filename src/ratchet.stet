@@ -67,7 +67,7 @@ pub fn Run.against(self, before: Baseline) -> Judgment {
   claim accounts_for(
     result.files,
     if @accepts { Baseline.empty().files } else { before.files },
-    @project.files,
+    @project,
     @coverage,
   )
 
@@ -93,9 +93,7 @@ pub fn Run.against(self, before: Baseline) -> Judgment {
   tracked = tracking.track(start, @project, @coverage, @stated_moves)
   involved = tracking.involved_folders(start, @project.files, @coverage)
   files = @settle_if_harmless(tracked, start.standards, involved)
-  proof tracking.settled_files_are_accounted_for(
-    files, tracked, start.files, @project.files, @coverage,
-  )
+  proof tracking.settled_files_are_accounted_for(files, tracked, start.files, @project, @coverage)
   folders = totals(files)
   slipped_count = count_slipped(folders, before.standards)
   deleted = tracking.deleted(start.files, files)
@@ -116,7 +114,7 @@ pub fn Run.against(self, before: Baseline) -> Judgment {
     folders.filter((folder, _) => not (uncertain.has(folder) and start.standards.has(folder)))
   judged = if suspects_move {
     prove identical(files, tracked)
-    proof tracking.new_files_are_involved(tracked, start, @project.files, @coverage)
+    proof tracking.new_files_are_involved(tracked, start, @project, @coverage)
     update_except(involved, start, files, earned)
   } else {
     Baseline {
@@ -156,7 +154,7 @@ pub fn Run.against(self, before: Baseline) -> Judgment {
   remembered.record(Set.of(good.keys()), files)
   next = remembered.save_in(judged)
 
-  proof tracking.recorded_files_are_remembered(files, next, start, @project.files, @coverage)
+  proof tracking.recorded_files_are_remembered(files, next, start, @project, @coverage)
   Judgment {
     files,
     deleted,
@@ -230,7 +228,7 @@ fn Run.may_have_missed_move(
   gained_unmeasured: Bool,
 ) -> Bool {
   proved require not gained_unmeasured or lists_new_file(before, @project)
-  proved require accounts_for(files, before.files, @project.files, @coverage)
+  proved require accounts_for(files, before.files, @project, @coverage)
   proved require are_deleted(deleted, before.files, files)
   claim if result {
     not deleted.is_empty() and loses_and_gains(before, @project, files)
@@ -250,7 +248,7 @@ fn Run.may_have_guessed_wrong(
   folders: Folders,
   gained_unmeasured: Bool,
 ) -> Bool {
-  proved require accounts_for(files, before.files, @project.files, @coverage)
+  proved require accounts_for(files, before.files, @project, @coverage)
   claim if result { has_move(files) and loses_and_gains(before, @project, files) }
 
   in_doubt = tracking.folders_in_doubt(before.files, files, @stated_moves, gained_unmeasured)
@@ -335,11 +333,14 @@ fn with_tied_folders(
 pub type Verdict = pass | slipped(Int) | accepted(Int) | rejected(Int) | nothing_measured
 
 // Returns why the reports can't be trusted to set a standard, if they can't.
-pub fn incompleteness(coverage: Coverage, rejected_count: Int) -> Verdict? {
+pub fn incompleteness(coverage: Coverage, project: Project, rejected_count: Int) -> Verdict? {
   claim if rejected_count > 0 { result is some(:rejected(_)) }
 
   if rejected_count > 0 { return :rejected(rejected_count) }
-  if coverage.files.all((_, lines) => lines.measured.is_empty()) { return :nothing_measured }
+  if coverage.files.all((path, lines) => lines.measured.is_empty() or project.excludes_file(path)) {
+    return :nothing_measured
+  }
+
   none
 }
 

@@ -28,6 +28,7 @@ pub fn file_notes(judgment: Judgment) -> Text {
   var notes = ""
   for path in judgment.deleted { notes += line("No longer listed: {path}") }
   for file in judgment.files {
+    if file.is_left_out() { continue }
     if file.moved_from is some(old_path) { notes += line("Moved: {old_path} to {file.path}") }
     if file.known.counted_in is some(folder) {
       notes += line("Still counted in {folder}: {file.path}")

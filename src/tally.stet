@@ -5,6 +5,8 @@ import ./paths
 pub type Count = Int where it >= 0
 pub data Tally { covered: Count, lines: Count } where covered <= lines
 
+pub const uncounted = Tally { covered: 0, lines: 0 }
+
 // A tally that has a percentage.
 pub data Share { covered: Count, lines: Count } where covered <= lines and lines > 0
 

@@ -6,24 +6,26 @@ import ./coverage { Coverage, FileLines }
 import ./moves { Candidate }
 import ./paths
 import ./project { Project }
-import ./tally { Count, Folders, Tally, has_total, roll_up }
+import ./tally { Count, Folders, Tally, has_total, roll_up, uncounted }
 
 pub data TrackedFile {
   path: Text,
   moved_from: Text?,  // Its path in the baseline, if that was different.
+  is_excluded: Bool,  // It lies in an excluded folder.
+  is_counted: Bool,   // The folder that it counts in, which may be its old one, isn't excluded.
   is_reported: Bool,
   covered: Count,
   known: KnownFile,  // What the next baseline will say about it, apart from its past.
 }
 
-// A file counts the lines that the reports measure and cover in it. If they measure none, it counts
-// the lines that it had, with none covered.
+// A file has the lines that the reports measure and cover in it. If they measure none, it has the
+// lines that it had, with none covered. So does one that's left out, unless its move just settled.
 pub spec fn has_right_counts(
   file: TrackedFile,
   before: Map<Text, KnownFile>,
   coverage: Coverage,
 ) -> Bool {
-  if coverage.measured_count(file.path) > 0 {
+  if coverage.measured_count(file.path) > 0 and (file.is_reported or not file.is_left_out()) {
     file.is_reported
       and file.covered == coverage.covered_count(file.path)
       and file.known.lines == coverage.measured_count(file.path)
@@ -48,6 +50,11 @@ pub spec fn is_in_right_folder(
       or file.known.counted_in == (before.get(old_path)?.counted_in else paths.parent(old_path)))
 }
 
+spec fn is_rightly_excluded(file: TrackedFile, project: Project) -> Bool {
+  file.is_excluded == project.excludes_file(file.path)
+    and file.is_counted == not project.excludes(file.known.counted_in else paths.parent(file.path))
+}
+
 spec fn counts_where_it_did(file: TrackedFile, before: Map<Text, KnownFile>) -> Bool {
   old_path = file.moved_from else file.path
   (file.known.counted_in else paths.parent(file.path))
@@ -59,23 +66,27 @@ spec fn is_known_or_named(
   before: Map<Text, KnownFile>,
   coverage: Coverage,
 ) -> Bool {
-  before.has(file.moved_from else file.path) or coverage.files.has(file.path)
+  before.has(file.moved_from else file.path)
+    or (coverage.files.has(file.path) and not file.is_excluded)
 }
 
-// Each listed file that's measured now, or was before, is counted once and rightly. No other is.
+// Each listed file that was measured before, or is now and isn't excluded, is tracked once and
+// rightly. No unlisted file is.
 pub spec fn accounts_for(
   files: [TrackedFile],
   before: Map<Text, KnownFile>,
-  listed: Set<Text>,
+  project: Project,
   coverage: Coverage,
 ) -> Bool {
   (every file in files {
-    listed.has(file.path)
+    project.files.has(file.path)
       and has_right_counts(file, before, coverage)
-      and is_in_right_folder(file, before, listed)
+      and is_in_right_folder(file, before, project.files)
+      and is_rightly_excluded(file, project)
   })
-    and (every path in listed {
-      if coverage.measured_count(path) > 0 or before.has(path) {
+    and (every path in project.files {
+      if (coverage.measured_count(path) > 0 and not project.excludes_file(path))
+          or before.has(path) {
         any file in files { file.path == path }
       }
     })
@@ -83,14 +94,15 @@ pub spec fn accounts_for(
 }
 
 // Returns the listed files that a report measures now, or did before, in order. A file that has
-// moved goes on counting in the folder that it counted in before.
+// moved goes on counting in the folder that it counted in before. One that's left out keeps the
+// record that it had, if any, whatever the reports say.
 pub fn track(
   before: Baseline,
   project: Project,
   coverage: Coverage,
   stated_moves: [(Text, Text)],
 ) -> List<TrackedFile> {
-  claim accounts_for(result, before.files, project.files, coverage)
+  claim accounts_for(result, before.files, project, coverage)
   claim every file in result { counts_where_it_did(file, before.files) }
   claim every file in result { is_known_or_named(file, before.files, coverage) }
 
@@ -102,8 +114,10 @@ pub fn track(
     invariant every file in tracked { listed[..at].has(file.path) }
     invariant every file in tracked { has_right_counts(file, before.files, coverage) }
     invariant every file in tracked { is_in_right_folder(file, before.files, project.files) }
+    invariant every file in tracked { is_rightly_excluded(file, project) }
     invariant every done in listed[..at] {
-      if coverage.measured_count(done) > 0 or before.files.has(done) {
+      if (coverage.measured_count(done) > 0 and not project.excludes_file(done))
+          or before.files.has(done) {
         any file in tracked { file.path == done }
       }
     }
@@ -117,9 +131,13 @@ pub fn track(
     was = before.files.get(old_path)
     folder = home(old_path, was)
     counted_in: Text? = if folder == paths.parent(path) { none } else { folder }
+    is_excluded = project.excludes_file(path)
+    is_counted = not project.excludes(folder)
 
     // A report that names a file and gives it no lines has lost it as surely as one that doesn't.
-    if coverage.files.get(path) is some(lines) and (was is none or not lines.measured.is_empty()) {
+    if (is_counted or not is_excluded)
+        and coverage.files.get(path) is some(lines)
+        and (was is none or not lines.measured.is_empty()) {
       known = KnownFile {
         lines: u32(lines.measured.size),
         fingerprint: fingerprint(lines),
@@ -129,6 +147,8 @@ pub fn track(
       tracked.push(TrackedFile {
         path,
         moved_from,
+        is_excluded,
+        is_counted,
         is_reported: true,
         covered: lines.ran.size,
         known,
@@ -136,7 +156,15 @@ pub fn track(
     } else if was is some(last_seen) {
       // No report ran its lines. Leaving them out would let a lost report pass for progress.
       known = KnownFile { ..last_seen, counted_in, was: none }
-      tracked.push(TrackedFile { path, moved_from, is_reported: false, covered: 0, known })
+      tracked.push(TrackedFile {
+        path,
+        moved_from,
+        is_excluded,
+        is_counted,
+        is_reported: false,
+        covered: 0,
+        known,
+      })
     }
   }
 
@@ -198,16 +226,16 @@ pub proof fn recorded_files_are_remembered(
   files: [TrackedFile],
   after: Baseline,
   before: Baseline,
-  listed: Set<Text>,
+  project: Project,
   coverage: Coverage,
 ) {
-  require accounts_for(files, before.files, listed, coverage)
+  require accounts_for(files, before.files, project, coverage)
   require every file in files {
     after.record_of(file.path) == file.known.without_past()
       or after.record_of(file.path) == before.record_of(file.path)
   }
 
-  claim remembers(after.files, before.files, listed, coverage)
+  claim remembers(after.files, before.files, project.files, coverage)
 }
 
 // Returns what the next baseline says about the files.
@@ -307,16 +335,16 @@ pub spec fn is_involved(
 pub proof fn new_files_are_involved(
   files: [TrackedFile],
   before: Baseline,
-  listed: Set<Text>,
+  project: Project,
   coverage: Coverage,
 ) {
-  require accounts_for(files, before.files, listed, coverage)
+  require accounts_for(files, before.files, project, coverage)
   require every file in files {
     counts_where_it_did(file, before.files) and is_known_or_named(file, before.files, coverage)
   }
 
   claim every file in files {
-    before.files.has(file.path) or is_involved(file.folder(), before, listed, coverage)
+    before.files.has(file.path) or is_involved(file.folder(), before, project.files, coverage)
   }
 }
 
@@ -389,7 +417,9 @@ pub fn uncertain_folders(files: [TrackedFile], coverage: Coverage) -> Set<Text> 
       })
     }
 
-    if coverage.uncertain.has(file.path) { add_with_those_above(edit found, file.folder()) }
+    if file.is_counted and coverage.uncertain.has(file.path) {
+      add_with_those_above(edit found, file.folder())
+    }
   }
 
   found.union(folders_above(untracked(coverage.uncertain, files)))
@@ -417,9 +447,18 @@ pub fn TrackedFile.made_one_of(self, stated: Set<(Text, Text)>) -> Bool {
   @moved_from is some(from) and stated.has((from, @path))
 }
 
-// Returns the file, counted in the folder that it's really in.
+// The file is excluded, and has no move that's waiting to leave a folder which isn't.
+pub fn TrackedFile.is_left_out(self) -> Bool { @is_excluded and not @is_counted }
+
+// Returns the file, counted in the folder that it's really in. A move between excluded folders is
+// left for a run that judges them.
 pub fn TrackedFile.settled(self) -> TrackedFile {
-  TrackedFile { ..self, known: KnownFile { ..@known, counted_in: none } }
+  if @is_left_out() { return self }
+  TrackedFile {
+    ..self,
+    is_counted: not @is_excluded,
+    known: KnownFile { ..@known, counted_in: none },
+  }
 }
 
 pub spec fn are_same_or_settled(after: [TrackedFile], files: [TrackedFile]) -> Bool {
@@ -431,18 +470,18 @@ pub proof fn settled_files_are_accounted_for(
   after: [TrackedFile],
   files: [TrackedFile],
   before: Map<Text, KnownFile>,
-  listed: Set<Text>,
+  project: Project,
   coverage: Coverage,
 ) {
-  require are_same_or_settled(after, files) and accounts_for(files, before, listed, coverage)
-  claim accounts_for(after, before, listed, coverage)
+  require are_same_or_settled(after, files) and accounts_for(files, before, project, coverage)
+  claim accounts_for(after, before, project, coverage)
 }
 
 // Returns the folders that the file would leave or join if it were settled.
 pub fn TrackedFile.crossed_folders(self) -> List<Text> {
   counted_in = @known.counted_in else return []
-  from = paths.folders_holding(counted_in)
-  to = paths.folders_holding(paths.parent(@path))
+  from: List<Str> = if @is_counted { paths.folders_holding(counted_in) } else { [] }
+  to: List<Str> = if @is_excluded { [] } else { paths.folders_holding(paths.parent(@path)) }
   (from + to).filter(folder => from.has(folder) != to.has(folder)).map(folder => "{folder}")
 }
 
@@ -459,11 +498,12 @@ pub spec fn adds_up(folders: Folders, files: [TrackedFile]) -> Bool {
 }
 
 spec fn TrackedFile.counts_toward(self, folder: Str) -> Bool {
-  if @known.counted_in is some(old_folder) {
-    paths.holds(folder, old_folder)
-  } else {
-    folder == paths.top or (folder != @path and paths.holds(folder, @path))
-  }
+  @is_counted
+    and if @known.counted_in is some(old_folder) {
+      paths.holds(folder, old_folder)
+    } else {
+      folder == paths.top or (folder != @path and paths.holds(folder, @path))
+    }
 }
 
 pub fn totals(files: [TrackedFile]) -> Folders {
@@ -474,4 +514,7 @@ pub fn totals(files: [TrackedFile]) -> Folders {
 
 pub fn TrackedFile.folder(self) -> Text { @known.counted_in else "{paths.parent(@path)}" }
 
-pub fn TrackedFile.tally(self) -> Tally { Tally { covered: @covered, lines: @known.lines } }
+// Returns what the file adds to its folder, and to each one above it.
+pub fn TrackedFile.tally(self) -> Tally {
+  if @is_counted { Tally { covered: @covered, lines: @known.lines } } else { uncounted }
+}
