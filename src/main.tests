@@ -1163,6 +1163,40 @@ test "an excluded folder keeps its standard and its files' sizes until --accept"
   })
 }
 
+test "a path that could mean an excluded file is ambiguous, and only the others hold folders back"
+    with scenarios {
+  with_project(() => {
+    files = "a/gen/i=0 a/gen/p/i=0 a/gen/x=0 b/x=1"
+    _ = check_tree("a/k=0000 {files}", each("", "--exclude a/gen"))
+    _ = check_tree("a/k=1000 {files}", "--exclude a/gen")
+    write_file("odd.xml", report("i=0"))
+    expect check_tree("a/k=1100 {files}", "--exclude a/gen odd.xml") == CommandResult {
+      stdout: """
+        Ambiguous in odd.xml: i could mean a/gen/i or a/gen/p/i
+        Folder       Coverage       Standard  Result
+        .        60.00% (3/5)   40.00% (2/5)  improved
+        a        50.00% (2/4)   25.00% (1/4)  improved
+        b       100.00% (1/1)  100.00% (1/1)  held
+        PASS: no folder is below its standard. Updated the baseline.
+
+        """,
+    }
+
+    write_file("odd.xml", report("x=-0"))
+    expect check_tree("a/k=1110 {files}", "--exclude a/gen odd.xml") == CommandResult {
+      stdout: """
+        Ambiguous in odd.xml: x could mean a/gen/x or b/x
+        Folder       Coverage       Standard  Result
+        .        80.00% (4/5)   60.00% (3/5)  not raised
+        a        75.00% (3/4)   50.00% (2/4)  improved
+        b       100.00% (1/1)  100.00% (1/1)  held
+        PASS: no folder is below its standard. Updated the baseline.
+
+        """,
+    }
+  })
+}
+
 // The rest of this file compares whole runs with a plain model of a project in which nothing moves.
 const model_files: List<Text> = ["a/x.py", "a/y.py", "a/c/z.py", "b/x.py"]
 const model_folders: List<Text> = [".", "a", "a/c", "b"]

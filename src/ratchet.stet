@@ -33,11 +33,12 @@ pub fn Run.against(self, before: Baseline) -> Judgment {
   claim @accepts or every folder: Text {
     result.next.standards.get(folder)
       == if (result.suspects_move and is_involved(folder, before, @project.files, @coverage))
-          or (before.standards.has(folder) and is_uncertain(folder, result.files, @coverage)) {
-            before.standards.get(folder)
-          } else {
-            better(before.standards.get(folder), result.folders.get(folder))
-          }
+          or (before.standards.has(folder)
+            and is_uncertain(folder, result.files, @project, @coverage)) {
+              before.standards.get(folder)
+            } else {
+              better(before.standards.get(folder), result.folders.get(folder))
+            }
   }
 
   claim if @accepts {
@@ -109,7 +110,7 @@ pub fn Run.against(self, before: Baseline) -> Judgment {
       or @may_have_guessed_wrong(start, files, folders, gained_unmeasured))
 
   // An uncertain folder may get its first standard, but can't raise one.
-  uncertain = tracking.uncertain_folders(files, @coverage)
+  uncertain = tracking.uncertain_folders(files, @project, @coverage)
   earned =
     folders.filter((folder, _) => not (uncertain.has(folder) and start.standards.has(folder)))
   judged = if suspects_move {

@@ -393,21 +393,31 @@ fn old_folders(files: Map<Text, KnownFile>) -> Set<Text> {
   found
 }
 
-// An uncertain file counts toward the folder, or isn't tracked and lies in it or below it.
-pub spec fn is_uncertain(folder: Str, files: [TrackedFile], coverage: Coverage) -> Bool {
+// An uncertain file counts toward the folder, or is neither tracked nor excluded and lies in it or
+// below it.
+pub spec fn is_uncertain(
+  folder: Str,
+  files: [TrackedFile],
+  project: Project,
+  coverage: Coverage,
+) -> Bool {
   opaque
 
   (any file in files {
     coverage.uncertain.has(file.path) and file.counts_toward(folder)
   })
     or any path in coverage.uncertain {
-      paths.holds(folder, paths.parent(path)) and every file in files { file.path != path }
+      paths.holds(folder, paths.parent(path))
+        and not project.excludes_file(path)
+        and every file in files { file.path != path }
     }
 }
 
 // Returns the folders that may look better than they are, because a path was ambiguous.
-pub fn uncertain_folders(files: [TrackedFile], coverage: Coverage) -> Set<Text> {
-  claim every folder: Text { result.has(folder) == is_uncertain(folder, files, coverage) }
+pub fn uncertain_folders(files: [TrackedFile], project: Project, coverage: Coverage) -> Set<Text> {
+  claim every folder: Text {
+    result.has(folder) == is_uncertain(folder, files, project, coverage)
+  }
 
   var found = Set<Text>()
   for at, file in files {
@@ -422,7 +432,8 @@ pub fn uncertain_folders(files: [TrackedFile], coverage: Coverage) -> Set<Text> 
     }
   }
 
-  found.union(folders_above(untracked(coverage.uncertain, files)))
+  included = coverage.uncertain.filter(path => not project.excludes_file(path))
+  found.union(folders_above(untracked(included, files)))
 }
 
 fn folders_above(files: Set<Text>) -> Set<Text> {
