@@ -1197,6 +1197,103 @@ test "a path that could mean an excluded file is ambiguous, and only the others 
   })
 }
 
+// Returns what a run prints above its table.
+fn notes_of(outcome: CommandResult) -> Text { "{outcome.stdout.cut_text("Folder ").0}" }
+
+test "excluded files that are deleted or renamed get no note, and make no slip doubtful"
+    with scenarios {
+  with_project(() => {
+    _ = check_tree("a/x=11 z/z=00 gen/g=000 gen/h=0000", each("", "--exclude gen"))
+    _ = check_tree("a/x=11 z/z=00 gen/g=000 gen/h=0000", "--exclude gen")
+    regenerated = each("", "gen/n=0", "gen/p/g=000 gen/p/h=0000", "gen/p/g gen/n")
+    expect check_tree("a/x=10 z/z=11 {regenerated}", "--exclude gen") == CommandResult {
+      exit_code: 1,
+      stdout: """
+        Folder       Coverage       Standard  Result
+        .        75.00% (3/4)   50.00% (2/4)  improved
+        a        50.00% (1/2)  100.00% (2/2)  SLIPPED
+        z       100.00% (2/2)    0.00% (0/2)  improved
+        FAIL: 1 folder slipped. Updated the baseline.
+
+        """,
+    }
+
+    expect notes_of(check_tree("a/x=00 z/z=11 gen/q/g=000 gen/m=0", "--exclude gen")) == ""
+  })
+}
+
+test "a doubtful move doesn't hold a folder back for the excluded files below it" with scenarios {
+  with_project(() => {
+    _ = check_tree("a/x=11 a/y=0 z/z=00 z/gen/g=0", "--exclude z/gen")
+    outcome = check_tree("a/y=0 b/n=000 z/z=11 z/gen/g=0", "--exclude z/gen")
+    expect outcome.stdout.contains("pass --moved") and saved_standards()["z"] == (2, 2)
+  })
+}
+
+test "moving a file into an excluded folder neither fails a run nor hides a drop" with scenarios {
+  with_project(() => {
+    _ = check_tree("a/x=111 a/y=10")
+    moved = "Moved: a/x to gen/x\nStill counted in a: gen/x\n"
+    kept = check_tree("gen/x=111 a/y=10", "--exclude gen --dry-run")
+    expect kept.exit_code == 0 and notes_of(kept) == moved
+    dropped = check_tree("gen/x=110 a/y=10", "--exclude gen")
+    expect dropped.exit_code == 1 and notes_of(dropped) == moved
+
+    // Once the folders can do without it, it's left out like any other.
+    expect check_tree("gen/x=111 a/y=11", "--exclude gen") == CommandResult {
+      stdout: """
+        Folder       Coverage      Standard  Result
+        .       100.00% (2/2)  80.00% (4/5)  improved
+        a       100.00% (2/2)  80.00% (4/5)  improved
+        PASS: no folder is below its standard. Updated the baseline.
+
+        """,
+    }
+
+    expect check_tree("gen/x=000 a/y=11", "--exclude gen").exit_code == 0
+  })
+}
+
+test "an untested file that moves into an excluded folder is left out at once" with scenarios {
+  with_project(() => {
+    _ = check_tree("a/x=000 a/y=10")
+    outcome = check_tree("gen/x=000 a/y=10", "--exclude gen")
+    expect outcome.exit_code == 0 and notes_of(outcome) == "No longer listed: a/x\n"
+    expect saved_standards() == Map.of_pairs([(".", (1, 2)), ("a", (1, 2))])
+  })
+}
+
+test "--moved still works after a missed move into an excluded folder has failed a run"
+    with scenarios {
+  with_project(() => {
+    _ = check_tree("a/x=111 a/y=10")
+    expect check_tree("gen/n=1111 a/y=10", "--exclude gen").exit_code == 1
+    expect check("--exclude gen --moved a/x=gen/n tree.xml").exit_code == 0
+  })
+}
+
+test "a file that leaves an excluded folder is followed only if the baseline has its lines"
+    with scenarios {
+  with_project(() => {
+    (first_options, exit_code, notes) =
+      each(("", 0, "Moved: gen/g to a/g\nStill counted in gen: a/g\n"), ("--exclude gen", 1, ""))
+    _ = check_tree("a/x=11 gen/g=000", first_options)
+    _ = check_tree("a/x=11 gen/g=000", "--exclude gen")
+    outcome = check_tree("a/x=11 a/g=000", "--exclude gen")
+    expect outcome.exit_code == exit_code and notes_of(outcome) == notes
+    expect check_tree("a/x=11 a/g=111", "--exclude gen").stdout.contains("a       100.00% (5/5)")
+  })
+}
+
+test "a move within an excluded folder doesn't fail the next run that judges it" with scenarios {
+  with_project(() => {
+    _ = check_tree("a/x=10 gen/p/g=111 gen/p/h=000")
+    expect notes_of(check_tree("a/x=10 gen/q/g=111 gen/p/h=000", "--exclude gen")) == ""
+    outcome = check("tree.xml")
+    expect outcome.exit_code == 0 and notes_of(outcome) == "Still counted in gen/p: gen/q/g\n"
+  })
+}
+
 // The rest of this file compares whole runs with a plain model of a project in which nothing moves.
 const model_files: List<Text> = ["a/x.py", "a/y.py", "a/c/z.py", "b/x.py"]
 const model_folders: List<Text> = [".", "a", "a/c", "b"]

@@ -32,7 +32,7 @@ pub fn Run.against(self, before: Baseline) -> Judgment {
   claim @accepts or never_lower(before.standards, result.next.standards)
   claim @accepts or every folder: Text {
     result.next.standards.get(folder)
-      == if (result.suspects_move and is_involved(folder, before, @project.files, @coverage))
+      == if (result.suspects_move and is_involved(folder, before, @project, @coverage))
           or (before.standards.has(folder)
             and is_uncertain(folder, result.files, @project, @coverage)) {
               before.standards.get(folder)
@@ -74,7 +74,7 @@ pub fn Run.against(self, before: Baseline) -> Judgment {
 
   // Each file is recorded, and isn't forgotten while it's listed, so it can't go missing unseen.
   claim every file in result.files {
-    if result.suspects_move and is_involved(file.folder(), before, @project.files, @coverage) {
+    if result.suspects_move and is_involved(file.folder(), before, @project, @coverage) {
       result.next.record_of(file.path) == before.record_of(file.path)
     } else {
       result.next.record_of(file.path) == file.known.without_past()
@@ -92,12 +92,12 @@ pub fn Run.against(self, before: Baseline) -> Judgment {
   // To accept a run is to treat it as the first. Nothing else lowers a standard.
   start = if @accepts { Baseline.empty() } else { before }
   tracked = tracking.track(start, @project, @coverage, @stated_moves)
-  involved = tracking.involved_folders(start, @project.files, @coverage)
+  involved = tracking.involved_folders(start, @project, @coverage)
   files = @settle_if_harmless(tracked, start.standards, involved)
   proof tracking.settled_files_are_accounted_for(files, tracked, start.files, @project, @coverage)
   folders = totals(files)
   slipped_count = count_slipped(folders, before.standards)
-  deleted = tracking.deleted(start.files, files)
+  deleted = tracking.deleted(start.files, @project, files)
   unmeasured = tracking.untracked(@project.files, files)
 
   // Saving all of such a run would forget the old file, and could raise the new folder's standard
@@ -107,7 +107,7 @@ pub fn Run.against(self, before: Baseline) -> Judgment {
   prove not gained_unmeasured or lists_new_file(start, @project)
   suspects_move = slipped_count > 0
     and (@may_have_missed_move(start, files, deleted, gained_unmeasured)
-      or @may_have_guessed_wrong(start, files, folders, gained_unmeasured))
+      or @may_have_guessed_wrong(start, files, deleted, folders, gained_unmeasured))
 
   // An uncertain folder may get its first standard, but can't raise one.
   uncertain = tracking.uncertain_folders(files, @project, @coverage)
@@ -230,12 +230,11 @@ fn Run.may_have_missed_move(
 ) -> Bool {
   proved require not gained_unmeasured or lists_new_file(before, @project)
   proved require accounts_for(files, before.files, @project, @coverage)
-  proved require are_deleted(deleted, before.files, files)
+  proved require are_deleted(deleted, before.files, @project, files)
   claim if result {
     not deleted.is_empty() and loses_and_gains(before, @project, files)
   }
 
-  prove every path in deleted { not @project.files.has(path) }
   not deleted.is_empty()
     and (gained_unmeasured
       or files.any(file => not before.files.has(file.moved_from else file.path)))
@@ -246,13 +245,15 @@ fn Run.may_have_guessed_wrong(
   self,
   before: Baseline,
   files: [TrackedFile],
+  deleted: [Text],
   folders: Folders,
   gained_unmeasured: Bool,
 ) -> Bool {
   proved require accounts_for(files, before.files, @project, @coverage)
   claim if result { has_move(files) and loses_and_gains(before, @project, files) }
 
-  in_doubt = tracking.folders_in_doubt(before.files, files, @stated_moves, gained_unmeasured)
+  in_doubt =
+    tracking.folders_in_doubt(before.files, files, deleted, @stated_moves, gained_unmeasured)
   count_slipped(folders.filter((folder, _) => in_doubt.has(folder)), before.standards) > 0
 }
 

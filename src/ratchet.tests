@@ -616,7 +616,7 @@ fn Memory.snapshot(self, folder: Str, files: [TrackedFile]) -> Snapshot {
 fn Memory.after(self, run: Run, before: Baseline, judgment: Judgment) -> Memory {
   var next = if run.accepts { Memory {} } else { copy self }, held_back = Set<Text>()
   if judgment.suspects_move {
-    held_back = tracking.involved_folders(before, run.project.files, run.coverage)
+    held_back = tracking.involved_folders(before, run.project, run.coverage)
   } else {
     next = next.seeing(judgment.files)
   }

@@ -258,18 +258,31 @@ pub fn untracked(listed: Set<Text>, files: [TrackedFile]) -> Set<Text> {
   Set.of(listed.filter(path => not tracked.has(path)).keys().sorted())
 }
 
-pub spec fn are_deleted(gone: [Text], before: Map<Text, KnownFile>, files: [TrackedFile]) -> Bool {
+pub spec fn are_deleted(
+  gone: [Text],
+  before: Map<Text, KnownFile>,
+  project: Project,
+  files: [TrackedFile],
+) -> Bool {
   every path in gone {
-    before.has(path) and every file in files { (file.moved_from else file.path) != path }
+    before.has(path) and not project.files.has(path) and every file in files {
+      file.is_left_out() or (file.moved_from else file.path) != path
+    }
   }
 }
 
-// Returns the baseline's files that no tracked file continues.
-pub fn deleted(before: Map<Text, KnownFile>, files: [TrackedFile]) -> List<Text> {
-  claim are_deleted(result, before, files)
+// Returns the baseline's files that left the list, and that no tracked file continues. Files that
+// are left out, at either end, are ignored.
+pub fn deleted(before: Map<Text, KnownFile>, project: Project, files: [TrackedFile]) -> List<Text> {
+  claim are_deleted(result, before, project, files)
 
-  continued = Set.of(files.map(file => file.moved_from else file.path))
-  before.keys().filter(path => not continued.has(path))
+  continued =
+    Set.of(files.filter(file => not file.is_left_out()).map(file => file.moved_from else file.path))
+  before.keys().filter(path => {
+    not project.files.has(path)
+      and not continued.has(path)
+      and not (project.excludes_file(path) and project.excludes(home(path, before.get(path))))
+  })
 }
 
 pub spec fn has_move(files: [TrackedFile]) -> Bool {
@@ -281,15 +294,18 @@ pub spec fn has_move(files: [TrackedFile]) -> Bool {
 pub fn folders_in_doubt(
   before: Map<Text, KnownFile>,
   files: [TrackedFile],
+  deleted_paths: [Text],
   stated_moves: [(Text, Text)],
   gained_unmeasured: Bool,
 ) -> Set<Text> {
   claim result.is_empty() or has_move(files)
 
   stated = Set.of(stated_moves)
-  joined = files.filter(file => not before.has(file.path) and not file.made_one_of(stated))
+  joined = files.filter(
+    file => not before.has(file.path) and not file.made_one_of(stated) and not file.is_left_out()
+  )
   if joined.all(file => file.moved_from is none) { return Set() }
-  left = deleted(before, files).map(path => home(path, before.get(path)))
+  left = deleted_paths.map(path => home(path, before.get(path)))
 
   // One file that left and one that joined can only be paired in one way.
   if joined.size == 1 and left.is_empty() and not gained_unmeasured { return Set() }
@@ -300,22 +316,25 @@ pub fn folders_in_doubt(
   }
 
   // A folder that holds all of them has the same total however they're paired, unless one has no
-  // lines in the reports, and so takes them from the file that it's paired with.
+  // lines in the reports, and so takes them from the file that it's paired with, or is moving into
+  // or out of an excluded folder, and so counts or not by how it's paired.
   is_any_missing =
     gained_unmeasured or joined.any(file => not file.is_reported or file.known.lines == 0)
-  Set.of(held.filter((_, count) => is_any_missing or count < places.size).keys())
+  is_any_excluded = joined.any(file => file.is_excluded or not file.is_counted)
+  Set.of(held.filter((_, count) => is_any_missing or is_any_excluded or count < places.size).keys())
 }
 
-// The folder holds a file that left the list, joined it or is named by a report for the first time,
-// or it's where one that left was counted.
+// The folder holds a file that left the list, joined it or is named by a report for the first time
+// while not excluded, or it's where one that left was counted.
 pub spec fn is_involved(
   folder: Str,
   before: Baseline,
-  listed: Set<Text>,
+  project: Project,
   coverage: Coverage,
 ) -> Bool {
   opaque
 
+  listed = project.files
   (any path, known in before.files {
     not listed.has(path)
       and (paths.holds(folder, paths.parent(path))
@@ -326,7 +345,8 @@ pub spec fn is_involved(
     })
     or any path in listed {
       not before.files.has(path)
-        and (not before.unmeasured.has(path) or coverage.files.has(path))
+        and (not before.unmeasured.has(path)
+          or (coverage.files.has(path) and not project.excludes_file(path)))
         and paths.holds(folder, paths.parent(path))
     }
 }
@@ -344,25 +364,30 @@ pub proof fn new_files_are_involved(
   }
 
   claim every file in files {
-    before.files.has(file.path) or is_involved(file.folder(), before, project.files, coverage)
+    before.files.has(file.path) or is_involved(file.folder(), before, project, coverage)
   }
 }
 
 // Every other folder has the same total, however this run's files are paired.
-pub fn involved_folders(before: Baseline, listed: Set<Text>, coverage: Coverage) -> Set<Text> {
+pub fn involved_folders(before: Baseline, project: Project, coverage: Coverage) -> Set<Text> {
   claim every folder: Text {
-    result.has(folder) == is_involved(folder, before, listed, coverage)
+    result.has(folder) == is_involved(folder, before, project, coverage)
   }
 
+  listed = project.files
   gone = before.files.filter((path, _) => not listed.has(path))
   arrived = listed.filter(path => {
-    not before.files.has(path) and (coverage.files.has(path) or not before.unmeasured.has(path))
+    not before.files.has(path)
+      and (not before.unmeasured.has(path)
+        or (coverage.files.has(path) and not project.excludes_file(path)))
   })
 
   changed = Set.of(gone.keys()).union(before.unmeasured.difference(listed)).union(arrived)
   prove every path in changed {
     if listed.has(path) {
-      not before.files.has(path) and (not before.unmeasured.has(path) or coverage.files.has(path))
+      not before.files.has(path)
+        and (not before.unmeasured.has(path)
+          or (coverage.files.has(path) and not project.excludes_file(path)))
     } else {
       before.files.has(path) or before.unmeasured.has(path)
     }
@@ -370,7 +395,7 @@ pub fn involved_folders(before: Baseline, listed: Set<Text>, coverage: Coverage)
 
   prove every folder: Text, path: Text {
     if changed.has(path) and paths.holds(folder, paths.parent(path)) {
-      is_involved(folder, before, listed, coverage)
+      is_involved(folder, before, project, coverage)
     }
   }
 
