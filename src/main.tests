@@ -1294,6 +1294,25 @@ test "a move within an excluded folder doesn't fail the next run that judges it"
   })
 }
 
+test "a deleted file isn't taken to have moved to an excluded twin that was always there"
+    with scenarios {
+  with_project(() => {
+    _ = check_tree("a/x=10 a/y=10 gen/x=00", "--exclude gen")
+    outcome = check_tree("a/y=10 gen/x=00", "--exclude gen")
+    expect outcome.exit_code == 0 and notes_of(outcome) == "No longer listed: a/x\n"
+  })
+}
+
+test "an excluded twin that comes or goes doesn't tie with a move" with scenarios {
+  with_project(() => {
+    (earlier, later) = each(("gen/x=00", ""), ("", "gen/x=00"))
+    _ = check_tree("a/x=11 a/y=0 {earlier}")
+    outcome = check_tree("b/x=11 a/y=0 {later}", "--exclude gen")
+    expect outcome.exit_code == 0
+    expect notes_of(outcome) == "Moved: a/x to b/x\nStill counted in a: b/x\n"
+  })
+}
+
 // The rest of this file compares whole runs with a plain model of a project in which nothing moves.
 const model_files: List<Text> = ["a/x.py", "a/y.py", "a/c/z.py", "b/x.py"]
 const model_folders: List<Text> = [".", "a", "a/c", "b"]

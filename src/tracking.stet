@@ -186,7 +186,12 @@ fn find_moves(
 
   gone = before.files
     .filter((path, known) => known.lines > 0 and not project.files.has(path))
-    .map((path, known) => Candidate { path, fingerprint: known.fingerprint })
+    .map((path, known) => Candidate {
+      path,
+      fingerprint: known.fingerprint,
+      is_excluded: project.excludes_file(path),
+    })
+
   arrived = project.files.filter(path => not before.files.has(path)).map(path => Candidate {
     path,
     fingerprint: if coverage.files.get(path) is some(lines) and not lines.measured.is_empty() {
@@ -195,6 +200,7 @@ fn find_moves(
       none
     },
     was_unmeasured: before.unmeasured.has(path),
+    is_excluded: project.excludes_file(path),
   })
 
   moves.find(gone, arrived, stated)
