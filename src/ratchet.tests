@@ -492,13 +492,18 @@ test "a doubtful move holds back the folders that are involved, and no others" (
   expect judgment.suspects_move and without_pasts(judgment.next) == without_pasts(expected)
 }
 
-fn expect_same_as_first_time(story: Story, stated: [(Place, Place)]) {
+fn expect_same_as_first_time(
+  story: Story,
+  stated: [(Place, Place)],
+  excluded: Set<Folder> = Set(),
+) {
   before = replayed([story.run(1), story.run(2)])
   var stated_moves = stated.map(((from, to)) => ("{from.path()}.js", "{to.path()}.js"))
   stated_moves.push(("p/old", "r/new"))
-  mended = Run { ..story.run(3), stated_moves }
+  failing = story.run(3).excluding(excluded)
+  mended = Run { ..failing, stated_moves }
   first = mended.against(before)
-  again = mended.against(story.run(3).against(before).next)
+  again = mended.against(failing.against(before).next)
   expect again.slipped_count == first.slipped_count
   expect without_pasts(again.next).files == without_pasts(first.next).files
   expect again.next.standards.size == first.next.standards.size
@@ -541,6 +546,83 @@ test "that holds for a move onto a file that no report names, in a folder that i
   }
 
   expect_same_as_first_time(story, [(from, to)])
+}
+
+// The top can't be excluded, so it stands for a folder that has no files.
+fn Run.excluding(take self, folders: Set<Folder>) -> Run {
+  for folder in folders {
+    @project.exclude(if folder == :top { "empty" } else { folder.path() })
+  }
+
+  self
+}
+
+fn is_within(path: Str, folders: Set<Folder>) -> Bool {
+  folders.any(folder => folder != :top and path.starts_with(folder.prefix))
+}
+
+test "an excluded folder has no total, and keeps its standard unless the run is accepted" (
+  history: List<(Crowd, Set<Folder>)>,
+  crowd: Crowd,
+  excluded: Set<Folder>,
+  accepts: Bool,
+) {
+  before = replayed(history.map(((earlier, folders)) => run_of_crowd(earlier).excluding(folders)))
+  run = Run { ..run_of_crowd(crowd).excluding(excluded), accepts }
+  judgment = run.against(before)
+  for folder in Folder.all.filter(folder => is_within(folder.prefix, excluded)) {
+    expect not judgment.folders.has(folder.path())
+    expect judgment.next.standards.get(folder.path())
+      == if accepts { none } else { before.standards.get(folder.path()) }
+  }
+
+  expect run.against(judgment.next).next == judgment.next
+}
+
+test "while nothing moves, excluding files gives what deleting them would, with no note" (
+  files: Map<Place, (Source, Source)>,
+  was_excluded: Bool,
+  excluded: Set<Folder>,
+) {
+  earlier = run_of_crowd(Map.of_pairs(files.map((place, file) => (place, file.0))))
+  before = replayed([if was_excluded { earlier.excluding(excluded) } else { earlier }])
+  crowd = Map.of_pairs(files.map((place, file) => (place, file.1)))
+  judgment = run_of_crowd(crowd).excluding(excluded).against(before)
+
+  // A file that's measured for the first time could be taken for one of those that are deleted.
+  forgetful = Baseline {
+    ..before,
+    files: before.files.filter((path, _) => not is_within(path, excluded)),
+  }
+
+  kept = crowd.filter((place, _) => not is_within(place.path(), excluded))
+  without = run_of_crowd(kept).against(forgetful)
+  expect judgment.folders == without.folders and judgment.next.standards == without.next.standards
+  expect summary.file_notes(judgment) == summary.file_notes(without)
+}
+
+test "moving files into, out of or between excluded folders changes no verdict" (
+  tree: Tree,
+  excluded: Set<Folder>,
+  folders: Map<Name, Folder>,
+  covered: Map<Name, Covered>,
+) {
+  // A file can only move once the baseline has its lines.
+  before = replayed([run_of(tree), run_of(tree).excluding(excluded)])
+  edited = Map.of_pairs(
+    tree.map((name, file) => (name, File { ..file, covered: covered.get(name) else file.covered }))
+  )
+  in_place = run_of(edited).excluding(excluded).against(before)
+  expect run_of(moved(edited, folders)).excluding(excluded).against(before).slipped_count
+    == in_place.slipped_count
+}
+
+test "with folders excluded too, --moved does what it would have the first time" (
+  story: Story,
+  stated: List<(Place, Place)>,
+  excluded: Set<Folder>,
+) {
+  expect_same_as_first_time(story, stated, excluded)
 }
 
 // The rest of this file checks explanations, on a crowd that changes a little between runs.
@@ -606,7 +688,9 @@ fn Memory.seeing(take self, files: [TrackedFile]) -> Memory {
 }
 
 fn Memory.snapshot(self, folder: Str, files: [TrackedFile]) -> Snapshot {
-  counted = files.filter(file => file.known.lines > 0 and lies_in("{file.folder()}/", folder))
+  counted = files.filter(
+    file => file.is_counted and file.known.lines > 0 and lies_in("{file.folder()}/", folder)
+  )
   Map.of(counted, file => {
     number = @at_path[file.path].last() else panic("the file has been seen")
     (number, (Int(file.covered), Int(file.known.lines)))
@@ -735,4 +819,13 @@ test "so do those during and after a doubtful move" (story: Story, edits: Map<Na
   later = Story { ..story, edits }.run(3)
   mended = Run { ..later, stated_moves: [("p/old", "r/new")] }
   expect_explained_as_modeled([story.run(1), story.run(2), story.run(3), later, mended])
+}
+
+test "so do those of runs that exclude one folder or another" (
+  crowd: Crowd,
+  commits: List<(Commit, Set<Folder>)>,
+) {
+  var runs = runs_of(crowd, commits.map(commit => commit.0))
+  for at, (_, excluded) in commits { runs[at + 1] = runs[at + 1].excluding(excluded) }
+  expect_explained_as_modeled(runs)
 }
