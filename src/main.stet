@@ -40,6 +40,14 @@ Options is cli.Cli {
 data Stopped { message: Text }
 
 fn read_project(options: Options) -> Project {
+  // Just the folders that this command line names are excluded.
+  claim if succeeds {
+    every folder: Text {
+      result.excluded.has(folder)
+        == (any written in options.exclude { paths.clean(written) == folder })
+    }
+  }
+
   roots = options.root.map(text => {
     Root.parse(text)
       else fail Stopped { message: "--root: {text} names a folder outside the project" }
@@ -190,6 +198,12 @@ fn run_ratchet(options: Options) -> u8 {
       and judged.accepts == options.accept
       and identical(judged.project, listed)
       and identical(judged.coverage, united.coverage)
+  }
+
+  claim before Run.against(judged, _) {
+    last read_project(given) returned listed
+      and identical(given, options)
+      and identical(judged.project, listed)
   }
 
   // A complete run is always saved, to the baseline that was named, unless it's a dry run.

@@ -44,6 +44,8 @@ pub ListError is Shown {
 
 // Reads a list that has a path on each line, or a zero byte after each path.
 pub fn Project.parse(list: [u8], roots: [Root] = []) -> Project {
+  claim if succeeds { result.excluded.is_empty() }
+
   text = (list.utf8() else fail ListError.not_utf8).trim_prefix("\u{feff}")
   has_zeros = text.has(0)
   var files = Set<Text>(), by_ending = Map<Text, List<Text>>()
@@ -67,6 +69,16 @@ pub table ExcludeError | reason: Str {
 }
 
 pub fn Project.exclude(edit self, written: Str) {
+  claim fails
+    == (paths.clean(written) == paths.top
+      or not paths.is_inside(paths.clean(written))
+      or @files.has(paths.clean(written)))
+  claim if succeeds {
+    every folder: Text {
+      @excluded.has(folder) == ((old @excluded).has(folder) or folder == paths.clean(written))
+    }
+  }
+
   folder = paths.clean(written)
   if folder == paths.top { fail ExcludeError.top }
   if not paths.is_inside(folder) { fail ExcludeError.outside }
@@ -75,8 +87,12 @@ pub fn Project.exclude(edit self, written: Str) {
 }
 
 // Whether the folder was excluded, or is below one that was.
+pub spec fn Project.has_excluded(self, folder: Str) -> Bool {
+  any named in @excluded { paths.holds(named, folder) }
+}
+
 pub fn Project.excludes(self, folder: Str) -> Bool {
-  claim result == (any named in @excluded { paths.holds(named, folder) })
+  claim result == @has_excluded(folder)
 
   not @excluded.is_empty() and paths.folders_holding(folder).any(holder => @excluded.has(holder))
 }

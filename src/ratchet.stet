@@ -47,6 +47,15 @@ pub fn Run.against(self, before: Baseline) -> Judgment {
     }
   }
 
+  // An excluded folder has no total, so it can't slip, and its standard is neither set nor raised.
+  claim every folder: Text {
+    if @project.has_excluded(folder) {
+      not result.folders.has(folder)
+        and result.next.standards.get(folder)
+          == if @accepts { none } else { before.standards.get(folder) }
+    }
+  }
+
   claim if result.suspects_move {
     result.slipped_count > 0
       and (not result.deleted.is_empty() or has_move(result.files))
@@ -96,6 +105,7 @@ pub fn Run.against(self, before: Baseline) -> Judgment {
   files = @settle_if_harmless(tracked, start.standards, involved)
   proof tracking.settled_files_are_accounted_for(files, tracked, start.files, @project, @coverage)
   folders = totals(files)
+  proof tracking.excluded_folders_have_no_total(folders, files, @project)
   slipped_count = count_slipped(folders, before.standards)
   deleted = tracking.deleted(start.files, @project, files)
   unmeasured = tracking.untracked(@project.files, files)

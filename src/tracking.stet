@@ -51,8 +51,9 @@ pub spec fn is_in_right_folder(
 }
 
 spec fn is_rightly_excluded(file: TrackedFile, project: Project) -> Bool {
-  file.is_excluded == project.excludes_file(file.path)
-    and file.is_counted == not project.excludes(file.known.counted_in else paths.parent(file.path))
+  file.is_excluded == project.has_excluded(paths.parent(file.path))
+    and file.is_counted
+      == not project.has_excluded(file.known.counted_in else paths.parent(file.path))
 }
 
 spec fn counts_where_it_did(file: TrackedFile, before: Map<Text, KnownFile>) -> Bool {
@@ -546,6 +547,17 @@ spec fn TrackedFile.counts_toward(self, folder: Str) -> Bool {
     } else {
       folder == paths.top or (folder != @path and paths.holds(folder, @path))
     }
+}
+
+pub proof fn excluded_folders_have_no_total(
+  folders: Folders,
+  files: [TrackedFile],
+  project: Project,
+) {
+  require adds_up(folders, files), every file in files { is_rightly_excluded(file, project) }
+  claim every folder: Text {
+    if project.has_excluded(folder) { not folders.has(folder) }
+  }
 }
 
 pub fn totals(files: [TrackedFile]) -> Folders {
