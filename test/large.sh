@@ -49,3 +49,9 @@ cmp base.json raised.json
 expect_run 1 'lib/p7 needs 250 more covered lines.' --explain odd.xml
 test "$(grep -c '^  lib/.*: 25/50, was 50/50; not covered: 2, 4, .*, 50$' out)" = 20000
 cmp base.json raised.json
+
+# Excluding half of the folders leaves just the others, and those above them, to slip.
+excluded=$(awk 'BEGIN { for (i = 0; i < 1000; i++) print "--exclude lib/p" i }')
+expect_run 1 'FAIL: 1,002 folders slipped.' $excluded --explain odd.xml
+test "$(grep -c '^  lib/.*: 25/50, was 50/50; not covered: ' out)" = 10000
+cmp base.json raised.json
