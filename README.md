@@ -23,12 +23,13 @@ Run it again without the Windows report, and it fails, since `cart` and the top 
 | `--files LIST` | Gives the project's files, as paths from its top, with a line or a zero byte for each. |
 | `--baseline FILE` | Names the JSON file of standards, which the first run creates. |
 | `--root PATH[=FOLDER]` | Says where a machine keeps the project, or one folder of it. It can be repeated. |
+| `--exclude FOLDER` | Leaves out a folder, such as generated or vendored code, with all that's below it. It can be repeated. |
 | `--moved OLD=NEW` | States a file's move that wasn't recognized. It can be repeated. |
 | `--dry-run` | Gives the verdict, and saves nothing. |
 | `--explain` | Says what each slipped folder needs, and which files and lines are to blame. |
 | `--accept` | Makes this run the baseline. Nothing else lowers a standard. |
 
-It exits with 0 for a pass or an accepted run, 1 for a slip, and 2 if it couldn't run. It exits with 3, and saves nothing, if a report was rejected or no listed line was measured.
+It exits with 0 for a pass or an accepted run, 1 for a slip, and 2 if it couldn't run. It exits with 3, and saves nothing, if a report was rejected or no listed line was measured outside the excluded folders.
 
 In the table, "improved" means that the folder's standard rose, or would have without `--dry-run`. A folder that's above its standard shows "not raised" if an ambiguous path or a doubtful move holds it back, or the run is INCOMPLETE.
 
@@ -36,11 +37,17 @@ In the table, "improved" means that the folder's standard rose, or would have wi
 
 While an ambiguous path has a line that its report didn't run, no standard rises in any folder toward which a file that it could mean counts, or would count if measured. That includes the top.
 
+**Excluding folders.** Give each as a path from the top of the project, with no wildcards, and keep its files in the list. `--exclude gen` takes in `gen/deep`, but not `general` or `a/gen`. It needn't hold any file. The top, a listed file, an absolute path and a path outside the project are refused with exit code 2.
+
+The files there count toward no folder, not even the top, and get no row, warning or note. There are two exceptions. A path that could mean two listed files is still reported as ambiguous, though an excluded file holds no folder back. And a file that moves into an excluded folder is "still counted in" its old one until the move settles, as below, so that moving it neither fails a run nor hides a drop.
+
+The option isn't remembered. An excluded folder keeps any standard and last good run that it has, until `--accept`, and is judged by them in a run that doesn't exclude it. Excluding well-tested code can make the folders above it slip, and `--explain` then shows its files as "gone".
+
 **Moves.** A file that leaves the list is recognized in a new one by its name, or by having the same measured lines. It's "still counted in" its old folder until a run passes with it there, and no folder would slip with it in its new one. Moves into or out of the same folder wait for each other, and a run with `--moved` may leave other moves for a later one. To settle a move sooner, use `--accept` on a run that passes.
 
 The sources aren't read, so a move is a guess, and it can be wrong either way. Read the "Moved", "Still counted in" and "No longer listed" lines.
 
-If a run fails where another pairing might have passed, it holds back the folders involved, so that you can run it again with `--moved`. Those are the folders where a file lies or counts that left the list, joined it or is named by a report for the first time, and all the folders above them. Every other folder is saved as usual, with its files. A run that passes is saved with its guesses, so use `--dry-run` to see them first.
+If a run fails where another pairing might have passed, it holds back the folders involved, so that you can run it again with `--moved`. Those are the folders where a file lies or counts that left the list, joined it or is named by a report for the first time while not excluded, and all the folders above them. Every other folder is saved as usual, with its files. A run that passes is saved with its guesses, so use `--dry-run` to see them first.
 
 **Explaining a slip.** With `--explain`, a run that fails prints this between the table and the verdict:
 
@@ -52,27 +59,30 @@ a needs 4 more covered lines.
 
 Each slipped folder is compared with its *last good run*, the last saved run that left its coverage exactly at its standard, unless a doubtful move held it back. Every saved run keeps what that needs in the baseline. A file's *loss* is the standard's share of the lines that it has gained since then, less the covered lines that it has gained. So at 50%, a new file at 1/6 has lost 2, and so has a deleted one at 4/4. Files with a loss are listed, greatest first, unless the same line appears under a folder further down.
 
-A moved file is compared with its former self, under the folder that it counts in, and shown by its latest path. "Gone" means deleted or counting elsewhere, and "new here" that it didn't count toward this folder. A range of lines ends only at a covered one. With a baseline from before `--explain`, a folder says "No earlier counts were saved" until it has had a good run. Older builds refuse a baseline that this one has written, so upgrade every machine that shares it.
+A moved file is compared with its former self, under the folder that it counts in, and shown by its latest path. "Gone" means deleted, excluded or counting elsewhere, and "new here" that it didn't count toward this folder. A range of lines ends only at a covered one. With a baseline from before `--explain`, a folder says "No earlier counts were saved" until it has had a good run. Older builds refuse a baseline that this one has written, so upgrade every machine that shares it.
 
 ## Limits
 - **An ambiguous path's lines are left out** of the percentages and the verdict, and so out of a new folder's first standard, of what `--accept` saves, and of the size that's remembered for a file in case it goes missing. A standard that's set from those can be too high, and then needs `--accept` once the path is settled. So settle the path first, with `--root`.
 - **A deleted file can be mistaken for an unrelated one** that has its name or its line numbers. If `a/old.js` is deleted as an untested `b/new.js` with the same lines is added, the new file counts in `a`, and `b` goes on passing at 100%. Folders that hold both paths, such as the top, still count it. To prevent this, let a run save the deletion before you add the file. A namesake that's added with it can be mistaken for it even if no report measures it, and then counts as missing until `--accept`.
 - **A move can be missed,** if the evidence is tied, or the file changed both its name and its lines. It then counts as a deletion and a new file, or as just a deletion if it lost its report too. That can fail a run or hide a drop, so state it with `--moved`.
 - **No file moves onto a path that the baseline has,** even with `--moved`. That counts as a deletion and an edit, which can fail a run. Let a run save the deletion of the file that's in the way before you move the other, or use `--accept`.
+- **A move out of an excluded folder is followed only if the baseline has the file's lines,** from a run that didn't exclude it. It then counts toward no folder until the move settles. Otherwise it's a new file, which can fail a run. Moves into and out of an excluded folder don't wait for that folder's standard, so they can fail a later run that doesn't exclude it.
+- **Renaming an excluded folder that has a standard** leaves its files counting under the old name, so exclude both names until `--accept`. A file that's newly generated can also be mistaken for a deleted one, as above.
 - **The baseline doesn't know which reports to expect.** If one is left off, and it alone measured some untested lines of a file that other reports also measure, the standard rises too far, until `--accept`. Name each report on the command line, with no wildcard, so that one that's missing is rejected and nothing is saved.
 - **Absolute paths need no `--root`,** so a library's `/usr/lib/x/util.py` covers a `util.py` at the top of your project, with no warning. To prevent this, give a `--root` for each machine.
-- **The baseline is larger while folders have different last good runs.** When they all share one, each file takes one more line, which added 22% for 100,000 files, and less in deep folders. An emptied folder keeps its last good run, so renaming the folder that held all those files tripled the baseline. To forget emptied folders, use `--accept` on a run that passes.
+- **The baseline is larger while folders have different last good runs.** When they all share one, each file takes one more line, which added 22% for 100,000 files, and less in deep folders. An emptied folder keeps its last good run, so renaming the folder that held all those files tripled the baseline. An excluded folder keeps its own too, and excluding half of those files added 45%. To forget emptied and excluded folders, use `--accept` on a run that passes.
 
 ## What's proved
 The proofs start from what the Go code returns for each report, and end at the exit code and the bytes that are handed over to be saved.
 
 - **Lines.** Every report on the command line is read, and one is rejected only if reading or parsing it fails. A line is covered exactly when an accepted report ran it under a path that was matched to its file, and measured exactly when one listed it. So repeating or reordering reports changes no line.
 - **Paths.** A path is matched exactly when it could mean one listed file and no other. Every other path is returned to be reported. This takes as given how a path is cleaned, joined to a source and placed under a root, which is only tested.
-- **Totals.** A folder's total is the sum of the files that count in it or below it. Each listed file that has measured lines counts once, with just those lines, and no unlisted file counts.
-- **Missing files.** Without `--accept`, a listed file that the baseline has, and that no report gives any lines, counts its former lines as not covered, and stays in the baseline. Following one that moved as well is only tested.
-- **The verdict.** A run that reaches a verdict exits with 3 exactly when a report was rejected or no listed line was measured. Otherwise it exits with 1 exactly when some folder is below its standard, with no rounding, and `--accept` wasn't given. That a dry run takes those standards from the baseline's file is only tested.
+- **Totals.** A folder's total is the sum of the files that count in it or below it. Each listed file that has measured lines counts once, with just those lines, unless the folder that it counts in is excluded, and then it counts nowhere. No unlisted file counts.
+- **Missing files.** Without `--accept`, a listed file that the baseline has, and that no report gives any lines, stays in the baseline, and counts its former lines as not covered unless it counts in an excluded folder. Following one that moved as well is only tested.
+- **The verdict.** A run that reaches a verdict exits with 3 exactly when a report was rejected or no listed line was measured outside the excluded folders. Otherwise it exits with 1 exactly when some folder is below its standard, with no rounding, and `--accept` wasn't given. That a dry run takes those standards from the baseline's file is only tested.
 - **The baseline.** Without `--accept`, the bytes that are saved read back with every standard that the file held, and none lower. Each becomes the better of what it was and the run's coverage, except in the two cases below, where it stays as it was.
-- **Ambiguity.** An existing standard stays if a file that may have lost untested lines to an ambiguous path counts toward its folder, or lies there and has never been counted. Finding those files is only tested.
+- **Ambiguity.** An existing standard stays if a file that may have lost untested lines to an ambiguous path counts toward its folder, or lies there, isn't excluded and has never been counted. Finding those files is only tested.
+- **Exclusions.** The folders that are excluded are just those that the command line names, once their paths are cleaned, and those below them. Such a folder has no total, so it never slips. Its standard stays exactly as it was, and it gets none if it had none, except that `--accept` removes it. Keeping its last good run, and printing no note about its files, are only tested.
 - **Doubtful moves.** A failing run which both lost a file and gained one may hold back the folders involved. It then keeps just their standards and the files that count in them as they were, and adds no path to the baseline and removes none. Which of those runs do is only tested.
 - **"improved".** That word is chosen only for a folder whose coverage is its standard in the result that's saved, or that a dry run would have saved. Laying out the table is only tested.
 - **Saving.** A run whose verdict is 0 or 1 has saved that result, unless it's a dry run. A dry run, or one with a rejected report, writes no file, and no run saves anything but the baseline. Locking and replacing that file are left to Stet's `io.update`.
@@ -89,6 +99,8 @@ The proofs start from what the Go code returns for each report, and end at the e
 - On generated projects whose list doesn't change, that an ambiguous path lifts no standard higher than matching it would.
 - On generated projects, that `--moved` gives the same verdict and standards after a doubtful move has failed a run, even while earlier moves are waiting.
 - On generated projects whose files are edited, moved, deleted and brought back, that explanations agree with a plain model that keeps each last good run whole. Also that each slipped folder has a file listed under it or below it, that a repeated run is explained in the same way, and that remembering rewrites the baseline only when a last good run changes.
+- On generated projects, that excluding files gives the totals, standards and notes that deleting them silently would while nothing moves, and that moving files into, out of or between excluded folders changes no verdict if the baseline has their lines and each has its own name and size. The tests of `--moved` after a doubtful move, and of explanations, are also run with folders excluded.
+- That a project which never uses `--exclude` gets the answers that it did before. By hand, 1,200 random runs gave the same output and the same baseline, byte for byte, as the build before it.
 - That `--explain` changes no other output, no exit code and nothing that's saved, that older baselines open, and that a shared last good run adds at most half to the baseline.
 - That the baseline survives a kill, a power loss, a failing disk and two runs at once, and that a damaged one stops the run.
 - A run on a million lines. By hand, a 146 MB report of 100,000 files took 12 seconds and about 500 MB in the larger of its two processes. With `--explain` and every one of 100,000 files to blame, a run took 11 seconds and 520 MB.
