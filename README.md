@@ -75,18 +75,20 @@ A moved file is compared with its former self, under the folder that it counts i
 ## What's proved
 The proofs start from what the Go code returns for each report, and end at the exit code and the bytes that are handed over to be saved.
 
+A file *counts in* its own folder, or in its old one while a move waits to settle. Which file moved where is a guess that's only tested, and every rule below takes it as given. So a file that's outside the excluded folders counts nowhere if it's taken for one that left them, and a file that's inside them still counts if it's taken for one that moved in.
+
 - **Lines.** Every report on the command line is read, and one is rejected only if reading or parsing it fails. A line is covered exactly when an accepted report ran it under a path that was matched to its file, and measured exactly when one listed it. So repeating or reordering reports changes no line.
-- **Paths.** A path is matched exactly when it could mean one listed file and no other. Every other path is returned to be reported. This takes as given how a path is cleaned, joined to a source and placed under a root, which is only tested.
-- **Totals.** A folder's total is the sum of the files that count in it or below it. Each listed file that has measured lines counts once, with just those lines, unless the folder that it counts in is excluded, and then it counts nowhere. No unlisted file counts.
-- **Missing files.** Without `--accept`, a listed file that the baseline has, and that no report gives any lines, stays in the baseline, and counts its former lines as not covered unless it counts in an excluded folder. Following one that moved as well is only tested.
+- **Paths.** A path is matched exactly when it could mean one listed file and no other. Every other path is set aside for a warning. Printing that warning, and how a path is cleaned, joined to a source and placed under a root, are only tested.
+- **Totals.** A folder's total is the sum of the files that count in it or below it. Each listed file that has measured lines counts once, with just those lines. No unlisted file adds to any total, nor does one that counts in an excluded folder.
+- **Missing files.** Without `--accept`, a file that's still listed stays in the baseline when no report gives it any lines. Its former lines count as not covered, unless it counts in an excluded folder. Following one that has also moved is only tested.
 - **The verdict.** A run that reaches a verdict exits with 3 exactly when a report was rejected or no listed line was measured outside the excluded folders. Otherwise it exits with 1 exactly when some folder is below its standard, with no rounding, and `--accept` wasn't given. That a dry run takes those standards from the baseline's file is only tested.
-- **The baseline.** Without `--accept`, the bytes that are saved read back with every standard that the file held, and none lower. Each becomes the better of what it was and the run's coverage, except in the two cases below, where it stays as it was.
-- **Ambiguity.** An existing standard stays if a file that may have lost untested lines to an ambiguous path counts toward its folder, or lies there, isn't excluded and has never been counted. Finding those files is only tested.
-- **Exclusions.** The folders that are excluded are just those that the command line names, once their paths are cleaned, and those below them. Such a folder has no total, so it never slips. Its standard stays exactly as it was, and it gets none if it had none, except that `--accept` removes it. Keeping its last good run, and printing no note about its files, are only tested.
-- **Doubtful moves.** A failing run which both lost a file and gained one may hold back the folders involved. It then keeps just their standards and the files that count in them as they were, and adds no path to the baseline and removes none. Which of those runs do is only tested.
-- **"improved".** That word is chosen only for a folder whose coverage is its standard in the result that's saved, or that a dry run would have saved. Laying out the table is only tested.
-- **Saving.** A run whose verdict is 0 or 1 has saved that result, unless it's a dry run. A dry run, or one with a rejected report, writes no file, and no run saves anything but the baseline. Locking and replacing that file are left to Stet's `io.update`.
-- **Moves.** A move is always from a path that left the list to one that the baseline lacks. Without `--accept`, a run gets the verdict that it would with each moved file in its old folder. That rests on a check in every run, that the moves which it settles make no folder slip. When a move settles is only tested. Which file is paired with which is only tested, and can be wrong, as "Limits" above says.
+- **The baseline.** Without `--accept`, the bytes that are saved read back with every standard that the file held, and none lower. Each becomes the better of what it was and the run's coverage, unless ambiguity, an exclusion or a doubtful move keeps it as it was.
+- **Ambiguity.** Without `--accept`, a folder's existing standard doesn't rise while an ambiguous path may hide untested lines of a file that counts toward it, or would if it were measured. Finding those files is only tested.
+- **Exclusions.** Just the folders that `--exclude` names, and those below them, are excluded. Such a folder has no total, so it never slips. Its standard stays exactly as it was, and it gets none if it had none, except that `--accept` removes it. Reading each spelling of its name, keeping its last good run, and printing no note about its files, are only tested.
+- **Doubtful moves.** A run holds folders back for a doubtful move only if it fails, and has both lost a file and gained one. It then leaves the folders involved as they were, with their standards and the files that count in them, and saves the others. It adds no path to the baseline and removes none. It isn't proved that a run holds back whenever `--moved` could have made it pass, and one that lost an excluded file may not.
+- **"improved".** A folder is called that only if its coverage is saved as its standard, or would have been without `--dry-run`. Laying out the table is only tested.
+- **Saving.** A run that exits with 0 or 1 has saved its result, unless it's a dry run. A dry run, or one with a rejected report, writes no file, and no run saves anything but the baseline. That a run which measured nothing saves nothing is only tested. Locking and replacing that file are left to Stet's `io.update`.
+- **Moves.** A move is always from a path that left the list to one that the baseline lacks. Without `--accept`, a run gets the verdict that it would with each moved file in its old folder. That settling moves makes no folder slip is checked in every run, which stops if it would. When a move settles is only tested.
 - **Explanations.** The number of lines that a folder needs is the fewest that meet its standard. Given each file's counts now and in a run that was exactly at the standard, the files that are blamed are just those with a loss, greatest first. There's at least one if the counts now are below the standard, and none whose counts are unchanged. Remembering and finding those counts, breaking ties, leaving out repeated lines and printing are only tested.
 
 ## What's only tested
