@@ -1313,6 +1313,60 @@ test "an excluded twin that comes or goes doesn't tie with a move" with scenario
   })
 }
 
+test "regenerating an excluded folder takes no new file out of the totals" with scenarios {
+  with_project(() => {
+    _ = check_tree("a/x.py=1111 gen/g.py=111")
+    options = each("", "--moved gen/g.py=a/new.py")
+    expect check_tree("a/new.py=000 a/x.py=1111 gen/h.py=11111", "--exclude gen {options}")
+      == CommandResult {
+        exit_code: 1,
+        stdout: """
+          Folder      Coverage       Standard  Result
+          .       57.14% (4/7)  100.00% (7/7)  SLIPPED
+          a       57.14% (4/7)  100.00% (4/4)  SLIPPED
+          FAIL: 2 folders slipped. Updated the baseline.
+
+          """,
+      }
+  })
+}
+
+test "an excluded file doesn't stand in for one that was deleted" with scenarios {
+  with_project(() => {
+    _ = check_tree("a/util.py=00 a/x.py=1111")
+    options = each("", "--moved a/util.py=gen/util.py")
+    expect check_tree("a/x.py=1100 gen/util.py={"1".repeat(20)}", "--exclude gen {options}")
+      == CommandResult {
+        exit_code: 1,
+        stdout: """
+          No longer listed: a/util.py
+          Folder      Coverage      Standard  Result
+          .       50.00% (2/4)  66.66% (4/6)  SLIPPED
+          a       50.00% (2/4)  66.66% (4/6)  SLIPPED
+          FAIL: 2 folders slipped. Updated the baseline.
+
+          """,
+      }
+  })
+}
+
+test "an excluded folder can be renamed, and excluded by its new name" with scenarios {
+  with_project(() => {
+    _ = check_tree("a/y.py=1111 vendor/x.py=1000")
+    _ = check("--exclude vendor tree.xml")
+    expect check_tree("a/y.py=1111 third/x.py=1000", "--exclude third") == CommandResult {
+      stdout: """
+        No longer listed: vendor/x.py
+        Folder       Coverage       Standard  Result
+        .       100.00% (4/4)  100.00% (4/4)  held
+        a       100.00% (4/4)  100.00% (4/4)  held
+        PASS: no folder is below its standard. Updated the baseline.
+
+        """,
+    }
+  })
+}
+
 // The rest of this file compares whole runs with a plain model of a project in which nothing moves.
 const model_files: List<Text> = ["a/x.py", "a/y.py", "a/c/z.py", "b/x.py"]
 const model_folders: List<Text> = [".", "a", "a/c", "b"]
