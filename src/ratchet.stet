@@ -2,9 +2,10 @@
 import ./baseline { Baseline }
 import ./coverage { Coverage }
 import ./history { History }
+import ./paths
 import ./project { Project }
 import ./standards { better, compare, count_slipped, meets, never_lower, raise }
-import ./tally { Folders }
+import ./tally { Folders, has_total }
 import ./tracking {
   TrackedFile, accounts_for, adds_up, are_deleted, are_same_or_settled, has_move, is_involved,
   is_uncertain, remembers, totals,
@@ -55,6 +56,18 @@ pub fn Run.against(self, before: Baseline) -> Judgment {
           == if @accepts { none } else { before.standards.get(folder) }
     }
   }
+
+  // Whatever has moved, a file counts toward the top exactly when it lies outside those folders.
+  claim has_total(
+    result.folders,
+    paths.top,
+    result.files.sum(file => if @project.excludes_file(file.path) { 0 } else { file.covered }),
+    result.files.sum(file => if @project.excludes_file(file.path) {
+      0
+    } else {
+      Int(file.known.lines)
+    }),
+  )
 
   claim if result.suspects_move {
     result.slipped_count > 0

@@ -601,6 +601,43 @@ test "while nothing moves, excluding files gives what deleting them would, with 
   expect summary.file_notes(judgment) == summary.file_notes(without)
 }
 
+test "the top has just the listed files outside the excluded folders, whatever moved" (
+  history: List<(Crowd, Set<Folder>)>,
+  crowd: Crowd,
+  excluded: Set<Folder>,
+  stated: List<(Place, Place)>,
+) {
+  before = replayed(history.map(((earlier, folders)) => run_of_crowd(earlier).excluding(folders)))
+  measured =
+    Map.of_pairs(crowd.map((place, file) => (place, Source { ..file, mention: :measured })))
+  stated_moves = stated.map(((from, to)) => (from.path(), to.path()))
+  judgment = Run { ..run_of_crowd(measured).excluding(excluded), stated_moves }.against(before)
+  outside = measured.filter((place, _) => not is_within(place.path(), excluded)).values()
+  expect (judgment.folders.get(".")?.lines else 0) == outside.sum(file => file.size())
+  expect (judgment.folders.get(".")?.covered else 0)
+    == outside.sum(file => min(file.covered, file.size()))
+}
+
+test "whatever becomes of the excluded files, a run says the same and saves the same standards" (
+  history: List<Crowd>,
+  crowd: Crowd,
+  regenerated: Crowd,
+  excluded: Set<Folder>,
+) {
+  before = baseline_after_crowds(history)
+  var other = crowd.filter((place, _) => not is_within(place.path(), excluded))
+  for place, file in regenerated {
+    if is_within(place.path(), excluded) { other[place] = file }
+  }
+
+  // Neither run leaves an excluded folder with no file at all.
+  kept = excluded.filter(folder => folder != :top).map(folder => "{folder.prefix}kept")
+  one = run_of_crowd(crowd, kept).excluding(excluded).against(before)
+  another = run_of_crowd(other, kept).excluding(excluded).against(before)
+  expect one.folders == another.folders and one.next.standards == another.next.standards
+  expect summary.file_notes(one) == summary.file_notes(another)
+}
+
 test "moving files into, out of or between excluded folders changes no verdict" (
   tree: Tree,
   excluded: Set<Folder>,
