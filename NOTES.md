@@ -1,17 +1,12 @@
 # Notes
 
-## Open questions
-- Should a path that could only mean excluded files still be called "Ambiguous"? `--exclude` is meant to give no warnings about them, but rule 3 outranks that, so it's reported. It holds no folder back.
-- Should a file that moves into an excluded folder stop counting at once? Excluded files are meant to count toward nothing, but that could fail a run or hide a drop, and rule 6 outranks it. So it counts in its old folder, with the usual notes, until the move settles.
-- Should the baseline keep the lines of files that have only ever been excluded? It doesn't, so that regenerating them doesn't rewrite it. But one that moves out is then a new file, as one that was never measured would be, and can fail a run.
-
 ## Rules that must always hold
 1. A line is covered exactly when some accepted report ran it.
 2. Supplying a report twice, or the reports in another order, changes no percentage.
 3. A path that could mean two files is reported and left unmatched.
 4. The baseline never drops unless I ask for that, even in a crash or when two runs overlap.
 5. A run fails if any folder that it doesn't exclude is below its standard, by however little, and the standard rises wherever coverage is known to have improved.
-6. Moving a file doesn't fail a run, and doesn't hide a drop.
+6. Moving a file doesn't fail a run, and doesn't hide a drop, unless either end of the move is excluded.
 7. A file that drops out of the reports never makes the project look better than it did with the lines that were last matched to that file.
 8. In a run where no file has left the list, leaving an ambiguous path unmatched never lifts an existing standard higher than matching it in that run would have.
 9. A folder that's shown as "improved" has that coverage as its standard afterwards, unless it's a dry run.
@@ -22,6 +17,7 @@
 14. When all folders share their last good run, remembering it makes a large project's baseline half as big again at most, however deep its folders are. That's measured against a baseline with all of that run's files, since those deleted since have to be remembered.
 15. An excluded folder never slips, and no run that excludes it sets or raises its standard.
 16. A project that never uses `--exclude` gets the answers and the baseline that it would if there were no such option.
+17. A listed file with measured lines counts toward the top exactly when it lies outside the excluded folders.
 
 ## Other rules
 - A folder's percentage covers all the files below it, and is printed rounded down. A folder with no measured lines isn't shown.
@@ -61,8 +57,8 @@
 - Remembered counts that don't add up to their folder's standard, as after an edit by hand or a merge, are treated as not saved.
 - The number of lines that a folder needs is written with commas, as the verdict's number of folders is.
 - `--exclude` takes a folder from the top of the project, in any spelling, with all that's below it. `*` is an ordinary character. The top, a listed file, an absolute path and a path outside the project are refused.
-- An excluded file counts toward no folder and gets no note, and a run that measures only such files is INCOMPLETE. It's still matched to report paths, so it can make one ambiguous, but it holds no folder back for that.
+- An excluded file counts toward no folder and gets no note, and a run that measures only such files is INCOMPLETE. It's still matched to report paths, so it can make one ambiguous, even one that could mean only excluded files, but it holds no folder back for that.
 - `--exclude` isn't remembered. An excluded folder keeps its standard, its last good run and its files' sizes until `--accept`, and is judged by them in a run that doesn't exclude it. The folders above it can slip, and its files are then "gone".
-- An excluded file that the baseline has no lines for is listed there as if no report named it. So adding or removing one rewrites the baseline, and once it's saved, only `--moved` makes it the end of a move.
-- A move into or out of an excluded folder settles when the folders that aren't excluded allow it. While one that moved out waits, it counts toward no folder. One that moved in and settles at once is shown as "No longer listed". A move between excluded folders waits, with no note, for a run that doesn't exclude both.
-- Where evidence for a move is tied between excluded files and others, the others are paired first. Losing an excluded file makes no move doubtful, but gaining one can, since a lost file may have gone there.
+- An excluded file that the baseline has no lines for is listed there as if no report named it. So adding or removing one rewrites the baseline.
+- A waiting file that lies in an excluded folder goes on waiting in a later run that doesn't exclude it. If only its old folder is excluded, a run that passes settles its move.
+- Gaining or losing an excluded file makes no move doubtful, and doesn't involve a folder in one.

@@ -39,7 +39,9 @@ While an ambiguous path has a line that its report didn't run, no standard rises
 
 **Excluding folders.** Give each as a path from the top of the project, with no wildcards, and keep its files in the list. `--exclude gen` takes in `gen/deep`, but not `general` or `a/gen`. It needn't hold any file. The top, a listed file, an absolute path and a path outside the project are refused with exit code 2.
 
-The files there count toward no folder, not even the top, and get no row, warning or note. There are two exceptions. A path that could mean two listed files is still reported as ambiguous, though an excluded file holds no folder back. And a file that moves into an excluded folder is "still counted in" its old one until the move settles, as below, so that moving it neither fails a run nor hides a drop.
+The files there count toward no folder, not even the top, and get no row, warning or note. But a path that could mean two listed files is still reported as ambiguous, even if both are excluded. An excluded file holds no folder back for that.
+
+No move is followed from or to an excluded folder, even with `--moved`. Moving in is a deletion, and moving out makes a new file, so either can fail a run. A file whose move was already waiting (below) counts nowhere if it lies in an excluded folder, and where it lies if only its old folder is excluded.
 
 The option isn't remembered. An excluded folder keeps any standard and last good run that it has, until `--accept`, and is judged by them in a run that doesn't exclude it. Excluding well-tested code can make the folders above it slip, and `--explain` then shows its files as "gone".
 
@@ -47,7 +49,7 @@ The option isn't remembered. An excluded folder keeps any standard and last good
 
 The sources aren't read, so a move is a guess, and it can be wrong either way. Read the "Moved", "Still counted in" and "No longer listed" lines.
 
-If a run fails where another pairing might have passed, it holds back the folders involved, so that you can run it again with `--moved`. Those are the folders where a file lies or counts that left the list, joined it or is named by a report for the first time while not excluded, and all the folders above them. Every other folder is saved as usual, with its files. A run that passes is saved with its guesses, so use `--dry-run` to see them first.
+If a run fails where another pairing might have passed, it holds back the folders involved, so that you can run it again with `--moved`. Those are the folders where a file lies or counts that left the list, joined it or is named by a report for the first time, unless it's excluded, and all the folders above them. Every other folder is saved as usual, with its files. A run that passes is saved with its guesses, so use `--dry-run` to see them first.
 
 **Explaining a slip.** With `--explain`, a run that fails prints this between the table and the verdict:
 
@@ -66,8 +68,7 @@ A moved file is compared with its former self, under the folder that it counts i
 - **A deleted file can be mistaken for an unrelated one** that has its name or its line numbers. If `a/old.js` is deleted as an untested `b/new.js` with the same lines is added, the new file counts in `a`, and `b` goes on passing at 100%. Folders that hold both paths, such as the top, still count it. To prevent this, let a run save the deletion before you add the file. A namesake that's added with it can be mistaken for it even if no report measures it, and then counts as missing until `--accept`.
 - **A move can be missed,** if the evidence is tied, or the file changed both its name and its lines. It then counts as a deletion and a new file, or as just a deletion if it lost its report too. That can fail a run or hide a drop, so state it with `--moved`.
 - **No file moves onto a path that the baseline has,** even with `--moved`. That counts as a deletion and an edit, which can fail a run. Let a run save the deletion of the file that's in the way before you move the other, or use `--accept`.
-- **A move out of an excluded folder is followed only if the baseline has the file's lines,** from a run that didn't exclude it. It then counts toward no folder until the move settles. Otherwise it's a new file, which can fail a run. Moves into and out of an excluded folder don't wait for that folder's standard, so they can fail a later run that doesn't exclude it.
-- **Renaming an excluded folder that has a standard** leaves its files counting under the old name, so exclude both names until `--accept`. A file that's newly generated can also be mistaken for a deleted one, as above.
+- **Files that move within an excluded folder** are deleted and new to a later run that doesn't exclude it, which can fail that run.
 - **The baseline doesn't know which reports to expect.** If one is left off, and it alone measured some untested lines of a file that other reports also measure, the standard rises too far, until `--accept`. Name each report on the command line, with no wildcard, so that one that's missing is rejected and nothing is saved.
 - **Absolute paths need no `--root`,** so a library's `/usr/lib/x/util.py` covers a `util.py` at the top of your project, with no warning. To prevent this, give a `--root` for each machine.
 - **The baseline is larger while folders have different last good runs.** When they all share one, each file takes one more line, which added 22% for 100,000 files, and less in deep folders. An emptied folder keeps its last good run, so renaming the folder that held all those files tripled the baseline. An excluded folder keeps its own too, and excluding half of those files added 45%. To forget emptied and excluded folders, use `--accept` on a run that passes.
@@ -75,20 +76,20 @@ A moved file is compared with its former self, under the folder that it counts i
 ## What's proved
 The proofs start from what the Go code returns for each report, and end at the exit code and the bytes that are handed over to be saved.
 
-A file *counts in* its own folder, or in its old one while a move waits to settle. Which file moved where is a guess that's only tested, and every rule below takes it as given. So a file that's outside the excluded folders counts nowhere if it's taken for one that left them, and a file that's inside them still counts if it's taken for one that moved in.
+A file *counts in* its own folder, or in its old one while a move waits to settle. Which file moved where is a guess that's only tested, and every rule below takes it as given.
 
 - **Lines.** Every report on the command line is read, and one is rejected only if reading or parsing it fails. A line is covered exactly when an accepted report ran it under a path that was matched to its file, and measured exactly when one listed it. So repeating or reordering reports changes no line.
 - **Paths.** A path is matched exactly when it could mean one listed file and no other. Every other path is set aside for a warning. Printing that warning, and how a path is cleaned, joined to a source and placed under a root, are only tested.
-- **Totals.** A folder's total is the sum of the files that count in it or below it. Each listed file that has measured lines counts once, with just those lines. No unlisted file adds to any total, nor does one that counts in an excluded folder.
-- **Missing files.** Without `--accept`, a file that's still listed stays in the baseline when no report gives it any lines. Its former lines count as not covered, unless it counts in an excluded folder. Following one that has also moved is only tested.
+- **Totals.** A folder's total is the sum of the files that count in it or below it. Each listed file that has measured lines counts once, with just those lines. No unlisted file adds to any total. A listed one counts toward the top exactly when it lies outside the excluded folders, whatever has moved.
+- **Missing files.** Without `--accept`, a file that's still listed stays in the baseline when no report gives it any lines. Its former lines count as not covered, unless it's excluded. Following one that has also moved is only tested.
 - **The verdict.** A run that reaches a verdict exits with 3 exactly when a report was rejected or no listed line was measured outside the excluded folders. Otherwise it exits with 1 exactly when some folder is below its standard, with no rounding, and `--accept` wasn't given. That a dry run takes those standards from the baseline's file is only tested.
 - **The baseline.** Without `--accept`, the bytes that are saved read back with every standard that the file held, and none lower. Each becomes the better of what it was and the run's coverage, unless ambiguity, an exclusion or a doubtful move keeps it as it was.
 - **Ambiguity.** Without `--accept`, a folder's existing standard doesn't rise while an ambiguous path may hide untested lines of a file that counts toward it, or would if it were measured. Finding those files is only tested.
 - **Exclusions.** Just the folders that `--exclude` names, and those below them, are excluded. Such a folder has no total, so it never slips. Its standard stays exactly as it was, and it gets none if it had none, except that `--accept` removes it. Reading each spelling of its name, keeping its last good run, and printing no note about its files, are only tested.
-- **Doubtful moves.** A run holds folders back for a doubtful move only if it fails, and has both lost a file and gained one. It then leaves the folders involved as they were, with their standards and the files that count in them, and saves the others. It adds no path to the baseline and removes none. It isn't proved that a run holds back whenever `--moved` could have made it pass, and one that lost an excluded file may not.
+- **Doubtful moves.** A run holds folders back for a doubtful move only if it fails, and has both lost a file and gained one outside the excluded folders. It then leaves the folders involved as they were, with their standards and the files that count in them, and saves the others. It adds no path to the baseline and removes none. It isn't proved that a run holds back whenever `--moved` could have made it pass.
 - **"improved".** A folder is called that only if its coverage is saved as its standard, or would have been without `--dry-run`. Laying out the table is only tested.
 - **Saving.** A run that exits with 0 or 1 has saved its result, unless it's a dry run. A dry run, or one with a rejected report, writes no file, and no run saves anything but the baseline. That a run which measured nothing saves nothing is only tested. Locking and replacing that file are left to Stet's `io.update`.
-- **Moves.** A move is always from a path that left the list to one that the baseline lacks. Without `--accept`, a run gets the verdict that it would with each moved file in its old folder. That settling moves makes no folder slip is checked in every run, which stops if it would. When a move settles is only tested.
+- **Moves.** A move is always from a path that left the list to one that the baseline lacks, and neither is excluded. Without `--accept`, a run gets the verdict that it would with each moved file in its old folder. That settling moves makes no folder slip is checked in every run, which stops if it would. When a move settles is only tested.
 - **Explanations.** The number of lines that a folder needs is the fewest that meet its standard. Given each file's counts now and in a run that was exactly at the standard, the files that are blamed are just those with a loss, greatest first. There's at least one if the counts now are below the standard, and none whose counts are unchanged. Remembering and finding those counts, breaking ties, leaving out repeated lines and printing are only tested.
 
 ## What's only tested
@@ -101,7 +102,7 @@ A file *counts in* its own folder, or in its old one while a move waits to settl
 - On generated projects whose list doesn't change, that an ambiguous path lifts no standard higher than matching it would.
 - On generated projects, that `--moved` gives the same verdict and standards after a doubtful move has failed a run, even while earlier moves are waiting.
 - On generated projects whose files are edited, moved, deleted and brought back, that explanations agree with a plain model that keeps each last good run whole. Also that each slipped folder has a file listed under it or below it, that a repeated run is explained in the same way, and that remembering rewrites the baseline only when a last good run changes.
-- On generated projects, that excluding files gives the totals, standards and notes that deleting them silently would while nothing moves, and that moving files into, out of or between excluded folders changes no verdict if the baseline has their lines and each has its own name and size. The tests of `--moved` after a doubtful move, and of explanations, are also run with folders excluded.
+- On generated projects, that excluding files gives the totals, standards and notes that deleting them silently would while nothing moves, that regenerating them changes no total, standard or note, and that moving files changes no verdict if none enters or leaves the excluded folders and each has its own name and size. The tests of `--moved` after a doubtful move, and of explanations, are also run with folders excluded.
 - That a project which never uses `--exclude` gets the answers that it did before. By hand, 1,200 random runs gave the same output and the same baseline, byte for byte, as the build before it.
 - That `--explain` changes no other output, no exit code and nothing that's saved, that older baselines open, and that a shared last good run adds at most half to the baseline.
 - That the baseline survives a kill, a power loss, a failing disk and two runs at once, and that a damaged one stops the run.

@@ -1225,22 +1225,19 @@ test "excluded files that are deleted or renamed get no note, and make no slip d
 test "a doubtful move doesn't hold a folder back for the excluded files below it" with scenarios {
   with_project(() => {
     _ = check_tree("a/x=11 a/y=0 z/z=00 z/gen/g=0", "--exclude z/gen")
-    outcome = check_tree("a/y=0 b/n=000 z/z=11 z/gen/g=0", "--exclude z/gen")
+    regenerated = each("z/gen/g=0", "z/gen/h=0")
+    outcome = check_tree("a/y=0 b/n=000 z/z=11 {regenerated}", "--exclude z/gen")
     expect outcome.stdout.contains("pass --moved") and saved_standards()["z"] == (2, 2)
   })
 }
 
-test "moving a file into an excluded folder neither fails a run nor hides a drop" with scenarios {
+test "moving a file into an excluded folder is a deletion, with no doubt about it" with scenarios {
   with_project(() => {
     _ = check_tree("a/x=111 a/y=10")
-    moved = "Moved: a/x to gen/x\nStill counted in a: gen/x\n"
-    kept = check_tree("gen/x=111 a/y=10", "--exclude gen --dry-run")
-    expect kept.exit_code == 0 and notes_of(kept) == moved
-    dropped = check_tree("gen/x=110 a/y=10", "--exclude gen")
-    expect dropped.exit_code == 1 and notes_of(dropped) == moved
-
-    // Once the folders can do without it, it's left out like any other.
-    expect check_tree("gen/x=111 a/y=11", "--exclude gen") == CommandResult {
+    (arrived, options) = each(("gen/x=111", ""), ("gen/n=1111", ""), ("gen/n", "--moved a/x=gen/n"))
+    outcome = check_tree("{arrived} a/y=10", "--exclude gen {options}")
+    expect outcome.exit_code == 1 and notes_of(outcome) == "No longer listed: a/x\n"
+    expect check_tree("gen/x=000 a/y=11", "--exclude gen") == CommandResult {
       stdout: """
         Folder       Coverage      Standard  Result
         .       100.00% (2/2)  80.00% (4/5)  improved
@@ -1249,8 +1246,6 @@ test "moving a file into an excluded folder neither fails a run nor hides a drop
 
         """,
     }
-
-    expect check_tree("gen/x=000 a/y=11", "--exclude gen").exit_code == 0
   })
 }
 
@@ -1263,34 +1258,55 @@ test "an untested file that moves into an excluded folder is left out at once" w
   })
 }
 
-test "--moved still works after a missed move into an excluded folder has failed a run"
-    with scenarios {
+test "a file that leaves an excluded folder is a new one" with scenarios {
   with_project(() => {
-    _ = check_tree("a/x=111 a/y=10")
-    expect check_tree("gen/n=1111 a/y=10", "--exclude gen").exit_code == 1
-    expect check("--exclude gen --moved a/x=gen/n tree.xml").exit_code == 0
-  })
-}
-
-test "a file that leaves an excluded folder is followed only if the baseline has its lines"
-    with scenarios {
-  with_project(() => {
-    (first_options, exit_code, notes) =
-      each(("", 0, "Moved: gen/g to a/g\nStill counted in gen: a/g\n"), ("--exclude gen", 1, ""))
-    _ = check_tree("a/x=11 gen/g=000", first_options)
+    _ = check_tree("a/x=11 gen/g=000", each("", "--exclude gen"))
     _ = check_tree("a/x=11 gen/g=000", "--exclude gen")
-    outcome = check_tree("a/x=11 a/g=000", "--exclude gen")
-    expect outcome.exit_code == exit_code and notes_of(outcome) == notes
+    outcome = check_tree("a/x=11 a/g=000", "--exclude gen {each("", "--moved gen/g=a/g")}")
+    expect outcome.exit_code == 1 and notes_of(outcome) == ""
     expect check_tree("a/x=11 a/g=111", "--exclude gen").stdout.contains("a       100.00% (5/5)")
   })
 }
 
-test "a move within an excluded folder doesn't fail the next run that judges it" with scenarios {
+test "a move within an excluded folder is a deletion and a new file to the next run that judges it"
+    with scenarios {
   with_project(() => {
     _ = check_tree("a/x=10 gen/p/g=111 gen/p/h=000")
     expect notes_of(check_tree("a/x=10 gen/q/g=111 gen/p/h=000", "--exclude gen")) == ""
     outcome = check("tree.xml")
-    expect outcome.exit_code == 0 and notes_of(outcome) == "Still counted in gen/p: gen/q/g\n"
+    expect outcome.exit_code == 1 and notes_of(outcome) == ""
+    expect outcome.stdout.contains("gen/p     0.00% (0/3)  50.00% (3/6)  SLIPPED")
+  })
+}
+
+test "a waiting file counts nowhere while it lies in an excluded folder" with scenarios {
+  with_project(() => {
+    _ = check_tree("a/x=111 a/y=10")
+    _ = check_tree("gen/x=111 a/y=10")
+    outcome = check("--exclude gen tree.xml")
+    expect notes_of(outcome) == ""
+    expect printed_totals(outcome.stdout) == Map.of_pairs([(".", "(1/2)"), ("a", "(1/2)")])
+
+    // The exclusion isn't remembered.
+    later = check("tree.xml")
+    expect later.exit_code == 0 and notes_of(later) == "Still counted in a: gen/x\n"
+  })
+}
+
+test "a waiting file counts where it lies if only its old folder is excluded" with scenarios {
+  with_project(() => {
+    _ = check_tree("a/x=11 b/y=1 gen/g=000")
+    _ = check_tree("a/x=11 b/y=1 a/g=000")
+    outcome = check("--exclude gen tree.xml")
+    expect outcome.exit_code == 1 and notes_of(outcome) == ""
+    expect outcome.stdout.contains("a        40.00% (2/5)  100.00% (2/2)  SLIPPED")
+    expect notes_of(check_tree("a/x=11 b/y=1 b/g=000", "--exclude gen --dry-run"))
+      == "Moved: a/g to b/g\nStill counted in a: b/g\n"
+
+    // A run that fails doesn't settle the move, and one that passes does.
+    expect notes_of(check_tree("a/x=11 b/y=1 a/g=000")) == "Still counted in gen: a/g\n"
+    expect check_tree("a/x=11 b/y=1 a/g=111", "--exclude gen").exit_code == 0
+    expect notes_of(check_tree("a/x=11 b/y=1 a/g=000")) == ""
   })
 }
 

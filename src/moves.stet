@@ -6,7 +6,6 @@ pub data Candidate {
   path: Text,
   fingerprint: Text?,            // This is none for a file that no report measures.
   was_unmeasured: Bool = false,  // It was listed before, though no report named it.
-  is_excluded: Bool = false,
 }
 
 spec fn has_path(files: [Candidate], path: Str) -> Bool {
@@ -27,9 +26,7 @@ pub fn find(
   search.pair_stated(stated)
 
   // Nothing has happened to these, so only the user can say that a file moved there.
-  search.arrived.retain(
-    file => not (file.was_unmeasured and (file.fingerprint is none or file.is_excluded))
-  )
+  search.arrived.retain(file => not (file.was_unmeasured and file.fingerprint is none))
 
   // The strongest evidence goes first. A depth is how many names at the end of the paths agree.
   deepest =
@@ -90,19 +87,8 @@ fn Search.pair_stated(edit self, stated: [(Text, Text)]) {
   @drop_paired()
 }
 
-// Excluded files go last, so that a generated look-alike can't tie with a real move.
-fn Search.pair_by(edit self, key: fn(Candidate) -> Text?) {
-  claim @follows(old self)
-
-  if @gone.any(file => file.is_excluded) or @arrived.any(file => file.is_excluded) {
-    @pair_unique(file => if file.is_excluded { none } else { key(file) })
-  }
-
-  @pair_unique(key)
-}
-
 // Pairs two files only if no other file on either side has their key.
-fn Search.pair_unique(edit self, key: fn(Candidate) -> Text?) {
+fn Search.pair_by(edit self, key: fn(Candidate) -> Text?) {
   claim @follows(old self)
 
   if @gone.is_empty() { return }

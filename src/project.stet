@@ -99,6 +99,11 @@ pub fn Project.excludes(self, folder: Str) -> Bool {
 
 pub fn Project.excludes_file(self, path: Str) -> Bool { @excludes(paths.parent(path)) }
 
+// Whether a file that was once listed no longer is, and would count if it were.
+pub fn Project.has_lost(self, path: Str) -> Bool {
+  not @files.has(path) and not @excludes_file(path)
+}
+
 fn add_endings(edit by_ending: Map<Text, List<Text>>, file: Str) {
   claim every ending: Text, other: Text {
     is_under(by_ending, ending, other)

@@ -125,7 +125,8 @@ pub fn Run.against(self, before: Baseline) -> Judgment {
 
   // Saving all of such a run would forget the old file, and could raise the new folder's standard
   // for good, before the user has had a chance to state the move.
-  gained_unmeasured = not start.unmeasured.has_all(unmeasured)
+  gained_unmeasured =
+    unmeasured.any(path => not start.unmeasured.has(path) and not @project.excludes_file(path))
   prove every path in unmeasured { @project.files.has(path) and not start.files.has(path) }
   prove not gained_unmeasured or lists_new_file(start, @project)
   suspects_move = slipped_count > 0
@@ -232,15 +233,19 @@ spec fn has_same_paths(one: Baseline, other: Baseline) -> Bool {
     and every path: Text { one.files.has(path) == other.files.has(path) }
 }
 
-// One of the baseline's files has left the list, and a file that it lacks has joined.
+// One of the baseline's files has left the list, and a file that it lacks has joined. Neither is
+// excluded.
 spec fn loses_and_gains(before: Baseline, project: Project, files: [TrackedFile]) -> Bool {
-  (any path, _ in before.files { not project.files.has(path) })
-    and ((any file in files { not before.files.has(file.path) }) or lists_new_file(before, project))
+  (any path, _ in before.files { project.has_lost(path) })
+    and ((any file in files { not before.files.has(file.path) and not file.is_excluded })
+      or lists_new_file(before, project))
 }
 
 spec fn lists_new_file(before: Baseline, project: Project) -> Bool {
   any path in project.files {
-    not before.files.has(path) and not before.unmeasured.has(path)
+    not before.files.has(path)
+      and not before.unmeasured.has(path)
+      and not project.excludes_file(path)
   }
 }
 
@@ -260,7 +265,9 @@ fn Run.may_have_missed_move(
 
   not deleted.is_empty()
     and (gained_unmeasured
-      or files.any(file => not before.files.has(file.moved_from else file.path)))
+      or files.any(
+        file => not file.is_excluded and not before.files.has(file.moved_from else file.path)
+      ))
 }
 
 // Whether a folder has slipped that might not have, had its files been paired in another way.
@@ -275,8 +282,9 @@ fn Run.may_have_guessed_wrong(
   proved require accounts_for(files, before.files, @project, @coverage)
   claim if result { has_move(files) and loses_and_gains(before, @project, files) }
 
-  in_doubt =
-    tracking.folders_in_doubt(before.files, files, deleted, @stated_moves, gained_unmeasured)
+  in_doubt = tracking.folders_in_doubt(
+    before.files, @project, files, deleted, @stated_moves, gained_unmeasured,
+  )
   count_slipped(folders.filter((folder, _) => in_doubt.has(folder)), before.standards) > 0
 }
 

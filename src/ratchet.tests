@@ -638,14 +638,18 @@ test "whatever becomes of the excluded files, a run says the same and saves the 
   expect summary.file_notes(one) == summary.file_notes(another)
 }
 
-test "moving files into, out of or between excluded folders changes no verdict" (
+test "moving files changes no verdict, unless they enter or leave the excluded folders" (
   tree: Tree,
   excluded: Set<Folder>,
-  folders: Map<Name, Folder>,
+  wanted: Map<Name, Folder>,
   covered: Map<Name, Covered>,
 ) {
-  // A file can only move once the baseline has its lines.
   before = replayed([run_of(tree), run_of(tree).excluding(excluded)])
+  folders = wanted.filter((name, to) => {
+    tree.get(name) is some(file)
+      and is_within(file.folder.prefix, excluded) == is_within(to.prefix, excluded)
+  })
+
   edited = Map.of_pairs(
     tree.map((name, file) => (name, File { ..file, covered: covered.get(name) else file.covered }))
   )
@@ -726,7 +730,7 @@ fn Memory.seeing(take self, files: [TrackedFile]) -> Memory {
 
 fn Memory.snapshot(self, folder: Str, files: [TrackedFile]) -> Snapshot {
   counted = files.filter(
-    file => file.is_counted and file.known.lines > 0 and lies_in("{file.folder()}/", folder)
+    file => not file.is_excluded and file.known.lines > 0 and lies_in("{file.folder()}/", folder)
   )
   Map.of(counted, file => {
     number = @at_path[file.path].last() else panic("the file has been seen")

@@ -10,22 +10,22 @@ import ./tally { Count, Folders, Tally, has_total, roll_up, uncounted }
 
 pub data TrackedFile {
   path: Text,
-  moved_from: Text?,  // Its path in the baseline, if that was different.
-  is_excluded: Bool,  // It lies in an excluded folder.
-  is_counted: Bool,   // The folder that it counts in, which may be its old one, isn't excluded.
+  moved_from: Text?,        // Its path in the baseline, if that was different.
+  is_excluded: Bool,        // It lies in an excluded folder, and so counts nowhere.
+  has_excluded_home: Bool,  // The folder that its record counts it in is excluded.
   is_reported: Bool,
   covered: Count,
   known: KnownFile,  // What the next baseline will say about it, apart from its past.
 }
 
 // A file has the lines that the reports measure and cover in it. If they measure none, it has the
-// lines that it had, with none covered. So does one that's left out, unless its move just settled.
+// lines that it had, with none covered. So does one that's excluded.
 pub spec fn has_right_counts(
   file: TrackedFile,
   before: Map<Text, KnownFile>,
   coverage: Coverage,
 ) -> Bool {
-  if coverage.measured_count(file.path) > 0 and (file.is_reported or not file.is_left_out()) {
+  if coverage.measured_count(file.path) > 0 and not file.is_excluded {
     file.is_reported
       and file.covered == coverage.covered_count(file.path)
       and file.known.lines == coverage.measured_count(file.path)
@@ -36,30 +36,39 @@ pub spec fn has_right_counts(
   }
 }
 
-// A file counts in its own folder, or where the baseline counted it. It can only have moved from a
-// path that left the list, to one that the baseline lacks.
+// A file counts in its own folder, or where it did. It can only have moved from a path that left
+// the list, to one that the baseline lacks, and neither of them is excluded.
 pub spec fn is_in_right_folder(
   file: TrackedFile,
   before: Map<Text, KnownFile>,
-  listed: Set<Text>,
+  project: Project,
 ) -> Bool {
-  old_path = file.moved_from else file.path
-  (file.moved_from is none
-      or (before.has(old_path) and not listed.has(old_path) and not before.has(file.path)))
-    and (file.known.counted_in is none
-      or file.known.counted_in == (before.get(old_path)?.counted_in else paths.parent(old_path)))
+  (if file.moved_from is some(from) {
+    before.has(from)
+      and not project.files.has(from)
+      and not before.has(file.path)
+      and not project.excludes_file(from)
+      and not project.excludes_file(file.path)
+  }) and (file.waits_in() is none or counts_where_it_did(file, before, project))
 }
 
 spec fn is_rightly_excluded(file: TrackedFile, project: Project) -> Bool {
   file.is_excluded == project.has_excluded(paths.parent(file.path))
-    and file.is_counted
-      == not project.has_excluded(file.known.counted_in else paths.parent(file.path))
+    and file.has_excluded_home
+      == project.has_excluded(file.known.counted_in else paths.parent(file.path))
 }
 
-spec fn counts_where_it_did(file: TrackedFile, before: Map<Text, KnownFile>) -> Bool {
+// That's where the baseline counts it, unless that folder is excluded.
+spec fn counts_where_it_did(
+  file: TrackedFile,
+  before: Map<Text, KnownFile>,
+  project: Project,
+) -> Bool {
   old_path = file.moved_from else file.path
-  (file.known.counted_in else paths.parent(file.path))
-    == (before.get(old_path)?.counted_in else paths.parent(old_path))
+  recorded = before.get(old_path)?.counted_in else paths.parent(old_path)
+  file.is_excluded
+    or (file.waits_in() else paths.parent(file.path))
+      == if project.has_excluded(recorded) { paths.parent(old_path) } else { recorded }
 }
 
 spec fn is_known_or_named(
@@ -82,7 +91,7 @@ pub spec fn accounts_for(
   (every file in files {
     project.files.has(file.path)
       and has_right_counts(file, before, coverage)
-      and is_in_right_folder(file, before, project.files)
+      and is_in_right_folder(file, before, project)
       and is_rightly_excluded(file, project)
   })
     and (every path in project.files {
@@ -95,7 +104,7 @@ pub spec fn accounts_for(
 }
 
 // Returns the listed files that a report measures now, or did before, in order. A file that has
-// moved goes on counting in the folder that it counted in before. One that's left out keeps the
+// moved goes on counting in the folder that it counted in before. One that's excluded keeps the
 // record that it had, if any, whatever the reports say.
 pub fn track(
   before: Baseline,
@@ -104,7 +113,7 @@ pub fn track(
   stated_moves: [(Text, Text)],
 ) -> List<TrackedFile> {
   claim accounts_for(result, before.files, project, coverage)
-  claim every file in result { counts_where_it_did(file, before.files) }
+  claim every file in result { counts_where_it_did(file, before.files, project) }
   claim every file in result { is_known_or_named(file, before.files, coverage) }
 
   old_paths = find_moves(before, project, coverage, stated_moves)
@@ -114,7 +123,7 @@ pub fn track(
   for at, path in listed {
     invariant every file in tracked { listed[..at].has(file.path) }
     invariant every file in tracked { has_right_counts(file, before.files, coverage) }
-    invariant every file in tracked { is_in_right_folder(file, before.files, project.files) }
+    invariant every file in tracked { is_in_right_folder(file, before.files, project) }
     invariant every file in tracked { is_rightly_excluded(file, project) }
     invariant every done in listed[..at] {
       if (coverage.measured_count(done) > 0 and not project.excludes_file(done))
@@ -123,20 +132,25 @@ pub fn track(
       }
     }
 
-    invariant every file in tracked { counts_where_it_did(file, before.files) }
+    invariant every file in tracked { counts_where_it_did(file, before.files, project) }
     invariant every file in tracked { is_known_or_named(file, before.files, coverage) }
     invariant tracked.all_distinct(file => file.path)
 
     moved_from = old_paths.get(path)
     old_path = moved_from else path
     was = before.files.get(old_path)
-    folder = home(old_path, was)
+    folder = if moved_from is none {
+      home(path, was)
+    } else {
+      included_home(old_path, was, project)
+    }
+
     counted_in: Text? = if folder == paths.parent(path) { none } else { folder }
     is_excluded = project.excludes_file(path)
-    is_counted = not project.excludes(folder)
+    has_excluded_home = project.excludes(folder)
 
     // A report that names a file and gives it no lines has lost it as surely as one that doesn't.
-    if (is_counted or not is_excluded)
+    if not is_excluded
         and coverage.files.get(path) is some(lines)
         and (was is none or not lines.measured.is_empty()) {
       known = KnownFile {
@@ -149,7 +163,7 @@ pub fn track(
         path,
         moved_from,
         is_excluded,
-        is_counted,
+        has_excluded_home,
         is_reported: true,
         covered: lines.ran.size,
         known,
@@ -161,7 +175,7 @@ pub fn track(
         path,
         moved_from,
         is_excluded,
-        is_counted,
+        has_excluded_home,
         is_reported: false,
         covered: 0,
         known,
@@ -175,6 +189,13 @@ pub fn track(
 // The folder that the baseline counts a file in.
 pub fn home(path: Str, known: KnownFile?) -> Text { known?.counted_in else "{paths.parent(path)}" }
 
+// The folder that a file which isn't excluded would count in, if it were still at this path.
+fn included_home(path: Str, known: KnownFile?, project: Project) -> Text {
+  folder = home(path, known)
+  if project.excludes(folder) { paths.parent(path) } else { folder }
+}
+
+// No move is followed from or to an excluded folder.
 fn find_moves(
   before: Baseline,
   project: Project,
@@ -182,27 +203,28 @@ fn find_moves(
   stated: [(Text, Text)],
 ) -> Map<Text, Text> {
   claim every to, from in result {
-    before.files.has(from) and not project.files.has(from) and not before.files.has(to)
+    before.files.has(from)
+      and not project.files.has(from)
+      and not before.files.has(to)
+      and not project.excludes_file(from)
+      and not project.excludes_file(to)
   }
 
   gone = before.files
-    .filter((path, known) => known.lines > 0 and not project.files.has(path))
-    .map((path, known) => Candidate {
-      path,
-      fingerprint: known.fingerprint,
-      is_excluded: project.excludes_file(path),
-    })
+    .filter((path, known) => known.lines > 0 and project.has_lost(path))
+    .map((path, known) => Candidate { path, fingerprint: known.fingerprint })
 
-  arrived = project.files.filter(path => not before.files.has(path)).map(path => Candidate {
-    path,
-    fingerprint: if coverage.files.get(path) is some(lines) and not lines.measured.is_empty() {
-      fingerprint(lines)
-    } else {
-      none
-    },
-    was_unmeasured: before.unmeasured.has(path),
-    is_excluded: project.excludes_file(path),
-  })
+  arrived = project.files
+    .filter(path => not before.files.has(path) and not project.excludes_file(path))
+    .map(path => Candidate {
+      path,
+      fingerprint: if coverage.files.get(path) is some(lines) and not lines.measured.is_empty() {
+        fingerprint(lines)
+      } else {
+        none
+      },
+      was_unmeasured: before.unmeasured.has(path),
+    })
 
   moves.find(gone, arrived, stated)
 }
@@ -272,24 +294,18 @@ pub spec fn are_deleted(
   files: [TrackedFile],
 ) -> Bool {
   every path in gone {
-    before.has(path) and not project.files.has(path) and every file in files {
-      file.is_left_out() or (file.moved_from else file.path) != path
-    }
+    before.has(path)
+      and project.has_lost(path)
+      and every file in files { (file.moved_from else file.path) != path }
   }
 }
 
-// Returns the baseline's files that left the list, and that no tracked file continues. Files that
-// are left out, at either end, are ignored.
+// Returns the baseline's files that left the list, unless they're excluded or were followed.
 pub fn deleted(before: Map<Text, KnownFile>, project: Project, files: [TrackedFile]) -> List<Text> {
   claim are_deleted(result, before, project, files)
 
-  continued =
-    Set.of(files.filter(file => not file.is_left_out()).map(file => file.moved_from else file.path))
-  before.keys().filter(path => {
-    not project.files.has(path)
-      and not continued.has(path)
-      and not (project.excludes_file(path) and project.excludes(home(path, before.get(path))))
-  })
+  continued = Set.of(files.map(file => file.moved_from else file.path))
+  before.keys().filter(path => project.has_lost(path) and not continued.has(path))
 }
 
 pub spec fn has_move(files: [TrackedFile]) -> Bool {
@@ -300,6 +316,7 @@ pub spec fn has_move(files: [TrackedFile]) -> Bool {
 // way. `gained_unmeasured` says that a file which no report names has joined, and wasn't paired.
 pub fn folders_in_doubt(
   before: Map<Text, KnownFile>,
+  project: Project,
   files: [TrackedFile],
   deleted_paths: [Text],
   stated_moves: [(Text, Text)],
@@ -308,11 +325,9 @@ pub fn folders_in_doubt(
   claim result.is_empty() or has_move(files)
 
   stated = Set.of(stated_moves)
-  joined = files.filter(
-    file => not before.has(file.path) and not file.made_one_of(stated) and not file.is_left_out()
-  )
+  joined = files.filter(file => not before.has(file.path) and not file.made_one_of(stated))
   if joined.all(file => file.moved_from is none) { return Set() }
-  left = deleted_paths.map(path => home(path, before.get(path)))
+  left = deleted_paths.map(path => included_home(path, before.get(path), project))
 
   // One file that left and one that joined can only be paired in one way.
   if joined.size == 1 and left.is_empty() and not gained_unmeasured { return Set() }
@@ -323,16 +338,14 @@ pub fn folders_in_doubt(
   }
 
   // A folder that holds all of them has the same total however they're paired, unless one has no
-  // lines in the reports, and so takes them from the file that it's paired with, or is moving into
-  // or out of an excluded folder, and so counts or not by how it's paired.
+  // lines in the reports, and so takes them from the file that it's paired with.
   is_any_missing =
     gained_unmeasured or joined.any(file => not file.is_reported or file.known.lines == 0)
-  is_any_excluded = joined.any(file => file.is_excluded or not file.is_counted)
-  Set.of(held.filter((_, count) => is_any_missing or is_any_excluded or count < places.size).keys())
+  Set.of(held.filter((_, count) => is_any_missing or count < places.size).keys())
 }
 
-// The folder holds a file that left the list, joined it or is named by a report for the first time
-// while not excluded, or it's where one that left was counted.
+// The folder holds a file that left the list, joined it or is named by a report for the first time,
+// or it's where one that left was counted. Excluded files don't matter.
 pub spec fn is_involved(
   folder: Str,
   before: Baseline,
@@ -341,21 +354,24 @@ pub spec fn is_involved(
 ) -> Bool {
   opaque
 
-  listed = project.files
   (any path, known in before.files {
-    not listed.has(path)
+    project.has_lost(path)
       and (paths.holds(folder, paths.parent(path))
         or (known.counted_in is some(old_folder) and paths.holds(folder, old_folder)))
   })
     or (any path in before.unmeasured {
-      not listed.has(path) and paths.holds(folder, paths.parent(path))
+      project.has_lost(path) and paths.holds(folder, paths.parent(path))
     })
-    or any path in listed {
-      not before.files.has(path)
-        and (not before.unmeasured.has(path)
-          or (coverage.files.has(path) and not project.excludes_file(path)))
-        and paths.holds(folder, paths.parent(path))
+    or any path in project.files {
+      has_arrived(path, before, project, coverage) and paths.holds(folder, paths.parent(path))
     }
+}
+
+// The listed file isn't excluded, and is new to the list or to the reports.
+fn has_arrived(path: Str, before: Baseline, project: Project, coverage: Coverage) -> Bool {
+  not before.files.has(path)
+    and (not before.unmeasured.has(path) or coverage.files.has(path))
+    and not project.excludes_file(path)
 }
 
 // Until moves are settled, a path that the baseline lacks counts in a folder that's involved.
@@ -367,7 +383,8 @@ pub proof fn new_files_are_involved(
 ) {
   require accounts_for(files, before.files, project, coverage)
   require every file in files {
-    counts_where_it_did(file, before.files) and is_known_or_named(file, before.files, coverage)
+    counts_where_it_did(file, before.files, project)
+      and is_known_or_named(file, before.files, coverage)
   }
 
   claim every file in files {
@@ -381,22 +398,16 @@ pub fn involved_folders(before: Baseline, project: Project, coverage: Coverage) 
     result.has(folder) == is_involved(folder, before, project, coverage)
   }
 
-  listed = project.files
-  gone = before.files.filter((path, _) => not listed.has(path))
-  arrived = listed.filter(path => {
-    not before.files.has(path)
-      and (not before.unmeasured.has(path)
-        or (coverage.files.has(path) and not project.excludes_file(path)))
-  })
-
-  changed = Set.of(gone.keys()).union(before.unmeasured.difference(listed)).union(arrived)
+  gone = before.files.filter((path, _) => project.has_lost(path))
+  arrived = project.files.filter(path => has_arrived(path, before, project, coverage))
+  changed = Set.of(gone.keys())
+    .union(before.unmeasured.filter(path => project.has_lost(path)))
+    .union(arrived)
   prove every path in changed {
-    if listed.has(path) {
-      not before.files.has(path)
-        and (not before.unmeasured.has(path)
-          or (coverage.files.has(path) and not project.excludes_file(path)))
+    if project.files.has(path) {
+      has_arrived(path, before, project, coverage)
     } else {
-      before.files.has(path) or before.unmeasured.has(path)
+      project.has_lost(path) and (before.files.has(path) or before.unmeasured.has(path))
     }
   }
 
@@ -459,7 +470,7 @@ pub fn uncertain_folders(files: [TrackedFile], project: Project, coverage: Cover
       })
     }
 
-    if file.is_counted and coverage.uncertain.has(file.path) {
+    if not file.is_excluded and coverage.uncertain.has(file.path) {
       add_with_those_above(edit found, file.folder())
     }
   }
@@ -490,18 +501,17 @@ pub fn TrackedFile.made_one_of(self, stated: Set<(Text, Text)>) -> Bool {
   @moved_from is some(from) and stated.has((from, @path))
 }
 
-// The file is excluded, and has no move that's waiting to leave a folder which isn't.
-pub fn TrackedFile.is_left_out(self) -> Bool { @is_excluded and not @is_counted }
+// The folder that the file counts in, if that isn't its own. A move doesn't wait in a run that
+// excludes either end of it.
+pub fn TrackedFile.waits_in(self) -> Text? {
+  if @is_excluded or @has_excluded_home { none } else { @known.counted_in }
+}
 
-// Returns the file, counted in the folder that it's really in. A move between excluded folders is
-// left for a run that judges them.
+// Returns the file, recorded in the folder that it's really in. One that's excluded is left for a
+// run that judges it.
 pub fn TrackedFile.settled(self) -> TrackedFile {
-  if @is_left_out() { return self }
-  TrackedFile {
-    ..self,
-    is_counted: not @is_excluded,
-    known: KnownFile { ..@known, counted_in: none },
-  }
+  if @is_excluded { return self }
+  TrackedFile { ..self, has_excluded_home: false, known: KnownFile { ..@known, counted_in: none } }
 }
 
 pub spec fn are_same_or_settled(after: [TrackedFile], files: [TrackedFile]) -> Bool {
@@ -522,9 +532,9 @@ pub proof fn settled_files_are_accounted_for(
 
 // Returns the folders that the file would leave or join if it were settled.
 pub fn TrackedFile.crossed_folders(self) -> List<Text> {
-  counted_in = @known.counted_in else return []
-  from: List<Str> = if @is_counted { paths.folders_holding(counted_in) } else { [] }
-  to: List<Str> = if @is_excluded { [] } else { paths.folders_holding(paths.parent(@path)) }
+  old_folder = @waits_in() else return []
+  from = paths.folders_holding(old_folder)
+  to = paths.folders_holding(paths.parent(@path))
   (from + to).filter(folder => from.has(folder) != to.has(folder)).map(folder => "{folder}")
 }
 
@@ -541,8 +551,8 @@ pub spec fn adds_up(folders: Folders, files: [TrackedFile]) -> Bool {
 }
 
 spec fn TrackedFile.counts_toward(self, folder: Str) -> Bool {
-  @is_counted
-    and if @known.counted_in is some(old_folder) {
+  not @is_excluded
+    and if @waits_in() is some(old_folder) {
       paths.holds(folder, old_folder)
     } else {
       folder == paths.top or (folder != @path and paths.holds(folder, @path))
@@ -566,9 +576,9 @@ pub fn totals(files: [TrackedFile]) -> Folders {
   roll_up(files.map(file => (file.folder(), file.tally())))
 }
 
-pub fn TrackedFile.folder(self) -> Text { @known.counted_in else "{paths.parent(@path)}" }
+pub fn TrackedFile.folder(self) -> Text { @waits_in() else "{paths.parent(@path)}" }
 
 // Returns what the file adds to its folder, and to each one above it.
 pub fn TrackedFile.tally(self) -> Tally {
-  if @is_counted { Tally { covered: @covered, lines: @known.lines } } else { uncounted }
+  if @is_excluded { uncounted } else { Tally { covered: @covered, lines: @known.lines } }
 }
