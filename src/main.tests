@@ -693,6 +693,38 @@ test "nor does deleting a covered file while adding a document" with scenarios {
   })
 }
 
+test "after a doubtful move, a new file that loses its report is missing" with scenarios {
+  with_project(() => {
+    _ = check_tree("a/old.py=10 a/x.py=1110")
+    judged = """
+      If a file that's no longer listed has moved, pass --moved OLD=NEW.
+      Folder      Coverage      Standard  Result
+      .       42.85% (3/7)  66.66% (4/6)  SLIPPED
+      a       42.85% (3/7)  66.66% (4/6)  SLIPPED
+      FAIL: 2 folders slipped.
+      """
+    gone = "No longer listed: a/old.py\n"
+    missing = "Missing from every report: a/new.py, so its lines count as not covered\n"
+    failed = check_tree("a/new.py=000 a/x.py=1110")
+    (options, saving) = each(("", "is unchanged"), ("--dry-run", "wasn't saved"))
+    expect check_tree("{each("a/new.py", "a/new.py=")} a/x.py=1110", options)
+      == CommandResult { exit_code: 1, stdout: "{gone}{missing}{judged} The baseline {saving}.\n" }
+    expect failed
+      == CommandResult { exit_code: 1, stdout: "{gone}{judged} Updated the baseline.\n" }
+    expect check_tree("b/new.py=110 a/x.py=1110", "--moved a/old.py=b/new.py").exit_code == 0
+  })
+}
+
+test "after a doubtful move, a file that grew and loses its report keeps its size" with scenarios {
+  with_project(() => {
+    _ = check_tree("a/x.py=1110 a/y.py=00 a/old.py=00")
+    failed = check_tree("a/x.py=1110 a/y.py=0000000000 README.md")
+    expect check_tree("a/x.py=1110 a/y.py README.md").stdout
+      .contains("a       21.42% (3/14)  37.50% (3/8)  SLIPPED")
+    expect failed.stdout.ends_with("slipped. Updated the baseline.\n")
+  })
+}
+
 test "an incomplete run shows a gain as not raised, and a dry run as improved" with scenarios {
   with_project(() => {
     _ = check("linux.xml")
