@@ -255,6 +255,29 @@ test "in a crowd, files that lose their lines are named, and raise nothing" (
       .join("")
 }
 
+test "in a crowd, after any run, losing reports only takes away those files' covered lines" (
+  history: List<Crowd>,
+  crowd: Crowd,
+  lost: Map<Place, Bool>,
+) {
+  saved = baseline_after_crowds(history + [crowd])
+  var later = copy crowd
+  for place, is_named in lost {
+    if edit later.get(place) is some(file) and file.mention == :measured {
+      file.mention = if is_named { :without_lines } else { :absent }
+    }
+  }
+
+  whole = run_of_crowd(crowd).against(saved)
+  judgment = run_of_crowd(later).against(saved)
+  expect judgment.files.map(file => (file.path, file.moved_from, file.known.lines))
+    == whole.files.map(file => (file.path, file.moved_from, file.known.lines))
+  expect judgment.slipped_count >= whole.slipped_count
+  for folder, standard in saved.standards {
+    expect not standard.is_below(judgment.next.standards[folder])
+  }
+}
+
 test "in a crowd, files that are always listed and never measured change nothing" (
   history: List<Crowd>,
   crowd: Crowd,
