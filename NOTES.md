@@ -7,7 +7,7 @@
 4. The baseline never drops unless I ask for that, even in a crash or when two runs overlap.
 5. A run fails if any folder that it doesn't exclude is below its standard, by however little, and the standard rises wherever coverage is known to have improved.
 6. Moving a file doesn't fail a run, and doesn't hide a drop, unless either end of the move is excluded.
-7. A file that drops out of the reports never makes the project look better than it did with the lines that were last matched to that file.
+7. A file that drops out of the reports never makes the project look better than it did with the lines that were last matched to that file, even after a failing run.
 8. In a run where no file has left the list, leaving an ambiguous path unmatched never lifts an existing standard higher than matching it in that run would have.
 9. A folder that's shown as "improved" has that coverage as its standard afterwards, unless it's a dry run.
 10. After a failing run with a doubtful move, running again with `--moved` added, and none withdrawn, gives the verdict and the standards that it would have given the first time.
@@ -45,11 +45,12 @@
 - No file moves onto a path that the baseline has, even with `--moved`. That's a deletion and an edit.
 - Moves that leave or join the same folder settle together, if that folder has a standard. Other moves don't wait for them, though `--moved` may leave others waiting (next rule). A failing run settles none.
 - A run that makes a stated move settles no move that would lower or empty a folder that isn't involved (README.md), or that would take a file into or out of one while an ambiguous path may hide that file's untested lines. So it ends with the same standards whether or not it failed first without that `--moved`. Withdrawing one that the failing run was given may change the result.
-- A run that fails still raises other folders. It has a doubtful move if it both lost a file and gained one, measured or not, that it couldn't pair, or guessed a move where another pairing would change a folder that slipped. It then saves a file only if the folder that it counts in isn't involved, and gives an involved folder no first standard. With a baseline that doesn't list the unmeasured files, they all count as having joined.
+- A run that fails still raises other folders. It has a doubtful move if it both lost a file and gained one, measured or not, that it couldn't pair, or guessed a move where another pairing would change a folder that slipped. It then saves only the size of a file that counts in an involved folder, and gives an involved folder no first standard. With a baseline that doesn't list the unmeasured files, they all count as having joined.
+- A new file that only runs with a doubtful move have measured can go missing like any other, and can still be the end of a move. If it moves on, it's a new file, but one that no report measures takes its size by its name.
 - A folder that's emptied keeps its standard, in case it comes back, until `--accept`.
 - Evidence for a move that's tied between files pairs none of them, though other evidence still may.
 - `--moved` is refused if OLD is still listed or NEW isn't. It does nothing if the baseline lacks OLD, so a command can be run again.
-- A baseline that's damaged, empty or from a newer version stops the run, even with `--accept`, and is left alone. It's rewritten only if a standard, a file's record or what it remembers of a last good run changes.
+- A baseline that's damaged, empty or from a newer version stops the run, even with `--accept`, and is left alone. It's rewritten only if a standard, a file's record or size, or what it remembers of a last good run changes.
 - A folder's last good run is the last saved run that left its coverage exactly at its standard, unless a doubtful move held it back. A run that finds the baseline unchanged counts as saved. An emptied folder keeps its last good run, as it does its standard.
 - `--explain` blames a file if the standard's share of the lines that it has gained since then is more than the covered lines that it has gained. Only a run that exits with 1 is explained.
 - A file with no measured lines doesn't count toward a folder, so it's "gone" if it has none now, and "new here" if it had none then. One that's new here and missing from every report says both.

@@ -49,7 +49,7 @@ The option isn't remembered. An excluded folder keeps any standard and last good
 
 The sources aren't read, so a move is a guess, and it can be wrong either way. Read the "Moved", "Still counted in" and "No longer listed" lines.
 
-If a run fails where another pairing might have passed, it holds back the folders involved, so that you can run it again with `--moved`. Those are the folders where a file lies or counts that left the list, joined it or is named by a report for the first time, unless it's excluded, and all the folders above them. Every other folder is saved as usual, with its files. A run that passes is saved with its guesses, so use `--dry-run` to see them first.
+If a run fails where another pairing might have passed, it holds back the folders involved, so that you can run it again with `--moved`. Those are the folders where a file lies or counts that left the list, joined it or is named by a report for the first time, unless it's excluded, and all the folders above them. Every other folder is saved as usual, with its files, and every measured file's size is remembered, in case it goes missing. A run that passes is saved with its guesses, so use `--dry-run` to see them first.
 
 **Explaining a slip.** With `--explain`, a run that fails prints this between the table and the verdict:
 
@@ -81,12 +81,12 @@ A file *counts in* its own folder, or in its old one while a move waits to settl
 - **Lines.** Every report on the command line is read, and one is rejected only if reading or parsing it fails. A line is covered exactly when an accepted report ran it under a path that was matched to its file, and measured exactly when one listed it. So repeating or reordering reports changes no line.
 - **Paths.** A path is matched exactly when it could mean one listed file and no other. Every other path is set aside for a warning. Printing that warning, and how a path is cleaned, joined to a source and placed under a root, are only tested.
 - **Totals.** A folder's total is the sum of the files that count in it or below it. Each listed file that has measured lines counts once, with just those lines. No unlisted file adds to any total. A listed one counts toward the top exactly when it lies outside the excluded folders, whatever has moved.
-- **Missing files.** Without `--accept`, a file that's still listed stays in the baseline when no report gives it any lines. Its former lines count as not covered, unless it's excluded. Following one that has also moved is only tested.
+- **Missing files.** Every run that's saved remembers the size of each measured file that isn't excluded, even if it fails with a doubtful move. Without `--accept`, a file that's still listed keeps that size when no report gives it any lines. Its former lines count as not covered, unless it's excluded. Following one that has also moved is only tested.
 - **The verdict.** A run that reaches a verdict exits with 3 exactly when a report was rejected or no listed line was measured outside the excluded folders. Otherwise it exits with 1 exactly when some folder is below its standard, with no rounding, and `--accept` wasn't given. That a dry run takes those standards from the baseline's file is only tested.
 - **The baseline.** Without `--accept`, the bytes that are saved read back with every standard that the file held, and none lower. Each becomes the better of what it was and the run's coverage, unless ambiguity, an exclusion or a doubtful move keeps it as it was.
 - **Ambiguity.** Without `--accept`, a folder's existing standard doesn't rise while an ambiguous path may hide untested lines of a file that counts toward it, or would if it were measured. Finding those files is only tested.
 - **Exclusions.** Just the folders that `--exclude` names, and those below them, are excluded. Such a folder has no total, so it never slips. Its standard stays exactly as it was, and it gets none if it had none, except that `--accept` removes it. Reading each spelling of its name, keeping its last good run, and printing no note about its files, are only tested.
-- **Doubtful moves.** A run holds folders back for a doubtful move only if it fails, and has both lost a file and gained one outside the excluded folders. It then leaves the folders involved as they were, with their standards and the files that count in them, and saves the others. It adds no path to the baseline and removes none. It isn't proved that a run holds back whenever `--moved` could have made it pass.
+- **Doubtful moves.** A run holds folders back for a doubtful move only if it fails, and has both lost a file and gained one outside the excluded folders. It then leaves the folders involved as they were, with their standards and the files that count in them, apart from those files' sizes, and saves the others. It keeps new files apart, so that a move can still end at one, and forgets none that it lost. It isn't proved that a run holds back whenever `--moved` could have made it pass.
 - **"improved".** A folder is called that only if its coverage is saved as its standard, or would have been without `--dry-run`. Laying out the table is only tested.
 - **Saving.** A run that exits with 0 or 1 has saved its result, unless it's a dry run. A dry run, or one with a rejected report, writes no file, and no run saves anything but the baseline. That a run which measured nothing saves nothing is only tested. Locking and replacing that file are left to Stet's `io.update`.
 - **Moves.** A move is always from a path that left the list to one that the baseline lacks, and neither is excluded. Without `--accept`, a run gets the verdict that it would with each moved file in its old folder. That settling moves makes no folder slip is checked in every run, which stops if it would. When a move settles is only tested.
@@ -98,7 +98,7 @@ A file *counts in* its own folder, or in its old one while a move waits to settl
 - Cleaning paths, roots and sources, including Windows long paths, against plain models on generated input.
 - Whole runs, with their tables, exit codes and saved standards, against a plain model of a project in which nothing moves.
 - On generated projects, that moving files changes no verdict if each has its own name and size.
-- On generated projects whose files share names and sizes, that stated moves change no verdict, even after a wrong guess or a lost report has failed a run, that files which are never measured change nothing, and that a file which counts in another folder is always named. Also that a second run changes nothing, and that repeating or reordering reports changes no total.
+- On generated projects whose files share names and sizes, that stated moves change no verdict, even after a wrong guess or a lost report has failed a run, that files which are never measured change nothing, and that a file which counts in another folder is always named. Also that a second run changes nothing, that losing reports after any run changes no size or pairing and raises no standard, and that repeating or reordering reports changes no total.
 - On generated projects whose list doesn't change, that an ambiguous path lifts no standard higher than matching it would.
 - On generated projects, that `--moved` gives the same verdict and standards after a doubtful move has failed a run, even while earlier moves are waiting.
 - On generated projects whose files are edited, moved, deleted and brought back, that explanations agree with a plain model that keeps each last good run whole. Also that each slipped folder has a file listed under it or below it, that a repeated run is explained in the same way, and that remembering rewrites the baseline only when a last good run changes.

@@ -53,6 +53,10 @@ pub data Baseline {
 
   // Deleted files that a last good run had. Several may have had one path, and the latest is last.
   deleted: Map<Text, List<Past>> = Map(),
+
+  // New files that only runs with a doubtful move have measured. They stay out of `files`, so that
+  // a move to one of them can still be stated.
+  pending: Map<Text, KnownFile> = Map(),
 }
 
 pub Baseline is Json { is_saved = true }
@@ -62,6 +66,11 @@ pub fn Baseline.empty() -> Baseline { Baseline { standards: Map(), files: Map() 
 // What the baseline says of a file, leaving aside the last good runs.
 pub spec fn Baseline.record_of(self, path: Str) -> KnownFile? {
   (try @files.get(path)).without_past()
+}
+
+// The number of lines that a report last measured at this path.
+pub spec fn Baseline.size_of(self, path: Str) -> u32? {
+  (@files.get(path) else @pending.get(path))?.lines
 }
 
 // Whether a file of these bytes holds the baseline, with its entries in any order.
@@ -102,6 +111,7 @@ proof fn copy_is_equal(decoded: Baseline, written: Baseline, held: Baseline) {
   prove held.standards == decoded.standards
   prove held.files == decoded.files
   prove held.deleted == decoded.deleted
+  prove held.pending == decoded.pending
 }
 
 pub fn Baseline.encode(self) -> Text {
@@ -113,6 +123,7 @@ pub fn Baseline.encode(self) -> Text {
     standards: in_tree_order(@standards),
     files: in_tree_order(@files),
     deleted: in_tree_order(@deleted),
+    pending: in_tree_order(@pending),
   }
 
   "{json.pretty(json.encode(sorted))}\n"

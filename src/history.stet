@@ -87,6 +87,7 @@ fn joined(take by_folder: Map<Text, Counts>) -> List<Span> {
 pub fn History.save_in(self, take next: Baseline) -> Baseline {
   claim identical(result.standards, (old next).standards)
   claim identical(result.unmeasured, (old next).unmeasured)
+  claim identical(result.pending, (old next).pending)
   claim every path: Text { result.record_of(path) == (old next).record_of(path) }
 
   for path, edit known in next.files {

@@ -487,11 +487,13 @@ test "a deletion that's saved first isn't taken for a move" with scenarios {
   })
 }
 
-test "a tie fails the run, and saves nothing, until the move is stated" with scenarios {
+test "a tie fails the run, and saves only sizes, until the move is stated" with scenarios {
   with_project(() => {
     _ = check_tree("a/x.js=11 a/y.js=0")
     tied = check_tree("b/x.js=11 c/x.js=11 a/y.js=0")
-    expect tied.exit_code == 1 and tied.stdout.ends_with("The baseline is unchanged.\n")
+    expect tied.exit_code == 1 and tied.stdout.ends_with("Updated the baseline.\n")
+    expect saved_standards() == Map.of_pairs([(".", (2, 3)), ("a", (2, 3))])
+    expect check("tree.xml").stdout.ends_with("The baseline is unchanged.\n")
     expect tied.stdout.starts_with("No longer listed: a/x.js\nIf a file that's no longer listed")
     expect check("--moved a/x.js=b/x.js tree.xml").exit_code == 0
   })
@@ -725,6 +727,23 @@ test "after a doubtful move, a file that grew and loses its report keeps its siz
   })
 }
 
+test "a size that a doubtful run measured outlasts a move, an exclusion or the end of the doubt"
+    with scenarios {
+  with_project(() => {
+    _ = check_tree("a/old.py=10 a/x.py=1110")
+    _ = check_tree("a/x.py=1110 n/new.py=000")
+    (files, options) = each(
+      ("m/new.py", ""),
+      ("m/new.py a/old.py=10", ""),
+      ("m/new.py n/new.py", "--exclude n"),
+      ("n/new.py a/old.py=00", "--exclude n"),
+      ("n/new.py a/other.py=0", "--exclude n"),
+    )
+    _ = check_tree("a/x.py=1110 {files}", options)
+    expect check("tree.xml").stdout.contains(" (0/3) ")
+  })
+}
+
 test "an incomplete run shows a gain as not raised, and a dry run as improved" with scenarios {
   with_project(() => {
     _ = check("linux.xml")
@@ -864,7 +883,8 @@ test "--explain names missing, deleted, shrunken and moved files, in a dry run t
           """,
       }
 
-    (options, saving) = each(("", "is unchanged"), ("--dry-run", "wasn't saved"))
+    (options, saving) =
+      each(("", "Updated the baseline"), ("--dry-run", "The baseline wasn't saved"))
     expect check_tree(
       "{untested} a/m.py a/s.py=----11 b/b.py=--------11 b/x.py=1110",
       "--explain {options}",
@@ -887,7 +907,7 @@ test "--explain names missing, deleted, shrunken and moved files, in a dry run t
             a/old.py: gone, was 4/4
             a/s.py: 2/2, was 4/4
             b/x.py: 3/4, was 4/4; not covered: 4
-          FAIL: 2 folders slipped. The baseline {saving}.
+          FAIL: 2 folders slipped. {saving}.
 
           """,
       }

@@ -1,5 +1,5 @@
 // Judges one run against the baseline, and works out the next baseline.
-import ./baseline { Baseline }
+import ./baseline { Baseline, KnownFile }
 import ./coverage { Coverage }
 import ./history { History }
 import ./paths
@@ -75,7 +75,8 @@ pub fn Run.against(self, before: Baseline) -> Judgment {
       and loses_and_gains(before, @project, result.files)
   }
 
-  // Such a run adds no path to the baseline and removes none, so the move can still be stated.
+  // Such a run adds no path to the baseline's files and removes none, so the move can still be
+  // stated.
   claim if result.suspects_move { has_same_paths(result.next, before) }
 
   claim (result.slipped_count == 0) == meets(result.folders, before.standards)
@@ -89,15 +90,16 @@ pub fn Run.against(self, before: Baseline) -> Judgment {
   claim adds_up(result.folders, result.files)
   claim accounts_for(
     result.files,
-    if @accepts { Baseline.empty().files } else { before.files },
+    if @accepts { Baseline.empty() } else { before },
     @project,
     @coverage,
   )
 
-  // Each file is recorded, and isn't forgotten while it's listed, so it can't go missing unseen.
+  // Each file is recorded, though only its size is if a doubtful move holds it back.
   claim every file in result.files {
-    if result.suspects_move and is_involved(file.folder(), before, @project, @coverage) {
-      result.next.record_of(file.path) == before.record_of(file.path)
+    if result.suspects_move
+        and (file.is_excluded or is_involved(file.folder(), before, @project, @coverage)) {
+      result.next.record_of(file.path) == resized(before.record_of(file.path), file)
     } else {
       result.next.record_of(file.path) == file.known.without_past()
     }
@@ -109,14 +111,20 @@ pub fn Run.against(self, before: Baseline) -> Judgment {
     }
   }
 
-  claim @accepts or remembers(result.next.files, before.files, @project.files, @coverage)
+  // Whatever the verdict, no listed file's size is forgotten, so it can't go missing unseen.
+  claim remembers(
+    result.next,
+    if @accepts { Baseline.empty() } else { before },
+    @project,
+    @coverage,
+  )
 
   // To accept a run is to treat it as the first. Nothing else lowers a standard.
   start = if @accepts { Baseline.empty() } else { before }
   tracked = tracking.track(start, @project, @coverage, @stated_moves)
   involved = tracking.involved_folders(start, @project, @coverage)
   files = @settle_if_harmless(tracked, start.standards, involved)
-  proof tracking.settled_files_are_accounted_for(files, tracked, start.files, @project, @coverage)
+  proof tracking.settled_files_are_accounted_for(files, tracked, start, @project, @coverage)
   folders = totals(files)
   proof tracking.excluded_folders_have_no_total(folders, files, @project)
   slipped_count = count_slipped(folders, before.standards)
@@ -140,13 +148,15 @@ pub fn Run.against(self, before: Baseline) -> Judgment {
   judged = if suspects_move {
     prove identical(files, tracked)
     proof tracking.new_files_are_involved(tracked, start, @project, @coverage)
-    update_except(involved, start, files, earned)
+    pending = tracking.measure_newcomers(start, @project, @coverage)
+    Baseline { ..update_except(involved, start, files, earned), pending }
   } else {
     Baseline {
       standards: raise(start.standards, earned),
       files: tracking.known_files(files),
       unmeasured,
       deleted: Map(),
+      pending: Map(),
     }
   }
 
@@ -192,7 +202,8 @@ pub fn Run.against(self, before: Baseline) -> Judgment {
   }
 }
 
-// Saves the standards of the folders that aren't held back, and the files that count in them.
+// Saves the standards of the folders that aren't held back, and the files that count in them. The
+// baseline's other files change only their sizes.
 fn update_except(
   held_back: Set<Text>,
   before: Baseline,
@@ -200,7 +211,6 @@ fn update_except(
   earned: Folders,
 ) -> Baseline {
   proved require files.all_distinct(file => file.path)
-  proved require every file in files { before.files.has(file.path) or held_back.has(file.folder()) }
   claim has_same_paths(result, before)
   claim never_lower(before.standards, result.standards)
   claim every folder: Text {
@@ -211,21 +221,34 @@ fn update_except(
   }
 
   claim every file in files {
-    held_back.has(file.folder()) or result.files.get(file.path) == file.known
+    result.files.get(file.path)
+      == if file.is_excluded or held_back.has(file.folder()) or not before.files.has(file.path) {
+        resized(before.files.get(file.path), file)
+      } else {
+        file.known
+      }
   }
 
   claim every path: Text {
-    result.files.get(path) == before.files.get(path)
-      or any file in files { file.path == path and not held_back.has(file.folder()) }
+    result.files.get(path) == before.files.get(path) or any file in files { file.path == path }
   }
 
   var known = copy before.files
   for file in files {
-    if not held_back.has(file.folder()) { known[file.path] = file.known }
+    edit record = known.get(file.path) else continue
+    if file.is_excluded or held_back.has(file.folder()) {
+      record.lines = file.known.lines
+    } else {
+      record = file.known
+    }
   }
 
   others = earned.filter((folder, _) => not held_back.has(folder))
   Baseline { ..before, standards: raise(before.standards, others), files: known }
+}
+
+spec fn resized(record: KnownFile?, file: TrackedFile) -> KnownFile? {
+  KnownFile { ..(try record), lines: file.known.lines }
 }
 
 spec fn has_same_paths(one: Baseline, other: Baseline) -> Bool {
@@ -257,7 +280,7 @@ fn Run.may_have_missed_move(
   gained_unmeasured: Bool,
 ) -> Bool {
   proved require not gained_unmeasured or lists_new_file(before, @project)
-  proved require accounts_for(files, before.files, @project, @coverage)
+  proved require accounts_for(files, before, @project, @coverage)
   proved require are_deleted(deleted, before.files, @project, files)
   claim if result {
     not deleted.is_empty() and loses_and_gains(before, @project, files)
@@ -279,7 +302,7 @@ fn Run.may_have_guessed_wrong(
   folders: Folders,
   gained_unmeasured: Bool,
 ) -> Bool {
-  proved require accounts_for(files, before.files, @project, @coverage)
+  proved require accounts_for(files, before, @project, @coverage)
   claim if result { has_move(files) and loses_and_gains(before, @project, files) }
 
   in_doubt = tracking.folders_in_doubt(

@@ -509,7 +509,13 @@ test "a doubtful move holds back the folders that are involved, and no others" (
 
   for file in judgment.files {
     folder = file.known.counted_in else folder_of(file.path)
-    if not places.any(place => lies_in(place, folder)) { expected.files[file.path] = file.known }
+    if not places.any(place => lies_in(place, folder)) {
+      expected.files[file.path] = file.known
+    } else if edit expected.files.get(file.path) is some(record) {
+      record.lines = file.known.lines
+    } else if file.is_reported and file.known.lines > 0 {
+      expected.pending[file.path] = KnownFile { ..file.known, counted_in: none }
+    }
   }
 
   expect judgment.suspects_move and without_pasts(judgment.next) == without_pasts(expected)

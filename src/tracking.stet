@@ -22,7 +22,8 @@ pub data TrackedFile {
 // lines that it had, with none covered. So does one that's excluded.
 pub spec fn has_right_counts(
   file: TrackedFile,
-  before: Map<Text, KnownFile>,
+  before: Baseline,
+  project: Project,
   coverage: Coverage,
 ) -> Bool {
   if coverage.measured_count(file.path) > 0 and not file.is_excluded {
@@ -31,9 +32,18 @@ pub spec fn has_right_counts(
       and file.known.lines == coverage.measured_count(file.path)
   } else {
     file.covered == 0
-      and file.known.lines == (before.get(file.moved_from else file.path)?.lines else 0)
+      and has_last_size(file, before, project)
       and (file.known.lines == 0 or not file.is_reported)
   }
+}
+
+// That's the size at its own path. Failing that, it's the size of a file that it's taken to be.
+spec fn has_last_size(file: TrackedFile, before: Baseline, project: Project) -> Bool {
+  if before.size_of(file.path) is some(size) { return file.known.lines == size }
+  file.known.lines == (before.files.get(file.moved_from else file.path)?.lines else 0)
+    or any path, known in before.pending {
+      project.has_lost(path) and file.known.lines == known.lines
+    }
 }
 
 // A file counts in its own folder, or where it did. It can only have moved from a path that left
@@ -71,32 +81,34 @@ spec fn counts_where_it_did(
       == if project.has_excluded(recorded) { paths.parent(old_path) } else { recorded }
 }
 
-spec fn is_known_or_named(
+spec fn is_known_or_new(
   file: TrackedFile,
-  before: Map<Text, KnownFile>,
+  before: Baseline,
+  project: Project,
   coverage: Coverage,
 ) -> Bool {
-  before.has(file.moved_from else file.path)
-    or (coverage.files.has(file.path) and not file.is_excluded)
+  file.is_excluded
+    or before.files.has(file.moved_from else file.path)
+    or has_arrived(file.path, before, project, coverage)
 }
 
 // Each listed file that was measured before, or is now and isn't excluded, is tracked once and
 // rightly. No unlisted file is.
 pub spec fn accounts_for(
   files: [TrackedFile],
-  before: Map<Text, KnownFile>,
+  before: Baseline,
   project: Project,
   coverage: Coverage,
 ) -> Bool {
   (every file in files {
     project.files.has(file.path)
-      and has_right_counts(file, before, coverage)
-      and is_in_right_folder(file, before, project)
+      and has_right_counts(file, before, project, coverage)
+      and is_in_right_folder(file, before.files, project)
       and is_rightly_excluded(file, project)
   })
     and (every path in project.files {
       if (coverage.measured_count(path) > 0 and not project.excludes_file(path))
-          or before.has(path) {
+          or before.size_of(path) is not none {
         any file in files { file.path == path }
       }
     })
@@ -112,28 +124,29 @@ pub fn track(
   coverage: Coverage,
   stated_moves: [(Text, Text)],
 ) -> List<TrackedFile> {
-  claim accounts_for(result, before.files, project, coverage)
+  claim accounts_for(result, before, project, coverage)
   claim every file in result { counts_where_it_did(file, before.files, project) }
-  claim every file in result { is_known_or_named(file, before.files, coverage) }
+  claim every file in result { is_known_or_new(file, before, project, coverage) }
 
-  old_paths = find_moves(before, project, coverage, stated_moves)
+  newcomers = measure_newcomers(before, project, coverage)
+  old_paths = find_moves(before, project, newcomers, stated_moves)
   var tracked = List<TrackedFile>()
   listed = project.files.keys().sorted()
   prove listed.all_distinct(path => path)
   for at, path in listed {
     invariant every file in tracked { listed[..at].has(file.path) }
-    invariant every file in tracked { has_right_counts(file, before.files, coverage) }
+    invariant every file in tracked { has_right_counts(file, before, project, coverage) }
     invariant every file in tracked { is_in_right_folder(file, before.files, project) }
     invariant every file in tracked { is_rightly_excluded(file, project) }
     invariant every done in listed[..at] {
       if (coverage.measured_count(done) > 0 and not project.excludes_file(done))
-          or before.files.has(done) {
+          or before.size_of(done) is not none {
         any file in tracked { file.path == done }
       }
     }
 
     invariant every file in tracked { counts_where_it_did(file, before.files, project) }
-    invariant every file in tracked { is_known_or_named(file, before.files, coverage) }
+    invariant every file in tracked { is_known_or_new(file, before, project, coverage) }
     invariant tracked.all_distinct(file => file.path)
 
     moved_from = old_paths.get(path)
@@ -148,17 +161,13 @@ pub fn track(
     counted_in: Text? = if folder == paths.parent(path) { none } else { folder }
     is_excluded = project.excludes_file(path)
     has_excluded_home = project.excludes(folder)
+    last_measured: read KnownFile? = newcomers.get(path) else before.files.get(old_path)
 
     // A report that names a file and gives it no lines has lost it as surely as one that doesn't.
     if not is_excluded
         and coverage.files.get(path) is some(lines)
-        and (was is none or not lines.measured.is_empty()) {
-      known = KnownFile {
-        lines: u32(lines.measured.size),
-        fingerprint: fingerprint(lines),
-        counted_in,
-      }
-
+        and (last_measured is none or not lines.measured.is_empty()) {
+      known = KnownFile { ..measurement(lines), counted_in }
       tracked.push(TrackedFile {
         path,
         moved_from,
@@ -168,7 +177,7 @@ pub fn track(
         covered: lines.ran.size,
         known,
       })
-    } else if was is some(last_seen) {
+    } else if last_measured is some(last_seen) {
       // No report ran its lines. Leaving them out would let a lost report pass for progress.
       known = KnownFile { ..last_seen, counted_in, was: none }
       tracked.push(TrackedFile {
@@ -195,38 +204,75 @@ fn included_home(path: Str, known: KnownFile?, project: Project) -> Text {
   if project.excludes(folder) { paths.parent(path) } else { folder }
 }
 
-// No move is followed from or to an excluded folder.
-fn find_moves(
+// Returns the last measurement, in this run or a doubtful one, of each listed file that the
+// baseline has no record of.
+pub fn measure_newcomers(
   before: Baseline,
   project: Project,
   coverage: Coverage,
+) -> Map<Text, KnownFile> {
+  var found =
+    before.pending.filter((path, _) => project.files.has(path) and not before.files.has(path))
+  for path, lines in coverage.files {
+    if not before.files.has(path)
+        and not project.excludes_file(path)
+        and not lines.measured.is_empty() {
+      found[path] = measurement(lines)
+    }
+  }
+
+  // A pending file keeps its size if it moves and loses its report at once.
+  gone = departures(before.pending, project)
+  if gone.is_empty() { return found }
+  arrived = arrivals(before, project, found)
+    .filter(file => not file.was_unmeasured and not before.pending.has(file.path))
+  for to, from in moves.find(gone, arrived, []) {
+    if not found.has(to) { found[to] = before.pending[from] }
+  }
+
+  found
+}
+
+fn find_moves(
+  before: Baseline,
+  project: Project,
+  newcomers: Map<Text, KnownFile>,
   stated: [(Text, Text)],
 ) -> Map<Text, Text> {
+  // No move is followed from or to an excluded folder.
   claim every to, from in result {
     before.files.has(from)
-      and not project.files.has(from)
+      and project.has_lost(from)
       and not before.files.has(to)
-      and not project.excludes_file(from)
       and not project.excludes_file(to)
   }
 
-  gone = before.files
+  moves.find(departures(before.files, project), arrivals(before, project, newcomers), stated)
+}
+
+fn departures(files: Map<Text, KnownFile>, project: Project) -> List<Candidate> {
+  files
     .filter((path, known) => known.lines > 0 and project.has_lost(path))
     .map((path, known) => Candidate { path, fingerprint: known.fingerprint })
+}
 
-  arrived = project.files
+// A file that has lost its report keeps its fingerprint, so that it's paired as it was before.
+fn arrivals(
+  before: Baseline,
+  project: Project,
+  newcomers: Map<Text, KnownFile>,
+) -> List<Candidate> {
+  project.files
     .filter(path => not before.files.has(path) and not project.excludes_file(path))
     .map(path => Candidate {
       path,
-      fingerprint: if coverage.files.get(path) is some(lines) and not lines.measured.is_empty() {
-        fingerprint(lines)
-      } else {
-        none
-      },
+      fingerprint: newcomers.get(path)?.fingerprint,
       was_unmeasured: before.unmeasured.has(path),
     })
+}
 
-  moves.find(gone, arrived, stated)
+fn measurement(lines: FileLines) -> KnownFile {
+  KnownFile { lines: u32(lines.measured.size), fingerprint: fingerprint(lines), counted_in: none }
 }
 
 // Baselines store this, so changing it would stop renamed files from being recognized.
@@ -236,17 +282,19 @@ fn fingerprint(lines: FileLines) -> Text {
   codec.hex(sha256.sha256(numbers)[..8])
 }
 
-// Each file that's still listed keeps its number of lines, unless the reports measure it again.
+// Each listed file has the size that the reports measure. If they don't, or it's excluded, it keeps
+// any that it had.
 pub spec fn remembers(
-  after: Map<Text, KnownFile>,
-  before: Map<Text, KnownFile>,
-  listed: Set<Text>,
+  after: Baseline,
+  before: Baseline,
+  project: Project,
   coverage: Coverage,
 ) -> Bool {
-  every path, was in before {
-    if listed.has(path) {
-      after.get(path) is some(now)
-        and (now.lines == was.lines or now.lines == coverage.measured_count(path) > 0)
+  every path in project.files {
+    if coverage.measured_count(path) > 0 and not project.excludes_file(path) {
+      after.size_of(path) is some(size) and size == coverage.measured_count(path)
+    } else {
+      before.size_of(path) is none or after.size_of(path) == before.size_of(path)
     }
   }
 }
@@ -258,13 +306,9 @@ pub proof fn recorded_files_are_remembered(
   project: Project,
   coverage: Coverage,
 ) {
-  require accounts_for(files, before.files, project, coverage)
-  require every file in files {
-    after.record_of(file.path) == file.known.without_past()
-      or after.record_of(file.path) == before.record_of(file.path)
-  }
-
-  claim remembers(after.files, before.files, project.files, coverage)
+  require accounts_for(files, before, project, coverage)
+  require every file in files { after.size_of(file.path) == file.known.lines }
+  claim remembers(after, before, project, coverage)
 }
 
 // Returns what the next baseline says about the files.
@@ -325,7 +369,9 @@ pub fn folders_in_doubt(
   claim result.is_empty() or has_move(files)
 
   stated = Set.of(stated_moves)
-  joined = files.filter(file => not before.has(file.path) and not file.made_one_of(stated))
+  joined = files.filter(
+    file => not before.has(file.path) and not file.made_one_of(stated) and not file.is_excluded
+  )
   if joined.all(file => file.moved_from is none) { return Set() }
   left = deleted_paths.map(path => included_home(path, before.get(path), project))
 
@@ -370,7 +416,7 @@ pub spec fn is_involved(
 // The listed file isn't excluded, and is new to the list or to the reports.
 fn has_arrived(path: Str, before: Baseline, project: Project, coverage: Coverage) -> Bool {
   not before.files.has(path)
-    and (not before.unmeasured.has(path) or coverage.files.has(path))
+    and (not before.unmeasured.has(path) or coverage.files.has(path) or before.pending.has(path))
     and not project.excludes_file(path)
 }
 
@@ -381,14 +427,16 @@ pub proof fn new_files_are_involved(
   project: Project,
   coverage: Coverage,
 ) {
-  require accounts_for(files, before.files, project, coverage)
+  require accounts_for(files, before, project, coverage)
   require every file in files {
     counts_where_it_did(file, before.files, project)
-      and is_known_or_named(file, before.files, coverage)
+      and is_known_or_new(file, before, project, coverage)
   }
 
   claim every file in files {
-    before.files.has(file.path) or is_involved(file.folder(), before, project, coverage)
+    file.is_excluded
+      or before.files.has(file.path)
+      or is_involved(file.folder(), before, project, coverage)
   }
 }
 
@@ -522,7 +570,7 @@ pub spec fn are_same_or_settled(after: [TrackedFile], files: [TrackedFile]) -> B
 pub proof fn settled_files_are_accounted_for(
   after: [TrackedFile],
   files: [TrackedFile],
-  before: Map<Text, KnownFile>,
+  before: Baseline,
   project: Project,
   coverage: Coverage,
 ) {
