@@ -374,6 +374,59 @@ test "renaming a folder doesn't escape its standard" with scenarios {
   })
 }
 
+test "a file that's added as its folder is renamed doesn't escape the standard" with scenarios {
+  with_project(() => {
+    _ = check_tree("a/x.py=1111 z/y.py=0000")
+    files = "b/n.py=000 b/x.py=1111 z/y.py=1111"
+    if each(false, true) { expect check_tree(files).exit_code == 1 }
+    outcome = check_tree(files, "--dry-run --moved a/x.py=b/x.py")
+    expect outcome.exit_code == 1
+    expect notes_of(outcome)
+      == "Still counted in a: b/n.py\nMoved: a/x.py to b/x.py\nStill counted in a: b/x.py\n"
+  })
+}
+
+test "that file counts in the old folder until the renaming settles" with scenarios {
+  with_project(() => {
+    _ = check_tree("a/x.py=1111 z/y.py=0000")
+    expect check_tree("b/n.py=000 b/x.py=1111 z/y.py=1111", "--moved a/x.py=b/x.py")
+      == CommandResult {
+        exit_code: 1,
+        stdout: """
+          Still counted in a: b/n.py
+          Moved: a/x.py to b/x.py
+          Still counted in a: b/x.py
+          Folder       Coverage       Standard  Result
+          .       72.72% (8/11)   50.00% (4/8)  improved
+          a        57.14% (4/7)  100.00% (4/4)  SLIPPED
+          z       100.00% (4/4)    0.00% (0/4)  improved
+          FAIL: 1 folder slipped. Updated the baseline.
+
+          """,
+      }
+
+    expect check("tree.xml").stdout.ends_with("1 folder slipped. The baseline is unchanged.\n")
+    expect notes_of(check_tree("b/n.py=111 b/x.py=1111 z/y.py=1111")) == ""
+    expect saved_standards()["b"] == (7, 7)
+  })
+}
+
+test "a well-tested file that's added as its folder is renamed counts for it" with scenarios {
+  with_project(() => {
+    _ = check_tree("a/x.py=1100")
+    expect check_tree("b/x.py=1000 b/n.py=111") == CommandResult {
+      stdout: """
+        Moved: a/x.py to b/x.py
+        Folder      Coverage      Standard  Result
+        .       57.14% (4/7)  50.00% (2/4)  improved
+        b       57.14% (4/7)             -  new
+        PASS: no folder is below its standard. Updated the baseline.
+
+        """,
+    }
+  })
+}
+
 test "a move that has to wait doesn't leave a renamed folder without a standard" with scenarios {
   with_project(() => {
     _ = check_tree("a/good.go=111 a/poor.go=10 p/x.go=11111 q/y.go=0000")
