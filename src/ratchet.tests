@@ -100,6 +100,37 @@ test "moving files changes no verdict" (
   expect run_of(moved(edited, folders)).against(before).slipped_count == in_place.slipped_count
 }
 
+// Runs on a project whose tree lies in `home`, and which has one file elsewhere.
+fn run_in(home: Str, tree: Tree, others_covered: Covered) -> Run {
+  files = tree.map((name, file) => {
+    ("{home}/{file.folder.prefix}{name}", name.size, file.covered, file.mention)
+  })
+
+  run_on(files + [("p/other", 4, others_covered, :measured)])
+}
+
+test "renaming a folder changes no verdict, whatever is added to it, edited or deleted" (
+  files: Map<Name, (Folder, Covered?, Covered?)>,
+  others_covered: (Covered, Covered),
+) {
+  var earlier = Tree(), later = Tree()
+  for name, (folder, was, now) in files {
+    if was is some(covered) { earlier[name] = File { folder, covered, mention: :measured } }
+    if now is some(covered) { later[name] = File { folder, covered, mention: :measured } }
+  }
+
+  // It takes a file that's followed to tell that a folder was renamed.
+  if not earlier.any((name, _) => later.has(name)) { return }
+  before = replayed([run_in("p/old", earlier, others_covered.0)])
+  in_place = run_in("p/old", later, others_covered.1).against(before)
+  run = run_in(each("p/new", "q", "q/deep/old"), later, others_covered.1)
+  renamed = run.against(before)
+  expect slipped_folders(renamed.folders, before.standards).sorted()
+    == slipped_folders(in_place.folders, before.standards).sorted()
+  again = run.against(renamed.next)
+  expect again.slipped_count == renamed.slipped_count and again.next == renamed.next
+}
+
 test "a file that loses its report fails the run if it had a covered line, and raises nothing" (
   tree: Tree,
   lost: Name,
