@@ -40,6 +40,7 @@
 - A listed file that no report has ever measured counts for nothing. One that was measured before, and is missing from every report now, counts its former lines as not covered until `--accept`. A file that the reports name but give no lines is missing too, even if it really was emptied.
 - The baseline also lists the files that no report names, so adding or removing one rewrites it. While such a file stays unmeasured, only `--moved` makes it the end of a move.
 - A new folder has no standard of its own until its first run, but counts toward the folders above it.
+- A new file below a renamed folder counts in the matching subfolder of the old one, if the baseline had a file there, and otherwise in the nearest above that. A file that's measured for the first time is new. An excluded or unmeasured file that stays behind keeps a folder from being renamed.
 - A move lowers no folder's standard. The file counts in its old folder until every folder can meet its standard with the file in its new one, or until `--accept`.
 - A matching name, or matching line numbers, is enough to call something a move, so a look-alike can pass for one.
 - No file moves onto a path that the baseline has, even with `--moved`. That's a deletion and an edit.

@@ -35,7 +35,7 @@ In the table, "improved" means that the folder's standard rose, or would have wi
 
 **Paths.** A report's path could mean any listed file that it ends with and, if it's relative, any that ends with it. If that makes two, add `--root`: a path under a root is matched exactly. `--root .` says that relative paths start at the top, and `--root .=build` that they start in `build`, so one that leads out of the project is left unmatched. Once one root is absolute, absolute paths outside all the roots are left unmatched, so give one for each machine. In report paths, sources and roots alike, `\\?\C:\w` means `C:\w`, and `\\?\UNC\server\share` means `\\server\share`.
 
-While an ambiguous path has a line that its report didn't run, no standard rises in any folder toward which a file that it could mean counts, or would count if measured. That includes the top.
+While an ambiguous path has a line that its report didn't run, no standard rises in any folder toward which a file that it could mean counts, or in which it lies if nothing has measured it. That includes the top.
 
 **Excluding folders.** Give each as a path from the top of the project, with no wildcards, and keep its files in the list. `--exclude gen` takes in `gen/deep`, but not `general` or `a/gen`. It needn't hold any file. The top, a listed file, an absolute path and a path outside the project are refused with exit code 2.
 
@@ -46,6 +46,8 @@ No move is followed from or to an excluded folder, even with `--moved`. Moving i
 The option isn't remembered. An excluded folder keeps any standard and last good run that it has, until `--accept`, and is judged by them in a run that doesn't exclude it. Excluding well-tested code can make the folders above it slip, and `--explain` then shows its files as "gone".
 
 **Moves.** A file that leaves the list is recognized in a new one by its name, or by having the same measured lines. It's "still counted in" its old folder until a run passes with it there, and no folder would slip with it in its new one. Moves into or out of the same folder wait for each other, and a run with `--moved` may leave other moves for a later one. To settle a move sooner, use `--accept` on a run that passes.
+
+A folder is *renamed* when it has no listed file left, and the files that this run follows out of it, one at least, all keep their places under one folder with no standard. New files in or below that folder then count in the old one, as if they had moved with the rest, until that settles. They get a "Still counted in" line, and no "Moved" line. The nearest renamed folder applies, and none does where two took the same name.
 
 The sources aren't read, so a move is a guess, and it can be wrong either way. Read the "Moved", "Still counted in" and "No longer listed" lines.
 
@@ -67,6 +69,7 @@ A moved file is compared with its former self, under the folder that it counts i
 - **An ambiguous path's lines are left out** of the percentages and the verdict, and so out of a new folder's first standard, of what `--accept` saves, and of the size that's remembered for a file in case it goes missing. A standard that's set from those can be too high, and then needs `--accept` once the path is settled. So settle the path first, with `--root`.
 - **A deleted file can be mistaken for an unrelated one** that has its name or its line numbers. If `a/old.js` is deleted as an untested `b/new.js` with the same lines is added, the new file counts in `a`, and `b` goes on passing at 100%. Folders that hold both paths, such as the top, still count it. To prevent this, let a run save the deletion before you add the file. A namesake that's added with it can be mistaken for it even if no report measures it, and then counts as missing until `--accept`.
 - **A move can be missed,** if the evidence is tied, or the file changed both its name and its lines. It then counts as a deletion and a new file, or as just a deletion if it lost its report too. That can fail a run or hide a drop, so state it with `--moved`.
+- **A renamed folder is a guess too.** It's missed if any listed file stays behind, even a document, if a file that's followed changes its name or its place, if none is followed, if the new name has a standard, or if two folders take it. New files then count where they lie, as do those that a later run adds while the move still waits. That can hide a drop or fail a run. It's also made when a folder's last files just move in with unrelated new code, which is then held to the old folder's standard. To avoid both, let a passing run save the move before you add files.
 - **No file moves onto a path that the baseline has,** even with `--moved`. That counts as a deletion and an edit, which can fail a run. Let a run save the deletion of the file that's in the way before you move the other, or use `--accept`.
 - **Files that move within an excluded folder** are deleted and new to a later run that doesn't exclude it, which can fail that run.
 - **The baseline doesn't know which reports to expect.** If one is left off, and it alone measured some untested lines of a file that other reports also measure, the standard rises too far, until `--accept`. Name each report on the command line, with no wildcard, so that one that's missing is rejected and nothing is saved.
@@ -76,7 +79,7 @@ A moved file is compared with its former self, under the folder that it counts i
 ## What's proved
 The proofs start from what the Go code returns for each report, and end at the exit code and the bytes that are handed over to be saved.
 
-A file *counts in* its own folder, or in its old one while a move waits to settle. Which file moved where is a guess that's only tested, and every rule below takes it as given.
+A file *counts in* its own folder, or in its old one while a move waits to settle. Which file moved where, and which folder was renamed, are guesses that are only tested, and every rule below takes them as given.
 
 - **Lines.** Every report on the command line is read, and one is rejected only if reading or parsing it fails. A line is covered exactly when an accepted report ran it under a path that was matched to its file, and measured exactly when one listed it. So repeating or reordering reports changes no line.
 - **Paths.** A path is matched exactly when it could mean one listed file and no other. Every other path is set aside for a warning. Printing that warning, and how a path is cleaned, joined to a source and placed under a root, are only tested.
@@ -84,12 +87,12 @@ A file *counts in* its own folder, or in its old one while a move waits to settl
 - **Missing files.** Every run that's saved remembers the size of each measured file that isn't excluded, even if it fails with a doubtful move. Without `--accept`, a file that's still listed keeps that size when no report gives it any lines. Its former lines count as not covered, unless it's excluded. Following one that has also moved is only tested.
 - **The verdict.** A run that reaches a verdict exits with 3 exactly when a report was rejected or no listed line was measured outside the excluded folders. Otherwise it exits with 1 exactly when some folder is below its standard, with no rounding, and `--accept` wasn't given. That a dry run takes those standards from the baseline's file is only tested.
 - **The baseline.** Without `--accept`, the bytes that are saved read back with every standard that the file held, and none lower. Each becomes the better of what it was and the run's coverage, unless ambiguity, an exclusion or a doubtful move keeps it as it was.
-- **Ambiguity.** Without `--accept`, a folder's existing standard doesn't rise while an ambiguous path may hide untested lines of a file that counts toward it, or would if it were measured. Finding those files is only tested.
+- **Ambiguity.** Without `--accept`, a folder's existing standard doesn't rise while an ambiguous path may hide untested lines of a file that counts toward it, or of an unmeasured one that lies in it or below it. Finding those files is only tested.
 - **Exclusions.** Just the folders that `--exclude` names, and those below them, are excluded. Such a folder has no total, so it never slips. Its standard stays exactly as it was, and it gets none if it had none, except that `--accept` removes it. Reading each spelling of its name, keeping its last good run, and printing no note about its files, are only tested.
 - **Doubtful moves.** A run holds folders back for a doubtful move only if it fails, and has both lost a file and gained one outside the excluded folders. It then leaves the folders involved as they were, with their standards and the files that count in them, apart from those files' sizes, and saves the others. It keeps new files apart, so that a move can still end at one, and forgets none that it lost. It isn't proved that a run holds back whenever `--moved` could have made it pass.
 - **"improved".** A folder is called that only if its coverage is saved as its standard, or would have been without `--dry-run`. Laying out the table is only tested.
 - **Saving.** A run that exits with 0 or 1 has saved its result, unless it's a dry run. A dry run, or one with a rejected report, writes no file, and no run saves anything but the baseline. That a run which measured nothing saves nothing is only tested. Locking and replacing that file are left to Stet's `io.update`.
-- **Moves.** A move is always from a path that left the list to one that the baseline lacks, and neither is excluded. Without `--accept`, a run gets the verdict that it would with each moved file in its old folder. That settling moves makes no folder slip is checked in every run, which stops if it would. When a move settles is only tested.
+- **Moves.** A move is always from a path that left the list to one that the baseline lacks, and neither is excluded. Without `--accept`, a run gets the verdict that it would with each moved file in its old folder, and each new file in its own or in one that the run has emptied. That settling moves makes no folder slip is checked in every run, which stops if it would. When a move settles is only tested.
 - **Explanations.** The number of lines that a folder needs is the fewest that meet its standard. Given each file's counts now and in a run that was exactly at the standard, the files that are blamed are just those with a loss, greatest first. There's at least one if the counts now are below the standard, and none whose counts are unchanged. Remembering and finding those counts, breaking ties, leaving out repeated lines and printing are only tested.
 
 ## What's only tested
@@ -97,7 +100,7 @@ A file *counts in* its own folder, or in its old one while a move waits to settl
 - Everything that's printed, including percentages and the warnings about paths and missing files.
 - Cleaning paths, roots and sources, including Windows long paths, against plain models on generated input.
 - Whole runs, with their tables, exit codes and saved standards, against a plain model of a project in which nothing moves.
-- On generated projects, that moving files changes no verdict if each has its own name and size.
+- On generated projects, that moving files changes no verdict if each has its own name and size. Nor does renaming a folder while such files are added, edited and deleted in it, if one is followed.
 - On generated projects whose files share names and sizes, that stated moves change no verdict, even after a wrong guess or a lost report has failed a run, that files which are never measured change nothing, and that a file which counts in another folder is always named. Also that a second run changes nothing, that losing reports after any run changes no size or pairing and raises no standard, and that repeating or reordering reports changes no total.
 - On generated projects whose list doesn't change, that an ambiguous path lifts no standard higher than matching it would.
 - On generated projects, that `--moved` gives the same verdict and standards after a doubtful move has failed a run, even while earlier moves are waiting.

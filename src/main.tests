@@ -427,6 +427,54 @@ test "a well-tested file that's added as its folder is renamed counts for it" wi
   })
 }
 
+// Returns where the file n still counts, in a run that fails elsewhere and so settles nothing.
+fn waiting_folder(earlier: Str, later: Str, options: Str = "") -> Text? {
+  _ = check_tree("{earlier} z/z=1111111")
+  notes = notes_of(check_tree("{later} z/z=0000000", options))
+  note = try notes.lines().first_where(line => line.ends_with("/n"))
+  "{(try note.strip_prefix("Still counted in ")).cut(':').0}"
+}
+
+test "a new file counts in the nearest renamed folder, at its place if that was there"
+    with scenarios {
+  with_project(() => {
+    (earlier, later, folder) = each(
+      ("a/x=1", "b/x=1 b/s/n=00000", "a"),
+      ("a/s/x=1", "b/s/x=1 b/n=00000", "a"),
+      ("a/s/x=1", "b/s/x=1 b/s/t/n=00000", "a/s"),
+      ("a/x=1 a/s/gone=11", "b/x=1 b/s/n=00000", "a/s"),
+      ("a/x=1 c/y=11", "b/x=1 b/s/y=11 b/s/n=00000", "c"),
+      ("a/x=1", "b/a/x=1 b/a/n=00000", "a"),
+      ("a/x=1 b/n", "b/x=1 b/n=00000", "a"),
+    )
+    expect waiting_folder(earlier, later) == folder
+  })
+}
+
+test "a new file counts where it lies unless just one folder was renamed to hold it"
+    with scenarios {
+  with_project(() => {
+    (earlier, later) = each(
+      ("a/x=1 a/s/README", "b/x=1 a/s/README b/n=00000"),  // A listed file is left.
+      ("a/x=1", "b/n=00000"),                              // Nothing was followed.
+      ("a/x=1 a/y=11", "b/x=1 c/y=11 b/n=00000"),          // The files went separate ways.
+      ("a/x=1 a/y=11", "b/x=1 b/w=11 b/n=00000"),          // One changed its name.
+      ("a/x=1", "b/ax=1 b/n=00000"),
+      ("a/x=1 b/y=11", "b/x=1 b/y=11 b/n=00000"),                  // The new folder has a standard.
+      ("a/x=1", "b/a/x=1 b/n=00000"),                              // The file is above it.
+      ("a/x=1 c/y=11 d/w=111", "b/x=1 b/y=11 b/w=111 b/n=00000"),  // Several took the name.
+      ("a/x=1 c/y=11 d/w=111", "b/s/x=1 b/s/y=11 b/w=111 b/s/n=00000"),
+    )
+    expect waiting_folder(earlier, later) is none
+  })
+}
+
+test "a folder isn't renamed from or to an excluded one" with scenarios {
+  with_project(() => {
+    expect waiting_folder("a/x=1", "b/x=1 b/n=00000", each("--exclude a", "--exclude b")) is none
+  })
+}
+
 test "a move that has to wait doesn't leave a renamed folder without a standard" with scenarios {
   with_project(() => {
     _ = check_tree("a/good.go=111 a/poor.go=10 p/x.go=11111 q/y.go=0000")

@@ -6,6 +6,7 @@ import ./coverage { Coverage, FileLines }
 import ./moves { Candidate }
 import ./paths
 import ./project { Project }
+import ./renames
 import ./tally { Count, Folders, Tally, has_total, roll_up, uncounted }
 
 pub data TrackedFile {
@@ -68,17 +69,30 @@ spec fn is_rightly_excluded(file: TrackedFile, project: Project) -> Bool {
       == project.has_excluded(file.known.counted_in else paths.parent(file.path))
 }
 
-// That's where the baseline counts it, unless that folder is excluded.
+// That's where the baseline counts it, unless that folder is excluded. A new file counts in its own
+// folder, or in one that has been emptied.
 spec fn counts_where_it_did(
   file: TrackedFile,
   before: Map<Text, KnownFile>,
   project: Project,
 ) -> Bool {
+  if file.is_excluded { return true }
   old_path = file.moved_from else file.path
+  if not before.has(old_path) {
+    old_folder = file.waits_in() else return true
+    return is_emptied(old_folder, before, project)
+  }
+
   recorded = before.get(old_path)?.counted_in else paths.parent(old_path)
-  file.is_excluded
-    or (file.waits_in() else paths.parent(file.path))
-      == if project.has_excluded(recorded) { paths.parent(old_path) } else { recorded }
+  (file.waits_in() else paths.parent(file.path))
+    == if project.has_excluded(recorded) { paths.parent(old_path) } else { recorded }
+}
+
+// One of the baseline's files has left the folder, and no listed file lies in it or below it.
+spec fn is_emptied(folder: Str, before: Map<Text, KnownFile>, project: Project) -> Bool {
+  (any path, _ in before {
+    project.has_lost(path) and paths.holds(folder, paths.parent(path))
+  }) and every path in project.files { not paths.holds(folder, paths.parent(path)) }
 }
 
 spec fn is_known_or_new(
@@ -116,8 +130,9 @@ pub spec fn accounts_for(
 }
 
 // Returns the listed files that a report measures now, or did before, in order. A file that has
-// moved goes on counting in the folder that it counted in before. One that's excluded keeps the
-// record that it had, if any, whatever the reports say.
+// moved goes on counting in the folder that it counted in before, and a new file in a renamed
+// folder counts with those. One that's excluded keeps the record that it had, whatever the reports
+// say.
 pub fn track(
   before: Baseline,
   project: Project,
@@ -130,6 +145,7 @@ pub fn track(
 
   newcomers = measure_newcomers(before, project, coverage)
   old_paths = find_moves(before, project, newcomers, stated_moves)
+  renamed = renames.find(old_paths, emptied_folders(before.files, project), before.standards)
   var tracked = List<TrackedFile>()
   listed = project.files.keys().sorted()
   prove listed.all_distinct(path => path)
@@ -152,14 +168,16 @@ pub fn track(
     moved_from = old_paths.get(path)
     old_path = moved_from else path
     was = before.files.get(old_path)
-    folder = if moved_from is none {
-      home(path, was)
-    } else {
+    is_excluded = project.excludes_file(path)
+    folder = if moved_from is not none {
       included_home(old_path, was, project)
+    } else if was is none and not is_excluded and renamed.old_folder(path) is some(old_folder) {
+      old_folder
+    } else {
+      home(path, was)
     }
 
     counted_in: Text? = if folder == paths.parent(path) { none } else { folder }
-    is_excluded = project.excludes_file(path)
     has_excluded_home = project.excludes(folder)
     last_measured: read KnownFile? = newcomers.get(path) else before.files.get(old_path)
 
@@ -202,6 +220,14 @@ pub fn home(path: Str, known: KnownFile?) -> Text { known?.counted_in else "{pat
 fn included_home(path: Str, known: KnownFile?, project: Project) -> Text {
   folder = home(path, known)
   if project.excludes(folder) { paths.parent(path) } else { folder }
+}
+
+fn emptied_folders(before: Map<Text, KnownFile>, project: Project) -> Set<Text> {
+  claim every folder in result { is_emptied(folder, before, project) }
+
+  lost = Set.of(before.keys().filter(path => project.has_lost(path)))
+  if lost.is_empty() { return Set() }
+  folders_above(lost).difference(folders_above(project.files))
 }
 
 // Returns the last measurement, in this run or a doubtful one, of each listed file that the
