@@ -746,6 +746,32 @@ test "an ambiguous path holds back the folder that a moved file still counts in"
   })
 }
 
+test "a move waits while an ambiguous path holds back the folder that it joins" with scenarios {
+  with_project(() => {
+    _ = check_tree("a/x.py=1111 a/f.py=00 b/y.py=1100 c/y.py=1")
+    _ = check_tree("a/x.py=1111 b/f.py=00 b/y.py=1100 c/y.py=1")
+    write_file(
+      "one.xml",
+      report("/ci/a/x.py=1111 /ci/b/f.py=00 /ci/b/y.py=1111 /ci/c/y.py=1 y.py=----000"),
+    )
+    expect check("one.xml") == CommandResult {
+      stdout: """
+        Ambiguous in one.xml: y.py could mean b/y.py or c/y.py
+        Still counted in a: b/f.py
+        Folder       Coverage       Standard  Result
+        .       81.81% (9/11)  63.63% (7/11)  not raised
+        a        66.66% (4/6)   66.66% (4/6)  held
+        b       100.00% (4/4)   50.00% (2/4)  not raised
+        c       100.00% (1/1)  100.00% (1/1)  held
+        PASS: no folder is below its standard. The baseline is unchanged.
+
+        """,
+    }
+
+    expect check("--root .=b one.xml").exit_code == 0
+  })
+}
+
 test "a doubtful move doesn't lose the gain of a folder that isn't involved" with scenarios {
   with_project(() => {
     _ = check_tree("a/k.py=111 a/x.py=1 a/y.py=11 z/z.py=100000")
