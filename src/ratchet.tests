@@ -482,6 +482,71 @@ test "leaving an ambiguous path unmatched lifts no standard higher than matching
   }
 }
 
+// Where a file starts and where it moves to, and its covered lines before and after it's edited.
+type Fate = (Folder, Folder, Covered, Covered)
+
+// The tree's files move and are then edited. A bare path could mean one of them or a document.
+fn expect_ambiguity_does_no_harm(fates: Map<Name, Fate>, meant: Name, hidden: [Bool]) {
+  (_, home, _, _) = fates.get(meant) else return
+  runs = [1, 2, 3].map(step => {
+    files = fates.map((name, (from, to, was, now)) => {
+      folder = if step < 2 { from } else { to }
+      ("{folder.prefix}{name}", name.size, if step < 3 { was } else { now }, Mention.measured)
+    })
+
+    run_on(files + [("docs/{meant}", 0, 0, :absent)])
+  })
+
+  lines = List.filled_by(hidden.size, at => {
+    Line { number: LineNumber(10 + at), hits: if hidden[at] { 1 } else { 0 } }
+  })
+
+  [ambiguous, matched] = ["{meant}", "/ci/{home.prefix}{meant}"].map(path => {
+    var run = copy runs[2]
+    _ = run.coverage.add(Report { sources: [], entries: [Entry { path, lines }] }, run.project)
+    run
+  }) else panic("there are two paths")
+
+  before = replayed(runs[..each(1, 2)])
+  after = ambiguous.against(before).next
+
+  // A first standard may be set too high, as README.md says.
+  kept = Baseline {
+    ..after,
+    standards: after.standards.filter((folder, _) => before.standards.has(folder)),
+  }
+
+  at_once = matched.against(before)
+  later = matched.against(kept)
+  expect Set.of(slipped_folders(at_once.folders, before.standards))
+    .has_all(Set.of(slipped_folders(later.folders, kept.standards)))
+}
+
+test "while files move, an ambiguous path makes no folder slip in the run that matches it" (
+  fates: Map<Name, Fate>,
+  meant: Name,
+  hidden: List<Bool>,
+) {
+  expect_ambiguity_does_no_harm(fates, meant, hidden)
+}
+
+test "that holds wherever a file goes, and whichever file the path means" {
+  for from in Folder.all {
+    for to in Folder.all {
+      for covered in [Covered(0), 1, 2] {
+        fates: Map<Name, Fate> = Map.of_pairs([
+          (:y, (from, to, covered, covered)),
+          (:z, (from, from, 2, 3)),
+          (:w, (to, to, 3, 5)),
+        ])
+        for meant in Name.all {
+          expect_ambiguity_does_no_harm(fates, meant, [false, false, false])
+        }
+      }
+    }
+  }
+}
+
 // Three runs, of which the last fails, since it misses that p/old has become r/new. Meanwhile the
 // tree's files move in the second run, and may still be waiting when the third edits them.
 data Story {
