@@ -35,7 +35,7 @@ In the table, "improved" means that the folder's standard rose, or would have wi
 
 **Paths.** A report's path could mean any listed file that it ends with and, if it's relative, any that ends with it. If that makes two, add `--root`: a path under a root is matched exactly. `--root .` says that relative paths start at the top, and `--root .=build` that they start in `build`, so one that leads out of the project is left unmatched. Once one root is absolute, absolute paths outside all the roots are left unmatched, so give one for each machine. In report paths, sources and roots alike, `\\?\C:\w` means `C:\w`, and `\\?\UNC\server\share` means `\\server\share`.
 
-While an ambiguous path has a line that its report didn't run, no standard rises in any folder toward which a file that it could mean counts, or in which it lies if nothing has measured it. That includes the top.
+While an ambiguous path has a line that its report didn't run, no standard rises in any folder toward which a file that it could mean counts, or in which it lies if nothing has measured it. That includes the top. A move that leaves or joins such a folder waits, if the folder has a standard.
 
 **Excluding folders.** Give each as a path from the top of the project, with no wildcards, and keep its files in the list. `--exclude gen` takes in `gen/deep`, but not `general` or `a/gen`. It needn't hold any file. The top, a listed file, an absolute path and a path outside the project are refused with exit code 2.
 
@@ -102,7 +102,7 @@ A file *counts in* its own folder, or in its old one while a move waits to settl
 - Whole runs, with their tables, exit codes and saved standards, against a plain model of a project in which nothing moves.
 - On generated projects, that moving files changes no verdict if each has its own name and size. Nor does renaming a folder while such files are added, edited and deleted in it, if one is followed.
 - On generated projects whose files share names and sizes, that stated moves change no verdict, even after a wrong guess or a lost report has failed a run, that files which are never measured change nothing, and that a file which counts in another folder is always named. Also that a second run changes nothing, that losing reports after any run changes no size or pairing and raises no standard, and that repeating or reordering reports changes no total.
-- On generated projects whose list doesn't change, that an ambiguous path lifts no standard higher than matching it would.
+- On generated projects whose list doesn't change, that an ambiguous path lifts no standard higher than matching it would. While files move, that it makes no folder with a standard slip in a later run that matches it.
 - On generated projects, that `--moved` gives the same verdict and standards after a doubtful move has failed a run, even while earlier moves are waiting.
 - On generated projects whose files are edited, moved, deleted and brought back, that explanations agree with a plain model that keeps each last good run whole. Also that each slipped folder has a file listed under it or below it, that a repeated run is explained in the same way, and that remembering rewrites the baseline only when a last good run changes.
 - On generated projects, that excluding files gives the totals, standards and notes that deleting them silently would while nothing moves, that regenerating them changes no total, standard or note, and that moving files changes no verdict if none enters or leaves the excluded folders and each has its own name and size. The tests of `--moved` after a doubtful move, and of explanations, are also run with folders excluded.

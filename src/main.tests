@@ -772,6 +772,27 @@ test "a move waits while an ambiguous path holds back the folder that it joins" 
   })
 }
 
+test "so it does for the folder that it leaves, but not for others, or one with no standard"
+    with scenarios {
+  with_project(() => {
+    (hidden, to, waits) = each(
+      ("x=-0", "b", true),
+      ("x=-0", "n", true),
+      ("y=-0", "b", true),
+      ("f=-0", "a/s", true),
+      ("x=-1", "b", false),
+      ("y=-0", "n", false),
+      ("m=-0", "n", false),
+    )
+    others = "a/x=1 a/s/s=1 b/y=1 n/m docs/f docs/m docs/x docs/y"
+    _ = check_tree("a/f=11 {others}")
+    write_file("odd.xml", report(hidden))
+    outcome = check_tree("{to}/f=11 {others}", "odd.xml {each("", "--moved a/f={to}/f")}")
+    expect outcome.exit_code == 0 and outcome.stdout.contains("Still counted in a: ") == waits
+    expect notes_of(check("tree.xml")) == ""
+  })
+}
+
 test "a doubtful move doesn't lose the gain of a folder that isn't involved" with scenarios {
   with_project(() => {
     _ = check_tree("a/k.py=111 a/x.py=1 a/y.py=11 z/z.py=100000")

@@ -344,20 +344,23 @@ fn Run.waiting_folders(
   standards: Folders,
   involved: Set<Text>,
 ) -> Set<Text> {
-  settled = totals(files.map(file => file.settled()))
+  moved = files.map(file => file.settled())
+  settled = totals(moved)
+
+  // While a folder's real total isn't known, nor is whether it can do with a file or without it.
+  uncertain = tracking.uncertain_folders(files, @project, @coverage)
+    .union(tracking.uncertain_folders(moved, @project, @coverage))
+    .keys()
   stated = Set.of(@stated_moves)
   if not files.any(file => file.made_one_of(stated)) {
-    return with_tied_folders(slipped_folders(settled, standards), files, standards)
+    return with_tied_folders(slipped_folders(settled, standards) + uncertain, files, standards)
   }
 
   // This run may already have failed without --moved, and raised the folders that aren't involved.
-  // To end with the same standards either way, they mustn't fall, be emptied or become uncertain.
+  // To end with the same standards either way, they mustn't fall or be emptied.
   others = totals(files).filter((folder, _) => not involved.has(folder))
   raised = raise(standards, others)
   emptied = others.keys().filter(folder => not settled.has(folder))
-  uncertain = files
-    .filter(file => @coverage.uncertain.has(file.path))
-    .flat_map(file => file.crossed_folders().filter(folder => others.has(folder)))
   with_tied_folders(slipped_folders(settled, raised) + emptied + uncertain, files, raised)
 }
 
@@ -365,8 +368,9 @@ pub fn slipped_folders(folders: Folders, standards: Folders) -> List<Text> {
   folders.filter((folder, now) => compare(now, standards.get(folder)) == :slipped).keys()
 }
 
-// Adds any folder with a standard that a chain of moves ties to these. Settling just some of a
-// folder's moves could raise its standard to a share that it never had.
+// Returns those of the folders that have a standard and a move, and any other such folder that a
+// chain of moves ties to them. Settling just some of a folder's moves could raise its standard to a
+// share that it never had.
 fn with_tied_folders(
   take pending: List<Text>,
   files: [TrackedFile],
@@ -380,7 +384,7 @@ fn with_tied_folders(
 
   var waiting = Set<Text>()
   while pending.pop() is some(folder) {
-    if waiting.add(folder) { pending.append(tied[folder].keys()) }
+    if tied.get(folder) is some(others) and waiting.add(folder) { pending.append(others.keys()) }
   }
 
   waiting

@@ -486,7 +486,12 @@ test "leaving an ambiguous path unmatched lifts no standard higher than matching
 type Fate = (Folder, Folder, Covered, Covered)
 
 // The tree's files move and are then edited. A bare path could mean one of them or a document.
-fn expect_ambiguity_does_no_harm(fates: Map<Name, Fate>, meant: Name, hidden: [Bool]) {
+fn expect_ambiguity_does_no_harm(
+  fates: Map<Name, Fate>,
+  meant: Name,
+  hidden: [Bool],
+  moves_earlier: Bool,
+) {
   (_, home, _, _) = fates.get(meant) else return
   runs = [1, 2, 3].map(step => {
     files = fates.map((name, (from, to, was, now)) => {
@@ -507,7 +512,7 @@ fn expect_ambiguity_does_no_harm(fates: Map<Name, Fate>, meant: Name, hidden: [B
     run
   }) else panic("there are two paths")
 
-  before = replayed(runs[..each(1, 2)])
+  before = replayed(runs[..if moves_earlier { 2 } else { 1 }])
   after = ambiguous.against(before).next
 
   // A first standard may be set too high, as README.md says.
@@ -526,11 +531,13 @@ test "while files move, an ambiguous path makes no folder slip in the run that m
   fates: Map<Name, Fate>,
   meant: Name,
   hidden: List<Bool>,
+  moves_earlier: Bool,
 ) {
-  expect_ambiguity_does_no_harm(fates, meant, hidden)
+  expect_ambiguity_does_no_harm(fates, meant, hidden, moves_earlier)
 }
 
 test "that holds wherever a file goes, and whichever file the path means" {
+  moves_earlier = each(false, true)
   for from in Folder.all {
     for to in Folder.all {
       for covered in [Covered(0), 1, 2] {
@@ -540,7 +547,7 @@ test "that holds wherever a file goes, and whichever file the path means" {
           (:w, (to, to, 3, 5)),
         ])
         for meant in Name.all {
-          expect_ambiguity_does_no_harm(fates, meant, [false, false, false])
+          expect_ambiguity_does_no_harm(fates, meant, [false, false, false], moves_earlier)
         }
       }
     }
