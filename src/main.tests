@@ -185,6 +185,51 @@ test "a listed file counts even if Clover puts it among the test sources" with s
   })
 }
 
+test "a Cobertura class counts with or without a package or classes around it" with scenarios {
+  with_project(() => {
+    _ = check_tree("a/x.js=11")
+    write_file("list", "a/m.js\na/n.js\na/p.js\na/x.js\n")
+    bare = """
+      <coverage><packages>
+        <class filename="a/n.js"><lines>
+          <line number="1" hits="0"/><line number="2" hits="0"/><line number="3" hits="0"/>
+        </lines></class>
+        <package><class filename="a/m.js"><lines>
+          <line number="1" hits="1"/><line number="2" hits="0"/>
+        </lines></class></package>
+        <classes><class filename="a/p.js"><lines>
+          <line number="1" hits="0"/><line number="2" hits="1"/>
+        </lines></class></classes>
+      </packages></coverage>
+      """
+    write_file("bare.xml", bare)
+    expect check("tree.xml bare.xml") == CommandResult {
+      exit_code: 1,
+      stdout: """
+        Folder      Coverage       Standard  Result
+        .       44.44% (4/9)  100.00% (2/2)  SLIPPED
+        a       44.44% (4/9)  100.00% (2/2)  SLIPPED
+        FAIL: 2 folders slipped. Updated the baseline.
+
+        """,
+    }
+  })
+}
+
+test "a report with a package inside another is rejected" with scenarios {
+  with_project(() => {
+    (start, entry, end) = each(
+      ("<coverage><project>", `<file name="cart/util.go"/>`, "</project></coverage>"),
+      ("<report>", `<sourcefile name="cart/util.go"/>`, "</report>"),
+      ("<coverage><packages>", `<class filename="cart/util.go"/>`, "</packages></coverage>"),
+    )
+    write_file("odd.xml", "{start}<package><package>{entry}</package></package>{end}")
+    outcome = check("linux.xml odd.xml")
+    expect outcome.exit_code == 3 and read_file("base.json") is none
+    expect notes_of(outcome) == "Rejected odd.xml: it has a file's entry out of place\n"
+  })
+}
+
 test "the file list may be piped in, and a bad one stops the run" with scenarios {
   with_project(() => {
     expect run_command("--files - --baseline b windows.xml", input: "cart/sum.go").stdout
