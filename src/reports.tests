@@ -75,6 +75,9 @@ test "a JaCoCo report gives the source files of all its groups" {
 // The elements that a format may put a file in, from the root down.
 table Nest             | elements: Str {
   cobertura_class      | "coverage packages package classes class lines"
+  cobertura_unpackaged | "coverage packages classes class lines"
+  cobertura_unlisted   | "coverage packages package class lines"
+  cobertura_bare       | "coverage packages class lines"
   clover_file          | "coverage project file"
   clover_packaged      | "coverage project package file"
   clover_test          | "coverage testproject file"
@@ -103,6 +106,55 @@ test "every line is read back, wherever its format may put it" (nest: Nest, line
   }
 
   expect Reports.parse(xml).entries == [Entry { path: "x", lines }]
+}
+
+type Element =
+  | packages
+  | package
+  | classes
+  | class
+  | project
+  | testproject
+  | file
+  | group
+  | sourcefile
+  | other
+
+type Nesting = List<Element> where it.size <= 4
+
+// Each element is inside the one before. Those that are a file's entry name a file.
+fn nested(elements: [Element]) -> Text {
+  outer = elements.first() else return ""
+  name = match outer {
+    :class => " filename='x'"
+    :file | :sourcefile => " name='x'"
+    else => ""
+  }
+
+  "<{outer}{name}>{nested(elements[1..])}</{outer}>"
+}
+
+fn expect_every_entry_read(root: Str, branches: [List<Element>]) {
+  xml = "<{root}>{branches.map(branch => nested(branch)).join("")}</{root}>"
+  report = Reports.parse(xml) catch _ { return }
+  expect report.entries.size
+    == branches.sum(branch => branch.count(element => element is :class | :file | :sourcefile))
+}
+
+test "no accepted report has a file's entry that goes unread" (branches: List<Nesting>) {
+  expect_every_entry_read(each("coverage", "report"), branches.map(branch => copy branch[..]))
+}
+
+test "that holds for an entry under any two elements, in any part of each format" {
+  (root, part) =
+    each(("coverage", Element.packages), ("coverage", Element.project), ("report", Element.group))
+  entry = each(Element.class, :file, :sourcefile)
+  for outer in Element.all {
+    for inner in Element.all {
+      expect_every_entry_read(root, [[part, outer, inner, entry]])
+      expect_every_entry_read(root, [[part], [outer, inner, entry]])
+    }
+  }
 }
 
 const attributes = "filename number hits name path num type count truecount falsecount nr ci"
