@@ -21,6 +21,7 @@
 15. An excluded folder never slips, and no run that excludes it sets or raises its standard.
 16. A project that never uses `--exclude` gets the answers and the baseline that it would if there were no such option.
 17. A listed file with measured lines counts toward the top exactly when it lies outside the excluded folders.
+18. No accepted report has a file's entry that goes unread.
 
 ## Other rules
 - A folder's percentage covers all the files below it, and is printed rounded down. A folder with no measured lines isn't shown.
@@ -29,6 +30,7 @@
 - Deleting well-tested code is a slip if it takes a folder below its standard.
 - Line 0, Cobertura's method lines and Clover's method headings are ignored.
 - A report is rejected whole if it can't be read, isn't exactly one document in a known format, or has a line number or a count that's missing, negative, fractional or too large (32 and 64 bits). A report with no files is accepted, but not a `<report>` that has another tool's elements in place of JaCoCo's packages.
+- A file's entry is a `<class>` with a `filename`, a `<file>` or a `<sourcefile>`, in a report of any format. So a report that mixes formats is rejected, and so is a Cobertura class in a package inside another, or outside `<packages>`.
 - A run with a rejected report raises nothing, since that report may have measured untested lines.
 - The baseline doesn't know which reports to expect. Leaving one off looks like deleting the lines that it alone measured, in a file that other reports also measure.
 - If an XML element repeats an attribute, the last one counts. One with a namespace prefix is ignored, in every format.

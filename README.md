@@ -1,6 +1,6 @@
 # Coverage Ratchet
 
-Unites XML coverage reports from different machines, and decides whether any folder of a project has slipped below its previous standard. It reads Cobertura, Clover and JaCoCo reports with Go's encoding/xml, in a sandbox.
+Unites XML coverage reports from different machines, and decides whether any folder of a project has slipped below its previous standard. It reads Cobertura, Clover and JaCoCo reports with Go's encoding/xml, in a sandbox. A Cobertura class is read with or without `<package>` or `<classes>` around it, and any other report that has a file's entry out of place is rejected.
 
 ## Running it
 Build it with `stet build`, which needs Go and a C compiler, and writes tmp/main. Keep the folder main.foreign beside that.
@@ -96,7 +96,7 @@ A file *counts in* its own folder, or in its old one while a move waits to settl
 - **Explanations.** The number of lines that a folder needs is the fewest that meet its standard. Given each file's counts now and in a run that was exactly at the standard, the files that are blamed are just those with a loss, greatest first. There's at least one if the counts now are below the standard, and none whose counts are unchanged. Remembering and finding those counts, breaking ties, leaving out repeated lines and printing are only tested.
 
 ## What's only tested
-- Reading XML, including generated lines in each format, attributes with a prefix, damaged and truncated reports and other tools' documents, and reading the file list and the options.
+- Reading XML, including generated lines in each format, that no accepted report has a file's entry that goes unread (which is checked for every report), attributes with a prefix, damaged and truncated reports and other tools' documents, and reading the file list and the options.
 - Everything that's printed, including percentages and the warnings about paths and missing files.
 - Cleaning paths, roots and sources, including Windows long paths, against plain models on generated input.
 - Whole runs, with their tables, exit codes and saved standards, against a plain model of a project in which nothing moves.

@@ -23,7 +23,11 @@ func Parse(document []byte) (Report, error) {
 	if err != nil {
 		return Report{}, err
 	}
-	report, err := readDocument(xml.NewTokenDecoder(plainAttributes{source}))
+	tokens := entryCounter{source: plainAttributes{source}}
+	report, err := readDocument(xml.NewTokenDecoder(&tokens))
+	if err == nil && len(report.Entries) != tokens.entries {
+		return Report{}, errors.New("it has a file's entry out of place")
+	}
 
 	// A decoder of tokens checks how they nest, but doesn't know what line it's on.
 	var syntax *xml.SyntaxError
@@ -47,6 +51,31 @@ func (reader plainAttributes) Token() (xml.Token, error) {
 }
 
 func hasPrefix(attribute xml.Attr) bool { return attribute.Name.Space != "" }
+
+// entryCounter counts the files' entries, of any format and at any depth, since encoding/xml skips
+// in silence whatever isn't where a struct expects it.
+type entryCounter struct {
+	source  xml.TokenReader
+	entries int
+}
+
+func (counter *entryCounter) Token() (xml.Token, error) {
+	token, err := counter.source.Token()
+	if element, ok := token.(xml.StartElement); ok && isEntry(element) {
+		counter.entries++
+	}
+	return token, err
+}
+
+// Clover and JaCoCo have classes too, but only Cobertura's have a filename.
+func isEntry(element xml.StartElement) bool {
+	if element.Name.Local == "class" {
+		return slices.ContainsFunc(element.Attr, isFilename)
+	}
+	return element.Name.Local == "file" || element.Name.Local == "sourcefile"
+}
+
+func isFilename(attribute xml.Attr) bool { return attribute.Name.Local == "filename" }
 
 func readDocument(decoder *xml.Decoder) (Report, error) {
 	root, err := nextElement(decoder)
@@ -171,15 +200,21 @@ func readRoot(decoder *xml.Decoder, root xml.StartElement) (Report, error) {
 	return Report{}, errors.New("it isn't a Cobertura, Clover or JaCoCo report")
 }
 
-// A class's methods repeat its lines, so they aren't read.
+// Some tools leave out the <package> or the <classes> around a class.
 type coberturaPackages struct {
-	Classes []struct {
-		Filename string `xml:"filename,attr"`
-		Lines    []struct {
-			Number string `xml:"number,attr"`
-			Hits   string `xml:"hits,attr"`
-		} `xml:"lines>line"`
-	} `xml:"package>classes>class"`
+	Classes    []coberturaClass `xml:"package>classes>class"`
+	Unlisted   []coberturaClass `xml:"package>class"`
+	Unpackaged []coberturaClass `xml:"classes>class"`
+	Bare       []coberturaClass `xml:"class"`
+}
+
+// A class's methods repeat its lines, so they aren't read.
+type coberturaClass struct {
+	Filename string `xml:"filename,attr"`
+	Lines    []struct {
+		Number string `xml:"number,attr"`
+		Hits   string `xml:"hits,attr"`
+	} `xml:"lines>line"`
 }
 
 func (packages *coberturaPackages) report(sources []string) (Report, error) {
@@ -187,7 +222,8 @@ func (packages *coberturaPackages) report(sources []string) (Report, error) {
 	for _, source := range sources {
 		report.Sources = append(report.Sources, strings.TrimSpace(source))
 	}
-	for _, class := range packages.Classes {
+	classes := slices.Concat(packages.Classes, packages.Unlisted, packages.Unpackaged, packages.Bare)
+	for _, class := range classes {
 		if class.Filename == "" {
 			return Report{}, errors.New("a class has no filename")
 		}

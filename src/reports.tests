@@ -19,7 +19,7 @@ const cobertura = """
 
 const clover = """
   <coverage generated="1"><project>
-    <file name="/ci/top.php"><line num="1" type="method" count="1"/><line num="2" type="stmt" count="0"/></file>
+    <file name="/ci/top.php"><class name="Top"/><line num="1" type="method" count="1"/><line num="2" type="stmt" count="0"/></file>
     <package name="cart"><file name="sum.js" path="/ci/cart/sum.js">
       <line num="3" type="cond" count="0" truecount="0" falsecount="2"/>
       <line num="4" type="cond" truecount="0" falsecount="5"/>
@@ -201,13 +201,19 @@ table Child    | xml: Str                                         | origin: Orig
   results      | `<testsuite name="all"/>`                        | :other_tool
 }
 
-test "a <report> is rejected exactly when all of its content is another tool's" (
+test "a <report> is rejected exactly when all of its content is another tool's, or a file's entry is" (
   children: List<Child>,
 ) {
   origins = children.map(child => child.origin)
   is_foreign = origins.has(:other_tool) and not origins.has(:content)
   expect rejection("<report>{children.map(child => child.xml).join("")}</report>")
-    == if is_foreign { "it isn't a Cobertura, Clover or JaCoCo report" } else { "accepted" }
+    == if is_foreign {
+      "it isn't a Cobertura, Clover or JaCoCo report"
+    } else if children.has(:linter) {
+      "it has a file's entry out of place"
+    } else {
+      "accepted"
+    }
 }
 
 test "groups that nest without end are rejected" {
