@@ -97,11 +97,37 @@ pub fn Project.excludes(self, folder: Str) -> Bool {
   not @excluded.is_empty() and paths.folders_holding(folder).any(holder => @excluded.has(holder))
 }
 
-pub fn Project.excludes_file(self, path: Str) -> Bool { @excludes(paths.parent(path)) }
+pub spec fn Project.has_excluded_file(self, path: Str) -> Bool { @has_excluded(paths.parent(path)) }
+
+pub fn Project.excludes_file(self, path: Str) -> Bool {
+  claim result == @has_excluded_file(path)
+
+  @excludes(paths.parent(path))
+}
+
+// Returns those of the paths that aren't excluded, in their order.
+pub fn Project.included(self, files: [Text]) -> Set<Text> {
+  claim every path: Text {
+    result.has(path) == (files.has(path) and not @has_excluded_file(path))
+  }
+
+  var found = Set<Text>()
+  for path in files {
+    if not @excludes_file(path) { found.add(path) }
+  }
+
+  found
+}
 
 // Whether a file that was once listed no longer is, and would count if it were.
-pub fn Project.has_lost(self, path: Str) -> Bool {
-  not @files.has(path) and not @excludes_file(path)
+pub spec fn Project.has_lost(self, path: Str) -> Bool {
+  not @files.has(path) and not @has_excluded_file(path)
+}
+
+pub fn Project.lost(self, files: [Text]) -> Set<Text> {
+  claim every path: Text { result.has(path) == (files.has(path) and @has_lost(path)) }
+
+  @included(files.filter(path => not @files.has(path)))
 }
 
 fn add_endings(edit by_ending: Map<Text, List<Text>>, file: Str) {

@@ -2,10 +2,9 @@
 import ./baseline { Baseline, KnownFile }
 import ./coverage { Coverage }
 import ./history { History }
-import ./paths
 import ./project { Project }
 import ./standards { better, compare, count_slipped, meets, never_lower, raise }
-import ./tally { Folders, has_total }
+import ./tally { Folders }
 import ./tracking {
   TrackedFile, accounts_for, adds_up, are_deleted, are_same_or_settled, has_move, is_involved,
   is_uncertain, remembers, totals,
@@ -58,16 +57,7 @@ pub fn Run.against(self, before: Baseline) -> Judgment {
   }
 
   // Whatever has moved, a file counts toward the top exactly when it lies outside those folders.
-  claim has_total(
-    result.folders,
-    paths.top,
-    result.files.sum(file => if @project.excludes_file(file.path) { 0 } else { file.covered }),
-    result.files.sum(file => if @project.excludes_file(file.path) {
-      0
-    } else {
-      Int(file.known.lines)
-    }),
-  )
+  claim tracking.top_has_included(result.folders, result.files, @project)
 
   claim if result.suspects_move {
     result.slipped_count > 0
@@ -126,7 +116,7 @@ pub fn Run.against(self, before: Baseline) -> Judgment {
   files = @settle_if_harmless(tracked, start.standards, involved)
   proof tracking.settled_files_are_accounted_for(files, tracked, start, @project, @coverage)
   folders = totals(files)
-  proof tracking.excluded_folders_have_no_total(folders, files, @project)
+  proof tracking.exclusions_are_left_out(folders, files, @project)
   slipped_count = count_slipped(folders, before.standards)
   deleted = tracking.deleted(start.files, @project, files)
   unmeasured = tracking.untracked(@project.files, files)
@@ -221,12 +211,7 @@ fn update_except(
   }
 
   claim every file in files {
-    result.files.get(file.path)
-      == if file.is_excluded or held_back.has(file.folder()) or not before.files.has(file.path) {
-        resized(before.files.get(file.path), file)
-      } else {
-        file.known
-      }
+    is_saved_unless_held(file, result.files, before.files, held_back)
   }
 
   claim every path: Text {
@@ -234,7 +219,16 @@ fn update_except(
   }
 
   var known = copy before.files
-  for file in files {
+  for at, file in files {
+    invariant every path: Text { known.has(path) == before.files.has(path) }
+    invariant every path: Text {
+      known.get(path) == before.files.get(path) or any done in files[..at] { done.path == path }
+    }
+
+    invariant every done in files[..at] {
+      is_saved_unless_held(done, known, before.files, held_back)
+    }
+
     edit record = known.get(file.path) else continue
     if file.is_excluded or held_back.has(file.folder()) {
       record.lines = file.known.lines
@@ -245,6 +239,20 @@ fn update_except(
 
   others = earned.filter((folder, _) => not held_back.has(folder))
   Baseline { ..before, standards: raise(before.standards, others), files: known }
+}
+
+spec fn is_saved_unless_held(
+  file: TrackedFile,
+  after: Map<Text, KnownFile>,
+  before: Map<Text, KnownFile>,
+  held_back: Set<Text>,
+) -> Bool {
+  after.get(file.path)
+    == if file.is_excluded or held_back.has(file.folder()) or not before.has(file.path) {
+      resized(before.get(file.path), file)
+    } else {
+      file.known
+    }
 }
 
 spec fn resized(record: KnownFile?, file: TrackedFile) -> KnownFile? {
@@ -268,7 +276,7 @@ spec fn lists_new_file(before: Baseline, project: Project) -> Bool {
   any path in project.files {
     not before.files.has(path)
       and not before.unmeasured.has(path)
-      and not project.excludes_file(path)
+      and not project.has_excluded_file(path)
   }
 }
 

@@ -6,7 +6,7 @@ import ./coverage { Coverage, FileLines }
 import ./moves { Candidate }
 import ./paths
 import ./project { Project }
-import ./renames
+import ./renames { Renames }
 import ./tally { Count, Folders, Tally, has_total, roll_up, uncounted }
 
 pub data TrackedFile {
@@ -47,20 +47,23 @@ spec fn has_last_size(file: TrackedFile, before: Baseline, project: Project) -> 
     }
 }
 
-// A file counts in its own folder, or where it did. It can only have moved from a path that left
-// the list, to one that the baseline lacks, and neither of them is excluded.
+// A file can only move from a path that left the list, to one that the baseline lacks, and neither
+// of them is excluded.
+spec fn could_move(from: Str, to: Str, before: Map<Text, KnownFile>, project: Project) -> Bool {
+  before.has(from)
+    and project.has_lost(from)
+    and not before.has(to)
+    and not project.has_excluded_file(to)
+}
+
+// A file counts in its own folder, or where it did.
 pub spec fn is_in_right_folder(
   file: TrackedFile,
   before: Map<Text, KnownFile>,
   project: Project,
 ) -> Bool {
-  (if file.moved_from is some(from) {
-    before.has(from)
-      and not project.files.has(from)
-      and not before.has(file.path)
-      and not project.excludes_file(from)
-      and not project.excludes_file(file.path)
-  }) and (file.waits_in() is none or counts_where_it_did(file, before, project))
+  (if file.moved_from is some(from) { could_move(from, file.path, before, project) })
+    and (file.waits_in() is none or counts_where_it_did(file, before, project))
 }
 
 spec fn is_rightly_excluded(file: TrackedFile, project: Project) -> Bool {
@@ -106,8 +109,13 @@ spec fn is_known_or_new(
     or has_arrived(file.path, before, project, coverage)
 }
 
-// Each listed file that was measured before, or is now and isn't excluded, is tracked once and
-// rightly. No unlisted file is.
+// The file was measured before, or is now and isn't excluded.
+spec fn has_lines(path: Str, before: Baseline, project: Project, coverage: Coverage) -> Bool {
+  (coverage.measured_count(path) > 0 and not project.has_excluded_file(path))
+    or before.size_of(path) is not none
+}
+
+// Each listed file that has lines is tracked once and rightly. No unlisted file is.
 pub spec fn accounts_for(
   files: [TrackedFile],
   before: Baseline,
@@ -121,8 +129,7 @@ pub spec fn accounts_for(
       and is_rightly_excluded(file, project)
   })
     and (every path in project.files {
-      if (coverage.measured_count(path) > 0 and not project.excludes_file(path))
-          or before.size_of(path) is not none {
+      if has_lines(path, before, project, coverage) {
         any file in files { file.path == path }
       }
     })
@@ -155,8 +162,7 @@ pub fn track(
     invariant every file in tracked { is_in_right_folder(file, before.files, project) }
     invariant every file in tracked { is_rightly_excluded(file, project) }
     invariant every done in listed[..at] {
-      if (coverage.measured_count(done) > 0 and not project.excludes_file(done))
-          or before.size_of(done) is not none {
+      if has_lines(done, before, project, coverage) {
         any file in tracked { file.path == done }
       }
     }
@@ -165,52 +171,78 @@ pub fn track(
     invariant every file in tracked { is_known_or_new(file, before, project, coverage) }
     invariant tracked.all_distinct(file => file.path)
 
-    moved_from = old_paths.get(path)
-    old_path = moved_from else path
-    was = before.files.get(old_path)
-    is_excluded = project.excludes_file(path)
-    folder = if moved_from is not none {
-      included_home(old_path, was, project)
-    } else if was is none and not is_excluded and renamed.old_folder(path) is some(old_folder) {
-      old_folder
-    } else {
-      home(path, was)
-    }
-
-    counted_in: Text? = if folder == paths.parent(path) { none } else { folder }
-    has_excluded_home = project.excludes(folder)
-    last_measured: read KnownFile? = newcomers.get(path) else before.files.get(old_path)
-
-    // A report that names a file and gives it no lines has lost it as surely as one that doesn't.
-    if not is_excluded
-        and coverage.files.get(path) is some(lines)
-        and (last_measured is none or not lines.measured.is_empty()) {
-      known = KnownFile { ..measurement(lines), counted_in }
-      tracked.push(TrackedFile {
-        path,
-        moved_from,
-        is_excluded,
-        has_excluded_home,
-        is_reported: true,
-        covered: lines.ran.size,
-        known,
-      })
-    } else if last_measured is some(last_seen) {
-      // No report ran its lines. Leaving them out would let a lost report pass for progress.
-      known = KnownFile { ..last_seen, counted_in, was: none }
-      tracked.push(TrackedFile {
-        path,
-        moved_from,
-        is_excluded,
-        has_excluded_home,
-        is_reported: false,
-        covered: 0,
-        known,
-      })
-    }
+    found = track_file(path, old_paths.get(path), renamed, newcomers, before, project, coverage)
+    if found is some(file) { tracked.push(file) }
   }
 
   tracked
+}
+
+// Returns none for a listed file that has no record, and is excluded or named by no report.
+fn track_file(
+  path: Str,
+  moved_from: Text?,
+  renamed: Renames,
+  newcomers: Map<Text, KnownFile>,
+  before: Baseline,
+  project: Project,
+  coverage: Coverage,
+) -> TrackedFile? {
+  proved require if moved_from is some(from) { could_move(from, path, before.files, project) }
+  proved require every folder in renamed.emptied { is_emptied(folder, before.files, project) }
+  proved require is_newcomer_size(newcomers.get(path)?.lines, path, before, project, coverage)
+  claim if result is some(file) {
+    file.path == path
+      and has_right_counts(file, before, project, coverage)
+      and is_in_right_folder(file, before.files, project)
+      and is_rightly_excluded(file, project)
+      and counts_where_it_did(file, before.files, project)
+      and is_known_or_new(file, before, project, coverage)
+  }
+
+  claim if result is none { not has_lines(path, before, project, coverage) }
+
+  old_path = moved_from else path
+  was = before.files.get(old_path)
+  is_excluded = project.excludes_file(path)
+  folder = if moved_from is not none {
+    included_home(old_path, was, project)
+  } else if was is none and not is_excluded and renamed.old_folder(path) is some(old_folder) {
+    old_folder
+  } else {
+    home(path, was)
+  }
+
+  counted_in: Text? = if folder == paths.parent(path) { none } else { folder }
+  has_excluded_home = project.excludes(folder)
+  last_measured: read KnownFile? = newcomers.get(path) else before.files.get(old_path)
+
+  // A report that names a file and gives it no lines has lost it as surely as one that doesn't.
+  if not is_excluded
+      and coverage.files.get(path) is some(lines)
+      and (last_measured is none or not lines.measured.is_empty()) {
+    return TrackedFile {
+      path,
+      moved_from,
+      is_excluded,
+      has_excluded_home,
+      is_reported: true,
+      covered: lines.ran.size,
+      known: KnownFile { ..measurement(lines), counted_in },
+    }
+  }
+
+  // No report ran its lines. Leaving them out would let a lost report pass for progress.
+  last_seen = try last_measured
+  TrackedFile {
+    path,
+    moved_from,
+    is_excluded,
+    has_excluded_home,
+    is_reported: false,
+    covered: 0,
+    known: KnownFile { ..last_seen, counted_in, was: none },
+  }
 }
 
 // The folder that the baseline counts a file in.
@@ -225,9 +257,38 @@ fn included_home(path: Str, known: KnownFile?, project: Project) -> Text {
 fn emptied_folders(before: Map<Text, KnownFile>, project: Project) -> Set<Text> {
   claim every folder in result { is_emptied(folder, before, project) }
 
-  lost = Set.of(before.keys().filter(path => project.has_lost(path)))
+  lost = project.lost(before.keys())
   if lost.is_empty() { return Set() }
   folders_above(lost).difference(folders_above(project.files))
+}
+
+spec fn is_newcomer_size(
+  size: u32?,
+  path: Str,
+  before: Baseline,
+  project: Project,
+  coverage: Coverage,
+) -> Bool {
+  if before.files.has(path) { return size is none }
+  if coverage.measured_count(path) > 0 and not project.has_excluded_file(path) {
+    return size is some(lines) and lines == coverage.measured_count(path)
+  }
+
+  if before.pending.has(path) { return size == before.size_of(path) }
+  size is none
+    or (not before.unmeasured.has(path)
+      and any from, known in before.pending { project.has_lost(from) and size == known.lines })
+}
+
+pub spec fn are_newcomers(
+  found: Map<Text, KnownFile>,
+  before: Baseline,
+  project: Project,
+  coverage: Coverage,
+) -> Bool {
+  every path in project.files {
+    is_newcomer_size(found.get(path)?.lines, path, before, project, coverage)
+  }
 }
 
 // Returns the last measurement, in this run or a doubtful one, of each listed file that the
@@ -237,9 +298,19 @@ pub fn measure_newcomers(
   project: Project,
   coverage: Coverage,
 ) -> Map<Text, KnownFile> {
+  claim are_newcomers(result, before, project, coverage)
+
   var found =
     before.pending.filter((path, _) => project.files.has(path) and not before.files.has(path))
   for path, lines in coverage.files {
+    invariant every other in project.files {
+      if _rest.has(other) {
+        found.get(other) == if before.files.has(other) { none } else { before.pending.get(other) }
+      } else {
+        is_newcomer_size(found.get(other)?.lines, other, before, project, coverage)
+      }
+    }
+
     if not before.files.has(path)
         and not project.excludes_file(path)
         and not lines.measured.is_empty() {
@@ -253,6 +324,8 @@ pub fn measure_newcomers(
   arrived = arrivals(before, project, found)
     .filter(file => not file.was_unmeasured and not before.pending.has(file.path))
   for to, from in moves.find(gone, arrived, []) {
+    invariant are_newcomers(found, before, project, coverage)
+
     if not found.has(to) { found[to] = before.pending[from] }
   }
 
@@ -265,20 +338,17 @@ fn find_moves(
   newcomers: Map<Text, KnownFile>,
   stated: [(Text, Text)],
 ) -> Map<Text, Text> {
-  // No move is followed from or to an excluded folder.
-  claim every to, from in result {
-    before.files.has(from)
-      and project.has_lost(from)
-      and not before.files.has(to)
-      and not project.excludes_file(to)
-  }
+  claim every to, from in result { could_move(from, to, before.files, project) }
 
   moves.find(departures(before.files, project), arrivals(before, project, newcomers), stated)
 }
 
 fn departures(files: Map<Text, KnownFile>, project: Project) -> List<Candidate> {
+  claim every file in result { files.has(file.path) and project.has_lost(file.path) }
+
+  lost = project.lost(files.keys())
   files
-    .filter((path, known) => known.lines > 0 and project.has_lost(path))
+    .filter((path, known) => known.lines > 0 and lost.has(path))
     .map((path, known) => Candidate { path, fingerprint: known.fingerprint })
 }
 
@@ -288,8 +358,13 @@ fn arrivals(
   project: Project,
   newcomers: Map<Text, KnownFile>,
 ) -> List<Candidate> {
-  project.files
-    .filter(path => not before.files.has(path) and not project.excludes_file(path))
+  claim every file in result {
+    not before.files.has(file.path)
+      and not project.has_excluded_file(file.path)
+      and file.was_unmeasured == before.unmeasured.has(file.path)
+  }
+
+  project.included(project.files.keys().filter(path => not before.files.has(path)))
     .map(path => Candidate {
       path,
       fingerprint: newcomers.get(path)?.fingerprint,
@@ -298,6 +373,8 @@ fn arrivals(
 }
 
 fn measurement(lines: FileLines) -> KnownFile {
+  claim result.lines == lines.measured.size
+
   KnownFile { lines: u32(lines.measured.size), fingerprint: fingerprint(lines), counted_in: none }
 }
 
@@ -317,7 +394,7 @@ pub spec fn remembers(
   coverage: Coverage,
 ) -> Bool {
   every path in project.files {
-    if coverage.measured_count(path) > 0 and not project.excludes_file(path) {
+    if coverage.measured_count(path) > 0 and not project.has_excluded_file(path) {
       after.size_of(path) is some(size) and size == coverage.measured_count(path)
     } else {
       before.size_of(path) is none or after.size_of(path) == before.size_of(path)
@@ -333,7 +410,14 @@ pub proof fn recorded_files_are_remembered(
   coverage: Coverage,
 ) {
   require accounts_for(files, before, project, coverage)
-  require every file in files { after.size_of(file.path) == file.known.lines }
+  require every file in files {
+    if after.record_of(file.path) is some(record) {
+      record.lines == file.known.lines
+    } else {
+      not before.files.has(file.path) and are_newcomers(after.pending, before, project, coverage)
+    }
+  }
+
   claim remembers(after, before, project, coverage)
 }
 
@@ -375,7 +459,7 @@ pub fn deleted(before: Map<Text, KnownFile>, project: Project, files: [TrackedFi
   claim are_deleted(result, before, project, files)
 
   continued = Set.of(files.map(file => file.moved_from else file.path))
-  before.keys().filter(path => project.has_lost(path) and not continued.has(path))
+  project.lost(before.keys()).keys().filter(path => not continued.has(path))
 }
 
 pub spec fn has_move(files: [TrackedFile]) -> Bool {
@@ -440,10 +524,10 @@ pub spec fn is_involved(
 }
 
 // The listed file isn't excluded, and is new to the list or to the reports.
-fn has_arrived(path: Str, before: Baseline, project: Project, coverage: Coverage) -> Bool {
+spec fn has_arrived(path: Str, before: Baseline, project: Project, coverage: Coverage) -> Bool {
   not before.files.has(path)
     and (not before.unmeasured.has(path) or coverage.files.has(path) or before.pending.has(path))
-    and not project.excludes_file(path)
+    and not project.has_excluded_file(path)
 }
 
 // Until moves are settled, a path that the baseline lacks counts in a folder that's involved.
@@ -472,11 +556,26 @@ pub fn involved_folders(before: Baseline, project: Project, coverage: Coverage) 
     result.has(folder) == is_involved(folder, before, project, coverage)
   }
 
-  gone = before.files.filter((path, _) => project.has_lost(path))
-  arrived = project.files.filter(path => has_arrived(path, before, project, coverage))
-  changed = Set.of(gone.keys())
-    .union(before.unmeasured.filter(path => project.has_lost(path)))
-    .union(arrived)
+  lost = project.lost(before.files.keys())
+  gone = before.files.filter((path, _) => lost.has(path))
+  arrived = project.included(project.files.keys().filter(path => {
+    not before.files.has(path)
+      and (not before.unmeasured.has(path) or coverage.files.has(path) or before.pending.has(path))
+  }))
+
+  changed = lost.union(project.lost(before.unmeasured.keys())).union(arrived)
+  prove every path in project.files {
+    if has_arrived(path, before, project, coverage) { changed.has(path) }
+  }
+
+  prove every path in before.unmeasured {
+    if project.has_lost(path) { changed.has(path) }
+  }
+
+  prove every path, known in before.files {
+    if project.has_lost(path) { changed.has(path) and gone.get(path) == known }
+  }
+
   prove every path in changed {
     if project.files.has(path) {
       has_arrived(path, before, project, coverage)
@@ -487,6 +586,12 @@ pub fn involved_folders(before: Baseline, project: Project, coverage: Coverage) 
 
   prove every folder: Text, path: Text {
     if changed.has(path) and paths.holds(folder, paths.parent(path)) {
+      is_involved(folder, before, project, coverage)
+    }
+  }
+
+  prove every folder: Text, path: Text {
+    if gone.get(path)?.counted_in is some(old_folder) and paths.holds(folder, old_folder) {
       is_involved(folder, before, project, coverage)
     }
   }
@@ -525,7 +630,7 @@ pub spec fn is_uncertain(
   })
     or any path in coverage.uncertain {
       paths.holds(folder, paths.parent(path))
-        and not project.excludes_file(path)
+        and not project.has_excluded_file(path)
         and every file in files { file.path != path }
     }
 }
@@ -549,7 +654,7 @@ pub fn uncertain_folders(files: [TrackedFile], project: Project, coverage: Cover
     }
   }
 
-  included = coverage.uncertain.filter(path => not project.excludes_file(path))
+  included = project.included(coverage.uncertain.keys())
   found.union(folders_above(untracked(included, files)))
 }
 
@@ -633,15 +738,23 @@ spec fn TrackedFile.counts_toward(self, folder: Str) -> Bool {
     }
 }
 
-pub proof fn excluded_folders_have_no_total(
-  folders: Folders,
-  files: [TrackedFile],
-  project: Project,
-) {
+pub proof fn exclusions_are_left_out(folders: Folders, files: [TrackedFile], project: Project) {
   require adds_up(folders, files), every file in files { is_rightly_excluded(file, project) }
   claim every folder: Text {
     if project.has_excluded(folder) { not folders.has(folder) }
   }
+
+  claim top_has_included(folders, files, project)
+}
+
+// The top's total is the sum of just the files that lie outside the excluded folders.
+pub spec fn top_has_included(folders: Folders, files: [TrackedFile], project: Project) -> Bool {
+  has_total(
+    folders,
+    paths.top,
+    files.sum(file => if project.has_excluded_file(file.path) { 0 } else { file.covered }),
+    files.sum(file => if project.has_excluded_file(file.path) { 0 } else { Int(file.known.lines) }),
+  )
 }
 
 pub fn totals(files: [TrackedFile]) -> Folders {
