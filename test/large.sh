@@ -55,3 +55,21 @@ excluded=$(awk 'BEGIN { for (i = 0; i < 1000; i++) print "--exclude lib/p" i }')
 expect_run 1 'FAIL: 1,002 folders slipped.' $excluded --explain odd.xml
 test "$(grep -c '^  lib/.*: 25/50, was 50/50; not covered: ' out)" = 10000
 cmp base.json raised.json
+
+# The folder is renamed again, and each of its subfolders gains an untested file.
+generate pkg /ci/ 0 > even.xml
+generate pkg /ci/ 1 > odd.xml
+awk 'BEGIN {
+  print "<coverage><packages>"
+  for (i = 0; i < 2000; i++) {
+    print "pkg/p" i "/new.js" >> "list"
+    print "<class filename=\"pkg/p" i "/new.js\"><lines><line number=\"1\" hits=\"0\"/></lines></class>"
+  }
+  print "</packages></coverage>"
+}' > new.xml
+expect_run 1 'FAIL: 2,002 folders slipped. Updated the baseline.' even.xml odd.xml new.xml
+test "$(grep -c '^Still counted in lib/p[0-9]*: pkg/p[0-9]*/new.js$' out)" = 2000
+
+# That run's moves were doubtful, and losing the new files' report doesn't help.
+expect_run 1 'FAIL: 2,002 folders slipped. The baseline is unchanged.' even.xml odd.xml
+test "$(grep -c '^Missing from every report: ' out)" = 2000
