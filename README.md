@@ -83,7 +83,7 @@ A file *counts in* its own folder, or in its old one while a move waits to settl
 
 - **Lines.** Every report on the command line is read, and one is rejected only if reading or parsing it fails. A line is covered exactly when an accepted report ran it under a path that was matched to its file, and measured exactly when one listed it. So repeating or reordering reports changes no line.
 - **Paths.** A path is matched exactly when it could mean one listed file and no other. Every other path is set aside for a warning. Printing that warning, and how a path is cleaned, joined to a source and placed under a root, are only tested.
-- **Totals.** A folder's total is the sum of the files that count in it or below it. Each listed file that has measured lines counts once, with just those lines. No unlisted file adds to any total. A listed one counts toward the top exactly when it lies outside the excluded folders, whatever has moved.
+- **Totals.** A folder's total is the sum of the files that count in it or below it. Each listed file that has measured lines counts once, with just those lines. No unlisted file adds to any total. A listed one with measured lines counts toward the top exactly when it lies outside the excluded folders, whatever has moved.
 - **Missing files.** Every run that's saved remembers the size of each measured file that isn't excluded, even if it fails with a doubtful move. Without `--accept`, a file that's still listed keeps that size when no report gives it any lines. Its former lines count as not covered, unless it's excluded. Following one that has also moved is only tested.
 - **The verdict.** A run that reaches a verdict exits with 3 exactly when a report was rejected or no listed line was measured outside the excluded folders. Otherwise it exits with 1 exactly when some folder is below its standard, with no rounding, and `--accept` wasn't given. That a dry run takes those standards from the baseline's file is only tested.
 - **The baseline.** Without `--accept`, the bytes that are saved read back with every standard that the file held, and none lower. Each becomes the better of what it was and the run's coverage, unless ambiguity, an exclusion or a doubtful move keeps it as it was.
@@ -106,9 +106,9 @@ A file *counts in* its own folder, or in its old one while a move waits to settl
 - On generated projects, that `--moved` gives the same verdict and standards after a doubtful move has failed a run, even while earlier moves are waiting.
 - On generated projects whose files are edited, moved, deleted and brought back, that explanations agree with a plain model that keeps each last good run whole. Also that each slipped folder has a file listed under it or below it, that a repeated run is explained in the same way, and that remembering rewrites the baseline only when a last good run changes.
 - On generated projects, that excluding files gives the totals, standards and notes that deleting them silently would while nothing moves, that regenerating them changes no total, standard or note, and that moving files changes no verdict if none enters or leaves the excluded folders and each has its own name and size. The tests of `--moved` after a doubtful move, and of explanations, are also run with folders excluded.
-- That a project which never uses `--exclude` gets the answers that it did before. By hand, 1,200 random runs gave the same output and the same baseline, byte for byte, as the build before it.
+- That a project which never uses `--exclude` gets the answers that it would with no such option. By hand, when it was added, 1,200 random runs gave the same output and the same baseline, byte for byte, as the build before it.
 - That `--explain` changes no other output, no exit code and nothing that's saved, that older baselines open, and that a shared last good run adds at most half to the baseline.
 - That the baseline survives a kill, a power loss, a failing disk and two runs at once, and that a damaged one stops the run.
-- A run on a million lines. By hand, a 146 MB report of 100,000 files took 12 seconds and about 500 MB in the larger of its two processes. With `--explain` and every one of 100,000 files to blame, a run took 11 seconds and 520 MB.
+- Runs on a million lines, with moves, exclusions, a renamed folder and a lost report. By hand, a 146 MB report of 100,000 files took 12 seconds and about 500 MB in the larger of its two processes. With `--explain` and every one of 100,000 files to blame, a run took 11 seconds and 520 MB.
 
 Counts from the Go code and from the baseline are checked against their types at run time.

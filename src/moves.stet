@@ -4,7 +4,7 @@ import ./paths
 
 pub data Candidate {
   path: Text,
-  fingerprint: Text?,            // This is none for a file that no report measures.
+  fingerprint: Text?,            // This is none for a file that no report has measured.
   was_unmeasured: Bool = false,  // It was listed before, though no report named it.
 }
 
