@@ -1,27 +1,19 @@
 # Notes
 
-## Open questions
-- Should rule 8 hold even where the path decides which moves settle? A move waits while an ambiguous path holds back one of its folders, and the other folder still rises, by rule 5, with the file counted where it was. Matching the path might have settled the move, and left that standard lower. It might also have failed the run, which settles no move at all. Holding such folders back would let their gains slip away unseen, and raising them fails no later run, so they're raised.
-
 ## Rules that must always hold
-1. A line is covered exactly when some accepted report ran it.
-2. Supplying a report twice, or the reports in another order, changes no percentage.
+1. A line is covered exactly when some accepted report ran it. Supplying a report twice, or the reports in another order, changes no percentage.
+2. No accepted report has a file's entry that goes unread.
 3. A path that could mean two files is reported and left unmatched.
 4. The baseline never drops unless I ask for that, even in a crash or when two runs overlap.
-5. A run fails if any folder that it doesn't exclude is below its standard, by however little, and the standard rises wherever coverage is known to have improved.
+5. A run fails if any folder that it doesn't exclude is below its standard, by however little, and the standard rises wherever coverage is known to have improved. A folder that's shown as "improved" has that coverage as its standard afterwards, unless it's a dry run.
 6. Moving a file doesn't fail a run, and doesn't hide a drop, unless either end of the move is excluded.
 7. A file that drops out of the reports never makes the project look better than it did with the lines that were last matched to that file, even after a failing run.
 8. In a run where no file has left the list, leaving an ambiguous path unmatched never lifts an existing standard higher than matching it in that run would have, with the same moves settled. Nor does it settle a move that makes a folder slip once the path is matched.
-9. A folder that's shown as "improved" has that coverage as its standard afterwards, unless it's a dry run.
-10. After a failing run with a doubtful move, running again with `--moved` added, and none withdrawn, gives the verdict and the standards that it would have given the first time.
-11. Every slipped folder with a last good run has a file to blame, listed under it or below it, and no file is blamed for counts that haven't changed since. A file that's been excluded since then is gone.
-12. Repeating a failing run blames the same files, with the same counts.
-13. `--explain` changes no exit code, and nothing that's saved.
-14. When all folders share their last good run, remembering it makes a large project's baseline half as big again at most, however deep its folders are. That's measured against a baseline with all of that run's files, since those deleted since have to be remembered.
-15. An excluded folder never slips, and no run that excludes it sets or raises its standard.
-16. A project that never uses `--exclude` gets the answers and the baseline that it would if there were no such option.
-17. A listed file with measured lines counts toward the top exactly when it lies outside the excluded folders.
-18. No accepted report has a file's entry that goes unread.
+9. After a failing run with a doubtful move, running again with `--moved` added, and none withdrawn, gives the verdict and the standards that it would have given the first time.
+10. An excluded folder never slips, and no run that excludes it sets or raises its standard. A listed file with measured lines counts toward the top exactly when it lies outside the excluded folders.
+11. Every slipped folder with a last good run has a file to blame, listed under it or below it, and repeating the run blames the same files, with the same counts. No file is blamed for counts that haven't changed since that good run. A file that's been excluded since then is gone.
+12. `--explain` changes no exit code, and nothing that's saved.
+13. When all folders share their last good run, remembering it makes a large project's baseline half as big again at most, however deep its folders are. That's measured against a baseline with all of that run's files, since those deleted since have to be remembered.
 
 ## Other rules
 - A folder's percentage covers all the files below it, and is printed rounded down. A folder with no measured lines isn't shown.
@@ -51,6 +43,7 @@
 - No file moves onto a path that the baseline has, even with `--moved`. That's a deletion and an edit.
 - Moves that leave or join the same folder settle together, if that folder has a standard. Other moves don't wait for them, though `--moved` may leave others waiting (next rule). A failing run settles none.
 - A move also waits if an ambiguous path would hold back the folder that it joins once the file was there. A folder with no standard keeps no move waiting.
+- While an ambiguous path keeps a move waiting, the move's other folder goes on rising, with the file counted where it was. Its standard may end up higher than if the move had settled.
 - A run that makes a stated move settles no move that would lower or empty a folder that isn't involved (README.md), or that would take a file into or out of one that an ambiguous path holds back. So it ends with the same standards whether or not it failed first without that `--moved`. Withdrawing one that the failing run was given may change the result.
 - A run that fails still raises other folders. It has a doubtful move if it both lost a file and gained one, measured or not, that it couldn't pair, or guessed a move where another pairing would change a folder that slipped. It then saves only the size of a file that counts in an involved folder, and gives an involved folder no first standard. With a baseline that doesn't list the unmeasured files, they all count as having joined.
 - A new file that only runs with a doubtful move have measured can go missing like any other, and can still be the end of a move. If it moves on, it's a new file, but one that no report measures takes its size by its name.
