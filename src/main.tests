@@ -1628,6 +1628,202 @@ test "an excluded folder can be renamed, and excluded by its new name" with scen
   })
 }
 
+// Runs with the file list on standard input.
+fn check_piped(list: Str, arguments: Str) -> CommandResult {
+  run_command("--files - --baseline base.json {arguments}", input: list)
+}
+
+test "all three formats are united, --accept lowers the result, and a rejection raises nothing"
+    with scenarios {
+  with_project(() => {
+    clover = """
+      <coverage><project><package name="web"><file name="sum.js" path="/ci/web/sum.js">
+        <line num="1" type="method" count="1"/>
+        <line num="2" type="stmt" count="3"/>
+        <line num="3" type="cond" truecount="0" falsecount="2"/>
+        <line num="4" type="stmt" count="0"/>
+        <line num="5" type="stmt" count="0"/>
+      </file></package></project></coverage>
+      """
+    jacoco = """
+      <report name="shop"><group name="core"><package name="com/shop"><sourcefile name="Cart.java">
+        <line nr="3" mi="1" ci="4"/><line nr="5" mi="2" ci="0"/>
+      </sourcefile></package></group></report>
+      """
+    nested = """
+      <report name="shop"><package name="com"><package name="com/shop"><sourcefile name="Cart.java">
+        <line nr="5" mi="0" ci="2"/>
+      </sourcefile></package></package></report>
+      """
+    write_file("clover.xml", clover)
+    write_file("jacoco.xml", jacoco)
+    write_file("nested.xml", nested)
+    write_file("windows.xml", report(`D:\w\web\sum.js=-0-1`))
+    list = "README.md\0core/com/shop/Cart.java\0web/sum.js\0"
+    expect check_piped(list, "clover.xml jacoco.xml windows.xml clover.xml") == CommandResult {
+      stdout: """
+        Folder             Coverage  Standard  Result
+        .              66.66% (4/6)         -  new
+        core           50.00% (1/2)         -  new
+        core/com       50.00% (1/2)         -  new
+        core/com/shop  50.00% (1/2)         -  new
+        web            75.00% (3/4)         -  new
+        PASS: no folder is below its standard. Started a new baseline.
+
+        """,
+    }
+
+    expect check_piped(list, "--accept clover.xml jacoco.xml") == CommandResult {
+      stdout: """
+        Folder             Coverage      Standard  Result
+        .              50.00% (3/6)  66.66% (4/6)  SLIPPED
+        core           50.00% (1/2)  50.00% (1/2)  held
+        core/com       50.00% (1/2)  50.00% (1/2)  held
+        core/com/shop  50.00% (1/2)  50.00% (1/2)  held
+        web            50.00% (2/4)  75.00% (3/4)  SLIPPED
+        ACCEPTED: 2 folders slipped. Updated the baseline.
+
+        """,
+    }
+
+    expect check_piped(list, "clover.xml jacoco.xml windows.xml nested.xml") == CommandResult {
+      exit_code: 3,
+      stdout: """
+        Rejected nested.xml: it has a file's entry out of place
+        Folder             Coverage      Standard  Result
+        .              66.66% (4/6)  50.00% (3/6)  not raised
+        core           50.00% (1/2)  50.00% (1/2)  held
+        core/com       50.00% (1/2)  50.00% (1/2)  held
+        core/com/shop  50.00% (1/2)  50.00% (1/2)  held
+        web            75.00% (3/4)  50.00% (2/4)  not raised
+        INCOMPLETE: 1 report was rejected. The baseline wasn't saved.
+
+        """,
+    }
+  })
+}
+
+test "roots tell namesakes apart, and shut out a library's" with scenarios {
+  with_project(() => {
+    write_file("one.xml", report("/ci/util.py=10 /app/util.py=110 /usr/lib/x/util.py=11"))
+    expect check_piped("api/util.py\nutil.py\n", "--root /ci --root /app=api one.xml")
+      == CommandResult {
+        stdout: """
+          Unmatched in one.xml: /usr/lib/x/util.py isn't in the file list
+          Folder      Coverage  Standard  Result
+          .       60.00% (3/5)         -  new
+          api     66.66% (2/3)         -  new
+          PASS: no folder is below its standard. Started a new baseline.
+
+          """,
+      }
+  })
+}
+
+test "a move that a saved baseline has waiting settles once both folders can do without it"
+    with scenarios {
+  with_project(() => {
+    saved = """
+      \{"standards": \{
+        ".": \{"covered": 7, "lines": 9},
+        "a": \{"covered": 4, "lines": 5},
+        "b": \{"covered": 3, "lines": 4}
+      }, "files": \{
+        "a/poor.py": \{"lines": 2, "fingerprint": "0f585dd518ed0644", "counted_in": null},
+        "b/good.py": \{"lines": 3, "fingerprint": "7b0b5ea3ff36958c", "counted_in": "a"},
+        "b/other.py": \{"lines": 4, "fingerprint": "bac02613b6f9456c", "counted_in": null}
+      }, "unmeasured": []}
+      """
+    write_file("base.json", saved)
+    expect check_tree("a/poor.py=11 b/good.py=111 b/other.py=1110") == CommandResult {
+      stdout: """
+        Folder       Coverage      Standard  Result
+        .        88.88% (8/9)  77.77% (7/9)  improved
+        a       100.00% (2/2)  80.00% (4/5)  improved
+        b        85.71% (6/7)  75.00% (3/4)  improved
+        PASS: no folder is below its standard. Updated the baseline.
+
+        """,
+    }
+  })
+}
+
+test "a file that a saved baseline counts in an excluded folder counts where it lies"
+    with scenarios {
+  with_project(() => {
+    saved = """
+      \{"standards": \{
+        ".": \{"covered": 2, "lines": 5},
+        "a": \{"covered": 2, "lines": 2},
+        "gen": \{"covered": 0, "lines": 3}
+      }, "files": \{
+        "a/g.py": \{"lines": 3, "fingerprint": "7b0b5ea3ff36958c", "counted_in": "gen"},
+        "a/x.py": \{"lines": 2, "fingerprint": "0f585dd518ed0644", "counted_in": null}
+      }, "unmeasured": []}
+      """
+    write_file("base.json", saved)
+    expect check_tree("a/g.py=000 a/x.py=11", "--exclude gen --dry-run") == CommandResult {
+      exit_code: 1,
+      stdout: """
+        Folder      Coverage       Standard  Result
+        .       40.00% (2/5)   40.00% (2/5)  held
+        a       40.00% (2/5)  100.00% (2/2)  SLIPPED
+        FAIL: 1 folder slipped. The baseline wasn't saved.
+
+        """,
+    }
+  })
+}
+
+test "a new file that a doubtful move left pending keeps its size as it moves and loses its report"
+    with scenarios {
+  with_project(() => {
+    saved = """
+      \{"standards": \{
+        ".": \{"covered": 4, "lines": 6},
+        "a": \{"covered": 4, "lines": 6}
+      }, "files": \{
+        "a/old.py": \{"lines": 2, "fingerprint": "0f585dd518ed0644", "counted_in": null},
+        "a/x.py": \{"lines": 4, "fingerprint": "bac02613b6f9456c", "counted_in": null}
+      }, "unmeasured": [], "pending": \{
+        "n/new.py": \{"lines": 3, "fingerprint": "7b0b5ea3ff36958c", "counted_in": null}
+      }}
+      """
+    write_file("base.json", saved)
+    expect check_tree("a/x.py=1110 m/new.py", "--dry-run") == CommandResult {
+      exit_code: 1,
+      stdout: """
+        No longer listed: a/old.py
+        Missing from every report: m/new.py, so its lines count as not covered
+        If a file that's no longer listed has moved, pass --moved OLD=NEW.
+        Folder      Coverage      Standard  Result
+        .       42.85% (3/7)  66.66% (4/6)  SLIPPED
+        a       75.00% (3/4)  66.66% (4/6)  not raised
+        m        0.00% (0/3)             -  new
+        FAIL: 1 folder slipped. The baseline wasn't saved.
+
+        """,
+    }
+  })
+}
+
+test "--accept prints nothing for a baseline with a merge conflict, and leaves it as it was"
+    with scenarios {
+  with_project(() => {
+    damaged = """
+      <<<<<<< HEAD
+      \{"standards": \{".": \{"covered": 2, "lines": 2}, "a": \{"covered": 2, "lines": 2}},
+      "files": \{"a/x.py": \{"lines": 2, "fingerprint": "0f585dd518ed0644", "counted_in": null}},
+      "unmeasured": []}
+      """
+    write_file("base.json", damaged)
+    outcome = check_tree("a/x.py=10", "--accept")
+    expect outcome.exit_code == 2 and outcome.stdout == ""
+    expect outcome.stderr.starts_with("ratchet: can't use the baseline: ")
+    expect read_file("base.json") == damaged
+  })
+}
+
 // The rest of this file compares whole runs with a plain model of a project in which nothing moves.
 const model_files: List<Text> = ["a/x.py", "a/y.py", "a/c/z.py", "b/x.py"]
 const model_folders: List<Text> = [".", "a", "a/c", "b"]
