@@ -73,8 +73,10 @@ pub fn Run.against(self, before: Baseline) -> Judgment {
 
   // The verdict is the one that the run gets with each moved file in its old folder.
   claim @accepts
-    or (result.slipped_count == 0)
-      == meets(totals(tracking.track(before, @project, @coverage, @stated_moves)), before.standards)
+    or (result.slipped_count == 0) == meets(
+      totals(tracking.track(before, @project, @coverage, @stated_moves).files),
+      before.standards,
+    )
 
   // What's compared is the sum of the reports' lines, and of the lines that have gone missing.
   claim adds_up(result.folders, result.files)
@@ -113,13 +115,13 @@ pub fn Run.against(self, before: Baseline) -> Judgment {
   start = if @accepts { Baseline.empty() } else { before }
   tracked = tracking.track(start, @project, @coverage, @stated_moves)
   involved = tracking.involved_folders(start, @project, @coverage)
-  files = @settle_if_harmless(tracked, start.standards, involved)
-  proof tracking.settled_files_are_accounted_for(files, tracked, start, @project, @coverage)
+  files = @settle_if_harmless(tracked.files, start.standards, involved)
+  proof tracking.settled_files_are_accounted_for(files, tracked.files, start, @project, @coverage)
   folders = totals(files)
   proof tracking.exclusions_are_left_out(folders, files, @project)
   slipped_count = count_slipped(folders, before.standards)
-  deleted = tracking.deleted(start.files, @project, files)
-  unmeasured = tracking.untracked(@project.files, files)
+  deleted = tracked.no_longer_listed
+  unmeasured = tracked.unmeasured
 
   // Saving all of such a run would forget the old file, and could raise the new folder's standard
   // for good, before the user has had a chance to state the move.
@@ -136,10 +138,9 @@ pub fn Run.against(self, before: Baseline) -> Judgment {
   earned =
     folders.filter((folder, _) => not (uncertain.has(folder) and start.standards.has(folder)))
   judged = if suspects_move {
-    prove identical(files, tracked)
-    proof tracking.new_files_are_involved(tracked, start, @project, @coverage)
-    pending = tracking.measure_newcomers(start, @project, @coverage)
-    Baseline { ..update_except(involved, start, files, earned), pending }
+    prove identical(files, tracked.files)
+    proof tracking.new_files_are_involved(tracked.files, start, @project, @coverage)
+    Baseline { ..update_except(involved, start, files, earned), pending: tracked.new_files }
   } else {
     Baseline {
       standards: raise(start.standards, earned),

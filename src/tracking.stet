@@ -19,6 +19,31 @@ pub data TrackedFile {
   known: KnownFile,  // What the next baseline will say about it, apart from its past.
 }
 
+// What has become of the project's files since the baseline.
+pub data Tracking {
+  files: List<TrackedFile>,         // The listed files that a report measures now, or did before.
+  unmeasured: Set<Text>,            // The other listed files.
+  new_files: Map<Text, KnownFile>,  // The last measurement of each that the baseline lacks.
+  no_longer_listed: List<Text>,     // Files that left the list, and weren't found anywhere else.
+}
+
+// Each of the tracking's parts has what it should.
+pub spec fn Tracking.is_right(
+  self,
+  before: Baseline,
+  project: Project,
+  coverage: Coverage,
+) -> Bool {
+  accounts_for(@files, before, project, coverage)
+    and (every file in @files {
+      counts_where_it_did(file, before.files, project)
+        and is_known_or_new(file, before, project, coverage)
+    })
+    and (every path in @unmeasured { project.files.has(path) and not before.files.has(path) })
+    and are_newcomers(@new_files, before, project, coverage)
+    and are_deleted(@no_longer_listed, before.files, project, @files)
+}
+
 // A file has the lines that the reports measure and cover in it. If they measure none, it has the
 // lines that it had, with none covered. So does one that's excluded.
 pub spec fn has_right_counts(
@@ -136,19 +161,16 @@ pub spec fn accounts_for(
     and files.all_distinct(file => file.path)
 }
 
-// Returns the listed files that a report measures now, or did before, in order. A file that has
-// moved goes on counting in the folder that it counted in before, and a new file in a renamed
-// folder counts with those. One that's excluded keeps the record that it had, whatever the reports
-// say.
+// A file that has moved goes on counting in the folder that it counted in before, and a new file in
+// a renamed folder counts with those. One that's excluded keeps the record that it had, whatever
+// the reports say. The files are in the order of their paths.
 pub fn track(
   before: Baseline,
   project: Project,
   coverage: Coverage,
   stated_moves: [(Text, Text)],
-) -> List<TrackedFile> {
-  claim accounts_for(result, before, project, coverage)
-  claim every file in result { counts_where_it_did(file, before.files, project) }
-  claim every file in result { is_known_or_new(file, before, project, coverage) }
+) -> Tracking {
+  claim result.is_right(before, project, coverage)
 
   newcomers = measure_newcomers(before, project, coverage)
   old_paths = find_moves(before, project, newcomers, stated_moves)
@@ -175,7 +197,9 @@ pub fn track(
     if found is some(file) { tracked.push(file) }
   }
 
-  tracked
+  unmeasured = untracked(project.files, tracked)
+  no_longer_listed = deleted(before.files, project, tracked)
+  Tracking { files: tracked, unmeasured, new_files: newcomers, no_longer_listed }
 }
 
 // Returns none for a listed file that has no record, and is excluded or named by no report.
@@ -293,7 +317,7 @@ pub spec fn are_newcomers(
 
 // Returns the last measurement, in this run or a doubtful one, of each listed file that the
 // baseline has no record of.
-pub fn measure_newcomers(
+fn measure_newcomers(
   before: Baseline,
   project: Project,
   coverage: Coverage,
@@ -432,7 +456,7 @@ pub fn known_files(files: [TrackedFile]) -> Map<Text, KnownFile> {
 }
 
 // Returns the listed files that aren't tracked, in order.
-pub fn untracked(listed: Set<Text>, files: [TrackedFile]) -> Set<Text> {
+fn untracked(listed: Set<Text>, files: [TrackedFile]) -> Set<Text> {
   claim every path: Text {
     result.has(path) == (listed.has(path) and every file in files { file.path != path })
   }
@@ -455,7 +479,7 @@ pub spec fn are_deleted(
 }
 
 // Returns the baseline's files that left the list, unless they're excluded or were followed.
-pub fn deleted(before: Map<Text, KnownFile>, project: Project, files: [TrackedFile]) -> List<Text> {
+fn deleted(before: Map<Text, KnownFile>, project: Project, files: [TrackedFile]) -> List<Text> {
   claim are_deleted(result, before, project, files)
 
   continued = Set.of(files.map(file => file.moved_from else file.path))
