@@ -90,7 +90,7 @@ test "moving files changes no verdict" (
 ) {
   // A file can only move once the baseline has it, so a run that was held back is accepted.
   earlier = baseline_after(history)
-  before = Run { ..run_of(tree), accepts: run_of(tree).against(earlier).suspects_move }.against(
+  before = Run { ..run_of(tree), accepts: run_of(tree).against(earlier).has_doubtful_move }.against(
     earlier
   ).next
   edited = Map.of_pairs(
@@ -621,7 +621,7 @@ test "a doubtful move holds back the folders that are involved, and no others" (
     }
   }
 
-  expect judgment.suspects_move and without_pasts(judgment.next) == without_pasts(expected)
+  expect judgment.has_doubtful_move and without_pasts(judgment.next) == without_pasts(expected)
 }
 
 fn expect_same_as_first_time(
@@ -872,8 +872,8 @@ fn Memory.snapshot(self, folder: Str, files: [TrackedFile]) -> Snapshot {
 
 fn Memory.after(self, run: Run, before: Baseline, judgment: Judgment) -> Memory {
   var next = if run.accepts { Memory {} } else { copy self }, held_back = Set<Text>()
-  if judgment.suspects_move {
-    held_back = tracking.involved_folders(before, run.project, run.coverage)
+  if judgment.has_doubtful_move {
+    held_back = involved_folders(before, run.project, run.coverage)
   } else {
     next = next.seeing(judgment.files)
   }

@@ -37,7 +37,7 @@ pub fn file_notes(judgment: Judgment) -> Text {
     }
   }
 
-  if judgment.suspects_move {
+  if judgment.has_doubtful_move {
     notes += line("If a file that's no longer listed has moved, pass --moved OLD=NEW.")
   }
 

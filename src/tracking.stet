@@ -99,7 +99,7 @@ spec fn is_rightly_excluded(file: TrackedFile, project: Project) -> Bool {
 
 // That's where the baseline counts it, unless that folder is excluded. A new file counts in its own
 // folder, or in one that has been emptied.
-spec fn counts_where_it_did(
+pub spec fn counts_where_it_did(
   file: TrackedFile,
   before: Map<Text, KnownFile>,
   project: Project,
@@ -123,7 +123,7 @@ spec fn is_emptied(folder: Str, before: Map<Text, KnownFile>, project: Project) 
   }) and every path in project.files { not paths.holds(folder, paths.parent(path)) }
 }
 
-spec fn is_known_or_new(
+pub spec fn is_known_or_new(
   file: TrackedFile,
   before: Baseline,
   project: Project,
@@ -273,7 +273,7 @@ fn track_file(
 pub fn home(path: Str, known: KnownFile?) -> Text { known?.counted_in else "{paths.parent(path)}" }
 
 // The folder that a file which isn't excluded would count in, if it were still at this path.
-fn included_home(path: Str, known: KnownFile?, project: Project) -> Text {
+pub fn included_home(path: Str, known: KnownFile?, project: Project) -> Text {
   folder = home(path, known)
   if project.excludes(folder) { paths.parent(path) } else { folder }
 }
@@ -486,157 +486,11 @@ fn deleted(before: Map<Text, KnownFile>, project: Project, files: [TrackedFile])
   project.lost(before.keys()).keys().filter(path => not continued.has(path))
 }
 
-pub spec fn has_move(files: [TrackedFile]) -> Bool {
-  any file in files { file.moved_from is not none }
-}
-
-// Returns the folders whose totals would differ if this run's moves had been guessed in another
-// way. `gained_unmeasured` says that a file which no report names has joined, and wasn't paired.
-pub fn folders_in_doubt(
-  before: Map<Text, KnownFile>,
-  project: Project,
-  files: [TrackedFile],
-  deleted_paths: [Text],
-  stated_moves: [(Text, Text)],
-  gained_unmeasured: Bool,
-) -> Set<Text> {
-  claim result.is_empty() or has_move(files)
-
-  stated = Set.of(stated_moves)
-  joined = files.filter(
-    file => not before.has(file.path) and not file.made_one_of(stated) and not file.is_excluded
-  )
-  if joined.all(file => file.moved_from is none) { return Set() }
-  left = deleted_paths.map(path => included_home(path, before.get(path), project))
-
-  // One file that left and one that joined can only be paired in one way.
-  if joined.size == 1 and left.is_empty() and not gained_unmeasured { return Set() }
-  places = left + joined.flat_map(file => [file.folder(), "{paths.parent(file.path)}"])
-  var held = Map<Text, Int>()
-  for place in places {
-    for folder in paths.folders_holding(place) { held.increment(folder) }
-  }
-
-  // A folder that holds all of them has the same total however they're paired, unless one has no
-  // lines in the reports, and so takes them from the file that it's paired with.
-  is_any_missing =
-    gained_unmeasured or joined.any(file => not file.is_reported or file.known.lines == 0)
-  Set.of(held.filter((_, count) => is_any_missing or count < places.size).keys())
-}
-
-// The folder holds a file that left the list, joined it or is named by a report for the first time,
-// or it's where one that left was counted. Excluded files don't matter.
-pub spec fn is_involved(
-  folder: Str,
-  before: Baseline,
-  project: Project,
-  coverage: Coverage,
-) -> Bool {
-  opaque
-
-  (any path, known in before.files {
-    project.has_lost(path)
-      and (paths.holds(folder, paths.parent(path))
-        or (known.counted_in is some(old_folder) and paths.holds(folder, old_folder)))
-  })
-    or (any path in before.unmeasured {
-      project.has_lost(path) and paths.holds(folder, paths.parent(path))
-    })
-    or any path in project.files {
-      has_arrived(path, before, project, coverage) and paths.holds(folder, paths.parent(path))
-    }
-}
-
 // The listed file isn't excluded, and is new to the list or to the reports.
-spec fn has_arrived(path: Str, before: Baseline, project: Project, coverage: Coverage) -> Bool {
+pub spec fn has_arrived(path: Str, before: Baseline, project: Project, coverage: Coverage) -> Bool {
   not before.files.has(path)
     and (not before.unmeasured.has(path) or coverage.files.has(path) or before.pending.has(path))
     and not project.has_excluded_file(path)
-}
-
-// Until moves are settled, a path that the baseline lacks counts in a folder that's involved.
-pub proof fn new_files_are_involved(
-  files: [TrackedFile],
-  before: Baseline,
-  project: Project,
-  coverage: Coverage,
-) {
-  require accounts_for(files, before, project, coverage)
-  require every file in files {
-    counts_where_it_did(file, before.files, project)
-      and is_known_or_new(file, before, project, coverage)
-  }
-
-  claim every file in files {
-    file.is_excluded
-      or before.files.has(file.path)
-      or is_involved(file.folder(), before, project, coverage)
-  }
-}
-
-// Every other folder has the same total, however this run's files are paired.
-pub fn involved_folders(before: Baseline, project: Project, coverage: Coverage) -> Set<Text> {
-  claim every folder: Text {
-    result.has(folder) == is_involved(folder, before, project, coverage)
-  }
-
-  lost = project.lost(before.files.keys())
-  gone = before.files.filter((path, _) => lost.has(path))
-  arrived = project.included(project.files.keys().filter(path => {
-    not before.files.has(path)
-      and (not before.unmeasured.has(path) or coverage.files.has(path) or before.pending.has(path))
-  }))
-
-  changed = lost.union(project.lost(before.unmeasured.keys())).union(arrived)
-  prove every path in project.files {
-    if has_arrived(path, before, project, coverage) { changed.has(path) }
-  }
-
-  prove every path in before.unmeasured {
-    if project.has_lost(path) { changed.has(path) }
-  }
-
-  prove every path, known in before.files {
-    if project.has_lost(path) { changed.has(path) and gone.get(path) == known }
-  }
-
-  prove every path in changed {
-    if project.files.has(path) {
-      has_arrived(path, before, project, coverage)
-    } else {
-      project.has_lost(path) and (before.files.has(path) or before.unmeasured.has(path))
-    }
-  }
-
-  prove every folder: Text, path: Text {
-    if changed.has(path) and paths.holds(folder, paths.parent(path)) {
-      is_involved(folder, before, project, coverage)
-    }
-  }
-
-  prove every folder: Text, path: Text {
-    if gone.get(path)?.counted_in is some(old_folder) and paths.holds(folder, old_folder) {
-      is_involved(folder, before, project, coverage)
-    }
-  }
-
-  folders_above(changed).union(old_folders(gone))
-}
-
-// Returns the folders that moved files are still counted in, and those above them.
-fn old_folders(files: Map<Text, KnownFile>) -> Set<Text> {
-  claim every folder: Text {
-    result.has(folder) == (any _, known in files {
-      known.counted_in is some(old_folder) and paths.holds(folder, old_folder)
-    })
-  }
-
-  var found = Set<Text>()
-  for _, known in files {
-    if known.counted_in is some(old_folder) { add_with_those_above(edit found, old_folder) }
-  }
-
-  found
 }
 
 // An uncertain file counts toward the folder, or is neither tracked nor excluded and lies in it or
@@ -682,7 +536,7 @@ pub fn uncertain_folders(files: [TrackedFile], project: Project, coverage: Cover
   found.union(folders_above(untracked(included, files)))
 }
 
-fn folders_above(files: Set<Text>) -> Set<Text> {
+pub fn folders_above(files: Set<Text>) -> Set<Text> {
   claim every folder: Text {
     result.has(folder) == (any path in files { paths.holds(folder, paths.parent(path)) })
   }
@@ -692,7 +546,7 @@ fn folders_above(files: Set<Text>) -> Set<Text> {
   found
 }
 
-fn add_with_those_above(edit folders: Set<Text>, folder: Str) {
+pub fn add_with_those_above(edit folders: Set<Text>, folder: Str) {
   claim every other: Text {
     folders.has(other) == ((old folders).has(other) or paths.holds(other, folder))
   }
