@@ -184,42 +184,72 @@ fn old_folders(files: Map<Text, KnownFile>) -> Set<Text> {
   found
 }
 
-// Saves the standards of the folders that aren't held back, and the files that count in them. The
-// baseline's other files change only their sizes.
-fn update_except(
-  held_back: Set<Text>,
-  before: Baseline,
-  files: [TrackedFile],
-  earned: Folders,
-) -> Baseline {
-  proved require files.all_distinct(file => file.path)
+// Saves the standards of the folders that aren't involved, and the files that count in them. The
+// baseline's other files change only their sizes, and new files are kept apart as pending.
+fn Run.baseline_held_back(self, before: Baseline, tracked: Tracking, folders: Folders) -> Baseline {
+  proved require tracked.is_right(before, @project, @coverage)
   claim has_same_paths(result, before)
   claim never_lower(before.standards, result.standards)
   claim every folder: Text {
-    result.standards.get(folder) == better(
-      before.standards.get(folder),
-      if held_back.has(folder) { none } else { earned.get(folder) },
-    )
+    result.standards.get(folder)
+      == if is_involved(folder, before, @project, @coverage) {
+        before.standards.get(folder)
+      } else {
+        @earned_standard(folder, before.standards, folders, tracked.files)
+      }
   }
 
-  claim every file in files {
-    is_saved_unless_held(file, result.files, before.files, held_back)
+  claim every file in tracked.files {
+    if file.is_excluded or is_involved(file.folder(), before, @project, @coverage) {
+      result.record_of(file.path) == resized(before.record_of(file.path), file)
+    } else {
+      result.record_of(file.path) == file.known.without_past()
+    }
   }
 
+  claim every path, was in before.files {
+    @project.files.has(path) or result.record_of(path) == was.without_past()
+  }
+
+  claim remembers(result, before, @project, @coverage)
+
+  involved = involved_folders(before, @project, @coverage)
+  others = folders.filter((folder, _) => not involved.has(folder))
+  standards = @raise_standards(before.standards, others, tracked.files)
+  files = update_except(involved, before.files, tracked.files)
+
+  // The move isn't saved, so each file's past stays at its old path too.
+  var history = History.saved_in(before)
+  history.record(others, standards, tracked.files)
+  next = history.save_in(Baseline { ..before, standards, files, pending: tracked.new_files })
+
+  proof new_files_are_involved(tracked, before, @project, @coverage)
+  proof tracking.recorded_files_are_remembered(tracked.files, next, before, @project, @coverage)
+  next
+}
+
+// Brings each record up to date, or just its size if the file is excluded or counts in a folder
+// that's held back.
+fn update_except(
+  held_back: Set<Text>,
+  before: Map<Text, KnownFile>,
+  files: [TrackedFile],
+) -> Map<Text, KnownFile> {
+  proved require files.all_distinct(file => file.path)
+  claim every path: Text { result.has(path) == before.has(path) }
+  claim every file in files { is_saved_unless_held(file, result, before, held_back) }
   claim every path: Text {
-    result.files.get(path) == before.files.get(path) or any file in files { file.path == path }
+    result.get(path) == before.get(path) or any file in files { file.path == path }
   }
 
-  var known = copy before.files
+  var known = copy before
   for at, file in files {
-    invariant every path: Text { known.has(path) == before.files.has(path) }
+    invariant every path: Text { known.has(path) == before.has(path) }
     invariant every path: Text {
-      known.get(path) == before.files.get(path) or any done in files[..at] { done.path == path }
+      known.get(path) == before.get(path) or any done in files[..at] { done.path == path }
     }
 
-    invariant every done in files[..at] {
-      is_saved_unless_held(done, known, before.files, held_back)
-    }
+    invariant every done in files[..at] { is_saved_unless_held(done, known, before, held_back) }
 
     edit record = known.get(file.path) else continue
     if file.is_excluded or held_back.has(file.folder()) {
@@ -229,8 +259,7 @@ fn update_except(
     }
   }
 
-  others = earned.filter((folder, _) => not held_back.has(folder))
-  Baseline { ..before, standards: raise(before.standards, others), files: known }
+  known
 }
 
 spec fn is_saved_unless_held(

@@ -2,6 +2,8 @@
 // has no number, so the baseline stays the same for as long as the counts do.
 import ./baseline { Baseline, Counts, KnownFile, Past, Span }
 import ./paths
+import ./standards { compare }
+import ./tally { Folders }
 import ./tracking { TrackedFile }
 
 // Both maps go by a file's latest path.
@@ -38,8 +40,10 @@ pub fn History.following(take self, files: [TrackedFile]) -> History {
   History { files: followed, deleted: take @deleted }
 }
 
-// Makes this run the last good one of the folders in `good`.
-pub fn History.record(edit self, good: Set<Text>, files: [TrackedFile]) {
+// Makes this run the last good one of each of these folders that's exactly at its standard.
+pub fn History.record(edit self, folders: Folders, standards: Folders, files: [TrackedFile]) {
+  good =
+    Set.of(folders.filter((folder, now) => compare(now, standards.get(folder)) == :held).keys())
   counted = Map.of(files.filter(file => file.tally().lines > 0), file => (file.path, file))
   for path, edit spans in @files { spans = updated(spans, good, counted.get(path)) }
   for _, edit earlier in @deleted {

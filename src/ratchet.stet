@@ -7,7 +7,7 @@ import ./history { History }
 import ./paths
 import ./project { Project }
 import ./standards { better, compare, count_slipped, meets, never_lower, raise }
-import ./tally { Folders }
+import ./tally { Folders, Share }
 import ./tracking {
   TrackedFile, Tracking, accounts_for, add_with_those_above, adds_up, are_same_or_settled,
   folders_above, has_arrived, included_home, is_uncertain, remembers, totals,
@@ -117,109 +117,115 @@ pub fn Run.against(self, before: Baseline) -> Judgment {
   // To accept a run is to treat it as the first. Nothing else lowers a standard.
   start = if @accepts { Baseline.empty() } else { before }
   tracked = tracking.track(start, @project, @coverage, @stated_moves)
-  involved = involved_folders(start, @project, @coverage)
-  files = @settle_if_harmless(tracked.files, start.standards, involved)
-  proof tracking.settled_files_are_accounted_for(files, tracked.files, start, @project, @coverage)
+  files = @settle_if_harmless(start, tracked.files)
   folders = totals(files)
-  proof tracking.exclusions_are_left_out(folders, files, @project)
-  slipped_count = count_slipped(folders, before.standards)
-  deleted = tracked.no_longer_listed
-  unmeasured = tracked.unmeasured
+  history = History.saved_in(start).following(files)
   has_doubtful_move = @has_doubtful_move(start, tracked, folders)
-
-  // An uncertain folder may get its first standard, but can't raise one.
-  uncertain = tracking.uncertain_folders(files, @project, @coverage)
-  earned =
-    folders.filter((folder, _) => not (uncertain.has(folder) and start.standards.has(folder)))
-  judged = if has_doubtful_move {
-    prove identical(files, tracked.files)
-    proof new_files_are_involved(tracked, start, @project, @coverage)
-    Baseline { ..update_except(involved, start, files, earned), pending: tracked.new_files }
+  next = if has_doubtful_move {
+    @baseline_held_back(start, tracked, folders)
   } else {
-    Baseline {
-      standards: raise(start.standards, earned),
-      files: tracking.known_files(files),
-      unmeasured,
-      deleted: Map(),
-      pending: Map(),
-    }
+    @baseline_in_full(start, files, tracked.unmeasured, folders, history)
   }
 
-  prove every folder: Text {
-    earned.get(folder)
-      == if uncertain.has(folder) and start.standards.has(folder) {
-        none
-      } else {
-        folders.get(folder)
-      }
-  }
-
-  prove every folder: Text {
-    judged.standards.get(folder) == better(
-      start.standards.get(folder),
-      if has_doubtful_move and involved.has(folder) { none } else { earned.get(folder) },
-    )
-  }
-
-  prove if has_doubtful_move { not @accepts }
-
-  // A doubtful move isn't saved, so each file's past stays at its old path too.
-  followed = History.saved_in(start).following(files)
-  var remembered = if has_doubtful_move { History.saved_in(start) } else { copy followed }
-  good = folders.filter((folder, now) => {
-    compare(now, judged.standards.get(folder)) == :held
-      and not (has_doubtful_move and involved.has(folder))
-  })
-
-  remembered.record(Set.of(good.keys()), files)
-  next = remembered.save_in(judged)
-
-  proof tracking.recorded_files_are_remembered(files, next, start, @project, @coverage)
+  proof tracking.exclusions_are_left_out(folders, files, @project)
   Judgment {
     files,
-    deleted,
+    deleted: tracked.no_longer_listed,
     folders,
     standards: before.standards,
-    slipped_count,
+    slipped_count: count_slipped(folders, before.standards),
     has_doubtful_move,
-    history: followed,
+    history,
     next,
   }
 }
 
+// Returns the baseline after a run that has no doubtful move.
+fn Run.baseline_in_full(
+  self,
+  before: Baseline,
+  files: [TrackedFile],
+  take unmeasured: Set<Text>,
+  folders: Folders,
+  take history: History,
+) -> Baseline {
+  proved require accounts_for(files, before, @project, @coverage)
+  claim never_lower(before.standards, result.standards)
+  claim every folder: Text {
+    result.standards.get(folder) == @earned_standard(folder, before.standards, folders, files)
+  }
+
+  claim every file in files { result.record_of(file.path) == file.known.without_past() }
+  claim remembers(result, before, @project, @coverage)
+
+  standards = @raise_standards(before.standards, folders, files)
+  history.record(folders, standards, files)
+  next = history.save_in(Baseline { standards, files: tracking.known_files(files), unmeasured })
+  proof tracking.recorded_files_are_remembered(files, next, before, @project, @coverage)
+  next
+}
+
+spec fn Run.earned_standard(
+  self,
+  folder: Str,
+  standards: Folders,
+  folders: Folders,
+  files: [TrackedFile],
+) -> Share? {
+  if standards.has(folder) and is_uncertain(folder, files, @project, @coverage) {
+    standards.get(folder)
+  } else {
+    better(standards.get(folder), folders.get(folder))
+  }
+}
+
+// A folder that an ambiguous path holds back may get its first standard, but can't raise one.
+fn Run.raise_standards(
+  self,
+  standards: Folders,
+  folders: Folders,
+  files: [TrackedFile],
+) -> Folders {
+  claim never_lower(standards, result)
+  claim every folder: Text {
+    result.get(folder) == @earned_standard(folder, standards, folders, files)
+  }
+
+  held_back = tracking.uncertain_folders(files, @project, @coverage)
+  raise(
+    standards,
+    folders.filter((folder, _) => not (held_back.has(folder) and standards.has(folder))),
+  )
+}
+
 // Moved files start to count in their new folders only if the run passes both ways. A move waits
 // only for those that it shares a folder with.
-fn Run.settle_if_harmless(
-  self,
-  files: List<TrackedFile>,
-  standards: Folders,
-  involved: Set<Text>,
-) -> List<TrackedFile> {
-  // So a move neither fails a run nor hides a drop.
-  claim meets(totals(result), standards) == meets(totals(files), standards)
-  claim meets(totals(result), standards) or identical(result, files)
-  claim are_same_or_settled(result, files)
+fn Run.settle_if_harmless(self, before: Baseline, files: List<TrackedFile>) -> List<TrackedFile> {
+  proved require accounts_for(files, before, @project, @coverage)
 
-  if count_slipped(totals(files), standards) > 0 { return files }
-  waiting = @waiting_folders(files, standards, involved)
+  // So a move neither fails a run nor hides a drop.
+  claim meets(totals(result), before.standards) == meets(totals(files), before.standards)
+  claim meets(totals(result), before.standards) or identical(result, files)
+  claim are_same_or_settled(result, files)
+  claim accounts_for(result, before, @project, @coverage)
+
+  if count_slipped(totals(files), before.standards) > 0 { return files }
+  waiting = @waiting_folders(before, files)
   settled = files.map(file => {
     if file.crossed_folders().any(folder => waiting.has(folder)) { file } else { file.settled() }
   })
 
-  if count_slipped(totals(settled), standards) > 0 {
+  if count_slipped(totals(settled), before.standards) > 0 {
     panic("each folder has its total from before all the moves, or from after them all")
   }
 
+  proof tracking.settled_files_are_accounted_for(settled, files, before, @project, @coverage)
   settled
 }
 
 // Returns the folders that no file may leave or join in this run, which has passed.
-fn Run.waiting_folders(
-  self,
-  files: [TrackedFile],
-  standards: Folders,
-  involved: Set<Text>,
-) -> Set<Text> {
+fn Run.waiting_folders(self, before: Baseline, files: [TrackedFile]) -> Set<Text> {
+  standards = before.standards
   moved = files.map(file => file.settled())
   settled = totals(moved)
 
@@ -234,6 +240,7 @@ fn Run.waiting_folders(
 
   // This run may already have failed without --moved, and raised the folders that aren't involved.
   // To end with the same standards either way, they mustn't fall or be emptied.
+  involved = involved_folders(before, @project, @coverage)
   others = totals(files).filter((folder, _) => not involved.has(folder))
   raised = raise(standards, others)
   emptied = others.keys().filter(folder => not settled.has(folder))
