@@ -1,16 +1,16 @@
 // Judges one run against the baseline, and works out the next baseline.
-part doubt
+part doubt, settling
 
 import ./baseline { Baseline, KnownFile }
 import ./coverage { Coverage }
 import ./history { History }
 import ./paths
 import ./project { Project }
-import ./standards { better, compare, count_slipped, meets, never_lower, raise }
+import ./standards { better, compare, count_slipped, meets, never_lower, raise, slipped_folders }
 import ./tally { Folders, Share }
 import ./tracking {
-  TrackedFile, Tracking, accounts_for, add_with_those_above, adds_up, are_same_or_settled,
-  folders_above, has_arrived, included_home, is_uncertain, remembers, totals,
+  TrackedFile, Tracking, accounts_for, add_with_those_above, adds_up, folders_above, has_arrived,
+  included_home, is_uncertain, remembers, totals,
 }
 
 pub data Run {
@@ -196,81 +196,6 @@ fn Run.raise_standards(
     standards,
     folders.filter((folder, _) => not (held_back.has(folder) and standards.has(folder))),
   )
-}
-
-// Moved files start to count in their new folders only if the run passes both ways. A move waits
-// only for those that it shares a folder with.
-fn Run.settle_if_harmless(self, before: Baseline, files: List<TrackedFile>) -> List<TrackedFile> {
-  proved require accounts_for(files, before, @project, @coverage)
-
-  // So a move neither fails a run nor hides a drop.
-  claim meets(totals(result), before.standards) == meets(totals(files), before.standards)
-  claim meets(totals(result), before.standards) or identical(result, files)
-  claim are_same_or_settled(result, files)
-  claim accounts_for(result, before, @project, @coverage)
-
-  if count_slipped(totals(files), before.standards) > 0 { return files }
-  waiting = @waiting_folders(before, files)
-  settled = files.map(file => {
-    if file.crossed_folders().any(folder => waiting.has(folder)) { file } else { file.settled() }
-  })
-
-  if count_slipped(totals(settled), before.standards) > 0 {
-    panic("each folder has its total from before all the moves, or from after them all")
-  }
-
-  proof tracking.settled_files_are_accounted_for(settled, files, before, @project, @coverage)
-  settled
-}
-
-// Returns the folders that no file may leave or join in this run, which has passed.
-fn Run.waiting_folders(self, before: Baseline, files: [TrackedFile]) -> Set<Text> {
-  standards = before.standards
-  moved = files.map(file => file.settled())
-  settled = totals(moved)
-
-  // While a folder's real total isn't known, nor is whether it can do with a file or without it.
-  uncertain = tracking.uncertain_folders(files, @project, @coverage)
-    .union(tracking.uncertain_folders(moved, @project, @coverage))
-    .keys()
-  stated = Set.of(@stated_moves)
-  if not files.any(file => file.made_one_of(stated)) {
-    return with_tied_folders(slipped_folders(settled, standards) + uncertain, files, standards)
-  }
-
-  // This run may already have failed without --moved, and raised the folders that aren't involved.
-  // To end with the same standards either way, they mustn't fall or be emptied.
-  involved = involved_folders(before, @project, @coverage)
-  others = totals(files).filter((folder, _) => not involved.has(folder))
-  raised = raise(standards, others)
-  emptied = others.keys().filter(folder => not settled.has(folder))
-  with_tied_folders(slipped_folders(settled, raised) + emptied + uncertain, files, raised)
-}
-
-pub fn slipped_folders(folders: Folders, standards: Folders) -> List<Text> {
-  folders.filter((folder, now) => compare(now, standards.get(folder)) == :slipped).keys()
-}
-
-// Returns those of the folders that have a standard and a move, and any other such folder that a
-// chain of moves ties to them. Settling just some of a folder's moves could raise its standard to a
-// share that it never had.
-fn with_tied_folders(
-  take pending: List<Text>,
-  files: [TrackedFile],
-  standards: Folders,
-) -> Set<Text> {
-  var tied = Map<Text, Set<Text>>()
-  for file in files {
-    crossed = file.crossed_folders().filter(folder => standards.has(folder))
-    for folder in crossed { tied.get_or_insert(folder, Set()).extend(crossed) }
-  }
-
-  var waiting = Set<Text>()
-  while pending.pop() is some(folder) {
-    if tied.get(folder) is some(others) and waiting.add(folder) { pending.append(others.keys()) }
-  }
-
-  waiting
 }
 
 pub type Verdict = pass | slipped(Int) | accepted(Int) | rejected(Int) | nothing_measured

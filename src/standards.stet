@@ -30,6 +30,10 @@ pub fn count_slipped(folders: Folders, standards: Folders) -> Int {
   folders.count((folder, now) => compare(now, standards.get(folder)) == :slipped)
 }
 
+pub fn slipped_folders(folders: Folders, standards: Folders) -> List<Text> {
+  folders.filter((folder, now) => compare(now, standards.get(folder)) == :slipped).keys()
+}
+
 pub spec fn better(standard: Share?, coverage: Share?) -> Share? {
   was = standard else return coverage
   now = coverage else return standard

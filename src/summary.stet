@@ -80,7 +80,7 @@ pub fn folder_table(judgment: Judgment, is_complete: Bool) -> Text {
 
 // Says what each slipped folder needs, and which files are to blame.
 pub fn explanation(judgment: Judgment, coverage: Coverage) -> Text {
-  slipped = ratchet.slipped_folders(judgment.folders, judgment.standards)
+  slipped = standards.slipped_folders(judgment.folders, judgment.standards)
     .sorted_by(name => paths.tree_order(name))
   compared = blame.comparisons(slipped, judgment.files, judgment.history)
   var sections = List<Text>(), shown_under = Map<Text, List<Text>>()

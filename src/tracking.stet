@@ -571,22 +571,6 @@ pub fn TrackedFile.settled(self) -> TrackedFile {
   TrackedFile { ..self, has_excluded_home: false, known: KnownFile { ..@known, counted_in: none } }
 }
 
-pub spec fn are_same_or_settled(after: [TrackedFile], files: [TrackedFile]) -> Bool {
-  after.size == files.size
-    and every at in 0..files.size { after[at] == files[at] or after[at] == files[at].settled() }
-}
-
-pub proof fn settled_files_are_accounted_for(
-  after: [TrackedFile],
-  files: [TrackedFile],
-  before: Baseline,
-  project: Project,
-  coverage: Coverage,
-) {
-  require are_same_or_settled(after, files) and accounts_for(files, before, project, coverage)
-  claim accounts_for(after, before, project, coverage)
-}
-
 // Returns the folders that the file would leave or join if it were settled.
 pub fn TrackedFile.crossed_folders(self) -> List<Text> {
   old_folder = @waits_in() else return []
