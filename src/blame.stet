@@ -3,7 +3,7 @@ import ./baseline { Span }
 import ./history { History }
 import ./paths
 import ./tally { Share, Tally, uncounted }
-import ./tracking { TrackedFile }
+import ./tracked_file { TrackedFile }
 
 // A file's counts toward one folder, now and in that folder's last good run.
 pub data Comparison { path: Str, now: Tally, was: Tally }

@@ -4,7 +4,8 @@ import ./baseline { Baseline, Counts, KnownFile, Past, Span }
 import ./paths
 import ./standards { compare }
 import ./tally { Folders }
-import ./tracking { TrackedFile }
+import ./tracked_file { TrackedFile }
+import ./tracking
 
 // Both maps go by a file's latest path.
 pub data History {

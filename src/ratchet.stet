@@ -8,9 +8,11 @@ import ./paths
 import ./project { Project }
 import ./standards { better, compare, count_slipped, meets, never_lower, raise, slipped_folders }
 import ./tally { Folders, Share }
+import ./totals { adds_up, exclusions_are_left_out, folder_totals, top_has_included }
+import ./tracked_file { TrackedFile }
 import ./tracking {
-  TrackedFile, Tracking, accounts_for, add_with_those_above, adds_up, folders_above, has_arrived,
-  included_home, is_uncertain, remembers, totals,
+  Tracking, accounts_for, add_with_those_above, folders_above, has_arrived, included_home,
+  is_uncertain, remembers,
 }
 
 pub data Run {
@@ -60,7 +62,7 @@ pub fn Run.against(self, before: Baseline) -> Judgment {
   }
 
   // Whatever has moved, a file counts toward the top exactly when it lies outside those folders.
-  claim tracking.top_has_included(result.folders, result.files, @project)
+  claim top_has_included(result.folders, result.files, @project)
 
   claim if result.has_doubtful_move {
     result.slipped_count > 0
@@ -77,7 +79,7 @@ pub fn Run.against(self, before: Baseline) -> Judgment {
   // The verdict is the one that the run gets with each moved file in its old folder.
   claim @accepts
     or (result.slipped_count == 0) == meets(
-      totals(tracking.track(before, @project, @coverage, @stated_moves).files),
+      folder_totals(tracking.track(before, @project, @coverage, @stated_moves).files),
       before.standards,
     )
 
@@ -118,7 +120,7 @@ pub fn Run.against(self, before: Baseline) -> Judgment {
   start = if @accepts { Baseline.empty() } else { before }
   tracked = tracking.track(start, @project, @coverage, @stated_moves)
   files = @settle_if_harmless(start, tracked.files)
-  folders = totals(files)
+  folders = folder_totals(files)
   history = History.saved_in(start).following(files)
   has_doubtful_move = @has_doubtful_move(start, tracked, folders)
   next = if has_doubtful_move {
@@ -127,7 +129,7 @@ pub fn Run.against(self, before: Baseline) -> Judgment {
     @baseline_in_full(start, files, tracked.unmeasured, folders, history)
   }
 
-  proof tracking.exclusions_are_left_out(folders, files, @project)
+  proof exclusions_are_left_out(folders, files, @project)
   Judgment {
     files,
     deleted: tracked.no_longer_listed,

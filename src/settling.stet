@@ -8,18 +8,19 @@ fn Run.settle_if_harmless(self, before: Baseline, files: List<TrackedFile>) -> L
   proved require accounts_for(files, before, @project, @coverage)
 
   // So a move neither fails a run nor hides a drop.
-  claim meets(totals(result), before.standards) == meets(totals(files), before.standards)
-  claim meets(totals(result), before.standards) or identical(result, files)
+  claim meets(folder_totals(result), before.standards)
+    == meets(folder_totals(files), before.standards)
+  claim meets(folder_totals(result), before.standards) or identical(result, files)
   claim are_same_or_settled(result, files)
   claim accounts_for(result, before, @project, @coverage)
 
-  if count_slipped(totals(files), before.standards) > 0 { return files }
+  if count_slipped(folder_totals(files), before.standards) > 0 { return files }
   waiting = @waiting_folders(before, files)
   settled = files.map(file => {
     if file.crossed_folders().any(folder => waiting.has(folder)) { file } else { file.settled() }
   })
 
-  if count_slipped(totals(settled), before.standards) > 0 {
+  if count_slipped(folder_totals(settled), before.standards) > 0 {
     panic("each folder has its total from before all the moves, or from after them all")
   }
 
@@ -47,7 +48,7 @@ proof fn settled_files_are_accounted_for(
 fn Run.waiting_folders(self, before: Baseline, files: [TrackedFile]) -> Set<Text> {
   standards = before.standards
   moved = files.map(file => file.settled())
-  settled = totals(moved)
+  settled = folder_totals(moved)
 
   // While a folder's real total isn't known, nor is whether it can do with a file or without it.
   uncertain = tracking.uncertain_folders(files, @project, @coverage)
@@ -61,7 +62,7 @@ fn Run.waiting_folders(self, before: Baseline, files: [TrackedFile]) -> Set<Text
   // This run may already have failed without --moved, and raised the folders that aren't involved.
   // To end with the same standards either way, they mustn't fall or be emptied.
   involved = involved_folders(before, @project, @coverage)
-  others = totals(files).filter((folder, _) => not involved.has(folder))
+  others = folder_totals(files).filter((folder, _) => not involved.has(folder))
   raised = raise(standards, others)
   emptied = others.keys().filter(folder => not settled.has(folder))
   with_tied_folders(slipped_folders(settled, raised) + emptied + uncertain, files, raised)

@@ -7,17 +7,7 @@ import ./moves { Candidate }
 import ./paths
 import ./project { Project }
 import ./renames { Renames }
-import ./tally { Count, Folders, Tally, has_total, roll_up, uncounted }
-
-pub data TrackedFile {
-  path: Text,
-  moved_from: Text?,        // Its path in the baseline, if that was different.
-  is_excluded: Bool,        // It lies in an excluded folder, and so counts nowhere.
-  has_excluded_home: Bool,  // The folder that its record counts it in is excluded.
-  is_reported: Bool,
-  covered: Count,
-  known: KnownFile,  // What the next baseline will say about it, apart from its past.
-}
+import ./tracked_file { TrackedFile }
 
 // What has become of the project's files since the baseline.
 pub data Tracking {
@@ -91,7 +81,7 @@ pub spec fn is_in_right_folder(
     and (file.waits_in() is none or counts_where_it_did(file, before, project))
 }
 
-spec fn is_rightly_excluded(file: TrackedFile, project: Project) -> Bool {
+pub spec fn is_rightly_excluded(file: TrackedFile, project: Project) -> Bool {
   file.is_excluded == project.has_excluded(paths.parent(file.path))
     and file.has_excluded_home
       == project.has_excluded(file.known.counted_in else paths.parent(file.path))
@@ -552,82 +542,4 @@ pub fn add_with_those_above(edit folders: Set<Text>, folder: Str) {
   }
 
   for holder in paths.folders_holding(folder) { folders.add(holder) }
-}
-
-pub fn TrackedFile.made_one_of(self, stated: Set<(Text, Text)>) -> Bool {
-  @moved_from is some(from) and stated.has((from, @path))
-}
-
-// The folder that the file counts in, if that isn't its own. A move doesn't wait in a run that
-// excludes either end of it.
-pub fn TrackedFile.waits_in(self) -> Text? {
-  if @is_excluded or @has_excluded_home { none } else { @known.counted_in }
-}
-
-// Returns the file, recorded in the folder that it's really in. One that's excluded is left for a
-// run that judges it.
-pub fn TrackedFile.settled(self) -> TrackedFile {
-  if @is_excluded { return self }
-  TrackedFile { ..self, has_excluded_home: false, known: KnownFile { ..@known, counted_in: none } }
-}
-
-// Returns the folders that the file would leave or join if it were settled.
-pub fn TrackedFile.crossed_folders(self) -> List<Text> {
-  old_folder = @waits_in() else return []
-  from = paths.folders_holding(old_folder)
-  to = paths.folders_holding(paths.parent(@path))
-  (from + to).filter(folder => from.has(folder) != to.has(folder)).map(folder => "{folder}")
-}
-
-// Each folder's total is the sum of the files that count in it or below it.
-pub spec fn adds_up(folders: Folders, files: [TrackedFile]) -> Bool {
-  every folder: Text {
-    has_total(
-      folders,
-      folder,
-      files.sum(file => if file.counts_toward(folder) { file.covered } else { 0 }),
-      files.sum(file => if file.counts_toward(folder) { Int(file.known.lines) } else { 0 }),
-    )
-  }
-}
-
-spec fn TrackedFile.counts_toward(self, folder: Str) -> Bool {
-  not @is_excluded
-    and if @waits_in() is some(old_folder) {
-      paths.holds(folder, old_folder)
-    } else {
-      folder == paths.top or (folder != @path and paths.holds(folder, @path))
-    }
-}
-
-pub proof fn exclusions_are_left_out(folders: Folders, files: [TrackedFile], project: Project) {
-  require adds_up(folders, files), every file in files { is_rightly_excluded(file, project) }
-  claim every folder: Text {
-    if project.has_excluded(folder) { not folders.has(folder) }
-  }
-
-  claim top_has_included(folders, files, project)
-}
-
-// The top's total is the sum of just the files that lie outside the excluded folders.
-pub spec fn top_has_included(folders: Folders, files: [TrackedFile], project: Project) -> Bool {
-  has_total(
-    folders,
-    paths.top,
-    files.sum(file => if project.has_excluded_file(file.path) { 0 } else { file.covered }),
-    files.sum(file => if project.has_excluded_file(file.path) { 0 } else { Int(file.known.lines) }),
-  )
-}
-
-pub fn totals(files: [TrackedFile]) -> Folders {
-  claim adds_up(result, files)
-
-  roll_up(files.map(file => (file.folder(), file.tally())))
-}
-
-pub fn TrackedFile.folder(self) -> Text { @waits_in() else "{paths.parent(@path)}" }
-
-// Returns what the file adds to its folder, and to each one above it.
-pub fn TrackedFile.tally(self) -> Tally {
-  if @is_excluded { uncounted } else { Tally { covered: @covered, lines: @known.lines } }
 }
