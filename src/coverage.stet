@@ -1,4 +1,6 @@
 // Unites reports into the lines that were measured, and that ran, in each of the project's files.
+import codec
+import sha256
 import ./paths
 import ./project { Match, Project }
 import ./reports { Line, LineNumber, Report }
@@ -18,17 +20,25 @@ pub fn FileLines.gaps(self) -> List<(LineNumber, LineNumber)> {
     .filter_map(gap => (try gap.first(), try gap.last()))
 }
 
+// A hash of the measured lines' numbers. Baselines store this, so changing it would stop renamed
+// files from being recognized.
+pub fn FileLines.fingerprint(self) -> Text {
+  var numbers = List<u8>()
+  for number in @measured.keys().sorted() { numbers.put_be32(number) }
+  codec.hex(sha256.sha256(numbers)[..8])
+}
+
 pub type Coverage {
   pub readonly files: Map<Text, FileLines>,
 
-  // The files that may have untested lines which aren't counted, because a path was ambiguous.
-  pub readonly uncertain: Set<Text>,
+  // The files that an ambiguous path with an untested line could mean. That line isn't counted.
+  pub readonly ambiguous_files: Set<Text>,
 }
 
 pub fn Coverage.new() -> Coverage {
   claim result.files.is_empty()
 
-  Coverage { files: Map(), uncertain: Set() }
+  Coverage { files: Map(), ambiguous_files: Set() }
 }
 
 pub spec fn Coverage.measures(self, file: Str, number: LineNumber) -> Bool {
@@ -119,13 +129,13 @@ pub fn Coverage.add(edit self, report: Report, project: Project) -> Map<Text, Ma
     }
   }
 
-  @uncertain.add_all(uncertain_files(report, unmatched))
+  @ambiguous_files.add_all(ambiguous_files_in(report, unmatched))
   unmatched
 }
 
 // Returns the files that an ambiguous path could mean, if it has a line that none of the report's
 // entries for that path ran.
-fn uncertain_files(report: Report, unmatched: Map<Text, Match>) -> Set<Text> {
+fn ambiguous_files_in(report: Report, unmatched: Map<Text, Match>) -> Set<Text> {
   var by_path = Map<Text, FileLines>()
   for entry in report.entries {
     if unmatched.get(entry.path) is some(:ambiguous(_)) {
@@ -133,14 +143,14 @@ fn uncertain_files(report: Report, unmatched: Map<Text, Match>) -> Set<Text> {
     }
   }
 
-  var uncertain = Set<Text>()
+  var meant = Set<Text>()
   for path, found in unmatched {
     :ambiguous(files) = found else continue
     lines = by_path[paths.clean(path)]
-    if lines.ran.size < lines.measured.size { uncertain.extend(files) }
+    if lines.ran.size < lines.measured.size { meant.extend(files) }
   }
 
-  uncertain
+  meant
 }
 
 fn FileLines.add(edit self, lines: [Line]) {

@@ -57,15 +57,15 @@ test "an ambiguous path is returned, and covers neither file" {
   expect coverage.files.is_empty()
 }
 
-test "an ambiguous path makes its files uncertain unless its own report ran each of its lines" {
+test "an ambiguous path marks its files, unless its own report ran each of its lines" {
   project = Project.parse(listed)
   missed = Entry { path: "x.go", lines: [Line { number: 1, hits: 0 }] }
   ran = Entry { path: each("x.go", "./x.go"), lines: [Line { number: 1, hits: 1 }] }
   var coverage = Coverage.new()
   _ = coverage.add(Report { sources: [], entries: [missed, ran] }, project)
-  expect coverage.uncertain.is_empty()
+  expect coverage.ambiguous_files.is_empty()
   _ = coverage.add(Report { sources: [], entries: [missed] }, project)
-  expect coverage.uncertain == Set.of(["a/x.go", "b/x.go"])
+  expect coverage.ambiguous_files == Set.of(["a/x.go", "b/x.go"])
 }
 
 test "the gaps hold every line that didn't run, and only a line that ran parts two of them" (

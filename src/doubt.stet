@@ -165,7 +165,7 @@ fn involved_folders(before: Baseline, project: Project, coverage: Coverage) -> S
     }
   }
 
-  folders_above(changed).union(old_folders(gone))
+  paths.folders_above(changed).union(old_folders(gone))
 }
 
 // Returns the folders that moved files are still counted in, and those above them.
@@ -178,7 +178,7 @@ fn old_folders(files: Map<Text, KnownFile>) -> Set<Text> {
 
   var found = Set<Text>()
   for _, known in files {
-    if known.counted_in is some(old_folder) { add_with_those_above(edit found, old_folder) }
+    if known.counted_in is some(old_folder) { paths.add_with_those_above(edit found, old_folder) }
   }
 
   found

@@ -140,6 +140,25 @@ pub fn folders_holding(folder: Str) -> List<Str> {
   }
 }
 
+// Returns each folder that has one of the files in it or below it.
+pub fn folders_above(files: Set<Text>) -> Set<Text> {
+  claim every folder: Text {
+    result.has(folder) == (any path in files { holds(folder, parent(path)) })
+  }
+
+  var found = Set<Text>()
+  for path in files { add_with_those_above(edit found, parent(path)) }
+  found
+}
+
+pub fn add_with_those_above(edit folders: Set<Text>, folder: Str) {
+  claim every other: Text {
+    folders.has(other) == ((old folders).has(other) or holds(other, folder))
+  }
+
+  for holder in folders_holding(folder) { folders.add(holder) }
+}
+
 // Sorts the top first, and each folder directly before those inside it.
 pub fn tree_order(folder: Str) -> Text {
   if folder == top { "" } else { folder.replace("/", "\0") }

@@ -1,6 +1,7 @@
 // Judges one run against the baseline, and works out the next baseline.
 part doubt, settling
 
+import ./ambiguity
 import ./baseline { Baseline, KnownFile }
 import ./coverage { Coverage }
 import ./history { History }
@@ -10,10 +11,7 @@ import ./standards { better, compare, count_slipped, meets, never_lower, raise, 
 import ./tally { Folders, Share }
 import ./totals { adds_up, exclusions_are_left_out, folder_totals, top_has_included }
 import ./tracked_file { TrackedFile }
-import ./tracking {
-  Tracking, accounts_for, add_with_those_above, folders_above, has_arrived, included_home,
-  is_uncertain, remembers,
-}
+import ./tracking { Tracking, accounts_for, has_arrived, included_home, remembers }
 
 pub data Run {
   project: Project,
@@ -39,7 +37,7 @@ pub fn Run.against(self, before: Baseline) -> Judgment {
     result.next.standards.get(folder)
       == if (result.has_doubtful_move and is_involved(folder, before, @project, @coverage))
           or (before.standards.has(folder)
-            and is_uncertain(folder, result.files, @project, @coverage)) {
+            and ambiguity.holds_back(folder, result.files, @project, @coverage)) {
               before.standards.get(folder)
             } else {
               better(before.standards.get(folder), result.folders.get(folder))
@@ -174,7 +172,7 @@ spec fn Run.earned_standard(
   folders: Folders,
   files: [TrackedFile],
 ) -> Share? {
-  if standards.has(folder) and is_uncertain(folder, files, @project, @coverage) {
+  if standards.has(folder) and ambiguity.holds_back(folder, files, @project, @coverage) {
     standards.get(folder)
   } else {
     better(standards.get(folder), folders.get(folder))
@@ -193,7 +191,7 @@ fn Run.raise_standards(
     result.get(folder) == @earned_standard(folder, standards, folders, files)
   }
 
-  held_back = tracking.uncertain_folders(files, @project, @coverage)
+  held_back = ambiguity.held_back_folders(files, @project, @coverage)
   raise(
     standards,
     folders.filter((folder, _) => not (held_back.has(folder) and standards.has(folder))),

@@ -51,12 +51,12 @@ fn Run.waiting_folders(self, before: Baseline, files: [TrackedFile]) -> Set<Text
   settled = folder_totals(moved)
 
   // While a folder's real total isn't known, nor is whether it can do with a file or without it.
-  uncertain = tracking.uncertain_folders(files, @project, @coverage)
-    .union(tracking.uncertain_folders(moved, @project, @coverage))
+  held_back = ambiguity.held_back_folders(files, @project, @coverage)
+    .union(ambiguity.held_back_folders(moved, @project, @coverage))
     .keys()
   stated = Set.of(@stated_moves)
   if not files.any(file => file.made_one_of(stated)) {
-    return with_tied_folders(slipped_folders(settled, standards) + uncertain, files, standards)
+    return with_tied_folders(slipped_folders(settled, standards) + held_back, files, standards)
   }
 
   // This run may already have failed without --moved, and raised the folders that aren't involved.
@@ -65,7 +65,7 @@ fn Run.waiting_folders(self, before: Baseline, files: [TrackedFile]) -> Set<Text
   others = folder_totals(files).filter((folder, _) => not involved.has(folder))
   raised = raise(standards, others)
   emptied = others.keys().filter(folder => not settled.has(folder))
-  with_tied_folders(slipped_folders(settled, raised) + emptied + uncertain, files, raised)
+  with_tied_folders(slipped_folders(settled, raised) + emptied + held_back, files, raised)
 }
 
 // Returns those of the folders that have a standard and a move, and any other such folder that a

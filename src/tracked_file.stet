@@ -53,3 +53,13 @@ pub fn TrackedFile.crossed_folders(self) -> List<Text> {
 pub fn TrackedFile.made_one_of(self, stated: Set<(Text, Text)>) -> Bool {
   @moved_from is some(from) and stated.has((from, @path))
 }
+
+// Returns the listed files that aren't tracked, in order.
+pub fn untracked(listed: Set<Text>, files: [TrackedFile]) -> Set<Text> {
+  claim every path: Text {
+    result.has(path) == (listed.has(path) and every file in files { file.path != path })
+  }
+
+  tracked = Set.of(files.map(file => file.path))
+  Set.of(listed.filter(path => not tracked.has(path)).keys().sorted())
+}

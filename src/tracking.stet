@@ -1,13 +1,11 @@
 // Follows each file from the baseline to this run, and says which folder it counts in.
-import codec
-import sha256
 import ./baseline { Baseline, KnownFile }
 import ./coverage { Coverage, FileLines }
 import ./moves { Candidate }
 import ./paths
 import ./project { Project }
 import ./renames { Renames }
-import ./tracked_file { TrackedFile }
+import ./tracked_file { TrackedFile, untracked }
 
 // What has become of the project's files since the baseline.
 pub data Tracking {
@@ -273,7 +271,7 @@ fn emptied_folders(before: Map<Text, KnownFile>, project: Project) -> Set<Text> 
 
   lost = project.lost(before.keys())
   if lost.is_empty() { return Set() }
-  folders_above(lost).difference(folders_above(project.files))
+  paths.folders_above(lost).difference(paths.folders_above(project.files))
 }
 
 spec fn is_newcomer_size(
@@ -389,14 +387,7 @@ fn arrivals(
 fn measurement(lines: FileLines) -> KnownFile {
   claim result.lines == lines.measured.size
 
-  KnownFile { lines: u32(lines.measured.size), fingerprint: fingerprint(lines), counted_in: none }
-}
-
-// Baselines store this, so changing it would stop renamed files from being recognized.
-fn fingerprint(lines: FileLines) -> Text {
-  var numbers = List<u8>()
-  for number in lines.measured.keys().sorted() { numbers.put_be32(number) }
-  codec.hex(sha256.sha256(numbers)[..8])
+  KnownFile { lines: u32(lines.measured.size), fingerprint: lines.fingerprint(), counted_in: none }
 }
 
 // Each listed file has the size that the reports measure. If they don't, or it's excluded, it keeps
@@ -445,16 +436,6 @@ pub fn known_files(files: [TrackedFile]) -> Map<Text, KnownFile> {
   Map.of(files, file => (file.path, file.known))
 }
 
-// Returns the listed files that aren't tracked, in order.
-fn untracked(listed: Set<Text>, files: [TrackedFile]) -> Set<Text> {
-  claim every path: Text {
-    result.has(path) == (listed.has(path) and every file in files { file.path != path })
-  }
-
-  tracked = Set.of(files.map(file => file.path))
-  Set.of(listed.filter(path => not tracked.has(path)).keys().sorted())
-}
-
 pub spec fn are_deleted(
   gone: [Text],
   before: Map<Text, KnownFile>,
@@ -481,65 +462,4 @@ pub spec fn has_arrived(path: Str, before: Baseline, project: Project, coverage:
   not before.files.has(path)
     and (not before.unmeasured.has(path) or coverage.files.has(path) or before.pending.has(path))
     and not project.has_excluded_file(path)
-}
-
-// An uncertain file counts toward the folder, or is neither tracked nor excluded and lies in it or
-// below it.
-pub spec fn is_uncertain(
-  folder: Str,
-  files: [TrackedFile],
-  project: Project,
-  coverage: Coverage,
-) -> Bool {
-  opaque
-
-  (any file in files {
-    coverage.uncertain.has(file.path) and file.counts_toward(folder)
-  })
-    or any path in coverage.uncertain {
-      paths.holds(folder, paths.parent(path))
-        and not project.has_excluded_file(path)
-        and every file in files { file.path != path }
-    }
-}
-
-// Returns the folders that may look better than they are, because a path was ambiguous.
-pub fn uncertain_folders(files: [TrackedFile], project: Project, coverage: Coverage) -> Set<Text> {
-  claim every folder: Text {
-    result.has(folder) == is_uncertain(folder, files, project, coverage)
-  }
-
-  var found = Set<Text>()
-  for at, file in files {
-    invariant every folder: Text {
-      found.has(folder) == (any done in files[..at] {
-        coverage.uncertain.has(done.path) and done.counts_toward(folder)
-      })
-    }
-
-    if not file.is_excluded and coverage.uncertain.has(file.path) {
-      add_with_those_above(edit found, file.folder())
-    }
-  }
-
-  included = project.included(coverage.uncertain.keys())
-  found.union(folders_above(untracked(included, files)))
-}
-
-pub fn folders_above(files: Set<Text>) -> Set<Text> {
-  claim every folder: Text {
-    result.has(folder) == (any path in files { paths.holds(folder, paths.parent(path)) })
-  }
-
-  var found = Set<Text>()
-  for path in files { add_with_those_above(edit found, paths.parent(path)) }
-  found
-}
-
-pub fn add_with_those_above(edit folders: Set<Text>, folder: Str) {
-  claim every other: Text {
-    folders.has(other) == ((old folders).has(other) or paths.holds(other, folder))
-  }
-
-  for holder in paths.folders_holding(folder) { folders.add(holder) }
 }
