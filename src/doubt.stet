@@ -115,7 +115,7 @@ spec fn is_involved(folder: Str, before: Baseline, project: Project, coverage: C
       project.has_lost(path) and paths.holds(folder, paths.parent(path))
     })
     or any path in project.files {
-      has_arrived(path, before, project, coverage) and paths.holds(folder, paths.parent(path))
+      is_new(path, before, project, coverage) and paths.holds(folder, paths.parent(path))
     }
 }
 
@@ -134,7 +134,7 @@ fn involved_folders(before: Baseline, project: Project, coverage: Coverage) -> S
 
   changed = lost.union(project.lost(before.unmeasured.keys())).union(arrived)
   prove every path in project.files {
-    if has_arrived(path, before, project, coverage) { changed.has(path) }
+    if is_new(path, before, project, coverage) { changed.has(path) }
   }
 
   prove every path in before.unmeasured {
@@ -147,7 +147,7 @@ fn involved_folders(before: Baseline, project: Project, coverage: Coverage) -> S
 
   prove every path in changed {
     if project.files.has(path) {
-      has_arrived(path, before, project, coverage)
+      is_new(path, before, project, coverage)
     } else {
       project.has_lost(path) and (before.files.has(path) or before.unmeasured.has(path))
     }

@@ -6,8 +6,8 @@ fn candidates(files: Str) -> List<Candidate> {
   })
 }
 
-fn moved(gone: Str, arrived: Str, stated: [(Text, Text)] = []) -> Text {
-  old_paths = find(candidates(gone), candidates(arrived), stated)
+fn moved(origins: Str, destinations: Str, stated: [(Text, Text)] = []) -> Text {
+  old_paths = find(candidates(origins), candidates(destinations), stated)
   old_paths.map((to, from) => "{from}>{to}").sorted().join(" ")
 }
 
@@ -35,12 +35,12 @@ test "a file that no report mentions is the last choice" {
 }
 
 test "a file that was listed before is a choice only if it's now measured, or is stated" {
-  gone = candidates("a/x.go=1")
+  origins = candidates("a/x.go=1")
   idle = Candidate { path: "b/x.go", fingerprint: none, was_unmeasured: true }
   found: Map<Text, Text> = Map.of_pairs([("b/x.go", "a/x.go")])
-  expect find(gone, [idle], []).is_empty()
-  expect find(gone, [idle], [("a/x.go", "b/x.go")]) == found
-  expect find(gone, [Candidate { ..idle, fingerprint: "2" }], []) == found
+  expect find(origins, [idle], []).is_empty()
+  expect find(origins, [idle], [("a/x.go", "b/x.go")]) == found
+  expect find(origins, [Candidate { ..idle, fingerprint: "2" }], []) == found
 }
 
 test "a stated move overrules the evidence" {
@@ -59,9 +59,9 @@ test "no file moves to two places, and the lists' order doesn't matter" (
   before: Sketch,
   after: Sketch,
 ) {
-  gone = sketched("old", before)
-  arrived = sketched("new", after)
-  old_paths = find(gone, arrived, [])
+  origins = sketched("old", before)
+  destinations = sketched("new", after)
+  old_paths = find(origins, destinations, [])
   expect Set.of(old_paths.values()).size == old_paths.size
-  expect find(gone.reversed(), arrived.reversed(), []) == old_paths
+  expect find(origins.reversed(), destinations.reversed(), []) == old_paths
 }

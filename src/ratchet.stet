@@ -11,7 +11,7 @@ import ./standards { better, compare, count_slipped, meets, never_lower, raise, 
 import ./tally { Folders, Share }
 import ./totals { adds_up, exclusions_are_left_out, folder_totals, top_has_included }
 import ./tracked_file { TrackedFile }
-import ./tracking { Tracking, accounts_for, has_arrived, included_home, remembers }
+import ./tracking { Tracking, accounts_for, is_new, included_home, remembers }
 
 pub data Run {
   project: Project,

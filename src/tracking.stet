@@ -1,7 +1,10 @@
 // Follows each file from the baseline to this run, and says which folder it counts in.
 import ./baseline { Baseline, KnownFile }
-import ./coverage { Coverage, FileLines }
-import ./moves { Candidate }
+import ./coverage { Coverage }
+import ./moves
+import ./new_files {
+  has_new_file_sizes, follow_pending_files, is_new_file_size, measure_new_files, measurement,
+}
 import ./paths
 import ./project { Project }
 import ./renames { Renames }
@@ -28,7 +31,7 @@ pub spec fn Tracking.is_right(
         and is_known_or_new(file, before, project, coverage)
     })
     and (every path in @unmeasured { project.files.has(path) and not before.files.has(path) })
-    and are_newcomers(@new_files, before, project, coverage)
+    and has_new_file_sizes(@new_files, before, project, coverage)
     and are_deleted(@no_longer_listed, before.files, project, @files)
 }
 
@@ -119,7 +122,7 @@ pub spec fn is_known_or_new(
 ) -> Bool {
   file.is_excluded
     or before.files.has(file.moved_from else file.path)
-    or has_arrived(file.path, before, project, coverage)
+    or is_new(file.path, before, project, coverage)
 }
 
 // The file was measured before, or is now and isn't excluded.
@@ -160,8 +163,9 @@ pub fn track(
 ) -> Tracking {
   claim result.is_right(before, project, coverage)
 
-  newcomers = measure_newcomers(before, project, coverage)
-  old_paths = find_moves(before, project, newcomers, stated_moves)
+  var new_files = measure_new_files(before, project, coverage)
+  follow_pending_files(edit new_files, before, project)
+  old_paths = find_moves(before, project, new_files, stated_moves)
   renamed = renames.find(old_paths, emptied_folders(before.files, project), before.standards)
   var tracked = List<TrackedFile>()
   listed = project.files.keys().sorted()
@@ -181,13 +185,13 @@ pub fn track(
     invariant every file in tracked { is_known_or_new(file, before, project, coverage) }
     invariant tracked.all_distinct(file => file.path)
 
-    found = track_file(path, old_paths.get(path), renamed, newcomers, before, project, coverage)
+    found = track_file(path, old_paths.get(path), renamed, new_files, before, project, coverage)
     if found is some(file) { tracked.push(file) }
   }
 
   unmeasured = untracked(project.files, tracked)
   no_longer_listed = deleted(before.files, project, tracked)
-  Tracking { files: tracked, unmeasured, new_files: newcomers, no_longer_listed }
+  Tracking { files: tracked, unmeasured, new_files, no_longer_listed }
 }
 
 // Returns none for a listed file that has no record, and is excluded or named by no report.
@@ -195,14 +199,14 @@ fn track_file(
   path: Str,
   moved_from: Text?,
   renamed: Renames,
-  newcomers: Map<Text, KnownFile>,
+  new_files: Map<Text, KnownFile>,
   before: Baseline,
   project: Project,
   coverage: Coverage,
 ) -> TrackedFile? {
   proved require if moved_from is some(from) { could_move(from, path, before.files, project) }
   proved require every folder in renamed.emptied { is_emptied(folder, before.files, project) }
-  proved require is_newcomer_size(newcomers.get(path)?.lines, path, before, project, coverage)
+  proved require is_new_file_size(new_files.get(path)?.lines, path, before, project, coverage)
   claim if result is some(file) {
     file.path == path
       and has_right_counts(file, before, project, coverage)
@@ -227,7 +231,7 @@ fn track_file(
 
   counted_in: Text? = if folder == paths.parent(path) { none } else { folder }
   has_excluded_home = project.excludes(folder)
-  last_measured: read KnownFile? = newcomers.get(path) else before.files.get(old_path)
+  last_measured: read KnownFile? = new_files.get(path) else before.files.get(old_path)
 
   // A report that names a file and gives it no lines has lost it as surely as one that doesn't.
   if not is_excluded
@@ -274,120 +278,16 @@ fn emptied_folders(before: Map<Text, KnownFile>, project: Project) -> Set<Text> 
   paths.folders_above(lost).difference(paths.folders_above(project.files))
 }
 
-spec fn is_newcomer_size(
-  size: u32?,
-  path: Str,
-  before: Baseline,
-  project: Project,
-  coverage: Coverage,
-) -> Bool {
-  if before.files.has(path) { return size is none }
-  if coverage.measured_count(path) > 0 and not project.has_excluded_file(path) {
-    return size is some(lines) and lines == coverage.measured_count(path)
-  }
-
-  if before.pending.has(path) { return size == before.size_of(path) }
-  size is none
-    or (not before.unmeasured.has(path)
-      and any from, known in before.pending { project.has_lost(from) and size == known.lines })
-}
-
-pub spec fn are_newcomers(
-  found: Map<Text, KnownFile>,
-  before: Baseline,
-  project: Project,
-  coverage: Coverage,
-) -> Bool {
-  every path in project.files {
-    is_newcomer_size(found.get(path)?.lines, path, before, project, coverage)
-  }
-}
-
-// Returns the last measurement, in this run or a doubtful one, of each listed file that the
-// baseline has no record of.
-fn measure_newcomers(
-  before: Baseline,
-  project: Project,
-  coverage: Coverage,
-) -> Map<Text, KnownFile> {
-  claim are_newcomers(result, before, project, coverage)
-
-  var found =
-    before.pending.filter((path, _) => project.files.has(path) and not before.files.has(path))
-  for path, lines in coverage.files {
-    invariant every other in project.files {
-      if _rest.has(other) {
-        found.get(other) == if before.files.has(other) { none } else { before.pending.get(other) }
-      } else {
-        is_newcomer_size(found.get(other)?.lines, other, before, project, coverage)
-      }
-    }
-
-    if not before.files.has(path)
-        and not project.excludes_file(path)
-        and not lines.measured.is_empty() {
-      found[path] = measurement(lines)
-    }
-  }
-
-  // A pending file keeps its size if it moves and loses its report at once.
-  gone = departures(before.pending, project)
-  if gone.is_empty() { return found }
-  arrived = arrivals(before, project, found)
-    .filter(file => not file.was_unmeasured and not before.pending.has(file.path))
-  for to, from in moves.find(gone, arrived, []) {
-    invariant are_newcomers(found, before, project, coverage)
-
-    if not found.has(to) { found[to] = before.pending[from] }
-  }
-
-  found
-}
-
 fn find_moves(
   before: Baseline,
   project: Project,
-  newcomers: Map<Text, KnownFile>,
+  new_files: Map<Text, KnownFile>,
   stated: [(Text, Text)],
 ) -> Map<Text, Text> {
   claim every to, from in result { could_move(from, to, before.files, project) }
 
-  moves.find(departures(before.files, project), arrivals(before, project, newcomers), stated)
-}
-
-fn departures(files: Map<Text, KnownFile>, project: Project) -> List<Candidate> {
-  claim every file in result { files.has(file.path) and project.has_lost(file.path) }
-
-  lost = project.lost(files.keys())
-  files
-    .filter((path, known) => known.lines > 0 and lost.has(path))
-    .map((path, known) => Candidate { path, fingerprint: known.fingerprint })
-}
-
-// A file that has lost its report keeps its fingerprint, so that it's paired as it was before.
-fn arrivals(
-  before: Baseline,
-  project: Project,
-  newcomers: Map<Text, KnownFile>,
-) -> List<Candidate> {
-  claim every file in result {
-    not before.files.has(file.path)
-      and not project.has_excluded_file(file.path)
-      and file.was_unmeasured == before.unmeasured.has(file.path)
-  }
-
-  project.included(project.files.keys().filter(path => not before.files.has(path)))
-    .map(path => Candidate {
-      path,
-      fingerprint: newcomers.get(path)?.fingerprint,
-      was_unmeasured: before.unmeasured.has(path),
-    })
-}
-
-fn measurement(lines: FileLines) -> KnownFile {
-  claim result.lines == lines.measured.size
-
-  KnownFile { lines: u32(lines.measured.size), fingerprint: lines.fingerprint(), counted_in: none }
+  origins = moves.origins_among(before.files, project)
+  moves.find(origins, moves.destinations_in(before, project, new_files), stated)
 }
 
 // Each listed file has the size that the reports measure. If they don't, or it's excluded, it keeps
@@ -419,7 +319,8 @@ pub proof fn recorded_files_are_remembered(
     if after.record_of(file.path) is some(record) {
       record.lines == file.known.lines
     } else {
-      not before.files.has(file.path) and are_newcomers(after.pending, before, project, coverage)
+      not before.files.has(file.path)
+        and has_new_file_sizes(after.pending, before, project, coverage)
     }
   }
 
@@ -458,7 +359,7 @@ fn deleted(before: Map<Text, KnownFile>, project: Project, files: [TrackedFile])
 }
 
 // The listed file isn't excluded, and is new to the list or to the reports.
-pub spec fn has_arrived(path: Str, before: Baseline, project: Project, coverage: Coverage) -> Bool {
+pub spec fn is_new(path: Str, before: Baseline, project: Project, coverage: Coverage) -> Bool {
   not before.files.has(path)
     and (not before.unmeasured.has(path) or coverage.files.has(path) or before.pending.has(path))
     and not project.has_excluded_file(path)
