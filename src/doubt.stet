@@ -224,7 +224,7 @@ fn Run.baseline_held_back(self, before: Baseline, tracked: Tracking, folders: Fo
   next = history.save_in(Baseline { ..before, standards, files, pending: tracked.new_files })
 
   proof new_files_are_involved(tracked, before, @project, @coverage)
-  proof tracking.recorded_files_are_remembered(tracked.files, next, before, @project, @coverage)
+  proof recorded_files_are_remembered(tracked.files, next, before, @project, @coverage)
   next
 }
 

@@ -1,6 +1,7 @@
 // Judges one run against the baseline, and works out the next baseline.
 part doubt, settling
 
+import ./accounting { accounts_for, is_new, recorded_files_are_remembered, remembers }
 import ./ambiguity
 import ./baseline { Baseline, KnownFile }
 import ./coverage { Coverage }
@@ -11,7 +12,7 @@ import ./standards { better, compare, count_slipped, meets, never_lower, raise, 
 import ./tally { Folders, Share }
 import ./totals { adds_up, exclusions_are_left_out, folder_totals, top_has_included }
 import ./tracked_file { TrackedFile }
-import ./tracking { Tracking, accounts_for, is_new, included_home, remembers }
+import ./tracking { Tracking, included_home }
 
 pub data Run {
   project: Project,
@@ -161,7 +162,7 @@ fn Run.baseline_in_full(
   standards = @raise_standards(before.standards, folders, files)
   history.record(folders, standards, files)
   next = history.save_in(Baseline { standards, files: tracking.known_files(files), unmeasured })
-  proof tracking.recorded_files_are_remembered(files, next, before, @project, @coverage)
+  proof recorded_files_are_remembered(files, next, before, @project, @coverage)
   next
 }
 

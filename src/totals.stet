@@ -1,9 +1,9 @@
 // Adds up the files that count in each folder.
+import ./accounting { is_rightly_excluded }
 import ./paths
 import ./project { Project }
 import ./tally { Folders, has_total, roll_up }
 import ./tracked_file { TrackedFile }
-import ./tracking { is_rightly_excluded }
 
 pub fn folder_totals(files: [TrackedFile]) -> Folders {
   claim adds_up(result, files)

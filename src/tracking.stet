@@ -1,4 +1,8 @@
 // Follows each file from the baseline to this run, and says which folder it counts in.
+import ./accounting {
+  accounts_for, are_deleted, could_move, counts_where_it_did, has_lines, has_right_counts,
+  is_emptied, is_in_right_folder, is_known_or_new, is_rightly_excluded,
+}
 import ./baseline { Baseline, KnownFile }
 import ./coverage { Coverage }
 import ./moves
@@ -33,123 +37,6 @@ pub spec fn Tracking.is_right(
     and (every path in @unmeasured { project.files.has(path) and not before.files.has(path) })
     and has_new_file_sizes(@new_files, before, project, coverage)
     and are_deleted(@no_longer_listed, before.files, project, @files)
-}
-
-// A file has the lines that the reports measure and cover in it. If they measure none, it has the
-// lines that it had, with none covered. So does one that's excluded.
-pub spec fn has_right_counts(
-  file: TrackedFile,
-  before: Baseline,
-  project: Project,
-  coverage: Coverage,
-) -> Bool {
-  if coverage.measured_count(file.path) > 0 and not file.is_excluded {
-    file.is_reported
-      and file.covered == coverage.covered_count(file.path)
-      and file.known.lines == coverage.measured_count(file.path)
-  } else {
-    file.covered == 0
-      and has_last_size(file, before, project)
-      and (file.known.lines == 0 or not file.is_reported)
-  }
-}
-
-// That's the size at its own path. Failing that, it's the size of a file that it's taken to be.
-spec fn has_last_size(file: TrackedFile, before: Baseline, project: Project) -> Bool {
-  if before.size_of(file.path) is some(size) { return file.known.lines == size }
-  file.known.lines == (before.files.get(file.moved_from else file.path)?.lines else 0)
-    or any path, known in before.pending {
-      project.has_lost(path) and file.known.lines == known.lines
-    }
-}
-
-// A file can only move from a path that left the list, to one that the baseline lacks, and neither
-// of them is excluded.
-spec fn could_move(from: Str, to: Str, before: Map<Text, KnownFile>, project: Project) -> Bool {
-  before.has(from)
-    and project.has_lost(from)
-    and not before.has(to)
-    and not project.has_excluded_file(to)
-}
-
-// A file counts in its own folder, or where it did.
-pub spec fn is_in_right_folder(
-  file: TrackedFile,
-  before: Map<Text, KnownFile>,
-  project: Project,
-) -> Bool {
-  (if file.moved_from is some(from) { could_move(from, file.path, before, project) })
-    and (file.waits_in() is none or counts_where_it_did(file, before, project))
-}
-
-pub spec fn is_rightly_excluded(file: TrackedFile, project: Project) -> Bool {
-  file.is_excluded == project.has_excluded(paths.parent(file.path))
-    and file.has_excluded_home
-      == project.has_excluded(file.known.counted_in else paths.parent(file.path))
-}
-
-// That's where the baseline counts it, unless that folder is excluded. A new file counts in its own
-// folder, or in one that has been emptied.
-pub spec fn counts_where_it_did(
-  file: TrackedFile,
-  before: Map<Text, KnownFile>,
-  project: Project,
-) -> Bool {
-  if file.is_excluded { return true }
-  old_path = file.moved_from else file.path
-  if not before.has(old_path) {
-    old_folder = file.waits_in() else return true
-    return is_emptied(old_folder, before, project)
-  }
-
-  recorded = before.get(old_path)?.counted_in else paths.parent(old_path)
-  (file.waits_in() else paths.parent(file.path))
-    == if project.has_excluded(recorded) { paths.parent(old_path) } else { recorded }
-}
-
-// One of the baseline's files has left the folder, and no listed file lies in it or below it.
-spec fn is_emptied(folder: Str, before: Map<Text, KnownFile>, project: Project) -> Bool {
-  (any path, _ in before {
-    project.has_lost(path) and paths.holds(folder, paths.parent(path))
-  }) and every path in project.files { not paths.holds(folder, paths.parent(path)) }
-}
-
-pub spec fn is_known_or_new(
-  file: TrackedFile,
-  before: Baseline,
-  project: Project,
-  coverage: Coverage,
-) -> Bool {
-  file.is_excluded
-    or before.files.has(file.moved_from else file.path)
-    or is_new(file.path, before, project, coverage)
-}
-
-// The file was measured before, or is now and isn't excluded.
-spec fn has_lines(path: Str, before: Baseline, project: Project, coverage: Coverage) -> Bool {
-  (coverage.measured_count(path) > 0 and not project.has_excluded_file(path))
-    or before.size_of(path) is not none
-}
-
-// Each listed file that has lines is tracked once and rightly. No unlisted file is.
-pub spec fn accounts_for(
-  files: [TrackedFile],
-  before: Baseline,
-  project: Project,
-  coverage: Coverage,
-) -> Bool {
-  (every file in files {
-    project.files.has(file.path)
-      and has_right_counts(file, before, project, coverage)
-      and is_in_right_folder(file, before.files, project)
-      and is_rightly_excluded(file, project)
-  })
-    and (every path in project.files {
-      if has_lines(path, before, project, coverage) {
-        any file in files { file.path == path }
-      }
-    })
-    and files.all_distinct(file => file.path)
 }
 
 // A file that has moved goes on counting in the folder that it counted in before, and a new file in
@@ -290,43 +177,6 @@ fn find_moves(
   moves.find(origins, moves.destinations_in(before, project, new_files), stated)
 }
 
-// Each listed file has the size that the reports measure. If they don't, or it's excluded, it keeps
-// any that it had.
-pub spec fn remembers(
-  after: Baseline,
-  before: Baseline,
-  project: Project,
-  coverage: Coverage,
-) -> Bool {
-  every path in project.files {
-    if coverage.measured_count(path) > 0 and not project.has_excluded_file(path) {
-      after.size_of(path) is some(size) and size == coverage.measured_count(path)
-    } else {
-      before.size_of(path) is none or after.size_of(path) == before.size_of(path)
-    }
-  }
-}
-
-pub proof fn recorded_files_are_remembered(
-  files: [TrackedFile],
-  after: Baseline,
-  before: Baseline,
-  project: Project,
-  coverage: Coverage,
-) {
-  require accounts_for(files, before, project, coverage)
-  require every file in files {
-    if after.record_of(file.path) is some(record) {
-      record.lines == file.known.lines
-    } else {
-      not before.files.has(file.path)
-        and has_new_file_sizes(after.pending, before, project, coverage)
-    }
-  }
-
-  claim remembers(after, before, project, coverage)
-}
-
 // Returns what the next baseline says about the files.
 pub fn known_files(files: [TrackedFile]) -> Map<Text, KnownFile> {
   claim every file in files { result.has(file.path) }
@@ -337,30 +187,10 @@ pub fn known_files(files: [TrackedFile]) -> Map<Text, KnownFile> {
   Map.of(files, file => (file.path, file.known))
 }
 
-pub spec fn are_deleted(
-  gone: [Text],
-  before: Map<Text, KnownFile>,
-  project: Project,
-  files: [TrackedFile],
-) -> Bool {
-  every path in gone {
-    before.has(path)
-      and project.has_lost(path)
-      and every file in files { (file.moved_from else file.path) != path }
-  }
-}
-
 // Returns the baseline's files that left the list, unless they're excluded or were followed.
 fn deleted(before: Map<Text, KnownFile>, project: Project, files: [TrackedFile]) -> List<Text> {
   claim are_deleted(result, before, project, files)
 
   continued = Set.of(files.map(file => file.moved_from else file.path))
   project.lost(before.keys()).keys().filter(path => not continued.has(path))
-}
-
-// The listed file isn't excluded, and is new to the list or to the reports.
-pub spec fn is_new(path: Str, before: Baseline, project: Project, coverage: Coverage) -> Bool {
-  not before.files.has(path)
-    and (not before.unmeasured.has(path) or coverage.files.has(path) or before.pending.has(path))
-    and not project.has_excluded_file(path)
 }
