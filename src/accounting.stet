@@ -42,24 +42,22 @@ pub spec fn has_right_counts(
   project: Project,
   coverage: Coverage,
 ) -> Bool {
-  if coverage.measured_count(file.path) > 0 and not file.is_excluded {
+  if coverage.measured_count(file.path) > 0 and not file.is_excluded() {
     file.is_reported
       and file.covered == coverage.covered_count(file.path)
-      and file.known.lines == coverage.measured_count(file.path)
+      and file.lines == coverage.measured_count(file.path)
   } else {
     file.covered == 0
       and has_last_size(file, before, project)
-      and (file.known.lines == 0 or not file.is_reported)
+      and (file.lines == 0 or not file.is_reported)
   }
 }
 
 // That's the size at its own path. Failing that, it's the size of a file that it's taken to be.
 spec fn has_last_size(file: TrackedFile, before: Baseline, project: Project) -> Bool {
-  if before.size_of(file.path) is some(size) { return file.known.lines == size }
-  file.known.lines == (before.files.get(file.moved_from else file.path)?.lines else 0)
-    or any path, known in before.pending {
-      project.has_lost(path) and file.known.lines == known.lines
-    }
+  if before.size_of(file.path) is some(size) { return file.lines == size }
+  file.lines == (before.files.get(file.moved_from else file.path)?.lines else 0)
+    or any path, known in before.pending { project.has_lost(path) and file.lines == known.lines }
 }
 
 // A file counts in its own folder, or where it did.
@@ -69,7 +67,7 @@ pub spec fn is_in_right_folder(
   project: Project,
 ) -> Bool {
   (if file.moved_from is some(from) { could_move(from, file.path, before, project) })
-    and (file.waits_in() is none or counts_where_it_did(file, before, project))
+    and (file.placement is not :waiting(_) or counts_where_it_did(file, before, project))
 }
 
 // A file can only move from a path that left the list, to one that the baseline lacks, and neither
@@ -88,15 +86,15 @@ pub spec fn counts_where_it_did(
   before: Map<Text, KnownFile>,
   project: Project,
 ) -> Bool {
-  if file.is_excluded { return true }
+  if file.is_excluded() { return true }
   old_path = file.moved_from else file.path
   if not before.has(old_path) {
-    old_folder = file.waits_in() else return true
+    :waiting(old_folder) = file.placement else return true
     return is_emptied(old_folder, before, project)
   }
 
   recorded = before.get(old_path)?.counted_in else paths.parent(old_path)
-  (file.waits_in() else paths.parent(file.path))
+  (if file.placement is :waiting(old_folder) { old_folder } else { paths.parent(file.path) })
     == if project.has_excluded(recorded) { paths.parent(old_path) } else { recorded }
 }
 
@@ -107,10 +105,11 @@ pub spec fn is_emptied(folder: Str, before: Map<Text, KnownFile>, project: Proje
   }) and every path in project.files { not paths.holds(folder, paths.parent(path)) }
 }
 
+// A file is excluded if it lies in an excluded folder, and a move is suspended if it came from one.
 pub spec fn is_rightly_excluded(file: TrackedFile, project: Project) -> Bool {
-  file.is_excluded == project.has_excluded(paths.parent(file.path))
-    and file.has_excluded_home
-      == project.has_excluded(file.known.counted_in else paths.parent(file.path))
+  file.is_excluded() == project.has_excluded(paths.parent(file.path))
+    and (if file.placement is :waiting(old_folder) { not project.has_excluded(old_folder) })
+    and (if file.placement is :suspended(old_folder) { project.has_excluded(old_folder) })
 }
 
 pub spec fn is_known_or_new(
@@ -119,7 +118,7 @@ pub spec fn is_known_or_new(
   project: Project,
   coverage: Coverage,
 ) -> Bool {
-  file.is_excluded
+  file.is_excluded()
     or before.files.has(file.moved_from else file.path)
     or is_new(file.path, before, project, coverage)
 }
@@ -171,7 +170,7 @@ pub proof fn recorded_files_are_remembered(
   require accounts_for(files, before, project, coverage)
   require every file in files {
     if after.record_of(file.path) is some(record) {
-      record.lines == file.known.lines
+      record.lines == file.lines
     } else {
       not before.files.has(file.path)
         and has_new_file_sizes(after.pending, before, project, coverage)

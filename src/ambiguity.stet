@@ -39,8 +39,8 @@ pub fn held_back_folders(files: [TrackedFile], project: Project, coverage: Cover
       })
     }
 
-    if not file.is_excluded and coverage.ambiguous_files.has(file.path) {
-      paths.add_with_those_above(edit found, file.folder())
+    if coverage.ambiguous_files.has(file.path) and file.counts_in() is some(folder) {
+      paths.add_with_those_above(edit found, folder)
     }
   }
 

@@ -40,9 +40,8 @@ fn add_file(
     for folder in span.folders() { by_folder[folder] = Comparison { path, now: uncounted, was } }
   }
 
-  if file is some(counted) {
-    home = counted.folder()
-    for folder in paths.folders_holding(home) {
+  if file is some(counted) and counted.counts_in() is some(innermost) {
+    for folder in paths.folders_holding(innermost) {
       was = by_folder.get(folder)?.was else uncounted
       by_folder[folder] = Comparison { path, now: counted.tally(), was }
     }

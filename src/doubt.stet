@@ -25,7 +25,7 @@ spec fn has_move(files: [TrackedFile]) -> Bool {
 // excluded.
 spec fn loses_and_gains(before: Baseline, project: Project, files: [TrackedFile]) -> Bool {
   (any path, _ in before.files { project.has_lost(path) })
-    and ((any file in files { not before.files.has(file.path) and not file.is_excluded })
+    and ((any file in files { not before.files.has(file.path) and not file.is_excluded() })
       or lists_new_file(before, project))
 }
 
@@ -47,7 +47,7 @@ fn Run.may_have_missed_move(self, before: Baseline, tracked: Tracking) -> Bool {
   not tracked.no_longer_listed.is_empty()
     and (@gains_unmeasured_file(before, tracked)
       or tracked.files.any(
-        file => not file.is_excluded and not before.files.has(file.moved_from else file.path)
+        file => not file.is_excluded() and not before.files.has(file.moved_from else file.path)
       ))
 }
 
@@ -80,15 +80,20 @@ fn Run.folders_that_rest_on_guesses(self, before: Baseline, tracked: Tracking) -
   joined = tracked.files.filter(
     file => not before.files.has(file.path)
       and not file.made_one_of(stated)
-      and not file.is_excluded
+      and not file.is_excluded()
   )
   if joined.all(file => file.moved_from is none) { return Set() }
-  left = tracked.no_longer_listed.map(path => included_home(path, before.files.get(path), @project))
+  left = tracked.no_longer_listed.filter_map(path => {
+    Placement.of(path, before.files[path].counted_in, @project).counts_in(path)
+  })
+
   gains_unmeasured = @gains_unmeasured_file(before, tracked)
 
   // One file that left and one that joined can only be paired in one way.
   if joined.size == 1 and left.is_empty() and not gains_unmeasured { return Set() }
-  places = left + joined.flat_map(file => [file.folder(), "{paths.parent(file.path)}"])
+  places = left
+    + joined.filter_map(file => file.counts_in())
+    + joined.map(file => "{paths.parent(file.path)}")
   var held = Map<Text, Int>()
   for place in places {
     for folder in paths.folders_holding(place) { held.increment(folder) }
@@ -96,8 +101,7 @@ fn Run.folders_that_rest_on_guesses(self, before: Baseline, tracked: Tracking) -
 
   // A folder that holds all of them has the same total however they're paired, unless one has no
   // lines in the reports, and so takes them from the file that it's paired with.
-  is_any_missing =
-    gains_unmeasured or joined.any(file => not file.is_reported or file.known.lines == 0)
+  is_any_missing = gains_unmeasured or joined.any(file => not file.is_reported or file.lines == 0)
   Set.of(held.filter((_, count) => is_any_missing or count < places.size).keys())
 }
 
@@ -184,6 +188,17 @@ fn old_folders(files: Map<Text, KnownFile>) -> Set<Text> {
   found
 }
 
+// The file is excluded, or counts in a folder that's involved.
+spec fn is_held_back(
+  file: TrackedFile,
+  before: Baseline,
+  project: Project,
+  coverage: Coverage,
+) -> Bool {
+  folder = file.counts_in() else return true
+  is_involved(folder, before, project, coverage)
+}
+
 // Saves the standards of the folders that aren't involved, and the files that count in them. The
 // baseline's other files change only their sizes, and new files are kept apart as pending.
 fn Run.baseline_held_back(self, before: Baseline, tracked: Tracking, folders: Folders) -> Baseline {
@@ -200,10 +215,10 @@ fn Run.baseline_held_back(self, before: Baseline, tracked: Tracking, folders: Fo
   }
 
   claim every file in tracked.files {
-    if file.is_excluded or is_involved(file.folder(), before, @project, @coverage) {
+    if is_held_back(file, before, @project, @coverage) {
       result.record_of(file.path) == resized(before.record_of(file.path), file)
     } else {
-      result.record_of(file.path) == file.known.without_past()
+      result.record_of(file.path) == file.record()
     }
   }
 
@@ -252,10 +267,10 @@ fn update_except(
     invariant every done in files[..at] { is_saved_unless_held(done, known, before, held_back) }
 
     edit record = known.get(file.path) else continue
-    if file.is_excluded or held_back.has(file.folder()) {
-      record.lines = file.known.lines
+    if file.counts_in() is some(folder) and not held_back.has(folder) {
+      record = file.record()
     } else {
-      record = file.known
+      record.lines = file.lines
     }
   }
 
@@ -269,15 +284,15 @@ spec fn is_saved_unless_held(
   held_back: Set<Text>,
 ) -> Bool {
   after.get(file.path)
-    == if file.is_excluded or held_back.has(file.folder()) or not before.has(file.path) {
-      resized(before.get(file.path), file)
+    == if before.has(file.path) and file.counts_in() is some(folder) and not held_back.has(folder) {
+      file.record()
     } else {
-      file.known
+      resized(before.get(file.path), file)
     }
 }
 
 spec fn resized(record: KnownFile?, file: TrackedFile) -> KnownFile? {
-  KnownFile { ..(try record), lines: file.known.lines }
+  KnownFile { ..(try record), lines: file.lines }
 }
 
 spec fn has_same_paths(one: Baseline, other: Baseline) -> Bool {
@@ -294,8 +309,6 @@ proof fn new_files_are_involved(
 ) {
   require tracked.is_right(before, project, coverage)
   claim every file in tracked.files {
-    file.is_excluded
-      or before.files.has(file.path)
-      or is_involved(file.folder(), before, project, coverage)
+    before.files.has(file.path) or is_held_back(file, before, project, coverage)
   }
 }

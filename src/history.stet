@@ -5,7 +5,6 @@ import ./paths
 import ./standards { compare }
 import ./tally { Folders }
 import ./tracked_file { TrackedFile }
-import ./tracking
 
 // Both maps go by a file's latest path.
 pub data History {
@@ -16,12 +15,17 @@ pub data History {
 pub fn History.saved_in(saved: Baseline) -> History {
   History {
     files: Map.of_pairs(
-      saved.files.map((path, known) => (path, unpack(known.was, tracking.home(path, known))))
+      saved.files.map((path, known) => (path, unpack(known.was, saved_folder(path, known))))
     ),
     deleted: Map.of_pairs(
       saved.deleted.map((path, pasts) => (path, pasts.map(was => unpack(was, paths.parent(path)))))
     ),
   }
+}
+
+// The folder that the baseline counts a file in. A past that names no folder starts there.
+fn saved_folder(path: Str, known: KnownFile) -> Text {
+  known.counted_in else "{paths.parent(path)}"
 }
 
 // Returns the history with each file at its path in this run.
@@ -45,7 +49,7 @@ pub fn History.following(take self, files: [TrackedFile]) -> History {
 pub fn History.record(edit self, folders: Folders, standards: Folders, files: [TrackedFile]) {
   good =
     Set.of(folders.filter((folder, now) => compare(now, standards.get(folder)) == :held).keys())
-  counted = Map.of(files.filter(file => file.tally().lines > 0), file => (file.path, file))
+  counted = Map.of(files.filter(file => file.lines > 0), file => (file.path, file))
   for path, edit spans in @files { spans = updated(spans, good, counted.get(path)) }
   for _, edit earlier in @deleted {
     for edit spans in earlier { spans = updated(spans, good, none) }
@@ -60,10 +64,9 @@ fn updated(spans: [Span], good: Set<Text>, now: TrackedFile?) -> List<Span> {
     }
   }
 
-  if now is some(file) {
-    counts = Counts("{file.covered}/{file.known.lines}")
-    home = file.folder()
-    for folder in paths.folders_holding(home) {
+  if now is some(file) and file.counts_in() is some(innermost) {
+    counts = Counts("{file.covered}/{file.lines}")
+    for folder in paths.folders_holding(innermost) {
       if good.has(folder) { by_folder[folder] = counts }
     }
   }
@@ -97,7 +100,7 @@ pub fn History.save_in(self, take next: Baseline) -> Baseline {
 
   for path, edit known in next.files {
     spans = @files[path]
-    known.was = if spans.is_empty() { none } else { pack(spans, tracking.home(path, known)) }
+    known.was = if spans.is_empty() { none } else { pack(spans, saved_folder(path, known)) }
   }
 
   next.deleted.clear()
@@ -111,17 +114,17 @@ pub fn History.save_in(self, take next: Baseline) -> Baseline {
   next
 }
 
-fn pack(spans: [Span], home: Str) -> Past {
-  if spans is [only] and only.from == home and only.up_to == paths.top {
+fn pack(spans: [Span], start: Str) -> Past {
+  if spans is [only] and only.from == start and only.up_to == paths.top {
     :throughout(only.counts)
   } else {
     :spans(spans)
   }
 }
 
-fn unpack(past: Past?, home: Str) -> List<Span> {
+fn unpack(past: Past?, start: Str) -> List<Span> {
   match past else return [] {
-    :throughout(counts) => [Span { from: home, up_to: paths.top, counts }]
+    :throughout(counts) => [Span { from: start, up_to: paths.top, counts }]
     :spans(spans) => spans
   }
 }

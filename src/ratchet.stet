@@ -7,12 +7,13 @@ import ./baseline { Baseline, KnownFile }
 import ./coverage { Coverage }
 import ./history { History }
 import ./paths
+import ./placement { Placement }
 import ./project { Project }
 import ./standards { better, compare, count_slipped, meets, never_lower, raise, slipped_folders }
 import ./tally { Folders, Share }
 import ./totals { adds_up, exclusions_are_left_out, folder_totals, top_has_included }
 import ./tracked_file { TrackedFile }
-import ./tracking { Tracking, included_home }
+import ./tracking { Tracking }
 
 pub data Run {
   project: Project,
@@ -93,11 +94,10 @@ pub fn Run.against(self, before: Baseline) -> Judgment {
 
   // Each file is recorded, though only its size is if a doubtful move holds it back.
   claim every file in result.files {
-    if result.has_doubtful_move
-        and (file.is_excluded or is_involved(file.folder(), before, @project, @coverage)) {
+    if result.has_doubtful_move and is_held_back(file, before, @project, @coverage) {
       result.next.record_of(file.path) == resized(before.record_of(file.path), file)
     } else {
-      result.next.record_of(file.path) == file.known.without_past()
+      result.next.record_of(file.path) == file.record()
     }
   }
 
@@ -156,7 +156,7 @@ fn Run.baseline_in_full(
     result.standards.get(folder) == @earned_standard(folder, before.standards, folders, files)
   }
 
-  claim every file in files { result.record_of(file.path) == file.known.without_past() }
+  claim every file in files { result.record_of(file.path) == file.record() }
   claim remembers(result, before, @project, @coverage)
 
   standards = @raise_standards(before.standards, folders, files)

@@ -248,7 +248,7 @@ test "in a crowd, a folder's total is that of its own files, unless the output s
         covered += min(file.covered, file.size())
         lines += file.size()
       } else if notes.any(note => note.starts_with("Missing from every report: {place.path()},")) {
-        lines += judgment.files.filter(lost => lost.path == place.path())[0].known.lines
+        lines += judgment.files.filter(lost => lost.path == place.path())[0].lines
       }
     }
 
@@ -301,8 +301,8 @@ test "in a crowd, after any run, losing reports only takes away those files' cov
 
   whole = run_of_crowd(crowd).against(saved)
   judgment = run_of_crowd(later).against(saved)
-  expect judgment.files.map(file => (file.path, file.moved_from, file.known.lines))
-    == whole.files.map(file => (file.path, file.moved_from, file.known.lines))
+  expect judgment.files.map(file => (file.path, file.moved_from, file.lines))
+    == whole.files.map(file => (file.path, file.moved_from, file.lines))
   expect judgment.slipped_count >= whole.slipped_count
   for folder, standard in saved.standards {
     expect not standard.is_below(judgment.next.standards[folder])
@@ -611,13 +611,13 @@ test "a doubtful move holds back the folders that are involved, and no others" (
   }
 
   for file in judgment.files {
-    folder = file.known.counted_in else folder_of(file.path)
+    folder = file.record().counted_in else folder_of(file.path)
     if not places.any(place => lies_in(place, folder)) {
-      expected.files[file.path] = file.known
+      expected.files[file.path] = file.record()
     } else if edit expected.files.get(file.path) is some(record) {
-      record.lines = file.known.lines
-    } else if file.is_reported and file.known.lines > 0 {
-      expected.pending[file.path] = KnownFile { ..file.known, counted_in: none }
+      record.lines = file.lines
+    } else if file.is_reported and file.lines > 0 {
+      expected.pending[file.path] = KnownFile { ..file.record(), counted_in: none }
     }
   }
 
@@ -862,11 +862,11 @@ fn Memory.seeing(take self, files: [TrackedFile]) -> Memory {
 
 fn Memory.snapshot(self, folder: Str, files: [TrackedFile]) -> Snapshot {
   counted = files.filter(
-    file => not file.is_excluded and file.known.lines > 0 and lies_in("{file.folder()}/", folder)
+    file => file.lines > 0 and file.counts_in() is some(inner) and lies_in("{inner}/", folder)
   )
   Map.of(counted, file => {
     number = @at_path[file.path].last() else panic("the file has been seen")
-    (number, (Int(file.covered), Int(file.known.lines)))
+    (number, (Int(file.covered), Int(file.lines)))
   })
 }
 

@@ -28,11 +28,13 @@ pub fn file_notes(judgment: Judgment) -> Text {
   var notes = ""
   for path in judgment.deleted { notes += line("No longer listed: {path}") }
   for file in judgment.files {
-    if file.is_excluded { continue }
+    if file.is_excluded() { continue }
     if file.moved_from is some(old_path) { notes += line("Moved: {old_path} to {file.path}") }
-    if file.waits_in() is some(folder) { notes += line("Still counted in {folder}: {file.path}") }
+    if file.placement is :waiting(folder) {
+      notes += line("Still counted in {folder}: {file.path}")
+    }
 
-    if not file.is_reported and file.known.lines > 0 {
+    if not file.is_reported and file.lines > 0 {
       notes += line("Missing from every report: {file.path}, so its lines count as not covered")
     }
   }

@@ -8,7 +8,7 @@ import ./tracked_file { TrackedFile }
 pub fn folder_totals(files: [TrackedFile]) -> Folders {
   claim adds_up(result, files)
 
-  roll_up(files.map(file => (file.folder(), file.tally())))
+  roll_up(files.filter_map(file => (try file.counts_in(), file.tally())))
 }
 
 // Each folder's total is the sum of the files that count in it or below it.
@@ -18,7 +18,7 @@ pub spec fn adds_up(folders: Folders, files: [TrackedFile]) -> Bool {
       folders,
       folder,
       files.sum(file => if file.counts_toward(folder) { file.covered } else { 0 }),
-      files.sum(file => if file.counts_toward(folder) { Int(file.known.lines) } else { 0 }),
+      files.sum(file => if file.counts_toward(folder) { Int(file.lines) } else { 0 }),
     )
   }
 }
@@ -29,7 +29,7 @@ pub spec fn top_has_included(folders: Folders, files: [TrackedFile], project: Pr
     folders,
     paths.top,
     files.sum(file => if project.has_excluded_file(file.path) { 0 } else { file.covered }),
-    files.sum(file => if project.has_excluded_file(file.path) { 0 } else { Int(file.known.lines) }),
+    files.sum(file => if project.has_excluded_file(file.path) { 0 } else { Int(file.lines) }),
   )
 }
 

@@ -1,50 +1,54 @@
 // One listed file in a run: its counts, and the folder that they count in.
 import ./baseline { KnownFile }
 import ./paths
-import ./tally { Count, Tally, uncounted }
+import ./placement { Placement }
+import ./tally { Count, Tally }
 
 pub data TrackedFile {
   path: Text,
-  moved_from: Text?,        // Its path in the baseline, if that was different.
-  is_excluded: Bool,        // It lies in an excluded folder, and so counts nowhere.
-  has_excluded_home: Bool,  // The folder that its record counts it in is excluded.
+  moved_from: Text?,  // Its path in the baseline, if that was different.
+  placement: Placement,
   is_reported: Bool,
   covered: Count,
-  known: KnownFile,  // What the next baseline will say about it, apart from its past.
+  lines: u32,
+  fingerprint: Text,
 }
 
-pub fn TrackedFile.folder(self) -> Text { @waits_in() else "{paths.parent(@path)}" }
+pub fn TrackedFile.counts_in(self) -> Text? { @placement.counts_in(@path) }
 
-// The folder that the file counts in, if that isn't its own. A move doesn't wait in a run that
-// excludes either end of it.
-pub fn TrackedFile.waits_in(self) -> Text? {
-  if @is_excluded or @has_excluded_home { none } else { @known.counted_in }
-}
+pub fn TrackedFile.is_excluded(self) -> Bool { @placement is :excluded(_) }
 
-// Returns what the file adds to its folder, and to each one above it.
-pub fn TrackedFile.tally(self) -> Tally {
-  if @is_excluded { uncounted } else { Tally { covered: @covered, lines: @known.lines } }
-}
+pub fn TrackedFile.tally(self) -> Tally { Tally { covered: @covered, lines: @lines } }
 
 pub spec fn TrackedFile.counts_toward(self, folder: Str) -> Bool {
-  not @is_excluded
-    and if @waits_in() is some(old_folder) {
-      paths.holds(folder, old_folder)
-    } else {
+  match @placement {
+    :waiting(old_folder) => paths.holds(folder, old_folder)
+    :settled | :suspended(_) =>
       folder == paths.top or (folder != @path and paths.holds(folder, @path))
-    }
+    :excluded(_) => false
+  }
 }
 
-// Returns the file, recorded in the folder that it's really in. One that's excluded is left for a
-// run that judges it.
+// Returns what the next baseline says about the file, before its history is added.
+pub fn TrackedFile.record(self) -> KnownFile {
+  claim result.lines == @lines and result.fingerprint == @fingerprint and result.was is none
+  claim if @placement is :settled { result.counted_in is none }
+  claim if @placement is :waiting(old_folder) | :suspended(old_folder) {
+    result.counted_in == old_folder
+  }
+
+  KnownFile { lines: @lines, fingerprint: @fingerprint, counted_in: @placement.saved() }
+}
+
+// Returns the file, counting in the folder that it lies in. One that's excluded is left for a run
+// that judges it.
 pub fn TrackedFile.settled(self) -> TrackedFile {
-  if @is_excluded { return self }
-  TrackedFile { ..self, has_excluded_home: false, known: KnownFile { ..@known, counted_in: none } }
+  if @is_excluded() { self } else { TrackedFile { ..self, placement: :settled } }
 }
 
 // Returns the folders that the file would leave or join if it were settled.
 pub fn TrackedFile.crossed_folders(self) -> List<Text> {
-  old_folder = @waits_in() else return []
+  :waiting(old_folder) = @placement else return []
   from = paths.folders_holding(old_folder)
   to = paths.folders_holding(paths.parent(@path))
   (from + to).filter(folder => from.has(folder) != to.has(folder)).map(folder => "{folder}")

@@ -4,12 +4,13 @@ import ./accounting {
   is_emptied, is_in_right_folder, is_known_or_new, is_rightly_excluded,
 }
 import ./baseline { Baseline, KnownFile }
-import ./coverage { Coverage }
+import ./coverage { Coverage, FileLines }
 import ./moves
 import ./new_files {
   has_new_file_sizes, follow_pending_files, is_new_file_size, measure_new_files, measurement,
 }
 import ./paths
+import ./placement { Placement }
 import ./project { Project }
 import ./renames { Renames }
 import ./tracked_file { TrackedFile, untracked }
@@ -105,56 +106,38 @@ fn track_file(
 
   claim if result is none { not has_lines(path, before, project, coverage) }
 
-  old_path = moved_from else path
-  was = before.files.get(old_path)
-  is_excluded = project.excludes_file(path)
-  folder = if moved_from is not none {
-    included_home(old_path, was, project)
-  } else if was is none and not is_excluded and renamed.old_folder(path) is some(old_folder) {
-    old_folder
-  } else {
-    home(path, was)
-  }
-
-  counted_in: Text? = if folder == paths.parent(path) { none } else { folder }
-  has_excluded_home = project.excludes(folder)
-  last_measured: read KnownFile? = new_files.get(path) else before.files.get(old_path)
+  last_measured: read KnownFile? = new_files.get(path) else before.files.get(moved_from else path)
 
   // A report that names a file and gives it no lines has lost it as surely as one that doesn't.
-  if not is_excluded
-      and coverage.files.get(path) is some(lines)
+  reported: read FileLines? = if coverage.files.get(path) is some(lines)
+      and not project.excludes_file(path)
       and (last_measured is none or not lines.measured.is_empty()) {
-    return TrackedFile {
-      path,
-      moved_from,
-      is_excluded,
-      has_excluded_home,
-      is_reported: true,
-      covered: lines.ran.size,
-      known: KnownFile { ..measurement(lines), counted_in },
-    }
+    lines
+  } else {
+    none
   }
 
-  // No report ran its lines. Leaving them out would let a lost report pass for progress.
-  last_seen = try last_measured
+  // A lost file keeps its lines. Leaving them out would let a lost report pass for progress.
+  measured = if reported is some(lines) { measurement(lines) } else { try last_measured }
+  counted_in: Text? = if moved_from is some(from) {
+    Placement.of(from, before.files[from].counted_in, project).counts_in(from)
+  } else if before.files.get(path) is some(known) {
+    known.counted_in
+  } else if project.excludes_file(path) {
+    none
+  } else {
+    renamed.old_folder(path)
+  }
+
   TrackedFile {
     path,
     moved_from,
-    is_excluded,
-    has_excluded_home,
-    is_reported: false,
-    covered: 0,
-    known: KnownFile { ..last_seen, counted_in, was: none },
+    placement: Placement.of(path, counted_in, project),
+    is_reported: reported is not none,
+    covered: if reported is some(lines) { lines.ran.size } else { 0 },
+    lines: measured.lines,
+    fingerprint: measured.fingerprint,
   }
-}
-
-// The folder that the baseline counts a file in.
-pub fn home(path: Str, known: KnownFile?) -> Text { known?.counted_in else "{paths.parent(path)}" }
-
-// The folder that a file which isn't excluded would count in, if it were still at this path.
-pub fn included_home(path: Str, known: KnownFile?, project: Project) -> Text {
-  folder = home(path, known)
-  if project.excludes(folder) { paths.parent(path) } else { folder }
 }
 
 fn emptied_folders(before: Map<Text, KnownFile>, project: Project) -> Set<Text> {
@@ -181,10 +164,10 @@ fn find_moves(
 pub fn known_files(files: [TrackedFile]) -> Map<Text, KnownFile> {
   claim every file in files { result.has(file.path) }
   claim every path, known in result {
-    any file in files { file.path == path and file.known == known }
+    any file in files { file.path == path and file.record() == known }
   }
 
-  Map.of(files, file => (file.path, file.known))
+  Map.of(files, file => (file.path, file.record()))
 }
 
 // Returns the baseline's files that left the list, unless they're excluded or were followed.
