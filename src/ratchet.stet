@@ -12,7 +12,7 @@ import ./project { Project }
 import ./standards { better, compare, count_slipped, meets, never_lower, raise, slipped_folders }
 import ./tally { Folders, Share }
 import ./totals { adds_up, exclusions_are_left_out, folder_totals, top_has_included }
-import ./tracked_file { TrackedFile }
+import ./tracked_file { TrackedFile, records_of }
 import ./tracking { Tracking }
 
 pub data Run {
@@ -161,7 +161,7 @@ fn Run.baseline_in_full(
 
   standards = @raise_standards(before.standards, folders, files)
   history.record(folders, standards, files)
-  next = history.save_in(Baseline { standards, files: tracking.known_files(files), unmeasured })
+  next = history.save_in(Baseline { standards, files: records_of(files), unmeasured })
   proof recorded_files_are_remembered(files, next, before, @project, @coverage)
   next
 }

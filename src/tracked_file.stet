@@ -67,3 +67,13 @@ pub fn untracked(listed: Set<Text>, files: [TrackedFile]) -> Set<Text> {
   tracked = Set.of(files.map(file => file.path))
   Set.of(listed.filter(path => not tracked.has(path)).keys().sorted())
 }
+
+// Returns what the next baseline says about the files, before their history is added.
+pub fn records_of(files: [TrackedFile]) -> Map<Text, KnownFile> {
+  claim every file in files { result.has(file.path) }
+  claim every path, known in result {
+    any file in files { file.path == path and file.record() == known }
+  }
+
+  Map.of(files, file => (file.path, file.record()))
+}

@@ -6,9 +6,7 @@ import ./accounting {
 import ./baseline { Baseline, KnownFile }
 import ./coverage { Coverage, FileLines }
 import ./moves
-import ./new_files {
-  has_new_file_sizes, follow_pending_files, is_new_file_size, measure_new_files, measurement,
-}
+import ./new_files { follow_pending_files, has_new_file_sizes, measure_new_files, measurement }
 import ./paths
 import ./placement { Placement }
 import ./project { Project }
@@ -55,62 +53,69 @@ pub fn track(
   follow_pending_files(edit new_files, before, project)
   old_paths = find_moves(before, project, new_files, stated_moves)
   renamed = renames.find(old_paths, emptied_folders(before.files, project), before.standards)
-  var tracked = List<TrackedFile>()
-  listed = project.files.keys().sorted()
+  files = Tracker { before, project, coverage, new_files, old_paths, renamed }.track_files()
+  unmeasured = untracked(project.files, files)
+  no_longer_listed = find_no_longer_listed(before.files, project, files)
+  Tracking { files, unmeasured, new_files, no_longer_listed }
+}
+
+// All that it takes to track a file, once the moves and the renamed folders have been guessed.
+type Tracker {
+  before: read Baseline,
+  project: read Project,
+  coverage: read Coverage,
+  new_files: read Map<Text, KnownFile>,
+  old_paths: Map<Text, Text>,  // By each moved file's new path.
+  renamed: Renames,
+}
+  claim has_new_file_sizes(@new_files, @before, @project, @coverage)
+  claim every to, from in @old_paths { could_move(from, to, @before.files, @project) }
+  claim every folder in @renamed.emptied { is_emptied(folder, @before.files, @project) }
+
+spec fn Tracker.has_tracked(self, file: TrackedFile) -> Bool {
+  has_right_counts(file, @before, @project, @coverage)
+    and is_in_right_folder(file, @before.files, @project)
+    and is_rightly_excluded(file, @project)
+    and counts_where_it_did(file, @before.files, @project)
+    and is_known_or_new(file, @before, @project, @coverage)
+}
+
+fn Tracker.track_files(self) -> List<TrackedFile> {
+  claim accounts_for(result, @before, @project, @coverage)
+  claim every file in result { @has_tracked(file) }
+
+  var files = List<TrackedFile>()
+  listed = @project.files.keys().sorted()
   prove listed.all_distinct(path => path)
   for at, path in listed {
-    invariant every file in tracked { listed[..at].has(file.path) }
-    invariant every file in tracked { has_right_counts(file, before, project, coverage) }
-    invariant every file in tracked { is_in_right_folder(file, before.files, project) }
-    invariant every file in tracked { is_rightly_excluded(file, project) }
+    invariant every file in files { listed[..at].has(file.path) and @has_tracked(file) }
     invariant every done in listed[..at] {
-      if has_lines(done, before, project, coverage) {
-        any file in tracked { file.path == done }
+      if has_lines(done, @before, @project, @coverage) {
+        any file in files { file.path == done }
       }
     }
 
-    invariant every file in tracked { counts_where_it_did(file, before.files, project) }
-    invariant every file in tracked { is_known_or_new(file, before, project, coverage) }
-    invariant tracked.all_distinct(file => file.path)
+    invariant files.all_distinct(file => file.path)
 
-    found = track_file(path, old_paths.get(path), renamed, new_files, before, project, coverage)
-    if found is some(file) { tracked.push(file) }
+    if @track_file(path) is some(file) { files.push(file) }
   }
 
-  unmeasured = untracked(project.files, tracked)
-  no_longer_listed = deleted(before.files, project, tracked)
-  Tracking { files: tracked, unmeasured, new_files, no_longer_listed }
+  files
 }
 
-// Returns none for a listed file that has no record, and is excluded or named by no report.
-fn track_file(
-  path: Str,
-  moved_from: Text?,
-  renamed: Renames,
-  new_files: Map<Text, KnownFile>,
-  before: Baseline,
-  project: Project,
-  coverage: Coverage,
-) -> TrackedFile? {
-  proved require if moved_from is some(from) { could_move(from, path, before.files, project) }
-  proved require every folder in renamed.emptied { is_emptied(folder, before.files, project) }
-  proved require is_new_file_size(new_files.get(path)?.lines, path, before, project, coverage)
-  claim if result is some(file) {
-    file.path == path
-      and has_right_counts(file, before, project, coverage)
-      and is_in_right_folder(file, before.files, project)
-      and is_rightly_excluded(file, project)
-      and counts_where_it_did(file, before.files, project)
-      and is_known_or_new(file, before, project, coverage)
-  }
+// Returns none for a listed file that has never been measured, and is excluded or named by no
+// report.
+fn Tracker.track_file(self, path: Str) -> TrackedFile? {
+  proved require @project.files.has(path)
+  claim if result is some(file) { file.path == path and @has_tracked(file) }
+  claim if result is none { not has_lines(path, @before, @project, @coverage) }
 
-  claim if result is none { not has_lines(path, before, project, coverage) }
-
-  last_measured: read KnownFile? = new_files.get(path) else before.files.get(moved_from else path)
+  moved_from = @old_paths.get(path)
+  last_measured: read KnownFile? = @new_files.get(path) else @before.files.get(moved_from else path)
 
   // A report that names a file and gives it no lines has lost it as surely as one that doesn't.
-  reported: read FileLines? = if coverage.files.get(path) is some(lines)
-      and not project.excludes_file(path)
+  reported: read FileLines? = if @coverage.files.get(path) is some(lines)
+      and not @project.excludes_file(path)
       and (last_measured is none or not lines.measured.is_empty()) {
     lines
   } else {
@@ -119,25 +124,26 @@ fn track_file(
 
   // A lost file keeps its lines. Leaving them out would let a lost report pass for progress.
   measured = if reported is some(lines) { measurement(lines) } else { try last_measured }
-  counted_in: Text? = if moved_from is some(from) {
-    Placement.of(from, before.files[from].counted_in, project).counts_in(from)
-  } else if before.files.get(path) is some(known) {
-    known.counted_in
-  } else if project.excludes_file(path) {
-    none
-  } else {
-    renamed.old_folder(path)
-  }
-
   TrackedFile {
     path,
     moved_from,
-    placement: Placement.of(path, counted_in, project),
+    placement: Placement.of(path, @counted_in(path), @project),
     is_reported: reported is not none,
     covered: if reported is some(lines) { lines.ran.size } else { 0 },
     lines: measured.lines,
     fingerprint: measured.fingerprint,
   }
+}
+
+// Returns the folder that the file counted in until now, or none if that's just where it lies. For
+// a new file in a renamed folder, it's the one that the file would have moved from.
+fn Tracker.counted_in(self, path: Str) -> Text? {
+  if @old_paths.get(path) is some(from) {
+    return Placement.of(from, @before.files[from].counted_in, @project).counts_in(from)
+  }
+
+  if @before.files.get(path) is some(known) { return known.counted_in }
+  if @project.excludes_file(path) { none } else { @renamed.old_folder(path) }
 }
 
 fn emptied_folders(before: Map<Text, KnownFile>, project: Project) -> Set<Text> {
@@ -160,18 +166,12 @@ fn find_moves(
   moves.find(origins, moves.destinations_in(before, project, new_files), stated)
 }
 
-// Returns what the next baseline says about the files.
-pub fn known_files(files: [TrackedFile]) -> Map<Text, KnownFile> {
-  claim every file in files { result.has(file.path) }
-  claim every path, known in result {
-    any file in files { file.path == path and file.record() == known }
-  }
-
-  Map.of(files, file => (file.path, file.record()))
-}
-
 // Returns the baseline's files that left the list, unless they're excluded or were followed.
-fn deleted(before: Map<Text, KnownFile>, project: Project, files: [TrackedFile]) -> List<Text> {
+fn find_no_longer_listed(
+  before: Map<Text, KnownFile>,
+  project: Project,
+  files: [TrackedFile],
+) -> List<Text> {
   claim are_deleted(result, before, project, files)
 
   continued = Set.of(files.map(file => file.moved_from else file.path))
