@@ -130,7 +130,7 @@ pub spec fn is_new(path: Str, before: Baseline, project: Project, coverage: Cove
     and not project.has_excluded_file(path)
 }
 
-pub spec fn are_deleted(
+pub spec fn are_no_longer_listed(
   gone: [Text],
   before: Map<Text, KnownFile>,
   project: Project,

@@ -51,7 +51,8 @@ pub data Baseline {
   files: Map<Text, KnownFile>,
   unmeasured: Set<Text> = Set(),  // The other listed files, so that they don't seem to be new.
 
-  // Deleted files that a last good run had. Several may have had one path, and the latest is last.
+  // The pasts of the files that have been deleted since a last good run had them. Several may have
+  // had one path, and the latest is last.
   deleted: Map<Text, List<Past>> = Map(),
 
   // New files that only runs with a doubtful move have measured. They stay out of `files`, so that

@@ -24,9 +24,9 @@ pub data Run {
 
 pub data Judgment {
   files: List<TrackedFile>,
-  deleted: List<Text>,  // Files that left the list, and weren't recognized anywhere else.
-  folders: Folders,     // Each folder's coverage in this run.
-  standards: Folders,   // What it was compared with.
+  no_longer_listed: List<Text>,  // Files that left the list in this run, and weren't followed.
+  folders: Folders,              // Each folder's coverage in this run.
+  standards: Folders,            // What it was compared with.
   slipped_count: Int,
   has_doubtful_move: Bool,  // The slip may come from a move that was missed or guessed wrongly.
   history: History,         // What the baseline remembered, with each file at its path in this run.
@@ -66,7 +66,7 @@ pub fn Run.against(self, before: Baseline) -> Judgment {
 
   claim if result.has_doubtful_move {
     result.slipped_count > 0
-      and (not result.deleted.is_empty() or has_move(result.files))
+      and (not result.no_longer_listed.is_empty() or has_move(result.files))
       and loses_and_gains(before, @project, result.files)
   }
 
@@ -131,7 +131,7 @@ pub fn Run.against(self, before: Baseline) -> Judgment {
   proof exclusions_are_left_out(folders, files, @project)
   Judgment {
     files,
-    deleted: tracked.no_longer_listed,
+    no_longer_listed: tracked.no_longer_listed,
     folders,
     standards: before.standards,
     slipped_count: count_slipped(folders, before.standards),

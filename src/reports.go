@@ -1,5 +1,5 @@
-// The Go side of reports.stet. It only transcribes a report. What its paths and counts mean is
-// decided in Stet.
+// The Go side of reports.stet. It decides whether a report is accepted, and which of its elements
+// are lines of code. Which file a path means, and whether a line is covered, are decided in Stet.
 package main
 
 import (
@@ -17,7 +17,7 @@ import (
 	"unicode/utf16"
 )
 
-// Parse reads a Cobertura, Clover or JaCoCo report.
+// Parse reads a Cobertura, Clover or JaCoCo report. An error rejects the whole report.
 func Parse(document []byte) (Report, error) {
 	source, err := newDecoder(document)
 	if err != nil {
@@ -202,10 +202,10 @@ func readRoot(decoder *xml.Decoder, root xml.StartElement) (Report, error) {
 
 // Some tools leave out the <package> or the <classes> around a class.
 type coberturaPackages struct {
-	Classes    []coberturaClass `xml:"package>classes>class"`
-	Unlisted   []coberturaClass `xml:"package>class"`
-	Unpackaged []coberturaClass `xml:"classes>class"`
-	Bare       []coberturaClass `xml:"class"`
+	Wrapped        []coberturaClass `xml:"package>classes>class"`
+	WithoutClasses []coberturaClass `xml:"package>class"`
+	WithoutPackage []coberturaClass `xml:"classes>class"`
+	WithoutEither  []coberturaClass `xml:"class"`
 }
 
 // A class's methods repeat its lines, so they aren't read.
@@ -222,7 +222,8 @@ func (packages *coberturaPackages) report(sources []string) (Report, error) {
 	for _, source := range sources {
 		report.Sources = append(report.Sources, strings.TrimSpace(source))
 	}
-	classes := slices.Concat(packages.Classes, packages.Unlisted, packages.Unpackaged, packages.Bare)
+	classes := slices.Concat(
+		packages.Wrapped, packages.WithoutClasses, packages.WithoutPackage, packages.WithoutEither)
 	for _, class := range classes {
 		if class.Filename == "" {
 			return Report{}, errors.New("a class has no filename")
@@ -301,6 +302,9 @@ type jacocoGroup struct {
 			} `xml:"line"`
 		} `xml:"sourcefile"`
 	} `xml:"package"`
+
+	// Nothing reads Sessions or Counters. They keep JaCoCo's own headings out of Unknown, so that
+	// isForeign doesn't reject the report of a module that has only those.
 	Sessions []struct{} `xml:"sessioninfo"`
 	Counters []struct{} `xml:"counter"`
 	Unknown  []struct{} `xml:",any"`

@@ -75,8 +75,8 @@ test "a JaCoCo report gives the source files of all its groups" {
 // The elements that a format may put a file in, from the root down.
 table Nest             | elements: Str {
   cobertura_class      | "coverage packages package classes class lines"
-  cobertura_unpackaged | "coverage packages classes class lines"
-  cobertura_unlisted   | "coverage packages package class lines"
+  cobertura_no_package | "coverage packages classes class lines"
+  cobertura_no_classes | "coverage packages package class lines"
   cobertura_bare       | "coverage packages class lines"
   clover_file          | "coverage project file"
   clover_packaged      | "coverage project package file"

@@ -26,7 +26,7 @@ pub fn unmatched(report: Str, reasons: Map<Text, Match>) -> Text {
 
 pub fn file_notes(judgment: Judgment) -> Text {
   var notes = ""
-  for path in judgment.deleted { notes += line("No longer listed: {path}") }
+  for path in judgment.no_longer_listed { notes += line("No longer listed: {path}") }
   for file in judgment.files {
     if file.is_excluded() { continue }
     if file.moved_from is some(old_path) { notes += line("Moved: {old_path} to {file.path}") }

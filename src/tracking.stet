@@ -1,6 +1,6 @@
 // Follows each file from the baseline to this run, and says which folder it counts in.
 import ./accounting {
-  accounts_for, are_deleted, could_move, counts_where_it_did, has_lines, has_right_counts,
+  accounts_for, are_no_longer_listed, could_move, counts_where_it_did, has_lines, has_right_counts,
   is_emptied, is_in_right_folder, is_known_or_new, is_rightly_excluded,
 }
 import ./baseline { Baseline, KnownFile }
@@ -35,7 +35,7 @@ pub spec fn Tracking.is_right(
     })
     and (every path in @unmeasured { project.files.has(path) and not before.files.has(path) })
     and has_new_file_sizes(@new_files, before, project, coverage)
-    and are_deleted(@no_longer_listed, before.files, project, @files)
+    and are_no_longer_listed(@no_longer_listed, before.files, project, @files)
 }
 
 // A file that has moved goes on counting in the folder that it counted in before, and a new file in
@@ -172,7 +172,7 @@ fn find_no_longer_listed(
   project: Project,
   files: [TrackedFile],
 ) -> List<Text> {
-  claim are_deleted(result, before, project, files)
+  claim are_no_longer_listed(result, before, project, files)
 
   continued = Set.of(files.map(file => file.moved_from else file.path))
   project.lost(before.keys()).keys().filter(path => not continued.has(path))
