@@ -2,13 +2,16 @@
 import ./accounting { is_rightly_excluded }
 import ./paths
 import ./project { Project }
-import ./tally { Folders, has_total, roll_up }
+import ./tally { Folders, has_total, roll_up, uncounted }
 import ./tracked_file { TrackedFile }
 
 pub fn folder_totals(files: [TrackedFile]) -> Folders {
   claim adds_up(result, files)
 
-  roll_up(files.filter_map(file => (try file.counts_in(), file.tally())))
+  // A file that counts nowhere adds no lines.
+  roll_up(files.map(file => {
+    if file.counts_in() is some(folder) { (folder, file.tally()) } else { (paths.top, uncounted) }
+  }))
 }
 
 // Each folder's total is the sum of the files that count in it or below it.

@@ -14,7 +14,13 @@ pub data TrackedFile {
   fingerprint: Text,
 }
 
-pub fn TrackedFile.counts_in(self) -> Text? { @placement.counts_in(@path) }
+pub fn TrackedFile.counts_in(self) -> Text? {
+  claim every folder: Text {
+    @counts_toward(folder) == (result is some(innermost) and paths.holds(folder, innermost))
+  }
+
+  @placement.counts_in(@path)
+}
 
 pub fn TrackedFile.is_excluded(self) -> Bool { @placement is :excluded(_) }
 
