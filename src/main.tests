@@ -23,8 +23,12 @@ fn report(files: Str) -> Text {
   "<coverage><packages><package><classes>{classes}</classes></package></packages></coverage>"
 }
 
-fn with_project(scene: fn()) {
-  scenarios.run(main, autostart: false, () => {
+// Runs the scene on a machine that has the command, and no files.
+fn with_command(scene: fn()) { scenarios.run(main, autostart: false, scene) }
+
+// Runs the scene with the file list of a shop, and reports on its cart and tax folders.
+fn with_shop(scene: fn()) {
+  with_command(() => {
     write_file("list", "README.md\ncart/util.go\ncart/sum.go\ntax/util.go\n")
     write_file("linux.xml", report("/ci/cart/sum.go=1100 /ci/tax/util.go=10"))
     write_file("windows.xml", report(`D:\w\cart\sum.go=0110`))
@@ -36,8 +40,42 @@ const inputs = "--files list --baseline base.json"
 
 fn check(arguments: Str) -> CommandResult { run_command("{inputs} {arguments}") }
 
+// Runs on a project that has just these files. The report leaves out any that has no "=".
+fn check_tree(files: Str, options: Str = "") -> CommandResult {
+  write_file("list", files.words().map(word => word.cut('=').0).join("\n"))
+  write_file("tree.xml", report(files.words().filter(word => word.has('=')).join(" ")))
+  check("{options} tree.xml")
+}
+
+// Runs with the file list on standard input.
+fn check_piped(list: Str, arguments: Str) -> CommandResult {
+  run_command("--files - --baseline base.json {arguments}", input: list)
+}
+
+// Returns what a run prints above its table.
+fn notes_of(outcome: CommandResult) -> Text { "{outcome.stdout.cut_text("Folder ").0}" }
+
+// Reads each folder's "(covered/lines)" from the printed table.
+fn printed_totals(output: Str) -> Map<Text, Text> {
+  rows = output.lines().map(line => line.words().map(word => "{word}"))
+  Map.of(rows.filter(row => row.size > 2 and row[2].starts_with("(")), row => (row[0], row[2]))
+}
+
+fn saved_standards() -> Map<Text, (Int, Int)> {
+  saved = Baseline.decode(read_file("base.json")?.bytes)
+  Map.of_pairs(saved.standards.map((folder, share) => (folder, (share.covered, share.lines))))
+}
+
+// Returns what a run with --explain prints between the table and the verdict.
+fn explained(files: Str, options: Str = "") -> List<Text> {
+  output = check_tree(files, "--explain {options}").stdout
+  output.lines().filter(is_explanation).map(line => "{line}")
+}
+
+fn is_explanation(line: Str) -> Bool { line.starts_with("  ") or line.contains(" needs ") }
+
 test "reports from two machines are united, however often they're given" with scenarios {
-  with_project(() => {
+  with_shop(() => {
     reports = each("linux.xml windows.xml", "windows.xml linux.xml linux.xml windows.xml")
     expect check(reports) == CommandResult {
       stdout: """
@@ -53,7 +91,7 @@ test "reports from two machines are united, however often they're given" with sc
 }
 
 test "ambiguous and unknown paths are reported, and count for nothing" with scenarios {
-  with_project(() => {
+  with_shop(() => {
     write_file("odd.xml", report("util.go=11 /go/fmt/print.go=1 util.go=1 a&#10;PASS=1"))
     alone = check("--dry-run linux.xml").stdout
     expect check("--dry-run linux.xml odd.xml") == CommandResult {
@@ -68,7 +106,8 @@ test "ambiguous and unknown paths are reported, and count for nothing" with scen
 }
 
 test "--root settles an ambiguous path" with scenarios {
-  with_project(() => {
+  with_command(() => {
+    write_file("list", "cart/util.go\ncart/sum.go\ntax/util.go\n")
     write_file("odd.xml", report("util.go=11"))
     expect check("--root .=tax odd.xml").stdout.contains("tax     100.00% (2/2)")
     expect check("--root /ci=.. odd.xml") == CommandResult {
@@ -79,7 +118,8 @@ test "--root settles an ambiguous path" with scenarios {
 }
 
 test "with --root ., a path that leaves the project covers none of its files" with scenarios {
-  with_project(() => {
+  with_command(() => {
+    write_file("list", "cart/util.go\ncart/sum.go\ntax/util.go\n")
     write_file("odd.xml", report("cart/sum.go=0000 ../other/cart/sum.go=1111"))
     expect check("--root . odd.xml") == CommandResult {
       stdout: """
@@ -95,7 +135,7 @@ test "with --root ., a path that leaves the project covers none of its files" wi
 }
 
 test "a Windows long path is under its root, in a report, a source or --root" with scenarios {
-  with_project(() => {
+  with_command(() => {
     write_file("list", "a/x.py\nb/x.py\nc/x.py\n")
     write_file("one.xml", report(`\\?\C:\w\a\x.py=10 D:\v\c\x.py=1`))
     sources = `<sources><source>\\?\UNC\server\share</source></sources>`
@@ -116,7 +156,7 @@ test "a Windows long path is under its root, in a report, a source or --root" wi
 }
 
 test "a count in another namespace doesn't cover a line" with scenarios {
-  with_project(() => {
+  with_command(() => {
     write_file("list", "a/x.py\n")
     write_file("one.xml", report("a/x.py=10").replace("'0'", "'0' xmlns:o='urn:o' o:hits='5'"))
     expect check("one.xml") == CommandResult {
@@ -132,7 +172,7 @@ test "a count in another namespace doesn't cover a line" with scenarios {
 }
 
 test "no line of a rejected report counts" with scenarios {
-  with_project(() => {
+  with_shop(() => {
     write_file("bad.xml", report("cart/sum.go=1111 tax/util.go=1x"))
     outcome = check("bad.xml linux.xml lost.xml")
     expect outcome == CommandResult {
@@ -152,7 +192,7 @@ test "no line of a rejected report counts" with scenarios {
 }
 
 test "another tool's report isn't taken for an empty one of JaCoCo's" with scenarios {
-  with_project(() => {
+  with_shop(() => {
     emma = """
       <report>
         <stats><srclines value="4"/></stats>
@@ -171,7 +211,8 @@ test "another tool's report isn't taken for an empty one of JaCoCo's" with scena
 }
 
 test "a listed file counts even if Clover puts it among the test sources" with scenarios {
-  with_project(() => {
+  with_command(() => {
+    write_file("list", "cart/util.go\ncart/sum.go\ntax/util.go\n")
     clover = """
       <coverage>
         <project><file name="cart/sum.go"><line num="1" type="stmt" count="0"/></file></project>
@@ -186,7 +227,7 @@ test "a listed file counts even if Clover puts it among the test sources" with s
 }
 
 test "a Cobertura class counts with or without a package or classes around it" with scenarios {
-  with_project(() => {
+  with_command(() => {
     _ = check_tree("a/x.js=11")
     write_file("list", "a/m.js\na/n.js\na/p.js\na/x.js\n")
     bare = """
@@ -217,7 +258,7 @@ test "a Cobertura class counts with or without a package or classes around it" w
 }
 
 test "a report with a package inside another is rejected" with scenarios {
-  with_project(() => {
+  with_shop(() => {
     (start, entry, end) = each(
       ("<coverage><project>", `<file name="cart/util.go"/>`, "</project></coverage>"),
       ("<report>", `<sourcefile name="cart/util.go"/>`, "</report>"),
@@ -231,7 +272,7 @@ test "a report with a package inside another is rejected" with scenarios {
 }
 
 test "the file list may be piped in, and a bad one stops the run" with scenarios {
-  with_project(() => {
+  with_shop(() => {
     expect run_command("--files - --baseline b windows.xml", input: "cart/sum.go").stdout
       .contains("2/4")
     expect run_command("--files - --baseline b windows.xml", input: "/cart/sum.go")
@@ -245,7 +286,7 @@ test "the file list may be piped in, and a bad one stops the run" with scenarios
 }
 
 test "one folder slips while another's standard is raised" with scenarios {
-  with_project(() => {
+  with_shop(() => {
     _ = check("linux.xml")
     write_file("next.xml", report("cart/sum.go=1110 tax/util.go=00"))
     expect check("next.xml") == CommandResult {
@@ -267,7 +308,7 @@ test "one folder slips while another's standard is raised" with scenarios {
 }
 
 test "a dry run or an incomplete one saves nothing" with scenarios {
-  with_project(() => {
+  with_shop(() => {
     write_file("foreign.xml", report("other.go=1"))
     if each(false, true) { _ = check("linux.xml") }
     before = read_file("base.json")
@@ -280,7 +321,7 @@ test "a dry run or an incomplete one saves nothing" with scenarios {
 }
 
 test "a damaged baseline stops the run, and is left alone" with scenarios {
-  with_project(() => {
+  with_shop(() => {
     _ = check("linux.xml")
     good = read_file("base.json") else panic("the first run saves a baseline")
     damaged = each(
@@ -304,7 +345,7 @@ test "a damaged baseline stops the run, and is left alone" with scenarios {
 
 test "a baseline that doesn't list the unmeasured files keeps its standards, and gains them"
     with scenarios {
-  with_project(() => {
+  with_shop(() => {
     write_file("base.json", `{"standards": {"tax": {"covered": 2, "lines": 2}}, "files": {}}`)
     expect check("linux.xml").stdout.ends_with("1 folder slipped. Updated the baseline.\n")
     saved = Baseline.decode(read_file("base.json")?.bytes)
@@ -313,7 +354,7 @@ test "a baseline that doesn't list the unmeasured files keeps its standards, and
 }
 
 test "two runs at once keep each other's raises" with scenarios {
-  with_project(() => {
+  with_shop(() => {
     if each(false, true) { _ = check("linux.xml") }
     write_file("tax.xml", report("cart/sum.go=1100 tax/util.go=11"))
     check_concurrent("{inputs} linux.xml windows.xml", "{inputs} tax.xml")
@@ -321,14 +362,14 @@ test "two runs at once keep each other's raises" with scenarios {
 }
 
 test "whatever fails, the baseline is the old one or the new one" with scenarios {
-  with_project(() => {
+  with_shop(() => {
     _ = check("linux.xml")
     check_all_or_nothing("{inputs} linux.xml windows.xml")
   })
 }
 
 test "a file that's missing from the reports counts as not covered" with scenarios {
-  with_project(() => {
+  with_shop(() => {
     _ = check("linux.xml")
     expect check("windows.xml") == CommandResult {
       exit_code: 1,
@@ -347,7 +388,7 @@ test "a file that's missing from the reports counts as not covered" with scenari
 
 test "losing the report of an untested file raises nothing, and deleting the file does"
     with scenarios {
-  with_project(() => {
+  with_shop(() => {
     write_file("untested.xml", report("cart/util.go=0000"))
     _ = check("linux.xml untested.xml")
     expect check("linux.xml").stdout.ends_with("The baseline is unchanged.\n")
@@ -357,7 +398,7 @@ test "losing the report of an untested file raises nothing, and deleting the fil
 }
 
 test "--accept lowers the baseline, and forgets files that are no longer measured" with scenarios {
-  with_project(() => {
+  with_shop(() => {
     _ = check("linux.xml windows.xml")
     accepted = check("--accept windows.xml")
     expect accepted.exit_code == 0
@@ -374,15 +415,8 @@ test "--accept lowers the baseline, and forgets files that are no longer measure
   })
 }
 
-// Runs on a project that has just these files. The report leaves out any that has no "=".
-fn check_tree(files: Str, options: Str = "") -> CommandResult {
-  write_file("list", files.words().map(word => word.cut('=').0).join("\n"))
-  write_file("tree.xml", report(files.words().filter(word => word.has('=')).join(" ")))
-  check("{options} tree.xml")
-}
-
 test "a moved file counts in its old folder until both folders can do without that" with scenarios {
-  with_project(() => {
+  with_command(() => {
     _ = check_tree("a/good.go=111 a/poor.go=10 b/other.go=1110")
     expect check_tree("b/good.go=111 a/poor.go=10 b/other.go=1110") == CommandResult {
       stdout: """
@@ -411,7 +445,7 @@ test "a moved file counts in its old folder until both folders can do without th
 }
 
 test "renaming a folder doesn't escape its standard" with scenarios {
-  with_project(() => {
+  with_command(() => {
     _ = check_tree("a/x.go=11 b/y.go=000")
     expect check_tree("c/x.go=10 b/y.go=111").exit_code == 1
     expect check_tree("c/x.go=10 b/y.go=111").exit_code == 1
@@ -420,7 +454,7 @@ test "renaming a folder doesn't escape its standard" with scenarios {
 }
 
 test "a file that's added as its folder is renamed doesn't escape the standard" with scenarios {
-  with_project(() => {
+  with_command(() => {
     _ = check_tree("a/x.py=1111 z/y.py=0000")
     files = "b/n.py=000 b/x.py=1111 z/y.py=1111"
     if each(false, true) { expect check_tree(files).exit_code == 1 }
@@ -432,7 +466,7 @@ test "a file that's added as its folder is renamed doesn't escape the standard" 
 }
 
 test "that file counts in the old folder until the renaming settles" with scenarios {
-  with_project(() => {
+  with_command(() => {
     _ = check_tree("a/x.py=1111 z/y.py=0000")
     expect check_tree("b/n.py=000 b/x.py=1111 z/y.py=1111", "--moved a/x.py=b/x.py")
       == CommandResult {
@@ -457,7 +491,7 @@ test "that file counts in the old folder until the renaming settles" with scenar
 }
 
 test "a well-tested file that's added as its folder is renamed counts for it" with scenarios {
-  with_project(() => {
+  with_command(() => {
     _ = check_tree("a/x.py=1100")
     expect check_tree("b/x.py=1000 b/n.py=111") == CommandResult {
       stdout: """
@@ -482,7 +516,7 @@ fn waiting_folder(earlier: Str, later: Str, options: Str = "") -> Text? {
 
 test "a new file counts in the nearest renamed folder, at its place if that was there"
     with scenarios {
-  with_project(() => {
+  with_command(() => {
     (earlier, later, folder) = each(
       ("a/x=1", "b/x=1 b/s/n=00000", "a"),
       ("a/s/x=1", "b/s/x=1 b/n=00000", "a"),
@@ -498,7 +532,7 @@ test "a new file counts in the nearest renamed folder, at its place if that was 
 
 test "a new file counts where it lies unless just one folder was renamed to hold it"
     with scenarios {
-  with_project(() => {
+  with_command(() => {
     (earlier, later) = each(
       ("a/x=1 a/s/README", "b/x=1 a/s/README b/n=00000"),  // A listed file is left.
       ("a/x=1", "b/n=00000"),                              // Nothing was followed.
@@ -515,13 +549,13 @@ test "a new file counts where it lies unless just one folder was renamed to hold
 }
 
 test "a folder isn't renamed from or to an excluded one" with scenarios {
-  with_project(() => {
+  with_command(() => {
     expect waiting_folder("a/x=1", "b/x=1 b/n=00000", each("--exclude a", "--exclude b")) is none
   })
 }
 
 test "a move that has to wait doesn't leave a renamed folder without a standard" with scenarios {
-  with_project(() => {
+  with_command(() => {
     _ = check_tree("a/good.go=111 a/poor.go=10 p/x.go=11111 q/y.go=0000")
     _ = check_tree("b/good.go=111 a/poor.go=10 p/x.go=11111 q/y.go=0000")
     _ = check_tree("b/good.go=111 a/poor.go=10 r/x.go=11111 q/y.go=0000")
@@ -533,7 +567,7 @@ test "a move that has to wait doesn't leave a renamed folder without a standard"
 }
 
 test "a file that was renamed and edited is followed with --moved" with scenarios {
-  with_project(() => {
+  with_command(() => {
     _ = check_tree("a/x.go=11 a/y.go=0")
     unaided = check_tree("b/z.go=111 a/y.go=0", "--dry-run")
     expect unaided.exit_code == 1 and unaided.stdout.starts_with("No longer listed: a/x.go\n")
@@ -552,7 +586,7 @@ test "a file that was renamed and edited is followed with --moved" with scenario
 }
 
 test "--moved still works after the unrecognized move has failed a run" with scenarios {
-  with_project(() => {
+  with_command(() => {
     _ = check_tree("a/x.go=11 a/y.go=0 b/w.go=0")
     expect check_tree("b/z.go=111 a/y.go=0 b/w.go=0").exit_code == 1
     expect check("--moved a/x.go=b/z.go tree.xml").exit_code == 0
@@ -560,7 +594,7 @@ test "--moved still works after the unrecognized move has failed a run" with sce
 }
 
 test "a deletion alone doesn't hold back another folder's raise" with scenarios {
-  with_project(() => {
+  with_command(() => {
     others = each("", "README.md")
     _ = check_tree("a/x.go=11 a/y.go=0 b/w.go=0 {others}")
     expect check_tree("a/y.go=0 b/w.go=1 {others}").stdout
@@ -569,7 +603,7 @@ test "a deletion alone doesn't hold back another folder's raise" with scenarios 
 }
 
 test "a file that's named with no lines counts as missing, and raises nothing" with scenarios {
-  with_project(() => {
+  with_command(() => {
     _ = check_tree("a/x.py=1100 a/y.py=0000")
     expect check_tree("a/x.py=1100 a/y.py=") == CommandResult {
       stdout: """
@@ -587,7 +621,7 @@ test "a file that's named with no lines counts as missing, and raises nothing" w
 }
 
 test "a file that really was emptied fails until it's accepted" with scenarios {
-  with_project(() => {
+  with_command(() => {
     _ = check_tree("a/x.py=10 a/y.py=10")
     expect check_tree("a/x.py=10 a/y.py=").exit_code == 1
     expect check_tree("a/x.py=10 a/y.py=", "--accept").exit_code == 0
@@ -597,7 +631,7 @@ test "a file that really was emptied fails until it's accepted" with scenarios {
 }
 
 test "a file with no lines isn't taken for one that moved elsewhere or was deleted" with scenarios {
-  with_project(() => {
+  with_command(() => {
     _ = check_tree("a/x.py=110 a/init.py=0 b/init.py=")
     expect check_tree("a/z.py=110 c/x.py= b/init.py=").stdout
       .starts_with("No longer listed: a/init.py\nMoved: a/x.py to a/z.py\nFolder ")
@@ -608,7 +642,7 @@ test "a file with no lines isn't taken for one that moved elsewhere or was delet
 // same.
 test "an unrelated file with a deleted one's lines is taken for it, and every run says so"
     with scenarios {
-  with_project(() => {
+  with_command(() => {
     _ = check_tree("a/old.js=000 a/kept.js=1 b/full.js=11")
     judged = """
       Still counted in a: b/new.js
@@ -625,7 +659,7 @@ test "an unrelated file with a deleted one's lines is taken for it, and every ru
 }
 
 test "a deletion that's saved first isn't taken for a move" with scenarios {
-  with_project(() => {
+  with_command(() => {
     _ = check_tree("a/old.js=000 a/kept.js=1 b/full.js=11")
     _ = check_tree("a/kept.js=1 b/full.js=11")
     expect check_tree("a/kept.js=1 b/full.js=11 b/new.js=000").stdout
@@ -634,7 +668,7 @@ test "a deletion that's saved first isn't taken for a move" with scenarios {
 }
 
 test "a tie fails the run, and saves only sizes, until the move is stated" with scenarios {
-  with_project(() => {
+  with_command(() => {
     _ = check_tree("a/x.js=11 a/y.js=0")
     tied = check_tree("b/x.js=11 c/x.js=11 a/y.js=0")
     expect tied.exit_code == 1 and tied.stdout.ends_with("Updated the baseline.\n")
@@ -646,7 +680,7 @@ test "a tie fails the run, and saves only sizes, until the move is stated" with 
 }
 
 test "a deleted file isn't taken to have moved to a namesake that was always there" with scenarios {
-  with_project(() => {
+  with_command(() => {
     _ = check_tree("a/index.js=10 a/x.js=10 docs/index.js")
     expect check_tree("a/x.js=10 docs/index.js") == CommandResult {
       stdout: """
@@ -662,7 +696,7 @@ test "a deleted file isn't taken to have moved to a namesake that was always the
 }
 
 test "such a namesake doesn't hide that a file moved and lost its report" with scenarios {
-  with_project(() => {
+  with_command(() => {
     _ = check_tree("a/index.js=00 a/x.js=10 docs/index.js")
     expect check_tree("b/index.js a/x.js=10 docs/index.js") == CommandResult {
       stdout: """
@@ -681,7 +715,7 @@ test "such a namesake doesn't hide that a file moved and lost its report" with s
 
 test "--moved still works after a renamed file that lost its report has failed a run"
     with scenarios {
-  with_project(() => {
+  with_command(() => {
     _ = check_tree("a/x.go=11 a/y.go=0 b/w.go=0")
     expect check_tree("b/z.go a/y.go=0 b/w.go=0").exit_code == 1
     expect check_tree("b/z.go=11 a/y.go=0 b/w.go=0", "--moved a/x.go=b/z.go").exit_code == 0
@@ -690,7 +724,7 @@ test "--moved still works after a renamed file that lost its report has failed a
 
 test "--moved still works after a namesake was taken for a file that lost its report"
     with scenarios {
-  with_project(() => {
+  with_command(() => {
     _ = check_tree("a/x.go=1100 b/w.go=1 q/y.go=0000")
     others = "c/x.go=10 b/w.go=1 q/y.go=0000"
     renamed = each("b/z.go", "b/z.go=")
@@ -701,7 +735,7 @@ test "--moved still works after a namesake was taken for a file that lost its re
 }
 
 test "--moved still works after a wrong guess has failed a run" with scenarios {
-  with_project(() => {
+  with_command(() => {
     _ = check_tree("a/x.go=11 a/y.go=0 b/w.go=0")
     guessed = check_tree("b/z.go=111 c/x.go=0 a/y.go=0 b/w.go=0")
     expect guessed.exit_code == 1 and guessed.stdout.starts_with("Moved: a/x.go to c/x.go\n")
@@ -710,7 +744,7 @@ test "--moved still works after a wrong guess has failed a run" with scenarios {
 }
 
 test "a --moved that does nothing doesn't let a wrong guess be saved" with scenarios {
-  with_project(() => {
+  with_command(() => {
     _ = check_tree("a/x.go=11 a/y.go=0 b/w.go=0")
     mistyped = check_tree("b/z.go=111 c/x.go=0 a/y.go=0 b/w.go=0", "--moved a/X.go=b/z.go")
     expect mistyped.exit_code == 1
@@ -719,7 +753,7 @@ test "a --moved that does nothing doesn't let a wrong guess be saved" with scena
 }
 
 test "a slip that no other pairing could explain doesn't hold back a raise" with scenarios {
-  with_project(() => {
+  with_command(() => {
     _ = check_tree("a/x.go=11 a/y.go=1 b/w.go=0 c/v.go=1")
     (files, options) = each(
       ("d/x.go=10 a/y.go=1 c/v.go=1", ""),  // Only one file moved.
@@ -734,7 +768,7 @@ test "a slip that no other pairing could explain doesn't hold back a raise" with
 
 test "an ambiguous path with a line that didn't run raises no folder that it could be in"
     with scenarios {
-  with_project(() => {
+  with_command(() => {
     write_file("list", "a/x.py\nz/y.py\n")
     write_file("one.xml", report("/ci/a/x.py=11 /ci/z/y.py=10"))
     write_file("two.xml", report("x.py=--00 y.py=1"))
@@ -770,7 +804,7 @@ test "an ambiguous path with a line that didn't run raises no folder that it cou
 }
 
 test "an ambiguous path holds back the folder that a moved file still counts in" with scenarios {
-  with_project(() => {
+  with_command(() => {
     _ = check_tree("a/x.go=111 a/poor.go=000 b/y.go=00 c/w.go=0 c/d/x.go")
     write_file("odd.xml", report("x.go=0"))
     expect check_tree("b/x.go=111 a/poor.go=100 b/y.go=10 c/w.go=1 c/d/x.go", "odd.xml")
@@ -792,7 +826,7 @@ test "an ambiguous path holds back the folder that a moved file still counts in"
 }
 
 test "a move waits while an ambiguous path holds back the folder that it joins" with scenarios {
-  with_project(() => {
+  with_command(() => {
     _ = check_tree("a/x.py=1111 a/f.py=00 b/y.py=1100 c/y.py=1")
     _ = check_tree("a/x.py=1111 b/f.py=00 b/y.py=1100 c/y.py=1")
     write_file(
@@ -819,7 +853,7 @@ test "a move waits while an ambiguous path holds back the folder that it joins" 
 
 test "so it does for the folder that it leaves, but not for others, or one with no standard"
     with scenarios {
-  with_project(() => {
+  with_command(() => {
     (hidden, to, waits) = each(
       ("x=-0", "b", true),
       ("x=-0", "n", true),
@@ -839,7 +873,7 @@ test "so it does for the folder that it leaves, but not for others, or one with 
 }
 
 test "a doubtful move doesn't lose the gain of a folder that isn't involved" with scenarios {
-  with_project(() => {
+  with_command(() => {
     _ = check_tree("a/k.py=111 a/x.py=1 a/y.py=11 z/z.py=100000")
     moves = """
       Moved: a/x.py to b/x.py
@@ -878,7 +912,7 @@ test "a doubtful move doesn't lose the gain of a folder that isn't involved" wit
 }
 
 test "nor does deleting a covered file while adding a document" with scenarios {
-  with_project(() => {
+  with_command(() => {
     _ = check_tree("a/x.py=11 a/y.py=0 z/z.py=10")
     expect check_tree("a/y.py=0 docs/new.md z/z.py=111").exit_code == 1
 
@@ -889,7 +923,7 @@ test "nor does deleting a covered file while adding a document" with scenarios {
 }
 
 test "after a doubtful move, a new file that loses its report is missing" with scenarios {
-  with_project(() => {
+  with_command(() => {
     _ = check_tree("a/old.py=10 a/x.py=1110")
     judged = """
       If a file that's no longer listed has moved, pass --moved OLD=NEW.
@@ -911,7 +945,7 @@ test "after a doubtful move, a new file that loses its report is missing" with s
 }
 
 test "after a doubtful move, a file that grew and loses its report keeps its size" with scenarios {
-  with_project(() => {
+  with_command(() => {
     _ = check_tree("a/x.py=1110 a/y.py=00 a/old.py=00")
     failed = check_tree("a/x.py=1110 a/y.py=0000000000 README.md")
     expect check_tree("a/x.py=1110 a/y.py README.md").stdout
@@ -922,7 +956,7 @@ test "after a doubtful move, a file that grew and loses its report keeps its siz
 
 test "a size that a doubtful run measured outlasts a move, an exclusion or the end of the doubt"
     with scenarios {
-  with_project(() => {
+  with_command(() => {
     _ = check_tree("a/old.py=10 a/x.py=1110")
     _ = check_tree("a/x.py=1110 n/new.py=000")
     (files, options) = each(
@@ -938,7 +972,7 @@ test "a size that a doubtful run measured outlasts a move, an exclusion or the e
 }
 
 test "an incomplete run shows a gain as not raised, and a dry run as improved" with scenarios {
-  with_project(() => {
+  with_shop(() => {
     _ = check("linux.xml")
     options = each("", "--dry-run", "--accept")
     row = "cart    75.00% (3/4)  50.00% (2/4)"
@@ -958,7 +992,7 @@ fn saved_deletions() -> Text {
 
 test "the baseline names folders in a file's past only while their last good runs differ"
     with scenarios {
-  with_project(() => {
+  with_command(() => {
     _ = check_tree("a/b/x.py=10 a/y.py=11 a/old.py=1 z/z.py=11")
     expect saved_past("a/b/x.py") == `"1/2"`
     expect check_tree("a/b/x.py=11 a/y.py=00 z/z.py=11").exit_code == 1
@@ -973,7 +1007,7 @@ test "the baseline names folders in a file's past only while their last good run
 
 test "a run that changes no standard and no size is saved only if a last good run's counts change"
     with scenarios {
-  with_project(() => {
+  with_command(() => {
     _ = check_tree("a/x.py=110 a/y.py=100 z/z.py=1")
     (files, ending) = each(
       ("a/x.py=011 a/y.py=001 z/z.py=1", "The baseline is unchanged.\n"),
@@ -988,7 +1022,7 @@ test "a run that changes no standard and no size is saved only if a last good ru
 
 test "a last good run that every folder shares adds at most half to the baseline, at any depth"
     with scenarios {
-  with_project(() => {
+  with_command(() => {
     (depth, per_folder) = each((0, 1), (1, 60), (30, 1), (30, 60))
     names = List.filled_by(60, at => "{at / per_folder}/".repeat(depth) + "{at}")
     _ = check_tree(names.map(name => "{name}=1111111111").join(" "))
@@ -1003,7 +1037,7 @@ test "a last good run that every folder shares adds at most half to the baseline
 }
 
 test "--explain compares each slipped folder with its own last good run" with scenarios {
-  with_project(() => {
+  with_command(() => {
     skip = "-".repeat(10)
     expect check_tree("a/k.py=10 a/x.py=11-11-11 a/y.py=1000 z/z.py={skip}1000") == CommandResult {
       stdout: """
@@ -1058,7 +1092,7 @@ test "--explain compares each slipped folder with its own last good run" with sc
 }
 
 test "--explain names missing, deleted, shrunken and moved files, in a dry run too" with scenarios {
-  with_project(() => {
+  with_command(() => {
     skip = "-".repeat(10)
     untested = "a/k.py={skip}{skip}{"0".repeat(14)}"
     expect check_tree(
@@ -1109,7 +1143,7 @@ test "--explain names missing, deleted, shrunken and moved files, in a dry run t
 
 test "an older baseline has no counts to compare, and an incomplete run explains nothing"
     with scenarios {
-  with_project(() => {
+  with_command(() => {
     older = """
       \{"standards": \{".": \{"covered": 2, "lines": 2}, "a": \{"covered": 2, "lines": 2}},
       "files": \{"a/x.py": \{"lines": 2, "fingerprint": "0f585dd518ed0644"}}, "unmeasured": []}
@@ -1143,16 +1177,8 @@ test "an older baseline has no counts to compare, and an incomplete run explains
   })
 }
 
-// Returns what a run with --explain prints between the table and the verdict.
-fn explained(files: Str, options: Str = "") -> List<Text> {
-  output = check_tree(files, "--explain {options}").stdout
-  output.lines().filter(is_explanation).map(line => "{line}")
-}
-
-fn is_explanation(line: Str) -> Bool { line.starts_with("  ") or line.contains(" needs ") }
-
 test "losses aren't rounded, and ties go in byte order" with scenarios {
-  with_project(() => {
+  with_command(() => {
     _ = check_tree("even=10 kept=0000 old=1111")
     expect explained("a/x=0 a-b=0 Z=0 even=1100 kept=0000 new=100000 odd=10000") == [
       ". needs 7 more covered lines.",
@@ -1167,7 +1193,7 @@ test "losses aren't rounded, and ties go in byte order" with scenarios {
 }
 
 test "a file is listed again under a folder that compares it with another run" with scenarios {
-  with_project(() => {
+  with_command(() => {
     _ = check_tree("a/x=1100 z/z=1111")
     expect check_tree("a/x=1110 z/z=0000").exit_code == 1
     expect explained("a/x=1000 z/z=1111") == [
@@ -1180,7 +1206,7 @@ test "a file is listed again under a folder that compares it with another run" w
 }
 
 test "a file stays the same file as it moves twice, is deleted and comes back" with scenarios {
-  with_project(() => {
+  with_command(() => {
     _ = check_tree("a/k=0 a/x=111")
     _ = check_tree("a/k=0 b/x=110")
     _ = check_tree("a/k=0 a/y=110")
@@ -1191,7 +1217,7 @@ test "a file stays the same file as it moves twice, is deleted and comes back" w
 
 test "a folder that was emptied is compared with its last good run when it comes back"
     with scenarios {
-  with_project(() => {
+  with_command(() => {
     _ = check_tree("a/x=111 a/y=0000 z/z=00")
     expect check_tree("b/x=111 b/y=0000 z/z=00").exit_code == 0
     expect explained("a/n=0 b/x=111 b/y=0000 z/z=11") == [
@@ -1204,7 +1230,7 @@ test "a folder that was emptied is compared with its last good run when it comes
 
 test "a run that passes or is accepted explains nothing, and the next starts from it"
     with scenarios {
-  with_project(() => {
+  with_command(() => {
     expect explained("x=111") == [] and explained("x=110", "--accept") == []
     expect explained("x=100")
       == [". needs 1 more covered line.", "  x: 1/3, was 2/3; not covered: 2-3"]
@@ -1213,7 +1239,7 @@ test "a run that passes or is accepted explains nothing, and the next starts fro
 
 test "counts that don't add up to a standard aren't compared, until the folder's next good run"
     with scenarios {
-  with_project(() => {
+  with_command(() => {
     _ = check_tree("a/x=110 z/z=11")
     saved = read_file("base.json") else panic("the first run saves a baseline")
     write_file("base.json", saved.replace(`"2/3"`, each(`"1/3"`, "null")))
@@ -1227,7 +1253,7 @@ test "counts that don't add up to a standard aren't compared, until the folder's
 }
 
 test "--explain changes no other output, no exit code and nothing that's saved" with scenarios {
-  with_project(() => {
+  with_command(() => {
     _ = check_tree("a/x=110 z/z=10")
     before = read_file("base.json") else panic("the first run saves a baseline")
     files = each("a/x=111 z/z=10", "a/x=000 z/z=11", "b/y=0000 z/z=11", "a/x z/z")
@@ -1244,7 +1270,7 @@ test "--explain changes no other output, no exit code and nothing that's saved" 
 }
 
 test "an excluded folder counts toward nothing, until a run doesn't exclude it" with scenarios {
-  with_project(() => {
+  with_command(() => {
     expect check_tree(
       "a/x.py=1110 a/gen/m.py=1 general/k.py=10 gen/g.py=000000 gen/deep/h.py=100",
       "--exclude gen",
@@ -1300,7 +1326,7 @@ test "an excluded folder counts toward nothing, until a run doesn't exclude it" 
 }
 
 test "excluding well-tested code is a slip, and its folder keeps its last good run" with scenarios {
-  with_project(() => {
+  with_command(() => {
     expect check_tree("a/x.py=1000 gen/g.py=10 vendor/v.py=1111") == CommandResult {
       stdout: """
         Folder       Coverage  Standard  Result
@@ -1349,7 +1375,7 @@ test "excluding well-tested code is a slip, and its folder keeps its last good r
 }
 
 test "a run that measures only excluded files is incomplete" with scenarios {
-  with_project(() => {
+  with_command(() => {
     expect check_tree("gen/g.py=10 a/x.py", "--exclude gen") == CommandResult {
       exit_code: 3,
       stdout: """
@@ -1362,7 +1388,7 @@ test "a run that measures only excluded files is incomplete" with scenarios {
 }
 
 test "--exclude refuses what isn't a folder inside the project" with scenarios {
-  with_project(() => {
+  with_command(() => {
     (folder, reason) = each(
       ("gen/..", "is the top of the project"),
       ("./a/x.py", "is a listed file, not a folder"),
@@ -1376,7 +1402,7 @@ test "--exclude refuses what isn't a folder inside the project" with scenarios {
 }
 
 test "regenerating excluded files, or losing their report, changes nothing" with scenarios {
-  with_project(() => {
+  with_command(() => {
     _ = check_tree("a/x=10 gen/g=0000", each("", "--exclude gen"))
     _ = check_tree("a/x=10 gen/g=0000", "--exclude gen")
     expect check_tree("a/x=10 {each("gen/g=110", "gen/g=", "gen/g")}", "--exclude gen")
@@ -1393,7 +1419,7 @@ test "regenerating excluded files, or losing their report, changes nothing" with
 }
 
 test "an excluded folder keeps its standard and its files' sizes until --accept" with scenarios {
-  with_project(() => {
+  with_command(() => {
     _ = check_tree("a/x=11 gen/g=10")
     _ = check_tree("a/x=11 gen/g=111", "--exclude gen")
     expect explained("a/x=11 gen/g") == [
@@ -1410,7 +1436,7 @@ test "an excluded folder keeps its standard and its files' sizes until --accept"
 
 test "a path that could mean an excluded file is ambiguous, and only the others hold folders back"
     with scenarios {
-  with_project(() => {
+  with_command(() => {
     files = "a/gen/i=0 a/gen/p/i=0 a/gen/x=0 b/x=1"
     _ = check_tree("a/k=0000 {files}", each("", "--exclude a/gen"))
     _ = check_tree("a/k=1000 {files}", "--exclude a/gen")
@@ -1442,12 +1468,9 @@ test "a path that could mean an excluded file is ambiguous, and only the others 
   })
 }
 
-// Returns what a run prints above its table.
-fn notes_of(outcome: CommandResult) -> Text { "{outcome.stdout.cut_text("Folder ").0}" }
-
 test "excluded files that are deleted or renamed get no note, and make no slip doubtful"
     with scenarios {
-  with_project(() => {
+  with_command(() => {
     _ = check_tree("a/x=11 z/z=00 gen/g=000 gen/h=0000", each("", "--exclude gen"))
     _ = check_tree("a/x=11 z/z=00 gen/g=000 gen/h=0000", "--exclude gen")
     regenerated = each("", "gen/n=0", "gen/p/g=000 gen/p/h=0000", "gen/p/g gen/n")
@@ -1468,7 +1491,7 @@ test "excluded files that are deleted or renamed get no note, and make no slip d
 }
 
 test "a doubtful move doesn't hold a folder back for the excluded files below it" with scenarios {
-  with_project(() => {
+  with_command(() => {
     _ = check_tree("a/x=11 a/y=0 z/z=00 z/gen/g=0", "--exclude z/gen")
     regenerated = each("z/gen/g=0", "z/gen/h=0")
     outcome = check_tree("a/y=0 b/n=000 z/z=11 {regenerated}", "--exclude z/gen")
@@ -1477,7 +1500,7 @@ test "a doubtful move doesn't hold a folder back for the excluded files below it
 }
 
 test "moving a file into an excluded folder is a deletion, with no doubt about it" with scenarios {
-  with_project(() => {
+  with_command(() => {
     _ = check_tree("a/x=111 a/y=10")
     (arrived, options) = each(("gen/x=111", ""), ("gen/n=1111", ""), ("gen/n", "--moved a/x=gen/n"))
     outcome = check_tree("{arrived} a/y=10", "--exclude gen {options}")
@@ -1495,7 +1518,7 @@ test "moving a file into an excluded folder is a deletion, with no doubt about i
 }
 
 test "an untested file that moves into an excluded folder is left out at once" with scenarios {
-  with_project(() => {
+  with_command(() => {
     _ = check_tree("a/x=000 a/y=10")
     outcome = check_tree("gen/x=000 a/y=10", "--exclude gen")
     expect outcome.exit_code == 0 and notes_of(outcome) == "No longer listed: a/x\n"
@@ -1504,7 +1527,7 @@ test "an untested file that moves into an excluded folder is left out at once" w
 }
 
 test "a file that leaves an excluded folder is a new one" with scenarios {
-  with_project(() => {
+  with_command(() => {
     _ = check_tree("a/x=11 gen/g=000", each("", "--exclude gen"))
     _ = check_tree("a/x=11 gen/g=000", "--exclude gen")
     outcome = check_tree("a/x=11 a/g=000", "--exclude gen {each("", "--moved gen/g=a/g")}")
@@ -1515,7 +1538,7 @@ test "a file that leaves an excluded folder is a new one" with scenarios {
 
 test "a move within an excluded folder is a deletion and a new file to the next run that judges it"
     with scenarios {
-  with_project(() => {
+  with_command(() => {
     _ = check_tree("a/x=10 gen/p/g=111 gen/p/h=000")
     expect notes_of(check_tree("a/x=10 gen/q/g=111 gen/p/h=000", "--exclude gen")) == ""
     outcome = check("tree.xml")
@@ -1525,7 +1548,7 @@ test "a move within an excluded folder is a deletion and a new file to the next 
 }
 
 test "a waiting file counts nowhere while it lies in an excluded folder" with scenarios {
-  with_project(() => {
+  with_command(() => {
     _ = check_tree("a/x=111 a/y=10")
     _ = check_tree("gen/x=111 a/y=10")
     outcome = check("--exclude gen tree.xml")
@@ -1539,7 +1562,7 @@ test "a waiting file counts nowhere while it lies in an excluded folder" with sc
 }
 
 test "a waiting file counts where it lies if only its old folder is excluded" with scenarios {
-  with_project(() => {
+  with_command(() => {
     _ = check_tree("a/x=11 b/y=1 gen/g=000")
     _ = check_tree("a/x=11 b/y=1 a/g=000")
     outcome = check("--exclude gen tree.xml")
@@ -1557,7 +1580,7 @@ test "a waiting file counts where it lies if only its old folder is excluded" wi
 
 test "a deleted file isn't taken to have moved to an excluded twin that was always there"
     with scenarios {
-  with_project(() => {
+  with_command(() => {
     _ = check_tree("a/x=10 a/y=10 gen/x=00", "--exclude gen")
     outcome = check_tree("a/y=10 gen/x=00", "--exclude gen")
     expect outcome.exit_code == 0 and notes_of(outcome) == "No longer listed: a/x\n"
@@ -1565,7 +1588,7 @@ test "a deleted file isn't taken to have moved to an excluded twin that was alwa
 }
 
 test "an excluded twin that comes or goes doesn't tie with a move" with scenarios {
-  with_project(() => {
+  with_command(() => {
     (earlier, later) = each(("gen/x=00", ""), ("", "gen/x=00"))
     _ = check_tree("a/x=11 a/y=0 {earlier}")
     outcome = check_tree("b/x=11 a/y=0 {later}", "--exclude gen")
@@ -1575,7 +1598,7 @@ test "an excluded twin that comes or goes doesn't tie with a move" with scenario
 }
 
 test "regenerating an excluded folder takes no new file out of the totals" with scenarios {
-  with_project(() => {
+  with_command(() => {
     _ = check_tree("a/x.py=1111 gen/g.py=111")
     options = each("", "--moved gen/g.py=a/new.py")
     expect check_tree("a/new.py=000 a/x.py=1111 gen/h.py=11111", "--exclude gen {options}")
@@ -1593,7 +1616,7 @@ test "regenerating an excluded folder takes no new file out of the totals" with 
 }
 
 test "an excluded file doesn't stand in for one that was deleted" with scenarios {
-  with_project(() => {
+  with_command(() => {
     _ = check_tree("a/util.py=00 a/x.py=1111")
     options = each("", "--moved a/util.py=gen/util.py")
     expect check_tree("a/x.py=1100 gen/util.py={"1".repeat(20)}", "--exclude gen {options}")
@@ -1612,7 +1635,7 @@ test "an excluded file doesn't stand in for one that was deleted" with scenarios
 }
 
 test "an excluded folder can be renamed, and excluded by its new name" with scenarios {
-  with_project(() => {
+  with_command(() => {
     _ = check_tree("a/y.py=1111 vendor/x.py=1000")
     _ = check("--exclude vendor tree.xml")
     expect check_tree("a/y.py=1111 third/x.py=1000", "--exclude third") == CommandResult {
@@ -1628,14 +1651,9 @@ test "an excluded folder can be renamed, and excluded by its new name" with scen
   })
 }
 
-// Runs with the file list on standard input.
-fn check_piped(list: Str, arguments: Str) -> CommandResult {
-  run_command("--files - --baseline base.json {arguments}", input: list)
-}
-
 test "all three formats are united, --accept lowers the result, and a rejection raises nothing"
     with scenarios {
-  with_project(() => {
+  with_command(() => {
     clover = """
       <coverage><project><package name="web"><file name="sum.js" path="/ci/web/sum.js">
         <line num="1" type="method" count="1"/>
@@ -1704,7 +1722,7 @@ test "all three formats are united, --accept lowers the result, and a rejection 
 }
 
 test "roots tell namesakes apart, and shut out a library's" with scenarios {
-  with_project(() => {
+  with_command(() => {
     write_file("one.xml", report("/ci/util.py=10 /app/util.py=110 /usr/lib/x/util.py=11"))
     expect check_piped("api/util.py\nutil.py\n", "--root /ci --root /app=api one.xml")
       == CommandResult {
@@ -1722,7 +1740,7 @@ test "roots tell namesakes apart, and shut out a library's" with scenarios {
 
 test "a move that a saved baseline has waiting settles once both folders can do without it"
     with scenarios {
-  with_project(() => {
+  with_command(() => {
     saved = """
       \{"standards": \{
         ".": \{"covered": 7, "lines": 9},
@@ -1750,7 +1768,7 @@ test "a move that a saved baseline has waiting settles once both folders can do 
 
 test "a file that a saved baseline counts in an excluded folder counts where it lies"
     with scenarios {
-  with_project(() => {
+  with_command(() => {
     saved = """
       \{"standards": \{
         ".": \{"covered": 2, "lines": 5},
@@ -1777,7 +1795,7 @@ test "a file that a saved baseline counts in an excluded folder counts where it 
 
 test "a new file that a doubtful move left pending keeps its size as it moves and loses its report"
     with scenarios {
-  with_project(() => {
+  with_command(() => {
     saved = """
       \{"standards": \{
         ".": \{"covered": 4, "lines": 6},
@@ -1809,7 +1827,7 @@ test "a new file that a doubtful move left pending keeps its size as it moves an
 
 test "--accept prints nothing for a baseline with a merge conflict, and leaves it as it was"
     with scenarios {
-  with_project(() => {
+  with_command(() => {
     damaged = """
       <<<<<<< HEAD
       \{"standards": \{".": \{"covered": 2, "lines": 2}, "a": \{"covered": 2, "lines": 2}},
@@ -1884,12 +1902,6 @@ fn Model.after(self, rows: [(Written, Hits)]) -> (Model, Map<Text, (Int, Int)>, 
   (next, totals, has_slipped)
 }
 
-// Reads each folder's "(covered/lines)" from the printed table.
-fn printed_totals(output: Str) -> Map<Text, Text> {
-  rows = output.lines().map(line => line.words().map(word => "{word}"))
-  Map.of(rows.filter(row => model_folders.has(row[0])), row => (row[0], row[2]))
-}
-
 // What the table should say of a folder, given its standard before the run and after it.
 fn expected_result(total: (Int, Int), before: (Int, Int)?, after: (Int, Int)?) -> Str {
   standard = before else return "new"
@@ -1898,14 +1910,9 @@ fn expected_result(total: (Int, Int), before: (Int, Int)?, after: (Int, Int)?) -
   if gain == 0 { "held" } else if after == total { "improved" } else { "not raised" }
 }
 
-fn saved_standards() -> Map<Text, (Int, Int)> {
-  saved = Baseline.decode(read_file("base.json")?.bytes)
-  Map.of_pairs(saved.standards.map((folder, share) => (folder, (share.covered, share.lines))))
-}
-
 test "each run's table, exit code and saved standards agree with a plain model" (rounds: Rounds)
     with scenarios {
-  with_project(() => {
+  with_command(() => {
     write_file("list", model_files.join("\n"))
     write_file("broken.xml", report("a/x.py=111 a/y.py=111 b/x.py=1x"))
     var model = Model {}
