@@ -465,7 +465,8 @@ test "a file that's added as its folder is renamed doesn't escape the standard" 
   })
 }
 
-test "that file counts in the old folder until the renaming settles" with scenarios {
+test "a file that's added as its folder is renamed counts in the old one until that settles"
+    with scenarios {
   with_command(() => {
     _ = check_tree("a/x.py=1111 z/y.py=0000")
     expect check_tree("b/n.py=000 b/x.py=1111 z/y.py=1111", "--moved a/x.py=b/x.py")
@@ -490,7 +491,8 @@ test "that file counts in the old folder until the renaming settles" with scenar
   })
 }
 
-test "a well-tested file that's added as its folder is renamed counts for it" with scenarios {
+test "a well-tested file that's added as its folder is renamed counts toward the old standard"
+    with scenarios {
   with_command(() => {
     _ = check_tree("a/x.py=1100")
     expect check_tree("b/x.py=1000 b/n.py=111") == CommandResult {
@@ -667,7 +669,8 @@ test "a deletion that's saved first isn't taken for a move" with scenarios {
   })
 }
 
-test "a tie fails the run, and saves only sizes, until the move is stated" with scenarios {
+test "a tie between two moves fails the run, and saves only sizes, until one is stated"
+    with scenarios {
   with_command(() => {
     _ = check_tree("a/x.js=11 a/y.js=0")
     tied = check_tree("b/x.js=11 c/x.js=11 a/y.js=0")
@@ -695,7 +698,8 @@ test "a deleted file isn't taken to have moved to a namesake that was always the
   })
 }
 
-test "such a namesake doesn't hide that a file moved and lost its report" with scenarios {
+test "a namesake that was always there doesn't hide that a file moved and lost its report"
+    with scenarios {
   with_command(() => {
     _ = check_tree("a/index.js=00 a/x.js=10 docs/index.js")
     expect check_tree("b/index.js a/x.js=10 docs/index.js") == CommandResult {
@@ -851,7 +855,7 @@ test "a move waits while an ambiguous path holds back the folder that it joins" 
   })
 }
 
-test "so it does for the folder that it leaves, but not for others, or one with no standard"
+test "a move waits just if ambiguity holds back a folder with a standard that it leaves or joins"
     with scenarios {
   with_command(() => {
     (hidden, to, waits) = each(
@@ -911,7 +915,8 @@ test "a doubtful move doesn't lose the gain of a folder that isn't involved" wit
   })
 }
 
-test "nor does deleting a covered file while adding a document" with scenarios {
+test "deleting a covered file while adding a document doesn't lose another folder's gain"
+    with scenarios {
   with_command(() => {
     _ = check_tree("a/x.py=11 a/y.py=0 z/z.py=10")
     expect check_tree("a/y.py=0 docs/new.md z/z.py=111").exit_code == 1
@@ -1177,7 +1182,7 @@ test "an older baseline has no counts to compare, and an incomplete run explains
   })
 }
 
-test "losses aren't rounded, and ties go in byte order" with scenarios {
+test "--explain doesn't round losses, and lists ties in byte order" with scenarios {
   with_command(() => {
     _ = check_tree("even=10 kept=0000 old=1111")
     expect explained("a/x=0 a-b=0 Z=0 even=1100 kept=0000 new=100000 odd=10000") == [
@@ -1192,7 +1197,8 @@ test "losses aren't rounded, and ties go in byte order" with scenarios {
   })
 }
 
-test "a file is listed again under a folder that compares it with another run" with scenarios {
+test "--explain lists a file again under a folder that compares it with another run"
+    with scenarios {
   with_command(() => {
     _ = check_tree("a/x=1100 z/z=1111")
     expect check_tree("a/x=1110 z/z=0000").exit_code == 1
@@ -1205,7 +1211,7 @@ test "a file is listed again under a folder that compares it with another run" w
   })
 }
 
-test "a file stays the same file as it moves twice, is deleted and comes back" with scenarios {
+test "--explain knows a file that moves twice, is deleted and comes back" with scenarios {
   with_command(() => {
     _ = check_tree("a/k=0 a/x=111")
     _ = check_tree("a/k=0 b/x=110")

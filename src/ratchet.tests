@@ -536,7 +536,7 @@ test "while files move, an ambiguous path makes no folder slip in the run that m
   expect_ambiguity_does_no_harm(fates, meant, hidden, moves_earlier)
 }
 
-test "that holds wherever a file goes, and whichever file the path means" {
+test "wherever a file moves, and whichever one an ambiguous path means, matching it causes no slip" {
   moves_earlier = each(false, true)
   for from in Folder.all {
     for to in Folder.all {
@@ -651,7 +651,7 @@ test "after a doubtful move has failed a run, --moved does what it would have th
   expect_same_as_first_time(story, stated)
 }
 
-test "that holds however the folders of a move that's still waiting have changed" {
+test "--moved does what it would have the first time, however a waiting move's folders have changed" {
   // z leaves a for c, and y stays, goes with it or goes to the top.
   expect_same_as_first_time(
     Story {
@@ -665,7 +665,7 @@ test "that holds however the folders of a move that's still waiting have changed
   )
 }
 
-test "that holds for a move onto a file that no report names, in a folder that improved" {
+test "--moved onto an unmeasured file in a folder that improved does what it would have at first" {
   (from, to) = (Place { folder: :a, name: :x }, Place { folder: :c, name: :y })
   untested = Source { is_long: false, covered: 0, mention: :measured }
   idle = Source { ..untested, mention: :absent }
@@ -790,7 +790,7 @@ test "moving files changes no verdict, unless they enter or leave the excluded f
     == in_place.slipped_count
 }
 
-test "with folders excluded too, --moved does what it would have the first time" (
+test "after a doubtful move with folders excluded, --moved does what it would have the first time" (
   story: Story,
   stated: List<(Place, Place)>,
   excluded: Set<Folder>,
@@ -984,17 +984,22 @@ test "each run's explanation agrees with a plain model, and with that of the run
   expect_explained_as_modeled(runs_of(crowd, commits))
 }
 
-test "so does that of a project whose files all move at once" (history: List<Tree>) {
+test "explanations agree with a plain model when a project's files all move at once" (
+  history: List<Tree>,
+) {
   expect_explained_as_modeled(history.map(tree => run_of(tree)))
 }
 
-test "so do those during and after a doubtful move" (story: Story, edits: Map<Name, Covered>) {
+test "explanations agree with a plain model during and after a doubtful move" (
+  story: Story,
+  edits: Map<Name, Covered>,
+) {
   later = Story { ..story, edits }.run(3)
   mended = Run { ..later, stated_moves: [("p/old", "r/new")] }
   expect_explained_as_modeled([story.run(1), story.run(2), story.run(3), later, mended])
 }
 
-test "so do those of runs that exclude one folder or another" (
+test "explanations agree with a plain model when runs exclude one folder or another" (
   crowd: Crowd,
   commits: List<(Commit, Set<Folder>)>,
 ) {

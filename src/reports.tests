@@ -145,7 +145,7 @@ test "no accepted report has a file's entry that goes unread" (branches: List<Ne
   expect_every_entry_read(each("coverage", "report"), branches.map(branch => copy branch[..]))
 }
 
-test "that holds for an entry under any two elements, in any part of each format" {
+test "an entry under any two elements, in any part of each format, is read or rejects the report" {
   (root, part) =
     each(("coverage", Element.packages), ("coverage", Element.project), ("report", Element.group))
   entry = each(Element.class, :file, :sourcefile)
@@ -201,7 +201,7 @@ table Child    | xml: Str                                         | origin: Orig
   results      | `<testsuite name="all"/>`                        | :other_tool
 }
 
-test "a <report> is rejected exactly when all of its content is another tool's, or a file's entry is" (
+test "a <report> is rejected just if all its content is another tool's, or an entry is out of place" (
   children: List<Child>,
 ) {
   origins = children.map(child => child.origin)
