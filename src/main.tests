@@ -6,7 +6,7 @@ import server/scenarios {
 
 // Makes a Cobertura report from "path=101 other=0", where each digit is the next line's count,
 // and "-" leaves a line out.
-fn report(files: Str) -> Text {
+pub fn report(files: Str) -> Text {
   var classes = ""
   for word in files.words() {
     (path, some(counts)) = word.cut('=') else panic("expected path=counts")
@@ -24,10 +24,10 @@ fn report(files: Str) -> Text {
 }
 
 // Runs the scene on a machine that has the command, and no files.
-fn with_command(scene: fn()) { scenarios.run(main, autostart: false, scene) }
+pub fn with_command(scene: fn()) { scenarios.run(main, autostart: false, scene) }
 
 // Runs the scene with the file list of a shop, and reports on its cart and tax folders.
-fn with_shop(scene: fn()) {
+pub fn with_shop(scene: fn()) {
   with_command(() => {
     write_file("list", "README.md\ncart/util.go\ncart/sum.go\ntax/util.go\n")
     write_file("linux.xml", report("/ci/cart/sum.go=1100 /ci/tax/util.go=10"))
@@ -38,22 +38,22 @@ fn with_shop(scene: fn()) {
 
 const inputs = "--files list --baseline base.json"
 
-fn check(arguments: Str) -> CommandResult { run_command("{inputs} {arguments}") }
+pub fn check(arguments: Str) -> CommandResult { run_command("{inputs} {arguments}") }
 
 // Runs on a project that has just these files. The report leaves out any that has no "=".
-fn check_tree(files: Str, options: Str = "") -> CommandResult {
+pub fn check_tree(files: Str, options: Str = "") -> CommandResult {
   write_file("list", files.words().map(word => word.cut('=').0).join("\n"))
   write_file("tree.xml", report(files.words().filter(word => word.has('=')).join(" ")))
   check("{options} tree.xml")
 }
 
 // Runs with the file list on standard input.
-fn check_piped(list: Str, arguments: Str) -> CommandResult {
+pub fn check_piped(list: Str, arguments: Str) -> CommandResult {
   run_command("--files - --baseline base.json {arguments}", input: list)
 }
 
 // Returns what a run prints above its table.
-fn notes_of(outcome: CommandResult) -> Text { "{outcome.stdout.cut_text("Folder ").0}" }
+pub fn notes_of(outcome: CommandResult) -> Text { "{outcome.stdout.cut_text("Folder ").0}" }
 
 // Reads each folder's "(covered/lines)" from the printed table.
 fn printed_totals(output: Str) -> Map<Text, Text> {
@@ -73,217 +73,6 @@ fn explained(files: Str, options: Str = "") -> List<Text> {
 }
 
 fn is_explanation(line: Str) -> Bool { line.starts_with("  ") or line.contains(" needs ") }
-
-test "reports from two machines are united, however often they're given" with scenarios {
-  with_shop(() => {
-    reports = each("linux.xml windows.xml", "windows.xml linux.xml linux.xml windows.xml")
-    expect check(reports) == CommandResult {
-      stdout: """
-        Folder      Coverage  Standard  Result
-        .       66.66% (4/6)         -  new
-        cart    75.00% (3/4)         -  new
-        tax     50.00% (1/2)         -  new
-        PASS: no folder is below its standard. Started a new baseline.
-
-        """,
-    }
-  })
-}
-
-test "ambiguous and unknown paths are reported, and count for nothing" with scenarios {
-  with_shop(() => {
-    write_file("odd.xml", report("util.go=11 /go/fmt/print.go=1 util.go=1 a&#10;PASS=1"))
-    alone = check("--dry-run linux.xml").stdout
-    expect check("--dry-run linux.xml odd.xml") == CommandResult {
-      stdout: """
-        Ambiguous in odd.xml: util.go could mean cart/util.go or tax/util.go
-        Unmatched in odd.xml: /go/fmt/print.go isn't in the file list
-        Unmatched in odd.xml: a\u{fffd}PASS isn't in the file list
-        {alone}
-        """,
-    }
-  })
-}
-
-test "--root settles an ambiguous path" with scenarios {
-  with_command(() => {
-    write_file("list", "cart/util.go\ncart/sum.go\ntax/util.go\n")
-    write_file("odd.xml", report("util.go=11"))
-    expect check("--root .=tax odd.xml").stdout.contains("tax     100.00% (2/2)")
-    expect check("--root /ci=.. odd.xml") == CommandResult {
-      exit_code: 2,
-      stderr: "ratchet: --root: /ci=.. names a folder outside the project\n",
-    }
-  })
-}
-
-test "with --root ., a path that leaves the project covers none of its files" with scenarios {
-  with_command(() => {
-    write_file("list", "cart/util.go\ncart/sum.go\ntax/util.go\n")
-    write_file("odd.xml", report("cart/sum.go=0000 ../other/cart/sum.go=1111"))
-    expect check("--root . odd.xml") == CommandResult {
-      stdout: """
-        Unmatched in odd.xml: ../other/cart/sum.go isn't in the file list
-        Folder     Coverage  Standard  Result
-        .       0.00% (0/4)         -  new
-        cart    0.00% (0/4)         -  new
-        PASS: no folder is below its standard. Started a new baseline.
-
-        """,
-    }
-  })
-}
-
-test "a Windows long path is under its root, in a report, a source or --root" with scenarios {
-  with_command(() => {
-    write_file("list", "a/x.py\nb/x.py\nc/x.py\n")
-    write_file("one.xml", report(`\\?\C:\w\a\x.py=10 D:\v\c\x.py=1`))
-    sources = `<sources><source>\\?\UNC\server\share</source></sources>`
-    write_file("two.xml", report(`b\x.py=110`).replace("<packages>", "{sources}<packages>"))
-    expect check(`--root 'C:\w' --root '\\?\D:\v' --root '\\server\share' one.xml two.xml`)
-      == CommandResult {
-        stdout: """
-          Folder       Coverage  Standard  Result
-          .        66.66% (4/6)         -  new
-          a        50.00% (1/2)         -  new
-          b        66.66% (2/3)         -  new
-          c       100.00% (1/1)         -  new
-          PASS: no folder is below its standard. Started a new baseline.
-
-          """,
-      }
-  })
-}
-
-test "a count in another namespace doesn't cover a line" with scenarios {
-  with_command(() => {
-    write_file("list", "a/x.py\n")
-    write_file("one.xml", report("a/x.py=10").replace("'0'", "'0' xmlns:o='urn:o' o:hits='5'"))
-    expect check("one.xml") == CommandResult {
-      stdout: """
-        Folder      Coverage  Standard  Result
-        .       50.00% (1/2)         -  new
-        a       50.00% (1/2)         -  new
-        PASS: no folder is below its standard. Started a new baseline.
-
-        """,
-    }
-  })
-}
-
-test "no line of a rejected report counts" with scenarios {
-  with_shop(() => {
-    write_file("bad.xml", report("cart/sum.go=1111 tax/util.go=1x"))
-    outcome = check("bad.xml linux.xml lost.xml")
-    expect outcome == CommandResult {
-      exit_code: 3,
-      stdout: """
-        Rejected bad.xml: tax/util.go: line 2: "x" isn't a count
-        Rejected lost.xml: no such file or folder
-        Folder      Coverage  Standard  Result
-        .       50.00% (3/6)         -  new
-        cart    50.00% (2/4)         -  new
-        tax     50.00% (1/2)         -  new
-        INCOMPLETE: 2 reports were rejected. The baseline wasn't saved.
-
-        """,
-    }
-  })
-}
-
-test "another tool's report isn't taken for an empty one of JaCoCo's" with scenarios {
-  with_shop(() => {
-    emma = """
-      <report>
-        <stats><srclines value="4"/></stats>
-        <data><all name="all classes"><package name="cart"><srcfile name="util.go">
-          <coverage type="line, %" value="0% (0/4)"/>
-        </srcfile></package></all></data>
-      </report>
-      """
-    write_file("emma.xml", emma)
-    outcome = check("linux.xml emma.xml")
-    expect outcome.exit_code == 3 and read_file("base.json") is none
-    expect outcome.stdout.starts_with(
-      "Rejected emma.xml: it isn't a Cobertura, Clover or JaCoCo report\n"
-    )
-  })
-}
-
-test "a listed file counts even if Clover puts it among the test sources" with scenarios {
-  with_command(() => {
-    write_file("list", "cart/util.go\ncart/sum.go\ntax/util.go\n")
-    clover = """
-      <coverage>
-        <project><file name="cart/sum.go"><line num="1" type="stmt" count="0"/></file></project>
-        <testproject>
-          <file name="cart/util.go"><line num="1" type="stmt" count="1"/></file>
-        </testproject>
-      </coverage>
-      """
-    write_file("clover.xml", clover)
-    expect check("clover.xml").stdout.contains("cart    50.00% (1/2)")
-  })
-}
-
-test "a Cobertura class counts with or without a package or classes around it" with scenarios {
-  with_command(() => {
-    _ = check_tree("a/x.js=11")
-    write_file("list", "a/m.js\na/n.js\na/p.js\na/x.js\n")
-    bare = """
-      <coverage><packages>
-        <class filename="a/n.js"><lines>
-          <line number="1" hits="0"/><line number="2" hits="0"/><line number="3" hits="0"/>
-        </lines></class>
-        <package><class filename="a/m.js"><lines>
-          <line number="1" hits="1"/><line number="2" hits="0"/>
-        </lines></class></package>
-        <classes><class filename="a/p.js"><lines>
-          <line number="1" hits="0"/><line number="2" hits="1"/>
-        </lines></class></classes>
-      </packages></coverage>
-      """
-    write_file("bare.xml", bare)
-    expect check("tree.xml bare.xml") == CommandResult {
-      exit_code: 1,
-      stdout: """
-        Folder      Coverage       Standard  Result
-        .       44.44% (4/9)  100.00% (2/2)  SLIPPED
-        a       44.44% (4/9)  100.00% (2/2)  SLIPPED
-        FAIL: 2 folders slipped. Updated the baseline.
-
-        """,
-    }
-  })
-}
-
-test "a report with a package inside another is rejected" with scenarios {
-  with_shop(() => {
-    (start, entry, end) = each(
-      ("<coverage><project>", `<file name="cart/util.go"/>`, "</project></coverage>"),
-      ("<report>", `<sourcefile name="cart/util.go"/>`, "</report>"),
-      ("<coverage><packages>", `<class filename="cart/util.go"/>`, "</packages></coverage>"),
-    )
-    write_file("odd.xml", "{start}<package><package>{entry}</package></package>{end}")
-    outcome = check("linux.xml odd.xml")
-    expect outcome.exit_code == 3 and read_file("base.json") is none
-    expect notes_of(outcome) == "Rejected odd.xml: it has a file's entry out of place\n"
-  })
-}
-
-test "the file list may be piped in, and a bad one stops the run" with scenarios {
-  with_shop(() => {
-    expect run_command("--files - --baseline b windows.xml", input: "cart/sum.go").stdout
-      .contains("2/4")
-    expect run_command("--files - --baseline b windows.xml", input: "/cart/sum.go")
-      == CommandResult {
-        exit_code: 2,
-        stderr: "ratchet: can't read the file list: \"/cart/sum.go\" isn't a path from the top of the project\n",
-      }
-
-    expect check("").exit_code == 2
-  })
-}
 
 test "one folder slips while another's standard is raised" with scenarios {
   with_shop(() => {
@@ -1654,93 +1443,6 @@ test "an excluded folder can be renamed, and excluded by its new name" with scen
 
         """,
     }
-  })
-}
-
-test "all three formats are united, --accept lowers the result, and a rejection raises nothing"
-    with scenarios {
-  with_command(() => {
-    clover = """
-      <coverage><project><package name="web"><file name="sum.js" path="/ci/web/sum.js">
-        <line num="1" type="method" count="1"/>
-        <line num="2" type="stmt" count="3"/>
-        <line num="3" type="cond" truecount="0" falsecount="2"/>
-        <line num="4" type="stmt" count="0"/>
-        <line num="5" type="stmt" count="0"/>
-      </file></package></project></coverage>
-      """
-    jacoco = """
-      <report name="shop"><group name="core"><package name="com/shop"><sourcefile name="Cart.java">
-        <line nr="3" mi="1" ci="4"/><line nr="5" mi="2" ci="0"/>
-      </sourcefile></package></group></report>
-      """
-    nested = """
-      <report name="shop"><package name="com"><package name="com/shop"><sourcefile name="Cart.java">
-        <line nr="5" mi="0" ci="2"/>
-      </sourcefile></package></package></report>
-      """
-    write_file("clover.xml", clover)
-    write_file("jacoco.xml", jacoco)
-    write_file("nested.xml", nested)
-    write_file("windows.xml", report(`D:\w\web\sum.js=-0-1`))
-    list = "README.md\0core/com/shop/Cart.java\0web/sum.js\0"
-    expect check_piped(list, "clover.xml jacoco.xml windows.xml clover.xml") == CommandResult {
-      stdout: """
-        Folder             Coverage  Standard  Result
-        .              66.66% (4/6)         -  new
-        core           50.00% (1/2)         -  new
-        core/com       50.00% (1/2)         -  new
-        core/com/shop  50.00% (1/2)         -  new
-        web            75.00% (3/4)         -  new
-        PASS: no folder is below its standard. Started a new baseline.
-
-        """,
-    }
-
-    expect check_piped(list, "--accept clover.xml jacoco.xml") == CommandResult {
-      stdout: """
-        Folder             Coverage      Standard  Result
-        .              50.00% (3/6)  66.66% (4/6)  SLIPPED
-        core           50.00% (1/2)  50.00% (1/2)  held
-        core/com       50.00% (1/2)  50.00% (1/2)  held
-        core/com/shop  50.00% (1/2)  50.00% (1/2)  held
-        web            50.00% (2/4)  75.00% (3/4)  SLIPPED
-        ACCEPTED: 2 folders slipped. Updated the baseline.
-
-        """,
-    }
-
-    expect check_piped(list, "clover.xml jacoco.xml windows.xml nested.xml") == CommandResult {
-      exit_code: 3,
-      stdout: """
-        Rejected nested.xml: it has a file's entry out of place
-        Folder             Coverage      Standard  Result
-        .              66.66% (4/6)  50.00% (3/6)  not raised
-        core           50.00% (1/2)  50.00% (1/2)  held
-        core/com       50.00% (1/2)  50.00% (1/2)  held
-        core/com/shop  50.00% (1/2)  50.00% (1/2)  held
-        web            75.00% (3/4)  50.00% (2/4)  not raised
-        INCOMPLETE: 1 report was rejected. The baseline wasn't saved.
-
-        """,
-    }
-  })
-}
-
-test "roots tell namesakes apart, and shut out a library's" with scenarios {
-  with_command(() => {
-    write_file("one.xml", report("/ci/util.py=10 /app/util.py=110 /usr/lib/x/util.py=11"))
-    expect check_piped("api/util.py\nutil.py\n", "--root /ci --root /app=api one.xml")
-      == CommandResult {
-        stdout: """
-          Unmatched in one.xml: /usr/lib/x/util.py isn't in the file list
-          Folder      Coverage  Standard  Result
-          .       60.00% (3/5)         -  new
-          api     66.66% (2/3)         -  new
-          PASS: no folder is below its standard. Started a new baseline.
-
-          """,
-      }
   })
 }
 
