@@ -1,8 +1,6 @@
 // These tests run the real main on a simulated machine, with the real Go code.
 import json
-import server/scenarios {
-  CommandResult, check_all_or_nothing, check_concurrent, read_file, run_command, write_file,
-}
+import server/scenarios { CommandResult, read_file, run_command, write_file }
 
 // Makes a Cobertura report from "path=101 other=0", where each digit is the next line's count,
 // and "-" leaves a line out.
@@ -36,7 +34,7 @@ pub fn with_shop(scene: fn()) {
   })
 }
 
-const inputs = "--files list --baseline base.json"
+pub const inputs = "--files list --baseline base.json"
 
 pub fn check(arguments: Str) -> CommandResult { run_command("{inputs} {arguments}") }
 
@@ -73,136 +71,6 @@ fn explained(files: Str, options: Str = "") -> List<Text> {
 }
 
 fn is_explanation(line: Str) -> Bool { line.starts_with("  ") or line.contains(" needs ") }
-
-test "one folder slips while another's standard is raised" with scenarios {
-  with_shop(() => {
-    _ = check("linux.xml")
-    write_file("next.xml", report("cart/sum.go=1110 tax/util.go=00"))
-    expect check("next.xml") == CommandResult {
-      exit_code: 1,
-      stdout: """
-        Folder      Coverage      Standard  Result
-        .       50.00% (3/6)  50.00% (3/6)  held
-        cart    75.00% (3/4)  50.00% (2/4)  improved
-        tax      0.00% (0/2)  50.00% (1/2)  SLIPPED
-        FAIL: 1 folder slipped. Updated the baseline.
-
-        """,
-    }
-
-    expect check("next.xml").stdout.ends_with("1 folder slipped. The baseline is unchanged.\n")
-    expect check("linux.xml").stdout.contains("cart    50.00% (2/4)  75.00% (3/4)  SLIPPED")
-    expect check("linux.xml windows.xml").exit_code == 0
-  })
-}
-
-test "a dry run or an incomplete one saves nothing" with scenarios {
-  with_shop(() => {
-    write_file("foreign.xml", report("other.go=1"))
-    if each(false, true) { _ = check("linux.xml") }
-    before = read_file("base.json")
-    expect check("--dry-run linux.xml windows.xml").exit_code == 0
-    expect check("linux.xml windows.xml lost.xml").exit_code == 3
-    expect check("--accept linux.xml windows.xml lost.xml").exit_code == 3
-    expect check("foreign.xml").exit_code == 3
-    expect read_file("base.json") == before
-  })
-}
-
-test "a damaged baseline stops the run, and is left alone" with scenarios {
-  with_shop(() => {
-    _ = check("linux.xml")
-    good = read_file("base.json") else panic("the first run saves a baseline")
-    damaged = each(
-      "",
-      `{}`,
-      "<<<<<<< HEAD\n{good}",
-      good.replace(`"covered": 3`, `"covered": 7`),
-      good.replace(`"tax": `, `"cart": `),
-      good.replace(`"2/4"`, `"5/4"`),
-      good.replace(`"2/4"`, `"2"`),
-      good.replace(`"2/4"`, `[{"from": "cart", "up_to": "tax", "counts": "2/4"}]`),
-      good.replace(`"standards"`, `"newer": 1, "standards"`),
-    )
-    write_file("base.json", damaged)
-    outcome = check(each("linux.xml", "--dry-run linux.xml", "--accept linux.xml"))
-    expect outcome.exit_code == 2
-      and outcome.stderr.starts_with("ratchet: can't use the baseline: ")
-    expect read_file("base.json") == damaged
-  })
-}
-
-test "a baseline that doesn't list the unmeasured files keeps its standards, and gains them"
-    with scenarios {
-  with_shop(() => {
-    write_file("base.json", `{"standards": {"tax": {"covered": 2, "lines": 2}}, "files": {}}`)
-    expect check("linux.xml").stdout.ends_with("1 folder slipped. Updated the baseline.\n")
-    saved = Baseline.decode(read_file("base.json")?.bytes)
-    expect saved.unmeasured == Set.of(["README.md", "cart/util.go"])
-  })
-}
-
-test "two runs at once keep each other's raises" with scenarios {
-  with_shop(() => {
-    if each(false, true) { _ = check("linux.xml") }
-    write_file("tax.xml", report("cart/sum.go=1100 tax/util.go=11"))
-    check_concurrent("{inputs} linux.xml windows.xml", "{inputs} tax.xml")
-  })
-}
-
-test "whatever fails, the baseline is the old one or the new one" with scenarios {
-  with_shop(() => {
-    _ = check("linux.xml")
-    check_all_or_nothing("{inputs} linux.xml windows.xml")
-  })
-}
-
-test "a file that's missing from the reports counts as not covered" with scenarios {
-  with_shop(() => {
-    _ = check("linux.xml")
-    expect check("windows.xml") == CommandResult {
-      exit_code: 1,
-      stdout: """
-        Missing from every report: tax/util.go, so its lines count as not covered
-        Folder      Coverage      Standard  Result
-        .       33.33% (2/6)  50.00% (3/6)  SLIPPED
-        cart    50.00% (2/4)  50.00% (2/4)  held
-        tax      0.00% (0/2)  50.00% (1/2)  SLIPPED
-        FAIL: 2 folders slipped. The baseline is unchanged.
-
-        """,
-    }
-  })
-}
-
-test "losing the report of an untested file raises nothing, and deleting the file does"
-    with scenarios {
-  with_shop(() => {
-    write_file("untested.xml", report("cart/util.go=0000"))
-    _ = check("linux.xml untested.xml")
-    expect check("linux.xml").stdout.ends_with("The baseline is unchanged.\n")
-    write_file("list", "cart/sum.go\ntax/util.go")
-    expect check("linux.xml").stdout.contains("cart    50.00% (2/4)   25.00% (2/8)  improved")
-  })
-}
-
-test "--accept lowers the baseline, and forgets files that are no longer measured" with scenarios {
-  with_shop(() => {
-    _ = check("linux.xml windows.xml")
-    accepted = check("--accept windows.xml")
-    expect accepted.exit_code == 0
-    expect accepted.stdout.ends_with("ACCEPTED: 2 folders slipped. Updated the baseline.\n")
-    expect check("windows.xml") == CommandResult {
-      stdout: """
-        Folder      Coverage      Standard  Result
-        .       50.00% (2/4)  50.00% (2/4)  held
-        cart    50.00% (2/4)  50.00% (2/4)  held
-        PASS: no folder is below its standard. The baseline is unchanged.
-
-        """,
-    }
-  })
-}
 
 test "a moved file counts in its old folder until both folders can do without that" with scenarios {
   with_command(() => {
@@ -390,34 +258,6 @@ test "a deletion alone doesn't hold back another folder's raise" with scenarios 
     _ = check_tree("a/x.go=11 a/y.go=0 b/w.go=0 {others}")
     expect check_tree("a/y.go=0 b/w.go=1 {others}").stdout
       .ends_with("slipped. Updated the baseline.\n")
-  })
-}
-
-test "a file that's named with no lines counts as missing, and raises nothing" with scenarios {
-  with_command(() => {
-    _ = check_tree("a/x.py=1100 a/y.py=0000")
-    expect check_tree("a/x.py=1100 a/y.py=") == CommandResult {
-      stdout: """
-        Missing from every report: a/y.py, so its lines count as not covered
-        Folder      Coverage      Standard  Result
-        .       25.00% (2/8)  25.00% (2/8)  held
-        a       25.00% (2/8)  25.00% (2/8)  held
-        PASS: no folder is below its standard. The baseline is unchanged.
-
-        """,
-    }
-
-    expect check_tree("a/x.py=1100 a/y.py=0000").exit_code == 0
-  })
-}
-
-test "a file that really was emptied fails until it's accepted" with scenarios {
-  with_command(() => {
-    _ = check_tree("a/x.py=10 a/y.py=10")
-    expect check_tree("a/x.py=10 a/y.py=").exit_code == 1
-    expect check_tree("a/x.py=10 a/y.py=", "--accept").exit_code == 0
-    after = check_tree("a/x.py=10 a/y.py=")
-    expect after.exit_code == 0 and after.stdout.starts_with("Folder ")
   })
 }
 
@@ -762,16 +602,6 @@ test "a size that a doubtful run measured outlasts a move, an exclusion or the e
     )
     _ = check_tree("a/x.py=1110 {files}", options)
     expect check("tree.xml").stdout.contains(" (0/3) ")
-  })
-}
-
-test "an incomplete run shows a gain as not raised, and a dry run as improved" with scenarios {
-  with_shop(() => {
-    _ = check("linux.xml")
-    options = each("", "--dry-run", "--accept")
-    row = "cart    75.00% (3/4)  50.00% (2/4)"
-    expect check("{options} linux.xml windows.xml lost.xml").stdout.contains("{row}  not raised\n")
-    expect check("{options} linux.xml windows.xml").stdout.contains("{row}  improved\n")
   })
 }
 
@@ -1530,23 +1360,6 @@ test "a new file that a doubtful move left pending keeps its size as it moves an
 
         """,
     }
-  })
-}
-
-test "--accept prints nothing for a baseline with a merge conflict, and leaves it as it was"
-    with scenarios {
-  with_command(() => {
-    damaged = """
-      <<<<<<< HEAD
-      \{"standards": \{".": \{"covered": 2, "lines": 2}, "a": \{"covered": 2, "lines": 2}},
-      "files": \{"a/x.py": \{"lines": 2, "fingerprint": "0f585dd518ed0644", "counted_in": null}},
-      "unmeasured": []}
-      """
-    write_file("base.json", damaged)
-    outcome = check_tree("a/x.py=10", "--accept")
-    expect outcome.exit_code == 2 and outcome.stdout == ""
-    expect outcome.stderr.starts_with("ratchet: can't use the baseline: ")
-    expect read_file("base.json") == damaged
   })
 }
 
