@@ -59,7 +59,7 @@ fn printed_totals(output: Str) -> Map<Text, Text> {
   Map.of(rows.filter(row => row.size > 2 and row[2].starts_with("(")), row => (row[0], row[2]))
 }
 
-fn saved_standards() -> Map<Text, (Int, Int)> {
+pub fn saved_standards() -> Map<Text, (Int, Int)> {
   saved = Baseline.decode(read_file("base.json")?.bytes)
   Map.of_pairs(saved.standards.map((folder, share) => (folder, (share.covered, share.lines))))
 }
@@ -71,178 +71,6 @@ fn explained(files: Str, options: Str = "") -> List<Text> {
 }
 
 fn is_explanation(line: Str) -> Bool { line.starts_with("  ") or line.contains(" needs ") }
-
-test "a moved file counts in its old folder until both folders can do without that" with scenarios {
-  with_command(() => {
-    _ = check_tree("a/good.go=111 a/poor.go=10 b/other.go=1110")
-    expect check_tree("b/good.go=111 a/poor.go=10 b/other.go=1110") == CommandResult {
-      stdout: """
-        Moved: a/good.go to b/good.go
-        Still counted in a: b/good.go
-        Folder      Coverage      Standard  Result
-        .       77.77% (7/9)  77.77% (7/9)  held
-        a       80.00% (4/5)  80.00% (4/5)  held
-        b       75.00% (3/4)  75.00% (3/4)  held
-        PASS: no folder is below its standard. Updated the baseline.
-
-        """,
-    }
-
-    expect check_tree("b/good.go=111 a/poor.go=11 b/other.go=1110") == CommandResult {
-      stdout: """
-        Folder       Coverage      Standard  Result
-        .        88.88% (8/9)  77.77% (7/9)  improved
-        a       100.00% (2/2)  80.00% (4/5)  improved
-        b        85.71% (6/7)  75.00% (3/4)  improved
-        PASS: no folder is below its standard. Updated the baseline.
-
-        """,
-    }
-  })
-}
-
-test "renaming a folder doesn't escape its standard" with scenarios {
-  with_command(() => {
-    _ = check_tree("a/x.go=11 b/y.go=000")
-    expect check_tree("c/x.go=10 b/y.go=111").exit_code == 1
-    expect check_tree("c/x.go=10 b/y.go=111").exit_code == 1
-    expect check_tree("c/x.go=11 b/y.go=111").stdout.contains("c       100.00% (2/2)")
-  })
-}
-
-test "a file that's added as its folder is renamed doesn't escape the standard" with scenarios {
-  with_command(() => {
-    _ = check_tree("a/x.py=1111 z/y.py=0000")
-    files = "b/n.py=000 b/x.py=1111 z/y.py=1111"
-    if each(false, true) { expect check_tree(files).exit_code == 1 }
-    outcome = check_tree(files, "--dry-run --moved a/x.py=b/x.py")
-    expect outcome.exit_code == 1
-    expect notes_of(outcome)
-      == "Still counted in a: b/n.py\nMoved: a/x.py to b/x.py\nStill counted in a: b/x.py\n"
-  })
-}
-
-test "a file that's added as its folder is renamed counts in the old one until that settles"
-    with scenarios {
-  with_command(() => {
-    _ = check_tree("a/x.py=1111 z/y.py=0000")
-    expect check_tree("b/n.py=000 b/x.py=1111 z/y.py=1111", "--moved a/x.py=b/x.py")
-      == CommandResult {
-        exit_code: 1,
-        stdout: """
-          Still counted in a: b/n.py
-          Moved: a/x.py to b/x.py
-          Still counted in a: b/x.py
-          Folder       Coverage       Standard  Result
-          .       72.72% (8/11)   50.00% (4/8)  improved
-          a        57.14% (4/7)  100.00% (4/4)  SLIPPED
-          z       100.00% (4/4)    0.00% (0/4)  improved
-          FAIL: 1 folder slipped. Updated the baseline.
-
-          """,
-      }
-
-    expect check("tree.xml").stdout.ends_with("1 folder slipped. The baseline is unchanged.\n")
-    expect notes_of(check_tree("b/n.py=111 b/x.py=1111 z/y.py=1111")) == ""
-    expect saved_standards()["b"] == (7, 7)
-  })
-}
-
-test "a well-tested file that's added as its folder is renamed counts toward the old standard"
-    with scenarios {
-  with_command(() => {
-    _ = check_tree("a/x.py=1100")
-    expect check_tree("b/x.py=1000 b/n.py=111") == CommandResult {
-      stdout: """
-        Moved: a/x.py to b/x.py
-        Folder      Coverage      Standard  Result
-        .       57.14% (4/7)  50.00% (2/4)  improved
-        b       57.14% (4/7)             -  new
-        PASS: no folder is below its standard. Updated the baseline.
-
-        """,
-    }
-  })
-}
-
-// Returns where the file n still counts, in a run that fails elsewhere and so settles nothing.
-fn waiting_folder(earlier: Str, later: Str, options: Str = "") -> Text? {
-  _ = check_tree("{earlier} z/z=1111111")
-  notes = notes_of(check_tree("{later} z/z=0000000", options))
-  note = try notes.lines().first_where(line => line.ends_with("/n"))
-  "{(try note.strip_prefix("Still counted in ")).cut(':').0}"
-}
-
-test "a new file counts in the nearest renamed folder, at its place if that was there"
-    with scenarios {
-  with_command(() => {
-    (earlier, later, folder) = each(
-      ("a/x=1", "b/x=1 b/s/n=00000", "a"),
-      ("a/s/x=1", "b/s/x=1 b/n=00000", "a"),
-      ("a/s/x=1", "b/s/x=1 b/s/t/n=00000", "a/s"),
-      ("a/x=1 a/s/gone=11", "b/x=1 b/s/n=00000", "a/s"),
-      ("a/x=1 c/y=11", "b/x=1 b/s/y=11 b/s/n=00000", "c"),
-      ("a/x=1", "b/a/x=1 b/a/n=00000", "a"),
-      ("a/x=1 b/n", "b/x=1 b/n=00000", "a"),
-    )
-    expect waiting_folder(earlier, later) == folder
-  })
-}
-
-test "a new file counts where it lies unless just one folder was renamed to hold it"
-    with scenarios {
-  with_command(() => {
-    (earlier, later) = each(
-      ("a/x=1 a/s/README", "b/x=1 a/s/README b/n=00000"),  // A listed file is left.
-      ("a/x=1", "b/n=00000"),                              // Nothing was followed.
-      ("a/x=1 a/y=11", "b/x=1 c/y=11 b/n=00000"),          // The files went separate ways.
-      ("a/x=1 a/y=11", "b/x=1 b/w=11 b/n=00000"),          // One changed its name.
-      ("a/x=1", "b/ax=1 b/n=00000"),
-      ("a/x=1 b/y=11", "b/x=1 b/y=11 b/n=00000"),                  // The new folder has a standard.
-      ("a/x=1", "b/a/x=1 b/n=00000"),                              // The file is above it.
-      ("a/x=1 c/y=11 d/w=111", "b/x=1 b/y=11 b/w=111 b/n=00000"),  // Several took the name.
-      ("a/x=1 c/y=11 d/w=111", "b/s/x=1 b/s/y=11 b/w=111 b/s/n=00000"),
-    )
-    expect waiting_folder(earlier, later) is none
-  })
-}
-
-test "a folder isn't renamed from or to an excluded one" with scenarios {
-  with_command(() => {
-    expect waiting_folder("a/x=1", "b/x=1 b/n=00000", each("--exclude a", "--exclude b")) is none
-  })
-}
-
-test "a move that has to wait doesn't leave a renamed folder without a standard" with scenarios {
-  with_command(() => {
-    _ = check_tree("a/good.go=111 a/poor.go=10 p/x.go=11111 q/y.go=0000")
-    _ = check_tree("b/good.go=111 a/poor.go=10 p/x.go=11111 q/y.go=0000")
-    _ = check_tree("b/good.go=111 a/poor.go=10 r/x.go=11111 q/y.go=0000")
-    outcome = check_tree("b/good.go=111 a/poor.go=10 r/x.go=11111 r/new.go=0 q/y.go=1110")
-    expect outcome.exit_code == 1
-    expect outcome.stdout.starts_with("Still counted in a: b/good.go\nFolder ")
-    expect outcome.stdout.contains("83.33% (5/6)  100.00% (5/5)  SLIPPED")
-  })
-}
-
-test "a file that was renamed and edited is followed with --moved" with scenarios {
-  with_command(() => {
-    _ = check_tree("a/x.go=11 a/y.go=0")
-    unaided = check_tree("b/z.go=111 a/y.go=0", "--dry-run")
-    expect unaided.exit_code == 1 and unaided.stdout.starts_with("No longer listed: a/x.go\n")
-    for _ in 0..2 {
-      expect check_tree("b/z.go=111 a/y.go=0", "--moved a/x.go=b/z.go").exit_code == 0
-    }
-
-    expect check("--moved a/y.go=b/z.go tree.xml") == CommandResult {
-      exit_code: 2,
-      stderr: "ratchet: --moved: a/y.go is still in the file list\n",
-    }
-
-    expect check("--moved a/x.go=b/q.go tree.xml")
-      == CommandResult { exit_code: 2, stderr: "ratchet: --moved: b/q.go isn't in the file list\n" }
-  })
-}
 
 test "--moved still works after the unrecognized move has failed a run" with scenarios {
   with_command(() => {
@@ -261,43 +89,6 @@ test "a deletion alone doesn't hold back another folder's raise" with scenarios 
   })
 }
 
-test "a file with no lines isn't taken for one that moved elsewhere or was deleted" with scenarios {
-  with_command(() => {
-    _ = check_tree("a/x.py=110 a/init.py=0 b/init.py=")
-    expect check_tree("a/z.py=110 c/x.py= b/init.py=").stdout
-      .starts_with("No longer listed: a/init.py\nMoved: a/x.py to a/z.py\nFolder ")
-  })
-}
-
-// This is a limit that README.md gives. Had a/old.js really been renamed, the input would be the
-// same.
-test "an unrelated file with a deleted one's lines is taken for it, and every run says so"
-    with scenarios {
-  with_command(() => {
-    _ = check_tree("a/old.js=000 a/kept.js=1 b/full.js=11")
-    judged = """
-      Still counted in a: b/new.js
-      Folder       Coverage       Standard  Result
-      .        50.00% (3/6)   50.00% (3/6)  held
-      a        25.00% (1/4)   25.00% (1/4)  held
-      b       100.00% (2/2)  100.00% (2/2)  held
-      PASS: no folder is below its standard.
-      """
-    expect check_tree("a/kept.js=1 b/full.js=11 b/new.js=000")
-      == CommandResult { stdout: "Moved: a/old.js to b/new.js\n{judged} Updated the baseline.\n" }
-    expect check("tree.xml") == CommandResult { stdout: "{judged} The baseline is unchanged.\n" }
-  })
-}
-
-test "a deletion that's saved first isn't taken for a move" with scenarios {
-  with_command(() => {
-    _ = check_tree("a/old.js=000 a/kept.js=1 b/full.js=11")
-    _ = check_tree("a/kept.js=1 b/full.js=11")
-    expect check_tree("a/kept.js=1 b/full.js=11 b/new.js=000").stdout
-      .contains("b        40.00% (2/5)  100.00% (2/2)  SLIPPED")
-  })
-}
-
 test "a tie between two moves fails the run, and saves only sizes, until one is stated"
     with scenarios {
   with_command(() => {
@@ -308,41 +99,6 @@ test "a tie between two moves fails the run, and saves only sizes, until one is 
     expect check("tree.xml").stdout.ends_with("The baseline is unchanged.\n")
     expect tied.stdout.starts_with("No longer listed: a/x.js\nIf a file that's no longer listed")
     expect check("--moved a/x.js=b/x.js tree.xml").exit_code == 0
-  })
-}
-
-test "a deleted file isn't taken to have moved to a namesake that was always there" with scenarios {
-  with_command(() => {
-    _ = check_tree("a/index.js=10 a/x.js=10 docs/index.js")
-    expect check_tree("a/x.js=10 docs/index.js") == CommandResult {
-      stdout: """
-        No longer listed: a/index.js
-        Folder      Coverage      Standard  Result
-        .       50.00% (1/2)  50.00% (2/4)  held
-        a       50.00% (1/2)  50.00% (2/4)  held
-        PASS: no folder is below its standard. Updated the baseline.
-
-        """,
-    }
-  })
-}
-
-test "a namesake that was always there doesn't hide that a file moved and lost its report"
-    with scenarios {
-  with_command(() => {
-    _ = check_tree("a/index.js=00 a/x.js=10 docs/index.js")
-    expect check_tree("b/index.js a/x.js=10 docs/index.js") == CommandResult {
-      stdout: """
-        Moved: a/index.js to b/index.js
-        Missing from every report: b/index.js, so its lines count as not covered
-        Folder      Coverage      Standard  Result
-        .       25.00% (1/4)  25.00% (1/4)  held
-        a       50.00% (1/2)  25.00% (1/4)  improved
-        b        0.00% (0/2)             -  new
-        PASS: no folder is below its standard. Updated the baseline.
-
-        """,
-    }
   })
 }
 
@@ -1269,34 +1025,6 @@ test "an excluded folder can be renamed, and excluded by its new name" with scen
         Folder       Coverage       Standard  Result
         .       100.00% (4/4)  100.00% (4/4)  held
         a       100.00% (4/4)  100.00% (4/4)  held
-        PASS: no folder is below its standard. Updated the baseline.
-
-        """,
-    }
-  })
-}
-
-test "a move that a saved baseline has waiting settles once both folders can do without it"
-    with scenarios {
-  with_command(() => {
-    saved = """
-      \{"standards": \{
-        ".": \{"covered": 7, "lines": 9},
-        "a": \{"covered": 4, "lines": 5},
-        "b": \{"covered": 3, "lines": 4}
-      }, "files": \{
-        "a/poor.py": \{"lines": 2, "fingerprint": "0f585dd518ed0644", "counted_in": null},
-        "b/good.py": \{"lines": 3, "fingerprint": "7b0b5ea3ff36958c", "counted_in": "a"},
-        "b/other.py": \{"lines": 4, "fingerprint": "bac02613b6f9456c", "counted_in": null}
-      }, "unmeasured": []}
-      """
-    write_file("base.json", saved)
-    expect check_tree("a/poor.py=11 b/good.py=111 b/other.py=1110") == CommandResult {
-      stdout: """
-        Folder       Coverage      Standard  Result
-        .        88.88% (8/9)  77.77% (7/9)  improved
-        a       100.00% (2/2)  80.00% (4/5)  improved
-        b        85.71% (6/7)  75.00% (3/4)  improved
         PASS: no folder is below its standard. Updated the baseline.
 
         """,
