@@ -54,7 +54,7 @@ pub fn check_piped(list: Str, arguments: Str) -> CommandResult {
 pub fn notes_of(outcome: CommandResult) -> Text { "{outcome.stdout.cut_text("Folder ").0}" }
 
 // Reads each folder's "(covered/lines)" from the printed table.
-fn printed_totals(output: Str) -> Map<Text, Text> {
+pub fn printed_totals(output: Str) -> Map<Text, Text> {
   rows = output.lines().map(line => line.words().map(word => "{word}"))
   Map.of(rows.filter(row => row.size > 2 and row[2].starts_with("(")), row => (row[0], row[2]))
 }
@@ -76,415 +76,6 @@ pub fn explained(files: Str, options: Str = "") -> List<Text> {
 }
 
 pub fn is_explanation(line: Str) -> Bool { line.starts_with("  ") or line.contains(" needs ") }
-
-test "an excluded folder counts toward nothing, until a run doesn't exclude it" with scenarios {
-  with_command(() => {
-    expect check_tree(
-      "a/x.py=1110 a/gen/m.py=1 general/k.py=10 gen/g.py=000000 gen/deep/h.py=100",
-      "--exclude gen",
-    )
-      == CommandResult {
-        stdout: """
-          Folder        Coverage  Standard  Result
-          .         71.42% (5/7)         -  new
-          a         80.00% (4/5)         -  new
-          a/gen    100.00% (1/1)         -  new
-          general   50.00% (1/2)         -  new
-          PASS: no folder is below its standard. Started a new baseline.
-
-          """,
-      }
-
-    write_file("two.xml", report("lib/other.py=1"))
-    expect check_tree(
-      "a/x.py=1111 a/gen/m.py=1 general/k.py=10 gen/n.py=00000 gen/g.py",
-      "--exclude ./gen/ two.xml",
-    )
-      == CommandResult {
-        stdout: """
-          Unmatched in two.xml: lib/other.py isn't in the file list
-          Folder        Coverage       Standard  Result
-          .         85.71% (6/7)   71.42% (5/7)  improved
-          a        100.00% (5/5)   80.00% (4/5)  improved
-          a/gen    100.00% (1/1)  100.00% (1/1)  held
-          general   50.00% (1/2)   50.00% (1/2)  held
-          PASS: no folder is below its standard. Updated the baseline.
-
-          """,
-      }
-
-    expect check_tree(
-      "a/x.py=1111 a/gen/m.py=1 general/k.py=10 gen/n.py=00000 gen/g.py=100000",
-      "--dry-run",
-    )
-      == CommandResult {
-        exit_code: 1,
-        stdout: """
-          Folder        Coverage       Standard  Result
-          .        38.88% (7/18)   85.71% (6/7)  SLIPPED
-          a        100.00% (5/5)  100.00% (5/5)  held
-          a/gen    100.00% (1/1)  100.00% (1/1)  held
-          gen       9.09% (1/11)              -  new
-          general   50.00% (1/2)   50.00% (1/2)  held
-          FAIL: 1 folder slipped. The baseline wasn't saved.
-
-          """,
-      }
-  })
-}
-
-test "excluding well-tested code is a slip, and its folder keeps its last good run" with scenarios {
-  with_command(() => {
-    expect check_tree("a/x.py=1000 gen/g.py=10 vendor/v.py=1111") == CommandResult {
-      stdout: """
-        Folder       Coverage  Standard  Result
-        .       60.00% (6/10)         -  new
-        a        25.00% (1/4)         -  new
-        gen      50.00% (1/2)         -  new
-        vendor  100.00% (4/4)         -  new
-        PASS: no folder is below its standard. Started a new baseline.
-
-        """,
-    }
-
-    expect check_tree(
-      "a/x.py=1100 gen/g.py=11 vendor/v.py=0000",
-      "--exclude vendor --exclude gen --exclude build --explain",
-    )
-      == CommandResult {
-        exit_code: 1,
-        stdout: """
-          Folder      Coverage       Standard  Result
-          .       50.00% (2/4)  60.00% (6/10)  SLIPPED
-          a       50.00% (2/4)   25.00% (1/4)  improved
-          . needs 1 more covered line.
-            vendor/v.py: gone, was 4/4
-          FAIL: 1 folder slipped. Updated the baseline.
-
-          """,
-      }
-
-    expect check_tree("a/x.py=1100 gen/g.py=10 vendor/v.py=1110", "--dry-run --explain")
-      == CommandResult {
-        exit_code: 1,
-        stdout: """
-          Folder       Coverage       Standard  Result
-          .       60.00% (6/10)  60.00% (6/10)  held
-          a        50.00% (2/4)   50.00% (2/4)  held
-          gen      50.00% (1/2)   50.00% (1/2)  held
-          vendor   75.00% (3/4)  100.00% (4/4)  SLIPPED
-          vendor needs 1 more covered line.
-            vendor/v.py: 3/4, was 4/4; not covered: 4
-          FAIL: 1 folder slipped. The baseline wasn't saved.
-
-          """,
-      }
-  })
-}
-
-test "a run that measures only excluded files is incomplete" with scenarios {
-  with_command(() => {
-    expect check_tree("gen/g.py=10 a/x.py", "--exclude gen") == CommandResult {
-      exit_code: 3,
-      stdout: """
-        Folder  Coverage  Standard  Result
-        INCOMPLETE: no report measured a line of any listed file. The baseline wasn't saved.
-
-        """,
-    }
-  })
-}
-
-test "--exclude refuses what isn't a folder inside the project" with scenarios {
-  with_command(() => {
-    (folder, reason) = each(
-      ("gen/..", "is the top of the project"),
-      ("./a/x.py", "is a listed file, not a folder"),
-      ("/a", "isn't a path from the top of the project"),
-      ("../a", "isn't a path from the top of the project"),
-    )
-    expect check_tree("a/x.py=10", "--exclude gen --exclude {folder}")
-      == CommandResult { exit_code: 2, stderr: "ratchet: --exclude: {folder} {reason}\n" }
-    expect read_file("base.json") is none
-  })
-}
-
-test "regenerating excluded files, or losing their report, changes nothing" with scenarios {
-  with_command(() => {
-    _ = check_tree("a/x=10 gen/g=0000", each("", "--exclude gen"))
-    _ = check_tree("a/x=10 gen/g=0000", "--exclude gen")
-    expect check_tree("a/x=10 {each("gen/g=110", "gen/g=", "gen/g")}", "--exclude gen")
-      == CommandResult {
-        stdout: """
-          Folder      Coverage      Standard  Result
-          .       50.00% (1/2)  50.00% (1/2)  held
-          a       50.00% (1/2)  50.00% (1/2)  held
-          PASS: no folder is below its standard. The baseline is unchanged.
-
-          """,
-      }
-  })
-}
-
-test "an excluded folder keeps its standard and its files' sizes until --accept" with scenarios {
-  with_command(() => {
-    _ = check_tree("a/x=11 gen/g=10")
-    _ = check_tree("a/x=11 gen/g=111", "--exclude gen")
-    expect explained("a/x=11 gen/g") == [
-      ". needs 2 more covered lines.",
-      "  gen/g: 0/2, new here; missing from every report",
-      "gen needs 1 more covered line.",
-      "  gen/g: 0/2, was 1/2; missing from every report",
-    ]
-    expect check_tree("a/x=11 gen/g=111", "--exclude gen --accept").exit_code == 0
-    expect saved_standards().keys() == [".", "a"] and saved_deletions() == `{}`
-    expect check_tree("a/x=11 gen/g").exit_code == 0
-  })
-}
-
-test "a path that could mean an excluded file is ambiguous, and only the others hold folders back"
-    with scenarios {
-  with_command(() => {
-    files = "a/gen/i=0 a/gen/p/i=0 a/gen/x=0 b/x=1"
-    _ = check_tree("a/k=0000 {files}", each("", "--exclude a/gen"))
-    _ = check_tree("a/k=1000 {files}", "--exclude a/gen")
-    write_file("odd.xml", report("i=0"))
-    expect check_tree("a/k=1100 {files}", "--exclude a/gen odd.xml") == CommandResult {
-      stdout: """
-        Ambiguous in odd.xml: i could mean a/gen/i or a/gen/p/i
-        Folder       Coverage       Standard  Result
-        .        60.00% (3/5)   40.00% (2/5)  improved
-        a        50.00% (2/4)   25.00% (1/4)  improved
-        b       100.00% (1/1)  100.00% (1/1)  held
-        PASS: no folder is below its standard. Updated the baseline.
-
-        """,
-    }
-
-    write_file("odd.xml", report("x=-0"))
-    expect check_tree("a/k=1110 {files}", "--exclude a/gen odd.xml") == CommandResult {
-      stdout: """
-        Ambiguous in odd.xml: x could mean a/gen/x or b/x
-        Folder       Coverage       Standard  Result
-        .        80.00% (4/5)   60.00% (3/5)  not raised
-        a        75.00% (3/4)   50.00% (2/4)  improved
-        b       100.00% (1/1)  100.00% (1/1)  held
-        PASS: no folder is below its standard. Updated the baseline.
-
-        """,
-    }
-  })
-}
-
-test "excluded files that are deleted or renamed get no note, and make no slip doubtful"
-    with scenarios {
-  with_command(() => {
-    _ = check_tree("a/x=11 z/z=00 gen/g=000 gen/h=0000", each("", "--exclude gen"))
-    _ = check_tree("a/x=11 z/z=00 gen/g=000 gen/h=0000", "--exclude gen")
-    regenerated = each("", "gen/n=0", "gen/p/g=000 gen/p/h=0000", "gen/p/g gen/n")
-    expect check_tree("a/x=10 z/z=11 {regenerated}", "--exclude gen") == CommandResult {
-      exit_code: 1,
-      stdout: """
-        Folder       Coverage       Standard  Result
-        .        75.00% (3/4)   50.00% (2/4)  improved
-        a        50.00% (1/2)  100.00% (2/2)  SLIPPED
-        z       100.00% (2/2)    0.00% (0/2)  improved
-        FAIL: 1 folder slipped. Updated the baseline.
-
-        """,
-    }
-
-    expect notes_of(check_tree("a/x=00 z/z=11 gen/q/g=000 gen/m=0", "--exclude gen")) == ""
-  })
-}
-
-test "a doubtful move doesn't hold a folder back for the excluded files below it" with scenarios {
-  with_command(() => {
-    _ = check_tree("a/x=11 a/y=0 z/z=00 z/gen/g=0", "--exclude z/gen")
-    regenerated = each("z/gen/g=0", "z/gen/h=0")
-    outcome = check_tree("a/y=0 b/n=000 z/z=11 {regenerated}", "--exclude z/gen")
-    expect outcome.stdout.contains("pass --moved") and saved_standards()["z"] == (2, 2)
-  })
-}
-
-test "moving a file into an excluded folder is a deletion, with no doubt about it" with scenarios {
-  with_command(() => {
-    _ = check_tree("a/x=111 a/y=10")
-    (arrived, options) = each(("gen/x=111", ""), ("gen/n=1111", ""), ("gen/n", "--moved a/x=gen/n"))
-    outcome = check_tree("{arrived} a/y=10", "--exclude gen {options}")
-    expect outcome.exit_code == 1 and notes_of(outcome) == "No longer listed: a/x\n"
-    expect check_tree("gen/x=000 a/y=11", "--exclude gen") == CommandResult {
-      stdout: """
-        Folder       Coverage      Standard  Result
-        .       100.00% (2/2)  80.00% (4/5)  improved
-        a       100.00% (2/2)  80.00% (4/5)  improved
-        PASS: no folder is below its standard. Updated the baseline.
-
-        """,
-    }
-  })
-}
-
-test "an untested file that moves into an excluded folder is left out at once" with scenarios {
-  with_command(() => {
-    _ = check_tree("a/x=000 a/y=10")
-    outcome = check_tree("gen/x=000 a/y=10", "--exclude gen")
-    expect outcome.exit_code == 0 and notes_of(outcome) == "No longer listed: a/x\n"
-    expect saved_standards() == Map.of_pairs([(".", (1, 2)), ("a", (1, 2))])
-  })
-}
-
-test "a file that leaves an excluded folder is a new one" with scenarios {
-  with_command(() => {
-    _ = check_tree("a/x=11 gen/g=000", each("", "--exclude gen"))
-    _ = check_tree("a/x=11 gen/g=000", "--exclude gen")
-    outcome = check_tree("a/x=11 a/g=000", "--exclude gen {each("", "--moved gen/g=a/g")}")
-    expect outcome.exit_code == 1 and notes_of(outcome) == ""
-    expect check_tree("a/x=11 a/g=111", "--exclude gen").stdout.contains("a       100.00% (5/5)")
-  })
-}
-
-test "a move within an excluded folder is a deletion and a new file to the next run that judges it"
-    with scenarios {
-  with_command(() => {
-    _ = check_tree("a/x=10 gen/p/g=111 gen/p/h=000")
-    expect notes_of(check_tree("a/x=10 gen/q/g=111 gen/p/h=000", "--exclude gen")) == ""
-    outcome = check("tree.xml")
-    expect outcome.exit_code == 1 and notes_of(outcome) == ""
-    expect outcome.stdout.contains("gen/p     0.00% (0/3)  50.00% (3/6)  SLIPPED")
-  })
-}
-
-test "a waiting file counts nowhere while it lies in an excluded folder" with scenarios {
-  with_command(() => {
-    _ = check_tree("a/x=111 a/y=10")
-    _ = check_tree("gen/x=111 a/y=10")
-    outcome = check("--exclude gen tree.xml")
-    expect notes_of(outcome) == ""
-    expect printed_totals(outcome.stdout) == Map.of_pairs([(".", "(1/2)"), ("a", "(1/2)")])
-
-    // The exclusion isn't remembered.
-    later = check("tree.xml")
-    expect later.exit_code == 0 and notes_of(later) == "Still counted in a: gen/x\n"
-  })
-}
-
-test "a waiting file counts where it lies if only its old folder is excluded" with scenarios {
-  with_command(() => {
-    _ = check_tree("a/x=11 b/y=1 gen/g=000")
-    _ = check_tree("a/x=11 b/y=1 a/g=000")
-    outcome = check("--exclude gen tree.xml")
-    expect outcome.exit_code == 1 and notes_of(outcome) == ""
-    expect outcome.stdout.contains("a        40.00% (2/5)  100.00% (2/2)  SLIPPED")
-    expect notes_of(check_tree("a/x=11 b/y=1 b/g=000", "--exclude gen --dry-run"))
-      == "Moved: a/g to b/g\nStill counted in a: b/g\n"
-
-    // A run that fails doesn't settle the move, and one that passes does.
-    expect notes_of(check_tree("a/x=11 b/y=1 a/g=000")) == "Still counted in gen: a/g\n"
-    expect check_tree("a/x=11 b/y=1 a/g=111", "--exclude gen").exit_code == 0
-    expect notes_of(check_tree("a/x=11 b/y=1 a/g=000")) == ""
-  })
-}
-
-test "a deleted file isn't taken to have moved to an excluded twin that was always there"
-    with scenarios {
-  with_command(() => {
-    _ = check_tree("a/x=10 a/y=10 gen/x=00", "--exclude gen")
-    outcome = check_tree("a/y=10 gen/x=00", "--exclude gen")
-    expect outcome.exit_code == 0 and notes_of(outcome) == "No longer listed: a/x\n"
-  })
-}
-
-test "an excluded twin that comes or goes doesn't tie with a move" with scenarios {
-  with_command(() => {
-    (earlier, later) = each(("gen/x=00", ""), ("", "gen/x=00"))
-    _ = check_tree("a/x=11 a/y=0 {earlier}")
-    outcome = check_tree("b/x=11 a/y=0 {later}", "--exclude gen")
-    expect outcome.exit_code == 0
-    expect notes_of(outcome) == "Moved: a/x to b/x\nStill counted in a: b/x\n"
-  })
-}
-
-test "regenerating an excluded folder takes no new file out of the totals" with scenarios {
-  with_command(() => {
-    _ = check_tree("a/x.py=1111 gen/g.py=111")
-    options = each("", "--moved gen/g.py=a/new.py")
-    expect check_tree("a/new.py=000 a/x.py=1111 gen/h.py=11111", "--exclude gen {options}")
-      == CommandResult {
-        exit_code: 1,
-        stdout: """
-          Folder      Coverage       Standard  Result
-          .       57.14% (4/7)  100.00% (7/7)  SLIPPED
-          a       57.14% (4/7)  100.00% (4/4)  SLIPPED
-          FAIL: 2 folders slipped. Updated the baseline.
-
-          """,
-      }
-  })
-}
-
-test "an excluded file doesn't stand in for one that was deleted" with scenarios {
-  with_command(() => {
-    _ = check_tree("a/util.py=00 a/x.py=1111")
-    options = each("", "--moved a/util.py=gen/util.py")
-    expect check_tree("a/x.py=1100 gen/util.py={"1".repeat(20)}", "--exclude gen {options}")
-      == CommandResult {
-        exit_code: 1,
-        stdout: """
-          No longer listed: a/util.py
-          Folder      Coverage      Standard  Result
-          .       50.00% (2/4)  66.66% (4/6)  SLIPPED
-          a       50.00% (2/4)  66.66% (4/6)  SLIPPED
-          FAIL: 2 folders slipped. Updated the baseline.
-
-          """,
-      }
-  })
-}
-
-test "an excluded folder can be renamed, and excluded by its new name" with scenarios {
-  with_command(() => {
-    _ = check_tree("a/y.py=1111 vendor/x.py=1000")
-    _ = check("--exclude vendor tree.xml")
-    expect check_tree("a/y.py=1111 third/x.py=1000", "--exclude third") == CommandResult {
-      stdout: """
-        No longer listed: vendor/x.py
-        Folder       Coverage       Standard  Result
-        .       100.00% (4/4)  100.00% (4/4)  held
-        a       100.00% (4/4)  100.00% (4/4)  held
-        PASS: no folder is below its standard. Updated the baseline.
-
-        """,
-    }
-  })
-}
-
-test "a file that a saved baseline counts in an excluded folder counts where it lies"
-    with scenarios {
-  with_command(() => {
-    saved = """
-      \{"standards": \{
-        ".": \{"covered": 2, "lines": 5},
-        "a": \{"covered": 2, "lines": 2},
-        "gen": \{"covered": 0, "lines": 3}
-      }, "files": \{
-        "a/g.py": \{"lines": 3, "fingerprint": "7b0b5ea3ff36958c", "counted_in": "gen"},
-        "a/x.py": \{"lines": 2, "fingerprint": "0f585dd518ed0644", "counted_in": null}
-      }, "unmeasured": []}
-      """
-    write_file("base.json", saved)
-    expect check_tree("a/g.py=000 a/x.py=11", "--exclude gen --dry-run") == CommandResult {
-      exit_code: 1,
-      stdout: """
-        Folder      Coverage       Standard  Result
-        .       40.00% (2/5)   40.00% (2/5)  held
-        a       40.00% (2/5)  100.00% (2/2)  SLIPPED
-        FAIL: 1 folder slipped. The baseline wasn't saved.
-
-        """,
-    }
-  })
-}
 
 // The rest of this file compares whole runs with a plain model of a project in which nothing moves.
 const model_files: List<Text> = ["a/x.py", "a/y.py", "a/c/z.py", "b/x.py"]
