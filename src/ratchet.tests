@@ -22,17 +22,22 @@ table Name | size: Int {
 
 type Covered = Int where 0 <= it <= 5
 type Mention = measured | without_lines | absent
-data File { folder: Folder, covered: Covered, mention: Mention }
+data File { folder: Folder, covered: Covered, mention: Mention = :measured }
 type Tree = Map<Name, File>
 
-fn run_on(files: [(Text, Int, Covered, Mention)]) -> Run {
+// One file in a run's list, and what the run's report says of it.
+data Listed { path: Text, size: Int, covered: Covered, mention: Mention = :measured }
+
+fn unreported(path: Str) -> Listed { Listed { path, size: 0, covered: 0, mention: :absent } }
+
+fn run_on(files: [Listed]) -> Run {
   root = Root.parse("/ci") else panic("this root is valid")
-  project = Project.parse(files.map(file => file.0).join("\n"), [root])
-  entries = files.filter(file => file.3 != :absent).map(((path, size, covered, mention)) => Entry {
-    path: "/ci/{path}",
-    lines: List.filled_by(if mention == :measured { size } else { 0 }, at => Line {
+  project = Project.parse(files.map(file => file.path).join("\n"), [root])
+  entries = files.filter(file => file.mention != :absent).map(file => Entry {
+    path: "/ci/{file.path}",
+    lines: List.filled_by(if file.mention == :measured { file.size } else { 0 }, at => Line {
       number: LineNumber(at + 1),
-      hits: if at < covered { 1 } else { 0 },
+      hits: if at < file.covered { 1 } else { 0 },
     }),
   })
 
@@ -41,11 +46,17 @@ fn run_on(files: [(Text, Int, Covered, Mention)]) -> Run {
   Run { project, coverage }
 }
 
-fn run_of(tree: Tree) -> Run {
-  run_on(
-    tree.map((name, file) => ("{file.folder.prefix}{name}", name.size, file.covered, file.mention))
-  )
+// Lists the tree's files, with `prefix` before each path.
+fn listing(tree: Tree, prefix: Str = "") -> List<Listed> {
+  tree.map((name, file) => Listed {
+    path: "{prefix}{file.folder.prefix}{name}",
+    size: name.size,
+    covered: file.covered,
+    mention: file.mention,
+  })
 }
+
+fn run_of(tree: Tree) -> Run { run_on(listing(tree)) }
 
 // Saves and reloads the baseline between runs, as the command does.
 fn replayed(runs: [Run]) -> Baseline {
@@ -73,6 +84,12 @@ fn moved(tree: Tree, folders: Map<Name, Folder>) -> Tree {
   )
 }
 
+fn edited(tree: Tree, covered: Map<Name, Covered>) -> Tree {
+  Map.of_pairs(
+    tree.map((name, file) => (name, File { ..file, covered: covered.get(name) else file.covered }))
+  )
+}
+
 test "running again changes neither the verdict nor the baseline" (
   history: List<Tree>,
   tree: Tree,
@@ -93,20 +110,14 @@ test "moving files changes no verdict" (
   before = Run { ..run_of(tree), accepts: run_of(tree).against(earlier).has_doubtful_move }.against(
     earlier
   ).next
-  edited = Map.of_pairs(
-    tree.map((name, file) => (name, File { ..file, covered: covered.get(name) else file.covered }))
-  )
-  in_place = run_of(edited).against(before)
-  expect run_of(moved(edited, folders)).against(before).slipped_count == in_place.slipped_count
+  later = edited(tree, covered)
+  in_place = run_of(later).against(before)
+  expect run_of(moved(later, folders)).against(before).slipped_count == in_place.slipped_count
 }
 
 // Runs on a project whose tree lies in `home`, and which has one file elsewhere.
 fn run_in(home: Str, tree: Tree, others_covered: Covered) -> Run {
-  files = tree.map((name, file) => {
-    ("{home}/{file.folder.prefix}{name}", name.size, file.covered, file.mention)
-  })
-
-  run_on(files + [("p/other", 4, others_covered, :measured)])
+  run_on(listing(tree, "{home}/") + [Listed { path: "p/other", size: 4, covered: others_covered }])
 }
 
 test "renaming a folder changes no verdict, whatever is added to it, edited or deleted" (
@@ -115,8 +126,8 @@ test "renaming a folder changes no verdict, whatever is added to it, edited or d
 ) {
   var earlier = Tree(), later = Tree()
   for name, (folder, was, now) in files {
-    if was is some(covered) { earlier[name] = File { folder, covered, mention: :measured } }
-    if now is some(covered) { later[name] = File { folder, covered, mention: :measured } }
+    if was is some(covered) { earlier[name] = File { folder, covered } }
+    if now is some(covered) { later[name] = File { folder, covered } }
   }
 
   // It takes a file that's followed to tell that a folder was renamed.
@@ -150,18 +161,16 @@ test "an accepted run passes from then on" (history: List<Tree>, tree: Tree) {
   expect run_of(tree).against(accepted.next).slipped_count == 0
 }
 
-// Runs on the trees as separate parts of one project. Their files share names, so moves are stated.
-fn run_of_parts(parts: [(Text, Tree, Map<Name, Folder>)]) -> Run {
-  var files = List<(Text, Int, Covered, Mention)>(), stated_moves = List<(Text, Text)>()
-  for (part_name, tree, folders) in parts {
-    for name, file in tree {
-      path = "{part_name}/{(folders.get(name) else file.folder).prefix}{name}"
-      files.push((path, name.size, file.covered, :measured))
-      stated_moves.push(("{part_name}/{file.folder.prefix}{name}", path))
-    }
-  }
+// A tree that lies in a folder of its own, and where its files move to.
+data Part { folder: Text, tree: Tree, moves: Map<Name, Folder> = Map() }
 
-  Run { ..run_on(files), stated_moves }
+// Runs on the parts as one project, with every file measured. They share names, so moves are
+// stated.
+fn run_of_parts(parts: [Part]) -> Run {
+  origins = parts.flat_map(part => listing(part.tree, "{part.folder}/"))
+  files = parts.flat_map(part => listing(moved(part.tree, part.moves), "{part.folder}/"))
+  stated_moves = List.filled_by(files.size, at => (origins[at].path, files[at].path))
+  Run { ..run_on(files.map(file => Listed { ..file, mention: :measured })), stated_moves }
 }
 
 test "what's saved for one part of a project doesn't depend on the moves in another" (
@@ -170,9 +179,11 @@ test "what's saved for one part of a project doesn't depend on the moves in anot
   theirs: Tree,
   their_moves: Map<Name, Folder>,
 ) {
-  before = replayed([run_of_parts([("p", ours, Map()), ("q", theirs, Map())])])
-  alone = run_of_parts([("p", ours, our_moves), ("q", theirs, Map())]).against(before).next
-  both = run_of_parts([("p", ours, our_moves), ("q", theirs, their_moves)]).against(before).next
+  (p, q) = (Part { folder: "p", tree: ours }, Part { folder: "q", tree: theirs })
+  before = replayed([run_of_parts([p, q])])
+  (p_moved, q_moved) = (Part { ..p, moves: our_moves }, Part { ..q, moves: their_moves })
+  alone = run_of_parts([p_moved, q]).against(before).next
+  both = run_of_parts([p_moved, q_moved]).against(before).next
   expect both.files.filter((path, _) => path.starts_with("p"))
     == alone.files.filter((path, _) => path.starts_with("p"))
   expect both.standards.filter((folder, _) => folder.starts_with("p"))
@@ -208,11 +219,14 @@ fn Source.size(self) -> Int {
   if @is_long { 2 } else { 1 }
 }
 
+fn Source.listed_at(self, path: Str) -> Listed {
+  Listed { path, size: @size(), covered: @covered, mention: @mention }
+}
+
 // No report names the files in `others`.
 fn run_of_crowd(crowd: Crowd, others: [Text] = []) -> Run {
   run_on(
-    crowd.map((place, file) => (place.path(), file.size(), file.covered, file.mention))
-      + others.map(path => (path, 0, Covered(0), Mention.absent))
+    crowd.map((place, file) => file.listed_at(place.path())) + others.map(path => unreported(path))
   )
 }
 
@@ -262,19 +276,23 @@ fn Folder.path(self) -> Text {
   if self == :top { "." } else { @prefix.trim_suffix("/") }
 }
 
+// Takes away the lines of the files in `lost`, which says whether the report still names each.
+fn without_reports(take crowd: Crowd, lost: Map<Place, Bool>) -> Crowd {
+  for place, is_named in lost {
+    if edit crowd.get(place) is some(file) and file.mention == :measured {
+      file.mention = if is_named { :without_lines } else { :absent }
+    }
+  }
+
+  crowd
+}
+
 test "in a crowd, files that lose their lines are named, and raise nothing" (
   crowd: Crowd,
   lost: Map<Place, Bool>,
 ) {
   before = baseline_after_crowds([crowd])
-  var later = copy crowd
-  for place, is_named in lost {
-    if edit later.get(place) is some(file) and file.mention == :measured {
-      file.mention = if is_named { :without_lines } else { :absent }
-    }
-  }
-
-  judgment = run_of_crowd(later).against(before)
+  judgment = run_of_crowd(without_reports(crowd, lost)).against(before)
   dropped = crowd.filter((place, file) => file.mention == :measured and lost.has(place))
   expect judgment.next == before
   expect (judgment.slipped_count > 0) == dropped.any((_, file) => file.covered > 0)
@@ -292,15 +310,8 @@ test "in a crowd, after any run, losing reports only takes away those files' cov
   lost: Map<Place, Bool>,
 ) {
   saved = baseline_after_crowds(history + [crowd])
-  var later = copy crowd
-  for place, is_named in lost {
-    if edit later.get(place) is some(file) and file.mention == :measured {
-      file.mention = if is_named { :without_lines } else { :absent }
-    }
-  }
-
   whole = run_of_crowd(crowd).against(saved)
-  judgment = run_of_crowd(later).against(saved)
+  judgment = run_of_crowd(without_reports(crowd, lost)).against(saved)
   expect judgment.files.map(file => (file.path, file.moved_from, file.lines))
     == whole.files.map(file => (file.path, file.moved_from, file.lines))
   expect judgment.slipped_count >= whole.slipped_count
@@ -483,7 +494,7 @@ test "leaving an ambiguous path unmatched lifts no standard higher than matching
 }
 
 // Where a file starts and where it moves to, and its covered lines before and after it's edited.
-type Fate = (Folder, Folder, Covered, Covered)
+data Fate { from: Folder, to: Folder, was: Covered, now: Covered }
 
 // The tree's files move and are then edited. A bare path could mean one of them or a document.
 fn expect_ambiguity_does_no_harm(
@@ -492,21 +503,17 @@ fn expect_ambiguity_does_no_harm(
   hidden: [Bool],
   moves_earlier: Bool,
 ) {
-  (_, home, _, _) = fates.get(meant) else return
-  runs = [1, 2, 3].map(step => {
-    files = fates.map((name, (from, to, was, now)) => {
-      folder = if step < 2 { from } else { to }
-      ("{folder.prefix}{name}", name.size, if step < 3 { was } else { now }, Mention.measured)
-    })
-
-    run_on(files + [("docs/{meant}", 0, 0, :absent)])
-  })
-
+  ends_in = fates.get(meant)?.to else return
+  first =
+    Map.of_pairs(fates.map((name, fate) => (name, File { folder: fate.from, covered: fate.was })))
+  second = moved(first, Map.of_pairs(fates.map((name, fate) => (name, fate.to))))
+  third = edited(second, Map.of_pairs(fates.map((name, fate) => (name, fate.now))))
+  runs = [first, second, third].map(tree => run_on(listing(tree) + [unreported("docs/{meant}")]))
   lines = List.filled_by(hidden.size, at => {
     Line { number: LineNumber(10 + at), hits: if hidden[at] { 1 } else { 0 } }
   })
 
-  [ambiguous, matched] = ["{meant}", "/ci/{home.prefix}{meant}"].map(path => {
+  [ambiguous, matched] = ["{meant}", "/ci/{ends_in.prefix}{meant}"].map(path => {
     var run = copy runs[2]
     _ = run.coverage.add(Report { sources: [], entries: [Entry { path, lines }] }, run.project)
     run
@@ -542,9 +549,9 @@ test "wherever a file moves, and whichever one an ambiguous path means, matching
     for to in Folder.all {
       for covered in [Covered(0), 1, 2] {
         fates: Map<Name, Fate> = Map.of_pairs([
-          (:y, (from, to, covered, covered)),
-          (:z, (from, from, 2, 3)),
-          (:w, (to, to, 3, 5)),
+          (:y, Fate { from, to, was: covered, now: covered }),
+          (:z, Fate { from, to: from, was: 2, now: 3 }),
+          (:w, Fate { from: to, to, was: 3, now: 5 }),
         ])
         for meant in Name.all {
           expect_ambiguity_does_no_harm(fates, meant, [false, false, false], moves_earlier)
@@ -565,20 +572,22 @@ data Story {
 }
 
 fn Story.run(self, step: Int) -> Run {
-  var files: List<(Text, Int, Covered, Mention)> = [
-    ("p/stays", 4, 0, :measured),
-    if step < 3 { ("p/old", 7, 5, :measured) } else { ("r/new", 6, 5, :measured) },
-    ("docs/z", 0, 0, :absent),
+  var tree = Map.of_pairs(@tree.map((name, (folder, covered)) => (name, File { folder, covered })))
+  if step >= 2 { tree = moved(tree, @moves) }
+  if step >= 3 { tree = edited(tree, @edits) }
+  var files: List<Listed> = [
+    Listed { path: "p/stays", size: 4, covered: 0 },
+    if step < 3 {
+      Listed { path: "p/old", size: 7, covered: 5 }
+    } else {
+      Listed { path: "r/new", size: 6, covered: 5 }
+    },
+    unreported("docs/z"),
   ]
-  for name, (folder, covered) in @tree {
-    now_in = if step < 2 { folder } else { @moves.get(name) else folder }
-    now_covered = if step < 3 { covered } else { @edits.get(name) else covered }
-    files.push(("{now_in.prefix}{name}", name.size, now_covered, :measured))
-  }
-
+  files.append(listing(tree))
   for place, (was, now) in @others {
     file = (if step < 3 { was } else { now }) else continue
-    files.push(("{place.path()}.js", file.size(), file.covered, file.mention))
+    files.push(file.listed_at("{place.path()}.js"))
   }
 
   run = run_on(files)
@@ -782,11 +791,9 @@ test "moving files changes no verdict, unless they enter or leave the excluded f
       and is_within(file.folder.prefix, excluded) == is_within(to.prefix, excluded)
   })
 
-  edited = Map.of_pairs(
-    tree.map((name, file) => (name, File { ..file, covered: covered.get(name) else file.covered }))
-  )
-  in_place = run_of(edited).excluding(excluded).against(before)
-  expect run_of(moved(edited, folders)).excluding(excluded).against(before).slipped_count
+  later = edited(tree, covered)
+  in_place = run_of(later).excluding(excluded).against(before)
+  expect run_of(moved(later, folders)).excluding(excluded).against(before).slipped_count
     == in_place.slipped_count
 }
 
