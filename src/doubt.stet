@@ -131,12 +131,12 @@ fn involved_folders(before: Baseline, project: Project, coverage: Coverage) -> S
 
   lost = project.lost(before.files.keys())
   gone = before.files.filter((path, _) => lost.has(path))
-  arrived = project.included(project.files.keys().filter(path => {
+  new_paths = project.included(project.files.keys().filter(path => {
     not before.files.has(path)
       and (not before.unmeasured.has(path) or coverage.files.has(path) or before.pending.has(path))
   }))
 
-  changed = lost.union(project.lost(before.unmeasured.keys())).union(arrived)
+  changed = lost.union(project.lost(before.unmeasured.keys())).union(new_paths)
   prove every path in project.files {
     if is_new(path, before, project, coverage) { changed.has(path) }
   }

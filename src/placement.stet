@@ -1,15 +1,13 @@
-// Where a file counts in one run. Code that wants the folder asks `counts_in`. The baseline keeps
-// only the old folder of a move that hasn't settled, as `counted_in`, since exclusions aren't
-// saved.
+// Where a file counts in one run. Code that wants the folder asks `counts_in`. Exclusions aren't
+// saved, so the baseline keeps only `counted_in`, the old folder of a move that hasn't settled.
 import ./paths
 import ./project { Project }
 
 // Each case's text is that old folder.
 pub type Placement =
-  | settled        // It counts in the folder that it lies in.
-  | waiting(Text)  // It counts in its old folder until its move settles.
-  // It would wait, but this run excludes its old folder. It counts where it lies.
-  | suspended(Text)
+  | settled          // It counts in the folder that it lies in.
+  | waiting(Text)    // It counts in its old folder until its move settles.
+  | suspended(Text)  // It counts where it lies, since this run excludes its old folder.
   | excluded(Text?)  // It lies in an excluded folder, and so counts nowhere.
 
 // Places the file that lies at `path`, given any folder that it counted in until now.

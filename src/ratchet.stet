@@ -9,7 +9,7 @@ import ./history { History }
 import ./paths
 import ./placement { Placement }
 import ./project { Project }
-import ./standards { better, compare, count_slipped, meets, never_lower, raise, slipped_folders }
+import ./standards { better, count_slipped, meets, never_lower, raise, slipped_folders }
 import ./tally { Folders, Share }
 import ./totals { adds_up, exclusions_are_left_out, folder_totals, top_has_included }
 import ./tracked_file { TrackedFile, records_of }

@@ -2,6 +2,7 @@
 import ./baseline { KnownFile }
 import ./project { Root }
 import ./reports { Entry, Line, LineNumber, Report }
+import ./standards { compare }
 import ./summary
 import ./tally { Share }
 
@@ -543,7 +544,7 @@ test "while files move, an ambiguous path makes no folder slip in the run that m
   expect_ambiguity_does_no_harm(fates, meant, hidden, moves_earlier)
 }
 
-test "wherever a file moves, and whichever one an ambiguous path means, matching it causes no slip" {
+test "wherever a file moves, matching an ambiguous path later causes no slip, whatever it means" {
   moves_earlier = each(false, true)
   for from in Folder.all {
     for to in Folder.all {
@@ -660,7 +661,7 @@ test "after a doubtful move has failed a run, --moved does what it would have th
   expect_same_as_first_time(story, stated)
 }
 
-test "--moved does what it would have the first time, however a waiting move's folders have changed" {
+test "--moved does what it would have at first, however a waiting move's folders have changed" {
   // z leaves a for c, and y stays, goes with it or goes to the top.
   expect_same_as_first_time(
     Story {

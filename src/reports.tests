@@ -201,7 +201,7 @@ table Child    | xml: Str                                         | origin: Orig
   results      | `<testsuite name="all"/>`                        | :other_tool
 }
 
-test "a <report> is rejected just if all its content is another tool's, or an entry is out of place" (
+test "a <report> is rejected just if all its content is another tool's, or an entry is misplaced" (
   children: List<Child>,
 ) {
   origins = children.map(child => child.origin)

@@ -38,9 +38,10 @@ pub spec fn TrackedFile.counts_toward(self, folder: Str) -> Bool {
 // Returns what the next baseline says about the file, before its history is added.
 pub fn TrackedFile.record(self) -> KnownFile {
   claim result.lines == @lines and result.fingerprint == @fingerprint and result.was is none
-  claim if @placement is :settled { result.counted_in is none }
-  claim if @placement is :waiting(old_folder) | :suspended(old_folder) {
-    result.counted_in == old_folder
+  claim match @placement {
+    :settled => result.counted_in is none
+    :waiting(old_folder) | :suspended(old_folder) => result.counted_in == old_folder
+    :excluded(old_folder) => result.counted_in == old_folder
   }
 
   KnownFile { lines: @lines, fingerprint: @fingerprint, counted_in: @placement.saved() }
