@@ -16,50 +16,59 @@
 13. When all folders share their last good run, remembering it makes a large project's baseline half as big again at most, however deep its folders are. That's measured against a baseline with all of that run's files, since those deleted since have to be remembered.
 
 ## Other rules
-- A folder's percentage covers all the files below it, and is printed rounded down. A folder with no measured lines isn't shown.
-- A line is measured if any accepted report lists it, and ran if any gives it a count above 0. How often it ran, and its branches, don't matter.
+README.md explains the terms.
+
+### Reports
+- A line ran if a report gives it a count above 0. How often it ran, and its branches, don't matter. Line 0, Cobertura's method lines and Clover's method headings are ignored.
 - Test code counts if it's listed and a report measures it, even in Clover's `<testproject>`.
-- Deleting well-tested code is a slip if it takes a folder below its standard.
-- Line 0, Cobertura's method lines and Clover's method headings are ignored.
 - A report is rejected whole if it can't be read, isn't exactly one document in a known format, or has a line number or a count that's missing, negative, fractional or too large (32 and 64 bits). A report with no files is accepted, but not a `<report>` that has another tool's elements in place of JaCoCo's packages.
-- A file's entry is a `<class>` with a `filename`, a `<file>` or a `<sourcefile>`, in a report of any format. So a report that mixes formats is rejected, and so is a Cobertura class in a package inside another, or outside `<packages>`.
-- A run with a rejected report raises nothing, since that report may have measured untested lines.
-- The baseline doesn't know which reports to expect. Leaving one off looks like deleting the lines that it alone measured, in a file that other reports also measure.
-- If an XML element repeats an attribute, the last one counts. One with a namespace prefix is ignored, in every format.
+- A file's entry is a `<class>` with a `filename`, a `<file>` or a `<sourcefile>`, in a report of any format, so a report that mixes formats is rejected. A Cobertura class is read with or without `<package>` or `<classes>` around it, but is out of place in a package inside another, or outside `<packages>`.
+- If an XML element repeats an attribute, the last one counts. An attribute with a namespace prefix is ignored.
 - Reports may be in UTF-8, UTF-16 with a byte-order mark, ASCII or Latin-1.
-- Backslashes are slashes, and case matters except in a drive letter. A relative Cobertura path is tried in each of the report's sources.
-- The longest match isn't preferred: with `util.go` and `pkg/util.go` both listed, `/ci/pkg/util.go` is ambiguous until `--root` settles it.
-- Absolute paths need no `--root`.
-- An ambiguous or unknown path doesn't fail a run by itself.
-- A report ran a line of an ambiguous path if any of its entries for that path did, in any spelling. What other reports ran doesn't matter. A file that the path could mean, and that no report has named, holds back the folders that it lies in, unless it's followed as a move.
-- An ambiguous path names no file, so it's no evidence of a move. A failing run that deleted a file may therefore raise a folder that matching the path would have held back for a doubtful move. Nor does it add to a file's remembered size, so a standard can rise too far if that file later goes missing.
+
+### Paths
 - A file list is refused if it has a path that's absolute, outside the project or quoted by Git.
-- A listed file that no report has ever measured counts for nothing. One that was measured before, and is missing from every report now, counts its former lines as not covered until `--accept`. A file that the reports name but give no lines is missing too, even if it really was emptied.
-- The baseline also lists the files that no report names, so adding or removing one rewrites it. While such a file stays unmeasured, only `--moved` makes it the end of a move.
-- A new folder has no standard of its own until its first run, but counts toward the folders above it.
-- A new file below a renamed folder counts in the matching subfolder of the old one, if the baseline had a file there, and otherwise in the nearest above that. A file that's measured for the first time is new. An excluded or unmeasured file that stays behind keeps a folder from being renamed.
-- A move lowers no folder's standard. The file counts in its old folder until every folder can meet its standard with the file in its new one, or until `--accept`.
-- A matching name, or matching line numbers, is enough to call something a move, so a look-alike can pass for one.
-- No file moves onto a path that the baseline has, even with `--moved`. That's a deletion and an edit.
-- Moves that leave or join the same folder settle together, if that folder has a standard. Other moves don't wait for them, though `--moved` may leave others waiting (next rule). A failing run settles none.
-- A move also waits if an ambiguous path would hold back the folder that it joins once the file was there. A folder with no standard keeps no move waiting.
-- While an ambiguous path keeps a move waiting, the move's other folder goes on rising, with the file counted where it was. Its standard may end up higher than if the move had settled.
-- A run that makes a stated move settles no move that would lower or empty a folder that isn't involved (README.md), or that would take a file into or out of one that an ambiguous path holds back. So it ends with the same standards whether or not it failed first without that `--moved`. Withdrawing one that the failing run was given may change the result.
-- A run that fails still raises other folders. It has a doubtful move if it both lost a file and gained one, measured or not, that it couldn't pair, or guessed a move where another pairing would change a folder that slipped. It then saves only the size of a file that counts in an involved folder, and gives an involved folder no first standard. With a baseline that doesn't list the unmeasured files, they all count as having joined.
-- A new file that only runs with a doubtful move have measured can go missing like any other, and can still be the end of a move. If it moves on, it's a new file, but one that no report measures takes its size by its name.
-- A folder that's emptied keeps its standard, in case it comes back, until `--accept`.
-- Evidence for a move that's tied between files pairs none of them, though other evidence still may.
+- Backslashes are slashes, and case matters except in a drive letter. In report paths, sources and roots alike, `\\?\C:\w` means `C:\w`, and `\\?\UNC\server\share` means `\\server\share`.
+- A relative Cobertura path is tried in each of the report's sources. Under a relative root, a path that leads out of the project is left unmatched.
+- The longest match isn't preferred: with `util.go` and `pkg/util.go` both listed, `/ci/pkg/util.go` is ambiguous.
+- An ambiguous or unknown path doesn't fail a run by itself.
+- A line of an ambiguous path is untested if none of its own report's entries for that path ran it, in any spelling. The path then holds back each folder that a file it could mean counts toward, or lies in or below if nothing has measured that file and it isn't followed as a move.
+- An ambiguous path names no file, so it's no evidence of a move. A failing run that deleted a file may therefore raise a folder that matching the path would have held back for a doubtful move.
+
+### Standards and the baseline
+- A percentage is printed rounded down, and a number of lines or folders in a sentence has commas. A folder with no measured lines isn't shown.
+- A run that exits with 3 shows a folder that's above its standard as "not raised".
+- A new folder counts toward the folders above it from its first run. One that's emptied keeps its standard and its last good run, in case it comes back, until `--accept`.
+- A listed file that no report has ever measured counts for nothing. One that was measured is missing if the reports now name it but give it no lines, even if it really was emptied.
+- A baseline that's damaged, empty or from a newer version is left alone, even with `--accept`.
+- The baseline is rewritten only if a standard, a file's record or size, or what it remembers of a last good run changes. It also lists the files that no report names, and the excluded ones that it has no lines for, so adding or removing one of those rewrites it.
+
+### Moves
+- Evidence that's tied between files pairs none of them, though other evidence still may. A move that's missed is a deletion and a new file, or just a deletion if the file lost its report too.
+- A file that was already listed, and is still unmeasured, is the end of a move only by `--moved`. An unmeasured file that a move ends at counts as missing, with the old file's lines.
 - `--moved` is refused if OLD is still listed or NEW isn't. It does nothing if the baseline lacks OLD, so a command can be run again.
-- A baseline that's damaged, empty or from a newer version stops the run, even with `--accept`, and is left alone. It's rewritten only if a standard, a file's record or size, or what it remembers of a last good run changes.
-- A folder's last good run is the last saved run that left its coverage exactly at its standard, unless a doubtful move held it back. A run that finds the baseline unchanged counts as saved. An emptied folder keeps its last good run, as it does its standard.
-- `--explain` blames a file if the standard's share of the lines that it has gained since then is more than the covered lines that it has gained. Only a run that exits with 1 is explained.
-- A file with no measured lines doesn't count toward a folder, so it's "gone" if it has none now, and "new here" if it had none then. One that's new here and missing from every report says both.
+- A folder is renamed when it has no listed file left, not even an excluded or unmeasured one, and the files that this run follows out of it, one at least, all keep their places under one folder with no standard.
+- A file that's new or first measured below a renamed folder, in the run that renames it, counts in the matching subfolder of the old one if the baseline had a file there, and otherwise in the nearest above that. The nearest renamed folder applies. The file gets no "Moved" line.
+- Moves that leave or join the same folder settle together, if that folder has a standard. A folder with no standard keeps no move waiting.
+- A move waits while an ambiguous path holds back a folder that it leaves or joins, or would once the file was there. The move's other folder goes on rising, with the file counted where it was, so its standard may end up higher than if the move had settled.
+- To keep rule 9, a run that makes a stated move settles no move that would lower or empty a folder that isn't involved (below). Withdrawing a `--moved` that the failing run was given may change the result.
+
+### Doubtful moves
+- A failing run has one if it both lost a file and gained one, measured or not, that it couldn't pair, or guessed a move where another pairing would change a folder that slipped. With a baseline that doesn't list the unmeasured files, they all count as having joined.
+- A folder is *involved* if a file lies or counts in it or below it that left the list, joined it or is named by a report for the first time. Just those folders are held back. They get no first standard and no good run, and only the sizes of their files are saved.
+- A new file that only such runs have measured can go missing like any other, and can still be the end of a move. If it moves on, it's a new file, but one that no report measures takes its size by its name.
+
+### Explanations
+- Only a run that exits with 1 is explained. A run that finds the baseline unchanged counts as saved, so it can be a last good run.
+- A file's *loss* is the standard's share of the lines that it has gained since the last good run, less the covered lines that it has gained. So at 50%, a new file at 1/6 has lost 2, and so has a deleted one at 4/4. Files with a loss are listed, greatest first, unless the same line appears under a folder further down. A range of lines ends only at a covered one.
+- A moved file is compared with its former self, under the folder that it counts in, and shown by its latest path.
+- A file is "gone" if it's deleted, excluded, counts elsewhere or has no measured lines, and "new here" if it added no lines to the folder then. One that's new here and missing from every report says both.
 - A deleted file that comes back at its path is the same file. One that's followed as a move onto that path is not, so the path can be listed twice, once as gone. If several files were deleted at one path, it's the last that comes back.
-- Remembered counts that don't add up to their folder's standard, as after an edit by hand or a merge, are treated as not saved.
-- The number of lines that a folder needs is written with commas, as the verdict's number of folders is.
-- `--exclude` takes a folder from the top of the project, in any spelling, with all that's below it. `*` is an ordinary character. The top, a listed file, an absolute path and a path outside the project are refused.
-- An excluded file counts toward no folder and gets no note, and a run that measures only such files is INCOMPLETE. It's still matched to report paths, so it can make one ambiguous, even one that could mean only excluded files, but it holds no folder back for that.
-- `--exclude` isn't remembered. An excluded folder keeps its standard, its last good run and its files' sizes until `--accept`, and is judged by them in a run that doesn't exclude it. The folders above it can slip, and its files are then "gone".
-- An excluded file that the baseline has no lines for is listed there as if no report named it. So adding or removing one rewrites the baseline.
-- A waiting file that lies in an excluded folder goes on waiting in a later run that doesn't exclude it. If only its old folder is excluded, a run that passes settles its move.
-- Gaining or losing an excluded file makes no move doubtful, and doesn't involve a folder in one.
+- Until its next good run, a folder says "No earlier counts were saved" if the baseline has none, or they don't add up to its standard, as after an edit by hand or a merge.
+
+### Exclusions
+- `--exclude` takes a folder in any spelling, and it needn't hold a file. `--exclude gen` takes in `gen/deep`, but not `general` or `a/gen`, and `*` is an ordinary character. The top, a listed file, an absolute path and a path outside the project are refused.
+- An excluded file gets no row, warning or note, and gaining or losing one makes no move doubtful and involves no folder. It's still matched to report paths, so it can make one ambiguous, even one that could mean only excluded files, but it holds no folder back for that.
+- An excluded folder keeps its last good run and its files' sizes until `--accept`. A run that doesn't exclude it judges it by those, and by the standard that it kept.
+- `--moved` does nothing from or to an excluded folder.
+- A waiting file that lies in an excluded folder goes on waiting in a later run that doesn't exclude it. If only its old folder is excluded, it counts where it lies, and a run that passes settles its move.
