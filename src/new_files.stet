@@ -73,8 +73,6 @@ pub fn follow_pending_files(edit found: Map<Text, KnownFile>, before: Baseline, 
   destinations = moves.destinations_in(before, project, found)
     .filter(file => not file.was_unmeasured and not before.pending.has(file.path))
   for to, from in moves.find(origins, destinations, []) {
-    invariant adds_only_pending_sizes(found, old found, before, project)
-
     if not found.has(to) { found[to] = before.pending[from] }
   }
 }

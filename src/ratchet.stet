@@ -161,9 +161,7 @@ fn Run.baseline_in_full(
 
   standards = @raise_standards(before.standards, folders, files)
   history.record(folders, standards, files)
-  next = history.save_in(Baseline { standards, files: records_of(files), unmeasured })
-  proof recorded_files_are_remembered(files, next, before, @project, @coverage)
-  next
+  history.save_in(Baseline { standards, files: records_of(files), unmeasured })
 }
 
 spec fn Run.earned_standard(

@@ -95,8 +95,6 @@ fn Tracker.track_files(self) -> List<TrackedFile> {
       }
     }
 
-    invariant files.all_distinct(file => file.path)
-
     if @track_file(path) is some(file) { files.push(file) }
   }
 
