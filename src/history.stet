@@ -49,7 +49,10 @@ pub fn History.following(take self, files: [TrackedFile]) -> History {
 pub fn History.record(edit self, folders: Folders, standards: Folders, files: [TrackedFile]) {
   good =
     Set.of(folders.filter((folder, now) => compare(now, standards.get(folder)) == :held).keys())
-  counted = Map.of(files.filter(file => file.lines > 0), file => (file.path, file))
+  counted = Map.of(
+    files.filter(file => file.lines > 0 and not file.is_excluded()),
+    file => (file.path, file),
+  )
   for path, edit spans in @files { spans = updated(spans, good, counted.get(path)) }
   for _, edit earlier in @deleted {
     for edit spans in earlier { spans = updated(spans, good, none) }
